@@ -1,0 +1,47 @@
+# Notes
+
+## Open questions
+The brief leaves these open. Each is followed by what the app does today.
+
+1. **Is a day charged if one hold waits on the trader while another waits on an office?** No. If
+   any part of a day was spent waiting on either office, the whole day is free of charge.
+2. **Whose delay is a day with no hold?** Before the first hold, the goods are waiting for an
+   officer to look at them, so it isn't charged. Once every hold has been lifted, leaving them in
+   the shed is the trader's delay, and is charged from the next day.
+3. **May goods leave if no officer has ever held them?** Yes, since no hold is in the way, and they
+   owe nothing. The keeper is warned first. The app doesn't ask each country to sign them off.
+4. **Does waiting on an office use up the free period?** Yes. The free period is a number of
+   calendar days, and the day of arrival is the first.
+5. **Are weekends and holidays charged?** Like any other day. If an office was shut, its officer
+   can date her office's wait back to cover them.
+
+## Rules that always hold
+
+### Holds
+- Goods leave only when every hold is lifted.
+- An officer can place, change and lift only her own country's holds, and nobody else can.
+- A hold is never removed, and one that has been lifted stays lifted.
+
+### Charges
+- A day in the free period is never charged.
+- A day spent waiting on either office is never charged.
+- However many holds overlap, no day is counted twice.
+- Nothing that an officer does today adds a charge for an earlier day.
+- Goods keep the tariff and the arrival date that they were logged with.
+- When goods leave, the trader pays exactly what the days add up to.
+
+### The register
+- Only a keeper logs goods, corrects their details, releases them or strikes them out.
+- No entry is ever deleted, and no line of its history is ever changed.
+- Once goods have left or been struck out, their entry never changes, so nobody pays twice.
+
+### Who sees and does what
+| Person | Sees | Does |
+|-|-|-|
+| Trader | Their own goods, and nobody else's | Tells an office that they've done what it asked |
+| Officer | The whole register | Places, changes and lifts her own country's holds |
+| Keeper | The whole register, and the traders' accounts | Logs, corrects, releases and strikes out goods |
+| Supervisor | The whole register, and every account | Sets up the post and its tariff, and gives out roles |
+| Anyone with a receipt's code | That one consignment | Nothing |
+
+Anyone can join, and is then a trader. Only a supervisor can give another role.
