@@ -1,0 +1,24 @@
+// One entry in the shed's register.
+import ./roles { Country }
+
+// A form shows the message that follows each `where`.
+pub type Name = Text
+  where not it.is_blank() and it.char_count() <= 100, "Enter a name of up to 100 characters."
+
+pub type Goods = Text
+  where not it.is_blank() and it.char_count() <= 120, "Describe the goods in up to 120 characters."
+
+pub type ShortText = Text where it.char_count() <= 40, "Keep this to 40 characters."
+pub type Spaces = Int where 1 <= it <= 999, "Enter from 1 to 999 pallet spaces."
+
+// What the keeper writes down at the door.
+pub data Details {
+  goods: Goods,
+  spaces: Spaces = 1,
+  bound_for: Country,
+  vehicle: ShortText = "",
+  trader_name: Name,
+  phone: ShortText = "",
+}
+
+pub data Consignment { details: Details }

@@ -1,0 +1,14 @@
+// What the shed keeper does.
+import server/backend { Tx }
+import server/private_rows { Private }
+import ./access
+import ./consignment { Consignment, Details }
+import ./state { State }
+
+// Returns the goods' number. No entry is ever deleted, so the register has no gaps.
+export mutation log(edit db: State, edit tx: Tx, details: Details) -> Int {
+  access.check_keeper(tx)
+  number = db.consignments.size() + 1
+  db.consignments.insert(number, Private("", Consignment { details }))
+  number
+}

@@ -1,0 +1,21 @@
+import server/scenarios
+import ./main { play }
+import ./people { invited }
+import ./roles { Role }
+
+const maize = Details { goods: "Maize", bound_for: :second, trader_name: "Tia" }
+
+test "the keeper's entries are numbered in order" with scenarios {
+  play(() => {
+    (keeper, _) = invited("kofi", :keeper)
+    expect keeper.send(Server.keeper.log(maize)) == 1
+    expect keeper.send(Server.keeper.log(maize)) == 2
+  })
+}
+
+test "nobody else can log goods" with scenarios {
+  play(() => {
+    (other, _) = invited("ann", each(Role.trader, :first_officer, :second_officer, :supervisor))
+    expect other.send(Server.keeper.log(maize)) fails e and e.kind is :forbidden
+  })
+}
