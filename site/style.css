@@ -11,6 +11,7 @@
 
 /* ## Forms */
 .form-card { max-width: 44rem }
+.field-grid { display: grid; grid-template-columns: repeat(auto-fill, minmax(min(15rem, 100%), 1fr)); gap: 1rem; align-items: start }
 .hint { display: block; margin-top: 0.25rem; color: var(--muted-foreground) }
 
 /* ## Signing in */

@@ -4,6 +4,7 @@ import server/two_worlds
 import ./account { joined, signed_in }
 import ./main { play }
 import ./people { invited }
+import ./scenes { busia, change_post }
 
 // This finds each export by itself, and fails if a trader can see or change what's another's, or if
 // anyone can use what isn't for their role.
@@ -33,13 +34,14 @@ test "neither a trader nor an officer can tell what someone's email address is" 
 fn set_up_trader(name: Str) -> Customer {
   (trader, signed_out, supervisor) = (joined(name), joined("old-{name}"), signed_in("admin"))
   expect signed_out.post("/_calls/sign_out", "").status() == 204
+  change_post(busia)
   (keeper, _) = invited("keeper-{name}", :keeper)
   (leaver, leaver_id) = invited("left-{name}", :keeper)
   Customer {
     people: [trader],
     staff: [copy supervisor, copy keeper],
-    staff_only: ["/_calls/people/*", "/_calls/keeper/*"],
-    refused: [(signed_out, "/_calls/account/me"), (keeper, "/_calls/people/*")],
+    staff_only: ["/_calls/people/*", "/_calls/setup/*", "/_calls/keeper/*"],
+    refused: [(signed_out, "/_calls/account/me"), (keeper, "/_calls/people/* /_calls/setup/*")],
     leavers: [(leaver, supervisor.new_call(Server.people.set_disabled(leaver_id, true)))],
   }
 }

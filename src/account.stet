@@ -1,17 +1,27 @@
 // Joining, signing in, and a user's own account.
-import server/backend { Password, Session, User }
+import time
+import server/backend { Now, Password, Session, User }
 import ./account_mail
 import ./consignment { Name }
+import ./days { date_of }
+import ./post { Post }
 import ./roles
 import ./roles { Role }
 import ./state { database, State }
 
 pub fn name_of(db: State, user_id: Str) -> Text { db.names.get(user_id) else "" }
 
-pub data Me { name: Text, role: Role }
+// Who is signed in, where, and on what day.
+pub data Me { name: Text, role: Role, post: Post, is_open: Bool, today: time.Date }
 
-export query me(user: User, db: State) -> Me {
-  Me { name: name_of(db, user.id), role: roles.with_rank(user.role) }
+export query me(user: User, db: State, now: Now) -> Me {
+  Me {
+    name: name_of(db, user.id),
+    role: roles.with_rank(user.role),
+    post: db.post,
+    is_open: db.is_open,
+    today: date_of(db.post.day_at(now)),
+  }
 }
 
 // The page calls this twice: the first call mails a code, and the second brings it. Without that, a

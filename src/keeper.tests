@@ -2,12 +2,11 @@ import server/scenarios
 import ./main { play }
 import ./people { invited }
 import ./roles { Role }
-
-const maize = Details { goods: "Maize", bound_for: :second, trader_name: "Tia" }
+import ./scenes { maize, open_shed }
 
 test "the keeper's entries are numbered in order" with scenarios {
   play(() => {
-    (keeper, _) = invited("kofi", :keeper)
+    keeper = open_shed()
     expect keeper.send(Server.keeper.log(maize)) == 1
     expect keeper.send(Server.keeper.log(maize)) == 2
   })

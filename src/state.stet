@@ -5,10 +5,14 @@ import server/private_rows { Private }
 import server/saved_state
 import server/store
 import ./consignment { Consignment, Name }
+import ./post { Post }
 import ./roles
 import ./roles { Role }
 
 pub type State {
+  pub post: Post = Post {},
+  pub is_open: Bool = false,  // whether a supervisor has set up the post
+
   // By account id. These are shown to others, and email addresses aren't.
   pub names: store.Table<Text, Name> = store.Table(),
 
@@ -38,7 +42,7 @@ pub State is saved_state.Stored {
   // This runs after every change, whichever mutation, job or sign-up made it. If a rule is broken,
   // nothing is saved. Each `proved require` also has `stet prove` show that no mutation breaks it.
   fn rules(before: State, after: State, edit tx: saved_state.Tx) {
-    State { names, consignments } = after
+    State { post, is_open, names, consignments } = after
     role = roles.with_rank(tx.role)
 
     only_own_name = names.all_changes(before.names, (member_id, _, _) => member_id == tx.user_id)
@@ -46,6 +50,9 @@ pub State is saved_state.Stored {
       "only a supervisor sets someone else's name",
       only_own_name or role is :supervisor,
     )
+
+    is_same_post = post == before.post and is_open == before.is_open
+    tx.guard_rule("only a supervisor changes the post", is_same_post or role is :supervisor)
 
     by_keeper = consignments.all_changes(before.consignments, (_, _, _) => role is :keeper)
     kept_by_keeper = tx.keeps_rule("only a keeper logs goods", by_keeper)

@@ -21,3 +21,7 @@ test "only a keeper logs goods" (role: Role) {
   logged = Private("", Consignment { details })
   expect is_allowed(role, db => db.consignments.put(1, logged)) == (role is :keeper)
 }
+
+test "only a supervisor changes the post" (role: Role) {
+  expect is_allowed(role, db => db.post.tariff.free_days = 0) == (role is :supervisor)
+}

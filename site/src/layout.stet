@@ -31,16 +31,19 @@ pub view Shell(children: view()) in Layout {
 
   <div class="shell">
     <header>
-      <a class="brand" href="/"><Icon name={icons.warehouse}/>"Holding Shed"</a>
+      <a class="brand" href="/"><Icon name={icons.warehouse}/>{@me.post.name}</a>
       <nav>
         if @me.role is :supervisor {
           <a href="/people" aria-current={current("people")}><Icon name={icons.users}/>"People"</a>
+          <a href="/settings" aria-current={current("settings")}>
+            <Icon name={icons.settings}/>"Settings"
+          </a>
         }
       </nav>
       <div class="row">
         <a class="me" href="/account" aria-label="Your account">
           <Avatar name={@me.name}/>
-          <span class="wide-only">{@me.name} <small>{words.role(@me.role)}</small></span>
+          <span class="wide-only">{@me.name} <small>{words.role(@me.post, @me.role)}</small></span>
         </a>
         <button
           class="ghost icon"

@@ -1,12 +1,15 @@
 // Where the keeper logs goods as they come in.
 import editing { Draft }
 import widgets/toasts
+import ../../src/account
 import ../../src/consignment { Details }
 import ../../src/keeper
 import ../../src/roles { Country }
 import ./layout { Field, Shell }
+import ./words
 
 view LogScreen() at "/" in Shell {
+  live me = await Server.account.me()
   var draft = Draft<Details>.blank()
 
   <title>"Log goods"</title>
@@ -27,7 +30,9 @@ view LogScreen() at "/" in Shell {
       "Bound for"
       <select value={edit @draft.bound_for} required>
         <option value="">"Choose a country"</option>
-        for country in Country.all { <option value={country.name}>{country.name}</option> }
+        for country in Country.all {
+          <option value={country.name}>{words.country(@me.post, country)}</option>
+        }
       </select>
     </label>
     <Field label="Vehicle" value={edit @draft.vehicle}/>

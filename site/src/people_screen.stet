@@ -5,7 +5,9 @@ import extra/data_table { DataTable }
 import widgets/dialog
 import widgets/menus
 import widgets/toasts
+import ../../src/account
 import ../../src/people { Person }
+import ../../src/post { Post }
 import ../../src/roles { Role }
 import ./layout { Field, Shell }
 import ./words
@@ -19,10 +21,11 @@ fn status(person: Person) -> Text {
 }
 
 view PeopleScreen() at "/people" in Shell {
+  live me = await Server.account.me()
   live everyone = await Server.people.list()
   live rows = @everyone.map(person => PersonRow {
     person,
-    role: words.role(person.role),
+    role: words.role(@me.post, person.role),
     status: status(person),
   })
 
@@ -49,14 +52,16 @@ view PeopleScreen() at "/people" in Shell {
       if field != "actions" {
         {@table.cell_text(row, field)}
       } else if row.person.may_change {
-        <PersonMenu person={row.person}/>
+        <PersonMenu post={@me.post} person={row.person}/>
       }
     }
   </DataTable>
-  if @is_inviting { <InviteDialog on.close={@is_inviting = false}/> }
+  if @is_inviting {
+    <InviteDialog post={@me.post} on.close={@is_inviting = false}/>
+  }
 }
 
-view PersonMenu(person: Person) {
+view PersonMenu(post: Post, person: Person) {
   <menus.Menu class="ghost icon small" aria-label="Change {person.email}">
     view label() { <Icon name={icons.ellipsis}/> }
     for role in Role.all {
@@ -64,7 +69,7 @@ view PersonMenu(person: Person) {
         checked={role == person.role}
         on.click={await Server.people.set_role(person.id, role)}
       >
-        {words.role(role)}
+        {words.role(post, role)}
       </menus.RadioItem>
     }
     <hr/>
@@ -79,7 +84,7 @@ view PersonMenu(person: Person) {
   </menus.Menu>
 }
 
-view InviteDialog(on.close) {
+view InviteDialog(post: Post, on.close) {
   <dialog.Dialog aria-label="Invite someone" on.close={on.close()}>
     <form
       on.submit={
@@ -94,7 +99,7 @@ view InviteDialog(on.close) {
       <label>
         "Their role"
         <select name="role">
-          for role in Role.all { <option value={role}>{words.role(role)}</option> }
+          for role in Role.all { <option value={role}>{words.role(post, role)}</option> }
         </select>
       </label>
       <small class="hint">"A supervisor can demote or disable any other, including you."</small>
