@@ -1,5 +1,8 @@
 // One entry in the shed's register.
+import ./days { Day }
+import ./hold { Hold }
 import ./roles { Country }
+import ./tariff { Tariff }
 
 // A form shows the message that follows each `where`.
 pub type Name = Text
@@ -21,4 +24,9 @@ pub data Details {
   phone: ShortText = "",
 }
 
-pub data Consignment { details: Details }
+pub data Consignment {
+  details: Details,
+  arrived: Day,
+  tariff: Tariff,          // as it was when the goods were logged
+  holds: List<Hold> = [],  // in the order that they were placed
+}

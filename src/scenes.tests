@@ -1,9 +1,11 @@
 // The post and the people that the scenes share. A scene starts on Monday, March 1, 2027, at noon
 // at the post.
 import calls { Edit }
+import time
 import server/scenarios { TestClient }
 import ./account { signed_in }
 import ./consignment { Details }
+import ./keeper
 import ./people { invited }
 import ./post { Post }
 import ./setup
@@ -31,4 +33,11 @@ pub fn change_post(wanted: Post) {
 pub fn open_shed() -> TestClient {
   change_post(busia)
   invited("kofi", :keeper).0
+}
+
+pub fn march(day: Int) -> time.Date { time.Date.of(2027, 3, day) else panic("no such day") }
+
+// Logs goods that have arrived today, and returns their number.
+pub fn log_goods(by_keeper: TestClient, details: Details = maize) -> Int {
+  by_keeper.send(Server.keeper.log(details, by_keeper.send(Server.account.me()).today))
 }

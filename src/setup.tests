@@ -1,18 +1,17 @@
 import test_tabs
 import server/scenarios { wait }
 import ./account { signed_in }
-import ./keeper
 import ./main { play }
 import ./people { invited }
 import ./roles { Role }
-import ./scenes { busia, change_post, maize, open_shed }
+import ./scenes { busia, change_post, log_goods, open_shed }
 
 with scenarios
 
 test "the shed opens once the supervisor has set it up" with test_tabs {
   play(() => {
     (kofi, _) = invited("kofi", :keeper)
-    expect kofi.send(Server.keeper.log(maize)) fails e and e.message.contains("set up the post")
+    expect log_goods(kofi) fails e and e.message.contains("set up the post")
 
     tab = signed_in("admin").open_tab("/settings")
     tab.type("Name of the shed", "Busia Joint Shed")
@@ -26,7 +25,7 @@ test "the shed opens once the supervisor has set it up" with test_tabs {
     tab.click("Open the shed")
 
     expect kofi.send(Server.account.me()).post == busia
-    expect kofi.send(Server.keeper.log(maize)) == 1
+    expect log_goods(kofi) == 1
   })
 }
 
@@ -49,7 +48,7 @@ test "the date changes at midnight at the post" {
 
 test "once goods are logged, the currency stays, and a new zone can't move the date" {
   play(() => {
-    _ = open_shed().send(Server.keeper.log(maize))
+    _ = log_goods(open_shed())
     expect change_post(Post { ..busia, currency: "KES" }) fails e and e.field == "currency"
     expect change_post(Post { ..busia, zone: "Pacific/Honolulu" }) fails e and e.field == "zone"
     expect change_post(Post { ..busia, zone: "Nowhere" }) fails e and e.field == "zone"

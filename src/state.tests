@@ -18,7 +18,7 @@ test "only a supervisor sets someone else's name" (role: Role) {
 
 test "only a keeper logs goods" (role: Role) {
   details = Details { goods: "Maize", bound_for: :second, trader_name: "Tia" }
-  logged = Private("", Consignment { details })
+  logged = Private("", Consignment { details, arrived: 0, tariff: Post {}.tariff })
   expect is_allowed(role, db => db.consignments.put(1, logged)) == (role is :keeper)
 }
 

@@ -35,6 +35,7 @@ view LogScreen() at "/" in Shell {
         }
       </select>
     </label>
+    <Field label="Arrived" name="arrived" type="date" value="{@me.today}" required/>
     <Field label="Vehicle" value={edit @draft.vehicle}/>
     <Field label="Trader's name" value={edit @draft.trader_name} required/>
     <Field label="Phone" type="tel" value={edit @draft.phone}/>

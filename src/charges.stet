@@ -1,0 +1,70 @@
+// Which days are charged, and what they add up to. A bill goes through the days, and not through
+// the holds, so holds that overlap can't count a day twice.
+import ./consignment { Consignment }
+import ./days { Day }
+import ./tariff { Money }
+
+pub table DayKind | is_charged: Bool {
+  free            | false
+  office          | false
+  unexamined      | false  // No officer had placed a hold yet.
+  trader          | true
+  uncollected     | true  // Every hold had been lifted, but the goods were left in the shed.
+}
+
+pub fn kind_of(goods: Consignment, day: Int) -> DayKind {
+  spec is_free = day < goods.arrived + goods.tariff.free_days
+  spec waited_on_office = any hold in goods.holds { hold.waited_on(:office, day) }
+  spec waited_on_trader = any hold in goods.holds { hold.waited_on(:trader, day) }
+  spec follows_a_lift = any hold in goods.holds { hold.lifted_on is some(lifted) and lifted < day }
+  claim result.is_charged
+    == (not is_free and not waited_on_office and (waited_on_trader or follows_a_lift))
+
+  // The harm, in terms of the saved dates alone: nobody pays for a day that an office took.
+  claim every hold in goods.holds {
+    if hold.waiting_on is :office and hold.since <= day and (hold.lifted_on else day) >= day {
+      not result.is_charged
+    }
+  }
+
+  claim every hold in goods.holds {
+    every wait in hold.earlier {
+      if wait.party is :office and wait.first <= day <= wait.last { not result.is_charged }
+    }
+  }
+
+  if day < goods.arrived + goods.tariff.free_days { return :free }
+  if goods.holds.any(hold => hold.waited_on(:office, day)) { return :office }
+  if goods.holds.any(hold => hold.waited_on(:trader, day)) { return :trader }
+  if goods.holds.any(hold => (hold.lifted_on else day) < day) { :uncollected } else { :unexamined }
+}
+
+// One kind for each day in the shed, from the day of arrival through `last`.
+pub fn kinds_through(goods: Consignment, last: Day) -> List<DayKind> {
+  claim result.size == max(0, last - goods.arrived + 1)
+  claim every i in 0..result.size { result[i] == kind_of(goods, goods.arrived + i) }
+
+  List.filled_by(max(0, last - goods.arrived + 1), i => kind_of(goods, goods.arrived + i))
+}
+
+pub data Bill { days: Int, amount: Money }
+
+pub fn bill_through(goods: Consignment, last: Day) -> Bill {
+  claim result.days == kinds_through(goods, last).count(kind => kind.is_charged)
+  claim result.amount.units == goods.tariff.rate.units * goods.details.spaces * result.days
+
+  // The harm: however many holds there are, nobody pays for more days than the goods have spent in
+  // the shed since their free period.
+  claim 0 <= result.days <= max(0, last - goods.arrived + 1 - goods.tariff.free_days)
+
+  var days = 0
+  for passed, kind in kinds_through(goods, last) {
+    invariant 0 <= days <= max(0, passed - goods.tariff.free_days)
+
+    if kind.is_charged { days += 1 }
+  }
+
+  Bill { days, amount: daily_charge(goods) * days }
+}
+
+pub fn daily_charge(goods: Consignment) -> Money { goods.tariff.rate * goods.details.spaces }

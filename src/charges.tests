@@ -1,0 +1,117 @@
+import ./consignment { Details }
+import ./hold { Hold, Party }
+import ./roles { Country }
+import ./tariff { Tariff }
+
+// Goods that arrive on day 1, and cost 10 a day.
+fn goods_with(free_days: Int, holds: List<Hold>) -> Consignment {
+  details = Details { goods: "Maize", spaces: 4, bound_for: :second, trader_name: "Tia" }
+  Consignment { details, arrived: 1, tariff: Tariff { free_days, rate: 2.50 }, holds }
+}
+
+fn held(country: Country, waiting_on: Party, since: Day, lifted_on: Day?) -> Hold {
+  Hold { country, subject: "Permit", waiting_on, since, lifted_on }
+}
+
+// A letter for each day, which is a capital if the day is charged.
+fn strip(goods: Consignment, last: Day) -> Text {
+  kinds_through(goods, last).map(kind => Text(letter(kind))).join("")
+}
+
+table letter(kind: DayKind) -> Str {
+  :free        => "f"
+  :office      => "o"
+  :unexamined  => "-"
+  :trader      => "T"
+  :uncollected => "U"
+}
+
+test "the free period begins on the day of arrival" {
+  expect strip(goods_with(3, [held(:first, :trader, 1, none)]), 5) == "fffTT"
+  expect strip(goods_with(0, [held(:first, :trader, 1, none)]), 2) == "TT"
+}
+
+test "holds that overlap count each day once" {
+  goods = goods_with(1, [held(:first, :trader, 1, 4), held(:second, :trader, 3, 6)])
+  expect strip(goods, 6) == "fTTTTT"
+  expect bill_through(goods, 6) == Bill { days: 5, amount: 50.00 }
+}
+
+test "either office's wait frees a day that the trader was also late on" {
+  goods = goods_with(1, [
+    held(:first, :trader, 1, none),
+    held(each(Country.first, :second), :office, 3, 4),
+  ])
+  expect strip(goods, 6) == "fTooTT"
+}
+
+test "the day that a hold changes hands isn't charged, whichever way it goes" {
+  var hold = held(:first, :trader, 1, none)
+  hold.pass_to(:office, 3, 3)
+  hold.pass_to(:trader, 5, 5)
+  expect strip(goods_with(0, [hold]), 6) == "TToooT"
+}
+
+test "days before the first hold aren't charged, and days after the last are" {
+  expect strip(goods_with(1, []), 4) == "f---"
+  expect strip(goods_with(1, [held(:first, :office, 3, 4)]), 6) == "f-ooUU"
+  expect strip(goods_with(0, [held(:first, :trader, 1, 1), held(:second, :office, 4, none)]), 5)
+    == "TUUoo"
+}
+
+test "a clock that's set back to before the arrival gives an empty bill" {
+  expect bill_through(goods_with(0, [held(:first, :trader, 1, none)]), -3).days == 0
+}
+
+type Slot = Int where 0 <= it < 4
+type FewDays = Int where 0 <= it <= 3
+type Step = sleep | place(Party) | pass(Slot, Party) | lift(Slot)
+
+// A clerk who keeps no dates. He watches who is being waited on, and chalks up each day as it ends.
+data Clerk {
+  free_left: Int,
+  waiting: List<Party?> = [],
+  seen_today: List<Party> = [],
+  chalked: Int = 0,
+}
+
+fn Clerk.end_day(edit self) {
+  if @free_left > 0 {
+    @free_left -= 1
+  } else if not @waiting.is_empty() and not @seen_today.has(:office) {
+    @chalked += 1
+  }
+
+  @seen_today = @waiting.filter_map(party => party)
+}
+
+test "the bill matches a clerk's daily tally" (free_days: FewDays, steps: List<Step>) {
+  var goods = goods_with(free_days, []), clerk = Clerk { free_left: free_days }, today: Day = 1
+  for step in steps {
+    match step {
+      :sleep => {
+        clerk.end_day()
+        today += 1
+      }
+      :place(party) => {
+        goods.holds.push(held(:first, party, today, none))
+        clerk.waiting.push(party)
+        clerk.seen_today.push(party)
+      }
+      :pass(slot, party) if slot < goods.holds.size and not goods.holds[slot].is_lifted() => {
+        goods.holds[slot].pass_to(party, today, today)
+        clerk.waiting[slot] = party
+        clerk.seen_today.push(party)
+      }
+      :lift(slot) if slot < goods.holds.size and not goods.holds[slot].is_lifted() => {
+        goods.holds[slot].lifted_on = today
+        clerk.waiting[slot] = none
+      }
+      else => {}
+    }
+  }
+
+  clerk.end_day()
+  expect bill_through(goods, today)
+    == Bill { days: clerk.chalked, amount: Money.units(1000 * clerk.chalked) }
+}
