@@ -1,11 +1,59 @@
 // Who may see and do what. Queries and mutations get their rows from these functions, and don't
 // test the caller themselves.
 import calls
-import server/backend { Tx }
+import server/backend { Tx, User }
+import server/private_rows { Private }
+import ./consignment { Consignment }
 import ./roles
+import ./roles { Country, Role }
+import ./state { State }
 
-pub fn check_keeper(tx: Tx) {
-  if roles.with_rank(tx.role) is not :keeper {
-    fail calls.forbidden("Only the shed keeper can do that.")
+// Who is asking. Only this module can make one, so an export can't ask as someone else.
+pub check Caller { id: Text, role: Role }
+
+pub fn reader(user: User) -> Caller { Caller { id: user.id, role: roles.with_rank(user.role) } }
+pub fn writer(tx: Tx) -> Caller { Caller { id: tx.user_id, role: roles.with_rank(tx.role) } }
+
+// ## Seeing
+
+// Those who work at the post see every entry, and a trader sees their own.
+pub fn open(caller: Caller, stored: Private<Consignment>) -> read Consignment? {
+  from stored
+  claim (result is not none) == (caller.role != :trader or stored.owner == caller.id)
+
+  owner = if caller.role is :trader { caller.id } else { stored.owner }
+  stored.read(private_rows.read_as(owner))
+}
+
+// Someone else's goods get the same answer as a number that isn't in use.
+pub fn goods(db: State, caller: Caller, number: Int) -> Consignment {
+  missing = "There are no goods with that number for you to see."
+  stored = db.consignments.get(number) else fail calls.not_found(missing)
+  open(caller, stored) else fail calls.not_found(missing)
+}
+
+// ## Doing
+
+pub fn Caller.check_keeper(self) {
+  if @role is not :keeper { fail calls.forbidden("Only the shed keeper can do that.") }
+}
+
+// Returns the country that the caller is an officer of.
+pub fn Caller.officer_of(self) -> Country {
+  @role.country() else fail calls.forbidden("Only an officer can place, change or lift a hold.")
+}
+
+// Returns the goods, if the hold at `index` is one that the caller may change or lift.
+pub fn goods_with_own_hold(db: State, caller: Caller, number: Int, index: Int) -> Consignment {
+  country = caller.officer_of()
+  found = goods(db, caller, number)
+  hold = found.holds.get(index) else fail calls.not_found("There's no such hold.")
+  if hold.country != country {
+    fail calls.forbidden(
+      "Only an officer of {db.post.name_of(hold.country)} can change or lift that hold."
+    )
   }
+
+  if hold.is_lifted() { fail calls.invalid("That hold has already been lifted.") }
+  found
 }

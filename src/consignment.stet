@@ -1,6 +1,6 @@
 // One entry in the shed's register.
 import ./days { Day }
-import ./hold { Hold }
+import ./hold { Hold, Note, Party }
 import ./roles { Country }
 import ./tariff { Tariff }
 
@@ -24,9 +24,18 @@ pub data Details {
   phone: ShortText = "",
 }
 
+// The hold at `index` began to wait on someone.
+pub data Turn { index: Int, party: Party, since: Day, note: Note }
+
+pub type Event = logged | placed(Turn) | passed(Turn) | lifted(index: Int)
+
+// A line of the history. `by` is an account's id.
+pub data Entry { at: Moment, by: Text, event: Event }
+
 pub data Consignment {
   details: Details,
   arrived: Day,
   tariff: Tariff,          // as it was when the goods were logged
   holds: List<Hold> = [],  // in the order that they were placed
+  history: List<Entry> = [],
 }

@@ -2,7 +2,6 @@
 import calls
 import time
 import server/backend { Tx }
-import server/private_rows { Private }
 import ./access
 import ./consignment { Consignment, Details }
 import ./days { Day }
@@ -13,7 +12,7 @@ const most_days_late = 14
 
 // Returns the goods' number. No entry is ever deleted, so the register has no gaps.
 export mutation log(edit db: State, edit tx: Tx, details: Details, arrived: time.Date) -> Int {
-  access.check_keeper(tx)
+  access.writer(tx).check_keeper()
   if not db.is_open {
     fail calls.invalid("The supervisor has to set up the post first.")
   }
@@ -21,7 +20,8 @@ export mutation log(edit db: State, edit tx: Tx, details: Details, arrived: time
   check_arrival(arrived.day_number(), db.post.day_at(tx.now))
   goods = Consignment { details, arrived: arrived.day_number(), tariff: db.post.tariff }
   number = db.consignments.size() + 1
-  db.consignments.insert(number, Private("", goods))
+  if db.consignments.has(number) { panic("the register has a gap") }
+  db.record(tx, number, goods, :logged)
   number
 }
 

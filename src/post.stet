@@ -3,6 +3,7 @@ import json { Json }
 import tzdata
 import ./consignment { Name }
 import ./days { Day }
+import ./roles { Country }
 import ./tariff { Tariff }
 
 pub type CountryName = Text
@@ -28,4 +29,8 @@ pub Post is Json
 pub fn Post.day_at(self, moment: Moment) -> Day {
   zone = tzdata.load(@zone) else panic("a zone is checked before it's saved")
   zone.to_local(moment).date.day_number()
+}
+
+pub fn Post.name_of(self, country: Country) -> Text {
+  if country is :first { @first_country } else { @second_country }
 }

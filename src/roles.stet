@@ -25,3 +25,9 @@ pub table with_rank(rank: Int) -> Role {
 }
 
 claim every role: Role { with_rank(role.rank()) == role }
+
+pub table Role.country(self) -> Country? {
+  :first_officer  => :first
+  :second_officer => :second
+  else            => none
+}

@@ -3,7 +3,9 @@ import server/backend
 import server/http
 import ./account
 import ./account_mail
+import ./goods
 import ./keeper
+import ./officer
 import ./people
 import ./reset
 import ./setup
@@ -18,7 +20,9 @@ pub fn config() -> http.Config {
 // A file's add_routes serves its queries and mutations.
 pub fn add(edit router: backend.Router) {
   account.add_routes(edit router)
+  goods.add_routes(edit router)
   keeper.add_routes(edit router)
+  officer.add_routes(edit router)
   people.add_routes(edit router)
   reset.add_routes(edit router)
   setup.add_routes(edit router)

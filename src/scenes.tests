@@ -1,14 +1,18 @@
 // The post and the people that the scenes share. A scene starts on Monday, March 1, 2027, at noon
 // at the post.
-import calls { Edit }
+import calls { Edit, Seen }
 import time
 import server/scenarios { TestClient }
 import ./account { signed_in }
 import ./consignment { Details }
+import ./goods
+import ./hold { Party, Subject }
 import ./keeper
+import ./officer { Waiting }
 import ./people { invited }
 import ./post { Post }
 import ./setup
+import ./shown_hold { ShownHold }
 import ./tariff { Tariff }
 
 pub const busia = Post {
@@ -40,4 +44,25 @@ pub fn march(day: Int) -> time.Date { time.Date.of(2027, 3, day) else panic("no 
 // Logs goods that have arrived today, and returns their number.
 pub fn log_goods(by_keeper: TestClient, details: Details = maize) -> Int {
   by_keeper.send(Server.keeper.log(details, by_keeper.send(Server.account.me()).today))
+}
+
+// Returns an officer of Kenya and one of Uganda.
+pub fn officers() -> (TestClient, TestClient) {
+  (invited("wanjiru", :first_officer).0, invited("nakato", :second_officer).0)
+}
+
+pub fn hold_of(viewer: TestClient, number: Int, index: Int) -> ShownHold {
+  viewer.send(Server.goods.sheet(number)).holds[index]
+}
+
+pub fn place_hold(by: TestClient, number: Int, subject: Subject, party: Party) {
+  by.send(Server.officer.place(number, subject, Waiting { party }))
+}
+
+pub fn pass_hold(by: TestClient, number: Int, index: Int, party: Party) {
+  by.send(Server.officer.pass(Seen.of(hold_of(by, number, index)), Waiting { party }))
+}
+
+pub fn lift_hold(by: TestClient, number: Int, index: Int) {
+  by.send(Server.officer.lift(Seen.of(hold_of(by, number, index))))
 }

@@ -4,10 +4,11 @@ import server/members
 import server/private_rows { Private }
 import server/saved_state
 import server/store
-import ./consignment { Consignment, Name }
+import ./consignment { Consignment, Entry, Event, Name }
 import ./post { Post }
 import ./roles
 import ./roles { Role }
+import ./rules
 
 pub type State {
   pub post: Post = Post {},
@@ -21,6 +22,18 @@ pub type State {
 }
 
 pub State is store.Tables
+
+// Saves the goods, with a line in their history that says what has just happened to them.
+pub fn State.record(
+  edit self,
+  tx: saved_state.Tx,
+  number: Int,
+  take goods: Consignment,
+  event: Event,
+) {
+  goods.history.push(Entry { at: tx.now, by: tx.user_id, event })
+  @consignments.put(number, Private("", goods))
+}
 
 pub const database = saved_state.Database<State>.new()
 
@@ -54,8 +67,51 @@ pub State is saved_state.Stored {
     is_same_post = post == before.post and is_open == before.is_open
     tx.guard_rule("only a supervisor changes the post", is_same_post or role is :supervisor)
 
-    by_keeper = consignments.all_changes(before.consignments, (_, _, _) => role is :keeper)
-    kept_by_keeper = tx.keeps_rule("only a keeper logs goods", by_keeper)
-    proved require kept_by_keeper
+    logged_by_keeper = consignments.all_changes(before.consignments, (_, was, now) => {
+      now is some(row)
+        and (was is not none or (role is :keeper and rules.is_fresh(inside(row), post)))
+    })
+
+    kept_logging =
+      tx.keeps_rule("only a keeper logs goods, and nobody deletes them", logged_by_keeper)
+    proved require kept_logging
+
+    same_terms = all_edits(before, after, rules.keeps_terms)
+    kept_terms = tx.keeps_rule("goods keep their tariff and their arrival", same_terms)
+    proved require kept_terms
+
+    same_history = all_edits(before, after, rules.keeps_history)
+    kept_history = tx.keeps_rule("the history is never changed", same_history)
+    proved require kept_history
+
+    same_holds = all_edits(before, after, rules.keeps_holds)
+    kept_holds = tx.keeps_rule("a hold is never removed, and stays lifted", same_holds)
+    proved require kept_holds
+
+    own_holds = all_edits(before, after, (was, now) => rules.touches_only_own_holds(was, now, role))
+    kept_own_holds = tx.keeps_rule("only a country's officers touch its holds", own_holds)
+    proved require kept_own_holds
+
+    fair_past = all_edits(
+      before,
+      after,
+      (was, now) => rules.adds_no_past_charge(was, now, post.day_at(tx.now)),
+    )
+    kept_past = tx.keeps_rule("nothing adds a charge for an earlier day", fair_past)
+    proved require kept_past
   }
+}
+
+// Tests each entry that a change has edited, as it was and as it is now.
+fn all_edits(before: State, after: State, is_fair: fn(Consignment, Consignment) -> Bool) -> Bool {
+  after.consignments.all_changes(before.consignments, (_, old_row, new_row) => {
+    (some(was), some(now)) = (old_row, new_row) else return true
+    is_fair(inside(was), inside(now))
+  })
+}
+
+fn inside(row: Private<Consignment>) -> read Consignment {
+  from row
+
+  row.read(private_rows.read_as(row.owner)) else panic("a row's owner can read it")
 }

@@ -1,14 +1,38 @@
 // These tests break each rule in `State.rules` on purpose. The mutations never do, so nothing else
 // would notice if a rule were weakened or removed.
-import ./consignment { Details }
+import ./hold { Hold }
+import ./scenes { maize }
+
+const today = 9
+
+// Goods that arrived on day 0. The first country's hold is open, and the second's is lifted.
+fn held_goods() -> Consignment {
+  holds: List<Hold> = [
+    Hold { country: :first, subject: "Lab test", waiting_on: :office, since: 0 },
+    Hold { country: :second, subject: "Permit", waiting_on: :trader, since: 0, lifted_on: 1 },
+  ]
+  history: List<Entry> = [Entry { at: Moment.epoch(), by: "kofi", event: :logged }]
+  Consignment { details: maize, arrived: 0, tariff: Post {}.tariff, holds, history }
+}
 
 // Returns whether the rules let Ann make this edit, if she has this role.
-fn is_allowed(role: Role, make_edit: fn(edit State)) -> Bool {
-  before = State {}
-  var after = copy before, tx = saved_state.fake_tx("ann", Moment.epoch(), role.rank())
+fn is_allowed(role: Role, make_edit: fn(edit State), start: Consignment = held_goods()) -> Bool {
+  var before = State {}
+  before.consignments.put(1, Private("", start))
+  var after = copy before
+  var tx = saved_state.fake_tx("ann", Moment.epoch() + 24h * today, role.rank())
   make_edit(edit after)
   saved_state.run_rules(before, after, edit tx)
   tx.broken_rule is none
+}
+
+// Returns the roles that the rules let make this edit to the goods.
+fn who_may(make_edit: fn(edit Consignment), start: Consignment = held_goods()) -> List<Role> {
+  var edited = copy start
+  make_edit(edit edited)
+  Role.all.filter(
+    role => is_allowed(role, db => db.consignments.put(1, Private("", edited)), start: start)
+  )
 }
 
 test "only a supervisor sets someone else's name" (role: Role) {
@@ -16,12 +40,43 @@ test "only a supervisor sets someone else's name" (role: Role) {
   expect is_allowed(role, db => db.names.put("bo", "Bo")) == (role is :supervisor)
 }
 
-test "only a keeper logs goods" (role: Role) {
-  details = Details { goods: "Maize", bound_for: :second, trader_name: "Tia" }
-  logged = Private("", Consignment { details, arrived: 0, tariff: Post {}.tariff })
-  expect is_allowed(role, db => db.consignments.put(1, logged)) == (role is :keeper)
-}
-
 test "only a supervisor changes the post" (role: Role) {
   expect is_allowed(role, db => db.post.tariff.free_days = 0) == (role is :supervisor)
+}
+
+test "only a keeper logs goods, with no holds and at the post's tariff" (role: Role) {
+  var fresh = Consignment { ..held_goods(), holds: [] }
+  expect is_allowed(role, db => db.consignments.put(2, Private("", fresh))) == (role is :keeper)
+  expect not is_allowed(role, db => db.consignments.put(2, Private("", held_goods())))
+  fresh.tariff.rate = 0
+  expect not is_allowed(role, db => db.consignments.put(2, Private("", fresh)))
+}
+
+test "no entry is deleted, and its history isn't changed" (role: Role) {
+  expect not is_allowed(role, db => db.consignments.remove(1))
+  expect who_may(goods => goods.history.clear()).is_empty()
+  expect who_may(goods => goods.history[0].by = "bo").is_empty()
+}
+
+test "goods keep their tariff and their arrival" {
+  expect who_may(goods => goods.tariff.rate = 9.00).is_empty()
+  expect who_may(goods => goods.arrived = 1).is_empty()
+}
+
+test "only a country's own officers place, change or lift its holds" {
+  expect who_may(goods => goods.holds[0].lifted_on = today) == [Role.first_officer]
+  expect who_may(goods => goods.holds[0].pass_to(:trader, today, today)) == [Role.first_officer]
+  another = Hold { country: :second, subject: "Duty", waiting_on: :trader, since: today }
+  expect who_may(goods => goods.holds.push(another)) == [Role.second_officer]
+}
+
+test "a hold isn't removed, taken over by the neighbor, or brought back once it's lifted" {
+  expect who_may(goods => goods.holds.truncate(1)).is_empty()
+  expect who_may(goods => goods.holds[0].country = :second).is_empty()
+  expect who_may(goods => goods.holds[1].lifted_on = none).is_empty()
+}
+
+test "an office can't blame its past days on the trader" {
+  expect who_may(goods => goods.holds[0].waiting_on = :trader).is_empty()
+  expect who_may(goods => goods.holds[0].lifted_on = today - 2).is_empty()
 }

@@ -1,0 +1,76 @@
+// What an officer does: places a hold, says who it's waiting on, and lifts it.
+import calls { Seen }
+import time
+import server/backend { Tx }
+import ./access
+import ./consignment { Consignment, Turn }
+import ./days { Day }
+import ./hold { Hold, Note, Party, Subject }
+import ./shown_hold { ShownHold }
+import ./state { State }
+
+// Who a hold is to wait on. An office's wait can be dated back, and otherwise it begins today.
+pub data Waiting { party: Party, since: time.Date? = none, note: Note = "" }
+
+export mutation place(
+  edit db: State,
+  edit tx: Tx,
+  number: Int,
+  subject: Subject,
+  waiting: Waiting,
+) {
+  caller = access.writer(tx)
+  country = caller.officer_of()
+  var goods = access.goods(db, caller, number)
+  Waiting { party, note, .. } = waiting
+  since = first_day(waiting, goods.arrived, db.post.day_at(tx.now))
+
+  index = goods.holds.size
+  goods.holds.push(Hold { country, subject, note, waiting_on: party, since })
+  db.record(tx, number, goods, :placed(Turn { index, party, since, note }))
+}
+
+export mutation pass(edit db: State, edit tx: Tx, seen: Seen<ShownHold>, waiting: Waiting) {
+  ShownHold { number, index, .. } = seen.value
+  var goods = goods_as_seen(db, tx, seen)
+  Waiting { party, note, .. } = waiting
+  today = db.post.day_at(tx.now)
+  since = first_day(waiting, goods.arrived, today)
+
+  goods.holds[index].pass_to(party, since, today)
+  goods.holds[index].note = note
+  db.record(tx, number, goods, :passed(Turn { index, party, since, note }))
+}
+
+export mutation lift(edit db: State, edit tx: Tx, seen: Seen<ShownHold>) {
+  ShownHold { number, index, .. } = seen.value
+  var goods = goods_as_seen(db, tx, seen)
+  goods.holds[index].lifted_on = db.post.day_at(tx.now)
+  db.record(tx, number, goods, :lifted(index))
+}
+
+fn goods_as_seen(db: State, tx: Tx, seen: Seen<ShownHold>) -> Consignment {
+  ShownHold { number, index, .. } = seen.value
+  goods = access.goods_with_own_hold(db, access.writer(tx), number, index)
+  seen.check_unchanged(ShownHold(number, goods, index))
+  goods
+}
+
+// An office can own up to a delay afterward, but a trader is never blamed for days before they were
+// asked.
+fn first_day(waiting: Waiting, arrived: Day, today: Day) -> Day {
+  claim if succeeds {
+    result <= today and (waiting.party is :office or result == today)
+  }
+
+  since = (waiting.since else return today).day_number()
+  if waiting.party is :trader and since != today {
+    fail calls.invalid("A wait on the trader can only begin today.", field: "since")
+  }
+
+  if since < arrived or since > today {
+    fail calls.invalid("Choose a day from the goods' arrival to today.", field: "since")
+  }
+
+  since
+}

@@ -1,0 +1,74 @@
+import tasks
+import server/scenarios { wait }
+import ./main { play }
+import ./people { invited }
+import ./roles { Role }
+import ./scenes { hold_of, lift_hold, log_goods, march, officers, open_shed, pass_hold, place_hold }
+
+with scenarios
+
+test "an officer lifts her own country's hold, even a colleague's, but not the neighbor's" {
+  play(() => {
+    (number, (kenya, uganda)) = (log_goods(open_shed()), officers())
+    place_hold(kenya, number, "Export permit", :trader)
+    expect lift_hold(uganda, number, 0) fails e
+      and e.message == "Only an officer of Kenya can change or lift that hold."
+    expect pass_hold(uganda, number, 0, :office) fails e and e.kind is :forbidden
+
+    // Saying that it's hers doesn't make it so.
+    forged = ShownHold { ..hold_of(uganda, number, 0), country: :second }
+    expect uganda.send(Server.officer.lift(Seen.of(forged))) fails e and e.kind is :forbidden
+
+    lift_hold(invited("colleague", :first_officer).0, number, 0)
+    expect hold_of(kenya, number, 0).lifted_on == march(1)
+    expect pass_hold(kenya, number, 0, :trader) fails e
+      and e.message.contains("already been lifted")
+  })
+}
+
+test "nobody but an officer places or lifts a hold" {
+  play(() => {
+    (number, (kenya, _)) = (log_goods(open_shed()), officers())
+    place_hold(kenya, number, "Export permit", :trader)
+    (other, _) = invited("ann", each(Role.trader, :keeper, :supervisor))
+    expect place_hold(other, number, "Fee", :trader) fails e and e.kind is :forbidden
+    lifting = Server.officer.lift(Seen.of(hold_of(kenya, number, 0)))
+    expect other.send(lifting) fails e and e.kind is :forbidden
+  })
+}
+
+test "an office's wait can be dated back as far as the arrival, and a trader's not at all" {
+  play(() => {
+    (kofi, (kenya, _)) = (open_shed(), officers())
+    wait(24h)
+    number = log_goods(kofi)
+    wait(72h)
+    (party, day) = each((Party.trader, 4), (:office, 1), (:office, 6))
+    refused = Server.officer.place(number, "Test", Waiting { party, since: march(day) })
+    expect kenya.send(refused) fails e and e.field == "since"
+
+    kenya.send(Server.officer.place(number, "Test", Waiting { party: :office, since: march(2) }))
+    expect hold_of(kenya, number, 0).since == march(2)
+  })
+}
+
+test "a hold that has changed hands and come back can't be lifted from an old screen" {
+  play(() => {
+    (number, (kenya, _)) = (log_goods(open_shed()), officers())
+    place_hold(kenya, number, "Lab test", :office)
+    seen = Seen.of(hold_of(kenya, number, 0))
+    pass_hold(kenya, number, 0, :trader)
+    pass_hold(kenya, number, 0, :office)
+    expect kenya.send(Server.officer.lift(seen)) fails e and e.code == "changed_elsewhere"
+  })
+}
+
+test "holds that both countries place at the same moment are both kept" {
+  play(() => {
+    (number, (kenya, uganda)) = (log_goods(open_shed()), officers())
+    both = [copy kenya, uganda]
+    placing = Server.officer.place(number, "Permit", Waiting { party: :trader })
+    _ = simulate(only: [], () => tasks.map_index(2, i => both[i].post_call(placing)))
+    expect hold_of(kenya, number, 0).country != hold_of(kenya, number, 1).country
+  })
+}

@@ -1,0 +1,47 @@
+// How an entry in the register may change. `State.rules` holds every change to these. Each takes
+// the entry as it `was`, and as it is `now`.
+import ./charges { kind_of }
+import ./consignment { Consignment }
+import ./days { Day }
+import ./hold { Hold }
+import ./post { Post }
+import ./roles { Country, Role }
+
+// This doesn't call `Role.country`, so that a slip there would break a rule.
+table serves(role: Role, country: Country) -> Bool {
+  :first_officer  | :first  => true
+  :second_officer | :second => true
+  _               | _       => false
+}
+
+pub fn is_fresh(now: Consignment, post: Post) -> Bool {
+  now.holds.is_empty() and now.tariff == post.tariff
+}
+
+pub fn keeps_terms(was: Consignment, now: Consignment) -> Bool {
+  now.arrived == was.arrived and now.tariff == was.tariff
+}
+
+pub fn keeps_history(was: Consignment, now: Consignment) -> Bool {
+  was.history.size <= now.history.size
+    and every i in 0..was.history.size { now.history[i] == was.history[i] }
+}
+
+pub fn keeps_holds(was: Consignment, now: Consignment) -> Bool {
+  was.holds.size <= now.holds.size and every i in 0..was.holds.size {
+    now.holds[i].country == was.holds[i].country
+      and (was.holds[i].lifted_on is none or now.holds[i] == was.holds[i])
+  }
+}
+
+pub fn touches_only_own_holds(was: Consignment, now: Consignment, role: Role) -> Bool {
+  every i in 0..now.holds.size {
+    serves(role, now.holds[i].country) or (i < was.holds.size and now.holds[i] == was.holds[i])
+  }
+}
+
+pub fn adds_no_past_charge(was: Consignment, now: Consignment, today: Day) -> Bool {
+  every day in was.arrived..today {
+    kind_of(was, day).is_charged or not kind_of(now, day).is_charged
+  }
+}

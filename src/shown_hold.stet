@@ -1,0 +1,39 @@
+// A hold as the page shows it.
+import time
+import ./consignment { Consignment }
+import ./days { date_of }
+import ./hold { Party }
+import ./roles { Country }
+
+// The page passes this back with each decision, which is refused if the hold has changed since.
+// `turn` tells apart a hold that has changed hands and come back.
+pub data ShownHold {
+  number: Int,
+  index: Int,
+  turn: Int,
+  country: Country,
+  subject: Text,
+  note: Text,
+  waiting_on: Party,
+  since: time.Date,
+  lifted_on: time.Date?,
+}
+
+pub fn ShownHold.new(number: Int, goods: Consignment, index: Int) -> ShownHold {
+  hold = goods.holds[index]
+  ShownHold {
+    number,
+    index,
+    turn: hold.earlier.size,
+    country: hold.country,
+    subject: hold.subject,
+    note: hold.note,
+    waiting_on: hold.waiting_on,
+    since: date_of(hold.since),
+    lifted_on: hold.lifted_on.map(day => date_of(day)),
+  }
+}
+
+pub fn all_of(number: Int, goods: Consignment) -> List<ShownHold> {
+  List.filled_by(goods.holds.size, index => ShownHold(number, goods, index))
+}
