@@ -1,14 +1,19 @@
 // Everything about one consignment.
-import server/backend { User }
+import server/backend { Now, User }
 import ./access
 import ./consignment { Details }
-import ./shown_hold
-import ./shown_hold { ShownHold }
+import ./history
+import ./history { Line }
+import ./standing { Standing }
 import ./state { State }
 
-pub data Sheet { details: Details, holds: List<ShownHold> }
+pub data Sheet { standing: Standing, details: Details, history: List<Line> }
 
-export query sheet(user: User, db: State, number: Int) -> Sheet {
+export query sheet(user: User, db: State, now: Now, number: Int) -> Sheet {
   goods = access.goods(db, access.reader(user), number)
-  Sheet { details: goods.details, holds: shown_hold.all_of(number, goods) }
+  Sheet {
+    standing: Standing(number, goods, db.post.day_at(now)),
+    details: goods.details,
+    history: history.newest_first(db, goods),
+  }
 }

@@ -1,6 +1,7 @@
 // The post and the people that the scenes share. A scene starts on Monday, March 1, 2027, at noon
 // at the post.
 import calls { Edit, Seen }
+import test_tabs { BrowserTab, css }
 import time
 import server/scenarios { TestClient }
 import ./account { signed_in }
@@ -52,7 +53,7 @@ pub fn officers() -> (TestClient, TestClient) {
 }
 
 pub fn hold_of(viewer: TestClient, number: Int, index: Int) -> ShownHold {
-  viewer.send(Server.goods.sheet(number)).holds[index]
+  viewer.send(Server.goods.sheet(number)).standing.holds[index]
 }
 
 pub fn place_hold(by: TestClient, number: Int, subject: Subject, party: Party) {
@@ -65,4 +66,9 @@ pub fn pass_hold(by: TestClient, number: Int, index: Int, party: Party) {
 
 pub fn lift_hold(by: TestClient, number: Int, index: Int) {
   by.send(Server.officer.lift(Seen.of(hold_of(by, number, index))))
+}
+
+// Reads a list of figures from the page, each as "name: value".
+pub fn figures(tab: BrowserTab, within: Str) -> List<Text> {
+  tab.texts(css("{within} dt, {within} dt + dd")).chunks(2).map(pair => pair.join(": "))
 }

@@ -1,10 +1,16 @@
 // How the page words things, so that every screen says them the same way.
+import locale
+import time
+import ../../src/charges { DayKind }
 import ../../src/post { Post }
 import ../../src/roles { Country, Role }
+import ../../src/tariff { Money }
 
 pub fn country(post: Post, which: Country) -> Text {
   if which is :first { post.first_country } else { post.second_country }
 }
+
+pub fn office(post: Post, which: Country) -> Text { "{country(post, which)}'s office" }
 
 pub fn role(post: Post, which: Role) -> Text {
   match which {
@@ -14,4 +20,20 @@ pub fn role(post: Post, which: Role) -> Text {
     :keeper => "Shed keeper"
     :supervisor => "Supervisor"
   }
+}
+
+// Cents are never rounded away, even in a currency that's usually written without them.
+pub fn money(post: Post, amount: Money) -> Text {
+  locale.money(amount, post.currency, decimals: if amount.units % 100 == 0 { none } else { 2 })
+}
+
+pub fn day(date: time.Date) -> Text { locale.date(date, :month_and_day) }
+pub fn days(count: Int) -> Text { count.with_noun("day", "days") }
+
+pub table day_kind(kind: DayKind) -> Str {
+  :free        => "Free period"
+  :office      => "Waiting on an office"
+  :unexamined  => "Before any hold"
+  :trader      => "Waiting on the trader"
+  :uncollected => "Waiting to be collected"
 }

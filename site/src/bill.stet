@@ -1,0 +1,32 @@
+// What's owed, with every day in the shed accounted for.
+import ../../src/charges { DayKind }
+import ../../src/post { Post }
+import ../../src/standing { Standing }
+import ./words
+
+pub view BillCard(post: Post, standing: Standing) {
+  live spaces = standing.spaces.with_noun("pallet space", "pallet spaces")
+
+  <section class="card stack bill">
+    <h2>"Storage owed"</h2>
+    <div>
+      <p class="amount">{words.money(post, standing.bill.amount)}</p>
+      <p class="muted sum">
+        "{words.days(standing.bill.days)} × {@spaces} × {words.money(post, standing.tariff.rate)}"
+      </p>
+    </div>
+    <dl class="figures">
+      for kind in DayKind.all {
+        count = standing.days.count(day => day.kind == kind)
+        if count > 0 {
+          <div>
+            <dt><span class="swatch day-{kind.name}"></span>{words.day_kind(kind)}</dt>
+            <dd>"{count}"</dd>
+          </div>
+        }
+      }
+      <div class="total"><dt>"Days in the shed"</dt><dd>"{standing.days.size}"</dd></div>
+      <div><dt><b>"Days charged"</b></dt><dd><b>"{standing.bill.days}"</b></dd></div>
+    </dl>
+  </section>
+}

@@ -1,0 +1,77 @@
+// One consignment: what's holding it, what it owes and why, and all that has happened to it.
+import locale
+import ../../src/account
+import ../../src/goods { Sheet }
+import ../../src/history { Line }
+import ../../src/post { Post }
+import ./bill { BillCard }
+import ./day_chart { DayChart }
+import ./hold_card { HoldCard }
+import ./layout { Shell }
+import ./verdict { Verdict }
+import ./words
+
+view GoodsScreen(number: Int) at "/goods/{number}" in Shell {
+  live me = await Server.account.me()
+  live sheet = await Server.goods.sheet(number)
+  live standing = @sheet.standing
+
+  <title>"No. {number}: {@standing.goods}"</title>
+  <header>
+    <hgroup>
+      <h1>{@standing.goods}</h1>
+      <p>"No. {number} · {@sheet.details.trader_name}"</p>
+    </hgroup>
+  </header>
+  <Verdict post={@me.post} standing={@standing}/>
+  <div class="sheet">
+    <div class="stack">
+      <section class="stack">
+        <h2>"Holds"</h2>
+        if @standing.holds.is_empty() { <p class="empty">"No holds have been placed."</p> }
+        for hold in @standing.holds key hold.index { <HoldCard post={@me.post} hold={hold}/> }
+      </section>
+      <DayChart post={@me.post} standing={@standing}/>
+    </div>
+    <div class="stack side-cards">
+      <BillCard post={@me.post} standing={@standing}/>
+      <Particulars post={@me.post} sheet={@sheet}/>
+    </div>
+    <History post={@me.post} lines={@sheet.history}/>
+  </div>
+}
+
+view Particulars(post: Post, sheet: Sheet) {
+  live details = sheet.details
+
+  <section class="card stack">
+    <h2>"Details"</h2>
+    <dl class="figures particulars">
+      <div><dt>"Arrived"</dt><dd>{locale.date(sheet.standing.arrived)}</dd></div>
+      <div><dt>"Bound for"</dt><dd>{words.country(post, @details.bound_for)}</dd></div>
+      if not @details.vehicle.is_blank() {
+        <div><dt>"Vehicle"</dt><dd>{@details.vehicle}</dd></div>
+      }
+      <div><dt>"Trader"</dt><dd>{@details.trader_name}</dd></div>
+      if not @details.phone.is_blank() { <div><dt>"Phone"</dt><dd>{@details.phone}</dd></div> }
+    </dl>
+  </section>
+}
+
+view History(post: Post, lines: [Line]) {
+  <section class="stack">
+    <h2>"History"</h2>
+    <ol class="history">
+      for i, line in lines key lines.size - i {
+        <li>
+          <p>
+            {line.what}
+            if line.dated_back_to is some(day) { ", counted from {words.day(day)}" }
+          </p>
+          if not line.note.is_blank() { <blockquote>{line.note}</blockquote> }
+          <small class="muted">"{line.by} · {locale.date_time(line.at, zone: post.zone)}"</small>
+        </li>
+      }
+    </ol>
+  </section>
+}

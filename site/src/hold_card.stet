@@ -1,0 +1,29 @@
+// One hold, with any buttons that the screen gives it.
+import ../../src/post { Post }
+import ../../src/roles { Country }
+import ../../src/shown_hold { ShownHold }
+import ./words
+
+pub view HoldCard(post: Post, hold: ShownHold, children: view()) {
+  <article class="hold on-{hold.waiting_on.name}" class.lifted={hold.lifted_on is not none}>
+    <div class="hold-text">
+      <div class="row">
+        <h3>{hold.subject}</h3>
+        <Stamp post={post} country={hold.country}/>
+      </div>
+      <p class="hold-state">{state_of(post, hold)}</p>
+      if hold.lifted_on is none and not hold.note.is_blank() { <p class="note">{hold.note}</p> }
+    </div>
+    children()
+  </article>
+}
+
+fn state_of(post: Post, hold: ShownHold) -> Text {
+  if hold.lifted_on is some(day) { return "Lifted on {words.day(day)}" }
+  party = if hold.waiting_on is :trader { "the trader" } else { words.office(post, hold.country) }
+  "Waiting on {party} since {words.day(hold.since)}"
+}
+
+pub view Stamp(post: Post, country: Country) {
+  <span class="stamp of-{country.name}">{words.country(post, country)}</span>
+}

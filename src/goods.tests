@@ -1,0 +1,96 @@
+import test_tabs { css }
+import server/scenarios { TestClient, wait }
+import ./main { play }
+import ./post { Post }
+import ./scenes {
+  busia, change_post, figures, lift_hold, log_goods, officers, open_shed, place_hold,
+}
+import ./tariff { Tariff }
+
+with scenarios
+
+// Kenya waits on the trader from March 2, and Uganda from March 4. Uganda's own office takes March
+// 5 and 6. It ends on March 8, when the days to charge are March 4, 7 and 8.
+fn hold_maize_for_a_week(kofi: TestClient) {
+  (number, (kenya, uganda)) = (log_goods(kofi), officers())
+  wait(24h)
+  place_hold(kenya, number, "Export permit", :trader)
+  wait(48h)
+  place_hold(uganda, number, "Duty", :trader)
+  wait(24h)
+  place_hold(uganda, number, "Lab test", :office)
+  wait(24h)
+  lift_hold(uganda, number, 2)
+  wait(48h)
+}
+
+test "the sheet shows the bill, each day and each hold" with test_tabs {
+  play(() => {
+    kofi = open_shed()
+    hold_maize_for_a_week(kofi)
+    tab = kofi.open_tab("/goods/1")
+    expect tab.texts(css(".verdict strong, .verdict p")) == [
+      "Held: waiting on the trader",
+      "Storage is $10.00 a day while only the trader is waited on.",
+    ]
+    expect tab.texts(css(".amount, .sum")) == ["$30.00", "3 days × 4 pallet spaces × $2.50"]
+    expect figures(tab, ".bill") == [
+      "Free period: 3",
+      "Waiting on an office: 2",
+      "Waiting on the trader: 3",
+      "Days in the shed: 8",
+      "Days charged: 3",
+    ]
+    expect tab.texts(css(".tile.charged"))
+      == [4, 7, 8].map(day => "Mar {day}: Waiting on the trader")
+    expect tab.count(css(".bar.day-trader")) == 7 + 5 and tab.count(css(".bar.day-office")) == 2
+    expect tab.count(css(`[aria-label="Mar 6: Lab test waited on the office"]`)) == 1
+    expect tab.texts(css(".hold .stamp")) == ["Kenya", "Uganda", "Uganda"]
+    expect tab.texts(css(".hold-state")) == [
+      "Waiting on the trader since Mar 2",
+      "Waiting on the trader since Mar 4",
+      "Lifted on Mar 6",
+    ]
+  })
+}
+
+test "the history says who did what, by the post's clock" with test_tabs {
+  play(() => {
+    kofi = open_shed()
+    hold_maize_for_a_week(kofi)
+    tab = kofi.open_tab("/goods/1")
+    expect tab.texts(css(".history p")) == [
+      "Uganda's hold “Lab test” lifted",
+      "Uganda's hold “Lab test” placed, waiting on the office",
+      "Uganda's hold “Duty” placed, waiting on the trader",
+      "Kenya's hold “Export permit” placed, waiting on the trader",
+      "Logged in the register",
+    ]
+    expect tab.texts(css(".history small"))[0] == "nakato · Mar 6, 2027, 12:00 PM"
+  })
+}
+
+test "a new tariff applies only to goods that are logged afterward" with test_tabs {
+  play(() => {
+    kofi = open_shed()
+    hold_maize_for_a_week(kofi)
+    change_post(Post { ..busia, tariff: Tariff { free_days: 2, rate: 9.00 } })
+    expect kofi.open_tab("/goods/1").texts(css(".amount")) == ["$30.00"]
+
+    tab = kofi.open_tab("/goods/{log_goods(kofi)}")
+    expect tab.texts(css(".sum")) == ["0 days × 4 pallet spaces × $9.00"]
+    expect tab.is_visible("Storage is free today, and for 1 more day.")
+  })
+}
+
+test "a screen that's left open catches up after midnight" with test_tabs {
+  play(() => {
+    kofi = open_shed()
+    hold_maize_for_a_week(kofi)
+    wait(11h + 58m)
+    tab = kofi.open_tab("/goods/1")
+    expect tab.texts(css(".amount")) == ["$30.00"]
+    wait(6m)
+    expect tab.texts(css(".amount")) == ["$40.00"]
+  })
+}

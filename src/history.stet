@@ -1,0 +1,52 @@
+// A consignment's history, put into words.
+import time
+import ./account
+import ./consignment { Consignment, Entry, Event, Turn }
+import ./days { date_of }
+import ./post { Post }
+import ./state { State }
+
+pub data Line {
+  at: Moment,
+  by: Text,
+  what: Text,
+  note: Text = "",
+  dated_back_to: time.Date? = none,
+}
+
+pub fn newest_first(db: State, goods: Consignment) -> List<Line> {
+  goods.history.reversed().map(entry => line_for(db, goods, entry))
+}
+
+fn line_for(db: State, goods: Consignment, entry: Entry) -> Line {
+  var line = Line {
+    at: entry.at,
+    by: account.name_of(db, entry.by),
+    what: describe(db.post, goods, entry.event),
+  }
+
+  if entry.event is :placed(turn) | :passed(turn) {
+    line.note = turn.note
+    if turn.since < db.post.day_at(entry.at) { line.dated_back_to = date_of(turn.since) }
+  }
+
+  line
+}
+
+fn describe(post: Post, goods: Consignment, event: Event) -> Text {
+  match event {
+    :logged => "Logged in the register"
+    :placed(turn) => "{hold_name(post, goods, turn.index)} placed, waiting on {party(turn)}"
+    :passed(turn) => "{hold_name(post, goods, turn.index)} now waiting on {party(turn)}"
+    :lifted(index) => "{hold_name(post, goods, index)} lifted"
+  }
+}
+
+fn hold_name(post: Post, goods: Consignment, index: Int) -> Text {
+  hold = goods.holds[index]
+  "{post.name_of(hold.country)}'s hold “{hold.subject}”"
+}
+
+fn party(turn: Turn) -> Str {
+  if turn.party is :trader { "the trader" } else { "the office" }
+}

@@ -1,0 +1,78 @@
+// Where some goods stand: what's holding them, how each day counts, and what's owed.
+import time
+import ./charges
+import ./charges { Bill, DayKind }
+import ./consignment { Consignment }
+import ./days { Day, date_of }
+import ./hold { Hold, Party }
+import ./shown_hold
+import ./shown_hold { ShownHold }
+import ./tariff { Money, Tariff }
+
+pub type Status = ready | with_trader | with_both | with_office | never_held
+
+pub fn status_of(goods: Consignment) -> Status {
+  // The keeper is told that goods can leave exactly when no hold is in the way.
+  claim (result is :ready | :never_held)
+    == (every hold in goods.holds { hold.lifted_on is not none })
+
+  if goods.holds.is_empty() { return :never_held }
+  match (is_waiting_on(goods, :trader), is_waiting_on(goods, :office)) {
+    (true, true) => :with_both
+    (true, false) => :with_trader
+    (false, true) => :with_office
+    (false, false) => :ready
+  }
+}
+
+fn is_waiting_on(goods: Consignment, party: Party) -> Bool {
+  goods.holds.any(hold => not hold.is_lifted() and hold.waiting_on == party)
+}
+
+// `waits` has an item for each hold, which says who it waited on that day, if anyone.
+pub data ShownDay { date: time.Date, kind: DayKind, is_charged: Bool, waits: List<Party?> }
+
+pub data Standing {
+  number: Int,
+  goods: Text,
+  spaces: Int,
+  status: Status,
+  holds: List<ShownHold>,
+  arrived: time.Date,
+  days: List<ShownDay>,
+  tariff: Tariff,
+  daily_charge: Money,
+  bill: Bill,
+}
+
+pub fn Standing.new(number: Int, goods: Consignment, today: Day) -> Standing {
+  Standing {
+    number,
+    goods: goods.details.goods,
+    spaces: goods.details.spaces,
+    status: status_of(goods),
+    holds: shown_hold.all_of(number, goods),
+    arrived: date_of(goods.arrived),
+    days: days_through(goods, today),
+    tariff: goods.tariff,
+    daily_charge: charges.daily_charge(goods),
+    bill: charges.bill_through(goods, today),
+  }
+}
+
+fn days_through(goods: Consignment, last: Day) -> List<ShownDay> {
+  var shown = List<ShownDay>()
+  for passed, kind in charges.kinds_through(goods, last) {
+    day = goods.arrived + passed
+    waits = goods.holds.map(hold => wait_on(hold, day))
+    shown.push(ShownDay { date: date_of(day), kind, is_charged: kind.is_charged, waits })
+  }
+
+  shown
+}
+
+// A day on which a hold waited on both is shown as the office's, since that's how it's billed.
+fn wait_on(hold: Hold, day: Int) -> Party? {
+  if hold.waited_on(:office, day) { return :office }
+  if hold.waited_on(:trader, day) { :trader } else { none }
+}
