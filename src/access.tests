@@ -1,10 +1,12 @@
+import calls { Seen }
 import server/access_test { Customer }
 import server/scenarios { anonymous }
 import server/two_worlds
 import ./account { joined, signed_in }
 import ./main { play }
+import ./officer { Waiting }
 import ./people { invited }
-import ./scenes { busia, change_post, lift_hold, log_goods, pass_hold, place_hold }
+import ./scenes { busia, change_post, hold_of, lift_hold, log_goods, march, pass_hold, place_hold }
 
 // This finds each export by itself, and fails if a trader can see or change what's another's, or if
 // anyone can use what isn't for their role.
@@ -37,21 +39,23 @@ fn set_up_trader(name: Str) -> Customer {
   change_post(busia)
   (keeper, _) = invited("keeper-{name}", :keeper)
   (leaver, leaver_id) = invited("left-{name}", :keeper)
-  (officer, _) = invited("officer-{name}", :first_officer)
+  (kenya, _) = invited("officer-{name}", :first_officer)
 
   number = log_goods(keeper)
-  for _ in 0..2 { place_hold(officer, number, "Permit", :office) }
-  pass_hold(officer, number, 0, :trader)
-  lift_hold(officer, number, 1)
+  for _ in 0..2 { place_hold(kenya, number, "Permit", :office) }
+  pass_hold(kenya, number, 0, :trader)
+  taking_over = Waiting { party: :office, since: march(1) }
+  kenya.send(Server.officer.pass(Seen.of(hold_of(kenya, number, 0)), taking_over))
+  lift_hold(kenya, number, 1)
 
   Customer {
     people: [trader],
-    staff: [copy supervisor, copy keeper, copy officer],
+    staff: [copy supervisor, copy keeper, copy kenya],
     staff_only: ["/_calls/people/*", "/_calls/setup/*", "/_calls/keeper/*", "/_calls/officer/*"],
     refused: [
       (signed_out, "/_calls/account/me"),
       (keeper, "/_calls/people/* /_calls/setup/* /_calls/officer/*"),
-      (officer, "/_calls/people/* /_calls/setup/* /_calls/keeper/*"),
+      (kenya, "/_calls/people/* /_calls/setup/* /_calls/keeper/*"),
       (copy supervisor, "/_calls/keeper/* /_calls/officer/*"),
     ],
     leavers: [(leaver, supervisor.new_call(Server.people.set_disabled(leaver_id, true)))],

@@ -5,19 +5,28 @@ import ./account_mail
 import ./consignment { Name }
 import ./days { date_of }
 import ./post { Post }
-import ./roles
+import ./roles { Country }
 import ./roles { Role }
 import ./state { database, State }
 
 pub fn name_of(db: State, user_id: Str) -> Text { db.names.get(user_id) else "" }
 
 // Who is signed in, where, and on what day.
-pub data Me { name: Text, role: Role, post: Post, is_open: Bool, today: time.Date }
+pub data Me {
+  name: Text,
+  role: Role,
+  officer_of: Country?,
+  post: Post,
+  is_open: Bool,
+  today: time.Date,
+}
 
 export query me(user: User, db: State, now: Now) -> Me {
+  role = roles.with_rank(user.role)
   Me {
     name: name_of(db, user.id),
-    role: roles.with_rank(user.role),
+    role,
+    officer_of: role.country(),
     post: db.post,
     is_open: db.is_open,
     today: date_of(db.post.day_at(now)),

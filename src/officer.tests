@@ -1,5 +1,6 @@
 import tasks
-import server/scenarios { wait }
+import test_tabs { css }
+import server/scenarios { becomes_true, wait }
 import ./main { play }
 import ./people { invited }
 import ./roles { Role }
@@ -70,5 +71,66 @@ test "holds that both countries place at the same moment are both kept" {
     placing = Server.officer.place(number, "Permit", Waiting { party: :trader })
     _ = simulate(only: [], () => tasks.map_index(2, i => both[i].post_call(placing)))
     expect hold_of(kenya, number, 0).country != hold_of(kenya, number, 1).country
+  })
+}
+
+// ## Through the page
+
+test "an officer places a hold, takes it over from an earlier day, and lifts it" with test_tabs {
+  play(() => {
+    (number, (kenya, _)) = (log_goods(open_shed()), officers())
+    tab = kenya.open_tab("/goods/{number}")
+    tab.click("Place a hold")
+    tab.type("What's needed", "Permit")
+    tab.click("Place the hold")
+    expect tab.count(css(".hold")) == 0 and tab.count(css(".field-error")) == 1
+    tab.click("The trader")
+    tab.type("What the trader should do", "Bring the original.")
+    tab.click("Place the hold")
+    expect tab.texts(css(".hold p")) == ["Waiting on the trader since Mar 1", "Bring the original."]
+    tab.close()
+
+    wait(6 * 24h)
+    later = kenya.open_tab("/goods/{number}")
+    expect later.texts(css(".amount")) == ["$40.00"]
+    later.click("Now with us: Permit")
+    later.type("Waiting on us since", "2027-03-05")
+    later.click("Save")
+    expect later.texts(css(".amount")) == ["$10.00"]
+    expect later.is_visible("Held: waiting on Kenya's office")
+    expect later.is_visible("Kenya's hold “Permit” now waiting on the office, counted from Mar 5")
+
+    later.click("Lift Permit")
+    later.click("Lift the hold")
+    expect later.is_visible("Can leave: every hold is lifted")
+      and not later.is_visible("Lift Permit")
+  })
+}
+
+test "an officer sees the neighbor's hold arrive, with no buttons on it" with test_tabs {
+  play(() => {
+    (number, (kenya, uganda)) = (log_goods(open_shed()), officers())
+    place_hold(kenya, number, "Permit", :trader)
+    tab = kenya.open_tab("/goods/{number}")
+    place_hold(uganda, number, "Scan", :office)
+    expect becomes_true(
+      15s,
+      () => tab.is_visible("Held: waiting on the trader and Uganda's office"),
+    )
+    expect tab.texts(css(".hold button")) == ["Now with us", "Lift"]
+  })
+}
+
+test "a hold is placed once, whatever the network does" with test_tabs {
+  play(() => {
+    (number, (kenya, _)) = (log_goods(open_shed()), officers())
+    tab = kenya.open_tab("/goods/{number}")
+    tab.click("Place a hold")
+    tab.type("What's needed", "Scan")
+    tab.click("Our own office")
+    tab.set_network(each(:lost_request(1), :lost_reply(1), :repeat(5s)))
+    tab.click("Place the hold")
+    wait(45s)
+    expect tab.texts(css(".hold h3")) == ["Scan"]
   })
 }

@@ -1,12 +1,14 @@
 // One consignment: what's holding it, what it owes and why, and all that has happened to it.
 import locale
-import ../../src/account
+import ../../src/account { Me }
 import ../../src/goods { Sheet }
 import ../../src/history { Line }
 import ../../src/post { Post }
+import ../../src/shown_hold { ShownHold }
 import ./bill { BillCard }
 import ./day_chart { DayChart }
 import ./hold_card { HoldCard }
+import ./hold_forms { OfficerButtons, PlaceHoldButton }
 import ./layout { Shell }
 import ./verdict { Verdict }
 import ./words
@@ -22,15 +24,14 @@ view GoodsScreen(number: Int) at "/goods/{number}" in Shell {
       <h1>{@standing.goods}</h1>
       <p>"No. {number} · {@sheet.details.trader_name}"</p>
     </hgroup>
+    if @me.officer_of is some(country) {
+      <PlaceHoldButton me={@me} country={country} number={number}/>
+    }
   </header>
   <Verdict post={@me.post} standing={@standing}/>
   <div class="sheet">
     <div class="stack">
-      <section class="stack">
-        <h2>"Holds"</h2>
-        if @standing.holds.is_empty() { <p class="empty">"No holds have been placed."</p> }
-        for hold in @standing.holds key hold.index { <HoldCard post={@me.post} hold={hold}/> }
-      </section>
+      <Holds me={@me} holds={@standing.holds}/>
       <DayChart post={@me.post} standing={@standing}/>
     </div>
     <div class="stack side-cards">
@@ -39,6 +40,20 @@ view GoodsScreen(number: Int) at "/goods/{number}" in Shell {
     </div>
     <History post={@me.post} lines={@sheet.history}/>
   </div>
+}
+
+view Holds(me: Me, holds: [ShownHold]) {
+  <section class="stack">
+    <h2>"Holds"</h2>
+    if holds.is_empty() { <p class="empty">"No holds have been placed."</p> }
+    for hold in holds key hold.index {
+      <HoldCard post={me.post} hold={hold}>
+        if hold.lifted_on is none and me.officer_of == hold.country {
+          <OfficerButtons me={me} hold={hold}/>
+        }
+      </HoldCard>
+    }
+  </section>
 }
 
 view Particulars(post: Post, sheet: Sheet) {

@@ -2,6 +2,7 @@
 import avatar { Avatar }
 import icons { Icon }
 import router
+import widgets/dialog
 import widgets/toasts
 import widgets/tooltips
 import ../../src/account
@@ -15,6 +16,7 @@ pub view Layout(children: view()) {
 
   // An invisible screen keeps its typing and its scroll position.
   <div class.signed-out={Server.session_ended}>children()</div>
+  <dialog.ConfirmDialog/>
   <toasts.ToastList/>
   <tooltips.Tooltips/>
 
@@ -80,4 +82,12 @@ pub view Field(label: Str, hint: Str = "", ...input) {
     <label>{label} <input .../></label>
     if not hint.is_empty() { <small class="hint">{hint}</small> }
   </div>
+}
+
+// The foot of a form that's in a dialog.
+pub view DialogButtons(accept: Str, on.cancel) {
+  <footer>
+    <button type="button" on.click={on.cancel()}>"Cancel"</button>
+    <button class="primary">{accept}</button>
+  </footer>
 }

@@ -9,7 +9,7 @@ import ../../src/account
 import ../../src/people { Person }
 import ../../src/post { Post }
 import ../../src/roles { Role }
-import ./layout { Field, Shell }
+import ./layout { DialogButtons, Field, Shell }
 import ./words
 
 data PersonRow { person: Person, role: Text, status: Text }
@@ -103,10 +103,7 @@ view InviteDialog(post: Post, on.close) {
         </select>
       </label>
       <small class="hint">"A supervisor can demote or disable any other, including you."</small>
-      <footer>
-        <button type="button" on.click={on.close()}>"Cancel"</button>
-        <button class="primary">"Send invitation"</button>
-      </footer>
+      <DialogButtons accept="Send invitation" on.cancel={on.close()}/>
     </form>
   </dialog.Dialog>
 }

@@ -1,0 +1,142 @@
+// An officer's buttons and dialogs, for placing a hold, passing it on and lifting it.
+import calls
+import time
+import widgets/dialog
+import widgets/toasts
+import ../../src/account { Me }
+import ../../src/hold { Party }
+import ../../src/officer { Waiting }
+import ../../src/roles { Country }
+import ../../src/shown_hold { ShownHold }
+import ./layout { DialogButtons, Field }
+import ./words
+
+pub view PlaceHoldButton(me: Me, country: Country, number: Int) {
+  var is_open = false
+
+  <button class="primary" on.click={@is_open = true}>"Place a hold"</button>
+  if @is_open {
+    <PlaceDialog me={me} country={country} number={number} on.close={@is_open = false}/>
+  }
+}
+
+view PlaceDialog(me: Me, country: Country, number: Int, on.close) {
+  // Neither is chosen at first, since the choice decides who pays.
+  var party: Party? = none
+
+  <dialog.Dialog aria-label="New hold" on.close={on.close()}>
+    <form
+      on.submit={
+        await Server.officer.place(number, form)
+        await on.close()
+      }
+    >
+      <h2>"Hold No. {number} for {words.country(me.post, country)}"</h2>
+      <Field
+        label="What's needed"
+        name="subject"
+        placeholder="Certificate of origin"
+        required
+        autofocus
+      />
+      <fieldset name="party">
+        <legend>"Who are you waiting on?"</legend>
+        <label>
+          <input
+            type="radio"
+            name="party"
+            value="trader"
+            required
+            on.change={@party = Party.trader}
+          />
+          "The trader"
+        </label>
+        <label>
+          <input
+            type="radio"
+            name="party"
+            value="office"
+            required
+            on.change={@party = Party.office}
+          />
+          "Our own office"
+        </label>
+      </fieldset>
+      <WaitingFields party={@party} since={me.today}/>
+      <DialogButtons accept="Place the hold" on.cancel={on.close()}/>
+    </form>
+  </dialog.Dialog>
+}
+
+view WaitingFields(party: Party?, since: time.Date) {
+  if party is some(:office) {
+    <Field
+      label="Waiting on us since"
+      hint="No day is charged from this one on, for as long as we have it."
+      name="since"
+      type="date"
+      value="{since}"
+      required
+    />
+  }
+  <label>
+    if party is some(:trader) { "What the trader should do" } else { "Note for the trader" }
+    <textarea name="note" rows="2"></textarea>
+  </label>
+}
+
+pub view OfficerButtons(me: Me, hold: ShownHold) {
+  live decision = calls.deciding_on(hold)
+  var passing_to: Party? = none
+
+  fn lift() {
+    detail = "It will no longer keep No. {hold.number} in the shed."
+    if await dialog.confirm("Lift “{hold.subject}”?", detail: detail, accept: "Lift the hold") {
+      await Server.officer.lift(@decision.seen)
+      toasts.show("The hold is lifted.", kind: :success)
+    }
+  }
+
+  <div class="row">
+    other = if hold.waiting_on is :trader { Party.office } else { Party.trader }
+    <button aria-label="{passing(other)}: {hold.subject}" on.click={@passing_to = other}>
+      {passing(other)}
+    </button>
+    <button aria-label="Lift {hold.subject}" on.click={await lift()}>"Lift"</button>
+  </div>
+  if @passing_to is some(party) {
+    <PassDialog
+      hold={hold}
+      party={party}
+      today={me.today}
+      on.pass={await Server.officer.pass(@decision.seen, value)}
+      on.close={@passing_to = none}
+    />
+  }
+}
+
+table passing(to: Party) -> Str {
+  :office => "Now with us"
+  :trader => "Ask the trader"
+}
+
+view PassDialog(hold: ShownHold, party: Party, today: time.Date, on.pass: Waiting, on.close) {
+  <dialog.Dialog aria-label="Change who is waited on" on.close={on.close()}>
+    <form
+      on.submit={
+        await on.pass(form)
+        await on.close()
+      }
+    >
+      <hgroup>
+        <h2>
+          if party is :office { "Waiting on our office" } else { "Waiting on the trader" }
+        </h2>
+        <p>"{hold.subject}, on No. {hold.number}"</p>
+      </hgroup>
+      <input type="hidden" name="party" value={party.name}/>
+      <WaitingFields party={party} since={today}/>
+      <DialogButtons accept="Save" on.cancel={on.close()}/>
+    </form>
+  </dialog.Dialog>
+}
