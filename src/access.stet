@@ -34,6 +34,20 @@ pub fn goods(db: State, caller: Caller, number: Int) -> Consignment {
 
 // ## Doing
 
+pub fn goods_in_shed(db: State, caller: Caller, number: Int) -> Consignment {
+  found = goods(db, caller, number)
+  match found.exit?.way {
+    some(:collected(_)) => fail calls.invalid("These goods have already left the shed.")
+    some(:struck_out(_)) => fail calls.invalid("This entry has been struck out.")
+    none => found
+  }
+}
+
+pub fn goods_for_keeper(db: State, caller: Caller, number: Int) -> Consignment {
+  caller.check_keeper()
+  goods_in_shed(db, caller, number)
+}
+
 pub fn Caller.check_keeper(self) {
   if @role is not :keeper { fail calls.forbidden("Only the shed keeper can do that.") }
 }
@@ -46,7 +60,7 @@ pub fn Caller.officer_of(self) -> Country {
 // Returns the goods, if the hold at `index` is one that the caller may change or lift.
 pub fn goods_with_own_hold(db: State, caller: Caller, number: Int, index: Int) -> Consignment {
   country = caller.officer_of()
-  found = goods(db, caller, number)
+  found = goods_in_shed(db, caller, number)
   hold = found.holds.get(index) else fail calls.not_found("There's no such hold.")
   if hold.country != country {
     fail calls.forbidden(

@@ -6,7 +6,11 @@ import ./account { joined, signed_in }
 import ./main { play }
 import ./officer { Waiting }
 import ./people { invited }
-import ./scenes { busia, change_post, hold_of, lift_hold, log_goods, march, pass_hold, place_hold }
+import ./scenes {
+  busia, change_post, checkout_of, release_goods, hold_of, lift_hold, log_goods, march, pass_hold,
+  place_hold,
+}
+import ./gate
 
 // This finds each export by itself, and fails if a trader can see or change what's another's, or if
 // anyone can use what isn't for their role.
@@ -47,16 +51,21 @@ fn set_up_trader(name: Str) -> Customer {
   taking_over = Waiting { party: :office, since: march(1) }
   kenya.send(Server.officer.pass(Seen.of(hold_of(kenya, number, 0)), taking_over))
   lift_hold(kenya, number, 1)
+  release_goods(keeper, log_goods(keeper))
+  keeper.send(Server.gate.strike_out(checkout_of(keeper, log_goods(keeper)), "Logged twice"))
 
   Customer {
     people: [trader],
     staff: [copy supervisor, copy keeper, copy kenya],
-    staff_only: ["/_calls/people/*", "/_calls/setup/*", "/_calls/keeper/*", "/_calls/officer/*"],
+    staff_only: [
+      "/_calls/people/*", "/_calls/setup/*", "/_calls/keeper/*", "/_calls/gate/*",
+      "/_calls/officer/*",
+    ],
     refused: [
       (signed_out, "/_calls/account/me"),
       (keeper, "/_calls/people/* /_calls/setup/* /_calls/officer/*"),
-      (kenya, "/_calls/people/* /_calls/setup/* /_calls/keeper/*"),
-      (copy supervisor, "/_calls/keeper/* /_calls/officer/*"),
+      (kenya, "/_calls/people/* /_calls/setup/* /_calls/keeper/* /_calls/gate/*"),
+      (copy supervisor, "/_calls/keeper/* /_calls/gate/* /_calls/officer/*"),
     ],
     leavers: [(leaver, supervisor.new_call(Server.people.set_disabled(leaver_id, true)))],
   }

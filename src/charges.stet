@@ -2,7 +2,7 @@
 // the holds, so holds that overlap can't count a day twice.
 import ./consignment { Consignment }
 import ./days { Day }
-import ./tariff { Money }
+import ./tariff { Bill, Money }
 
 pub table DayKind | is_charged: Bool {
   free            | false
@@ -47,8 +47,6 @@ pub fn kinds_through(goods: Consignment, last: Day) -> List<DayKind> {
   List.filled_by(max(0, last - goods.arrived + 1), i => kind_of(goods, goods.arrived + i))
 }
 
-pub data Bill { days: Int, amount: Money }
-
 pub fn bill_through(goods: Consignment, last: Day) -> Bill {
   claim result.days == kinds_through(goods, last).count(kind => kind.is_charged)
   claim result.amount.units == goods.tariff.rate.units * goods.details.spaces * result.days
@@ -68,3 +66,8 @@ pub fn bill_through(goods: Consignment, last: Day) -> Bill {
 }
 
 pub fn daily_charge(goods: Consignment) -> Money { goods.tariff.rate * goods.details.spaces }
+
+// What was paid for goods that have left, or else what's owed so far.
+pub fn bill_on(goods: Consignment, today: Day) -> Bill {
+  goods.exit?.paid else bill_through(goods, today)
+}

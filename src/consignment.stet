@@ -2,7 +2,7 @@
 import ./days { Day }
 import ./hold { Hold, Note, Party }
 import ./roles { Country }
-import ./tariff { Tariff }
+import ./tariff { Bill, Tariff }
 
 // A form shows the message that follows each `where`.
 pub type Name = Text
@@ -10,6 +10,9 @@ pub type Name = Text
 
 pub type Goods = Text
   where not it.is_blank() and it.char_count() <= 120, "Describe the goods in up to 120 characters."
+
+pub type Reason = Text
+  where not it.is_blank() and it.char_count() <= 200, "Give a reason of up to 200 characters."
 
 pub type ShortText = Text where it.char_count() <= 40, "Keep this to 40 characters."
 pub type Spaces = Int where 1 <= it <= 999, "Enter from 1 to 999 pallet spaces."
@@ -24,10 +27,13 @@ pub data Details {
   phone: ShortText = "",
 }
 
+pub type WayOut = collected(by: Name) | struck_out(reason: Reason)
+pub data Exit { day: Day, paid: Bill, way: WayOut }
+
 // The hold at `index` began to wait on someone.
 pub data Turn { index: Int, party: Party, since: Day, note: Note }
 
-pub type Event = logged | placed(Turn) | passed(Turn) | lifted(index: Int)
+pub type Event = logged | placed(Turn) | passed(Turn) | lifted(index: Int) | closed(WayOut)
 
 // A line of the history. `by` is an account's id.
 pub data Entry { at: Moment, by: Text, event: Event }
@@ -37,5 +43,6 @@ pub data Consignment {
   arrived: Day,
   tariff: Tariff,          // as it was when the goods were logged
   holds: List<Hold> = [],  // in the order that they were placed
+  exit: Exit? = none,
   history: List<Entry> = [],
 }

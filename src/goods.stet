@@ -2,18 +2,24 @@
 import server/backend { Now, User }
 import ./access
 import ./consignment { Details }
+import ./gate { Checkout }
 import ./history
 import ./history { Line }
 import ./standing { Standing }
 import ./state { State }
 
-pub data Sheet { standing: Standing, details: Details, history: List<Line> }
+// `checkout` is there only while the goods can leave.
+pub data Sheet { standing: Standing, details: Details, history: List<Line>, checkout: Checkout? }
 
 export query sheet(user: User, db: State, now: Now, number: Int) -> Sheet {
   goods = access.goods(db, access.reader(user), number)
+  today = db.post.day_at(now)
+  standing = Standing(number, goods, today)
+  can_leave = standing.status is :ready | :never_held
   Sheet {
-    standing: Standing(number, goods, db.post.day_at(now)),
+    standing,
     details: goods.details,
     history: history.newest_first(db, goods),
+    checkout: if can_leave { Checkout(number, goods, today) } else { none },
   }
 }

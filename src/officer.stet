@@ -21,7 +21,7 @@ export mutation place(
 ) {
   caller = access.writer(tx)
   country = caller.officer_of()
-  var goods = access.goods(db, caller, number)
+  var goods = access.goods_in_shed(db, caller, number)
   Waiting { party, note, .. } = waiting
   since = first_day(waiting, goods.arrived, db.post.day_at(tx.now))
 

@@ -3,6 +3,7 @@ import server/backend
 import server/http
 import ./account
 import ./account_mail
+import ./gate
 import ./goods
 import ./keeper
 import ./officer
@@ -20,6 +21,7 @@ pub fn config() -> http.Config {
 // A file's add_routes serves its queries and mutations.
 pub fn add(edit router: backend.Router) {
   account.add_routes(edit router)
+  gate.add_routes(edit router)
   goods.add_routes(edit router)
   keeper.add_routes(edit router)
   officer.add_routes(edit router)

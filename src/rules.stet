@@ -1,6 +1,6 @@
 // How an entry in the register may change. `State.rules` holds every change to these. Each takes
 // the entry as it `was`, and as it is `now`.
-import ./charges { kind_of }
+import ./charges { bill_through, kind_of }
 import ./consignment { Consignment }
 import ./days { Day }
 import ./hold { Hold }
@@ -15,7 +15,7 @@ table serves(role: Role, country: Country) -> Bool {
 }
 
 pub fn is_fresh(now: Consignment, post: Post) -> Bool {
-  now.holds.is_empty() and now.tariff == post.tariff
+  now.holds.is_empty() and now.exit is none and now.tariff == post.tariff
 }
 
 pub fn keeps_terms(was: Consignment, now: Consignment) -> Bool {
@@ -44,4 +44,13 @@ pub fn adds_no_past_charge(was: Consignment, now: Consignment, today: Day) -> Bo
   every day in was.arrived..today {
     kind_of(was, day).is_charged or not kind_of(now, day).is_charged
   }
+}
+
+pub fn leaves_only_when_lifted(_was: Consignment, now: Consignment) -> Bool {
+  now.exit is none or now.holds.all(hold => hold.lifted_on is not none)
+}
+
+pub fn leaves_paid(now: Consignment, role: Role, today: Day) -> Bool {
+  exit = now.exit else return true
+  role is :keeper and exit.day == today and exit.paid == bill_through(now, today)
 }

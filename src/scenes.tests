@@ -6,6 +6,7 @@ import time
 import server/scenarios { TestClient }
 import ./account { signed_in }
 import ./consignment { Details }
+import ./gate { Checkout }
 import ./goods
 import ./hold { Party, Subject }
 import ./keeper
@@ -71,4 +72,12 @@ pub fn lift_hold(by: TestClient, number: Int, index: Int) {
 // Reads a list of figures from the page, each as "name: value".
 pub fn figures(tab: BrowserTab, within: Str) -> List<Text> {
   tab.texts(css("{within} dt, {within} dt + dd")).chunks(2).map(pair => pair.join(": "))
+}
+
+pub fn checkout_of(viewer: TestClient, number: Int) -> Seen<Checkout> {
+  Seen.of(viewer.send(Server.goods.sheet(number)).checkout else panic("the goods can't leave"))
+}
+
+pub fn release_goods(by: TestClient, number: Int) {
+  by.send(Server.gate.release(checkout_of(by, number), "Driver"))
 }

@@ -1,20 +1,24 @@
 // Where some goods stand: what's holding them, how each day counts, and what's owed.
 import time
 import ./charges
-import ./charges { Bill, DayKind }
-import ./consignment { Consignment }
+import ./charges { DayKind }
+import ./consignment { Consignment, WayOut }
 import ./days { Day, date_of }
 import ./hold { Hold, Party }
 import ./shown_hold
 import ./shown_hold { ShownHold }
-import ./tariff { Money, Tariff }
+import ./tariff { Bill, Money, Tariff }
 
-pub type Status = ready | with_trader | with_both | with_office | never_held
+pub type Status = ready | with_trader | with_both | with_office | never_held | left | struck_out
 
 pub fn status_of(goods: Consignment) -> Status {
   // The keeper is told that goods can leave exactly when no hold is in the way.
   claim (result is :ready | :never_held)
-    == (every hold in goods.holds { hold.lifted_on is not none })
+    == (goods.exit is none and every hold in goods.holds { hold.lifted_on is not none })
+
+  if goods.exit is some(exit) {
+    return if exit.way is :collected(_) { :left } else { :struck_out }
+  }
 
   if goods.holds.is_empty() { return :never_held }
   match (is_waiting_on(goods, :trader), is_waiting_on(goods, :office)) {
@@ -32,6 +36,8 @@ fn is_waiting_on(goods: Consignment, party: Party) -> Bool {
 // `waits` has an item for each hold, which says who it waited on that day, if anyone.
 pub data ShownDay { date: time.Date, kind: DayKind, is_charged: Bool, waits: List<Party?> }
 
+pub data ShownExit { date: time.Date, way: WayOut }
+
 pub data Standing {
   number: Int,
   goods: Text,
@@ -43,6 +49,7 @@ pub data Standing {
   tariff: Tariff,
   daily_charge: Money,
   bill: Bill,
+  exit: ShownExit?,
 }
 
 pub fn Standing.new(number: Int, goods: Consignment, today: Day) -> Standing {
@@ -53,10 +60,11 @@ pub fn Standing.new(number: Int, goods: Consignment, today: Day) -> Standing {
     status: status_of(goods),
     holds: shown_hold.all_of(number, goods),
     arrived: date_of(goods.arrived),
-    days: days_through(goods, today),
+    days: days_through(goods, goods.exit?.day else today),
     tariff: goods.tariff,
     daily_charge: charges.daily_charge(goods),
-    bill: charges.bill_through(goods, today),
+    bill: charges.bill_on(goods, today),
+    exit: goods.exit.map(exit => ShownExit { date: date_of(exit.day), way: exit.way }),
   }
 }
 

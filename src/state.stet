@@ -99,6 +99,19 @@ pub State is saved_state.Stored {
     )
     kept_past = tx.keeps_rule("nothing adds a charge for an earlier day", fair_past)
     proved require kept_past
+
+    all_lifted = all_edits(before, after, rules.leaves_only_when_lifted)
+    kept_lifted = tx.keeps_rule("goods leave only when every hold is lifted", all_lifted)
+    proved require kept_lifted
+
+    is_paid =
+      all_edits(before, after, (_, now) => rules.leaves_paid(now, role, post.day_at(tx.now)))
+    kept_paid = tx.keeps_rule("only a keeper releases goods, for exactly their bill", is_paid)
+    proved require kept_paid
+
+    is_final = all_edits(before, after, (was, now) => was.exit is none or now == was)
+    kept_final = tx.keeps_rule("an entry that's closed never changes", is_final)
+    proved require kept_final
   }
 }
 

@@ -1,7 +1,9 @@
 // These tests break each rule in `State.rules` on purpose. The mutations never do, so nothing else
 // would notice if a rule were weakened or removed.
+import ./consignment { Exit }
 import ./hold { Hold }
 import ./scenes { maize }
+import ./tariff { Bill }
 
 const today = 9
 
@@ -79,4 +81,36 @@ test "a hold isn't removed, taken over by the neighbor, or brought back once it'
 test "an office can't blame its past days on the trader" {
   expect who_may(goods => goods.holds[0].waiting_on = :trader).is_empty()
   expect who_may(goods => goods.holds[0].lifted_on = today - 2).is_empty()
+}
+
+// The last hold was lifted two days ago, and each day costs 4 spaces at the default rate of 5.
+fn cleared_goods() -> Consignment {
+  var goods = held_goods()
+  goods.holds[0].lifted_on = today - 2
+  goods
+}
+
+const paid_up = Exit {
+  day: today,
+  paid: Bill { days: 2, amount: 40.00 },
+  way: :collected("Driver"),
+}
+
+const unpaid = Exit { ..paid_up, paid: Bill { days: 0, amount: 0 } }
+
+test "goods leave only when every hold is lifted" {
+  expect who_may(goods => goods.exit = unpaid).is_empty()
+}
+
+test "only a keeper releases goods, for exactly their bill" {
+  expect who_may(goods => goods.exit = paid_up, start: cleared_goods()) == [Role.keeper]
+
+  overpaid = Exit { ..paid_up, paid: Bill { days: 2, amount: 40.01 } }
+  wrong = each(unpaid, overpaid, Exit { ..unpaid, day: today - 2 })
+  expect who_may(goods => goods.exit = wrong, start: cleared_goods()).is_empty()
+}
+
+test "an entry that's closed never changes" {
+  gone = Consignment { ..cleared_goods(), exit: paid_up }
+  expect who_may(goods => goods.exit = none, start: gone).is_empty()
 }

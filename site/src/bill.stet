@@ -8,7 +8,9 @@ pub view BillCard(post: Post, standing: Standing) {
   live spaces = standing.spaces.with_noun("pallet space", "pallet spaces")
 
   <section class="card stack bill">
-    <h2>"Storage owed"</h2>
+    <h2>
+      if standing.exit is none { "Storage owed" } else { "Storage paid" }
+    </h2>
     <div>
       <p class="amount">{words.money(post, standing.bill.amount)}</p>
       <p class="muted sum">

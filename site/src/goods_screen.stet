@@ -7,6 +7,7 @@ import ../../src/post { Post }
 import ../../src/shown_hold { ShownHold }
 import ./bill { BillCard }
 import ./day_chart { DayChart }
+import ./gate_forms { GateButtons }
 import ./hold_card { HoldCard }
 import ./hold_forms { OfficerButtons, PlaceHoldButton }
 import ./layout { Shell }
@@ -24,7 +25,10 @@ view GoodsScreen(number: Int) at "/goods/{number}" in Shell {
       <h1>{@standing.goods}</h1>
       <p>"No. {number} · {@sheet.details.trader_name}"</p>
     </hgroup>
-    if @me.officer_of is some(country) {
+    if @me.role is :keeper and @sheet.checkout is some(checkout) {
+      <GateButtons post={@me.post} checkout={checkout} was_held={not @standing.holds.is_empty()}/>
+    }
+    if @standing.exit is none and @me.officer_of is some(country) {
       <PlaceHoldButton me={@me} country={country} number={number}/>
     }
   </header>

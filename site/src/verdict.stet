@@ -3,27 +3,42 @@ import icons { Icon }
 import locale
 import ../../src/post { Post }
 import ../../src/roles { Country }
-import ../../src/standing { Standing }
+import ../../src/standing { Standing, Status }
 import ./words
 
 pub view Verdict(post: Post, standing: Standing) {
   <div class="verdict is-{standing.status.name}" role="status">
-    <Icon
-      name={if standing.status is :ready | :never_held { icons.lock_open } else { icons.lock }}
-    />
+    <Icon name={icon_for(standing.status)}/>
     <div>
       <strong>{headline(post, standing)}</strong>
-      <p>{about_today(post, standing)}</p>
+      <p>{detail(post, standing)}</p>
     </div>
   </div>
 }
 
+fn icon_for(status: Status) -> icons.Drawing {
+  match status {
+    :ready | :never_held => icons.lock_open
+    :with_trader | :with_both | :with_office => icons.lock
+    :left => icons.truck
+    :struck_out => icons.ban
+  }
+}
+
 fn headline(post: Post, standing: Standing) -> Text {
+  if standing.exit is some(exit) {
+    date = locale.date(exit.date)
+    return if exit.way is :collected(_) {
+      "Left the shed on {date}"
+    } else {
+      "Struck out on {date}"
+    }
+  }
+
   match standing.status {
     :ready => "Can leave: every hold is lifted"
     :never_held => "No officer has placed a hold"
-    :with_trader | :with_both | :with_office =>
-      "Held: waiting on {locale.list(waited_on(post, standing))}"
+    else => "Held: waiting on {locale.list(waited_on(post, standing))}"
   }
 }
 
@@ -40,7 +55,15 @@ fn waited_on(post: Post, standing: Standing) -> List<Text> {
   parties
 }
 
-pub fn about_today(post: Post, standing: Standing) -> Text {
+fn detail(post: Post, standing: Standing) -> Text {
+  match standing.exit?.way {
+    some(:collected(by)) => "Collected by {by}."
+    some(:struck_out(reason)) => reason
+    none => about_today(post, standing)
+  }
+}
+
+fn about_today(post: Post, standing: Standing) -> Text {
   today = standing.days.last() else return ""
   daily = words.money(post, standing.daily_charge)
   match today.kind {

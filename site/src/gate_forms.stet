@@ -1,0 +1,88 @@
+// The keeper's buttons and dialogs, for releasing goods and striking out an entry.
+import calls
+import widgets/dialog
+import ../../src/consignment { Name, Reason }
+import ../../src/gate { Checkout }
+import ../../src/post { Post }
+import ./layout { DialogButtons, Field }
+import ./words
+
+type Closing = release | strike_out
+
+pub view GateButtons(post: Post, checkout: Checkout, was_held: Bool) {
+  live decision = calls.deciding_on(checkout)
+  var closing: Closing? = none
+
+  if not was_held {
+    <button class="ghost" on.click={@closing = Closing.strike_out}>"Strike out"</button>
+  }
+  <button class.primary={was_held} on.click={@closing = Closing.release}>"Release goods"</button>
+  if @closing is some(:release) {
+    <ReleaseDialog
+      post={post}
+      checkout={checkout}
+      was_held={was_held}
+      on.release={await Server.gate.release(@decision.seen, value)}
+      on.close={@closing = none}
+    />
+  } else if @closing is some(:strike_out) {
+    <StrikeOutDialog
+      on.strike={await Server.gate.strike_out(@decision.seen, value)}
+      on.close={@closing = none}
+    />
+  }
+}
+
+view ReleaseDialog(post: Post, checkout: Checkout, was_held: Bool, on.release: Name, on.close) {
+  live amount = words.money(post, checkout.bill.amount)
+
+  fn release(collected_by: Name) { await on.release(collected_by) }
+
+  <dialog.Dialog aria-label="Release" on.close={on.close()}>
+    <form on.submit={await release(form)}>
+      <hgroup>
+        <h2>"Release No. {checkout.number}"</h2>
+        <p>"{checkout.details.goods}, for {checkout.details.trader_name}"</p>
+      </hgroup>
+      if not was_held {
+        <p class="alert warning">
+          "No officer has ever held these goods. Make sure that both offices have seen them."
+        </p>
+      }
+      <div>
+        <p class="amount">{@amount}</p>
+        <p class="muted">
+          "Storage for {checkout.bill.days.with_noun("charged day", "charged days")}"
+        </p>
+      </div>
+      <Field label="Collected by" name="collected_by" required autofocus autocomplete="off"/>
+      <DialogButtons
+        accept={
+          if checkout.bill.amount > 0 {
+            "Take {@amount} and release"
+          } else {
+            "Release with no charge"
+          }
+        }
+        on.cancel={on.close()}
+      />
+    </form>
+  </dialog.Dialog>
+}
+
+view StrikeOutDialog(on.strike: Reason, on.close) {
+  fn strike(reason: Reason) { await on.strike(reason) }
+
+  <dialog.Dialog aria-label="Strike out this entry?" on.close={on.close()}>
+    <form on.submit={await strike(form)}>
+      <hgroup>
+        <h2>"Strike out this entry?"</h2>
+        <p>
+          "This is for one that was logged by mistake. It stays in the register, and can't be reopened."
+        </p>
+      </hgroup>
+      <Field label="Reason" name="reason" placeholder="Logged twice" required autofocus/>
+      <DialogButtons accept="Strike it out" on.cancel={on.close()}/>
+    </form>
+  </dialog.Dialog>
+}

@@ -1,0 +1,155 @@
+import tasks
+import test_tabs { css }
+import server/scenarios { TestClient, becomes_true, kill, start, wait }
+import ./main { play }
+import ./officer { Waiting }
+import ./people { invited }
+import ./roles { Role }
+import ./scenes {
+  checkout_of, lift_hold, log_goods, officers, open_shed, place_hold, release_goods,
+}
+import ./goods
+
+with scenarios
+
+// No. 1 is cleared on March 1, and is still there on the 5th, so it owes for two days. Returns the
+// keeper and Kenya's officer.
+fn cleared_and_owing() -> (TestClient, TestClient) {
+  (kofi, (kenya, _)) = (open_shed(), officers())
+  place_hold(kenya, log_goods(kofi), "Inspection", :office)
+  lift_hold(kenya, 1, 0)
+  wait(4 * 24h)
+  (kofi, kenya)
+}
+
+test "goods leave only when both countries have lifted every hold" {
+  play(() => {
+    (kofi, (kenya, uganda)) = (open_shed(), officers())
+    number = log_goods(kofi)
+    releasing = Server.gate.release(checkout_of(kofi, number), "Driver")
+    place_hold(kenya, number, "Permit", :trader)
+    place_hold(uganda, number, "Scan", :office)
+    lift_hold(kenya, number, 0)
+    expect kofi.send(releasing) fails e
+      and e.message == "These goods can't leave. Uganda still holds them for “Scan”."
+    lift_hold(uganda, number, 1)
+    kofi.send(releasing)
+  })
+}
+
+test "only the keeper releases goods or strikes them out" {
+  play(() => {
+    kofi = open_shed()
+    seen = checkout_of(kofi, log_goods(kofi))
+    (other, _) = invited("ann", each(Role.trader, :first_officer, :second_officer, :supervisor))
+    expect other.send(Server.gate.release(seen, "Ann")) fails e and e.kind is :forbidden
+    expect other.send(Server.gate.strike_out(seen, "Mine")) fails e and e.kind is :forbidden
+  })
+}
+
+test "yesterday's bill can't be paid today" {
+  play(() => {
+    (kofi, _) = cleared_and_owing()
+    yesterdays = checkout_of(kofi, 1)
+    wait(13h)
+    expect kofi.send(Server.gate.release(yesterdays, "Driver")) fails e
+      and e.message.contains("The bill")
+  })
+}
+
+test "once goods have left, they can't be held or paid for again, and their bill stops" {
+  play(() => {
+    (kofi, kenya) = cleared_and_owing()
+    seen = checkout_of(kofi, 1)
+    release_goods(kofi, 1)
+    kill()
+    start([])
+    wait(48h)
+    expect kofi.send(Server.gate.release(seen, "Driver")) fails e
+      and e.message.contains("already left")
+    expect place_hold(kenya, 1, "Too late", :trader) fails e and e.message.contains("already left")
+    standing = kofi.send(Server.goods.sheet(1)).standing
+    expect standing.bill == Bill { days: 2, amount: 20.00 } and standing.days.size == 5
+  })
+}
+
+test "if a hold races a release, exactly one of them wins" {
+  play(() => {
+    (kofi, kenya) = cleared_and_owing()
+    releasing = Server.gate.release(checkout_of(kofi, 1), "Driver")
+    holding = Server.officer.place(1, "Second look", Waiting { party: :trader })
+    replies = simulate(only: [], () => {
+      tasks.map_index(2, i => if i == 0 {
+        kofi.post_call(releasing)
+      } else {
+        kenya.post_call(holding)
+      })
+    })
+
+    expect replies.count(reply => reply.status() == 200) == 1
+  })
+}
+
+test "a release is saved once, even if the server crashes or its disk fails" {
+  play(() => {
+    (kofi, _) = cleared_and_owing()
+    releasing = Server.gate.release(checkout_of(kofi, 1), "Driver")
+    same_call = kofi.with_header("idempotency-key", "release-1")
+    _ = simulate(() => same_call.post_call(releasing))
+    same_call.send(releasing)
+    expect kofi.send(Server.goods.sheet(1)).history.count(line => line.what == "Released to Driver")
+      == 1
+  })
+}
+
+test "an entry that has been held can't be struck out to escape its bill" {
+  play(() => {
+    (kofi, _) = cleared_and_owing()
+    expect kofi.send(Server.gate.strike_out(checkout_of(kofi, 1), "A favor")) fails e
+      and e.message.contains("can't be struck out")
+  })
+}
+
+// ## Through the page
+
+test "the keeper takes the money and releases the goods" with test_tabs {
+  play(() => {
+    tab = cleared_and_owing().0.open_tab("/goods/1")
+    expect tab.is_visible("Storage is $10.00 a day until the goods are collected.")
+    expect not tab.is_visible("Strike out")
+    tab.click("Release goods")
+    tab.type("Collected by", "Otieno")
+    tab.click("Take $20.00 and release")
+    expect tab.texts(css(".verdict strong, .verdict p"))
+      == ["Left the shed on Mar 5, 2027", "Collected by Otieno."]
+    expect tab.texts(css(".bill h2, .amount")) == ["Storage paid", "$20.00"]
+    expect not tab.is_visible("Release goods")
+  })
+}
+
+test "a new hold takes away the keeper's open dialog" with test_tabs {
+  play(() => {
+    (kofi, kenya) = cleared_and_owing()
+    tab = kofi.open_tab("/goods/1")
+    tab.click("Release goods")
+    place_hold(kenya, 1, "Second look", :office)
+    expect becomes_true(15s, () => tab.is_visible("Held: waiting on Kenya's office"))
+    expect not tab.is_visible("Collected by") and not tab.is_visible("Release goods")
+  })
+}
+
+test "the keeper is warned about goods that were never held, and can strike them out"
+    with test_tabs {
+  play(() => {
+    kofi = open_shed()
+    tab = kofi.open_tab("/goods/{log_goods(kofi)}")
+    tab.click("Release goods")
+    expect tab.has_text(css(".alert"), "No officer has ever held these goods.")
+    tab.click("Cancel")
+    tab.click("Strike out")
+    tab.type("Reason", "Logged twice")
+    tab.click("Strike it out")
+    expect tab.texts(css(".verdict strong, .verdict p"))
+      == ["Struck out on Mar 1, 2027", "Logged twice"]
+  })
+}
