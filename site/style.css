@@ -50,6 +50,14 @@
 .of-first { color: light-dark(#9c2f4f, #f29db5) }
 .of-second { color: light-dark(#5a3fa8, #bfaef5); border-radius: 1rem }
 
+.badge.toned { background: color-mix(in srgb, var(--tone) 22%, var(--card)); color: var(--ink) }
+
+/* ## The register */
+.stats dt + dd { color: var(--ink, inherit) }
+.goods-cell { display: grid; min-width: 11rem; padding-block: 0.25rem; line-height: 1.3 }
+.goods-cell a { font-weight: 600 }
+.stance { display: inline-flex; align-items: center; gap: 0.35rem; color: var(--ink, var(--muted-foreground)); vertical-align: middle }
+
 /* ## One consignment */
 .sheet { display: grid; grid-template-columns: minmax(0, 1fr); gap: 2rem; align-items: start }
 .sheet > div { gap: 2rem }

@@ -32,6 +32,22 @@ pub fn goods(db: State, caller: Caller, number: Int) -> Consignment {
   open(caller, stored) else fail calls.not_found(missing)
 }
 
+// The goods that haven't left, by number.
+pub fn all_in_shed(db: State, caller: Caller) -> Map<Int, Consignment> {
+  caller.check_works_here()
+  all_of(db, caller, db.consignments.all_by(it => it.in_shed).keys())
+}
+
+fn all_of(db: State, caller: Caller, numbers: [Int]) -> Map<Int, Consignment> {
+  Map.of(numbers, number => (number, goods(db, caller, number)))
+}
+
+fn Caller.check_works_here(self) {
+  if @role is :trader {
+    fail calls.forbidden("Only those who work at the post can see the register.")
+  }
+}
+
 // ## Doing
 
 pub fn goods_in_shed(db: State, caller: Caller, number: Int) -> Consignment {

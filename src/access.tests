@@ -58,8 +58,8 @@ fn set_up_trader(name: Str) -> Customer {
     people: [trader],
     staff: [copy supervisor, copy keeper, copy kenya],
     staff_only: [
-      "/_calls/people/*", "/_calls/setup/*", "/_calls/keeper/*", "/_calls/gate/*",
-      "/_calls/officer/*",
+      "/_calls/people/*", "/_calls/setup/*", "/_calls/register/*", "/_calls/keeper/*",
+      "/_calls/gate/*", "/_calls/officer/*",
     ],
     refused: [
       (signed_out, "/_calls/account/me"),

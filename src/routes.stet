@@ -8,6 +8,7 @@ import ./goods
 import ./keeper
 import ./officer
 import ./people
+import ./register
 import ./reset
 import ./setup
 import ./state { database }
@@ -26,6 +27,7 @@ pub fn add(edit router: backend.Router) {
   keeper.add_routes(edit router)
   officer.add_routes(edit router)
   people.add_routes(edit router)
+  register.add_routes(edit router)
   reset.add_routes(edit router)
   setup.add_routes(edit router)
   backend.add_sign_out(edit router, database)

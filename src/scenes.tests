@@ -3,7 +3,7 @@
 import calls { Edit, Seen }
 import test_tabs { BrowserTab, css }
 import time
-import server/scenarios { TestClient }
+import server/scenarios { TestClient, wait }
 import ./account { signed_in }
 import ./consignment { Details }
 import ./gate { Checkout }
@@ -80,4 +80,35 @@ pub fn checkout_of(viewer: TestClient, number: Int) -> Seen<Checkout> {
 
 pub fn release_goods(by: TestClient, number: Int) {
   by.send(Server.gate.release(checkout_of(by, number), "Driver"))
+}
+
+pub data Staff { kofi: TestClient, kenya: TestClient, uganda: TestClient }
+
+// Five consignments arrive on March 1. This ends on March 6, three days after their free period.
+// 1. Maize, 4 spaces: Kenya waits on the trader.
+// 2. Fish, 2 spaces: Kenya waits on the trader, and Uganda on its own office.
+// 3. Cloth, 1 space: both countries cleared it at once, but it's still there.
+// 4. Soap, 2 spaces: cleared like the cloth, and collected on March 5.
+// 5. Tiles, 3 spaces: no officer has looked at them.
+pub fn busy_shed() -> Staff {
+  (kofi, (kenya, uganda)) = (open_shed(), officers())
+  _ = log_goods(kofi)
+  _ = log_goods(kofi, Details { ..maize, goods: "Fish", spaces: 2, trader_name: "Okello" })
+  _ = log_goods(kofi, Details { ..maize, goods: "Cloth", spaces: 1 })
+  _ = log_goods(kofi, Details { ..maize, goods: "Soap", spaces: 2 })
+  _ = log_goods(kofi, Details { ..maize, goods: "Tiles", spaces: 3 })
+  place_hold(kenya, 1, "Permit", :trader)
+  place_hold(kenya, 2, "Invoice", :trader)
+  place_hold(uganda, 2, "Lab test", :office)
+  for number in 3..=4 {
+    for index, by in [copy kenya, copy uganda] {
+      place_hold(by, number, "Inspection", :office)
+      lift_hold(by, number, index)
+    }
+  }
+
+  wait(4 * 24h)
+  release_goods(kofi, 4)
+  wait(24h)
+  Staff { kofi, kenya, uganda }
 }

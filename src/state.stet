@@ -10,6 +10,14 @@ import ./roles
 import ./roles { Role }
 import ./rules
 
+pub data Indexes { in_shed: store.Index<Int> }
+
+pub Indexes is store.Indexes<Int, Private<Consignment>> {
+  fn add_keys(edit self, number: Int, row: Private<Consignment>) {
+    if row.read_for_index(@in_shed).exit is none { @in_shed.add(number) }
+  }
+}
+
 pub type State {
   pub post: Post = Post {},
   pub is_open: Bool = false,  // whether a supervisor has set up the post
@@ -18,7 +26,7 @@ pub type State {
   pub names: store.Table<Text, Name> = store.Table(),
 
   // By their number in the register. Only access.stet and the rules can look inside one.
-  pub consignments: store.Table<Int, Private<Consignment>> = store.Table(),
+  pub consignments: store.Table<Int, Private<Consignment>, store.InMemory, Indexes> = store.Table(),
 }
 
 pub State is store.Tables

@@ -9,6 +9,7 @@ import ./log_screen
 import ./people_screen
 import ./reset_screens
 import ./settings_screen
+import ./shed_screen
 import ./sign_in { SignInForm }
 
 // The page's settings, which an ordinary app leaves as they are.

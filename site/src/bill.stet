@@ -5,8 +5,6 @@ import ../../src/standing { Standing }
 import ./words
 
 pub view BillCard(post: Post, standing: Standing) {
-  live spaces = standing.spaces.with_noun("pallet space", "pallet spaces")
-
   <section class="card stack bill">
     <h2>
       if standing.exit is none { "Storage owed" } else { "Storage paid" }
@@ -14,7 +12,7 @@ pub view BillCard(post: Post, standing: Standing) {
     <div>
       <p class="amount">{words.money(post, standing.bill.amount)}</p>
       <p class="muted sum">
-        "{words.days(standing.bill.days)} × {@spaces} × {words.money(post, standing.tariff.rate)}"
+        "{words.days(standing.bill.days)} × {words.spaces(standing.spaces)} × {words.money(post, standing.tariff.rate)}"
       </p>
     </div>
     <dl class="figures">

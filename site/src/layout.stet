@@ -45,6 +45,9 @@ pub view Shell(children: view()) in Layout {
     <header>
       <a class="brand" href="/"><Icon name={icons.warehouse}/>{@me.post.name}</a>
       <nav>
+        if @me.role is not :trader {
+          <a href="/shed" aria-current={current("shed")}><Icon name={icons.boxes}/>"In the shed"</a>
+        }
         if @me.role is :supervisor {
           <a href="/people" aria-current={current("people")}><Icon name={icons.users}/>"People"</a>
           <a href="/settings" aria-current={current("settings")}>

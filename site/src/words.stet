@@ -1,9 +1,11 @@
 // How the page words things, so that every screen says them the same way.
 import locale
 import time
+import ../../src/account { Me }
 import ../../src/charges { DayKind }
 import ../../src/post { Post }
 import ../../src/roles { Country, Role }
+import ../../src/standing { Status }
 import ../../src/tariff { Money }
 
 pub fn country(post: Post, which: Country) -> Text {
@@ -29,6 +31,21 @@ pub fn money(post: Post, amount: Money) -> Text {
 
 pub fn day(date: time.Date) -> Text { locale.date(date, :month_and_day) }
 pub fn days(count: Int) -> Text { count.with_noun("day", "days") }
+pub fn spaces(count: Int) -> Text { count.with_noun("pallet space", "pallet spaces") }
+
+pub fn dateline(me: Me) -> Text {
+  "{me.post.first_country}–{me.post.second_country} border · {locale.date(me.today, :full)}"
+}
+
+pub table status(which: Status) -> Str {
+  :ready       => "Can leave"
+  :with_trader => "Waiting on trader"
+  :with_both   => "Waiting on both"
+  :with_office => "Waiting on office"
+  :never_held  => "No holds yet"
+  :left        => "Left"
+  :struck_out  => "Struck out"
+}
 
 pub table day_kind(kind: DayKind) -> Str {
   :free        => "Free period"

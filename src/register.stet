@@ -1,0 +1,55 @@
+// The goods that are in the shed now.
+import time
+import server/backend { Now, User }
+import ./access
+import ./charges
+import ./consignment { Consignment }
+import ./days { Day, date_of }
+import ./roles { Country }
+import ./standing { Status, status_of }
+import ./state { State }
+import ./tariff { Bill }
+
+// Where some goods stand with one country.
+pub type Stance = not_seen | with_office | with_trader | cleared
+
+pub data Listed {
+  number: Int,
+  goods: Text,
+  trader_name: Text,
+  vehicle: Text,
+  spaces: Int,
+  arrived: time.Date,
+  first: Stance,
+  second: Stance,
+  status: Status,
+  bill: Bill,
+}
+
+export query in_shed(user: User, db: State, now: Now) -> List<Listed> {
+  today = db.post.day_at(now)
+  access.all_in_shed(db, access.reader(user)).map((number, goods) => listed(number, goods, today))
+}
+
+fn listed(number: Int, goods: Consignment, today: Day) -> Listed {
+  Listed {
+    number,
+    goods: goods.details.goods,
+    trader_name: goods.details.trader_name,
+    vehicle: goods.details.vehicle,
+    spaces: goods.details.spaces,
+    arrived: date_of(goods.arrived),
+    first: stance_of(goods, :first),
+    second: stance_of(goods, :second),
+    status: status_of(goods),
+    bill: charges.bill_on(goods, today),
+  }
+}
+
+fn stance_of(goods: Consignment, country: Country) -> Stance {
+  holds = goods.holds.filter(hold => hold.country == country)
+  open = holds.filter(hold => not hold.is_lifted())
+  if holds.is_empty() { return :not_seen }
+  if open.is_empty() { return :cleared }
+  if open.any(hold => hold.waiting_on is :office) { :with_office } else { :with_trader }
+}

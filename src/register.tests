@@ -1,0 +1,45 @@
+import test_tabs { BrowserTab, css }
+import server/scenarios { anonymous }
+import ./account { joined, signed_in }
+import ./main { play }
+import ./scenes { busy_shed, figures, open_shed }
+
+with scenarios
+
+fn column(tab: BrowserTab, position: Int) -> List<Text> {
+  tab.texts(css("tbody tr > :nth-child({position})"))
+}
+
+test "the shed lists what's in it, newest first, and adds it up" with test_tabs {
+  play(() => {
+    tab = busy_shed().kofi.open_tab("/shed")
+    expect figures(tab, ".stats")
+      == ["Consignments: 4", "Can leave: 1", "Waiting on an office: 1", "Storage owed: $37.50"]
+    expect tab.is_visible("10 pallet spaces")
+    expect tab.texts(css(".row-link")) == ["Tiles", "Cloth", "Fish", "Maize"]
+    expect column(tab, 3) == ["No holds yet", "Can leave", "Waiting on both", "Waiting on trader"]
+    expect column(tab, 4) == ["Not seen", "Cleared", "Trader", "Trader"]
+    expect column(tab, 5) == ["Not seen", "Cleared", "Office", "Not seen"]
+    expect column(tab, 7) == ["0", "3", "0", "3"]
+    expect column(tab, 8) == ["$0.00", "$7.50", "$0.00", "$30.00"]
+
+    tab.type(css("input[type=search]"), "okello")
+    expect tab.texts(css(".row-link")) == ["Fish"]
+    tab.click("Fish")
+    expect tab.address() == "/goods/2"
+  })
+}
+
+test "a new shed says what to do first" with test_tabs {
+  play(() => {
+    expect signed_in("admin").open_tab("/shed").is_visible("Set up the post")
+    expect open_shed().open_tab("/shed").is_visible("The shed is empty.")
+  })
+}
+
+test "the register isn't for traders or visitors" {
+  play(() => {
+    expect joined("tia").send(Server.register.in_shed()) fails e and e.kind is :forbidden
+    expect anonymous().send(Server.register.in_shed()) fails e and e.kind is :signed_out
+  })
+}
