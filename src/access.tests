@@ -1,15 +1,16 @@
 import calls { Seen }
 import server/access_test { Customer }
-import server/scenarios { anonymous }
+import server/scenarios { TestClient, anonymous }
 import server/two_worlds
 import ./account { joined, signed_in }
 import ./main { play }
 import ./officer { Waiting }
 import ./people { invited }
 import ./scenes {
-  busia, change_post, checkout_of, release_goods, hold_of, lift_hold, log_goods, march, pass_hold,
+  busia, change_post, checkout_of, release_goods, hold_of, lift_hold, log_goods, march, trader,
   place_hold,
 }
+import ./consignment { Details }
 import ./gate
 
 // This finds each export by itself, and fails if a trader can see or change what's another's, or if
@@ -36,37 +37,48 @@ test "neither a trader nor an officer can tell what someone's email address is" 
   })
 }
 
+// Each role is refused every route but those that it lists, so a new one starts out refused.
+const for_everyone =
+  "/_calls/account/* /_calls/reset/* /_calls/session /_calls/sign_out /_calls/goods/*"
+
+fn all_but(own_routes: Str) -> Text {
+  "/_calls/* except {for_everyone} /_calls/register/* {own_routes}"
+}
+
 // This is called for each of two traders, on one server.
 fn set_up_trader(name: Str) -> Customer {
-  (trader, signed_out, supervisor) = (joined(name), joined("old-{name}"), signed_in("admin"))
-  expect signed_out.post("/_calls/sign_out", "").status() == 204
   change_post(busia)
-  (keeper, _) = invited("keeper-{name}", :keeper)
-  (leaver, leaver_id) = invited("left-{name}", :keeper)
+  ((owner, details), signed_out, supervisor) =
+    (trader(name), joined("old-{name}"), signed_in("admin"))
+  expect signed_out.post("/_calls/sign_out", "").status() == 204
+  (kofi, _) = invited("keeper-{name}", :keeper)
   (kenya, _) = invited("officer-{name}", :first_officer)
-
-  number = log_goods(keeper)
-  for _ in 0..2 { place_hold(kenya, number, "Permit", :office) }
-  pass_hold(kenya, number, 0, :trader)
-  taking_over = Waiting { party: :office, since: march(1) }
-  kenya.send(Server.officer.pass(Seen.of(hold_of(kenya, number, 0)), taking_over))
-  lift_hold(kenya, number, 1)
-  release_goods(keeper, log_goods(keeper))
-  keeper.send(Server.gate.strike_out(checkout_of(keeper, log_goods(keeper)), "Logged twice"))
+  (leaver, leaver_id) = invited("left-{name}", :keeper)
+  use_each_route(kofi, kenya, details)
 
   Customer {
-    people: [trader],
-    staff: [copy supervisor, copy keeper, copy kenya],
-    staff_only: [
-      "/_calls/people/*", "/_calls/setup/*", "/_calls/register/*", "/_calls/keeper/*",
-      "/_calls/gate/*", "/_calls/officer/*",
-    ],
+    people: [owner],
+    staff: [copy supervisor, copy kofi, copy kenya],
+    staff_only: ["people", "setup", "register", "keeper", "traders", "gate", "officer"].map(
+      file => "/_calls/{file}/*"
+    ),
     refused: [
       (signed_out, "/_calls/account/me"),
-      (keeper, "/_calls/people/* /_calls/setup/* /_calls/officer/*"),
-      (kenya, "/_calls/people/* /_calls/setup/* /_calls/keeper/* /_calls/gate/*"),
-      (copy supervisor, "/_calls/keeper/* /_calls/gate/* /_calls/officer/*"),
+      (kofi, all_but("/_calls/keeper/* /_calls/traders/* /_calls/gate/*")),
+      (kenya, all_but("/_calls/officer/*")),
+      (copy supervisor, all_but("/_calls/people/* /_calls/setup/*")),
     ],
     leavers: [(leaver, supervisor.new_call(Server.people.set_disabled(leaver_id, true)))],
   }
+}
+
+// The test copies these requests, since it can't make them all up.
+fn use_each_route(kofi: TestClient, kenya: TestClient, details: Details) {
+  [held, released, mistaken] = [1, 2, 3].map(_ => log_goods(kofi, details)) else never
+  for _ in 0..3 { place_hold(kenya, held, "Permit", :trader) }
+  taking_over = Waiting { party: :office, since: march(1) }
+  kenya.send(Server.officer.pass(Seen.of(hold_of(kenya, held, 0)), taking_over))
+  lift_hold(kenya, held, 1)
+  release_goods(kofi, released)
+  kofi.send(Server.gate.strike_out(checkout_of(kofi, mistaken), "Logged twice"))
 }

@@ -25,6 +25,7 @@ pub data Details {
   vehicle: ShortText = "",
   trader_name: Name,
   phone: ShortText = "",
+  account: Text? = none,  // the id of the trader's account, if they have one
 }
 
 pub type WayOut = collected(by: Name) | struck_out(reason: Reason)
@@ -33,7 +34,13 @@ pub data Exit { day: Day, paid: Bill, way: WayOut }
 // The hold at `index` began to wait on someone.
 pub data Turn { index: Int, party: Party, since: Day, note: Note }
 
-pub type Event = logged | placed(Turn) | passed(Turn) | lifted(index: Int) | closed(WayOut)
+pub type Event =
+  | logged
+  | corrected(was: Details, now: Details)
+  | placed(Turn)
+  | passed(Turn)
+  | lifted(index: Int)
+  | closed(WayOut)
 
 // A line of the history. `by` is an account's id.
 pub data Entry { at: Moment, by: Text, event: Event }

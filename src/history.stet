@@ -1,7 +1,7 @@
 // A consignment's history, put into words.
 import time
 import ./account
-import ./consignment { Consignment, Entry, Event, Turn }
+import ./consignment { Consignment, Details, Entry, Event, Turn }
 import ./days { date_of }
 import ./post { Post }
 import ./state { State }
@@ -36,12 +36,30 @@ fn line_for(db: State, goods: Consignment, entry: Entry) -> Line {
 fn describe(post: Post, goods: Consignment, event: Event) -> Text {
   match event {
     :logged => "Logged in the register"
+    :corrected(was, now) => "Corrected {changes(was, now).join(", ")}"
     :placed(turn) => "{hold_name(post, goods, turn.index)} placed, waiting on {party(turn)}"
     :passed(turn) => "{hold_name(post, goods, turn.index)} now waiting on {party(turn)}"
     :lifted(index) => "{hold_name(post, goods, index)} lifted"
     :closed(:collected(by)) => "Released to {by}"
     :closed(:struck_out(reason)) => "Struck out: {reason}"
   }
+}
+
+// The old name and phone aren't shown, since they may have been another trader's.
+fn changes(was: Details, now: Details) -> List<Text> {
+  Details { goods, spaces, bound_for, vehicle, trader_name, phone, account: linked } = now
+  var changed = List<Text>()
+  if goods != was.goods { changed.push("the goods from “{was.goods}” to “{goods}”") }
+  if spaces != was.spaces {
+    changed.push("the pallet spaces from {was.spaces} to {spaces}")
+  }
+
+  if bound_for != was.bound_for { changed.push("the destination") }
+  if vehicle != was.vehicle { changed.push("the vehicle") }
+  if trader_name != was.trader_name { changed.push("the trader's name") }
+  if phone != was.phone { changed.push("the phone number") }
+  if linked != was.account { changed.push("the trader's account") }
+  changed
 }
 
 fn hold_name(post: Post, goods: Consignment, index: Int) -> Text {

@@ -1,14 +1,22 @@
-// What the shed keeper does.
-import calls
+// The keeper logs goods, and corrects their details.
+import calls { Edit }
 import time
-import server/backend { Tx }
+import server/backend { Tx, User }
 import ./access
 import ./consignment { Consignment, Details }
 import ./days { Day }
 import ./state { State }
+import ./tariff { Tariff }
+import ./traders
 
 // The free period runs from the arrival, so a slip in the month or the year would use it up.
 const most_days_late = 14
+
+// The tariff for goods that are logged now.
+export query tariff(user: User, db: State) -> Tariff {
+  access.reader(user).check_keeper()
+  db.post.tariff
+}
 
 // Returns the goods' number. No entry is ever deleted, so the register has no gaps.
 export mutation log(edit db: State, edit tx: Tx, details: Details, arrived: time.Date) -> Int {
@@ -18,11 +26,33 @@ export mutation log(edit db: State, edit tx: Tx, details: Details, arrived: time
   }
 
   check_arrival(arrived.day_number(), db.post.day_at(tx.now))
+  check_account(tx, details)
   goods = Consignment { details, arrived: arrived.day_number(), tariff: db.post.tariff }
   number = db.consignments.size() + 1
   if db.consignments.has(number) { panic("the register has a gap") }
   db.record(tx, number, goods, :logged)
   number
+}
+
+export mutation correct(
+  edit db: State,
+  edit tx: Tx,
+  number: Int,
+  change: Edit<Details>,
+) -> Details {
+  var goods = access.goods_for_keeper(db, access.writer(tx), number)
+  (was, now) = (goods.details, change.over(goods.details))
+  if now == was { return now }
+  if now.account != was.account { check_account(tx, now) }
+  goods.details = now
+  db.record(tx, number, goods, :corrected(was, now))
+  now
+}
+
+fn check_account(tx: Tx, details: Details) {
+  id = details.account else return
+  if tx.members.get(id) is some(member) and traders.is_trader(member) { return }
+  fail calls.invalid("That isn't a trader's account.", field: "account")
 }
 
 fn check_arrival(arrived: Day, today: Day) {

@@ -1,10 +1,14 @@
+import test_tabs { css }
 import server/scenarios
+import ./goods
 import ./main { play }
 import ./people { invited }
 import ./roles { Role }
-import ./scenes { log_goods, maize, march, open_shed }
+import ./scenes { busy_shed, figures, log_goods, maize, march, open_shed, trader }
 
-test "the keeper's entries are numbered in order" with scenarios {
+with scenarios
+
+test "the keeper's entries are numbered in order" {
   play(() => {
     keeper = open_shed()
     expect log_goods(keeper) == 1
@@ -12,19 +16,94 @@ test "the keeper's entries are numbered in order" with scenarios {
   })
 }
 
-test "nobody else can log goods" with scenarios {
+test "nobody else can log goods" {
   play(() => {
     (other, _) = invited("ann", each(Role.trader, :first_officer, :second_officer, :supervisor))
     expect log_goods(other) fails e and e.kind is :forbidden
   })
 }
 
-test "goods can be logged up to two weeks late, but not ahead" with scenarios {
+test "goods can be logged up to two weeks late, but not ahead" {
   play(() => {
     kofi = open_shed()
     scenarios.wait(15 * 24h)
     expect kofi.send(Server.keeper.log(maize, march(1))) fails e and e.field == "arrived"
     expect kofi.send(Server.keeper.log(maize, march(17))) fails e and e.field == "arrived"
     expect kofi.send(Server.keeper.log(maize, march(2))) == 1
+  })
+}
+
+test "goods are seen by the trader they're linked to, and by no other" {
+  play(() => {
+    (kofi, (tia, tias), (uma, umas)) = (open_shed(), trader("tia"), trader("uma"))
+    sheet = Server.goods.sheet(log_goods(kofi, tias))
+    expect tia.send(sheet).details == tias
+    expect uma.send(sheet) fails e and e.kind is :not_found
+    expect tia.send(Server.keeper.correct(1, Edit.of(tias, umas))) fails e and e.kind is :forbidden
+
+    _ = kofi.send(Server.keeper.correct(1, Edit.of(tias, umas)))
+    expect tia.send(sheet) fails e and e.kind is :not_found
+    expect uma.send(sheet).history[0].what == "Corrected the trader's name, the trader's account"
+  })
+}
+
+test "goods can only be linked to a trader's account" {
+  play(() => {
+    (kofi, (_, officer_id)) = (open_shed(), invited("ann", :first_officer))
+    wrong = Details { ..maize, account: each(officer_id, "", "nobody") }
+    expect log_goods(kofi, wrong) fails e and e.field == "account"
+    expect kofi.send(Server.keeper.correct(log_goods(kofi), Edit.of(maize, wrong))) fails e
+      and e.field == "account"
+  })
+}
+
+// ## Through the page
+
+test "the keeper logs goods for a trader, once, even if the reply is lost" with test_tabs {
+  play(() => {
+    (tab, (tia, _)) = (open_shed().open_tab("/"), trader("tia"))
+    tab.click("Log goods")
+    tab.type("Goods", "Maize")
+    tab.type("Pallet spaces", "0")
+    tab.type("Bound for", "Uganda")
+    tab.type("Vehicle", "KDA 123X")
+    tab.type("Trader's account", "ti")
+    tab.click("tia@example.com (tia)")
+    tab.click("Log these goods")
+    expect tab.is_visible("Enter from 1 to 999 pallet spaces.")
+
+    tab.type("Pallet spaces", "4")
+    tab.set_network(:lost_reply(1))
+    tab.click("Log these goods")
+    scenarios.wait(45s)
+    expect tab.address() == "/goods/1"
+    expect figures(tab, ".particulars")
+      == ["Arrived: Mar 1, 2027", "Bound for: Uganda", "Vehicle: KDA 123X", "Trader: tia"]
+    expect tia.send(Server.goods.sheet(1)).details.spaces == 4
+    expect tia.send(Server.goods.sheet(2)) fails _
+  })
+}
+
+test "correcting the spaces changes the bill, and says so in the history" with test_tabs {
+  play(() => {
+    tab = busy_shed().kofi.open_tab("/goods/1")
+    tab.click("Correct details")
+    tab.type("Pallet spaces", "2")
+    tab.click("Save")
+    expect tab.texts(css(".amount")) == ["$15.00"]
+    expect tab.is_visible("Corrected the pallet spaces from 4 to 2")
+    tab.visit("/goods/4/correct")
+    expect tab.is_visible("These goods have already left the shed.")
+  })
+}
+
+test "a correction from an old screen doesn't undo a newer one" {
+  play(() => {
+    kofi = open_shed()
+    _ = kofi.send(
+      Server.keeper.correct(log_goods(kofi), Edit.of(maize, Details { ..maize, spaces: 2 }))
+    )
+    late = Edit.of(maize, Details { ..maize, vehicle: "UBA 1" })
+    expect kofi.send(Server.keeper.correct(1, late)) fails e and e.code == "changed_elsewhere"
   })
 }

@@ -12,7 +12,7 @@ fn column(tab: BrowserTab, position: Int) -> List<Text> {
 
 test "the shed lists what's in it, newest first, and adds it up" with test_tabs {
   play(() => {
-    tab = busy_shed().kofi.open_tab("/shed")
+    tab = busy_shed().kofi.open_tab("/")
     expect figures(tab, ".stats")
       == ["Consignments: 4", "Can leave: 1", "Waiting on an office: 1", "Storage owed: $37.50"]
     expect tab.is_visible("10 pallet spaces")
@@ -32,8 +32,8 @@ test "the shed lists what's in it, newest first, and adds it up" with test_tabs 
 
 test "a new shed says what to do first" with test_tabs {
   play(() => {
-    expect signed_in("admin").open_tab("/shed").is_visible("Set up the post")
-    expect open_shed().open_tab("/shed").is_visible("The shed is empty.")
+    expect signed_in("admin").open_tab("/").is_visible("Set up the post")
+    expect open_shed().open_tab("/").is_visible("The shed is empty.")
   })
 }
 

@@ -112,3 +112,9 @@ pub fn busy_shed() -> Staff {
   wait(24h)
   Staff { kofi, kenya, uganda }
 }
+
+// Returns a trader who has an account, and the details of some maize that's linked to it.
+pub fn trader(name: Str) -> (TestClient, Details) {
+  (client, id) = invited(name, :trader)
+  (client, Details { ..maize, trader_name: name, account: id })
+}

@@ -39,8 +39,9 @@ pub fn State.record(
   take goods: Consignment,
   event: Event,
 ) {
+  owner = copy (goods.details.account else "")
   goods.history.push(Entry { at: tx.now, by: tx.user_id, event })
-  @consignments.put(number, Private("", goods))
+  @consignments.put(number, Private(owner, goods))
 }
 
 pub const database = saved_state.Database<State>.new()
@@ -83,6 +84,19 @@ pub State is saved_state.Stored {
     kept_logging =
       tx.keeps_rule("only a keeper logs goods, and nobody deletes them", logged_by_keeper)
     proved require kept_logging
+
+    same_details =
+      all_edits(before, after, (was, now) => role is :keeper or now.details == was.details)
+    kept_details = tx.keeps_rule("only a keeper corrects the details", same_details)
+    proved require kept_details
+
+    right_owner = consignments.all_changes(before.consignments, (_, _, now) => {
+      row = now else return true
+      row.owner == (inside(row).details.account else "")
+    })
+
+    kept_owner = tx.keeps_rule("goods belong to the account that their details name", right_owner)
+    proved require kept_owner
 
     same_terms = all_edits(before, after, rules.keeps_terms)
     kept_terms = tx.keeps_rule("goods keep their tariff and their arrival", same_terms)

@@ -60,6 +60,14 @@ test "no entry is deleted, and its history isn't changed" (role: Role) {
   expect who_may(goods => goods.history[0].by = "bo").is_empty()
 }
 
+test "only a keeper corrects the details" {
+  expect who_may(goods => goods.details.spaces = 1) == [Role.keeper]
+}
+
+test "goods belong to the account that their details name" (role: Role) {
+  expect not is_allowed(role, db => db.consignments.put(1, Private("ann", held_goods())))
+}
+
 test "goods keep their tariff and their arrival" {
   expect who_may(goods => goods.tariff.rate = 9.00).is_empty()
   expect who_may(goods => goods.arrived = 1).is_empty()

@@ -25,6 +25,9 @@ view GoodsScreen(number: Int) at "/goods/{number}" in Shell {
       <h1>{@standing.goods}</h1>
       <p>"No. {number} · {@sheet.details.trader_name}"</p>
     </hgroup>
+    if @me.role is :keeper and @standing.exit is none {
+      <a class="button ghost" href="/goods/{number}/correct">"Correct details"</a>
+    }
     if @me.role is :keeper and @sheet.checkout is some(checkout) {
       <GateButtons post={@me.post} checkout={checkout} was_held={not @standing.holds.is_empty()}/>
     }

@@ -46,7 +46,7 @@ pub view Shell(children: view()) in Layout {
       <a class="brand" href="/"><Icon name={icons.warehouse}/>{@me.post.name}</a>
       <nav>
         if @me.role is not :trader {
-          <a href="/shed" aria-current={current("shed")}><Icon name={icons.boxes}/>"In the shed"</a>
+          <a href="/" aria-current={current("")}><Icon name={icons.boxes}/>"In the shed"</a>
         }
         if @me.role is :supervisor {
           <a href="/people" aria-current={current("people")}><Icon name={icons.users}/>"People"</a>

@@ -8,7 +8,7 @@ import ../../src/register { Listed, Stance }
 import ./layout { Shell }
 import ./words
 
-view ShedScreen() at "/shed" in Shell {
+view ShedScreen() at "/" in Shell {
   live me = await Server.account.me()
   live all = await Server.register.in_shed()
 
@@ -20,7 +20,7 @@ pub view Shed(me: Me, all: [Listed]) {
   <header>
     <hgroup><h1>"In the shed"</h1><p>{words.dateline(me)}</p></hgroup>
     if me.role is :keeper and me.is_open {
-      <a class="button primary" href="/"><Icon name={icons.plus}/>"Log goods"</a>
+      <a class="button primary" href="/log"><Icon name={icons.plus}/>"Log goods"</a>
     }
   </header>
   if me.is_open {
