@@ -5,11 +5,11 @@ The brief leaves these open. Each is followed by what the app does today.
 
 1. **Is a day charged if one hold waits on the trader while another waits on an office?** No. If
    any part of a day was spent waiting on either office, the whole day is free of charge.
-2. **Whose delay is a day with no hold?** Before the first hold, the goods are waiting for an
-   officer to look at them, so it isn't charged. Once every hold has been lifted, leaving them in
-   the shed is the trader's delay, and is charged from the next day.
-3. **May goods leave if no officer has ever held them?** Yes, since no hold is in the way, and they
-   owe nothing. The keeper is warned first. The app doesn't ask each country to sign them off.
+2. **Whose delay is a day with no open hold?** Until both countries have held or cleared the goods,
+   they're waiting for an office to look at them, so it isn't charged. Once both are done, leaving
+   them in the shed is the trader's delay, and is charged from the next day.
+3. **May goods leave if a country has never looked at them?** Yes, since no hold is in the way. The
+   keeper is first told which country that is.
 4. **Does waiting on an office use up the free period?** Yes. The free period is a number of
    calendar days, and the day of arrival is the first.
 5. **Are weekends and holidays charged?** Like any other day. If an office was shut, its officer
@@ -39,7 +39,7 @@ The brief leaves these open. Each is followed by what the app does today.
 | Person | Sees | Does |
 |-|-|-|
 | Trader | Their own goods, and nobody else's | Tells an office that they've done what it asked |
-| Officer | The whole register | Places, changes and lifts her own country's holds |
+| Officer | The whole register | Places, changes and lifts her own country's holds, or clears goods that need none |
 | Keeper | The whole register, and the traders' accounts | Logs, corrects, releases and strikes out goods |
 | Supervisor | The whole register, and every account | Sets up the post and its tariff, and gives out roles |
 | Anyone with a receipt's code | That one consignment | Nothing |

@@ -7,8 +7,8 @@ import ./main { play }
 import ./officer { Waiting }
 import ./people { invited }
 import ./scenes {
-  busia, change_post, checkout_of, release_goods, hold_of, lift_hold, log_goods, march, trader,
-  place_hold,
+  busia, change_post, checkout_of, clear_goods, release_goods, hold_of, lift_hold, log_goods, march,
+  trader, place_hold,
 }
 import ./consignment { Details }
 import ./gate
@@ -79,6 +79,7 @@ fn use_each_route(kofi: TestClient, kenya: TestClient, details: Details) {
   taking_over = Waiting { party: :office, since: march(1) }
   kenya.send(Server.officer.pass(Seen.of(hold_of(kenya, held, 0)), taking_over))
   lift_hold(kenya, held, 1)
+  clear_goods(kenya, released)
   release_goods(kofi, released)
   kofi.send(Server.gate.strike_out(checkout_of(kofi, mistaken), "Logged twice"))
 }

@@ -2,23 +2,29 @@
 // the holds, so holds that overlap can't count a day twice.
 import ./consignment { Consignment }
 import ./days { Day }
+import ./roles { Country }
 import ./tariff { Bill, Money }
 
 pub table DayKind | is_charged: Bool {
   free            | false
   office          | false
-  unexamined      | false  // No officer had placed a hold yet.
+  unexamined      | false  // No hold was open, but an office had yet to look at the goods.
   trader          | true
-  uncollected     | true  // Every hold had been lifted, but the goods were left in the shed.
+  uncollected     | true  // Both offices were done, but the goods were left in the shed.
 }
 
 pub fn kind_of(goods: Consignment, day: Int) -> DayKind {
   spec is_free = day < goods.arrived + goods.tariff.free_days
   spec waited_on_office = any hold in goods.holds { hold.waited_on(:office, day) }
   spec waited_on_trader = any hold in goods.holds { hold.waited_on(:trader, day) }
-  spec follows_a_lift = any hold in goods.holds { hold.lifted_on is some(lifted) and lifted < day }
+  spec both_were_done = every country: Country {
+    any hold in goods.holds {
+      hold.country == country and hold.lifted_on is some(lifted) and lifted < day
+    }
+  }
+
   claim result.is_charged
-    == (not is_free and not waited_on_office and (waited_on_trader or follows_a_lift))
+    == (not is_free and not waited_on_office and (waited_on_trader or both_were_done))
 
   // The harm, in terms of the saved dates alone: nobody pays for a day that an office took.
   claim every hold in goods.holds {
@@ -36,7 +42,12 @@ pub fn kind_of(goods: Consignment, day: Int) -> DayKind {
   if day < goods.arrived + goods.tariff.free_days { return :free }
   if goods.holds.any(hold => hold.waited_on(:office, day)) { return :office }
   if goods.holds.any(hold => hold.waited_on(:trader, day)) { return :trader }
-  if goods.holds.any(hold => (hold.lifted_on else day) < day) { :uncollected } else { :unexamined }
+  if had_lifted(goods, :first, day) and had_lifted(goods, :second, day) { return :uncollected }
+  :unexamined
+}
+
+fn had_lifted(goods: Consignment, country: Country, before: Int) -> Bool {
+  goods.holds.any(hold => hold.country == country and (hold.lifted_on else before) < before)
 }
 
 // One kind for each day in the shed, from the day of arrival through `last`.

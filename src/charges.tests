@@ -1,6 +1,5 @@
 import ./consignment { Details }
 import ./hold { Hold, Party }
-import ./roles { Country }
 import ./tariff { Tariff }
 
 // Goods that arrive on day 1, and cost 10 a day.
@@ -52,11 +51,16 @@ test "the day that a hold changes hands isn't charged, whichever way it goes" {
   expect strip(goods_with(0, [hold]), 6) == "TToooT"
 }
 
-test "days before the first hold aren't charged, and days after the last are" {
+test "a day with no hold isn't charged while an office has yet to look" {
   expect strip(goods_with(1, []), 4) == "f---"
-  expect strip(goods_with(1, [held(:first, :office, 3, 4)]), 6) == "f-ooUU"
-  expect strip(goods_with(0, [held(:first, :trader, 1, 1), held(:second, :office, 4, none)]), 5)
-    == "TUUoo"
+  expect strip(goods_with(1, [held(each(Country.first, :second), :office, 3, 4)]), 6) == "f-oo--"
+}
+
+test "once both offices are done, each day is charged until a new hold" {
+  var goods = goods_with(0, [held(:first, :trader, 1, 1), held(:second, :office, 3, 3)])
+  expect strip(goods, 7) == "T-oUUUU"
+  goods.holds.push(held(:first, :office, 6, none))
+  expect strip(goods, 7) == "T-oUUoo"
 }
 
 test "a clock that's set back to before the arrival gives an empty bill" {
@@ -65,20 +69,21 @@ test "a clock that's set back to before the arrival gives an empty bill" {
 
 type Slot = Int where 0 <= it < 4
 type FewDays = Int where 0 <= it <= 3
-type Step = sleep | place(Party) | pass(Slot, Party) | lift(Slot)
+type Step = sleep | place(Country, Party) | pass(Slot, Party) | lift(Slot)
 
 // A clerk who keeps no dates. He watches who is being waited on, and chalks up each day as it ends.
 data Clerk {
   free_left: Int,
   waiting: List<Party?> = [],
   seen_today: List<Party> = [],
+  have_looked: Set<Country> = Set(),
   chalked: Int = 0,
 }
 
 fn Clerk.end_day(edit self) {
   if @free_left > 0 {
     @free_left -= 1
-  } else if not @waiting.is_empty() and not @seen_today.has(:office) {
+  } else if not @seen_today.has(:office) and (@seen_today.has(:trader) or @have_looked.size == 2) {
     @chalked += 1
   }
 
@@ -93,8 +98,9 @@ test "the bill matches a clerk's daily tally" (free_days: FewDays, steps: List<S
         clerk.end_day()
         today += 1
       }
-      :place(party) => {
-        goods.holds.push(held(:first, party, today, none))
+      :place(country, party) => {
+        goods.holds.push(held(country, party, today, none))
+        clerk.have_looked.add(country)
         clerk.waiting.push(party)
         clerk.seen_today.push(party)
       }

@@ -40,6 +40,7 @@ pub type Event =
   | placed(Turn)
   | passed(Turn)
   | lifted(index: Int)
+  | cleared(Country)
   | closed(WayOut)
 
 // A line of the history. `by` is an account's id.
@@ -52,4 +53,8 @@ pub data Consignment {
   holds: List<Hold> = [],  // in the order that they were placed
   exit: Exit? = none,
   history: List<Entry> = [],
+}
+
+pub fn Consignment.was_seen_by(self, country: Country) -> Bool {
+  @holds.any(hold => hold.country == country)
 }

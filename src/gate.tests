@@ -6,7 +6,7 @@ import ./officer { Waiting }
 import ./people { invited }
 import ./roles { Role }
 import ./scenes {
-  checkout_of, lift_hold, log_goods, officers, open_shed, place_hold, release_goods,
+  checkout_of, clear_goods, lift_hold, log_goods, officers, open_shed, place_hold, release_goods,
 }
 import ./goods
 
@@ -15,9 +15,9 @@ with scenarios
 // No. 1 is cleared on March 1, and is still there on the 5th, so it owes for two days. Returns the
 // keeper and Kenya's officer.
 fn cleared_and_owing() -> (TestClient, TestClient) {
-  (kofi, (kenya, _)) = (open_shed(), officers())
-  place_hold(kenya, log_goods(kofi), "Inspection", :office)
-  lift_hold(kenya, 1, 0)
+  (kofi, (kenya, uganda)) = (open_shed(), officers())
+  clear_goods(kenya, log_goods(kofi))
+  clear_goods(uganda, 1)
   wait(4 * 24h)
   (kofi, kenya)
 }
@@ -144,7 +144,7 @@ test "the keeper is warned about goods that were never held, and can strike them
     kofi = open_shed()
     tab = kofi.open_tab("/goods/{log_goods(kofi)}")
     tab.click("Release goods")
-    expect tab.has_text(css(".alert"), "No officer has ever held these goods.")
+    expect tab.has_text(css(".alert"), "No officer of Kenya or Uganda has held or cleared")
     tab.click("Cancel")
     tab.click("Strike out")
     tab.type("Reason", "Logged twice")

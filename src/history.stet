@@ -40,6 +40,7 @@ fn describe(post: Post, goods: Consignment, event: Event) -> Text {
     :placed(turn) => "{hold_name(post, goods, turn.index)} placed, waiting on {party(turn)}"
     :passed(turn) => "{hold_name(post, goods, turn.index)} now waiting on {party(turn)}"
     :lifted(index) => "{hold_name(post, goods, index)} lifted"
+    :cleared(country) => "Cleared by {post.name_of(country)}, with nothing needed"
     :closed(:collected(by)) => "Released to {by}"
     :closed(:struck_out(reason)) => "Struck out: {reason}"
   }

@@ -3,7 +3,7 @@ import calls { Seen }
 import time
 import server/backend { Tx }
 import ./access
-import ./consignment { Consignment, Turn }
+import ./consignment { Consignment, Details, Turn }
 import ./days { Day }
 import ./hold { Hold, Note, Party, Subject }
 import ./shown_hold { ShownHold }
@@ -47,6 +47,30 @@ export mutation lift(edit db: State, edit tx: Tx, seen: Seen<ShownHold>) {
   var goods = goods_as_seen(db, tx, seen)
   goods.holds[index].lifted_on = db.post.day_at(tx.now)
   db.record(tx, number, goods, :lifted(index))
+}
+
+// Signs off goods that her country has no reason to hold. That's saved as a hold on her own office,
+// which is lifted as it's placed.
+export mutation clear(edit db: State, edit tx: Tx, number: Int, seen: Seen<Details>) {
+  caller = access.writer(tx)
+  country = caller.officer_of()
+  var goods = access.goods_in_shed(db, caller, number)
+  if goods.was_seen_by(country) {
+    fail calls.invalid("Your office has already dealt with these goods.")
+  }
+
+  seen.check_unchanged(goods.details)
+
+  today = db.post.day_at(tx.now)
+  goods.holds.push(Hold {
+    country,
+    subject: "Routine check",
+    waiting_on: :office,
+    since: today,
+    lifted_on: today,
+  })
+
+  db.record(tx, number, goods, :cleared(country))
 }
 
 fn goods_as_seen(db: State, tx: Tx, seen: Seen<ShownHold>) -> Consignment {

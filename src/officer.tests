@@ -4,7 +4,10 @@ import server/scenarios { becomes_true, wait }
 import ./main { play }
 import ./people { invited }
 import ./roles { Role }
-import ./scenes { hold_of, lift_hold, log_goods, march, officers, open_shed, pass_hold, place_hold }
+import ./scenes {
+  clear_goods, hold_of, lift_hold, log_goods, maize, march, officers, open_shed, pass_hold,
+  place_hold,
+}
 
 with scenarios
 
@@ -33,6 +36,7 @@ test "nobody but an officer places or lifts a hold" {
     place_hold(kenya, number, "Export permit", :trader)
     (other, _) = invited("ann", each(Role.trader, :keeper, :supervisor))
     expect place_hold(other, number, "Fee", :trader) fails e and e.kind is :forbidden
+    expect other.send(Server.officer.clear(number, Seen.of(maize))) fails e and e.kind is :forbidden
     lifting = Server.officer.lift(Seen.of(hold_of(kenya, number, 0)))
     expect other.send(lifting) fails e and e.kind is :forbidden
   })
@@ -132,5 +136,21 @@ test "a hold is placed once, whatever the network does" with test_tabs {
     tab.click("Place the hold")
     wait(45s)
     expect tab.texts(css(".hold h3")) == ["Scan"]
+  })
+}
+
+test "goods cost nothing while they wait for the second country to clear them" with test_tabs {
+  play(() => {
+    (number, (kenya, uganda)) = (log_goods(open_shed()), officers())
+    clear_goods(kenya, number)
+    expect clear_goods(kenya, number) fails e and e.message.contains("already dealt with")
+    wait(5 * 24h)
+
+    tab = uganda.open_tab("/goods/{number}")
+    expect tab.is_visible("Not yet seen by Uganda, so today isn't charged.")
+    tab.click("Clear with no hold")
+    tab.click("Clear the goods")
+    expect tab.is_visible("Cleared by Uganda, with nothing needed")
+    expect tab.texts(css(".amount")) == ["$0.00"] and not tab.is_visible("Clear with no hold")
   })
 }

@@ -69,6 +69,10 @@ pub fn lift_hold(by: TestClient, number: Int, index: Int) {
   by.send(Server.officer.lift(Seen.of(hold_of(by, number, index))))
 }
 
+pub fn clear_goods(by: TestClient, number: Int) {
+  by.send(Server.officer.clear(number, Seen.of(by.send(Server.goods.sheet(number)).details)))
+}
+
 // Reads a list of figures from the page, each as "name: value".
 pub fn figures(tab: BrowserTab, within: Str) -> List<Text> {
   tab.texts(css("{within} dt, {within} dt + dd")).chunks(2).map(pair => pair.join(": "))
@@ -101,10 +105,8 @@ pub fn busy_shed() -> Staff {
   place_hold(kenya, 2, "Invoice", :trader)
   place_hold(uganda, 2, "Lab test", :office)
   for number in 3..=4 {
-    for index, by in [copy kenya, copy uganda] {
-      place_hold(by, number, "Inspection", :office)
-      lift_hold(by, number, index)
-    }
+    clear_goods(kenya, number)
+    clear_goods(uganda, number)
   }
 
   wait(4 * 24h)

@@ -5,6 +5,7 @@ import ./charges { DayKind }
 import ./consignment { Consignment, WayOut }
 import ./days { Day, date_of }
 import ./hold { Hold, Party }
+import ./roles { Country }
 import ./shown_hold
 import ./shown_hold { ShownHold }
 import ./tariff { Bill, Money, Tariff }
@@ -44,6 +45,7 @@ pub data Standing {
   spaces: Int,
   status: Status,
   holds: List<ShownHold>,
+  unseen_by: List<Country>,
   arrived: time.Date,
   days: List<ShownDay>,
   tariff: Tariff,
@@ -59,6 +61,7 @@ pub fn Standing.new(number: Int, goods: Consignment, today: Day) -> Standing {
     spaces: goods.details.spaces,
     status: status_of(goods),
     holds: shown_hold.all_of(number, goods),
+    unseen_by: Country.all.filter(country => not goods.was_seen_by(country)),
     arrived: date_of(goods.arrived),
     days: days_through(goods, goods.exit?.day else today),
     tariff: goods.tariff,

@@ -4,24 +4,27 @@ import widgets/dialog
 import ../../src/consignment { Name, Reason }
 import ../../src/gate { Checkout }
 import ../../src/post { Post }
+import ../../src/roles { Country }
 import ./layout { DialogButtons, Field }
 import ./words
 
 type Closing = release | strike_out
 
-pub view GateButtons(post: Post, checkout: Checkout, was_held: Bool) {
+pub view GateButtons(post: Post, checkout: Checkout, unseen_by: [Country]) {
   live decision = calls.deciding_on(checkout)
   var closing: Closing? = none
 
-  if not was_held {
+  if unseen_by.size == Country.all.size {
     <button class="ghost" on.click={@closing = Closing.strike_out}>"Strike out"</button>
   }
-  <button class.primary={was_held} on.click={@closing = Closing.release}>"Release goods"</button>
+  <button class.primary={unseen_by.is_empty()} on.click={@closing = Closing.release}>
+    "Release goods"
+  </button>
   if @closing is some(:release) {
     <ReleaseDialog
       post={post}
       checkout={checkout}
-      was_held={was_held}
+      unseen_by={unseen_by}
       on.release={await Server.gate.release(@decision.seen, value)}
       on.close={@closing = none}
     />
@@ -33,7 +36,13 @@ pub view GateButtons(post: Post, checkout: Checkout, was_held: Bool) {
   }
 }
 
-view ReleaseDialog(post: Post, checkout: Checkout, was_held: Bool, on.release: Name, on.close) {
+view ReleaseDialog(
+  post: Post,
+  checkout: Checkout,
+  unseen_by: [Country],
+  on.release: Name,
+  on.close,
+) {
   live amount = words.money(post, checkout.bill.amount)
 
   fn release(collected_by: Name) { await on.release(collected_by) }
@@ -44,9 +53,10 @@ view ReleaseDialog(post: Post, checkout: Checkout, was_held: Bool, on.release: N
         <h2>"Release No. {checkout.number}"</h2>
         <p>"{checkout.details.goods}, for {checkout.details.trader_name}"</p>
       </hgroup>
-      if not was_held {
+      if not unseen_by.is_empty() {
+        countries = unseen_by.map(country => words.country(post, country)).join(" or ")
         <p class="alert warning">
-          "No officer has ever held these goods. Make sure that both offices have seen them."
+          "No officer of {countries} has held or cleared these goods. Make sure that they've been seen."
         </p>
       }
       <div>

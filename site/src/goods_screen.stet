@@ -9,7 +9,7 @@ import ./bill { BillCard }
 import ./day_chart { DayChart }
 import ./gate_forms { GateButtons }
 import ./hold_card { HoldCard }
-import ./hold_forms { OfficerButtons, PlaceHoldButton }
+import ./hold_forms { ClearButton, OfficerButtons, PlaceHoldButton }
 import ./layout { Shell }
 import ./verdict { Verdict }
 import ./words
@@ -25,15 +25,7 @@ view GoodsScreen(number: Int) at "/goods/{number}" in Shell {
       <h1>{@standing.goods}</h1>
       <p>"No. {number} · {@sheet.details.trader_name}"</p>
     </hgroup>
-    if @me.role is :keeper and @standing.exit is none {
-      <a class="button ghost" href="/goods/{number}/correct">"Correct details"</a>
-    }
-    if @me.role is :keeper and @sheet.checkout is some(checkout) {
-      <GateButtons post={@me.post} checkout={checkout} was_held={not @standing.holds.is_empty()}/>
-    }
-    if @standing.exit is none and @me.officer_of is some(country) {
-      <PlaceHoldButton me={@me} country={country} number={number}/>
-    }
+    if @standing.exit is none { <Actions me={@me} sheet={@sheet}/> }
   </header>
   <Verdict post={@me.post} standing={@standing}/>
   <div class="sheet">
@@ -46,6 +38,25 @@ view GoodsScreen(number: Int) at "/goods/{number}" in Shell {
       <Particulars post={@me.post} sheet={@sheet}/>
     </div>
     <History post={@me.post} lines={@sheet.history}/>
+  </div>
+}
+
+view Actions(me: Me, sheet: Sheet) {
+  live number = sheet.standing.number
+
+  <div class="row">
+    if me.role is :keeper {
+      <a class="button ghost" href="/goods/{@number}/correct">"Correct details"</a>
+      if sheet.checkout is some(checkout) {
+        <GateButtons post={me.post} checkout={checkout} unseen_by={sheet.standing.unseen_by}/>
+      }
+    }
+    if me.officer_of is some(country) {
+      if sheet.standing.unseen_by.has(country) {
+        <ClearButton number={@number} details={sheet.details}/>
+      }
+      <PlaceHoldButton me={me} country={country} number={@number}/>
+    }
   </div>
 }
 

@@ -4,12 +4,26 @@ import time
 import widgets/dialog
 import widgets/toasts
 import ../../src/account { Me }
+import ../../src/consignment { Details }
 import ../../src/hold { Party }
 import ../../src/officer { Waiting }
 import ../../src/roles { Country }
 import ../../src/shown_hold { ShownHold }
 import ./layout { DialogButtons, Field }
 import ./words
+
+pub view ClearButton(number: Int, details: Details) {
+  live decision = calls.deciding_on(details)
+
+  fn clear() {
+    detail = "This says that your office needs nothing for “{details.goods}”."
+    if await dialog.confirm("Clear No. {number}?", detail: detail, accept: "Clear the goods") {
+      await Server.officer.clear(number, @decision.seen)
+    }
+  }
+
+  <button on.click={await clear()}>"Clear with no hold"</button>
+}
 
 pub view PlaceHoldButton(me: Me, country: Country, number: Int) {
   var is_open = false

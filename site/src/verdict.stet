@@ -69,7 +69,10 @@ fn about_today(post: Post, standing: Standing) -> Text {
   match today.kind {
     :free => about_free_days(standing.tariff.free_days - standing.days.size)
     :office => "Today isn't charged, since an office has been waited on."
-    :unexamined => "Nothing is charged until an officer has looked at the goods."
+    :unexamined => {
+      countries = standing.unseen_by.map(country => words.country(post, country))
+      "Not yet seen by {countries.join(" or ")}, so today isn't charged."
+    }
     :trader | :uncollected if standing.status is :ready =>
       "Storage is {daily} a day until the goods are collected."
     :trader | :uncollected => "Storage is {daily} a day while only the trader is waited on."
