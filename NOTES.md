@@ -45,3 +45,16 @@ The brief leaves these open. Each is followed by what the app does today.
 | Anyone with a receipt's code | That one consignment | Nothing |
 
 Anyone can join, and is then a trader. Only a supervisor can give another role.
+
+## Other rules
+- Goods can't be logged until a supervisor has saved the settings.
+- A day ends at midnight in the post's time zone. Once goods are logged, the currency is fixed, and
+  the zone can only be changed at an hour when that wouldn't change the date.
+- Goods can be logged up to 14 days after they arrived, and never ahead.
+- Correcting the pallet spaces changes the price of every charged day, including past ones.
+- Only an entry that no officer has held or cleared can be struck out.
+- An office's wait can be dated back as far as the arrival. A trader's begins on the day it's marked.
+- Clearing goods counts that day as the office's.
+- A trader's answer doesn't stop the bill. If the officer then takes the hold over or lifts it, the
+  wait is her office's from the day of the answer. If she asks again, those days stay the trader's.
+- A trader can answer once each time that they're asked.

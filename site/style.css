@@ -96,6 +96,7 @@
 
 .hold-text { flex: 1 1 16rem; display: grid; gap: 0.2rem; overflow-wrap: anywhere }
 .hold-state { color: var(--ink); font-size: 0.9rem }
+.answer { margin-top: 0.25rem; padding: 0.4rem 0.6rem; border-radius: 4px; background: var(--muted) }
 .note, blockquote { white-space: pre-line; overflow-wrap: anywhere }
 
 .amount { font-size: 2rem; font-weight: 650; line-height: 1.2; font-variant-numeric: tabular-nums }

@@ -59,6 +59,15 @@ pub fn goods_in_shed(db: State, caller: Caller, number: Int) -> Consignment {
   }
 }
 
+pub fn goods_for_owner(db: State, caller: Caller, number: Int) -> Consignment {
+  found = goods_in_shed(db, caller, number)
+  if found.details.account != caller.id {
+    fail calls.forbidden("Only the goods' own trader can do that.")
+  }
+
+  found
+}
+
 pub fn goods_for_keeper(db: State, caller: Caller, number: Int) -> Consignment {
   caller.check_keeper()
   goods_in_shed(db, caller, number)

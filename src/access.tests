@@ -7,11 +7,10 @@ import ./main { play }
 import ./officer { Waiting }
 import ./people { invited }
 import ./scenes {
-  busia, change_post, checkout_of, clear_goods, release_goods, hold_of, lift_hold, log_goods, march,
-  trader, place_hold,
+  answer_hold, busia, change_post, checkout_of, clear_goods, release_goods, hold_of, lift_hold,
+  log_goods, march, new_trader, place_hold,
 }
 import ./consignment { Details }
-import ./gate
 
 // This finds each export by itself, and fails if a trader can see or change what's another's, or if
 // anyone can use what isn't for their role.
@@ -49,22 +48,22 @@ fn all_but(own_routes: Str) -> Text {
 fn set_up_trader(name: Str) -> Customer {
   change_post(busia)
   ((owner, details), signed_out, supervisor) =
-    (trader(name), joined("old-{name}"), signed_in("admin"))
+    (new_trader(name), joined("old-{name}"), signed_in("admin"))
   expect signed_out.post("/_calls/sign_out", "").status() == 204
   (kofi, _) = invited("keeper-{name}", :keeper)
   (kenya, _) = invited("officer-{name}", :first_officer)
   (leaver, leaver_id) = invited("left-{name}", :keeper)
-  use_each_route(kofi, kenya, details)
+  add_goods(kofi, kenya, details)
 
   Customer {
     people: [owner],
     staff: [copy supervisor, copy kofi, copy kenya],
-    staff_only: ["people", "setup", "register", "keeper", "traders", "gate", "officer"].map(
+    staff_only: ["people", "setup", "register", "keeper", "directory", "gate", "officer"].map(
       file => "/_calls/{file}/*"
     ),
     refused: [
       (signed_out, "/_calls/account/me"),
-      (kofi, all_but("/_calls/keeper/* /_calls/traders/* /_calls/gate/*")),
+      (kofi, all_but("/_calls/keeper/* /_calls/directory/* /_calls/gate/*")),
       (kenya, all_but("/_calls/officer/*")),
       (copy supervisor, all_but("/_calls/people/* /_calls/setup/*")),
     ],
@@ -72,14 +71,11 @@ fn set_up_trader(name: Str) -> Customer {
   }
 }
 
-// The test copies these requests, since it can't make them all up.
-fn use_each_route(kofi: TestClient, kenya: TestClient, details: Details) {
-  [held, released, mistaken] = [1, 2, 3].map(_ => log_goods(kofi, details)) else never
-  for _ in 0..3 { place_hold(kenya, held, "Permit", :trader) }
+// This leaves goods that are held and goods that can leave, for the test to try each route on. It
+// also sends the one request that the test can't make up.
+fn add_goods(kofi: TestClient, kenya: TestClient, details: Details) {
+  (held, _) = (log_goods(kofi, details), log_goods(kofi, details))
+  for _ in 0..2 { place_hold(kenya, held, "Permit", :trader) }
   taking_over = Waiting { party: :office, since: march(1) }
-  kenya.send(Server.officer.pass(Seen.of(hold_of(kenya, held, 0)), taking_over))
-  lift_hold(kenya, held, 1)
-  clear_goods(kenya, released)
-  release_goods(kofi, released)
-  kofi.send(Server.gate.strike_out(checkout_of(kofi, mistaken), "Logged twice"))
+  kenya.send(Server.officer.pass(Seen.of(hold_of(kenya, held, 1)), taking_over))
 }

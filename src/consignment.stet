@@ -1,6 +1,6 @@
 // One entry in the shed's register.
 import ./days { Day }
-import ./hold { Hold, Note, Party }
+import ./hold { AnswerText, Hold, Note, Party }
 import ./roles { Country }
 import ./tariff { Bill, Tariff }
 
@@ -39,6 +39,7 @@ pub type Event =
   | corrected(was: Details, now: Details)
   | placed(Turn)
   | passed(Turn)
+  | answered(index: Int, text: AnswerText)
   | lifted(index: Int)
   | cleared(Country)
   | closed(WayOut)

@@ -30,6 +30,7 @@ fn line_for(db: State, goods: Consignment, entry: Entry) -> Line {
     if turn.since < db.post.day_at(entry.at) { line.dated_back_to = date_of(turn.since) }
   }
 
+  if entry.event is :answered(_, text) { line.note = text }
   line
 }
 
@@ -39,6 +40,7 @@ fn describe(post: Post, goods: Consignment, event: Event) -> Text {
     :corrected(was, now) => "Corrected {changes(was, now).join(", ")}"
     :placed(turn) => "{hold_name(post, goods, turn.index)} placed, waiting on {party(turn)}"
     :passed(turn) => "{hold_name(post, goods, turn.index)} now waiting on {party(turn)}"
+    :answered(index, _) => "{hold_name(post, goods, index)} answered"
     :lifted(index) => "{hold_name(post, goods, index)} lifted"
     :cleared(country) => "Cleared by {post.name_of(country)}, with nothing needed"
     :closed(:collected(by)) => "Released to {by}"

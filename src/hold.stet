@@ -8,6 +8,12 @@ pub type Subject = Text
 
 pub type Note = Text where it.char_count() <= 500, "Keep this to 500 characters."
 
+pub type AnswerText = Text
+  where not it.is_blank() and it.char_count() <= 500, "Say what you did, in up to 500 characters."
+
+// A trader's word that they've done what was asked, which the office has yet to look at.
+pub data Answer { text: AnswerText, day: Day }
+
 // The office is always that of the hold's own country.
 pub type Party = trader | office
 
@@ -22,6 +28,7 @@ pub data Hold {
   waiting_on: Party,
   since: Day,
   earlier: List<Wait> = [],
+  answer: Answer? = none,
   lifted_on: Day? = none,
 }
 
@@ -50,4 +57,24 @@ pub fn Hold.pass_to(edit self, party: Party, since: Day, today: Day) {
   @earlier.push(Wait { party: @waiting_on, first: @since, last: today })
   @waiting_on = party
   @since = since
+  @answer = none
+}
+
+// The office has been waited on since that day, or since the trader answered if that's earlier.
+pub fn Hold.take_over(edit self, since: Day, today: Day) {
+  require not @is_lifted()
+
+  @pass_to(:office, min(since, @answer?.day else since), today)
+}
+
+pub fn Hold.lift(edit self, today: Day) {
+  require not @is_lifted()
+
+  // A trader whose answer was enough doesn't pay for the time that the office took to read it.
+  claim if (old self).answer is some(given) {
+    every day in given.day..=today { @waited_on(:office, day) }
+  }
+
+  if @answer is not none { @take_over(today, today) }
+  @lifted_on = today
 }

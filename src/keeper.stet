@@ -7,7 +7,7 @@ import ./consignment { Consignment, Details }
 import ./days { Day }
 import ./state { State }
 import ./tariff { Tariff }
-import ./traders
+import ./directory
 
 // The free period runs from the arrival, so a slip in the month or the year would use it up.
 const most_days_late = 14
@@ -51,7 +51,7 @@ export mutation correct(
 
 fn check_account(tx: Tx, details: Details) {
   id = details.account else return
-  if tx.members.get(id) is some(member) and traders.is_trader(member) { return }
+  if tx.members.get(id) is some(member) and directory.is_trader(member) { return }
   fail calls.invalid("That isn't a trader's account.", field: "account")
 }
 

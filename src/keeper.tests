@@ -4,7 +4,7 @@ import ./goods
 import ./main { play }
 import ./people { invited }
 import ./roles { Role }
-import ./scenes { busy_shed, figures, log_goods, maize, march, open_shed, trader }
+import ./scenes { busy_shed, figures, log_goods, maize, march, open_shed, new_trader }
 
 with scenarios
 
@@ -35,7 +35,7 @@ test "goods can be logged up to two weeks late, but not ahead" {
 
 test "goods are seen by the trader they're linked to, and by no other" {
   play(() => {
-    (kofi, (tia, tias), (uma, umas)) = (open_shed(), trader("tia"), trader("uma"))
+    (kofi, (tia, tias), (uma, umas)) = (open_shed(), new_trader("tia"), new_trader("uma"))
     sheet = Server.goods.sheet(log_goods(kofi, tias))
     expect tia.send(sheet).details == tias
     expect uma.send(sheet) fails e and e.kind is :not_found
@@ -61,7 +61,7 @@ test "goods can only be linked to a trader's account" {
 
 test "the keeper logs goods for a trader, once, even if the reply is lost" with test_tabs {
   play(() => {
-    (tab, (tia, _)) = (open_shed().open_tab("/"), trader("tia"))
+    (tab, (tia, _)) = (open_shed().open_tab("/"), new_trader("tia"))
     tab.click("Log goods")
     tab.type("Goods", "Maize")
     tab.type("Pallet spaces", "0")

@@ -37,15 +37,17 @@ export mutation pass(edit db: State, edit tx: Tx, seen: Seen<ShownHold>, waiting
   today = db.post.day_at(tx.now)
   since = first_day(waiting, goods.arrived, today)
 
-  goods.holds[index].pass_to(party, since, today)
-  goods.holds[index].note = note
-  db.record(tx, number, goods, :passed(Turn { index, party, since, note }))
+  edit hold = goods.holds[index]
+  if party is :office { hold.take_over(since, today) } else { hold.pass_to(:trader, today, today) }
+  hold.note = note
+  turn = Turn { index, party, since: hold.since, note }
+  db.record(tx, number, goods, :passed(turn))
 }
 
 export mutation lift(edit db: State, edit tx: Tx, seen: Seen<ShownHold>) {
   ShownHold { number, index, .. } = seen.value
   var goods = goods_as_seen(db, tx, seen)
-  goods.holds[index].lifted_on = db.post.day_at(tx.now)
+  goods.holds[index].lift(db.post.day_at(tx.now))
   db.record(tx, number, goods, :lifted(index))
 }
 

@@ -12,7 +12,8 @@ import ./register
 import ./reset
 import ./setup
 import ./state { database }
-import ./traders
+import ./trader
+import ./directory
 
 pub fn config() -> http.Config {
   http.Config {
@@ -31,7 +32,8 @@ pub fn add(edit router: backend.Router) {
   register.add_routes(edit router)
   reset.add_routes(edit router)
   setup.add_routes(edit router)
-  traders.add_routes(edit router)
+  directory.add_routes(edit router)
+  trader.add_routes(edit router)
   backend.add_sign_out(edit router, database)
   router.background(() => account_mail.send_codes(database))
   router.background(() => account_mail.send_links(database))

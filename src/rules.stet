@@ -36,7 +36,21 @@ pub fn keeps_holds(was: Consignment, now: Consignment) -> Bool {
 
 pub fn touches_only_own_holds(was: Consignment, now: Consignment, role: Role) -> Bool {
   every i in 0..now.holds.size {
-    serves(role, now.holds[i].country) or (i < was.holds.size and now.holds[i] == was.holds[i])
+    serves(role, now.holds[i].country)
+      or (i < was.holds.size and is_same_but_for_answer(was.holds[i], now.holds[i]))
+  }
+}
+
+fn is_same_but_for_answer(was: Hold, now: Hold) -> Bool {
+  now == Hold { ..was, answer: now.answer }
+}
+
+// An officer clears an answer when she has dealt with it, but can't put words in a trader's mouth.
+pub fn only_owner_answers(was: Consignment, now: Consignment, role: Role, user_id: Str) -> Bool {
+  every i in 0..now.holds.size {
+    now.holds[i].answer == was.holds.get(i)?.answer
+      or was.details.account == user_id
+      or (now.holds[i].answer is none and serves(role, now.holds[i].country))
   }
 }
 

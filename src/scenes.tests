@@ -16,6 +16,7 @@ import ./post { Post }
 import ./setup
 import ./shown_hold { ShownHold }
 import ./tariff { Tariff }
+import ./trader
 
 pub const busia = Post {
   name: "Busia Joint Shed",
@@ -63,6 +64,10 @@ pub fn place_hold(by: TestClient, number: Int, subject: Subject, party: Party) {
 
 pub fn pass_hold(by: TestClient, number: Int, index: Int, party: Party) {
   by.send(Server.officer.pass(Seen.of(hold_of(by, number, index)), Waiting { party }))
+}
+
+pub fn answer_hold(by: TestClient, number: Int, index: Int) {
+  by.send(Server.trader.answer(Seen.of(hold_of(by, number, index)), "Handed it in."))
 }
 
 pub fn lift_hold(by: TestClient, number: Int, index: Int) {
@@ -116,7 +121,7 @@ pub fn busy_shed() -> Staff {
 }
 
 // Returns a trader who has an account, and the details of some maize that's linked to it.
-pub fn trader(name: Str) -> (TestClient, Details) {
+pub fn new_trader(name: Str) -> (TestClient, Details) {
   (client, id) = invited(name, :trader)
   (client, Details { ..maize, trader_name: name, account: id })
 }

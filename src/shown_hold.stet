@@ -5,6 +5,8 @@ import ./days { date_of }
 import ./hold { Party }
 import ./roles { Country }
 
+pub data ShownAnswer { text: Text, date: time.Date }
+
 // The page passes this back with each decision, which is refused if the hold has changed since.
 // `turn` tells apart a hold that has changed hands and come back.
 pub data ShownHold {
@@ -16,6 +18,7 @@ pub data ShownHold {
   note: Text,
   waiting_on: Party,
   since: time.Date,
+  answer: ShownAnswer?,
   lifted_on: time.Date?,
 }
 
@@ -30,6 +33,7 @@ pub fn ShownHold.new(number: Int, goods: Consignment, index: Int) -> ShownHold {
     note: hold.note,
     waiting_on: hold.waiting_on,
     since: date_of(hold.since),
+    answer: hold.answer.map(answer => ShownAnswer { text: answer.text, date: date_of(answer.day) }),
     lifted_on: hold.lifted_on.map(day => date_of(day)),
   }
 }

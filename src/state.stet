@@ -114,6 +114,11 @@ pub State is saved_state.Stored {
     kept_own_holds = tx.keeps_rule("only a country's officers touch its holds", own_holds)
     proved require kept_own_holds
 
+    own_answers =
+      all_edits(before, after, (was, now) => rules.only_owner_answers(was, now, role, tx.user_id))
+    kept_answers = tx.keeps_rule("only the goods' trader answers for them", own_answers)
+    proved require kept_answers
+
     fair_past = all_edits(
       before,
       after,

@@ -1,7 +1,7 @@
 // These tests break each rule in `State.rules` on purpose. The mutations never do, so nothing else
 // would notice if a rule were weakened or removed.
 import ./consignment { Exit }
-import ./hold { Hold }
+import ./hold { Answer, Hold }
 import ./scenes { maize }
 import ./tariff { Bill }
 
@@ -84,6 +84,10 @@ test "a hold isn't removed, taken over by the neighbor, or brought back once it'
   expect who_may(goods => goods.holds.truncate(1)).is_empty()
   expect who_may(goods => goods.holds[0].country = :second).is_empty()
   expect who_may(goods => goods.holds[1].lifted_on = none).is_empty()
+}
+
+test "nobody answers for a trader" {
+  expect who_may(goods => goods.holds[0].answer = Answer { text: "Done", day: today }).is_empty()
 }
 
 test "an office can't blame its past days on the trader" {

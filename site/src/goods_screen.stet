@@ -5,6 +5,7 @@ import ../../src/goods { Sheet }
 import ../../src/history { Line }
 import ../../src/post { Post }
 import ../../src/shown_hold { ShownHold }
+import ./answer_form { AnswerButton, needs_answer }
 import ./bill { BillCard }
 import ./day_chart { DayChart }
 import ./gate_forms { GateButtons }
@@ -69,6 +70,7 @@ view Holds(me: Me, holds: [ShownHold]) {
         if hold.lifted_on is none and me.officer_of == hold.country {
           <OfficerButtons me={me} hold={hold}/>
         }
+        if me.role is :trader and needs_answer(hold) { <AnswerButton post={me.post} hold={hold}/> }
       </HoldCard>
     }
   </section>

@@ -13,6 +13,11 @@ pub view HoldCard(post: Post, hold: ShownHold, children: view()) {
       </div>
       <p class="hold-state">{state_of(post, hold)}</p>
       if hold.lifted_on is none and not hold.note.is_blank() { <p class="note">{hold.note}</p> }
+      if hold.answer is some(answer) {
+        <p class="note answer">
+          <b>"The trader answered on {words.day(answer.date)}: "</b> {answer.text}
+        </p>
+      }
     </div>
     children()
   </article>

@@ -104,7 +104,11 @@ pub view OfficerButtons(me: Me, hold: ShownHold) {
   var passing_to: Party? = none
 
   fn lift() {
-    detail = "It will no longer keep No. {hold.number} in the shed."
+    var detail = "It will no longer keep No. {hold.number} in the shed."
+    if hold.answer is some(answer) {
+      detail += " The trader answered on {words.day(answer.date)}, so the days since count as ours."
+    }
+
     if await dialog.confirm("Lift “{hold.subject}”?", detail: detail, accept: "Lift the hold") {
       await Server.officer.lift(@decision.seen)
       toasts.show("The hold is lifted.", kind: :success)
@@ -112,29 +116,32 @@ pub view OfficerButtons(me: Me, hold: ShownHold) {
   }
 
   <div class="row">
-    other = if hold.waiting_on is :trader { Party.office } else { Party.trader }
-    <button aria-label="{passing(other)}: {hold.subject}" on.click={@passing_to = other}>
-      {passing(other)}
-    </button>
+    for party in [Party.office, :trader] {
+      label = passing(hold.waiting_on, party, is_answered: hold.answer is not none) else continue
+      <button aria-label="{label}: {hold.subject}" on.click={@passing_to = party}>{label}</button>
+    }
     <button aria-label="Lift {hold.subject}" on.click={await lift()}>"Lift"</button>
   </div>
   if @passing_to is some(party) {
     <PassDialog
       hold={hold}
       party={party}
-      today={me.today}
+      since={hold.answer?.date else me.today}
       on.pass={await Server.officer.pass(@decision.seen, value)}
       on.close={@passing_to = none}
     />
   }
 }
 
-table passing(to: Party) -> Str {
-  :office => "Now with us"
-  :trader => "Ask the trader"
+// The label of the button that passes a hold on, if there's any point in doing so.
+table passing(from: Party, to: Party, is_answered: Bool) -> Str? {
+  :trader | :office | _    => "Now with us"
+  :trader | :trader | true => "Ask again"
+  :office | :trader | _    => "Ask the trader"
+  _       | _       | _    => none
 }
 
-view PassDialog(hold: ShownHold, party: Party, today: time.Date, on.pass: Waiting, on.close) {
+view PassDialog(hold: ShownHold, party: Party, since: time.Date, on.pass: Waiting, on.close) {
   <dialog.Dialog aria-label="Change who is waited on" on.close={on.close()}>
     <form
       on.submit={
@@ -149,7 +156,7 @@ view PassDialog(hold: ShownHold, party: Party, today: time.Date, on.pass: Waitin
         <p>"{hold.subject}, on No. {hold.number}"</p>
       </hgroup>
       <input type="hidden" name="party" value={party.name}/>
-      <WaitingFields party={party} since={today}/>
+      <WaitingFields party={party} since={since}/>
       <DialogButtons accept="Save" on.cancel={on.close()}/>
     </form>
   </dialog.Dialog>

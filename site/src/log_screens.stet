@@ -9,7 +9,7 @@ import ../../src/goods
 import ../../src/keeper
 import ../../src/post { Post }
 import ../../src/roles { Country }
-import ../../src/traders { Trader }
+import ../../src/directory { Trader }
 import ./layout { Field, Shell }
 import ./words
 
@@ -46,7 +46,7 @@ view LogScreen() at "/log" in Shell {
 view CorrectScreen(number: Int) at "/goods/{number}/correct" in Shell {
   live me = await Server.account.me()
   live sheet = await Server.goods.sheet(number)
-  live linked = await Server.traders.linked_to(number)
+  live linked = await Server.directory.linked_to(number)
   var draft = Draft.of(@sheet.details)
 
   <title>"Correct No. {number}"</title>
@@ -114,7 +114,7 @@ view DetailFields(
 
 view AccountField(edit draft: Draft<Details>, linked: Trader?) {
   var search = ""
-  live matches = Server.traders.matching(@search)
+  live matches = Server.directory.matching(@search)
 
   fn fill_in_name() {
     id = @draft.account.value() else return

@@ -1,0 +1,44 @@
+// A trader tells an office that they've done what it asked.
+import calls
+import widgets/dialog
+import ../../src/post { Post }
+import ../../src/shown_hold { ShownHold }
+import ../../src/trader
+import ./layout { DialogButtons }
+import ./words
+
+pub fn needs_answer(hold: ShownHold) -> Bool {
+  hold.lifted_on is none and hold.waiting_on is :trader and hold.answer is none
+}
+
+pub view AnswerButton(post: Post, hold: ShownHold) {
+  live decision = calls.deciding_on(hold)
+  var is_open = false
+
+  <button aria-label="I've done this: {hold.subject}" on.click={@is_open = true}>
+    "I've done this"
+  </button>
+  if @is_open {
+    <dialog.Dialog aria-label="Tell the office" on.close={@is_open = false}>
+      <form on.submit={await Server.trader.answer(@decision.seen, form)}>
+        <hgroup>
+          <h2>{hold.subject}</h2>
+          <p>
+            "If {words.office(post, hold.country)} accepts this, the wait counts as theirs from today."
+          </p>
+        </hgroup>
+        <label>
+          "What did you do?"
+          <textarea
+            name="text"
+            rows="2"
+            placeholder="Handed it in at the counter"
+            required
+            autofocus
+          ></textarea>
+        </label>
+        <DialogButtons accept="Send" on.cancel={@is_open = false}/>
+      </form>
+    </dialog.Dialog>
+  }
+}

@@ -1,0 +1,27 @@
+// What a trader does.
+import calls { Seen }
+import server/backend { Tx }
+import ./access
+import ./hold { Answer, AnswerText }
+import ./shown_hold { ShownHold }
+import ./state { State }
+
+// Tells the office that what it asked for has been done. Only an officer can say who a hold is
+// waiting on, so this doesn't change the bill until she accepts it.
+export mutation answer(edit db: State, edit tx: Tx, seen: Seen<ShownHold>, text: AnswerText) {
+  ShownHold { number, index, .. } = seen.value
+  var goods = access.goods_for_owner(db, access.writer(tx), number)
+  hold = goods.holds.get(index) else fail calls.not_found("There's no such hold.")
+  if hold.is_lifted() or hold.waiting_on is :office {
+    fail calls.invalid("That hold isn't waiting on you.")
+  }
+
+  if hold.answer is not none {
+    fail calls.invalid("You've already answered, and the office has it.")
+  }
+
+  seen.check_unchanged(ShownHold(number, goods, index))
+
+  goods.holds[index].answer = Answer { text, day: db.post.day_at(tx.now) }
+  db.record(tx, number, goods, :answered(index, text))
+}
