@@ -58,6 +58,14 @@
 .goods-cell a { font-weight: 600 }
 .stance { display: inline-flex; align-items: center; gap: 0.35rem; color: var(--ink, var(--muted-foreground)); vertical-align: middle }
 
+/* ## An officer's desk, and a trader's goods */
+.count { margin-left: 0.5rem; color: var(--muted-foreground); font-weight: 400 }
+.owed { display: grid; text-align: end }
+.owed b { font-size: 1.25rem }
+.own-goods > .row { flex-wrap: nowrap; align-items: start }
+.own-goods .owed { flex: none }
+.own-goods .verdict { padding: 0; border: 0; background: none }
+
 /* ## One consignment */
 .sheet { display: grid; grid-template-columns: minmax(0, 1fr); gap: 2rem; align-items: start }
 .sheet > div { gap: 2rem }

@@ -14,6 +14,9 @@ pub check Caller { id: Text, role: Role }
 pub fn reader(user: User) -> Caller { Caller { id: user.id, role: roles.with_rank(user.role) } }
 pub fn writer(tx: Tx) -> Caller { Caller { id: tx.user_id, role: roles.with_rank(tx.role) } }
 
+pub fn Caller.works_here(self) -> Bool { @role is not :trader }
+pub fn Caller.country(self) -> Country? { @role.country() }
+
 // ## Seeing
 
 // Those who work at the post see every entry, and a trader sees their own.
@@ -38,12 +41,16 @@ pub fn all_in_shed(db: State, caller: Caller) -> Map<Int, Consignment> {
   all_of(db, caller, db.consignments.all_by(it => it.in_shed).keys())
 }
 
+pub fn own_in_shed(db: State, caller: Caller) -> Map<Int, Consignment> {
+  all_of(db, caller, db.consignments.all_with_key(it => it.owner_in_shed, caller.id).keys())
+}
+
 fn all_of(db: State, caller: Caller, numbers: [Int]) -> Map<Int, Consignment> {
   Map.of(numbers, number => (number, goods(db, caller, number)))
 }
 
 fn Caller.check_works_here(self) {
-  if @role is :trader {
+  if not @works_here() {
     fail calls.forbidden("Only those who work at the post can see the register.")
   }
 }
@@ -79,7 +86,7 @@ pub fn Caller.check_keeper(self) {
 
 // Returns the country that the caller is an officer of.
 pub fn Caller.officer_of(self) -> Country {
-  @role.country() else fail calls.forbidden("Only an officer can place, change or lift a hold.")
+  @country() else fail calls.forbidden("Only an officer can place, change or lift a hold.")
 }
 
 // Returns the goods, if the hold at `index` is one that the caller may change or lift.

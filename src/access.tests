@@ -37,8 +37,7 @@ test "neither a trader nor an officer can tell what someone's email address is" 
 }
 
 // Each role is refused every route but those that it lists, so a new one starts out refused.
-const for_everyone =
-  "/_calls/account/* /_calls/reset/* /_calls/session /_calls/sign_out /_calls/goods/*"
+const for_everyone = "/_calls/account/* /_calls/reset/* /_calls/session /_calls/sign_out /_calls/goods/* /_calls/home/*"
 
 fn all_but(own_routes: Str) -> Text {
   "/_calls/* except {for_everyone} /_calls/register/* {own_routes}"
@@ -72,10 +71,11 @@ fn set_up_trader(name: Str) -> Customer {
 }
 
 // This leaves goods that are held and goods that can leave, for the test to try each route on. It
-// also sends the one request that the test can't make up.
+// also sends the requests that the test can't make up.
 fn add_goods(kofi: TestClient, kenya: TestClient, details: Details) {
   (held, _) = (log_goods(kofi, details), log_goods(kofi, details))
   for _ in 0..2 { place_hold(kenya, held, "Permit", :trader) }
   taking_over = Waiting { party: :office, since: march(1) }
   kenya.send(Server.officer.pass(Seen.of(hold_of(kenya, held, 1)), taking_over))
+  release_goods(kofi, log_goods(kofi, details))
 }

@@ -27,8 +27,11 @@ pub data Listed {
 }
 
 export query in_shed(user: User, db: State, now: Now) -> List<Listed> {
-  today = db.post.day_at(now)
-  access.all_in_shed(db, access.reader(user)).map((number, goods) => listed(number, goods, today))
+  list(access.all_in_shed(db, access.reader(user)), db.post.day_at(now))
+}
+
+pub fn list(all: Map<Int, Consignment>, today: Day) -> List<Listed> {
+  all.map((number, goods) => listed(number, goods, today))
 }
 
 fn listed(number: Int, goods: Consignment, today: Day) -> Listed {

@@ -5,6 +5,7 @@ import ./account
 import ./account_mail
 import ./gate
 import ./goods
+import ./home
 import ./keeper
 import ./officer
 import ./people
@@ -26,6 +27,7 @@ pub fn add(edit router: backend.Router) {
   account.add_routes(edit router)
   gate.add_routes(edit router)
   goods.add_routes(edit router)
+  home.add_routes(edit router)
   keeper.add_routes(edit router)
   officer.add_routes(edit router)
   people.add_routes(edit router)

@@ -10,11 +10,13 @@ import ./roles
 import ./roles { Role }
 import ./rules
 
-pub data Indexes { in_shed: store.Index<Int> }
+pub data Indexes { in_shed: store.Index<Int>, owner_in_shed: store.Index<Text> }
 
 pub Indexes is store.Indexes<Int, Private<Consignment>> {
   fn add_keys(edit self, number: Int, row: Private<Consignment>) {
-    if row.read_for_index(@in_shed).exit is none { @in_shed.add(number) }
+    if row.read_for_index(@in_shed).exit is not none { return }
+    @in_shed.add(number)
+    @owner_in_shed.add(row.owner)
   }
 }
 

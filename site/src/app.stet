@@ -5,6 +5,7 @@ import site
 import ./layout { Layout }
 import ./account_screen
 import ./goods_screen
+import ./home_screen
 import ./log_screens
 import ./people_screen
 import ./reset_screens

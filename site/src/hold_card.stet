@@ -4,13 +4,14 @@ import ../../src/roles { Country }
 import ../../src/shown_hold { ShownHold }
 import ./words
 
-pub view HoldCard(post: Post, hold: ShownHold, children: view()) {
+pub view HoldCard(post: Post, hold: ShownHold, about: view(), children: view()) {
   <article class="hold on-{hold.waiting_on.name}" class.lifted={hold.lifted_on is not none}>
     <div class="hold-text">
       <div class="row">
         <h3>{hold.subject}</h3>
         <Stamp post={post} country={hold.country}/>
       </div>
+      about()
       <p class="hold-state">{state_of(post, hold)}</p>
       if hold.lifted_on is none and not hold.note.is_blank() { <p class="note">{hold.note}</p> }
       if hold.answer is some(answer) {

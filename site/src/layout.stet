@@ -5,7 +5,7 @@ import router
 import widgets/dialog
 import widgets/toasts
 import widgets/tooltips
-import ../../src/account
+import ../../src/account { Me }
 import ./sign_in { SignInAgain }
 import ./words
 
@@ -44,17 +44,7 @@ pub view Shell(children: view()) in Layout {
   <div class="shell">
     <header>
       <a class="brand" href="/"><Icon name={icons.warehouse}/>{@me.post.name}</a>
-      <nav>
-        if @me.role is not :trader {
-          <a href="/" aria-current={current("")}><Icon name={icons.boxes}/>"In the shed"</a>
-        }
-        if @me.role is :supervisor {
-          <a href="/people" aria-current={current("people")}><Icon name={icons.users}/>"People"</a>
-          <a href="/settings" aria-current={current("settings")}>
-            <Icon name={icons.settings}/>"Settings"
-          </a>
-        }
-      </nav>
+      <Links me={@me}/>
       <div class="row">
         <a class="me" href="/account" aria-label="Your account">
           <Avatar name={@me.name}/>
@@ -74,8 +64,31 @@ pub view Shell(children: view()) in Layout {
   </div>
 }
 
-fn current(section: Str) -> Literal? {
-  if (router.segments().first() else "") == section { "page" } else { none }
+view Links(me: Me) {
+  <nav>
+    if me.officer_of is not none {
+      <Link section="" icon={icons.stamp} label="Our desk"/>
+      <Link section="shed" icon={icons.boxes} label="In the shed"/>
+    } else {
+      <Link
+        section=""
+        icon={icons.boxes}
+        label={if me.role is :trader { "Your goods" } else { "In the shed" }}
+      />
+    }
+    if me.role is :supervisor {
+      <Link section="people" icon={icons.users} label="People"/>
+      <Link section="settings" icon={icons.settings} label="Settings"/>
+    }
+  </nav>
+}
+
+view Link(section: Str, icon: icons.Drawing, label: Str) {
+  live is_current = (router.segments().first() else "") == section
+
+  <a href="/{section}" aria-current={if @is_current { "page" }}>
+    <Icon name={icon}/>{label}
+  </a>
 }
 
 // An input and its label. If what's typed is refused, Stet puts the reason after the label, inside

@@ -8,7 +8,7 @@ import ../../src/register { Listed, Stance }
 import ./layout { Shell }
 import ./words
 
-view ShedScreen() at "/" in Shell {
+view ShedScreen() at "/shed" in Shell {
   live me = await Server.account.me()
   live all = await Server.register.in_shed()
 

@@ -1,0 +1,70 @@
+// What each person sees first.
+import time
+import server/backend { Now, User }
+import ./access
+import ./consignment { Consignment }
+import ./days { date_of }
+import ./register
+import ./register { Listed }
+import ./roles { Country }
+import ./shown_hold
+import ./shown_hold { ShownHold }
+import ./standing { Standing }
+import ./state { State }
+
+pub type Home = own_goods(List<Standing>) | desk(Desk) | shed(List<Listed>)
+
+export query mine(user: User, db: State, now: Now) -> Home {
+  (caller, today) = (access.reader(user), db.post.day_at(now))
+  if not caller.works_here() {
+    return :own_goods(
+      access.own_in_shed(db, caller).map((number, goods) => Standing(number, goods, today))
+    )
+  }
+
+  in_shed = access.all_in_shed(db, caller)
+  if caller.country() is some(country) { return :desk(Desk(country, in_shed)) }
+  :shed(register.list(in_shed, today))
+}
+
+pub data Job { goods: Text, trader_name: Text, hold: ShownHold }
+pub data Arrival { key number: Int, goods: Text, trader_name: Text, arrived: time.Date }
+
+// One office's work. Each list begins with what has waited longest.
+pub data Desk {
+  country: Country,
+  answered: List<Job> = [],
+  with_us: List<Job> = [],
+  with_traders: List<Job> = [],
+  unseen: List<Arrival> = [],
+}
+
+fn Desk.new(country: Country, in_shed: Map<Int, Consignment>) -> Desk {
+  var desk = Desk { country }
+  for number, goods in in_shed { desk.add(number, goods) }
+
+  desk.answered.sort_by(job => job.hold.answer?.date else job.hold.since)
+  desk.with_us.sort_by(job => job.hold.since)
+  desk.with_traders.sort_by(job => job.hold.since)
+  desk.unseen.sort_by(arrival => arrival.arrived)
+  desk
+}
+
+fn Desk.add(edit self, number: Int, entry: Consignment) {
+  (goods, trader_name) = (entry.details.goods, entry.details.trader_name)
+  if not entry.was_seen_by(@country) {
+    @unseen.push(Arrival { number, goods, trader_name, arrived: date_of(entry.arrived) })
+  }
+
+  for hold in take shown_hold.all_of(number, entry) {
+    if hold.country != @country or hold.lifted_on is not none { continue }
+    job = Job { goods, trader_name, hold }
+    if job.hold.answer is not none {
+      @answered.push(job)
+    } else if job.hold.waiting_on is :office {
+      @with_us.push(job)
+    } else {
+      @with_traders.push(job)
+    }
+  }
+}

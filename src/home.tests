@@ -1,0 +1,67 @@
+import test_tabs { css }
+import server/scenarios { wait }
+import ./account { joined }
+import ./consignment { Details }
+import ./main { play }
+import ./officer { Waiting }
+import ./scenes {
+  answer_hold, busy_shed, clear_goods, figures, lift_hold, log_goods, march, new_trader, place_hold,
+  release_goods,
+}
+
+with scenarios
+
+test "a trader sees what's still needed for their own goods, and what they owe" with test_tabs {
+  play(() => {
+    (staff, (uma, umas)) = (busy_shed(), new_trader("uma"))
+    tea = log_goods(staff.kofi, Details { ..umas, goods: "Tea", spaces: 1 })
+    rice = log_goods(staff.kofi, Details { ..umas, goods: "Rice" })
+    release_goods(staff.kofi, log_goods(staff.kofi, umas))
+    clear_goods(staff.kenya, tea)
+    clear_goods(staff.uganda, tea)
+    place_hold(staff.kenya, rice, "Invoice", :trader)
+    place_hold(staff.uganda, rice, "Duty", :trader)
+    wait(4 * 24h)
+    lift_hold(staff.kenya, rice, 0)
+    place_hold(staff.kenya, rice, "Weighing", :office)
+
+    tab = uma.open_tab("/")
+    expect figures(tab, ".stats")
+      == ["Needed from you: 1", "Ready to collect: 1", "Storage owed: $15.00"]
+    expect tab.texts(css(".own-goods h2")) == ["Rice", "Tea"]
+    expect tab.texts(css(".owed > *"))
+      == ["$10.00", "1 of 5 days charged", "$5.00", "2 of 5 days charged"]
+    expect tab.texts(css(".hold h3")) == ["Duty", "Weighing"]
+    expect tab.count(css(".hold button")) == 1 and tab.is_visible("I've done this: Duty")
+  })
+}
+
+test "a trader with no goods is told how to get them listed" with test_tabs {
+  play(() => {
+    _ = busy_shed()
+    expect joined("tia").open_tab("/").has_text(css(".empty"), "You have nothing in the shed.")
+  })
+}
+
+test "an officer's desk has only her own office's work, oldest first" with test_tabs {
+  play(() => {
+    (staff, (uma, umas)) = (busy_shed(), new_trader("uma"))
+    place_hold(staff.uganda, 1, "Weighing", :office)
+    dated_back = Waiting { party: :office, since: march(3) }
+    staff.uganda.send(Server.officer.place(3, "Valuation", dated_back))
+    number = log_goods(staff.kofi, umas)
+    place_hold(staff.uganda, number, "Duty", :trader)
+    place_hold(staff.uganda, number, "License", :trader)
+    answer_hold(uma, number, 0)
+
+    tab = staff.uganda.open_tab("/")
+    expect tab.texts(css("#answered h3")) == ["Duty"]
+    expect tab.texts(css("#with-us h3")) == ["Lab test", "Valuation", "Weighing"]
+    expect tab.texts(css("#with-traders h3")) == ["License"]
+    expect tab.texts(css("#unseen a, #unseen .badge")) == ["Tiles", "5 days"]
+
+    tab.click("Now with us: Duty")
+    tab.click("Save")
+    expect tab.texts(css(".count")) == ["4", "1", "1"]
+  })
+}
