@@ -16,13 +16,25 @@
   --clear-text: light-dark(#1a6b41, #86d6a9);
 }
 
-/* ## The frame */
+/* ## The frame, under the stripes of a border post's barrier */
+@media screen {
+  body::before {
+    content: "";
+    display: block;
+    height: 5px;
+    background: repeating-linear-gradient(115deg, #c8372d 0 28px, #f6f1e7 28px 56px);
+  }
+}
+
+main > :is(.stats, .verdict) { margin-bottom: 1rem }
+:is(.hold, .history, .verdict) p, .amount, .amount + p { margin-block: 0 }
 .me { display: flex; align-items: center; gap: 0.5rem; color: inherit; text-decoration: none; line-height: 1.2 }
 .me small { display: block; color: var(--muted-foreground) }
 
 /* ## Forms */
 .form-card { max-width: 44rem }
 .field-grid { display: grid; grid-template-columns: repeat(auto-fill, minmax(min(15rem, 100%), 1fr)); gap: 1rem; align-items: start }
+label [role=combobox] { width: 100% }
 .hint { display: block; margin-top: 0.25rem; color: var(--muted-foreground) }
 
 /* ## Whose delay it is. Each of these sets --tone for a fill, and --ink for text. */
@@ -61,9 +73,10 @@
 /* ## An officer's desk, and a trader's goods */
 .count { margin-left: 0.5rem; color: var(--muted-foreground); font-weight: 400 }
 .owed { display: grid; text-align: end }
-.owed b { font-size: 1.25rem }
+.owed b { font-size: 1.1rem }
 .own-goods > .row { flex-wrap: nowrap; align-items: start }
 .own-goods .owed { flex: none }
+.own-goods .verdict strong { font-size: 1em }
 .own-goods .verdict { padding: 0; border: 0; background: none }
 
 /* ## One consignment */
@@ -104,12 +117,12 @@
 
 .hold-text { flex: 1 1 16rem; display: grid; gap: 0.2rem; overflow-wrap: anywhere }
 .hold-state { color: var(--ink); font-size: 0.9rem }
-.answer { margin-top: 0.25rem; padding: 0.4rem 0.6rem; border-radius: 4px; background: var(--muted) }
+.hold p.answer { margin-top: 0.25rem; padding: 0.4rem 0.6rem; border-radius: 4px; background: var(--muted) }
 .note, blockquote { white-space: pre-line; overflow-wrap: anywhere }
 
 .amount { font-size: 2rem; font-weight: 650; line-height: 1.2; font-variant-numeric: tabular-nums }
 .figures { display: grid; grid-template-columns: 1fr; gap: 0.45rem }
-.figures > div { display: flex; justify-content: space-between; gap: 1rem }
+.figures > div { display: flex; justify-content: space-between; align-items: baseline; gap: 1rem }
 .figures dt { flex: none }
 .figures dd { margin: 0; text-align: end; overflow-wrap: anywhere }
 .figures b { color: var(--foreground) }

@@ -7,8 +7,7 @@ import ./main { play }
 import ./officer { Waiting }
 import ./people { invited }
 import ./scenes {
-  answer_hold, busia, change_post, checkout_of, clear_goods, release_goods, hold_of, lift_hold,
-  log_goods, march, new_trader, place_hold,
+  busia, change_post, hold_of, log_goods, march, new_trader, place_hold, release_goods,
 }
 import ./consignment { Details }
 

@@ -28,6 +28,9 @@ pub view DayChart(post: Post, standing: Standing) {
         <span><span class="swatch day-free"></span>"Free period"</span>
         <span><span class="swatch day-office"></span>"An office's delay, never charged"</span>
         <span><span class="swatch day-trader"></span>"The trader's delay"</span>
+        if standing.days.any(day => day.kind is :unexamined) {
+          <span><span class="swatch day-unexamined"></span>{words.day_kind(:unexamined)}</span>
+        }
       </p>
     </div>
   </section>

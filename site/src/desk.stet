@@ -9,9 +9,11 @@ import ./words
 
 pub view OfficeDesk(me: Me, work: Desk) {
   <title>"Our desk"</title>
-  <hgroup>
-    <h1>"{words.country(me.post, work.country)}'s desk"</h1><p>{words.dateline(me)}</p>
-  </hgroup>
+  <header>
+    <hgroup>
+      <h1>"{words.country(me.post, work.country)}'s desk"</h1><p>{words.dateline(me)}</p>
+    </hgroup>
+  </header>
   <div class="sheet">
     <div class="stack">
       if not work.answered.is_empty() {

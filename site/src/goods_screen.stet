@@ -65,7 +65,7 @@ view Holds(me: Me, holds: [ShownHold]) {
   <section class="stack">
     <h2>"Holds"</h2>
     if holds.is_empty() { <p class="empty">"No holds have been placed."</p> }
-    for hold in holds key hold.index {
+    for hold in holds.sorted_by(it => it.lifted_on is not none) key hold.index {
       <HoldCard post={me.post} hold={hold}>
         if hold.lifted_on is none and me.officer_of == hold.country {
           <OfficerButtons me={me} hold={hold}/>

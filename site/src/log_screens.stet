@@ -19,12 +19,14 @@ view LogScreen() at "/log" in Shell {
   var draft = Draft<Details>.blank()
 
   <title>"Log goods"</title>
-  <hgroup>
-    <h1>"Log goods"</h1>
-    <p>
-      "{words.days(@tariff.free_days)} free, then {words.money(@me.post, @tariff.rate)} per pallet space for each day that's charged."
-    </p>
-  </hgroup>
+  <header>
+    <hgroup>
+      <h1>"Log goods"</h1>
+      <p>
+        "{words.days(@tariff.free_days)} free, then {words.money(@me.post, @tariff.rate)} per pallet space for each day that's charged."
+      </p>
+    </hgroup>
+  </header>
   <form
     class="card form-card"
     edits={edit @draft}
@@ -50,12 +52,14 @@ view CorrectScreen(number: Int) at "/goods/{number}/correct" in Shell {
   var draft = Draft.of(@sheet.details)
 
   <title>"Correct No. {number}"</title>
-  <hgroup>
-    <h1>"Correct No. {number}"</h1>
-    <p>
-      "A change of pallet spaces applies to the whole stay. Every correction shows in the history."
-    </p>
-  </hgroup>
+  <header>
+    <hgroup>
+      <h1>"Correct No. {number}"</h1>
+      <p>
+        "A change of pallet spaces applies to the whole stay. Every correction shows in the history."
+      </p>
+    </hgroup>
+  </header>
   <form
     class="card form-card"
     edits={edit @draft}

@@ -9,13 +9,15 @@ import ./words
 
 pub view OwnGoods(me: Me, all: [Standing]) {
   <title>"Your goods"</title>
-  <hgroup><h1>"Your goods"</h1><p>{words.dateline(me)}</p></hgroup>
+  <header>
+    <hgroup><h1>"Your goods"</h1><p>{words.dateline(me)}</p></hgroup>
+  </header>
   if all.is_empty() {
     <p class="empty">
       "You have nothing in the shed. Give the keeper your email address, and your goods will show here."
     </p>
   } else {
-    <dl class="stats">
+    <dl class="stats wide-only">
       <div class="is-with_trader">
         <dt>"Needed from you"</dt><dd>"{all.sum(it => it.holds.count(needs_answer))}"</dd>
       </div>

@@ -50,7 +50,7 @@ pub table status(which: Status) -> Str {
 pub table day_kind(kind: DayKind) -> Str {
   :free        => "Free period"
   :office      => "Waiting on an office"
-  :unexamined  => "Before any hold"
+  :unexamined  => "An office had yet to look"
   :trader      => "Waiting on the trader"
   :uncollected => "Waiting to be collected"
 }
