@@ -26,6 +26,10 @@
   }
 }
 
+@media print {
+  .shell > header { display: none }
+}
+
 main > :is(.stats, .verdict) { margin-bottom: 1rem }
 :is(.hold, .history, .verdict) p, .amount, .amount + p { margin-block: 0 }
 .me { display: flex; align-items: center; gap: 0.5rem; color: inherit; text-decoration: none; line-height: 1.2 }
@@ -133,7 +137,6 @@ label [role=combobox] { width: 100% }
 .history blockquote { margin-block: 0.25rem }
 
 /* ## Signing in */
-.sign-in { width: 100%; max-width: 24rem; margin-inline: auto }
 .signed-out { visibility: hidden }
 .sign-in-again { width: 26rem; border: 0; background: none; box-shadow: none }
 .sign-in-again[open] { display: grid; gap: 1rem }

@@ -4,6 +4,7 @@ import calls
 import server/backend { Tx, User }
 import server/private_rows { Private }
 import ./consignment { Consignment }
+import ./receipt_code { fingerprint }
 import ./roles
 import ./roles { Country, Role }
 import ./state { State }
@@ -33,6 +34,18 @@ pub fn goods(db: State, caller: Caller, number: Int) -> Consignment {
   missing = "There are no goods with that number for you to see."
   stored = db.consignments.get(number) else fail calls.not_found(missing)
   open(caller, stored) else fail calls.not_found(missing)
+}
+
+// Anyone who has a receipt's code may see that one entry. This returns its number too.
+pub fn with_code(db: State, code: Str) -> (Int, Consignment)? {
+  claim if result is some((_, found)) { fingerprint(found.code) == fingerprint(code) }
+
+  (number, stored) = try db.consignments.find(it => it.code, fingerprint(code))
+  (number, try stored.read(private_rows.read_as(stored.owner)))
+}
+
+pub fn code_for(caller: Caller, entry: Consignment) -> Text? {
+  if caller.role is :keeper or entry.details.account == caller.id { entry.code } else { none }
 }
 
 // The goods that haven't left, by number.

@@ -16,7 +16,10 @@ import ./consignment { Details }
 test "each route keeps traders apart, and each role to its own work" with scenarios {
   set_time_limit(5m)
   access_test.run(play, set_up_trader, [
-    :shared("/_calls/account/join"), :shared("/_calls/reset/*"),
+    :shared("/_calls/account/join"),
+    :shared("/_calls/reset/*"),
+    :shared_input("/_calls/tracking/find", "code"),
+    :outlives_removal("/_calls/tracking/find"),
   ])
 }
 
@@ -36,7 +39,7 @@ test "neither a trader nor an officer can tell what someone's email address is" 
 }
 
 // Each role is refused every route but those that it lists, so a new one starts out refused.
-const for_everyone = "/_calls/account/* /_calls/reset/* /_calls/session /_calls/sign_out /_calls/goods/* /_calls/home/*"
+const for_everyone = "/_calls/account/* /_calls/reset/* /_calls/session /_calls/sign_out /_calls/goods/* /_calls/home/* /_calls/tracking/*"
 
 fn all_but(own_routes: Str) -> Text {
   "/_calls/* except {for_everyone} /_calls/register/* {own_routes}"

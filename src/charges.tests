@@ -5,7 +5,7 @@ import ./tariff { Tariff }
 // Goods that arrive on day 1, and cost 10 a day.
 fn goods_with(free_days: Int, holds: List<Hold>) -> Consignment {
   details = Details { goods: "Maize", spaces: 4, bound_for: :second, trader_name: "Tia" }
-  Consignment { details, arrived: 1, tariff: Tariff { free_days, rate: 2.50 }, holds }
+  Consignment { details, code: "1", arrived: 1, tariff: Tariff { free_days, rate: 2.50 }, holds }
 }
 
 fn held(country: Country, waiting_on: Party, since: Day, lifted_on: Day?) -> Hold {

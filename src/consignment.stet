@@ -49,6 +49,7 @@ pub data Entry { at: Moment, by: Text, event: Event }
 
 pub data Consignment {
   details: Details,
+  code: Text,  // on the receipt
   arrived: Day,
   tariff: Tariff,          // as it was when the goods were logged
   holds: List<Hold> = [],  // in the order that they were placed

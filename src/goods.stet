@@ -9,16 +9,24 @@ import ./standing { Standing }
 import ./state { State }
 
 // `checkout` is there only while the goods can leave.
-pub data Sheet { standing: Standing, details: Details, history: List<Line>, checkout: Checkout? }
+pub data Sheet {
+  standing: Standing,
+  details: Details,
+  code: Text?,
+  history: List<Line>,
+  checkout: Checkout?,
+}
 
 export query sheet(user: User, db: State, now: Now, number: Int) -> Sheet {
-  goods = access.goods(db, access.reader(user), number)
+  caller = access.reader(user)
+  goods = access.goods(db, caller, number)
   today = db.post.day_at(now)
   standing = Standing(number, goods, today)
   can_leave = standing.status is :ready | :never_held
   Sheet {
     standing,
     details: goods.details,
+    code: access.code_for(caller, goods),
     history: history.newest_first(db, goods),
     checkout: if can_leave { Checkout(number, goods, today) } else { none },
   }

@@ -5,6 +5,7 @@ import server/backend { Tx, User }
 import ./access
 import ./consignment { Consignment, Details }
 import ./days { Day }
+import ./receipt_code
 import ./state { State }
 import ./tariff { Tariff }
 import ./directory
@@ -27,7 +28,8 @@ export mutation log(edit db: State, edit tx: Tx, details: Details, arrived: time
 
   check_arrival(arrived.day_number(), db.post.day_at(tx.now))
   check_account(tx, details)
-  goods = Consignment { details, arrived: arrived.day_number(), tariff: db.post.tariff }
+  code = receipt_code.new(edit tx)
+  goods = Consignment { details, code, arrived: arrived.day_number(), tariff: db.post.tariff }
   number = db.consignments.size() + 1
   if db.consignments.has(number) { panic("the register has a gap") }
   db.record(tx, number, goods, :logged)
@@ -43,7 +45,13 @@ export mutation correct(
   var goods = access.goods_for_keeper(db, access.writer(tx), number)
   (was, now) = (goods.details, change.over(goods.details))
   if now == was { return now }
-  if now.account != was.account { check_account(tx, now) }
+  if now.account != was.account {
+    check_account(tx, now)
+
+    // Whoever had the goods on their account by mistake could read the old code.
+    if was.account is not none { goods.code = receipt_code.new(edit tx) }
+  }
+
   goods.details = now
   db.record(tx, number, goods, :corrected(was, now))
   now

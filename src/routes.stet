@@ -13,6 +13,7 @@ import ./register
 import ./reset
 import ./setup
 import ./state { database }
+import ./tracking
 import ./trader
 import ./directory
 
@@ -35,6 +36,7 @@ pub fn add(edit router: backend.Router) {
   reset.add_routes(edit router)
   setup.add_routes(edit router)
   directory.add_routes(edit router)
+  tracking.add_routes(edit router)
   trader.add_routes(edit router)
   backend.add_sign_out(edit router, database)
   router.background(() => account_mail.send_codes(database))

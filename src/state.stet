@@ -6,14 +6,20 @@ import server/saved_state
 import server/store
 import ./consignment { Consignment, Entry, Event, Name }
 import ./post { Post }
+import ./receipt_code
 import ./roles
 import ./roles { Role }
 import ./rules
 
-pub data Indexes { in_shed: store.Index<Int>, owner_in_shed: store.Index<Text> }
+pub data Indexes {
+  code: store.Index<Text>,
+  in_shed: store.Index<Int>,
+  owner_in_shed: store.Index<Text>,
+}
 
 pub Indexes is store.Indexes<Int, Private<Consignment>> {
   fn add_keys(edit self, number: Int, row: Private<Consignment>) {
+    @code.add_unique(receipt_code.fingerprint(row.read_for_index(@code).code))
     if row.read_for_index(@in_shed).exit is not none { return }
     @in_shed.add(number)
     @owner_in_shed.add(row.owner)

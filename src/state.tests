@@ -14,7 +14,7 @@ fn held_goods() -> Consignment {
     Hold { country: :second, subject: "Permit", waiting_on: :trader, since: 0, lifted_on: 1 },
   ]
   history: List<Entry> = [Entry { at: Moment.epoch(), by: "kofi", event: :logged }]
-  Consignment { details: maize, arrived: 0, tariff: Post {}.tariff, holds, history }
+  Consignment { details: maize, code: "1", arrived: 0, tariff: Post {}.tariff, holds, history }
 }
 
 // Returns whether the rules let Ann make this edit, if she has this role.

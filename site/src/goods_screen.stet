@@ -1,4 +1,5 @@
 // One consignment: what's holding it, what it owes and why, and all that has happened to it.
+import icons { Icon }
 import locale
 import ../../src/account { Me }
 import ../../src/goods { Sheet }
@@ -9,7 +10,7 @@ import ./answer_form { AnswerButton, needs_answer }
 import ./bill { BillCard }
 import ./day_chart { DayChart }
 import ./gate_forms { GateButtons }
-import ./hold_card { HoldCard }
+import ./hold_card { HoldList }
 import ./hold_forms { ClearButton, OfficerButtons, PlaceHoldButton }
 import ./layout { Shell }
 import ./verdict { Verdict }
@@ -26,7 +27,14 @@ view GoodsScreen(number: Int) at "/goods/{number}" in Shell {
       <h1>{@standing.goods}</h1>
       <p>"No. {number} · {@sheet.details.trader_name}"</p>
     </hgroup>
-    if @standing.exit is none { <Actions me={@me} sheet={@sheet}/> }
+    <div class="row">
+      if @sheet.code is not none {
+        <a class="button ghost" href="/goods/{number}/receipt">
+          <Icon name={icons.printer}/>{words.slip(@standing.status)}
+        </a>
+      }
+      if @standing.exit is none { <Actions me={@me} sheet={@sheet}/> }
+    </div>
   </header>
   <Verdict post={@me.post} standing={@standing}/>
   <div class="sheet">
@@ -36,7 +44,10 @@ view GoodsScreen(number: Int) at "/goods/{number}" in Shell {
     </div>
     <div class="stack side-cards">
       <BillCard post={@me.post} standing={@standing}/>
-      <Particulars post={@me.post} sheet={@sheet}/>
+      <section class="card stack">
+        <h2>"Details"</h2>
+        <Particulars post={@me.post} sheet={@sheet}/>
+      </section>
     </div>
     <History post={@me.post} lines={@sheet.history}/>
   </div>
@@ -45,52 +56,43 @@ view GoodsScreen(number: Int) at "/goods/{number}" in Shell {
 view Actions(me: Me, sheet: Sheet) {
   live number = sheet.standing.number
 
-  <div class="row">
-    if me.role is :keeper {
-      <a class="button ghost" href="/goods/{@number}/correct">"Correct details"</a>
-      if sheet.checkout is some(checkout) {
-        <GateButtons post={me.post} checkout={checkout} unseen_by={sheet.standing.unseen_by}/>
-      }
+  if me.role is :keeper {
+    <a class="button ghost" href="/goods/{@number}/correct">"Correct details"</a>
+    if sheet.checkout is some(checkout) {
+      <GateButtons post={me.post} checkout={checkout} unseen_by={sheet.standing.unseen_by}/>
     }
-    if me.officer_of is some(country) {
-      if sheet.standing.unseen_by.has(country) {
-        <ClearButton number={@number} details={sheet.details}/>
-      }
-      <PlaceHoldButton me={me} country={country} number={@number}/>
+  }
+  if me.officer_of is some(country) {
+    if sheet.standing.unseen_by.has(country) {
+      <ClearButton number={@number} details={sheet.details}/>
     }
-  </div>
+    <PlaceHoldButton me={me} country={country} number={@number}/>
+  }
 }
 
 view Holds(me: Me, holds: [ShownHold]) {
-  <section class="stack">
-    <h2>"Holds"</h2>
-    if holds.is_empty() { <p class="empty">"No holds have been placed."</p> }
-    for hold in holds.sorted_by(it => it.lifted_on is not none) key hold.index {
-      <HoldCard post={me.post} hold={hold}>
-        if hold.lifted_on is none and me.officer_of == hold.country {
-          <OfficerButtons me={me} hold={hold}/>
-        }
-        if me.role is :trader and needs_answer(hold) { <AnswerButton post={me.post} hold={hold}/> }
-      </HoldCard>
+  <HoldList post={me.post} holds={holds}>
+    view buttons(hold) {
+      if hold.lifted_on is none and me.officer_of == hold.country {
+        <OfficerButtons me={me} hold={hold}/>
+      }
+      if me.role is :trader and needs_answer(hold) { <AnswerButton post={me.post} hold={hold}/> }
     }
-  </section>
+  </HoldList>
 }
 
-view Particulars(post: Post, sheet: Sheet) {
+pub view Particulars(post: Post, sheet: Sheet) {
   live details = sheet.details
 
-  <section class="card stack">
-    <h2>"Details"</h2>
-    <dl class="figures particulars">
-      <div><dt>"Arrived"</dt><dd>{locale.date(sheet.standing.arrived)}</dd></div>
-      <div><dt>"Bound for"</dt><dd>{words.country(post, @details.bound_for)}</dd></div>
-      if not @details.vehicle.is_blank() {
-        <div><dt>"Vehicle"</dt><dd>{@details.vehicle}</dd></div>
-      }
-      <div><dt>"Trader"</dt><dd>{@details.trader_name}</dd></div>
-      if not @details.phone.is_blank() { <div><dt>"Phone"</dt><dd>{@details.phone}</dd></div> }
-    </dl>
-  </section>
+  <dl class="figures particulars">
+    <div><dt>"Arrived"</dt><dd>{locale.date(sheet.standing.arrived)}</dd></div>
+    <div><dt>"Bound for"</dt><dd>{words.country(post, @details.bound_for)}</dd></div>
+    if not @details.vehicle.is_blank() {
+      <div><dt>"Vehicle"</dt><dd>{@details.vehicle}</dd></div>
+    }
+    <div><dt>"Trader"</dt><dd>{@details.trader_name}</dd></div>
+    if not @details.phone.is_blank() { <div><dt>"Phone"</dt><dd>{@details.phone}</dd></div> }
+  </dl>
 }
 
 view History(post: Post, lines: [Line]) {

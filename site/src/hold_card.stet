@@ -33,3 +33,14 @@ fn state_of(post: Post, hold: ShownHold) -> Text {
 pub view Stamp(post: Post, country: Country) {
   <span class="stamp of-{country.name}">{words.country(post, country)}</span>
 }
+
+// A consignment's holds, with the open ones first.
+pub view HoldList(post: Post, holds: [ShownHold], buttons: view(ShownHold)) {
+  <section class="stack">
+    <h2>"Holds"</h2>
+    if holds.is_empty() { <p class="empty">"No holds have been placed."</p> }
+    for hold in holds.sorted_by(it => it.lifted_on is not none) key hold.index {
+      <HoldCard post={post} hold={hold}>buttons(hold)</HoldCard>
+    }
+  </section>
+}

@@ -11,6 +11,14 @@ import ./words
 
 // Goes around every screen.
 pub view Layout(children: view()) {
+  // Bills also change at midnight, when nobody has saved anything.
+  task follow_the_date {
+    loop {
+      await sleep(5m)
+      Server.refresh()
+    }
+  }
+
   <title>"The Border Holding Shed"</title>
   if Server.session_ended { <SignInAgain/> }
 
@@ -32,14 +40,6 @@ pub view Shell(children: view()) in Layout {
   live me = await Server.account.me()
 
   task live { await Server.follow_changes() }
-
-  // Bills also change at midnight, when nobody has saved anything.
-  task follow_the_date {
-    loop {
-      await sleep(5m)
-      Server.refresh()
-    }
-  }
 
   <div class="shell">
     <header>

@@ -7,8 +7,10 @@ import ./layout { Field }
 pub view SignInForm() {
   var is_joining = false
 
-  <div class="card stack sign-in">
-    <h1>"Welcome"</h1>
+  <div class="card stack">
+    <h2>
+      if @is_joining { "Join as a trader" } else { "Welcome back" }
+    </h2>
     if @is_joining {
       <JoinForm/>
     } else {

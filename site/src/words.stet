@@ -33,9 +33,9 @@ pub fn day(date: time.Date) -> Text { locale.date(date, :month_and_day) }
 pub fn days(count: Int) -> Text { count.with_noun("day", "days") }
 pub fn spaces(count: Int) -> Text { count.with_noun("pallet space", "pallet spaces") }
 
-pub fn dateline(me: Me) -> Text {
-  "{me.post.first_country}–{me.post.second_country} border · {locale.date(me.today, :full)}"
-}
+pub fn border(post: Post) -> Text { "{post.first_country}–{post.second_country} border" }
+
+pub fn dateline(me: Me) -> Text { "{border(me.post)} · {locale.date(me.today, :full)}" }
 
 pub table status(which: Status) -> Str {
   :ready       => "Can leave"
@@ -53,4 +53,10 @@ pub table day_kind(kind: DayKind) -> Str {
   :unexamined  => "An office had yet to look"
   :trader      => "Waiting on the trader"
   :uncollected => "Waiting to be collected"
+}
+
+pub table slip(which: Status) -> Str {
+  :left       => "Gate pass"
+  :struck_out => "Void receipt"
+  else        => "Receipt"
 }
