@@ -39,10 +39,12 @@ test "neither a trader nor an officer can tell what someone's email address is" 
 }
 
 // Each role is refused every route but those that it lists, so a new one starts out refused.
-const for_everyone = "/_calls/account/* /_calls/reset/* /_calls/session /_calls/sign_out /_calls/goods/* /_calls/home/* /_calls/tracking/*"
-
 fn all_but(own_routes: Str) -> Text {
-  "/_calls/* except {for_everyone} /_calls/register/* {own_routes}"
+  """
+    /_calls/* except /_calls/account/* /_calls/reset/* /_calls/session /_calls/sign_out
+    /_calls/goods/* /_calls/home/* /_calls/ledger/* /_calls/register/* /_calls/tracking/*
+    {own_routes}
+    """
 }
 
 // This is called for each of two traders, on one server.

@@ -7,6 +7,7 @@ import ./gate
 import ./goods
 import ./home
 import ./keeper
+import ./ledger
 import ./officer
 import ./people
 import ./register
@@ -30,6 +31,7 @@ pub fn add(edit router: backend.Router) {
   goods.add_routes(edit router)
   home.add_routes(edit router)
   keeper.add_routes(edit router)
+  ledger.add_routes(edit router)
   officer.add_routes(edit router)
   people.add_routes(edit router)
   register.add_routes(edit router)

@@ -13,16 +13,22 @@ import ./rules
 
 pub data Indexes {
   code: store.Index<Text>,
-  in_shed: store.Index<Int>,
+  in_shed: store.Index<Int>,  // by number
   owner_in_shed: store.Index<Text>,
+  closed: store.Index<Int>,  // by day
+  owner_closed: store.Index<(Text, Int)>,
 }
 
 pub Indexes is store.Indexes<Int, Private<Consignment>> {
   fn add_keys(edit self, number: Int, row: Private<Consignment>) {
     @code.add_unique(receipt_code.fingerprint(row.read_for_index(@code).code))
-    if row.read_for_index(@in_shed).exit is not none { return }
-    @in_shed.add(number)
-    @owner_in_shed.add(row.owner)
+    if row.read_for_index(@closed).exit is some(exit) {
+      @closed.add(exit.day)
+      @owner_closed.add((row.owner, exit.day))
+    } else {
+      @in_shed.add(number)
+      @owner_in_shed.add(row.owner)
+    }
   }
 }
 

@@ -6,6 +6,7 @@ import ./layout { Layout }
 import ./account_screen
 import ./goods_screen
 import ./home_screen
+import ./ledger_screen
 import ./log_screens
 import ./people_screen
 import ./receipt_screen

@@ -76,6 +76,7 @@ view Links(me: Me) {
         label={if me.role is :trader { "Your goods" } else { "In the shed" }}
       />
     }
+    <Link section="ledger" icon={icons.book_open} label="Ledger"/>
     if me.role is :supervisor {
       <Link section="people" icon={icons.users} label="People"/>
       <Link section="settings" icon={icons.settings} label="Settings"/>

@@ -96,6 +96,7 @@ view ShedTable(post: Post, all: [Listed]) {
           goods={listed.goods}
           facts={[listed.trader_name, listed.vehicle]}
         />
+        "listed.number" => "{listed.number}"
         "status" => <span class="badge toned is-{listed.status.name}">{row.status}</span>
         "listed.first" => <StanceCell stance={listed.first}/>
         "listed.second" => <StanceCell stance={listed.second}/>
