@@ -8,6 +8,7 @@ import ./days { Day }
 import ./hold { Hold, Note, Party, Subject }
 import ./shown_hold { ShownHold }
 import ./state { State }
+import ./trader_mail
 
 // Who a hold is to wait on. An office's wait can be dated back, and otherwise it begins today.
 pub data Waiting { party: Party, since: time.Date? = none, note: Note = "" }
@@ -27,6 +28,7 @@ export mutation place(
 
   index = goods.holds.size
   goods.holds.push(Hold { country, subject, note, waiting_on: party, since })
+  if party is :trader { trader_mail.tell_trader(edit tx, number, goods, :needed) }
   db.record(tx, number, goods, :placed(Turn { index, party, since, note }))
 }
 
@@ -41,6 +43,7 @@ export mutation pass(edit db: State, edit tx: Tx, seen: Seen<ShownHold>, waiting
   if party is :office { hold.take_over(since, today) } else { hold.pass_to(:trader, today, today) }
   hold.note = note
   turn = Turn { index, party, since: hold.since, note }
+  if party is :trader { trader_mail.tell_trader(edit tx, number, goods, :needed) }
   db.record(tx, number, goods, :passed(turn))
 }
 
@@ -48,6 +51,7 @@ export mutation lift(edit db: State, edit tx: Tx, seen: Seen<ShownHold>) {
   ShownHold { number, index, .. } = seen.value
   var goods = goods_as_seen(db, tx, seen)
   goods.holds[index].lift(db.post.day_at(tx.now))
+  trader_mail.tell_if_cleared(edit tx, number, goods)
   db.record(tx, number, goods, :lifted(index))
 }
 
@@ -72,6 +76,7 @@ export mutation clear(edit db: State, edit tx: Tx, number: Int, seen: Seen<Detai
     lifted_on: today,
   })
 
+  trader_mail.tell_if_cleared(edit tx, number, goods)
   db.record(tx, number, goods, :cleared(country))
 }
 

@@ -16,6 +16,7 @@ import ./setup
 import ./state { database }
 import ./tracking
 import ./trader
+import ./trader_mail
 import ./directory
 
 pub fn config() -> http.Config {
@@ -43,6 +44,7 @@ pub fn add(edit router: backend.Router) {
   backend.add_sign_out(edit router, database)
   router.background(() => account_mail.send_codes(database))
   router.background(() => account_mail.send_links(database))
+  router.background(() => trader_mail.send_all())
 }
 
 // Says who sent each request.

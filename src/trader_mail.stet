@@ -1,0 +1,63 @@
+// Mail that tells a trader when it's their move, since that's when storage can start to cost them.
+// It has only a number and a link, so it gives nothing away if the goods were linked by mistake.
+import json { Json }
+import smtp
+import server/backend { Tx }
+import server/jobs
+import server/mail
+import ./consignment { Consignment }
+import ./mail_settings
+import ./mail_settings { Mailer }
+import ./roles { Country }
+import ./state { database }
+
+pub table News | headline: Str {
+  needed       | "An officer needs something from you"
+  cleared      | "Your goods are ready to collect"
+}
+
+data Notice { account: Text, number: Int, news: News }
+
+Notice is Json { is_saved = true }
+
+data Notices {}
+
+Notices is jobs.Queue {
+  name = "notices"
+  Value = Notice
+}
+
+// The mail is saved with the change, so it's only sent if that succeeds.
+pub fn tell_trader(edit tx: Tx, number: Int, goods: Consignment, news: News) {
+  account = goods.details.account else return
+  Notices {}.add(edit tx, account, Notice { account, number, news })
+}
+
+pub fn tell_if_cleared(edit tx: Tx, number: Int, goods: Consignment) {
+  both_have_looked = Country.all.all(country => goods.was_seen_by(country))
+  if both_have_looked and goods.holds.all(hold => hold.is_lifted()) {
+    tell_trader(edit tx, number, goods, :cleared)
+  }
+}
+
+// Runs until the server stops. account_mail.stet logs what's wrong with the settings.
+pub fn send_all() {
+  (mailer, site_url) = (mail_settings.mailer(), mail_settings.site_url()) catch _ { return }
+  Notices {}.run_calls(database, :one_peer, job => send(mailer, site_url, job.value))
+}
+
+// If this fails, it's called again later.
+fn send(mailer: Mailer, site_url: Href, notice: Notice) {
+  member = database.members().get(notice.account) else return
+  if member.disabled { return }
+  address = smtp.Address.parse_international(member.name) else return
+  link: Href = "{site_url}/goods/{notice.number}"
+  message = smtp.Mail {
+    sender: smtp.Mailbox { name: "", address: mailer.sender },
+    to: [smtp.Mailbox { name: "", address }],
+    subject: "No. {notice.number}: {notice.news.headline}",
+    text: "{notice.news.headline}.\n\nTo see the details and any storage that's owed, open\n{link}\n",
+  }
+
+  with mail.Transport = mailer.relay { jobs.require_sent(mail.try_send("", message)) }
+}

@@ -1,0 +1,33 @@
+import server/scenarios { checkpoint, last_as_reply, wait }
+import ./main { play }
+import ./scenes {
+  clear_goods, lift_hold, log_goods, new_trader, officers, open_shed, pass_hold, place_hold,
+}
+
+// Returns the first line of the mail that Tia gets after `step`, if there's one.
+fn mail_after(step: fn()) -> Text? {
+  since = checkpoint()
+  step()
+  wait(30s)
+  sent = since.outgoing_calls("MAIL tia@example.com")
+  if sent.is_empty() { return none }
+  body = last_as_reply(sent).body
+  expect sent.size == 1 and body.contains("https://app.example/goods/1")
+  Text(body.lines()[0])
+}
+
+test "a trader is mailed when it's their move, and not before" with scenarios {
+  play(() => {
+    (kofi, (kenya, uganda), (_, tias)) = (open_shed(), officers(), new_trader("tia"))
+    (needed, cleared) = ("An officer needs something from you.", "Your goods are ready to collect.")
+    expect mail_after(() => place_hold(kenya, log_goods(kofi, tias), "Scan", :office)) is none
+    expect mail_after(() => pass_hold(kenya, 1, 0, :trader)) == needed
+    expect mail_after(() => lift_hold(kenya, 1, 0)) is none
+    expect mail_after(() => clear_goods(uganda, 1)) == cleared
+
+    expect mail_after(() => place_hold(uganda, 1, "Duty", :trader)) == needed
+    place_hold(kenya, 1, "Second scan", :office)
+    expect mail_after(() => lift_hold(uganda, 1, 2)) is none
+    expect mail_after(() => lift_hold(kenya, 1, 3)) == cleared
+  })
+}
