@@ -41,6 +41,7 @@ view PlaceDialog(me: Me, country: Country, number: Int, on.close) {
   <dialog.Dialog aria-label="New hold" on.close={on.close()}>
     <form
       on.submit={
+        // allow(unchecked-edit): the date is only a suggestion, and replaces nothing.
         await Server.officer.place(number, form)
         await on.close()
       }
@@ -145,6 +146,7 @@ view PassDialog(hold: ShownHold, party: Party, since: time.Date, on.pass: Waitin
   <dialog.Dialog aria-label="Change who is waited on" on.close={on.close()}>
     <form
       on.submit={
+        // allow(unchecked-edit): the caller sends the hold as it was seen.
         await on.pass(form)
         await on.close()
       }

@@ -15,7 +15,9 @@ view ReceiptScreen(number: Int) at "/goods/{number}/receipt" in Shell {
   live me = await Server.account.me()
   live sheet = await Server.goods.sheet(number)
   live standing = @sheet.standing
-  var origin = window.origin
+  var origin = ""
+
+  task read_origin { @origin = window.origin }
 
   <title>"{words.slip(@standing.status)} No. {number}"</title>
   <div class="row controls">
