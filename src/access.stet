@@ -31,6 +31,8 @@ pub fn open(caller: Caller, stored: Private<Consignment>) -> read Consignment? {
 
 // Someone else's goods get the same answer as a number that isn't in use.
 pub fn goods(db: State, caller: Caller, number: Int) -> Consignment {
+  claim if succeeds { db.saved(number) is some(entry) and identical(entry, result) }
+
   missing = "There are no goods with that number for you to see."
   stored = db.consignments.get(number) else fail calls.not_found(missing)
   open(caller, stored) else fail calls.not_found(missing)
@@ -86,6 +88,8 @@ fn Caller.check_works_here(self) {
 // ## Doing
 
 pub fn goods_in_shed(db: State, caller: Caller, number: Int) -> Consignment {
+  claim if succeeds { result.exit is none }
+
   found = goods(db, caller, number)
   match found.exit?.way {
     some(:collected(_)) => fail calls.invalid("These goods have already left the shed.")

@@ -80,6 +80,6 @@ fn add_goods(kofi: TestClient, kenya: TestClient, details: Details) {
   (held, _) = (log_goods(kofi, details), log_goods(kofi, details))
   for _ in 0..2 { place_hold(kenya, held, "Permit", :trader) }
   taking_over = Waiting { party: :office, since: march(1) }
-  kenya.send(Server.officer.pass(Seen.of(hold_of(kenya, held, 1)), taking_over))
+  kenya.send(Server.officer.pass(Seen.of(hold_of(kenya, held, 1).version), taking_over))
   release_goods(kofi, log_goods(kofi, details))
 }

@@ -72,9 +72,9 @@ pub fn Hold.lift(edit self, today: Day) {
 
   // A trader whose answer was enough doesn't pay for the time that the office took to read it.
   claim if (old self).answer is some(given) {
-    every day in given.day..=today { @waited_on(:office, day) }
+    @waiting_on is :office and @since == given.day and @lifted_on == today
   }
 
-  if @answer is not none { @take_over(today, today) }
+  if @answer?.day is some(answered) { @pass_to(:office, answered, today) }
   @lifted_on = today
 }

@@ -6,7 +6,7 @@ import ./access
 import ./consignment { Consignment, Details, Turn }
 import ./days { Day }
 import ./hold { Hold, Note, Party, Subject }
-import ./shown_hold { ShownHold }
+import ./shown_hold { HoldVersion }
 import ./state { State }
 import ./trader_mail
 
@@ -28,12 +28,12 @@ export mutation place(
 
   index = goods.holds.size
   goods.holds.push(Hold { country, subject, note, waiting_on: party, since })
-  if party is :trader { trader_mail.tell_trader(edit tx, number, goods, :needed) }
   db.record(tx, number, goods, :placed(Turn { index, party, since, note }))
+  if party is :trader { trader_mail.tell_trader(edit tx, number, goods, :needed) }
 }
 
-export mutation pass(edit db: State, edit tx: Tx, seen: Seen<ShownHold>, waiting: Waiting) {
-  ShownHold { number, index, .. } = seen.value
+export mutation pass(edit db: State, edit tx: Tx, seen: Seen<HoldVersion>, waiting: Waiting) {
+  HoldVersion { number, index, .. } = seen.value
   var goods = goods_as_seen(db, tx, seen)
   Waiting { party, note, .. } = waiting
   today = db.post.day_at(tx.now)
@@ -43,16 +43,17 @@ export mutation pass(edit db: State, edit tx: Tx, seen: Seen<ShownHold>, waiting
   if party is :office { hold.take_over(since, today) } else { hold.pass_to(:trader, today, today) }
   hold.note = note
   turn = Turn { index, party, since: hold.since, note }
-  if party is :trader { trader_mail.tell_trader(edit tx, number, goods, :needed) }
   db.record(tx, number, goods, :passed(turn))
+  if party is :trader { trader_mail.tell_trader(edit tx, number, goods, :needed) }
 }
 
-export mutation lift(edit db: State, edit tx: Tx, seen: Seen<ShownHold>) {
-  ShownHold { number, index, .. } = seen.value
+export mutation lift(edit db: State, edit tx: Tx, seen: Seen<HoldVersion>) {
+  HoldVersion { number, index, .. } = seen.value
   var goods = goods_as_seen(db, tx, seen)
-  goods.holds[index].lift(db.post.day_at(tx.now))
-  trader_mail.tell_if_cleared(edit tx, number, goods)
+  today = db.post.day_at(tx.now)
+  goods.holds[index].lift(today)
   db.record(tx, number, goods, :lifted(index))
+  trader_mail.tell_if_cleared(edit tx, number, goods)
 }
 
 // Signs off goods that her country has no reason to hold. That's saved as a hold on her own office,
@@ -76,14 +77,18 @@ export mutation clear(edit db: State, edit tx: Tx, number: Int, seen: Seen<Detai
     lifted_on: today,
   })
 
-  trader_mail.tell_if_cleared(edit tx, number, goods)
   db.record(tx, number, goods, :cleared(country))
+  trader_mail.tell_if_cleared(edit tx, number, goods)
 }
 
-fn goods_as_seen(db: State, tx: Tx, seen: Seen<ShownHold>) -> Consignment {
-  ShownHold { number, index, .. } = seen.value
+fn goods_as_seen(db: State, tx: Tx, seen: Seen<HoldVersion>) -> Consignment {
+  claim if succeeds {
+    db.saved(seen.value.number) is some(entry) and identical(entry, result)
+  }
+
+  HoldVersion { number, index, .. } = seen.value
   goods = access.goods_with_own_hold(db, access.writer(tx), number, index)
-  seen.check_unchanged(ShownHold(number, goods, index))
+  seen.check_unchanged(HoldVersion(number, goods, index))
   goods
 }
 

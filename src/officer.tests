@@ -19,10 +19,6 @@ test "an officer lifts her own country's hold, even a colleague's, but not the n
       and e.message == "Only an officer of Kenya can change or lift that hold."
     expect pass_hold(uganda, number, 0, :office) fails e and e.kind is :forbidden
 
-    // Saying that it's hers doesn't make it so.
-    forged = ShownHold { ..hold_of(uganda, number, 0), country: :second }
-    expect uganda.send(Server.officer.lift(Seen.of(forged))) fails e and e.kind is :forbidden
-
     lift_hold(invited("colleague", :first_officer).0, number, 0)
     expect hold_of(kenya, number, 0).lifted_on == march(1)
     expect pass_hold(kenya, number, 0, :trader) fails e
@@ -37,7 +33,7 @@ test "nobody but an officer places or lifts a hold" {
     (other, _) = invited("ann", each(Role.trader, :keeper, :supervisor))
     expect place_hold(other, number, "Fee", :trader) fails e and e.kind is :forbidden
     expect other.send(Server.officer.clear(number, Seen.of(maize))) fails e and e.kind is :forbidden
-    lifting = Server.officer.lift(Seen.of(hold_of(kenya, number, 0)))
+    lifting = Server.officer.lift(Seen.of(hold_of(kenya, number, 0).version))
     expect other.send(lifting) fails e and e.kind is :forbidden
   })
 }
@@ -61,7 +57,7 @@ test "a hold that has changed hands and come back can't be lifted from an old sc
   play(() => {
     (number, (kenya, _)) = (log_goods(open_shed()), officers())
     place_hold(kenya, number, "Lab test", :office)
-    seen = Seen.of(hold_of(kenya, number, 0))
+    seen = Seen.of(hold_of(kenya, number, 0).version)
     pass_hold(kenya, number, 0, :trader)
     pass_hold(kenya, number, 0, :office)
     expect kenya.send(Server.officer.lift(seen)) fails e and e.code == "changed_elsewhere"

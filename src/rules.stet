@@ -54,17 +54,66 @@ pub fn only_owner_answers(was: Consignment, now: Consignment, role: Role, user_i
   }
 }
 
-pub fn adds_no_past_charge(was: Consignment, now: Consignment, today: Day) -> Bool {
-  every day in was.arrived..today {
-    kind_of(was, day).is_charged or not kind_of(now, day).is_charged
+pub fn spares_the_past(was: Consignment, now: Consignment, today: Day) -> Bool {
+  every i in 0..now.holds.size {
+    every day in was.arrived..today {
+      if i < was.holds.size {
+        change_spares(was.holds[i], now.holds[i], day)
+      } else {
+        new_hold_spares(now.holds[i], day)
+      }
+    }
   }
+}
+
+fn new_hold_spares(hold: Hold, day: Int) -> Bool {
+  not hold.waited_on(:trader, day) and not ended_before(hold, day)
+}
+
+fn change_spares(was: Hold, now: Hold, day: Int) -> Bool {
+  (now.waited_on(:office, day) or not was.waited_on(:office, day))
+    and (was.waited_on(:trader, day) or not now.waited_on(:trader, day))
+    and (ended_before(was, day) or not ended_before(now, day))
+}
+
+fn ended_before(hold: Hold, day: Int) -> Bool { hold.lifted_on is some(lifted) and lifted < day }
+
+// What those rules are for: a day that has gone by without a charge never gets one.
+pub proof fn no_charge_is_dated_back(was: Consignment, now: Consignment, today: Day, day: Day) {
+  require keeps_terms(was, now) and keeps_holds(was, now) and spares_the_past(was, now, today)
+  require was.arrived <= day < today
+  claim if kind_of(now, day).is_charged { kind_of(was, day).is_charged }
 }
 
 pub fn leaves_only_when_lifted(_was: Consignment, now: Consignment) -> Bool {
   now.exit is none or now.holds.all(hold => hold.lifted_on is not none)
 }
 
-pub fn leaves_paid(now: Consignment, role: Role, today: Day) -> Bool {
+pub fn leaves_paid(was: Consignment, now: Consignment, role: Role, today: Day) -> Bool {
   exit = now.exit else return true
-  role is :keeper and exit.day == today and exit.paid == bill_through(now, today)
+  role is :keeper
+    and exit.day == today
+    and exit.paid == bill_through(was, today)
+    and now.holds == was.holds
+    and now.details == was.details
+}
+
+// Everything that a mutation has to show before it saves an edit.
+pub spec fn is_fair(
+  was: Consignment,
+  now: Consignment,
+  role: Role,
+  user_id: Str,
+  today: Day,
+) -> Bool {
+  was.exit is none
+    and (role is :keeper or now.details == was.details)
+    and keeps_terms(was, now)
+    and keeps_history(was, now)
+    and keeps_holds(was, now)
+    and touches_only_own_holds(was, now, role)
+    and only_owner_answers(was, now, role, user_id)
+    and spares_the_past(was, now, today)
+    and leaves_only_when_lifted(was, now)
+    and leaves_paid(was, now, role, today)
 }

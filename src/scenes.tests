@@ -63,15 +63,15 @@ pub fn place_hold(by: TestClient, number: Int, subject: Subject, party: Party) {
 }
 
 pub fn pass_hold(by: TestClient, number: Int, index: Int, party: Party) {
-  by.send(Server.officer.pass(Seen.of(hold_of(by, number, index)), Waiting { party }))
+  by.send(Server.officer.pass(Seen.of(hold_of(by, number, index).version), Waiting { party }))
 }
 
 pub fn answer_hold(by: TestClient, number: Int, index: Int) {
-  by.send(Server.trader.answer(Seen.of(hold_of(by, number, index)), "Handed it in."))
+  by.send(Server.trader.answer(Seen.of(hold_of(by, number, index).version), "Handed it in."))
 }
 
 pub fn lift_hold(by: TestClient, number: Int, index: Int) {
-  by.send(Server.officer.lift(Seen.of(hold_of(by, number, index))))
+  by.send(Server.officer.lift(Seen.of(hold_of(by, number, index).version)))
 }
 
 pub fn clear_goods(by: TestClient, number: Int) {

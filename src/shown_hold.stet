@@ -7,12 +7,24 @@ import ./roles { Country }
 
 pub data ShownAnswer { text: Text, date: time.Date }
 
-// The page passes this back with each decision, which is refused if the hold has changed since.
-// `turn` tells apart a hold that has changed hands and come back.
+// The page passes this back with each decision, which is refused if the hold has changed since. An
+// open hold only changes by being answered, or by beginning another wait.
+pub data HoldVersion { number: Int, index: Int, earlier_waits: Int, is_answered: Bool }
+
+pub fn HoldVersion.new(number: Int, goods: Consignment, index: Int) -> HoldVersion {
+  hold = goods.holds[index]
+  HoldVersion {
+    number,
+    index,
+    earlier_waits: hold.earlier.size,
+    is_answered: hold.answer is not none,
+  }
+}
+
 pub data ShownHold {
   number: Int,
   index: Int,
-  turn: Int,
+  version: HoldVersion,
   country: Country,
   subject: Text,
   note: Text,
@@ -27,7 +39,7 @@ pub fn ShownHold.new(number: Int, goods: Consignment, index: Int) -> ShownHold {
   ShownHold {
     number,
     index,
-    turn: hold.earlier.size,
+    version: HoldVersion(number, goods, index),
     country: hold.country,
     subject: hold.subject,
     note: hold.note,

@@ -53,10 +53,21 @@ pub fn State.record(
   take goods: Consignment,
   event: Event,
 ) {
+  proved require @may_become(tx, number, goods)
+
   owner = copy (goods.details.account else "")
   goods.history.push(Entry { at: tx.now, by: tx.user_id, event })
+  prove @may_become(tx, number, goods)
   @consignments.put(number, Private(owner, goods))
 }
+
+spec fn State.may_become(self, tx: saved_state.Tx, number: Int, now: Consignment) -> Bool {
+  was = @saved(number) else return true
+  rules.is_fair(was, now, roles.with_rank(tx.role), tx.user_id, @post.day_at(tx.now))
+}
+
+// Only a proof can call this.
+pub spec fn State.saved(self, number: Int) -> Consignment? { inside(try @consignments.row(number)) }
 
 pub const database = saved_state.Database<State>.new()
 
@@ -133,11 +144,8 @@ pub State is saved_state.Stored {
     kept_answers = tx.keeps_rule("only the goods' trader answers for them", own_answers)
     proved require kept_answers
 
-    fair_past = all_edits(
-      before,
-      after,
-      (was, now) => rules.adds_no_past_charge(was, now, post.day_at(tx.now)),
-    )
+    fair_past =
+      all_edits(before, after, (was, now) => rules.spares_the_past(was, now, post.day_at(tx.now)))
     kept_past = tx.keeps_rule("nothing adds a charge for an earlier day", fair_past)
     proved require kept_past
 
@@ -146,7 +154,7 @@ pub State is saved_state.Stored {
     proved require kept_lifted
 
     is_paid =
-      all_edits(before, after, (_, now) => rules.leaves_paid(now, role, post.day_at(tx.now)))
+      all_edits(before, after, (was, now) => rules.leaves_paid(was, now, role, post.day_at(tx.now)))
     kept_paid = tx.keeps_rule("only a keeper releases goods, for exactly their bill", is_paid)
     proved require kept_paid
 

@@ -3,13 +3,13 @@ import calls { Seen }
 import server/backend { Tx }
 import ./access
 import ./hold { Answer, AnswerText }
-import ./shown_hold { ShownHold }
+import ./shown_hold { HoldVersion }
 import ./state { State }
 
 // Tells the office that what it asked for has been done. Only an officer can say who a hold is
 // waiting on, so this doesn't change the bill until she accepts it.
-export mutation answer(edit db: State, edit tx: Tx, seen: Seen<ShownHold>, text: AnswerText) {
-  ShownHold { number, index, .. } = seen.value
+export mutation answer(edit db: State, edit tx: Tx, seen: Seen<HoldVersion>, text: AnswerText) {
+  HoldVersion { number, index, .. } = seen.value
   var goods = access.goods_for_owner(db, access.writer(tx), number)
   hold = goods.holds.get(index) else fail calls.not_found("There's no such hold.")
   if hold.is_lifted() or hold.waiting_on is :office {
@@ -20,7 +20,7 @@ export mutation answer(edit db: State, edit tx: Tx, seen: Seen<ShownHold>, text:
     fail calls.invalid("You've already answered, and the office has it.")
   }
 
-  seen.check_unchanged(ShownHold(number, goods, index))
+  seen.check_unchanged(HoldVersion(number, goods, index))
 
   goods.holds[index].answer = Answer { text, day: db.post.day_at(tx.now) }
   db.record(tx, number, goods, :answered(index, text))

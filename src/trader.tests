@@ -47,7 +47,7 @@ test "only the goods' own trader answers, once, and only when asked" {
     expect answer_hold(tia, 1, 0) fails e and e.message.contains("isn't waiting on you")
     pass_hold(kenya, 1, 0, :trader)
 
-    answering = Server.trader.answer(Seen.of(hold_of(tia, 1, 0)), "Done")
+    answering = Server.trader.answer(Seen.of(hold_of(tia, 1, 0).version), "Done")
     expect new_trader("uma").0.send(answering) fails e and e.kind is :not_found
     expect kenya.send(answering) fails e and e.kind is :forbidden
     tia.send(answering)

@@ -12,7 +12,7 @@ pub fn needs_answer(hold: ShownHold) -> Bool {
 }
 
 pub view AnswerButton(post: Post, hold: ShownHold) {
-  live decision = calls.deciding_on(hold)
+  live decision = calls.deciding_on(hold.version)
   var is_open = false
 
   <button aria-label="I've done this: {hold.subject}" on.click={@is_open = true}>

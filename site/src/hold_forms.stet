@@ -101,7 +101,7 @@ view WaitingFields(party: Party?, since: time.Date) {
 }
 
 pub view OfficerButtons(me: Me, hold: ShownHold) {
-  live decision = calls.deciding_on(hold)
+  live decision = calls.deciding_on(hold.version)
   var passing_to: Party? = none
 
   fn lift() {
