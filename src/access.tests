@@ -3,13 +3,17 @@ import server/access_test { Customer }
 import server/scenarios { TestClient, anonymous }
 import server/two_worlds
 import ./account { joined, signed_in }
+import ./consignment { Details }
+import ./goods
 import ./main { play }
 import ./officer { Waiting }
 import ./people { invited }
 import ./scenes {
-  busia, change_post, hold_of, log_goods, march, new_trader, place_hold, release_goods,
+  busia, change_post, hold_of, log_goods, maize, march, new_trader, officers, open_shed, place_hold,
+  release_goods,
 }
-import ./consignment { Details }
+import ./tracking
+import ./keeper
 
 // This finds each export by itself, and fails if a trader can see or change what's another's, or if
 // anyone can use what isn't for their role.
@@ -38,6 +42,24 @@ test "neither a trader nor an officer can tell what someone's email address is" 
   })
 }
 
+test "no other trader can tell what's in a consignment, or what's holding it" with scenarios {
+  set_time_limit(5m)
+  two_worlds.run(play, worlds => {
+    (kofi, (kenya, _), (_, tias), (uma, umas)) =
+      (open_shed(), officers(), new_trader("tia"), new_trader("uma"))
+    (_, held) = (log_goods(kofi, umas), log_goods(kofi, tias))
+    _ = worlds.secretly_either(
+      owner: kofi,
+      outsiders: [uma, anonymous()],
+      () => kofi.post_call(Server.keeper.log(tias, march(1))),
+      () => {
+        place_hold(kenya, held, "Search", :office)
+        kofi.post_call(Server.keeper.log(Details { ..maize, goods: "Gold" }, march(1)))
+      },
+    )
+  })
+}
+
 // Each role is refused every route but those that it lists, so a new one starts out refused.
 fn all_but(own_routes: Str) -> Text {
   """
@@ -56,7 +78,7 @@ fn set_up_trader(name: Str) -> Customer {
   (kofi, _) = invited("keeper-{name}", :keeper)
   (kenya, _) = invited("officer-{name}", :first_officer)
   (leaver, leaver_id) = invited("left-{name}", :keeper)
-  add_goods(kofi, kenya, details)
+  add_goods(kofi, kenya, owner, Details { ..details, goods: "Maize of {name}" })
 
   Customer {
     people: [owner],
@@ -76,10 +98,11 @@ fn set_up_trader(name: Str) -> Customer {
 
 // This leaves goods that are held and goods that can leave, for the test to try each route on. It
 // also sends the requests that the test can't make up.
-fn add_goods(kofi: TestClient, kenya: TestClient, details: Details) {
+fn add_goods(kofi: TestClient, kenya: TestClient, owner: TestClient, details: Details) {
   (held, _) = (log_goods(kofi, details), log_goods(kofi, details))
   for _ in 0..2 { place_hold(kenya, held, "Permit", :trader) }
   taking_over = Waiting { party: :office, since: march(1) }
   kenya.send(Server.officer.pass(Seen.of(hold_of(kenya, held, 1).version), taking_over))
+  _ = owner.send(Server.tracking.find(owner.send(Server.goods.sheet(held)).code else ""))
   release_goods(kofi, log_goods(kofi, details))
 }

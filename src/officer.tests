@@ -1,6 +1,7 @@
 import tasks
 import test_tabs { css }
 import server/scenarios { becomes_true, wait }
+import ./account { signed_in }
 import ./main { play }
 import ./people { invited }
 import ./roles { Role }
@@ -61,6 +62,29 @@ test "a hold that has changed hands and come back can't be lifted from an old sc
     pass_hold(kenya, number, 0, :trader)
     pass_hold(kenya, number, 0, :office)
     expect kenya.send(Server.officer.lift(seen)) fails e and e.code == "changed_elsewhere"
+  })
+}
+
+test "a hold or a number that doesn't exist is refused in plain words" {
+  play(() => {
+    (_, (kenya, _)) = (log_goods(open_shed()), officers())
+    made_up = HoldVersion {
+      number: each(1, 2),
+      index: each(-1, 0),
+      earlier_waits: 0,
+      is_answered: false,
+    }
+
+    expect kenya.send(Server.officer.lift(Seen.of(made_up))) fails e and e.kind is :not_found
+  })
+}
+
+test "an officer who is moved to the other side can't lift the holds that she placed" {
+  play(() => {
+    (number, (ann, ann_id)) = (log_goods(open_shed()), invited("ann", :first_officer))
+    place_hold(ann, number, "Permit", :trader)
+    signed_in("admin").send(Server.people.set_role(ann_id, :second_officer))
+    expect lift_hold(ann, number, 0) fails e and e.kind is :forbidden
   })
 }
 
