@@ -30,7 +30,7 @@
   .shell > header { display: none }
 }
 
-main > :is(.stats, .verdict) { margin-bottom: 1rem }
+main > :is(.stats, .verdict) { margin-bottom: 2rem }
 :is(.hold, .history, .verdict) p, .amount, .amount + p { margin-block: 0 }
 .me { display: flex; align-items: center; gap: 0.5rem; color: inherit; text-decoration: none; line-height: 1.2 }
 .me small { display: block; color: var(--muted-foreground) }
@@ -69,7 +69,8 @@ label [role=combobox] { width: 100% }
 .badge.toned { background: color-mix(in srgb, var(--tone) 22%, var(--card)); color: var(--ink) }
 
 /* ## The register */
-.stats dt + dd { color: var(--ink, inherit) }
+.stats dt + dd { color: var(--ink, inherit); font-size: clamp(1.25rem, 2.4vw, 1.85rem); overflow-wrap: anywhere }
+.period > button { align-self: end }
 .goods-cell { display: grid; min-width: 11rem; padding-block: 0.25rem; line-height: 1.3 }
 .goods-cell a { font-weight: 600 }
 .stance { display: inline-flex; align-items: center; gap: 0.35rem; color: var(--ink, var(--muted-foreground)); vertical-align: middle }
@@ -119,6 +120,7 @@ label [role=combobox] { width: 100% }
   background: var(--card);
 }
 
+.hold > div { margin: 0 }
 .hold-text { flex: 1 1 16rem; display: grid; gap: 0.2rem; overflow-wrap: anywhere }
 .hold-state { color: var(--ink); font-size: 0.9rem }
 .hold p.answer { margin-top: 0.25rem; padding: 0.4rem 0.6rem; border-radius: 4px; background: var(--muted) }

@@ -33,8 +33,10 @@ test "the ledger adds up what left between two days, including both" with test_t
 
     tab.type("From", "2027-03-06")
     tab.type("To", "2027-03-07")
+    tab.click("Show")
     expect tab.texts(css(".row-link")) == ["Fish", "Maize"]
     tab.type("To", "2027-03-02")
+    tab.click("Show")
     expect tab.is_visible("Nothing left the shed between these days.")
   })
 }

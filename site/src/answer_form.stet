@@ -15,9 +15,11 @@ pub view AnswerButton(post: Post, hold: ShownHold) {
   live decision = calls.deciding_on(hold.version)
   var is_open = false
 
-  <button aria-label="I've done this: {hold.subject}" on.click={@is_open = true}>
-    "I've done this"
-  </button>
+  <div class="row">
+    <button aria-label="I've done this: {hold.subject}" on.click={@is_open = true}>
+      "I've done this"
+    </button>
+  </div>
   if @is_open {
     <dialog.Dialog aria-label="Tell the office" on.close={@is_open = false}>
       <form on.submit={await Server.trader.answer(@decision.seen, form)}>

@@ -12,13 +12,11 @@
   align-self: stretch;
   align-content: center;
   width: min(12rem, 30vw);
-  padding-right: 0.75rem;
-  overflow: hidden;
+  padding: 0.25rem 0.75rem 0.25rem 0;
+  overflow-wrap: anywhere;
   background: var(--card);
   font-size: 0.85rem;
   line-height: 1.2;
-  text-overflow: ellipsis;
-  white-space: nowrap;
 }
 
 .lane-name small { display: block; color: var(--muted-foreground) }

@@ -49,7 +49,7 @@ view DateCell(date: time.Date, is_first: Bool) {
 
 view HoldLane(post: Post, hold: ShownHold, days: [ShownDay]) {
   <div class="lane hold-lane">
-    <span class="lane-name" title={hold.subject}>
+    <span class="lane-name">
       {hold.subject} <small>{words.country(post, hold.country)}</small>
     </span>
     for i, day in days key i {

@@ -14,13 +14,16 @@ view LedgerScreen(edit from: time.Date? = none, edit to: time.Date? = none) at "
   live me = await Server.account.me()
   live book = await Server.ledger.between(@from, @to)
 
+  fn show(first: time.Date, last: time.Date) { (@from, @to) = (first, last) }
+
   <title>"Ledger"</title>
   <header>
     <hgroup><h1>"Ledger"</h1><p>"Goods that have left the shed, and what was paid."</p></hgroup>
-    <div class="row">
-      <label>"From" <input type="date" value={@book.first} on.change={@from = value}/></label>
-      <label>"To" <input type="date" value={@book.last} on.change={@to = value}/></label>
-    </div>
+    <form class="row period" on.submit={show(form)}>
+      <label>"From" <input type="date" name="first" value="{@book.first}" required/></label>
+      <label>"To" <input type="date" name="last" value="{@book.last}" required/></label>
+      <button>"Show"</button>
+    </form>
   </header>
   <Totals post={@me.post} entries={@book.entries}/>
   <LedgerTable post={@me.post} entries={@book.entries}/>

@@ -73,9 +73,19 @@ view ShedTable(post: Post, all: [Listed]) {
     ]),
     data_table.column("listed.number", "No."),
     data_table.column("status", "Status", filter: true),
-    data_table.column("listed.first", post.first_country, searchable: false),
-    data_table.column("listed.second", post.second_country, searchable: false),
-    data_table.column("listed.arrived", "Arrived", searchable: false),
+    data_table.column(
+      "listed.first",
+      post.first_country,
+      cell_class: "wide-only",
+      searchable: false,
+    ),
+    data_table.column(
+      "listed.second",
+      post.second_country,
+      cell_class: "wide-only",
+      searchable: false,
+    ),
+    data_table.column("listed.arrived", "Arrived", cell_class: "wide-only", searchable: false),
     data_table.column(
       "listed.bill.days",
       "Days charged",
