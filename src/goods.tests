@@ -43,6 +43,7 @@ test "the sheet shows the bill, each day and each hold" with test_tabs {
     ]
     expect tab.texts(css(".tile.charged"))
       == [4, 7, 8].map(day => "Mar {day}: Waiting on the trader")
+    expect tab.texts(css(".date"))[6..].map(date => date.replace(" ", "")) == ["Sun7", "Mon8"]
     expect tab.count(css(".bar.day-trader")) == 7 + 5 and tab.count(css(".bar.day-office")) == 2
     expect tab.count(css(`[aria-label="Mar 6: Lab test waited on the office"]`)) == 1
     expect tab.texts(css(".hold .stamp")) == ["Kenya", "Uganda", "Uganda"]
@@ -80,6 +81,9 @@ test "a new tariff applies only to goods that are logged afterward" with test_ta
     tab = kofi.open_tab("/goods/{log_goods(kofi)}")
     expect tab.texts(css(".sum")) == ["0 days × 4 pallet spaces × $9.00"]
     expect tab.is_visible("Storage is free today, and for 1 more day.")
+    wait(24h)
+    tab.reload()
+    expect tab.is_visible("Today is the last free day.")
   })
 }
 

@@ -1,5 +1,6 @@
 import test_tabs { css }
 import server/scenarios
+import ./account { signed_in }
 import ./goods
 import ./main { play }
 import ./people { invited }
@@ -54,6 +55,15 @@ test "goods can only be linked to a trader's account" {
     expect log_goods(kofi, wrong) fails e and e.field == "account"
     expect kofi.send(Server.keeper.correct(log_goods(kofi), Edit.of(maize, wrong))) fails e
       and e.field == "account"
+  })
+}
+
+test "the keeper's search finds only traders whose accounts are in use" {
+  play(() => {
+    (kofi, _, _) = (open_shed(), new_trader("ann"), new_trader("bo"))
+    (_, (_, gone_id)) = (invited("anna", :first_officer), invited("annie", :trader))
+    signed_in("admin").send(Server.people.set_disabled(gone_id, true))
+    expect kofi.send(Server.directory.matching("ANN")).map(it => it.name) == ["ann"]
   })
 }
 

@@ -3,7 +3,7 @@ import server/scenarios { wait }
 import ./gate
 import ./main { play }
 import ./scenes {
-  busy_shed, checkout_of, figures, lift_hold, log_goods, march, new_trader, release_goods,
+  busy_shed, checkout_of, column, figures, lift_hold, log_goods, march, new_trader, release_goods,
 }
 
 with scenarios
@@ -22,7 +22,11 @@ test "the ledger adds up what left between two days, including both" with test_t
 
     tab = staff.kofi.open_tab("/ledger")
     expect tab.texts(css(".row-link")) == ["Tiles", "Fish", "Maize", "Soap"]
-    expect tab.texts(css("tbody td:last-child")) == ["Struck out", "$0.00", "$30.00", "$10.00"]
+    expect column(tab, 3) == [1, 1, 1, 1].map(day => "Mar {day}, 2027")
+    expect column(tab, 4) == [8, 7, 6, 5].map(day => "Mar {day}, 2027")
+    expect column(tab, 5) == ["0", "0", "0", "0"] and column(tab, 6) == ["0", "4", "0", "0"]
+    expect column(tab, 7) == ["0", "0", "3", "2"]
+    expect column(tab, 8) == ["Struck out", "$0.00", "$30.00", "$10.00"]
     expect figures(tab, ".stats") == [
       "Released: 3",
       "Days with Kenya's office: 0",

@@ -1,14 +1,10 @@
-import test_tabs { BrowserTab, css }
+import test_tabs { css }
 import server/scenarios { anonymous }
 import ./account { joined, signed_in }
 import ./main { play }
-import ./scenes { busy_shed, figures, open_shed }
+import ./scenes { busy_shed, column, figures, open_shed, place_hold }
 
 with scenarios
-
-fn column(tab: BrowserTab, position: Int) -> List<Text> {
-  tab.texts(css("tbody tr > :nth-child({position})"))
-}
 
 test "the shed lists what's in it, newest first, and adds it up" with test_tabs {
   play(() => {
@@ -17,9 +13,11 @@ test "the shed lists what's in it, newest first, and adds it up" with test_tabs 
       == ["Consignments: 4", "Can leave: 1", "Waiting on an office: 1", "Storage owed: $37.50"]
     expect tab.is_visible("10 pallet spaces")
     expect tab.texts(css(".row-link")) == ["Tiles", "Cloth", "Fish", "Maize"]
+    expect column(tab, 2) == ["5", "3", "2", "1"]
     expect column(tab, 3) == ["No holds yet", "Can leave", "Waiting on both", "Waiting on trader"]
     expect column(tab, 4) == ["Not seen", "Cleared", "Trader", "Trader"]
     expect column(tab, 5) == ["Not seen", "Cleared", "Office", "Not seen"]
+    expect column(tab, 6) == ["Mar 1", "Mar 1", "Mar 1", "Mar 1"]
     expect column(tab, 7) == ["0", "3", "0", "3"]
     expect column(tab, 8) == ["$0.00", "$7.50", "$0.00", "$30.00"]
 
@@ -27,6 +25,17 @@ test "the shed lists what's in it, newest first, and adds it up" with test_tabs 
     expect tab.texts(css(".row-link")) == ["Fish"]
     tab.click("Fish")
     expect tab.address() == "/goods/2"
+  })
+}
+
+test "any office's wait shows in the list, and takes today off the bill" with test_tabs {
+  play(() => {
+    staff = busy_shed()
+    for number in [1, 3] { place_hold(staff.kenya, number, "Weighing", :office) }
+    tab = staff.kenya.open_tab("/shed")
+    expect column(tab, 4) == ["Not seen", "Office", "Trader", "Office"]
+    expect figures(tab, ".stats")
+      == ["Consignments: 4", "Can leave: 0", "Waiting on an office: 3", "Storage owed: $25.00"]
   })
 }
 

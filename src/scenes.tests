@@ -125,3 +125,8 @@ pub fn new_trader(name: Str) -> (TestClient, Details) {
   (client, id) = invited(name, :trader)
   (client, Details { ..maize, trader_name: name, account: id })
 }
+
+// Reads a column of the page's table. The first is 1.
+pub fn column(tab: BrowserTab, position: Int) -> List<Text> {
+  tab.texts(css("tbody tr > :nth-child({position})"))
+}
