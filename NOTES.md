@@ -14,6 +14,9 @@ The brief leaves these open. Each is followed by what the app does today.
    calendar days, and the day of arrival is the first.
 5. **Are weekends and holidays charged?** Like any other day. If an office was shut, its officer
    can date her office's wait back to cover them.
+6. **Does a trader's "I've done this" stop the bill?** Not by itself. If the officer then takes the
+   hold over or lifts it, the wait is her office's from the day of the answer. If she asks again,
+   those days stay the trader's.
 
 ## Rules that always hold
 
@@ -42,7 +45,7 @@ The brief leaves these open. Each is followed by what the app does today.
 | Officer | The whole register | Places, changes and lifts her own country's holds, or clears goods that need none |
 | Keeper | The whole register, and the traders' accounts | Logs, corrects, releases and strikes out goods |
 | Supervisor | The whole register, and every account | Sets up the post and its tariff, and gives out roles |
-| Anyone with a receipt's code | That one consignment | Nothing |
+| Anyone with a receipt's code | That consignment's holds and bill, without the trader's details or the history | Nothing |
 
 Anyone can join, and is then a trader. Only a supervisor can give another role.
 
@@ -55,6 +58,9 @@ Anyone can join, and is then a trader. Only a supervisor can give another role.
 - Only an entry that no officer has held or cleared can be struck out.
 - An office's wait can be dated back as far as the arrival. A trader's begins on the day it's marked.
 - Clearing goods counts that day as the office's.
-- A trader's answer doesn't stop the bill. If the officer then takes the hold over or lifts it, the
-  wait is her office's from the day of the answer. If she asks again, those days stay the trader's.
 - A trader can answer once each time that they're asked.
+- Goods that have never been held are listed as "No holds yet", and aren't counted under "Can leave".
+- Only the keeper and the goods' trader see a receipt's code. Taking goods off an account changes it.
+- A trader with an account is mailed when a hold begins to wait on them, and when both countries
+  are done.
+- In the ledger, a day on which both offices were waited on counts for each of them.
