@@ -31,7 +31,7 @@ pub fn open(caller: Caller, stored: Private<Consignment>) -> read Consignment? {
 
 // Someone else's goods get the same answer as a number that isn't in use.
 pub fn goods(db: State, caller: Caller, number: Int) -> Consignment {
-  claim if succeeds { db.saved(number) is some(entry) and identical(entry, result) }
+  claim if succeeds { db.has_saved(number, result) }
 
   missing = "There are no goods with that number for you to see."
   stored = db.consignments.get(number) else fail calls.not_found(missing)
@@ -88,7 +88,7 @@ fn Caller.check_works_here(self) {
 // ## Doing
 
 pub fn goods_in_shed(db: State, caller: Caller, number: Int) -> Consignment {
-  claim if succeeds { result.exit is none }
+  claim if succeeds { db.has_saved(number, result) and result.exit is none }
 
   found = goods(db, caller, number)
   match found.exit?.way {
@@ -99,6 +99,10 @@ pub fn goods_in_shed(db: State, caller: Caller, number: Int) -> Consignment {
 }
 
 pub fn goods_for_owner(db: State, caller: Caller, number: Int) -> Consignment {
+  claim if succeeds {
+    db.has_saved(number, result) and result.details.account == caller.id
+  }
+
   found = goods_in_shed(db, caller, number)
   if found.details.account != caller.id {
     fail calls.forbidden("Only the goods' own trader can do that.")

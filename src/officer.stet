@@ -82,9 +82,7 @@ export mutation clear(edit db: State, edit tx: Tx, number: Int, seen: Seen<Detai
 }
 
 fn goods_as_seen(db: State, tx: Tx, seen: Seen<HoldVersion>) -> Consignment {
-  claim if succeeds {
-    db.saved(seen.value.number) is some(entry) and identical(entry, result)
-  }
+  claim if succeeds { db.has_saved(seen.value.number, result) }
 
   HoldVersion { number, index, .. } = seen.value
   goods = access.goods_with_own_hold(db, access.writer(tx), number, index)

@@ -7,6 +7,21 @@ import ./hold { Hold }
 import ./post { Post }
 import ./roles { Country, Role }
 
+pub fn is_fair(was: Consignment, now: Consignment, role: Role, user_id: Str, today: Day) -> Bool {
+  // An entry that's closed never changes.
+  was.exit is none
+    // Only a keeper corrects the details.
+    and (role is :keeper or now.details == was.details)
+    and keeps_terms(was, now)
+    and keeps_history(was, now)
+    and keeps_holds(was, now)
+    and touches_only_own_holds(was, now, role)
+    and only_owner_answers(was, now, role, user_id)
+    and spares_the_past(was, now, today)
+    and leaves_only_when_lifted(now)
+    and leaves_paid(was, now, role, today)
+}
+
 // This doesn't call `Role.country`, so that a slip there would break a rule.
 table serves(role: Role, country: Country) -> Bool {
   :first_officer  | :first  => true
@@ -14,27 +29,32 @@ table serves(role: Role, country: Country) -> Bool {
   _               | _       => false
 }
 
+// Goods are logged at the post's tariff, with nothing yet done to them.
 pub fn is_fresh(now: Consignment, post: Post) -> Bool {
   now.holds.is_empty() and now.exit is none and now.tariff == post.tariff
 }
 
-pub fn keeps_terms(was: Consignment, now: Consignment) -> Bool {
+// Goods keep the tariff and the arrival that they were logged with.
+fn keeps_terms(was: Consignment, now: Consignment) -> Bool {
   now.arrived == was.arrived and now.tariff == was.tariff
 }
 
-pub fn keeps_history(was: Consignment, now: Consignment) -> Bool {
+// No line of the history is ever changed.
+fn keeps_history(was: Consignment, now: Consignment) -> Bool {
   was.history.size <= now.history.size
     and every i in 0..was.history.size { now.history[i] == was.history[i] }
 }
 
-pub fn keeps_holds(was: Consignment, now: Consignment) -> Bool {
+// A hold is never removed or given to the other country, and a lifted one never changes.
+fn keeps_holds(was: Consignment, now: Consignment) -> Bool {
   was.holds.size <= now.holds.size and every i in 0..was.holds.size {
     now.holds[i].country == was.holds[i].country
       and (was.holds[i].lifted_on is none or now.holds[i] == was.holds[i])
   }
 }
 
-pub fn touches_only_own_holds(was: Consignment, now: Consignment, role: Role) -> Bool {
+// Only a country's own officers place, change or lift its holds.
+fn touches_only_own_holds(was: Consignment, now: Consignment, role: Role) -> Bool {
   every i in 0..now.holds.size {
     serves(role, now.holds[i].country)
       or (i < was.holds.size and is_same_but_for_answer(was.holds[i], now.holds[i]))
@@ -46,7 +66,7 @@ fn is_same_but_for_answer(was: Hold, now: Hold) -> Bool {
 }
 
 // An officer clears an answer when she has dealt with it, but can't put words in a trader's mouth.
-pub fn only_owner_answers(was: Consignment, now: Consignment, role: Role, user_id: Str) -> Bool {
+fn only_owner_answers(was: Consignment, now: Consignment, role: Role, user_id: Str) -> Bool {
   every i in 0..now.holds.size {
     now.holds[i].answer == was.holds.get(i)?.answer
       or was.details.account == user_id
@@ -54,7 +74,8 @@ pub fn only_owner_answers(was: Consignment, now: Consignment, role: Role, user_i
   }
 }
 
-pub fn spares_the_past(was: Consignment, now: Consignment, today: Day) -> Bool {
+// No earlier day is taken from an office's account, or added to the trader's.
+fn spares_the_past(was: Consignment, now: Consignment, today: Day) -> Bool {
   every i in 0..now.holds.size {
     every day in was.arrived..today {
       if i < was.holds.size {
@@ -85,35 +106,17 @@ pub proof fn no_charge_is_dated_back(was: Consignment, now: Consignment, today: 
   claim if kind_of(now, day).is_charged { kind_of(was, day).is_charged }
 }
 
-pub fn leaves_only_when_lifted(_was: Consignment, now: Consignment) -> Bool {
+// Goods leave only when every hold is lifted.
+fn leaves_only_when_lifted(now: Consignment) -> Bool {
   now.exit is none or now.holds.all(hold => hold.lifted_on is not none)
 }
 
-pub fn leaves_paid(was: Consignment, now: Consignment, role: Role, today: Day) -> Bool {
+// Only a keeper closes an entry, and for exactly today's bill.
+fn leaves_paid(was: Consignment, now: Consignment, role: Role, today: Day) -> Bool {
   exit = now.exit else return true
   role is :keeper
     and exit.day == today
     and exit.paid == bill_through(was, today)
     and now.holds == was.holds
     and now.details == was.details
-}
-
-// Everything that a mutation has to show before it saves an edit.
-pub spec fn is_fair(
-  was: Consignment,
-  now: Consignment,
-  role: Role,
-  user_id: Str,
-  today: Day,
-) -> Bool {
-  was.exit is none
-    and (role is :keeper or now.details == was.details)
-    and keeps_terms(was, now)
-    and keeps_history(was, now)
-    and keeps_holds(was, now)
-    and touches_only_own_holds(was, now, role)
-    and only_owner_answers(was, now, role, user_id)
-    and spares_the_past(was, now, today)
-    and leaves_only_when_lifted(was, now)
-    and leaves_paid(was, now, role, today)
 }

@@ -54,10 +54,10 @@ pub fn State.record(
   event: Event,
 ) {
   proved require @may_become(tx, number, goods)
+  claim @saved(number) is some(now) and (old self).may_become(tx, number, now)
 
   owner = copy (goods.details.account else "")
   goods.history.push(Entry { at: tx.now, by: tx.user_id, event })
-  prove @may_become(tx, number, goods)
   @consignments.put(number, Private(owner, goods))
 }
 
@@ -66,8 +66,11 @@ spec fn State.may_become(self, tx: saved_state.Tx, number: Int, now: Consignment
   rules.is_fair(was, now, roles.with_rank(tx.role), tx.user_id, @post.day_at(tx.now))
 }
 
-// Only a proof can call this.
-pub spec fn State.saved(self, number: Int) -> Consignment? { inside(try @consignments.row(number)) }
+pub spec fn State.has_saved(self, number: Int, goods: Consignment) -> Bool {
+  @saved(number) is some(entry) and identical(entry, goods)
+}
+
+spec fn State.saved(self, number: Int) -> Consignment? { inside(try @consignments.row(number)) }
 
 pub const database = saved_state.Database<State>.new()
 
@@ -110,11 +113,6 @@ pub State is saved_state.Stored {
       tx.keeps_rule("only a keeper logs goods, and nobody deletes them", logged_by_keeper)
     proved require kept_logging
 
-    same_details =
-      all_edits(before, after, (was, now) => role is :keeper or now.details == was.details)
-    kept_details = tx.keeps_rule("only a keeper corrects the details", same_details)
-    proved require kept_details
-
     right_owner = consignments.all_changes(before.consignments, (_, _, now) => {
       row = now else return true
       row.owner == (inside(row).details.account else "")
@@ -123,52 +121,17 @@ pub State is saved_state.Stored {
     kept_owner = tx.keeps_rule("goods belong to the account that their details name", right_owner)
     proved require kept_owner
 
-    same_terms = all_edits(before, after, rules.keeps_terms)
-    kept_terms = tx.keeps_rule("goods keep their tariff and their arrival", same_terms)
-    proved require kept_terms
-
-    same_history = all_edits(before, after, rules.keeps_history)
-    kept_history = tx.keeps_rule("the history is never changed", same_history)
-    proved require kept_history
-
-    same_holds = all_edits(before, after, rules.keeps_holds)
-    kept_holds = tx.keeps_rule("a hold is never removed, and stays lifted", same_holds)
-    proved require kept_holds
-
-    own_holds = all_edits(before, after, (was, now) => rules.touches_only_own_holds(was, now, role))
-    kept_own_holds = tx.keeps_rule("only a country's officers touch its holds", own_holds)
-    proved require kept_own_holds
-
-    own_answers =
-      all_edits(before, after, (was, now) => rules.only_owner_answers(was, now, role, tx.user_id))
-    kept_answers = tx.keeps_rule("only the goods' trader answers for them", own_answers)
-    proved require kept_answers
-
-    fair_past =
-      all_edits(before, after, (was, now) => rules.spares_the_past(was, now, post.day_at(tx.now)))
-    kept_past = tx.keeps_rule("nothing adds a charge for an earlier day", fair_past)
-    proved require kept_past
-
-    all_lifted = all_edits(before, after, rules.leaves_only_when_lifted)
-    kept_lifted = tx.keeps_rule("goods leave only when every hold is lifted", all_lifted)
-    proved require kept_lifted
-
-    is_paid =
-      all_edits(before, after, (was, now) => rules.leaves_paid(was, now, role, post.day_at(tx.now)))
-    kept_paid = tx.keeps_rule("only a keeper releases goods, for exactly their bill", is_paid)
-    proved require kept_paid
-
-    is_final = all_edits(before, after, (was, now) => was.exit is none or now == was)
-    kept_final = tx.keeps_rule("an entry that's closed never changes", is_final)
-    proved require kept_final
+    fair_edits = has_only_fair_edits(before, after, tx)
+    kept_edits = tx.keeps_rule("an entry only changes as rules.stet allows", fair_edits)
+    proved require kept_edits
   }
 }
 
-// Tests each entry that a change has edited, as it was and as it is now.
-fn all_edits(before: State, after: State, is_fair: fn(Consignment, Consignment) -> Bool) -> Bool {
+fn has_only_fair_edits(before: State, after: State, tx: saved_state.Tx) -> Bool {
+  role = roles.with_rank(tx.role)
   after.consignments.all_changes(before.consignments, (_, old_row, new_row) => {
     (some(was), some(now)) = (old_row, new_row) else return true
-    is_fair(inside(was), inside(now))
+    rules.is_fair(inside(was), inside(now), role, tx.user_id, after.post.day_at(tx.now))
   })
 }
 
