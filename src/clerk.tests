@@ -1,0 +1,132 @@
+// A plain model of one entry, written from NOTES.md, which tally.tests compares with the app. The
+// clerk keeps no dates. He has a slate with a line for each day, and chalks up who was waited on.
+// He calls none of the app's code, so that a slip there isn't his too.
+import ./hold { Party }
+import ./roles { Country }
+
+// The owner and the stranger are both traders.
+pub type Person = owner | stranger | officer(Country) | keeper | supervisor
+
+pub const everyone: List<Person> =
+  [:owner, :stranger, :officer(:first), :officer(:second), :keeper, :supervisor]
+
+pub type Slot = Int where 0 <= it < 3  // which hold
+pub type DaysBack = Int where -1 <= it <= 3
+pub type FewSpaces = Int where 1 <= it <= 3
+
+// Who a hold is to wait on, and from when, if the officer gives a date.
+pub data Asked { party: Party, back: DaysBack? = none }
+
+pub type Act =
+  | place(Country, Asked)
+  | pass(Slot, Asked)
+  | answer(Slot)
+  | lift(Slot)
+  | clear(Country)
+  | correct(FewSpaces)
+  | release
+  | strike_out
+
+// A hold, which waits on nobody once it's lifted. `answered` is a line of the slate.
+data Tag { country: Country, waiting_on: Party?, answered: Int? = none }
+
+data Line { offices: Set<Country> = Set(), is_traders: Bool = false }
+
+pub type Clerk {
+  free_days: Int,
+  pub readonly spaces: Int,
+  tags: List<Tag> = [],
+  slate: List<Line> = [Line {}],
+  is_closed: Bool = false,
+}
+
+pub fn Clerk.new(free_days: Int, spaces: Int) -> Clerk { Clerk { free_days, spaces } }
+
+// Returns the one person who may do this now, if anyone may.
+pub fn Clerk.who_may(self, act: Act) -> Person? {
+  if @is_closed { return none }
+  match act {
+    :place(country, asked) if @may_ask(asked) => :officer(country)
+    :pass(slot, asked) if @is_open(slot) and @may_ask(asked) => :officer(@tags[slot].country)
+    :answer(slot) if @awaits_answer(slot) => :owner
+    :lift(slot) if @is_open(slot) => :officer(@tags[slot].country)
+    :clear(country) if not @has_looked(country) => :officer(country)
+    :correct(_) => :keeper
+    :release if @all_are_lifted() => :keeper
+    :strike_out if @tags.is_empty() => :keeper
+    else => none
+  }
+}
+
+// Chalks up something that `who_may` allows.
+pub fn Clerk.note(edit self, act: Act) {
+  match act {
+    :place(country, asked) => {
+      @tags.push(Tag { country, waiting_on: asked.party })
+      @chalk(country, asked.party, @today() - (asked.back else 0))
+    }
+    :pass(slot, asked) => {
+      if asked.party is :office { @accept_answer(slot) }
+      country = @tags[slot].country
+      @tags[slot] = Tag { country, waiting_on: asked.party }
+      @chalk(country, asked.party, @today() - (asked.back else 0))
+    }
+    :answer(slot) => @tags[slot].answered = @today()
+    :lift(slot) => {
+      @accept_answer(slot)
+      @tags[slot].waiting_on = none
+    }
+    :clear(country) => {
+      @tags.push(Tag { country, waiting_on: none })
+      @chalk(country, :office, @today())
+    }
+    :correct(spaces) => @spaces = spaces
+    :release | :strike_out => @is_closed = true
+  }
+}
+
+pub fn Clerk.begin_day(edit self) {
+  if @is_closed { return }
+  is_left_lying = @has_looked(:first) and @has_looked(:second) and @all_are_lifted()
+  @slate.push(Line { is_traders: is_left_lying })
+  for tag in copy @tags {
+    if tag.waiting_on is some(party) { @chalk(tag.country, party, @today()) }
+  }
+}
+
+// Whether each day in the shed is charged.
+pub fn Clerk.charged(self) -> List<Bool> {
+  List.filled_by(
+    @slate.size,
+    day => day >= @free_days and @slate[day].is_traders and @slate[day].offices.is_empty(),
+  )
+}
+
+// How many days that office took, after the free ones.
+pub fn Clerk.office_days(self, country: Country) -> Int {
+  @slate[min(@free_days, @slate.size)..].count(line => line.offices.has(country))
+}
+
+fn Clerk.chalk(edit self, country: Country, party: Party, from: Int) {
+  for edit line in @slate[from..] {
+    if party is :office { line.offices.add(country) } else { line.is_traders = true }
+  }
+}
+
+fn Clerk.accept_answer(edit self, slot: Int) {
+  if @tags[slot].answered is some(day) { @chalk(@tags[slot].country, :office, day) }
+}
+
+fn Clerk.may_ask(self, asked: Asked) -> Bool {
+  back = asked.back else 0
+  back == 0 or (asked.party is :office and 0 < back <= @today())
+}
+
+fn Clerk.awaits_answer(self, slot: Int) -> Bool {
+  @tags.get(slot) is some(Tag { waiting_on: some(:trader), answered: none, .. })
+}
+
+fn Clerk.today(self) -> Int { @slate.size - 1 }
+fn Clerk.is_open(self, slot: Int) -> Bool { @tags.get(slot)?.waiting_on is not none }
+fn Clerk.all_are_lifted(self) -> Bool { @tags.all(tag => tag.waiting_on is none) }
+fn Clerk.has_looked(self, country: Country) -> Bool { @tags.any(tag => tag.country == country) }

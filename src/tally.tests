@@ -1,0 +1,178 @@
+// Plays histories of one entry through the real mutations and `State.rules`, and compares what they
+// allow, and each day that they charge, with the clerk in clerk.tests.
+import calls { Edit, Seen }
+import server/backend { Tx }
+import server/private_rows { Private }
+import server/saved_state
+import ./access
+import ./clerk { Act, Asked, Clerk, Person, everyone }
+import ./consignment { Consignment, Details }
+import ./days { Day, date_of }
+import ./gate
+import ./gate { Checkout }
+import ./keeper
+import ./officer
+import ./officer { Waiting }
+import ./roles { Role }
+import ./scenes { maize }
+import ./shown_hold { HoldVersion }
+import ./standing { Standing }
+import ./state { State }
+import ./tariff { Bill, Money, Tariff }
+import ./trader
+
+type FewDays = Int where 0 <= it <= 2
+
+table role_of(person: Person) -> Role {
+  :owner or :stranger => :trader
+  :officer(:first)    => :first_officer
+  :officer(:second)   => :second_officer
+  :keeper             => :keeper
+  :supervisor         => :supervisor
+}
+
+fn waiting(asked: Asked, today: Day) -> Waiting {
+  Waiting { party: asked.party, since: asked.back.map(back => date_of(today - back)) }
+}
+
+// If there's no such hold, this makes one up.
+fn version_of(standing: Standing, index: Int) -> Seen<HoldVersion> {
+  made_up = HoldVersion { number: 1, index, earlier_waits: 0, is_answered: false }
+  Seen.of(standing.holds.get(index)?.version else made_up)
+}
+
+fn bill_of(clerk: Clerk) -> Bill {
+  days = clerk.charged().count(is_charged => is_charged)
+  Bill { days, amount: Money.units(250 * clerk.spaces * days) }
+}
+
+fn expect_same_days(standing: Standing, clerk: Clerk) {
+  expect standing.days.map(day => day.is_charged) == clerk.charged()
+  expect standing.bill == bill_of(clerk)
+  expect (standing.status is :ready | :never_held) == (clerk.who_may(:release) is not none)
+}
+
+// A register with one entry and no server, and the clerk who watches it.
+data Shed { db: State, clerk: Clerk, today: Day = 0 }
+
+fn Shed.new(free_days: FewDays) -> Shed {
+  var db = State { is_open: true }
+  details = Details { ..maize, account: "tia" }
+  goods = Consignment { details, code: "1", arrived: 0, tariff: Tariff { free_days, rate: 2.50 } }
+  db.consignments.put(1, Private("tia", goods))
+  Shed { db, clerk: Clerk(free_days, maize.spaces) }
+}
+
+fn Shed.tx_of(self, person: Person) -> Tx {
+  id = if person is :owner { "tia" } else { role_of(person).name }
+  saved_state.fake_tx(id, Moment.epoch() + 24h * @today, role_of(person).rank())
+}
+
+fn Shed.goods(self) -> Consignment { access.goods(@db, access.writer(@tx_of(:keeper)), 1) }
+
+// Returns the register as the mutation leaves it, or none if it refuses.
+fn Shed.attempt(self, person: Person, act: Act) -> State? {
+  var db = copy @db, tx = @tx_of(person)
+  mutate(edit db, edit tx, act, @goods(), @today) catch _ { return none }
+  saved_state.run_rules(@db, db, edit tx)
+  expect tx.broken_rule is none
+  db
+}
+
+fn mutate(edit db: State, edit tx: Tx, act: Act, goods: Consignment, today: Day) {
+  (standing, checkout) = (Standing(1, goods, today), Seen.of(Checkout(1, goods, today)))
+  match act {
+    :place(_, asked) => officer.place(edit db, edit tx, 1, "Permit", waiting(asked, today))
+    :pass(slot, asked) =>
+      officer.pass(edit db, edit tx, version_of(standing, slot), waiting(asked, today))
+    :answer(slot) => trader.answer(edit db, edit tx, version_of(standing, slot), "Done")
+    :lift(slot) => officer.lift(edit db, edit tx, version_of(standing, slot))
+    :clear(_) => officer.clear(edit db, edit tx, 1, Seen.of(goods.details))
+    :correct(spaces) => {
+      change = Edit.of(goods.details, Details { ..goods.details, spaces })
+      _ = keeper.correct(edit db, edit tx, 1, change)
+    }
+    :release => gate.release(edit db, edit tx, checkout, "Driver")
+    :strike_out => gate.strike_out(edit db, edit tx, checkout, "Logged twice")
+  }
+}
+
+// Everyone tries it, and it has to work for just the one whom the clerk names.
+fn Shed.try_out(edit self, act: Act) {
+  allowed = @clerk.who_may(act)
+  for person in everyone {
+    // The neighbor's officer would be making a hold of her own, which is another act.
+    if (person, act) is (:officer(own), :place(named, _) | :clear(named)) and own != named {
+      continue
+    }
+
+    if person != allowed { expect @attempt(person, act) is none }
+  }
+
+  after = @attempt(allowed else return, act)
+  expect after is not none
+  @db = after else return
+  @clerk.note(act)
+  expect_same_days(Standing(1, @goods(), @today), @clerk)
+}
+
+fn Shed.sleep(edit self, days: Int) {
+  for _ in 0..days {
+    @today += 1
+    @clerk.begin_day()
+    expect_same_days(Standing(1, @goods(), @today), @clerk)
+  }
+}
+
+data Step { act: Act, then_sleep: FewDays }
+type Steps = List<Step> where it.size <= 30
+
+test "the mutations agree with the clerk" (free_days: FewDays, steps: Steps) {
+  set_time_limit(2m)
+  var shed = Shed(free_days)
+  for step in steps {
+    var next = copy shed
+    next.try_out(step.act)
+    next.sleep(step.then_sleep)
+
+    // A closed entry refuses the rest, and then the history goes on as if it were still open.
+    if step.act is :release | :strike_out {
+      for later in steps { next.try_out(later.act) }
+    } else {
+      shed = next
+    }
+  }
+}
+
+// The steps that decide whose day it was, which a generated history seldom has all in a row.
+const deciding_acts: List<Act> = [
+  :answer(0),
+  :pass(0, Asked { party: :trader }),
+  :pass(0, Asked { party: :office }),
+  :pass(0, Asked { party: :office, back: 2 }),
+  :lift(0),
+  :clear(:second),
+  :place(:second, Asked { party: :office, back: 1 }),
+  :lift(1),
+]
+
+fn try_every_history(shed: Shed, steps_left: Int) {
+  var rested = copy shed
+  rested.sleep(1)
+  if steps_left == 0 { return }
+  try_every_history(rested, steps_left - 1)
+  for act in deciding_acts {
+    if shed.clerk.who_may(act) is none { continue }
+    var next = copy shed
+    next.try_out(act)
+    try_every_history(next, steps_left - 1)
+  }
+}
+
+test "they agree on every short history that follows a hold on the trader" {
+  set_time_limit(2m)
+  var shed = Shed(0)
+  shed.try_out(:place(:first, Asked { party: :trader }))
+  shed.sleep(2)
+  try_every_history(shed, 5)
+}
