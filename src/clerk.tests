@@ -10,7 +10,7 @@ pub type Person = owner | stranger | officer(Country) | keeper | supervisor
 pub const everyone: List<Person> =
   [:owner, :stranger, :officer(:first), :officer(:second), :keeper, :supervisor]
 
-pub type Slot = Int where 0 <= it < 3  // which hold
+pub type Slot = u8  // which hold
 pub type DaysBack = Int where -1 <= it <= 3
 pub type FewSpaces = Int where 1 <= it <= 3
 
@@ -41,6 +41,17 @@ pub type Clerk {
 }
 
 pub fn Clerk.new(free_days: Int, spaces: Int) -> Clerk { Clerk { free_days, spaces } }
+
+// Points a generated act at one of the holds that there are, so that few acts are wasted.
+pub fn Clerk.aimed(self, act: Act) -> Act {
+  holds = u8(max(1, @tags.size))
+  match act {
+    :pass(slot, asked) => :pass(slot % holds, asked)
+    :answer(slot) => :answer(slot % holds)
+    :lift(slot) => :lift(slot % holds)
+    else => act
+  }
+}
 
 // Returns the one person who may do this now, if anyone may.
 pub fn Clerk.who_may(self, act: Act) -> Person? {

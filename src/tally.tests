@@ -4,21 +4,31 @@ import calls { Edit, Seen }
 import server/backend { Tx }
 import server/private_rows { Private }
 import server/saved_state
+import server/scenarios { kill, move_clock, start }
 import ./access
+import ./account { signed_in }
 import ./clerk { Act, Asked, Clerk, Person, everyone }
 import ./consignment { Consignment, Details }
 import ./days { Day, date_of }
 import ./gate
 import ./gate { Checkout }
+import ./goods
+import ./home
 import ./keeper
+import ./ledger
+import ./main { play }
 import ./officer
 import ./officer { Waiting }
+import ./people { invited }
+import ./post { Post }
+import ./register
 import ./roles { Role }
-import ./scenes { maize }
+import ./scenes { busia, change_post, log_goods, maize, march, new_trader, officers }
 import ./shown_hold { HoldVersion }
 import ./standing { Standing }
 import ./state { State }
 import ./tariff { Bill, Money, Tariff }
+import ./tracking
 import ./trader
 
 type FewDays = Int where 0 <= it <= 2
@@ -29,6 +39,15 @@ table role_of(person: Person) -> Role {
   :officer(:second)   => :second_officer
   :keeper             => :keeper
   :supervisor         => :supervisor
+}
+
+table name_of(person: Person) -> Str {
+  :owner            => "tia"
+  :stranger         => "uma"
+  :officer(:first)  => "wanjiru"
+  :officer(:second) => "nakato"
+  :keeper           => "kofi"
+  :supervisor       => "admin"
 }
 
 fn waiting(asked: Asked, today: Day) -> Waiting {
@@ -52,7 +71,9 @@ fn expect_same_days(standing: Standing, clerk: Clerk) {
   expect (standing.status is :ready | :never_held) == (clerk.who_may(:release) is not none)
 }
 
-// A register with one entry and no server, and the clerk who watches it.
+// ## With no server, which is quick enough for thousands of histories
+
+// A register with one entry, and the clerk who watches it.
 data Shed { db: State, clerk: Clerk, today: Day = 0 }
 
 fn Shed.new(free_days: FewDays) -> Shed {
@@ -64,8 +85,7 @@ fn Shed.new(free_days: FewDays) -> Shed {
 }
 
 fn Shed.tx_of(self, person: Person) -> Tx {
-  id = if person is :owner { "tia" } else { role_of(person).name }
-  saved_state.fake_tx(id, Moment.epoch() + 24h * @today, role_of(person).rank())
+  saved_state.fake_tx(name_of(person), Moment.epoch() + 24h * @today, role_of(person).rank())
 }
 
 fn Shed.goods(self) -> Consignment { access.goods(@db, access.writer(@tx_of(:keeper)), 1) }
@@ -132,12 +152,12 @@ test "the mutations agree with the clerk" (free_days: FewDays, steps: Steps) {
   var shed = Shed(free_days)
   for step in steps {
     var next = copy shed
-    next.try_out(step.act)
+    next.try_out(next.clerk.aimed(step.act))
     next.sleep(step.then_sleep)
 
     // A closed entry refuses the rest, and then the history goes on as if it were still open.
     if step.act is :release | :strike_out {
-      for later in steps { next.try_out(later.act) }
+      for later in steps { next.try_out(next.clerk.aimed(later.act)) }
     } else {
       shed = next
     }
@@ -175,4 +195,83 @@ test "they agree on every short history that follows a hold on the trader" {
   shed.try_out(:place(:first, Asked { party: :trader }))
   shed.sleep(2)
   try_every_history(shed, 5)
+}
+
+// ## Through the server, to each reply that has a bill in it
+
+data Scene { clerk: Clerk, today: Day }
+
+fn Scene.new(free_days: FewDays) -> Scene {
+  change_post(Post { ..busia, tariff: Tariff { free_days, rate: 2.50 } })
+  ((kofi, _), _, (_, tias)) = (invited("kofi", :keeper), officers(), new_trader("tia"))
+  _ = log_goods(kofi, tias)
+  Scene { clerk: Clerk(free_days, tias.spaces), today: march(1).day_number() }
+}
+
+// Does nothing unless the clerk allows it. People sign in afresh, since a history can outlast a
+// session.
+fn Scene.send(edit self, act: Act) {
+  by = signed_in(name_of(@clerk.who_may(act) else return))
+  sheet = by.send(Server.goods.sheet(1))
+  checkout = Seen.of(Checkout { number: 1, details: sheet.details, bill: bill_of(@clerk) })
+  match act {
+    :place(_, asked) => by.send(Server.officer.place(1, "Permit", waiting(asked, @today)))
+    :pass(slot, asked) =>
+      by.send(Server.officer.pass(version_of(sheet.standing, slot), waiting(asked, @today)))
+    :answer(slot) => by.send(Server.trader.answer(version_of(sheet.standing, slot), "Done"))
+    :lift(slot) => by.send(Server.officer.lift(version_of(sheet.standing, slot)))
+    :clear(_) => by.send(Server.officer.clear(1, Seen.of(sheet.details)))
+    :correct(spaces) => {
+      change = Edit.of(sheet.details, Details { ..sheet.details, spaces })
+      _ = by.send(Server.keeper.correct(1, change))
+    }
+    :release => by.send(Server.gate.release(checkout, "Driver"))
+    :strike_out => by.send(Server.gate.strike_out(checkout, "Logged twice"))
+  }
+
+  @clerk.note(act)
+}
+
+fn Scene.sleep(edit self, days: Int) {
+  move_clock(24h * days)
+  @today += days
+  for _ in 0..days { @clerk.begin_day() }
+}
+
+fn Scene.expect_same_bills(self) {
+  (tia, kofi) = (signed_in("tia"), signed_in("kofi"))
+  sheet = tia.send(Server.goods.sheet(1))
+  expect_same_days(sheet.standing, @clerk)
+  expect tia.send(Server.tracking.find(sheet.code else ""))?.standing == sheet.standing
+  expect tia.send(Server.home.mine()) == :own_goods([sheet.standing])
+  expect kofi.send(Server.register.in_shed()).map(it => it.bill) == [bill_of(@clerk)]
+}
+
+test "the server's bills and its ledger agree with the clerk" (free_days: FewDays, steps: Steps)
+    with scenarios {
+  set_time_limit(2m)
+  play(() => {
+    var scene = Scene(free_days)
+    for step in steps {
+      if step.act is not :release | :strike_out { scene.send(scene.clerk.aimed(step.act)) }
+      scene.sleep(step.then_sleep)
+    }
+
+    kill()
+    start([])
+    scene.expect_same_bills()
+
+    kofi = signed_in("kofi")
+    for hold in kofi.send(Server.goods.sheet(1)).standing.holds {
+      scene.send(:lift(u8(hold.index)))
+    }
+
+    scene.sleep(1)
+    scene.send(:release)
+    scene.sleep(1)
+    closed = copy kofi.send(Server.ledger.between(march(1), none)).entries[0]
+    expect closed.paid == bill_of(scene.clerk)
+    expect closed.first_office_days == scene.clerk.office_days(:first)
+    expect closed.second_office_days == scene.clerk.office_days(:second)
+  })
 }
