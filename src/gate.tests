@@ -1,14 +1,16 @@
-import tasks
+import calls { Edit }
 import test_tabs { css }
-import server/scenarios { TestClient, becomes_true, kill, start, wait }
+import server/scenarios { TestClient, becomes_true, kill, move_clock, start, wait }
 import ./main { play }
 import ./officer { Waiting }
 import ./people { invited }
 import ./roles { Role }
 import ./scenes {
-  checkout_of, clear_goods, lift_hold, log_goods, officers, open_shed, place_hold, release_goods,
+  checkout_of, clear_goods, lift_hold, log_goods, maize, officers, open_shed, place_hold, race,
+  release_goods,
 }
 import ./goods
+import ./keeper
 
 with scenarios
 
@@ -18,7 +20,7 @@ fn cleared_and_owing() -> (TestClient, TestClient) {
   (kofi, (kenya, uganda)) = (open_shed(), officers())
   clear_goods(kenya, log_goods(kofi))
   clear_goods(uganda, 1)
-  wait(4 * 24h)
+  move_clock(4 * 24h)
   (kofi, kenya)
 }
 
@@ -78,15 +80,56 @@ test "if a hold races a release, exactly one of them wins" {
     (kofi, kenya) = cleared_and_owing()
     releasing = Server.gate.release(checkout_of(kofi, 1), "Driver")
     holding = Server.officer.place(1, "Second look", Waiting { party: :trader })
-    replies = simulate(only: [], () => {
-      tasks.map_index(2, i => if i == 0 {
-        kofi.post_call(releasing)
-      } else {
-        kenya.post_call(holding)
-      })
-    })
+    (released, held) = race(kofi.new_call(releasing), kenya.new_call(holding))
 
-    expect replies.count(reply => reply.status() == 200) == 1
+    // The summary of the tests says so if either of these is never reached.
+    standing = kofi.send(Server.goods.sheet(1)).standing
+    if released {
+      expect not held and standing.status is :left and standing.holds.size == 2
+    } else {
+      expect held and standing.status is :with_trader and standing.holds.size == 3
+    }
+  })
+}
+
+test "if two keepers release the same goods at once, the trader pays once" {
+  play(() => {
+    ((kofi, _), (ann, _)) = (cleared_and_owing(), invited("ann", :keeper))
+    releasing = Server.gate.release(checkout_of(kofi, 1), "Driver")
+    (by_kofi, by_ann) = race(kofi.new_call(releasing), ann.new_call(releasing))
+    expect by_kofi != by_ann
+    history = kofi.send(Server.goods.sheet(1)).history
+    expect history.size == 4 and history[0].by == if by_kofi { "kofi" } else { "ann" }
+  })
+}
+
+test "if a correction races a release, what's paid fits the details that are saved" {
+  play(() => {
+    (kofi, _) = cleared_and_owing()
+    releasing = Server.gate.release(checkout_of(kofi, 1), "Driver")
+    correcting = Server.keeper.correct(1, Edit.of(maize, Details { ..maize, spaces: 1 }))
+    (released, corrected) = race(kofi.new_call(releasing), kofi.new_call(correcting))
+    standing = kofi.send(Server.goods.sheet(1)).standing
+    if released {
+      expect not corrected and standing.spaces == 4 and standing.bill.amount == 20.00
+    } else {
+      expect corrected and standing.status is :ready and standing.bill.amount == 5.00
+    }
+  })
+}
+
+test "if a hold races a striking out, held goods aren't struck out" {
+  play(() => {
+    (kofi, (kenya, _)) = (open_shed(), officers())
+    striking = Server.gate.strike_out(checkout_of(kofi, log_goods(kofi)), "Logged twice")
+    holding = Server.officer.place(1, "Permit", Waiting { party: :trader })
+    (struck_out, held) = race(kofi.new_call(striking), kenya.new_call(holding))
+    standing = kofi.send(Server.goods.sheet(1)).standing
+    if struck_out {
+      expect not held and standing.status is :struck_out and standing.holds.is_empty()
+    } else {
+      expect held and standing.status is :with_trader
+    }
   })
 }
 

@@ -1,4 +1,3 @@
-import tasks
 import test_tabs { css }
 import server/scenarios { becomes_true, wait }
 import ./account { signed_in }
@@ -7,7 +6,7 @@ import ./people { invited }
 import ./roles { Role }
 import ./scenes {
   clear_goods, hold_of, lift_hold, log_goods, maize, march, officers, open_shed, pass_hold,
-  place_hold,
+  place_hold, race,
 }
 
 with scenarios
@@ -91,9 +90,8 @@ test "an officer who is moved to the other side can't lift the holds that she pl
 test "holds that both countries place at the same moment are both kept" {
   play(() => {
     (number, (kenya, uganda)) = (log_goods(open_shed()), officers())
-    both = [copy kenya, uganda]
     placing = Server.officer.place(number, "Permit", Waiting { party: :trader })
-    _ = simulate(only: [], () => tasks.map_index(2, i => both[i].post_call(placing)))
+    expect race(kenya.new_call(placing), uganda.new_call(placing)) == (true, true)
     expect hold_of(kenya, number, 0).country != hold_of(kenya, number, 1).country
   })
 }

@@ -1,9 +1,10 @@
 // The post and the people that the scenes share. A scene starts on Monday, March 1, 2027, at noon
 // at the post.
 import calls { Edit, Seen }
+import tasks
 import test_tabs { BrowserTab, css }
 import time
-import server/scenarios { TestClient, wait }
+import server/scenarios { Call, TestClient, wait }
 import ./account { signed_in }
 import ./consignment { Details }
 import ./gate { Checkout }
@@ -129,4 +130,21 @@ pub fn new_trader(name: Str) -> (TestClient, Details) {
 // Reads a column of the page's table. The first is 1.
 pub fn column(tab: BrowserTab, position: Int) -> List<Text> {
   tab.texts(css("tbody tr > :nth-child({position})"))
+}
+
+// Sends two calls together, and returns whether each was accepted. A scene is too long for
+// `simulate` to try many orders, so this runs it again with each of several head starts.
+pub fn race(first: Call, second: Call) -> (Bool, Bool) {
+  head_start = each(-4..5)
+  racers = [(first, max(0, -head_start)), (second, max(0, head_start))]
+  statuses = simulate(only: [], () => {
+    tasks.map(racers, ((call, delay)) => {
+      wait(1ms * delay)
+      call.send().status()
+    })
+  })
+
+  // A 500 would mean that a mutation missed the clash, and only `State.rules` caught it.
+  expect statuses.all(status => status is 200 | 400 | 409)
+  (statuses[0] == 200, statuses[1] == 200)
 }

@@ -2,9 +2,10 @@ import test_tabs { css }
 import server/scenarios { TestClient, wait }
 import ./goods
 import ./main { play }
+import ./officer { Waiting }
 import ./scenes {
   answer_hold, hold_of, lift_hold, log_goods, officers, open_shed, pass_hold, place_hold,
-  new_trader,
+  new_trader, race,
 }
 
 with scenarios
@@ -51,6 +52,25 @@ test "only the goods' own trader answers, once, and only when asked" {
     expect new_trader("uma").0.send(answering) fails e and e.kind is :not_found
     expect kenya.send(answering) fails e and e.kind is :forbidden
     tia.send(answering)
+  })
+}
+
+test "if an answer races a new request, it's neither lost nor taken as an answer to that" {
+  play(() => {
+    (kofi, (kenya, _), (tia, tias)) = (open_shed(), officers(), new_trader("tia"))
+    place_hold(kenya, log_goods(kofi, tias), "Permit", :trader)
+    seen = Seen.of(hold_of(tia, 1, 0).version)
+    (answered, asked) = race(
+      tia.new_call(Server.trader.answer(seen, "Done")),
+      kenya.new_call(Server.officer.pass(seen, Waiting { party: :trader, note: "A new one" })),
+    )
+
+    hold = hold_of(tia, 1, 0)
+    if answered {
+      expect not asked and hold.answer?.text == "Done" and hold.note == ""
+    } else {
+      expect asked and hold.answer is none and hold.note == "A new one"
+    }
   })
 }
 

@@ -1,7 +1,10 @@
+import calls { Seen }
 import server/scenarios { checkpoint, last_as_reply, wait }
 import ./main { play }
+import ./officer
 import ./scenes {
-  clear_goods, lift_hold, log_goods, new_trader, officers, open_shed, pass_hold, place_hold,
+  clear_goods, hold_of, lift_hold, log_goods, new_trader, officers, open_shed, pass_hold,
+  place_hold, race,
 }
 
 // Returns the first line of the mail that Tia gets after `step`, if there's one.
@@ -29,5 +32,17 @@ test "a trader is mailed when it's their move, and not before" with scenarios {
     place_hold(kenya, 1, "Second scan", :office)
     expect mail_after(() => lift_hold(uganda, 1, 2)) is none
     expect mail_after(() => lift_hold(kenya, 1, 3)) == cleared
+  })
+}
+
+test "if the last two holds are lifted at once, the trader gets one mail" with scenarios {
+  play(() => {
+    (kofi, (kenya, uganda), (_, tias)) = (open_shed(), officers(), new_trader("tia"))
+    place_hold(kenya, log_goods(kofi, tias), "Scan", :office)
+    place_hold(uganda, 1, "Lab test", :office)
+    first = kenya.new_call(Server.officer.lift(Seen.of(hold_of(kenya, 1, 0).version)))
+    second = uganda.new_call(Server.officer.lift(Seen.of(hold_of(uganda, 1, 1).version)))
+    sent = mail_after(() => { expect race(first, second) == (true, true) })
+    expect sent == "Your goods are ready to collect."
   })
 }
