@@ -7,8 +7,9 @@ import ./roles { Country }
 // The owner and the stranger are both traders.
 pub type Person = owner | stranger | officer(Country) | keeper | supervisor
 
-pub const everyone: List<Person> =
-  [:owner, :stranger, :officer(:first), :officer(:second), :keeper, :supervisor]
+pub const everyone: List<Person> = [
+  :owner, :stranger, :officer(:first), :officer(:second), :keeper, :supervisor,
+]
 
 pub type Slot = u8  // which hold
 pub type DaysBack = Int where -1 <= it <= 3

@@ -17,6 +17,7 @@ pub fn is_fair(was: Consignment, now: Consignment, role: Role, user_id: Str, tod
     and keeps_holds(was, now)
     and touches_only_own_holds(was, now, role)
     and only_owner_answers(was, now, role, user_id)
+    and keeps_answers(was, now, today)
     and spares_the_past(was, now, today)
     and leaves_only_when_lifted(now)
     and leaves_paid(was, now, role, today)
@@ -71,6 +72,33 @@ fn only_owner_answers(was: Consignment, now: Consignment, role: Role, user_id: S
     now.holds[i].answer == was.holds.get(i)?.answer
       or was.details.account == user_id
       or (now.holds[i].answer is none and serves(role, now.holds[i].country))
+  }
+}
+
+// An answer's date decides whose days follow, so it has to be true, and the office has to heed it.
+fn keeps_answers(was: Consignment, now: Consignment, today: Day) -> Bool {
+  every i in 0..min(was.holds.size, now.holds.size) {
+    is_answered_in_turn(was.holds[i], now.holds[i], today)
+      and heeds_answer(was.holds[i], now.holds[i], today)
+  }
+}
+
+// A new answer is dated today, and is to a hold that's waiting on the trader by then.
+fn is_answered_in_turn(was: Hold, now: Hold, today: Day) -> Bool {
+  (none, some(given)) = (was.answer, now.answer) else return true
+  given.day == today
+    and was.waiting_on is :trader
+    and was.since <= today
+    and is_same_but_for_answer(was, now)
+}
+
+// An answer stands until the office takes on the days since it was given, or asks again.
+fn heeds_answer(was: Hold, now: Hold, today: Day) -> Bool {
+  given = was.answer else return true
+  if now.answer is not none { return now == was }
+  match now.waiting_on {
+    :office => now.since <= given.day
+    :trader => now.since == today and now.lifted_on is none
   }
 }
 

@@ -17,10 +17,14 @@ fn held_goods() -> Consignment {
   Consignment { details: maize, code: "1", arrived: 0, tariff: Post {}.tariff, holds, history }
 }
 
+fn stored(goods: Consignment) -> Private<Consignment> {
+  Private(goods.details.account else "", goods)
+}
+
 // Returns whether the rules let Ann make this edit, if she has this role.
 fn is_allowed(role: Role, make_edit: fn(edit State), start: Consignment = held_goods()) -> Bool {
   var before = State {}
-  before.consignments.put(1, Private("", start))
+  before.consignments.put(1, stored(start))
   var after = copy before
   var tx = saved_state.fake_tx("ann", Moment.epoch() + 24h * today, role.rank())
   make_edit(edit after)
@@ -33,7 +37,7 @@ fn who_may(make_edit: fn(edit Consignment), start: Consignment = held_goods()) -
   var edited = copy start
   make_edit(edit edited)
   Role.all.filter(
-    role => is_allowed(role, db => db.consignments.put(1, Private("", edited)), start: start)
+    role => is_allowed(role, db => db.consignments.put(1, stored(edited)), start: start)
   )
 }
 
@@ -86,8 +90,51 @@ test "a hold isn't removed, taken over by the neighbor, or brought back once it'
   expect who_may(goods => goods.holds[1].lifted_on = none).is_empty()
 }
 
+// Ann's own goods, which the first country has been waiting on her for since day 5.
+fn asked_goods(answer: Answer? = none) -> Consignment {
+  var goods = held_goods()
+  goods.details.account = "ann"
+  goods.holds[0] = Hold { ..goods.holds[0], waiting_on: :trader, since: 5, answer }
+  goods
+}
+
+fn done_on(day: Int) -> Answer { Answer { text: "Done", day } }
+
 test "nobody answers for a trader" {
-  expect who_may(goods => goods.holds[0].answer = Answer { text: "Done", day: today }).is_empty()
+  var start = asked_goods()
+  expect who_may(goods => goods.holds[0].answer = done_on(today), start: start).has(:trader)
+  start.details.account = each(none, some("bo"))
+  expect who_may(goods => goods.holds[0].answer = done_on(today), start: start).is_empty()
+}
+
+test "an answer is dated on the day that it's given" {
+  misdated = done_on(each(0, 5, today - 1, today + 1))
+  expect who_may(goods => goods.holds[0].answer = misdated, start: asked_goods()).is_empty()
+}
+
+test "a trader answers only a hold that's waiting on them" {
+  var start = asked_goods()
+  asked = copy start.holds[0]
+  start.holds[0] = each(
+    Hold { ..asked, waiting_on: :office },
+    Hold { ..asked, since: today + 1 },
+    Hold { ..asked, lifted_on: today },
+  )
+
+  expect who_may(goods => goods.holds[0].answer = done_on(today), start: start).is_empty()
+}
+
+test "an answer stands until the office takes the days since, or asks again" {
+  start = asked_goods(answer: done_on(7))
+  officer = [Role.first_officer]
+  expect who_may(goods => goods.holds[0].lift(today), start: start) == officer
+  expect who_may(goods => goods.holds[0].take_over(today, today), start: start) == officer
+  expect who_may(goods => goods.holds[0].pass_to(:trader, today, today), start: start) == officer
+
+  expect who_may(goods => goods.holds[0].answer = done_on(today), start: start).is_empty()
+  expect who_may(goods => goods.holds[0].answer = none, start: start).is_empty()
+  expect who_may(goods => goods.holds[0].lifted_on = today, start: start).is_empty()
+  expect who_may(goods => goods.holds[0].pass_to(:office, 8, today), start: start).is_empty()
 }
 
 test "an office can't blame its past days on the trader" {

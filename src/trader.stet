@@ -20,8 +20,14 @@ export mutation answer(edit db: State, edit tx: Tx, seen: Seen<HoldVersion>, tex
     fail calls.invalid("You've already answered, and the office has it.")
   }
 
+  // This happens if the server's clock has been set back.
+  today = db.post.day_at(tx.now)
+  if today < hold.since {
+    fail calls.invalid("The post's clock shows a day before you were asked. Tell the office.")
+  }
+
   seen.check_unchanged(HoldVersion(number, goods, index))
 
-  goods.holds[index].answer = Answer { text, day: db.post.day_at(tx.now) }
+  goods.holds[index].answer = Answer { text, day: today }
   db.record(tx, number, goods, :answered(index, text))
 }

@@ -1,5 +1,5 @@
 import test_tabs { css }
-import server/scenarios { TestClient, wait }
+import server/scenarios { TestClient, move_clock, wait }
 import ./goods
 import ./main { play }
 import ./officer { Waiting }
@@ -52,6 +52,19 @@ test "only the goods' own trader answers, once, and only when asked" {
     expect new_trader("uma").0.send(answering) fails e and e.kind is :not_found
     expect kenya.send(answering) fails e and e.kind is :forbidden
     tia.send(answering)
+  })
+}
+
+test "a clock that's set back can't date an answer before the trader was asked" {
+  play(() => {
+    (tia, kenya) = answered_three_days_ago()
+    pass_hold(kenya, 1, 0, :trader)
+    move_clock(-48h)
+    expect answer_hold(tia, 1, 0) fails e and e.message.contains("before you were asked")
+    move_clock(48h)
+    answer_hold(tia, 1, 0)
+    lift_hold(kenya, 1, 0)
+    expect days_charged(tia) == 4
   })
 }
 
