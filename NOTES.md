@@ -24,6 +24,8 @@ The brief leaves these open. Each is followed by what the app does today.
 - Goods leave only when every hold is lifted.
 - An officer can place, change and lift only her own country's holds, and nobody else can.
 - A hold is never removed, and one that has been lifted stays lifted.
+- A lifting, and the end of a wait, are dated on the day that they're marked. No wait is forgotten
+  or dated ahead.
 - A trader's answer is dated on the day that it's given, which is never before they were asked. It
   stands until the office takes on the days since, or asks again.
 

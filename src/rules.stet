@@ -3,7 +3,7 @@
 import ./charges { bill_through, kind_of }
 import ./consignment { Consignment }
 import ./days { Day }
-import ./hold { Hold }
+import ./hold { Hold, Wait }
 import ./post { Post }
 import ./roles { Country, Role }
 
@@ -18,6 +18,7 @@ pub fn is_fair(was: Consignment, now: Consignment, role: Role, user_id: Str, tod
     and touches_only_own_holds(was, now, role)
     and only_owner_answers(was, now, role, user_id)
     and keeps_answers(was, now, today)
+    and keeps_dates(was, now, today)
     and spares_the_past(was, now, today)
     and leaves_only_when_lifted(now)
     and leaves_paid(was, now, role, today)
@@ -100,6 +101,39 @@ fn heeds_answer(was: Hold, now: Hold, today: Day) -> Bool {
     :office => now.since <= given.day
     :trader => now.since == today and now.lifted_on is none
   }
+}
+
+// A hold is lifted today, a wait ends today, and the next begins today unless it's an office's.
+fn keeps_dates(was: Consignment, now: Consignment, today: Day) -> Bool {
+  every i in 0..now.holds.size {
+    if i < was.holds.size {
+      change_is_dated(was.holds[i], now.holds[i], was.arrived, today)
+    } else {
+      new_hold_is_dated(now.holds[i], was.arrived, today)
+    }
+  }
+}
+
+fn new_hold_is_dated(hold: Hold, arrived: Day, today: Day) -> Bool {
+  hold.earlier.is_empty()
+    and hold.answer is none
+    and (hold.lifted_on else today) == today
+    and begins_in_time(hold, arrived, today)
+}
+
+fn change_is_dated(was: Hold, now: Hold, arrived: Day, today: Day) -> Bool {
+  if now.lifted_on != was.lifted_on and now.lifted_on != today { return false }
+  if now.earlier == was.earlier {
+    return now.waiting_on == was.waiting_on and now.since == was.since
+  }
+
+  ended = Wait { party: was.waiting_on, first: was.since, last: today }
+  is_from_answer = now.waiting_on is :office and was.answer?.day == now.since
+  now.earlier == was.earlier + [ended] and (is_from_answer or begins_in_time(now, arrived, today))
+}
+
+fn begins_in_time(hold: Hold, arrived: Day, today: Day) -> Bool {
+  hold.since == today or (hold.waiting_on is :office and arrived <= hold.since < today)
 }
 
 // No earlier day is taken from an office's account, or added to the trader's.

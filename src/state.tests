@@ -1,7 +1,7 @@
 // These tests break each rule in `State.rules` on purpose. The mutations never do, so nothing else
 // would notice if a rule were weakened or removed.
 import ./consignment { Exit }
-import ./hold { Answer, Hold }
+import ./hold { Answer, Hold, Party, Wait }
 import ./scenes { maize }
 import ./tariff { Bill }
 
@@ -140,6 +140,38 @@ test "an answer stands until the office takes the days since, or asks again" {
 test "an office can't blame its past days on the trader" {
   expect who_may(goods => goods.holds[0].waiting_on = :trader).is_empty()
   expect who_may(goods => goods.holds[0].lifted_on = today - 2).is_empty()
+}
+
+test "an office can't drop today from its wait, or forget the trader's" {
+  handed_on = who_may(goods => goods.holds[0].pass_to(:trader, today, today - 1))
+  expect handed_on.is_empty()
+  expect who_may(goods => goods.holds[0].since = today, start: asked_goods()).is_empty()
+}
+
+test "no lifting or wait is dated ahead" {
+  (ahead, party) = (today + each(1, 30), each(Party.all))
+  expect who_may(goods => goods.holds[0].lifted_on = ahead).is_empty()
+  expect who_may(goods => goods.holds[0].pass_to(party, ahead, today)).is_empty()
+  expect who_may(goods => goods.holds[0].pass_to(party, today, ahead)).is_empty()
+
+  fair = Hold { country: :second, subject: "Duty", waiting_on: party, since: today }
+  expect who_may(goods => goods.holds.push(fair)) == [Role.second_officer]
+  misdated = each(
+    Hold { ..fair, since: ahead },
+    Hold { ..fair, lifted_on: ahead },
+    Hold { ..fair, earlier: [Wait { party, first: today, last: ahead }] },
+  )
+
+  expect who_may(goods => goods.holds.push(misdated)).is_empty()
+}
+
+test "only an office's wait is dated back, and no further than the arrival" {
+  (since, party) = (each(-1, 0, today - 1), each(Party.all))
+  is_fair = party is :office and since >= 0
+  placed = Hold { country: :first, subject: "Duty", waiting_on: party, since }
+  expect who_may(goods => goods.holds.push(placed)).has(:first_officer) == is_fair
+  expect who_may(goods => goods.holds[0].pass_to(party, since, today)).has(:first_officer)
+    == is_fair
 }
 
 // The last hold was lifted two days ago, and each day costs 4 spaces at the default rate of 5.
