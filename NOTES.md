@@ -39,6 +39,9 @@ The brief leaves these open. Each is followed by what the app does today.
 
 ### The register
 - Only a keeper logs goods, corrects their details, releases them or strikes them out.
+- Only an entry that no officer has held or cleared can be struck out.
+- Only the keeper and the goods' trader see a receipt's code. It changes when a keeper takes the
+  goods off an account, and at no other time.
 - No entry is ever deleted, and no line of its history is ever changed.
 - Once goods have left or been struck out, their entry never changes, so nobody pays twice.
 
@@ -59,12 +62,10 @@ Anyone can join, and is then a trader. Only a supervisor can give another role.
   the zone can only be changed at an hour when that wouldn't change the date.
 - Goods can be logged up to 14 days after they arrived, and never ahead.
 - Correcting the pallet spaces changes the price of every charged day, including past ones.
-- Only an entry that no officer has held or cleared can be struck out.
 - An office's wait can be dated back as far as the arrival. A trader's begins on the day it's marked.
 - Clearing goods counts that day as the office's.
 - A trader can answer once each time that they're asked.
 - Goods that have never been held are listed as "No holds yet", and aren't counted under "Can leave".
-- Only the keeper and the goods' trader see a receipt's code. Taking goods off an account changes it.
 - A trader with an account is mailed when a hold begins to wait on them, and when both countries
   are done.
 - In the ledger, a day on which both offices were waited on counts for each of them.

@@ -13,6 +13,7 @@ pub fn is_fair(was: Consignment, now: Consignment, role: Role, user_id: Str, tod
     // Only a keeper corrects the details.
     and (role is :keeper or now.details == was.details)
     and keeps_terms(was, now)
+    and keeps_code(was, now)
     and keeps_history(was, now)
     and keeps_holds(was, now)
     and touches_only_own_holds(was, now, role)
@@ -21,6 +22,7 @@ pub fn is_fair(was: Consignment, now: Consignment, role: Role, user_id: Str, tod
     and keeps_dates(was, now, today)
     and spares_the_past(was, now, today)
     and leaves_only_when_lifted(now)
+    and strikes_out_only_unheld(now)
     and leaves_paid(was, now, role, today)
 }
 
@@ -39,6 +41,15 @@ pub fn is_fresh(now: Consignment, post: Post) -> Bool {
 // Goods keep the tariff and the arrival that they were logged with.
 fn keeps_terms(was: Consignment, now: Consignment) -> Bool {
   now.arrived == was.arrived and now.tariff == was.tariff
+}
+
+// A receipt's code lasts until the goods are taken off an account, which only a keeper can do.
+fn keeps_code(was: Consignment, now: Consignment) -> Bool {
+  now.code == was.code or leaves_account(was, now)
+}
+
+pub fn leaves_account(was: Consignment, now: Consignment) -> Bool {
+  was.details.account is not none and now.details.account != was.details.account
 }
 
 // No line of the history is ever changed.
@@ -171,6 +182,11 @@ pub proof fn no_charge_is_dated_back(was: Consignment, now: Consignment, today: 
 // Goods leave only when every hold is lifted.
 fn leaves_only_when_lifted(now: Consignment) -> Bool {
   now.exit is none or now.holds.all(hold => hold.lifted_on is not none)
+}
+
+// An entry that an officer has held or cleared can only be released.
+fn strikes_out_only_unheld(now: Consignment) -> Bool {
+  now.holds.is_empty() or now.exit?.way is not some(:struck_out(_))
 }
 
 // Only a keeper closes an entry, and for exactly today's bill.

@@ -124,6 +124,14 @@ pub State is saved_state.Stored {
     fair_edits = has_only_fair_edits(before, after, tx)
     kept_edits = tx.keeps_rule("an entry only changes as rules.stet allows", fair_edits)
     proved require kept_edits
+
+    // A new code is random, so no proof could show that it differs from the old one.
+    drops_codes = consignments.all_changes(before.consignments, (_, old_row, new_row) => {
+      (some(was), some(now)) = (old_row, new_row) else return true
+      inside(now).code != inside(was).code or not rules.leaves_account(inside(was), inside(now))
+    })
+
+    tx.guard_rule("goods that are taken off an account get a new code", drops_codes)
   }
 }
 

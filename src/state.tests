@@ -72,6 +72,21 @@ test "goods belong to the account that their details name" (role: Role) {
   expect not is_allowed(role, db => db.consignments.put(1, Private("ann", held_goods())))
 }
 
+test "a receipt's code changes just when a keeper takes the goods off an account" {
+  start = each(held_goods(), asked_goods())
+  expect who_may(goods => goods.code = "2", start: start).is_empty()
+
+  was_linked = start.details.account is not none
+  with_old_code = who_may(goods => goods.details.account = "bo", start: start)
+  with_new_code = who_may(goods => {
+    goods.details.account = "bo"
+    goods.code = "2"
+  }, start: start)
+
+  expect with_old_code + with_new_code == [Role.keeper]
+  expect with_old_code.is_empty() == was_linked
+}
+
 test "goods keep their tariff and their arrival" {
   expect who_may(goods => goods.tariff.rate = 9.00).is_empty()
   expect who_may(goods => goods.arrived = 1).is_empty()
@@ -199,6 +214,15 @@ test "only a keeper releases goods, for exactly their bill" {
   overpaid = Exit { ..paid_up, paid: Bill { days: 2, amount: 40.01 } }
   wrong = each(unpaid, overpaid, Exit { ..unpaid, day: today - 2 })
   expect who_may(goods => goods.exit = wrong, start: cleared_goods()).is_empty()
+}
+
+test "a keeper strikes out only goods that no officer has held or cleared" {
+  struck_out = Exit { ..paid_up, way: :struck_out("Logged twice") }
+  expect who_may(goods => goods.exit = struck_out, start: cleared_goods()).is_empty()
+
+  (unheld, for_nothing) =
+    (Consignment { ..held_goods(), holds: [] }, Exit { ..struck_out, paid: unpaid.paid })
+  expect who_may(goods => goods.exit = for_nothing, start: unheld) == [Role.keeper]
 }
 
 test "an entry that's closed never changes" {
