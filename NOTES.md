@@ -23,7 +23,7 @@ The brief leaves these open. Each is followed by what the app does today.
 ### Holds
 - Goods leave only when every hold is lifted.
 - An officer can place, change and lift only her own country's holds, and nobody else can.
-- A hold is never removed, and one that has been lifted stays lifted.
+- A hold is never removed or renamed, and one that has been lifted stays lifted.
 - A lifting, and the end of a wait, are dated on the day that they're marked. No wait is forgotten
   or dated ahead.
 - A trader's answer is dated on the day that it's given, which is never before they were asked. It
@@ -43,6 +43,7 @@ The brief leaves these open. Each is followed by what the app does today.
 - Only the keeper and the goods' trader see a receipt's code. It changes when a keeper takes the
   goods off an account, and at no other time.
 - No entry is ever deleted, and no line of its history is ever changed.
+- Each change to an entry adds one line to its history, which says who made it, when, and what it was.
 - Once goods have left or been struck out, their entry never changes, so nobody pays twice.
 
 ### Who sees and does what

@@ -58,10 +58,11 @@ fn keeps_history(was: Consignment, now: Consignment) -> Bool {
     and every i in 0..was.history.size { now.history[i] == was.history[i] }
 }
 
-// A hold is never removed or given to the other country, and a lifted one never changes.
+// A hold is never removed, renamed or given to the other country, and a lifted one never changes.
 fn keeps_holds(was: Consignment, now: Consignment) -> Bool {
   was.holds.size <= now.holds.size and every i in 0..was.holds.size {
     now.holds[i].country == was.holds[i].country
+      and now.holds[i].subject == was.holds[i].subject  // The history calls it by this.
       and (was.holds[i].lifted_on is none or now.holds[i] == was.holds[i])
   }
 }

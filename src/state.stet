@@ -4,6 +4,7 @@ import server/members
 import server/private_rows { Private }
 import server/saved_state
 import server/store
+import ./audit
 import ./consignment { Consignment, Entry, Event, Name }
 import ./post { Post }
 import ./receipt_code
@@ -132,6 +133,14 @@ pub State is saved_state.Stored {
     })
 
     tx.guard_rule("goods that are taken off an account get a new code", drops_codes)
+
+    all_recorded = consignments.all_changes(before.consignments, (_, old_row, new_row) => {
+      (some(was), some(now)) = (old_row, new_row) else return true
+      audit.is_recorded(inside(was), inside(now), tx.user_id, tx.now)
+    })
+
+    kept_history = tx.keeps_rule("each change adds a true line to the history", all_recorded)
+    proved require kept_history
   }
 }
 

@@ -7,6 +7,8 @@ import ./tariff { Bill }
 
 const today = 9
 
+fn this_moment() -> Moment { Moment.epoch() + 24h * today }
+
 // Goods that arrived on day 0. The first country's hold is open, and the second's is lifted.
 fn held_goods() -> Consignment {
   holds: List<Hold> = [
@@ -21,24 +23,28 @@ fn stored(goods: Consignment) -> Private<Consignment> {
   Private(goods.details.account else "", goods)
 }
 
-// Returns whether the rules let Ann make this edit, if she has this role.
-fn is_allowed(role: Role, make_edit: fn(edit State), start: Consignment = held_goods()) -> Bool {
+// Returns the first rule that Ann breaks by this edit, if she has this role.
+fn broken_by(role: Role, make_edit: fn(edit State), start: Consignment = held_goods()) -> Text? {
   var before = State {}
   before.consignments.put(1, stored(start))
   var after = copy before
-  var tx = saved_state.fake_tx("ann", Moment.epoch() + 24h * today, role.rank())
+  var tx = saved_state.fake_tx("ann", this_moment(), role.rank())
   make_edit(edit after)
   saved_state.run_rules(before, after, edit tx)
-  tx.broken_rule is none
+  tx.broken_rule.map(rule => Text(rule.text()))
 }
 
-// Returns the roles that the rules let make this edit to the goods.
+fn is_allowed(role: Role, make_edit: fn(edit State)) -> Bool { broken_by(role, make_edit) is none }
+
+// Returns the roles that the rules let make this edit to the goods, but for the line of history
+// that it lacks. That rule comes last, so it doesn't hide whether the others refuse the edit.
 fn who_may(make_edit: fn(edit Consignment), start: Consignment = held_goods()) -> List<Role> {
   var edited = copy start
   make_edit(edit edited)
-  Role.all.filter(
-    role => is_allowed(role, db => db.consignments.put(1, stored(edited)), start: start)
-  )
+  Role.all.filter(role => {
+    broken = broken_by(role, db => db.consignments.put(1, stored(edited)), start: start)
+    broken is none or broken == "each change adds a true line to the history"
+  })
 }
 
 test "only a supervisor sets someone else's name" (role: Role) {
@@ -62,6 +68,33 @@ test "no entry is deleted, and its history isn't changed" (role: Role) {
   expect not is_allowed(role, db => db.consignments.remove(1))
   expect who_may(goods => goods.history.clear()).is_empty()
   expect who_may(goods => goods.history[0].by = "bo").is_empty()
+}
+
+fn with_lines(take goods: Consignment, lines: [Entry]) -> Private<Consignment> {
+  goods.history.extend(lines)
+  stored(goods)
+}
+
+test "a change adds one line, in its maker's name and at its own time" {
+  var lifted = held_goods()
+  lifted.holds[0].lifted_on = today
+  line = Entry { at: this_moment(), by: "ann", event: :lifted(0) }
+  lines = each<List<Entry>>(
+    [line],
+    [],
+    [line, line],
+    [Entry { ..line, by: "bo" }],
+    [Entry { ..line, at: line.at - 1ms }],
+    [Entry { ..line, at: line.at + 1ms }],
+  )
+
+  expect is_allowed(:first_officer, db => db.consignments.put(1, with_lines(lifted, lines)))
+    == (lines == [line])
+}
+
+test "nobody adds a line for something that didn't happen" (role: Role, event: Event) {
+  line = Entry { at: this_moment(), by: "ann", event }
+  expect not is_allowed(role, db => db.consignments.put(1, with_lines(held_goods(), [line])))
 }
 
 test "only a keeper corrects the details" {
@@ -99,7 +132,8 @@ test "only a country's own officers place, change or lift its holds" {
   expect who_may(goods => goods.holds.push(another)) == [Role.second_officer]
 }
 
-test "a hold isn't removed, taken over by the neighbor, or brought back once it's lifted" {
+test "a hold isn't removed, renamed, taken over by the neighbor, or brought back" {
+  expect who_may(goods => goods.holds[0].subject = "Duty").is_empty()
   expect who_may(goods => goods.holds.truncate(1)).is_empty()
   expect who_may(goods => goods.holds[0].country = :second).is_empty()
   expect who_may(goods => goods.holds[1].lifted_on = none).is_empty()

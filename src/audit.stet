@@ -1,0 +1,60 @@
+// An entry's history has to be a true account of it. `State.rules` holds every change to that.
+import ./consignment { Consignment, Event, Turn }
+import ./hold { Hold }
+
+// A change adds one line, which says who made it, when, and what it was.
+pub fn is_recorded(was: Consignment, now: Consignment, user_id: Str, at: Moment) -> Bool {
+  if now.history.size != was.history.size + 1 { return false }
+  line = now.history[was.history.size]
+  line.by == user_id
+    and line.at == at
+    and has_happened(line.event, was, now)
+    and leaves_out_nothing(line.event, was, now)
+}
+
+fn has_happened(event: Event, was: Consignment, now: Consignment) -> Bool {
+  match event {
+    :logged => false
+    :corrected(from, to) => from == was.details and to == now.details and from != to
+    :placed(turn) => turn.index == was.holds.size and has_begun(turn, now, 0)
+    :passed(turn) =>
+      was.holds.get(turn.index) is some(hold) and has_begun(turn, now, hold.earlier.size + 1)
+    :answered(index, text) => was.holds.get(index) is some(Hold { answer: none, .. })
+      and now.holds.get(index)?.answer?.text == text
+    :lifted(index) => was.holds.get(index) is some(Hold { lifted_on: none, .. })
+      and now.holds.get(index)?.lifted_on is not none
+    :cleared(country) => now.holds.get(was.holds.size) is some(hold)
+      and hold.country == country
+      and hold.waiting_on is :office
+      and hold.lifted_on is not none
+    :closed(way) => was.exit is none and now.exit?.way == way
+  }
+}
+
+fn has_begun(turn: Turn, now: Consignment, earlier_waits: Int) -> Bool {
+  hold = now.holds.get(turn.index) else return false
+  hold.lifted_on is none
+    and hold.earlier.size == earlier_waits
+    and hold.waiting_on == turn.party
+    and hold.since == turn.since
+    and hold.note == turn.note
+}
+
+// Only the part of the entry that the line is about has changed.
+fn leaves_out_nothing(event: Event, was: Consignment, now: Consignment) -> Bool {
+  named = hold_named_by(event, was)
+  (event is :corrected(_, _) or now.details == was.details)
+    and (event is :closed(_) or now.exit == was.exit)
+    and every i in 0..now.holds.size {
+      named == i or (i < was.holds.size and now.holds[i] == was.holds[i])
+    }
+}
+
+fn hold_named_by(event: Event, was: Consignment) -> Int? {
+  match event {
+    :placed(turn) | :passed(turn) => turn.index
+    :answered(index, _) | :lifted(index) => index
+    :cleared(_) => was.holds.size
+    :logged | :corrected(_, _) | :closed(_) => none
+  }
+}
