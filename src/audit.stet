@@ -2,6 +2,12 @@
 import ./consignment { Consignment, Event, Turn }
 import ./hold { Hold }
 
+// A new entry has one line, which says who logged it, and when.
+pub fn is_logged(now: Consignment, user_id: Str, at: Moment) -> Bool {
+  [line] = now.history else return false
+  line.by == user_id and line.at == at and line.event is :logged
+}
+
 // A change adds one line, which says who made it, when, and what it was.
 pub fn is_recorded(was: Consignment, now: Consignment, user_id: Str, at: Moment) -> Bool {
   if now.history.size != was.history.size + 1 { return false }

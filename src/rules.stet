@@ -33,9 +33,12 @@ table serves(role: Role, country: Country) -> Bool {
   _               | _       => false
 }
 
-// Goods are logged at the post's tariff, with nothing yet done to them.
-pub fn is_fresh(now: Consignment, post: Post) -> Bool {
-  now.holds.is_empty() and now.exit is none and now.tariff == post.tariff
+// Goods are logged at the post's tariff, within 14 days of arriving, with nothing yet done to them.
+pub fn is_fresh(now: Consignment, post: Post, today: Day) -> Bool {
+  now.holds.is_empty()
+    and now.exit is none
+    and now.tariff == post.tariff
+    and today - 14 <= now.arrived <= today
 }
 
 // Goods keep the tariff and the arrival that they were logged with.

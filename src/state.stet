@@ -105,9 +105,19 @@ pub State is saved_state.Stored {
     is_same_post = post == before.post and is_open == before.is_open
     tx.guard_rule("only a supervisor changes the post", is_same_post or role is :supervisor)
 
+    has_same_books = before.consignments.size() == 0
+      or (post.currency == before.post.currency and has_same_date(before.post, post, tx.now))
+    kept_books =
+      tx.keeps_rule("once goods are logged, the currency and the date stay", has_same_books)
+    proved require kept_books
+
     logged_by_keeper = consignments.all_changes(before.consignments, (_, was, now) => {
-      now is some(row)
-        and (was is not none or (role is :keeper and rules.is_fresh(inside(row), post)))
+      row = now else return false
+      if was is not none { return true }
+      role is :keeper
+        and is_open
+        and rules.is_fresh(inside(row), post, post.day_at(tx.now))
+        and audit.is_logged(inside(row), tx.user_id, tx.now)
     })
 
     kept_logging =
@@ -142,6 +152,10 @@ pub State is saved_state.Stored {
     kept_history = tx.keeps_rule("each change adds a true line to the history", all_recorded)
     proved require kept_history
   }
+}
+
+fn has_same_date(was: Post, now: Post, at: Moment) -> Bool {
+  now == was or now.day_at(at) == was.day_at(at)
 }
 
 fn has_only_fair_edits(before: State, after: State, tx: saved_state.Tx) -> Bool {

@@ -25,7 +25,7 @@ fn stored(goods: Consignment) -> Private<Consignment> {
 
 // Returns the first rule that Ann breaks by this edit, if she has this role.
 fn broken_by(role: Role, make_edit: fn(edit State), start: Consignment = held_goods()) -> Text? {
-  var before = State {}
+  var before = State { is_open: true }
   before.consignments.put(1, stored(start))
   var after = copy before
   var tx = saved_state.fake_tx("ann", this_moment(), role.rank())
@@ -56,12 +56,48 @@ test "only a supervisor changes the post" (role: Role) {
   expect is_allowed(role, db => db.post.tariff.free_days = 0) == (role is :supervisor)
 }
 
+test "once goods are logged, the currency and the date stay" {
+  expect not is_allowed(:supervisor, db => db.post.currency = "KES")
+  expect not is_allowed(:supervisor, db => db.post.zone = "America/Lima")
+  expect is_allowed(:supervisor, db => db.post.zone = "Africa/Nairobi")
+}
+
+fn fresh_goods() -> Consignment {
+  line = Entry { at: this_moment(), by: "ann", event: :logged }
+  Consignment { ..held_goods(), code: "2", holds: [], history: [line] }
+}
+
+fn may_log(role: Role, goods: Consignment) -> Bool {
+  is_allowed(role, db => db.consignments.put(2, stored(goods)))
+}
+
 test "only a keeper logs goods, with no holds and at the post's tariff" (role: Role) {
-  var fresh = Consignment { ..held_goods(), holds: [] }
-  expect is_allowed(role, db => db.consignments.put(2, Private("", fresh))) == (role is :keeper)
-  expect not is_allowed(role, db => db.consignments.put(2, Private("", held_goods())))
+  var fresh = fresh_goods()
+  expect may_log(role, fresh) == (role is :keeper)
+  expect not may_log(role, Consignment { ..fresh, holds: held_goods().holds })
+  expect not may_log(role, Consignment { ..fresh, exit: unpaid })
   fresh.tariff.rate = 0
-  expect not is_allowed(role, db => db.consignments.put(2, Private("", fresh)))
+  expect not may_log(role, fresh)
+}
+
+test "goods are logged up to 14 days after they arrive" {
+  late = each(-1, 0, 14, 15)
+  expect may_log(:keeper, Consignment { ..fresh_goods(), arrived: today - late })
+    == (late is 0 | 14)
+}
+
+test "a history begins with who logged the goods, and when" {
+  var fresh = fresh_goods()
+  line = copy fresh.history[0]
+  fresh.history = each<List<Entry>>(
+    [],
+    [line, line],
+    [Entry { ..line, by: "bo" }],
+    [Entry { ..line, at: Moment.epoch() }],
+    [Entry { ..line, event: :cleared(:first) }],
+  )
+
+  expect not may_log(:keeper, fresh)
 }
 
 test "no entry is deleted, and its history isn't changed" (role: Role) {
