@@ -12,10 +12,11 @@ pub fn is_logged(now: Consignment, user_id: Str, at: Moment) -> Bool {
 pub fn is_recorded(was: Consignment, now: Consignment, user_id: Str, at: Moment) -> Bool {
   if now.history.size != was.history.size + 1 { return false }
   line = now.history[was.history.size]
-  line.by == user_id
-    and line.at == at
-    and has_happened(line.event, was, now)
-    and leaves_out_nothing(line.event, was, now)
+  line.by == user_id and line.at == at and describes(line.event, was, now)
+}
+
+pub fn describes(event: Event, was: Consignment, now: Consignment) -> Bool {
+  has_happened(event, was, now) and leaves_out_nothing(event, was, now)
 }
 
 fn has_happened(event: Event, was: Consignment, now: Consignment) -> Bool {

@@ -55,7 +55,11 @@ pub fn State.record(
   event: Event,
 ) {
   proved require @may_become(tx, number, goods)
-  claim @saved(number) is some(now) and (old self).may_become(tx, number, now)
+  proved require if @saved(number) is some(was) {
+    audit.describes(event, was, goods) and goods.history.size == was.history.size
+  }
+
+  claim @follows_from(old self, tx, number)
 
   owner = copy (goods.details.account else "")
   goods.history.push(Entry { at: tx.now, by: tx.user_id, event })
@@ -65,6 +69,14 @@ pub fn State.record(
 spec fn State.may_become(self, tx: saved_state.Tx, number: Int, now: Consignment) -> Bool {
   was = @saved(number) else return true
   rules.is_fair(was, now, roles.with_rank(tx.role), tx.user_id, @post.day_at(tx.now))
+}
+
+// Whether that entry has changed as the rules ask.
+pub spec fn State.follows_from(self, before: State, tx: saved_state.Tx, number: Int) -> Bool {
+  now = @saved(number) else return false
+  if @consignments.row(number)?.owner != (now.details.account else "") { return false }
+  was = before.saved(number) else return true
+  before.may_become(tx, number, now) and audit.is_recorded(was, now, tx.user_id, tx.now)
 }
 
 pub spec fn State.has_saved(self, number: Int, goods: Consignment) -> Bool {
@@ -144,11 +156,7 @@ pub State is saved_state.Stored {
 
     tx.guard_rule("goods that are taken off an account get a new code", drops_codes)
 
-    all_recorded = consignments.all_changes(before.consignments, (_, old_row, new_row) => {
-      (some(was), some(now)) = (old_row, new_row) else return true
-      audit.is_recorded(inside(was), inside(now), tx.user_id, tx.now)
-    })
-
+    all_recorded = has_only_recorded_edits(before, after, tx)
     kept_history = tx.keeps_rule("each change adds a true line to the history", all_recorded)
     proved require kept_history
   }
@@ -163,6 +171,13 @@ fn has_only_fair_edits(before: State, after: State, tx: saved_state.Tx) -> Bool 
   after.consignments.all_changes(before.consignments, (_, old_row, new_row) => {
     (some(was), some(now)) = (old_row, new_row) else return true
     rules.is_fair(inside(was), inside(now), role, tx.user_id, after.post.day_at(tx.now))
+  })
+}
+
+fn has_only_recorded_edits(before: State, after: State, tx: saved_state.Tx) -> Bool {
+  after.consignments.all_changes(before.consignments, (_, old_row, new_row) => {
+    (some(was), some(now)) = (old_row, new_row) else return true
+    audit.is_recorded(inside(was), inside(now), tx.user_id, tx.now)
   })
 }
 

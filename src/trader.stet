@@ -9,6 +9,8 @@ import ./state { State }
 // Tells the office that what it asked for has been done. Only an officer can say who a hold is
 // waiting on, so this doesn't change the bill until she accepts it.
 export mutation answer(edit db: State, edit tx: Tx, seen: Seen<HoldVersion>, text: AnswerText) {
+  claim if succeeds { db.follows_from(old db, tx, seen.value.number) }
+
   HoldVersion { number, index, .. } = seen.value
   var goods = access.goods_for_owner(db, access.writer(tx), number)
   hold = goods.holds.get(index) else fail calls.not_found("There's no such hold.")
