@@ -39,6 +39,15 @@ pub fn kind_of(goods: Consignment, day: Int) -> DayKind {
     }
   }
 
+  // Nor does anyone pay for a day unless they had been asked for something, or both countries had
+  // lifted a hold before it.
+  spec had_been_asked = any hold in goods.holds {
+    (hold.waiting_on is :trader and hold.since <= day and (hold.lifted_on else day) >= day)
+      or any wait in hold.earlier { wait.party is :trader and wait.first <= day <= wait.last }
+  }
+
+  claim if result.is_charged { had_been_asked or both_were_done }
+
   if day < goods.arrived + goods.tariff.free_days { return :free }
   if goods.holds.any(hold => hold.waited_on(:office, day)) { return :office }
   if goods.holds.any(hold => hold.waited_on(:trader, day)) { return :trader }

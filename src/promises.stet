@@ -1,0 +1,65 @@
+// The harms that the rules are there to prevent, from the side of whoever would suffer them. Each
+// is proved from the tests that `State.rules` makes, so weakening a rule too far breaks a proof
+// here.
+import ./audit { is_recorded }
+import ./charges { kind_of }
+import ./consignment { Consignment }
+import ./days { Day }
+import ./roles { Role }
+import ./rules { is_fair, no_charge_is_dated_back }
+
+pub proof fn a_free_day_stays_free(
+  was: Consignment,
+  now: Consignment,
+  role: Role,
+  by: Str,
+  today: Day,
+  day: Day,
+) {
+  require is_fair(was, now, role, by, today), was.arrived <= day < today
+  claim if kind_of(now, day).is_charged { kind_of(was, day).is_charged }
+
+  no_charge_is_dated_back(was, now, today, day)
+}
+
+// This covers today too, so an office can't be rid of a day by handing the hold on before midnight.
+pub proof fn an_office_keeps_its_days(
+  was: Consignment,
+  now: Consignment,
+  role: Role,
+  by: Str,
+  today: Day,
+  day: Day,
+) {
+  require is_fair(was, now, role, by, today), day <= today
+  claim every i in 0..was.holds.size {
+    if was.holds[i].waited_on(:office, day) {
+      now.holds[i].waited_on(:office, day) and not kind_of(now, day).is_charged
+    }
+  }
+}
+
+pub proof fn only_officers_move_a_day(
+  was: Consignment,
+  now: Consignment,
+  role: Role,
+  by: Str,
+  today: Day,
+  day: Day,
+) {
+  require is_fair(was, now, role, by, today), role is :trader | :keeper | :supervisor
+  claim kind_of(now, day).is_charged == kind_of(was, day).is_charged
+}
+
+pub proof fn a_stranger_changes_nothing(
+  was: Consignment,
+  now: Consignment,
+  role: Role,
+  by: Str,
+  today: Day,
+  at: Moment,
+) {
+  require is_fair(was, now, role, by, today), is_recorded(was, now, by, at)
+  claim if role is :trader | :supervisor { was.details.account == by }
+  claim role is :keeper or now.code == was.code
+}
