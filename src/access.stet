@@ -32,6 +32,9 @@ pub fn open(caller: Caller, stored: Private<Consignment>) -> read Consignment? {
 // Someone else's goods get the same answer as a number that isn't in use.
 pub fn goods(db: State, caller: Caller, number: Int) -> Consignment {
   claim if succeeds { db.has_saved(number, result) }
+  claim succeeds
+    == (db.consignments.row(number) is some(row)
+      and (caller.role != :trader or row.owner == caller.id))
 
   missing = "There are no goods with that number for you to see."
   stored = db.consignments.get(number) else fail calls.not_found(missing)
@@ -89,6 +92,7 @@ fn Caller.check_works_here(self) {
 
 pub fn goods_in_shed(db: State, caller: Caller, number: Int) -> Consignment {
   claim if succeeds { db.has_saved(number, result) and result.exit is none }
+  claim succeeds == (goods(db, caller, number) returns entry and entry.exit is none)
 
   found = goods(db, caller, number)
   match found.exit?.way {

@@ -5,6 +5,7 @@ import ./access
 import ./charges
 import ./consignment { Consignment, Details, Exit, Name, Reason }
 import ./days { Day }
+import ./roles
 import ./state { State }
 import ./tariff { Bill }
 
@@ -17,6 +18,22 @@ pub fn Checkout.new(number: Int, goods: Consignment, today: Day) -> Checkout {
 }
 
 export mutation release(edit db: State, edit tx: Tx, seen: Seen<Checkout>, collected_by: Name) {
+  // Goods are never kept from a keeper who has the right bill, unless a hold is open.
+  claim succeeds
+    == (roles.with_rank(old tx.role) is :keeper
+      and (old db).saved(seen.value.number) is some(was)
+      and was.exit is none
+      and was.holds.all(hold => hold.lifted_on is not none)
+      and seen.value.details == was.details
+      and seen.value.bill == charges.bill_through(was, (old db).post.day_at(old tx.now)))
+  claim if succeeds {
+    db.saved(seen.value.number)?.exit is some(exit)
+      and exit.paid == seen.value.bill
+      and exit.way == :collected(collected_by)
+  }
+
+  claim if succeeds { db.follows_from(old db, tx, seen.value.number) }
+
   number = seen.value.number
   var goods = access.goods_for_keeper(db, access.writer(tx), number)
   if goods.holds.first_where(hold => not hold.is_lifted()) is some(hold) {

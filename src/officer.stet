@@ -6,12 +6,21 @@ import ./access
 import ./consignment { Consignment, Details, Turn }
 import ./days { Day }
 import ./hold { Hold, Note, Party, Subject }
+import ./roles
 import ./shown_hold { HoldVersion }
 import ./state { State }
 import ./trader_mail
 
 // Who a hold is to wait on. An office's wait can be dated back, and otherwise it begins today.
 pub data Waiting { party: Party, since: time.Date? = none, note: Note = "" }
+
+// An office's wait begins no later than the day that the trader `answered`.
+spec fn waits_as_asked(hold: Hold, asked: Waiting, answered: Day?, today: Day) -> Bool {
+  first = asked.since?.day_number() else today
+  hold.lifted_on is none
+    and hold.waiting_on == asked.party
+    and hold.since == if asked.party is :office { min(first, answered else first) } else { today }
+}
 
 export mutation place(
   edit db: State,
@@ -20,6 +29,15 @@ export mutation place(
   subject: Subject,
   waiting: Waiting,
 ) {
+  claim if succeeds {
+    (old db).saved(number) is some(was)
+      and db.saved_hold(number, was.holds.size) is some(placed)
+      and placed.subject == subject
+      and waits_as_asked(placed, waiting, none, db.post.day_at(tx.now))
+  }
+
+  claim if succeeds { db.follows_from(old db, tx, number) }
+
   caller = access.writer(tx)
   country = caller.officer_of()
   var goods = access.goods_in_shed(db, caller, number)
@@ -33,6 +51,15 @@ export mutation place(
 }
 
 export mutation pass(edit db: State, edit tx: Tx, seen: Seen<HoldVersion>, waiting: Waiting) {
+  spec named = seen.value
+  claim if succeeds {
+    (old db).saved_hold(named.number, named.index) is some(was)
+      and db.saved_hold(named.number, named.index) is some(passed)
+      and waits_as_asked(passed, waiting, was.answer?.day, db.post.day_at(tx.now))
+  }
+
+  claim if succeeds { db.follows_from(old db, tx, named.number) }
+
   HoldVersion { number, index, .. } = seen.value
   var goods = goods_as_seen(db, tx, seen)
   Waiting { party, note, .. } = waiting
@@ -48,6 +75,22 @@ export mutation pass(edit db: State, edit tx: Tx, seen: Seen<HoldVersion>, waiti
 }
 
 export mutation lift(edit db: State, edit tx: Tx, seen: Seen<HoldVersion>) {
+  spec named = seen.value
+
+  // An officer can always lift an open hold of her own country, as she last saw it.
+  claim succeeds
+    == ((old db).saved(named.number) is some(was)
+      and was.exit is none
+      and was.holds.get(named.index) is some(hold)
+      and hold.lifted_on is none
+      and roles.with_rank(old tx.role).country() == hold.country
+      and named == HoldVersion(named.number, was, named.index))
+  claim if succeeds {
+    db.saved_hold(named.number, named.index)?.lifted_on == db.post.day_at(tx.now)
+  }
+
+  claim if succeeds { db.follows_from(old db, tx, named.number) }
+
   HoldVersion { number, index, .. } = seen.value
   var goods = goods_as_seen(db, tx, seen)
   today = db.post.day_at(tx.now)

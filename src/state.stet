@@ -11,6 +11,7 @@ import ./receipt_code
 import ./roles
 import ./roles { Role }
 import ./rules
+import ./hold { Hold }
 
 pub data Indexes {
   code: store.Index<Text>,
@@ -60,6 +61,8 @@ pub fn State.record(
   }
 
   claim @follows_from(old self, tx, number)
+  claim @saved(number) is some(now)
+    and identical(now, Consignment { ..goods, history: now.history })
 
   owner = copy (goods.details.account else "")
   goods.history.push(Entry { at: tx.now, by: tx.user_id, event })
@@ -83,7 +86,11 @@ pub spec fn State.has_saved(self, number: Int, goods: Consignment) -> Bool {
   @saved(number) is some(entry) and identical(entry, goods)
 }
 
-spec fn State.saved(self, number: Int) -> Consignment? { inside(try @consignments.row(number)) }
+pub spec fn State.saved(self, number: Int) -> Consignment? { inside(try @consignments.row(number)) }
+
+pub spec fn State.saved_hold(self, number: Int, index: Int) -> Hold? {
+  (try @saved(number)).holds.get(index)
+}
 
 pub const database = saved_state.Database<State>.new()
 
