@@ -12,8 +12,11 @@ import ./scenes {
   busia, change_post, hold_of, log_goods, maize, march, new_trader, officers, open_shed, place_hold,
   release_goods,
 }
+import ./tariff { Bill }
 import ./tracking
 import ./keeper
+import ./gate
+import ./gate { Checkout }
 
 // This finds each export by itself, and fails if a trader can see or change what's another's, or if
 // anyone can use what isn't for their role.
@@ -57,6 +60,24 @@ test "no other trader can tell what's in a consignment, or what's holding it" wi
         kofi.post_call(Server.keeper.log(Details { ..maize, goods: "Gold" }, march(1)))
       },
     )
+  })
+}
+
+test "no other trader can tell that a consignment has left" with scenarios {
+  set_time_limit(5m)
+  two_worlds.run(play, worlds => {
+    (kofi, (uma, umas)) = (open_shed(), new_trader("uma"))
+    release_goods(kofi, log_goods(kofi, umas))
+
+    // If the scene read these goods' sheet, the test would hand Uma the code on their receipt.
+    checkout = Checkout {
+      number: log_goods(kofi),
+      details: maize,
+      bill: Bill { days: 0, amount: 0 },
+    }
+
+    releasing = Server.gate.release(Seen.of(checkout), "Driver")
+    _ = worlds.secretly(owner: kofi, outsiders: [uma], () => kofi.post_call(releasing))
   })
 }
 

@@ -5,6 +5,7 @@ import ./consignment { Details }
 import ./gate { Checkout }
 import ./history
 import ./history { Line }
+import ./roles
 import ./standing { Standing }
 import ./state { State }
 
@@ -18,6 +19,11 @@ pub data Sheet {
 }
 
 export query sheet(user: User, db: State, now: Now, number: Int) -> Sheet {
+  claim if succeeds {
+    (result.code is not none)
+      == (roles.with_rank(user.role) is :keeper or result.details.account == user.id)
+  }
+
   caller = access.reader(user)
   goods = access.goods(db, caller, number)
   today = db.post.day_at(now)

@@ -72,14 +72,27 @@ pub fn Standing.new(number: Int, goods: Consignment, today: Day) -> Standing {
 }
 
 fn days_through(goods: Consignment, last: Day) -> List<ShownDay> {
+  claim result.size == max(0, last - goods.arrived + 1)
+  claim every i in 0..result.size { shows(result[i], goods, goods.arrived + i) }
+
   var shown = List<ShownDay>()
   for passed, kind in charges.kinds_through(goods, last) {
+    invariant shown.size == passed
+    invariant every i in 0..passed { shows(shown[i], goods, goods.arrived + i) }
+
     day = goods.arrived + passed
     waits = goods.holds.map(hold => wait_on(hold, day))
     shown.push(ShownDay { date: date_of(day), kind, is_charged: kind.is_charged, waits })
   }
 
   shown
+}
+
+spec fn shows(shown: ShownDay, goods: Consignment, day: Day) -> Bool {
+  shown.date == date_of(day)
+    and shown.kind == charges.kind_of(goods, day)
+    and shown.is_charged == shown.kind.is_charged
+    and shown.waits == goods.holds.map(hold => wait_on(hold, day))
 }
 
 // A day on which a hold waited on both is shown as the office's, since that's how it's billed.

@@ -1,6 +1,8 @@
 import calls { Edit }
 import test_tabs { css, open_tab }
 import server/scenarios { anonymous }
+import ./account { signed_in }
+import ./consignment { Details }
 import ./goods
 import ./keeper
 import ./main { play }
@@ -47,5 +49,32 @@ test "a code lasts until the goods are taken off an account, whose holder has se
     expect anonymous().send(Server.tracking.find(code)) is not none
     _ = kofi.send(Server.keeper.correct(1, Edit.of(tias, maize)))
     expect anonymous().send(Server.tracking.find(each(code, ""))) is none
+  })
+}
+
+test "what a code shows doesn't depend on the trader's details or the history" {
+  play(() => {
+    (kofi, (_, umas)) = (open_shed(), new_trader("uma"))
+    code =
+      kofi.send(Server.goods.sheet(log_goods(kofi))).code else panic("the keeper sees the code")
+    before = anonymous().post_call(Server.tracking.find(code))
+    expect before.contains("Maize")
+
+    other = Details { ..umas, bound_for: :first, vehicle: "UBA 1", phone: "0700 123" }
+    _ = kofi.send(Server.keeper.correct(1, Edit.of(maize, other)))
+    expect anonymous().post_call(Server.tracking.find(code)).body == before.body
+  })
+}
+
+test "no screen sends a code to an officer or a supervisor" with test_tabs {
+  play(() => {
+    kofi = busy_shed().kofi
+    name = each("kofi", "wanjiru", "admin")
+    tab = signed_in(name).open_tab("/")
+    for address in ["/shed", "/ledger", "/goods/1", "/goods/4"] { tab.visit(address) }
+    for number in [1, 4] {
+      code = kofi.send(Server.goods.sheet(number)).code else panic("the keeper sees the code")
+      expect tab.received_text().contains(code) == (name == "kofi")
+    }
   })
 }
