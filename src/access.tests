@@ -12,8 +12,10 @@ import ./scenes {
   busia, change_post, hold_of, log_goods, maize, march, new_trader, officers, open_shed, place_hold,
   release_goods,
 }
+import ./shown_hold { HoldVersion }
 import ./tariff { Bill }
 import ./tracking
+import ./trader
 import ./keeper
 import ./gate
 import ./gate { Checkout }
@@ -78,6 +80,9 @@ test "no other trader can tell that a consignment has left" with scenarios {
 
     releasing = Server.gate.release(Seen.of(checkout), "Driver")
     _ = worlds.secretly(owner: kofi, outsiders: [uma], () => kofi.post_call(releasing))
+
+    guess = HoldVersion { number: checkout.number, index: 0, earlier_waits: 0, is_answered: false }
+    _ = uma.post_call(Server.trader.answer(Seen.of(guess), "Done"))
   })
 }
 
