@@ -97,3 +97,10 @@ test "a second change can't hide behind a true line" {
   _ = make(each(Change.all), edit now)
   expect not accepts(:lifted(1), now)
 }
+
+test "a clearing is the office's day, and a passing begins a new wait" {
+  var now = copy held
+  expect not accepts(:passed(Turn { index: 0, party: :trader, since: 0, note: "" }), now)
+  now.holds.push(Hold { ..permit, since: today, lifted_on: today })
+  expect not accepts(:cleared(:first), now)
+}

@@ -1,6 +1,6 @@
 // These tests break each rule in `State.rules` on purpose. The mutations never do, so nothing else
 // would notice if a rule were weakened or removed.
-import ./consignment { Exit }
+import ./consignment { Details, Exit }
 import ./hold { Answer, Hold, Party, Wait }
 import ./scenes { maize }
 import ./tariff { Bill }
@@ -78,6 +78,13 @@ test "only a keeper logs goods, with no holds and at the post's tariff" (role: R
   expect not may_log(role, Consignment { ..fresh, exit: unpaid })
   fresh.tariff.rate = 0
   expect not may_log(role, fresh)
+}
+
+test "nothing is logged until the post is set up" {
+  var after = State {}, tx = saved_state.fake_tx("ann", this_moment(), Role.keeper.rank())
+  after.consignments.put(1, stored(fresh_goods()))
+  saved_state.run_rules(State {}, after, edit tx)
+  expect tx.broken_rule is not none
 }
 
 test "goods are logged up to 14 days after they arrive" {
@@ -209,6 +216,18 @@ test "a trader answers only a hold that's waiting on them" {
   expect who_may(goods => goods.holds[0].answer = done_on(today), start: start).is_empty()
 }
 
+test "an officer who owns the goods can't slip an answer into her own change" {
+  var edited = asked_goods()
+  answered = Hold { ..edited.holds[0], answer: done_on(today) }
+  if each(true, false) {
+    edited.holds[0] = Hold { ..answered, lifted_on: today }
+  } else {
+    edited.holds.push(Hold { ..answered, since: today, answer: done_on(0) })
+  }
+
+  expect who_may(goods => goods = copy edited, start: asked_goods()).is_empty()
+}
+
 test "an answer stands until the office takes the days since, or asks again" {
   start = asked_goods(answer: done_on(7))
   officer = [Role.first_officer]
@@ -284,6 +303,15 @@ test "only a keeper releases goods, for exactly their bill" {
   overpaid = Exit { ..paid_up, paid: Bill { days: 2, amount: 40.01 } }
   wrong = each(unpaid, overpaid, Exit { ..unpaid, day: today - 2 })
   expect who_may(goods => goods.exit = wrong, start: cleared_goods()).is_empty()
+}
+
+test "a release is dated today, and changes nothing that its bill came from" {
+  start = cleared_goods()
+  misdated = Exit { ..paid_up, day: today + each(-1, 1) }
+  expect who_may(goods => goods.exit = misdated, start: start).is_empty()
+
+  resized = Consignment { ..start, details: Details { ..maize, spaces: 1 }, exit: paid_up }
+  expect who_may(goods => goods = resized, start: start).is_empty()
 }
 
 test "a keeper strikes out only goods that no officer has held or cleared" {
