@@ -21,10 +21,16 @@ pub fn Caller.country(self) -> Country? { @role.country() }
 // ## Seeing
 
 // Those who work at the post see every entry, and a trader sees their own.
+spec fn may_see(caller: Caller, stored: Private<Consignment>) -> Bool {
+  caller.role != :trader or (stored.owner != "" and stored.owner == caller.id)
+}
+
 pub fn open(caller: Caller, stored: Private<Consignment>) -> read Consignment? {
   from stored
-  claim (result is not none) == (caller.role != :trader or stored.owner == caller.id)
+  claim (result is not none) == may_see(caller, stored)
 
+  // A visitor's id is empty, and so is the owner of goods that are on no account.
+  if caller.role is :trader and caller.id == "" { return none }
   owner = if caller.role is :trader { caller.id } else { stored.owner }
   stored.read(private_rows.read_as(owner))
 }
@@ -32,9 +38,7 @@ pub fn open(caller: Caller, stored: Private<Consignment>) -> read Consignment? {
 // Someone else's goods get the same answer as a number that isn't in use.
 pub fn goods(db: State, caller: Caller, number: Int) -> Consignment {
   claim if succeeds { db.has_saved(number, result) }
-  claim succeeds
-    == (db.consignments.row(number) is some(row)
-      and (caller.role != :trader or row.owner == caller.id))
+  claim succeeds == (db.consignments.row(number) is some(row) and may_see(caller, row))
 
   missing = "There are no goods with that number for you to see."
   stored = db.consignments.get(number) else fail calls.not_found(missing)

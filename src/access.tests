@@ -1,5 +1,6 @@
 import calls { Seen }
 import server/access_test { Customer }
+import server/saved_state
 import server/scenarios { TestClient, anonymous }
 import server/two_worlds
 import ./account { joined, signed_in }
@@ -84,6 +85,12 @@ test "no other trader can tell that a consignment has left" with scenarios {
     guess = HoldVersion { number: checkout.number, index: 0, earlier_waits: 0, is_answered: false }
     _ = uma.post_call(Server.trader.answer(Seen.of(guess), "Done"))
   })
+}
+
+test "a visitor or a job isn't taken for the owner of goods that are on no account" {
+  unlinked = Consignment { details: maize, code: "1", arrived: 0, tariff: busia.tariff }
+  nobody = writer(saved_state.fake_tx("", Moment.epoch()))
+  expect open(nobody, Private("", unlinked)) is none
 }
 
 // Each role is refused every route but those that it lists, so a new one starts out refused.
