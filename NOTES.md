@@ -17,6 +17,12 @@ The brief leaves these open. Each is followed by what the app does today.
 6. **Does a trader's "I've done this" stop the bill?** Not by itself. If the officer then takes the
    hold over or lifts it, the wait is her office's from the day of the answer. If she asks again,
    those days stay the trader's.
+7. **What if the server's clock is set back past midnight?** The app follows it, so a hold that's
+   lifted meanwhile is dated early, and the office's later days can then be charged. Refusing every
+   change would trap goods after a fast clock was put right. Only a trader's answer is refused, until
+   the day on which they were asked.
+8. **May a trader who is given a role at the post handle their own goods?** Yes. The goods stay on
+   their account, and the history names them.
 
 ## Rules that always hold
 
@@ -43,7 +49,8 @@ The brief leaves these open. Each is followed by what the app does today.
 - Only the keeper and the goods' trader see a receipt's code. It changes when a keeper takes the
   goods off an account, and at no other time.
 - No entry is ever deleted, and no line of its history is ever changed.
-- Each change to an entry adds one line to its history, which says who made it, when, and what it was.
+- Each change to an entry adds one line to its history, which says who made it, when, and what
+  it was.
 - Once goods have left or been struck out, their entry never changes, so nobody pays twice.
 
 ### Who sees and does what

@@ -24,35 +24,75 @@ keeper and each country's officers under People. Their links are printed in plac
     stet prove    # proves the rules
 
 ## What's proved
-These hold for every mutation, and are also checked on every change (src/state.stet, src/rules.stet):
+**Every mutation** keeps these, and they're also checked on every change (src/state.stet,
+src/rules.stet, src/audit.stet):
 - Goods leave only when every hold is lifted. Only a keeper releases them, and the amount that's
-  recorded is that day's bill.
-- Only a country's own officers place, change or lift its holds, and only the goods' trader answers
-  one. No hold is removed, and a lifted one never changes.
-- A day that has gone by uncharged never becomes charged.
-- Only a keeper logs goods or corrects their details. Their tariff and arrival never change.
-- No entry is deleted, no line of history is changed, and a closed entry never changes.
+  recorded is that day's bill. Goods that have been held or cleared aren't struck out.
+- Only a country's own officers place, change or lift its holds. No hold is removed or renamed, and
+  a lifted one never changes.
+- A lifting, and the end of a wait, are dated on the day that they're marked. Only an office's wait
+  can begin on another day, which is that of the trader's answer, or a past one since the arrival.
+- Only the goods' trader answers a hold, while it's waiting on them. The answer is dated that day,
+  and stands until the office takes on the days since, or asks again.
+- Only a keeper logs goods or corrects their details. They're logged at the post's tariff, within
+  14 days of arriving, and their tariff and arrival never change.
+- A receipt's code changes only when a keeper takes the goods off an account.
+- Each change to an entry adds one line to its history, which says who made it, when, and what it
+  was. No line is changed, no entry is deleted, and a closed entry never changes.
+- Once goods are logged, no setting changes the currency or today's date.
 
-These hold for any list of holds (src/charges.stet):
+**It follows** that a day that has gone by uncharged never becomes charged, that a day that an
+office has taken stays its own, even today, and that only an officer's change alters which days are
+charged. A trader or a supervisor can't change an entry that isn't theirs (src/promises.stet).
+
+**For any list of holds** (src/charges.stet, src/standing.stet):
 - No day is charged if it's in the free period, or in a wait that's recorded against either office.
+- A day is only charged if it's in a wait on the trader, or both countries had lifted a hold before.
 - A bill is the rate, times the pallet spaces, times the charged days, each counted once.
+- The server says that goods in the shed can leave just when no hold is open.
 
-Consignments are stored privately. The two functions that can show one are proved to open it only
-for its own trader, for someone who works at the post, or for its receipt's code.
+**A fair request works** (src/gate.stet, src/officer.stet). A keeper who has today's bill and details
+isn't refused goods that have no open hold, and an officer isn't refused the lifting of her own
+country's open hold, if it's as she saw it. A hold that's placed or passed on is saved with the party
+and the first day that were asked for, or from an earlier answer that the office has accepted.
+
+**Privacy** (src/access.stet, src/privacy.stet, src/goods.stet):
+- Consignments are stored privately. The two functions that can show one open it only for its own
+  trader, for someone who works at the post, or for its receipt's code.
+- When a trader asks for an entry by its number, or tries to answer another's hold, neither the reply
+  nor the refusal depends on anyone else's entry.
+- What's worked out for a receipt's code doesn't depend on the history, or on any detail but the
+  goods and their spaces. It does show what was written on each hold, and who collected the goods.
+- An entry's sheet fills in its code only for a keeper and for the goods' trader.
+
+### Where the proofs stop
+- They take the caller and their role from the sign-in, and "today" from the server's clock and the
+  post's zone. They trust Stet's store.
+- They're about the changes that this build makes, and not about entries that were saved before.
+- They say nothing of a call that panics, which saves nothing, or of the page.
+
+## What's only checked as it runs
+A change that breaks one of these isn't saved:
+- Only a supervisor changes the post's settings, or someone else's name.
+- Goods that are taken off an account get a different code.
 
 ## What's only tested
-- That a fair request succeeds, and saves the party and the dates that were asked for.
-- Which day it is at the post, and which days count as the trader's. Bills are compared with a
-  separate day-by-day tally, on generated histories.
-- That no reply tells a trader about another's goods. The register's numbers run in order, so they
+- That the other fair requests succeed, and that the rules add up to the bills in NOTES.md. A clerk
+  who keeps a separate day-by-day tally is compared with the mutations, and with the server's bills
+  and ledger, on generated histories that have answers, back-dated waits and clearing
+  (src/tally.tests).
+- Which day it is at the post.
+- That no list or other reply tells a trader about another's goods, that a code gets nothing more
+  than the above, and that no other reply has a code. The register's numbers run in order, so they
   do show how many entries there are.
 - Accounts, roles, settings and mail, and all that the screens show, including the ledger's totals.
-- Old screens, people acting at once, lost replies and crashes.
+- Old screens, lost replies and crashes, and seven pairs of requests that race.
 
 ## Limits
 - Both countries have to trust the supervisors. One can give any role to any other account,
   including a second of their own, and can demote or disable another supervisor.
 - The app records what the keeper took, and doesn't move money. A release can't be undone.
+- The server's clock has to be right. What's marked while it's wrong keeps the wrong date.
 - The page is in English only.
 
 ## Stet's parts
