@@ -63,6 +63,8 @@ pub fn State.record(
   claim @follows_from(old self, tx, number)
   claim @saved(number) is some(now)
     and identical(now, Consignment { ..goods, history: now.history })
+    and now.history.size == goods.history.size + 1
+    and now.history[goods.history.size] == Entry { at: tx.now, by: tx.user_id, event }
 
   owner = copy (goods.details.account else "")
   goods.history.push(Entry { at: tx.now, by: tx.user_id, event })
