@@ -1,5 +1,6 @@
 // The traders' accounts, for the keeper to link goods to.
 import text_search
+import unicode
 import server/backend { User }
 import server/members { Member }
 import ./access
@@ -12,13 +13,18 @@ pub data Trader { id: Text, name: Text, label: Text }
 
 const most_matches = 8
 
+// The owner of a whole address comes first, since any number of others may have it in their label.
 export query matching(user: User, search: Text) -> List<Trader> {
   access.reader(user).check_keeper()
+  typed = unicode.trim(search)
+  owner = database.members().by_name(typed)
   var found = List<Trader>()
+  if owner is some(member) and is_trader(member) { found.push(Trader(member)) }
   for member in database.members().list().items {
     if found.size == most_matches { break }
+    if member.id == owner?.id or not is_trader(member) { continue }
     trader = Trader(member)
-    if is_trader(member) and text_search.contains(trader.label, search) { found.push(trader) }
+    if text_search.contains(trader.label, typed) { found.push(trader) }
   }
 
   found

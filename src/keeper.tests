@@ -64,6 +64,9 @@ test "the keeper's search finds only traders whose accounts are in use" {
     (_, (_, gone_id)) = (invited("anna", :first_officer), invited("annie", :trader))
     signed_in("admin").send(Server.people.set_disabled(gone_id, true))
     expect kofi.send(Server.directory.matching("ANN")).map(it => it.name) == ["ann"]
+    for (name, matches) in [("ann", 1), ("anna", 0), ("annie", 0)] {
+      expect kofi.send(Server.directory.matching("{name}@example.com")).size == matches
+    }
   })
 }
 
