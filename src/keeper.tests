@@ -1,4 +1,4 @@
-import test_tabs { css }
+import test_tabs { BrowserTab, css }
 import server/scenarios
 import ./account { signed_in }
 import ./goods
@@ -94,6 +94,23 @@ test "the keeper logs goods for a trader, once, even if the reply is lost" with 
       == ["Arrived: Mar 1, 2027", "Bound for: Uganda", "Vehicle: KDA 123X", "Trader: tia"]
     expect tia.send(Server.goods.sheet(1)).details.spaces == 4
     expect tia.send(Server.goods.sheet(2)) fails _
+  })
+}
+
+fn pick_account(tab: BrowserTab, name: Str) {
+  tab.type("Trader's account", name)
+  tab.click("{name}@example.com ({name})")
+}
+
+test "goods aren't logged under the name of an account that was picked by mistake" with test_tabs {
+  play(() => {
+    (tab, _, (uma, _)) = (open_shed().open_tab("/log"), new_trader("tia"), new_trader("uma"))
+    pick_account(tab, "tia")
+    tab.type("Goods", "Maize")
+    tab.type("Bound for", "Uganda")
+    pick_account(tab, "uma")
+    tab.click("Log these goods")
+    expect uma.send(Server.goods.sheet(1)).details.trader_name == "uma"
   })
 }
 
