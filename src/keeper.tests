@@ -114,6 +114,37 @@ test "goods aren't logged under the name of an account that was picked by mistak
   })
 }
 
+type NameStep = pick_tia | pick_uma | write_name | erase_name
+type NameSteps = List<NameStep> where it.size <= 6
+
+test "the trader's name follows the account, unless the keeper wrote it" (steps: NameSteps)
+    with test_tabs {
+  set_time_limit(2m)
+  play(() => {
+    (kofi, (_, tias), _) = (open_shed(), new_trader("tia"), new_trader("uma"))
+    for (address, saved_name) in [("/log", ""), ("/goods/{log_goods(kofi, tias)}/correct", "tia")] {
+      tab = kofi.open_tab(address)
+      var expected = Text(saved_name)
+      for step in steps {
+        match step {
+          :pick_tia | :pick_uma => {
+            name = if step is :pick_tia { "tia" } else { "uma" }
+            pick_account(tab, name)
+            if expected != "Okello" { expected = name }
+          }
+          :write_name | :erase_name => {
+            expected = if step is :write_name { "Okello" } else { "" }
+            tab.type("Trader's name", expected)
+          }
+        }
+
+        tab.focus("Phone")
+        expect tab.value("Trader's name") == expected
+      }
+    }
+  })
+}
+
 test "correcting the spaces changes the bill, and says so in the history" with test_tabs {
   play(() => {
     tab = busy_shed().kofi.open_tab("/goods/1")
