@@ -1,4 +1,5 @@
 // Where the keeper logs goods as they come in, and corrects their details.
+import calls
 import editing { Draft }
 import router
 import widgets/combobox
@@ -118,14 +119,22 @@ view DetailFields(
 
 view AccountField(edit draft: Draft<Details>, linked: Trader?) {
   var search = ""
+  var picked_name = linked?.name else ""
   live matches = Server.directory.matching(@search)
 
+  // A pick begins a new search, so `matches` may be none by the time that it's heard.
+  live offered = calls.keep_previous(@matches)
+
+  // The name follows the account, unless the keeper has written another.
   fn fill_in_name() {
     id = @draft.account.value() else return
-    picked = (@matches else return).first_where(trader => trader.id == id) else return
-    if @draft.trader_name.text().is_blank() and Name.of(picked.name) is some(name) {
+    picked = (@offered.value else return).first_where(trader => trader.id == id) else return
+    written = @draft.trader_name.text()
+    if (written.is_blank() or written == @picked_name) and Name.of(picked.name) is some(name) {
       @draft.trader_name.set(name)
     }
+
+    @picked_name = picked.name
   }
 
   <div on.change={fill_in_name()}>
