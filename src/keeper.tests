@@ -115,11 +115,10 @@ test "goods aren't logged under the name of an account that was picked by mistak
 }
 
 type NameStep = pick_tia | pick_uma | write_name | erase_name
-type NameSteps = List<NameStep> where it.size <= 6
 
-test "the trader's name follows the account, unless the keeper wrote it" (steps: NameSteps)
-    with test_tabs {
+test "the trader's name follows the account, unless the keeper wrote it" with test_tabs {
   set_time_limit(2m)
+  steps = [each(NameStep.all), each(NameStep.all), each(NameStep.all)]
   play(() => {
     (kofi, (_, tias), _) = (open_shed(), new_trader("tia"), new_trader("uma"))
     for (address, saved_name) in [("/log", ""), ("/goods/{log_goods(kofi, tias)}/correct", "tia")] {
