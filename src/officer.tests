@@ -129,6 +129,25 @@ test "an officer places a hold, takes it over from an earlier day, and lifts it"
   })
 }
 
+test "an officer who took a hold over from too late a day can date it back" with test_tabs {
+  play(() => {
+    (number, (kenya, _)) = (log_goods(open_shed()), officers())
+    place_hold(kenya, number, "Permit", :trader)
+    wait(6 * 24h)
+    taking_over = Waiting { party: :office, note: "It's with the lab." }
+    kenya.send(Server.officer.pass(Seen.of(hold_of(kenya, number, 0).version), taking_over))
+
+    tab = kenya.open_tab("/goods/{number}")
+    expect tab.texts(css(".amount")) == ["$30.00"]
+    tab.click("Date back: Permit")
+    tab.type("Waiting on us since", "2027-03-05")
+    tab.click("Save")
+    expect tab.texts(css(".amount")) == ["$10.00"]
+    expect tab.texts(css(".hold p"))
+      == ["Waiting on Kenya's office since Mar 5", "It's with the lab."]
+  })
+}
+
 test "an officer sees the neighbor's hold arrive, with no buttons on it" with test_tabs {
   play(() => {
     (number, (kenya, uganda)) = (log_goods(open_shed()), officers())
