@@ -1,12 +1,13 @@
 import test_tabs { css }
 import server/scenarios { becomes_true, wait }
 import ./account { signed_in }
+import ./goods
 import ./main { play }
 import ./people { invited }
 import ./roles { Role }
 import ./scenes {
-  clear_goods, hold_of, lift_hold, log_goods, maize, march, officers, open_shed, pass_hold,
-  place_hold, race,
+  answer_hold, clear_goods, hold_of, lift_hold, log_goods, maize, march, new_trader, officers,
+  open_shed, pass_hold, place_hold, race,
 }
 
 with scenarios
@@ -145,6 +146,35 @@ test "an officer who took a hold over from too late a day can date it back" with
     expect tab.texts(css(".amount")) == ["$10.00"]
     expect tab.texts(css(".hold p"))
       == ["Waiting on Kenya's office since Mar 5", "It's with the lab."]
+  })
+}
+
+type Stage = with_trader | answered | taken_over | with_office | handed_back
+
+test "wherever an open hold stands, the page lets its office own up to any day" with test_tabs {
+  play(() => {
+    (kofi, (kenya, uganda), (tia, tias)) = (open_shed(), officers(), new_trader("tia"))
+    number = log_goods(kofi, tias)
+    clear_goods(kenya, number)
+    clear_goods(uganda, number)
+    wait(5 * 24h)
+    stage = each(Stage.all)
+    party = if stage is :with_office | :handed_back { Party.office } else { :trader }
+    place_hold(kenya, number, "Permit", party)
+    wait(24h)
+    match stage {
+      :answered => answer_hold(tia, number, 2)
+      :taken_over => pass_hold(kenya, number, 2, :office)
+      :handed_back => pass_hold(kenya, number, 2, :trader)
+      :with_trader | :with_office => {}
+    }
+
+    // March 4 is the first day that isn't free, so it's all that's left to pay for.
+    tab = kenya.open_tab(each("/", "/goods/{number}"))
+    tab.click(css(".hold button:first-child"))
+    tab.type("Waiting on us since", "2027-03-05")
+    tab.click("Save")
+    expect tia.send(Server.goods.sheet(number)).standing.bill.days == 1
   })
 }
 
