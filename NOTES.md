@@ -70,7 +70,8 @@ Anyone can join, and is then a trader. Only a supervisor can give another role.
   the zone can only be changed at an hour when that wouldn't change the date.
 - Goods can be logged up to 14 days after they arrived, and never ahead.
 - Correcting the pallet spaces changes the price of every charged day, including past ones.
-- An office's wait can be dated back as far as the arrival. A trader's begins on the day it's marked.
+- An office's wait can be dated back as far as the arrival, for as long as the hold is open. A
+  trader's begins on the day it's marked.
 - Clearing goods counts that day as the office's.
 - A trader can answer once each time that they're asked.
 - Goods that have never been held are listed as "No holds yet", and aren't counted under "Can leave".

@@ -137,10 +137,14 @@ test "an officer who took a hold over from too late a day can date it back" with
     wait(6 * 24h)
     taking_over = Waiting { party: :office, note: "It's with the lab." }
     kenya.send(Server.officer.pass(Seen.of(hold_of(kenya, number, 0).version), taking_over))
+    wait(24h)
 
     tab = kenya.open_tab("/goods/{number}")
     expect tab.texts(css(".amount")) == ["$30.00"]
     tab.click("Date back: Permit")
+    tab.type("Waiting on us since", "2027-03-08")
+    tab.click("Save")
+    expect tab.count(css(".field-error")) == 1 and hold_of(kenya, number, 0).since == march(7)
     tab.type("Waiting on us since", "2027-03-05")
     tab.click("Save")
     expect tab.texts(css(".amount")) == ["$10.00"]

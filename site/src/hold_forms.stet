@@ -83,7 +83,8 @@ view PlaceDialog(me: Me, country: Country, number: Int, on.close) {
   </dialog.Dialog>
 }
 
-view WaitingFields(party: Party?, since: time.Date) {
+// `since` and `note` are what the fields begin with.
+view WaitingFields(party: Party?, since: time.Date, latest: time.Date? = none, note: Str = "") {
   if party is some(:office) {
     <Field
       label="Waiting on us since"
@@ -91,12 +92,13 @@ view WaitingFields(party: Party?, since: time.Date) {
       name="since"
       type="date"
       value="{since}"
+      max={latest.map(day => "{day}")}
       required
     />
   }
   <label>
     if party is some(:trader) { "What the trader should do" } else { "Note for the trader" }
-    <textarea name="note" rows="2"></textarea>
+    <textarea name="note" rows="2" value={note}></textarea>
   </label>
 }
 
@@ -127,7 +129,7 @@ pub view OfficerButtons(me: Me, hold: ShownHold) {
     <PassDialog
       hold={hold}
       party={party}
-      since={hold.answer?.date else me.today}
+      today={me.today}
       on.pass={await Server.officer.pass(@decision.seen, value)}
       on.close={@passing_to = none}
     />
@@ -138,11 +140,12 @@ pub view OfficerButtons(me: Me, hold: ShownHold) {
 table passing(from: Party, to: Party, is_answered: Bool) -> Str? {
   :trader | :office | _    => "Now with us"
   :trader | :trader | true => "Ask again"
+  :trader | :trader | _    => none
+  :office | :office | _    => "Date back"
   :office | :trader | _    => "Ask the trader"
-  _       | _       | _    => none
 }
 
-view PassDialog(hold: ShownHold, party: Party, since: time.Date, on.pass: Waiting, on.close) {
+view PassDialog(hold: ShownHold, party: Party, today: time.Date, on.pass: Waiting, on.close) {
   <dialog.Dialog aria-label="Change who is waited on" on.close={on.close()}>
     <form
       on.submit={
@@ -158,7 +161,11 @@ view PassDialog(hold: ShownHold, party: Party, since: time.Date, on.pass: Waitin
         <p>"{hold.subject}, on No. {hold.number}"</p>
       </hgroup>
       <input type="hidden" name="party" value={party.name}/>
-      <WaitingFields party={party} since={since}/>
+      if hold.waiting_on is :office and party is :office {
+        <WaitingFields party={party} since={hold.since} latest={hold.since} note={hold.note}/>
+      } else {
+        <WaitingFields party={party} since={hold.answer?.date else today}/>
+      }
       <DialogButtons accept="Save" on.cancel={on.close()}/>
     </form>
   </dialog.Dialog>
