@@ -98,3 +98,15 @@ test "a screen that's left open catches up after midnight" with test_tabs {
     expect tab.texts(css(".amount")) == ["$40.00"]
   })
 }
+
+test "goods that a country has yet to see aren't said to cost anything until collected"
+    with test_tabs {
+  play(() => {
+    (kofi, (kenya, _)) = (open_shed(), officers())
+    place_hold(kenya, log_goods(kofi), "Permit", :trader)
+    wait(4 * 24h)
+    lift_hold(kenya, 1, 0)
+    expect kofi.open_tab("/goods/1").texts(css(".verdict p"))
+      == ["Storage is $10.00 for today, and then stops while the goods wait to be seen by Uganda."]
+  })
+}
