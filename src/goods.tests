@@ -1,9 +1,11 @@
 import test_tabs { css }
-import server/scenarios { TestClient, wait }
+import server/scenarios { TestClient, move_clock, wait }
+import ./hold { Party }
 import ./main { play }
 import ./post { Post }
 import ./scenes {
-  busia, change_post, figures, lift_hold, log_goods, officers, open_shed, place_hold,
+  busia, change_post, clear_goods, figures, lift_hold, log_goods, officers, open_shed, pass_hold,
+  place_hold,
 }
 import ./tariff { Tariff }
 
@@ -108,5 +110,51 @@ test "goods that a country has yet to see aren't said to cost anything until col
     lift_hold(kenya, 1, 0)
     expect kofi.open_tab("/goods/1").texts(css(".verdict p"))
       == ["Storage is $10.00 for today, and then stops while the goods wait to be seen by Uganda."]
+  })
+}
+
+// What one office has done about some goods, past their free period.
+type Progress = unseen | waiting_on(Party) | lifted_today(Party) | handed_to_trader_today | cleared
+
+const all_progress: List<Progress> = [
+  :unseen, :waiting_on(:trader), :waiting_on(:office), :lifted_today(:trader),
+  :lifted_today(:office), :handed_to_trader_today, :cleared,
+]
+
+fn begin(progress: Progress, by: TestClient) {
+  match progress {
+    :unseen => {}
+    :waiting_on(party) | :lifted_today(party) => place_hold(by, 1, "Permit", party)
+    :handed_to_trader_today => place_hold(by, 1, "Permit", :office)
+    :cleared => clear_goods(by, 1)
+  }
+}
+
+fn finish(progress: Progress, by: TestClient, index: Int) {
+  if progress is :lifted_today(_) { lift_hold(by, 1, index) }
+  if progress is :handed_to_trader_today { pass_hold(by, 1, index, :trader) }
+}
+
+fn days_charged(viewer: TestClient) -> Int { viewer.send(Server.goods.sheet(1)).standing.bill.days }
+
+test "what the page says of storage is what the bill then does" with test_tabs {
+  play(() => {
+    (kofi, (kenya, uganda)) = (open_shed(), officers())
+    (first, second) = (each(all_progress), each(all_progress))
+    _ = log_goods(kofi)
+    begin(first, kenya)
+    begin(second, uganda)
+    move_clock(4 * 24h)
+    yesterday = days_charged(kofi)
+    move_clock(24h)
+    finish(first, kenya, 0)
+    finish(second, uganda, if first is :unseen { 0 } else { 1 })
+    (today, said) = (days_charged(kofi), kofi.open_tab("/goods/1").texts(css(".verdict p"))[0])
+    move_clock(24h)
+
+    expect said.contains("isn't charged") == (today == yesterday)
+    if today > yesterday {
+      expect said.contains("a day") == (days_charged(kofi) > today)
+    }
   })
 }
