@@ -66,13 +66,13 @@ fn detail(post: Post, standing: Standing) -> Text {
 fn about_today(post: Post, standing: Standing) -> Text {
   today = standing.days.last() else return ""
   daily = words.money(post, standing.daily_charge)
+  unseen_by = standing.unseen_by.map(country => words.country(post, country)).join(" or ")
   match today.kind {
     :free => about_free_days(standing.tariff.free_days - standing.days.size)
     :office => "Today isn't charged, since an office has been waited on."
-    :unexamined => {
-      countries = standing.unseen_by.map(country => words.country(post, country))
-      "Not yet seen by {countries.join(" or ")}, so today isn't charged."
-    }
+    :unexamined => "Not yet seen by {unseen_by}, so today isn't charged."
+    :trader if standing.status is :ready and not standing.unseen_by.is_empty() =>
+      "Storage is {daily} for today, and then stops while the goods wait to be seen by {unseen_by}."
     :trader | :uncollected if standing.status is :ready =>
       "Storage is {daily} a day until the goods are collected."
     :trader | :uncollected => "Storage is {daily} a day while only the trader is waited on."
