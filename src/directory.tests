@@ -1,9 +1,10 @@
-import server/scenarios
+import test_tabs
+import server/scenarios { TestClient }
 import ./account { signed_in }
-import ./consignment { Name }
+import ./consignment { Details, Name }
 import ./main { play }
 import ./people
-import ./scenes { open_shed }
+import ./scenes { log_goods, maize, open_shed }
 
 with scenarios
 
@@ -43,5 +44,23 @@ test "whoever else has joined, a trader is offered first for their own address" 
         expect kofi.send(Server.directory.matching(typed))[0].label.starts_with("{own} ")
       }
     }
+  })
+}
+
+// Ann hasn't accepted her invitation, and No. 1 is on her account. Returns the keeper and her id.
+fn goods_of_invited_trader() -> (TestClient, Text) {
+  kofi = open_shed()
+  add_trader("Ann", "ann@example.com")
+  id = copy kofi.send(Server.directory.matching("ann@example.com"))[0].id
+  _ = log_goods(kofi, Details { ..maize, account: id })
+  (kofi, id)
+}
+
+test "the keeper is told when goods are on an invitation that was withdrawn" with test_tabs {
+  play(() => {
+    (kofi, id) = goods_of_invited_trader()
+    signed_in("admin").send(Server.people.withdraw(id))
+    expect kofi.open_tab("/goods/1/correct").value("Trader's account")
+      == "An invitation that was withdrawn"
   })
 }
