@@ -2,6 +2,7 @@ import test_tabs
 import server/scenarios { TestClient }
 import ./account { signed_in }
 import ./consignment { Details, Name }
+import ./goods
 import ./main { play }
 import ./people
 import ./scenes { log_goods, maize, open_shed }
@@ -62,5 +63,26 @@ test "the keeper is told when goods are on an invitation that was withdrawn" wit
     signed_in("admin").send(Server.people.withdraw(id))
     expect kofi.open_tab("/goods/1/correct").value("Trader's account")
       == "An invitation that was withdrawn"
+  })
+}
+
+type Fate = kept | withdrawn | disabled | promoted
+
+test "whatever becomes of an account, the keeper's form names it in words" with test_tabs {
+  play(() => {
+    ((kofi, id), supervisor) = (goods_of_invited_trader(), signed_in("admin"))
+    match each(Fate.all) {
+      :kept => {}
+      :withdrawn => supervisor.send(Server.people.withdraw(id))
+      :disabled => supervisor.send(Server.people.set_disabled(id, true))
+      :promoted => supervisor.send(Server.people.set_role(id, :keeper))
+    }
+
+    tab = kofi.open_tab("/goods/1/correct")
+    shown = tab.value("Trader's account")
+    expect not shown.is_blank() and not shown.contains(id)
+    tab.type("Pallet spaces", "2")
+    tab.click("Save")
+    expect kofi.send(Server.goods.sheet(1)).details == Details { ..maize, spaces: 2, account: id }
   })
 }
