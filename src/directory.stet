@@ -32,7 +32,11 @@ export query matching(user: User, search: Text) -> List<Trader> {
 
 export query linked_to(user: User, number: Int) -> Trader? {
   goods = access.goods_for_keeper(database.state(), access.reader(user), number)
-  Trader(try database.members().get(try goods.details.account))
+  id = try goods.details.account
+  if database.members().get(id) is some(member) { return Trader(member) }
+
+  // No other account is ever removed.
+  Trader { id, name: "", label: "An invitation that was withdrawn" }
 }
 
 pub fn is_trader(member: Member) -> Bool {
