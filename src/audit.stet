@@ -28,14 +28,22 @@ fn has_happened(event: Event, was: Consignment, now: Consignment) -> Bool {
       was.holds.get(turn.index) is some(hold) and has_begun(turn, now, hold.earlier.size + 1)
     :answered(index, text) => was.holds.get(index) is some(Hold { answer: none, .. })
       and now.holds.get(index)?.answer?.text == text
-    :lifted(index) => was.holds.get(index) is some(Hold { lifted_on: none, .. })
-      and now.holds.get(index)?.lifted_on is not none
+    :lifted(index) => was.holds.get(index) is some(open)
+      and now.holds.get(index) is some(lifted)
+      and is_only_lifted(open, lifted)
     :cleared(country) => now.holds.get(was.holds.size) is some(hold)
       and hold.country == country
       and hold.waiting_on is :office
-      and hold.lifted_on is not none
+      and hold.lifted_on == hold.since
     :closed(way) => was.exit is none and now.exit?.way == way
   }
+}
+
+// The line has no date, so the office can take on no days but those since an answer.
+fn is_only_lifted(was: Hold, now: Hold) -> Bool {
+  if was.lifted_on is not none or now.lifted_on is none { return false }
+  if was.answer is some(given) { return now.since == given.day }
+  now == Hold { ..was, lifted_on: now.lifted_on }
 }
 
 fn has_begun(turn: Turn, now: Consignment, earlier_waits: Int) -> Bool {

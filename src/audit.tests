@@ -1,4 +1,5 @@
 import ./consignment { Details, Entry, Exit }
+import ./days { Day }
 import ./hold { Answer }
 import ./scenes { busia, maize }
 import ./tariff { Bill }
@@ -103,4 +104,25 @@ test "a clearing is the office's day, and a passing begins a new wait" {
   expect not accepts(:passed(Turn { index: 0, party: :trader, since: 0, note: "" }), now)
   now.holds.push(Hold { ..permit, since: today, lifted_on: today })
   expect not accepts(:cleared(:first), now)
+}
+
+// Neither line has a date, so a reader takes it that no earlier day changed hands.
+test "a lifting or a clearing can't quietly give the office earlier days" (since: Day) {
+  var lifted = copy held, cleared = copy held
+  lifted.holds[0].pass_to(:office, since, today)
+  lifted.holds[0].lifted_on = today
+  expect not accepts(:lifted(0), lifted)
+
+  cleared.holds.push(Hold { ..permit, waiting_on: :office, since, lifted_on: today })
+  expect accepts(:cleared(:first), cleared) == (since == today)
+}
+
+test "lifting an answered hold gives the office the days since the answer, and no more" {
+  var answered = copy held
+  answered.holds[0].answer = Answer { text: "Done", day: 5 }
+  since = each(0..=today)
+  var lifted = copy answered
+  lifted.holds[0].pass_to(:office, since, today)
+  lifted.holds[0].lifted_on = today
+  expect describes(:lifted(0), answered, lifted) == (since == 5)
 }
