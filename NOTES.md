@@ -7,7 +7,10 @@ The brief leaves these open. Each is followed by what the app does today.
    any part of a day was spent waiting on either office, the whole day is free of charge.
 2. **Whose delay is a day with no open hold?** Until both countries have held or cleared the goods,
    they're waiting for an office to look at them, so it isn't charged. Once both are done, leaving
-   them in the shed is the trader's delay, and is charged from the next day.
+   them in the shed is the trader's delay, and is charged from the next day. A day with a hold on
+   the trader is charged even if the other country has yet to look, or if the hold was only placed
+   at 23:00 on goods that had waited all day to be seen. The alternative is to count those days as
+   an office's too.
 3. **May goods leave if a country has never looked at them?** Yes, since no hold is in the way. The
    keeper is first told which country that is.
 4. **Does waiting on an office use up the free period?** Yes. The free period is a number of
@@ -16,13 +19,30 @@ The brief leaves these open. Each is followed by what the app does today.
    can date her office's wait back to cover them.
 6. **Does a trader's "I've done this" stop the bill?** Not by itself. If the officer then takes the
    hold over or lifts it, the wait is her office's from the day of the answer. If she asks again,
-   those days stay the trader's.
+   those days stay the trader's, however long she took to read the answer, and even if she lifts
+   the hold a minute later. The alternative is to give the office those days either way, which would
+   let a trader stop the bill with a false answer.
 7. **What if the server's clock is set back past midnight?** The app follows it, so a hold that's
-   lifted meanwhile is dated early, and the office's later days can then be charged. Refusing every
-   change would trap goods after a fast clock was put right. Only a trader's answer is refused, until
-   the day on which they were asked.
+   lifted meanwhile is dated early, even before it was placed, and the office's later days can then
+   be charged. Goods that are released meanwhile pay only up to the early date. Only a trader's
+   answer is refused, until the day on which they were asked. The alternative is to refuse any change
+   that's dated before an entry's last one, which would trap goods after a fast clock was put right.
 8. **May a trader who is given a role at the post handle their own goods?** Yes. The goods stay on
-   their account, and the history names them.
+   their account, and the history names them. So one who is made an officer can lift her country's
+   holds on them and wipe their bill. The alternative is to require a colleague.
+9. **Does a clearance still stand if the keeper then corrects the goods?** Yes. Goods that were
+   cleared as 4 spaces of maize can become 40 of anything, for another trader, and leave. That shows
+   in the history, and on neither office's desk. The alternative is to have the offices look again.
+10. **What happens to a hold when goods are moved to another account?** Nothing. The new trader
+    isn't mailed about it. An answer from the old account stands, with its author's name in the
+    history, so the new trader can't answer until the officer asks again, and is charged meanwhile.
+    The alternative is to drop the answer and mail the new trader.
+11. **May one office take over days that the other was waiting on the trader for?** Yes. Any one
+    officer can clear a whole bill, by dating a wait of her own back to the arrival. The history and
+    the ledger show it. The alternative is a limit, or a second signature.
+12. **May the countries be renamed once goods are logged?** Yes, and every entry then shows the new
+    names, so swapping the two makes Kenya's past holds read as Uganda's. The alternative is to fix
+    the names as the currency is, which would also stop a misspelling from being put right.
 
 ## Rules that always hold
 
@@ -32,6 +52,7 @@ The brief leaves these open. Each is followed by what the app does today.
 - A hold is never removed or renamed, and one that has been lifted stays lifted.
 - A lifting, and the end of a wait, are dated on the day that they're marked. No wait is forgotten
   or dated ahead.
+- A lifting gives the office no earlier days but those since a trader's answer, and a clearing none.
 - A trader's answer is dated on the day that it's given, which is never before they were asked. It
   stands until the office takes on the days since, or asks again.
 
@@ -69,6 +90,8 @@ Anyone can join, and is then a trader. Only a supervisor can give another role.
 - A day ends at midnight in the post's time zone. Once goods are logged, the currency is fixed, and
   the zone can only be changed at an hour when that wouldn't change the date.
 - Goods can be logged up to 14 days after they arrived, and never ahead.
+- The keeper's search shows up to eight traders, and a whole address puts its owner first. Picking
+  one fills in the trader's name, unless the keeper has written another.
 - Correcting the pallet spaces changes the price of every charged day, including past ones.
 - An office's wait can be dated back as far as the arrival, for as long as the hold is open. A
   trader's begins on the day it's marked.

@@ -32,6 +32,7 @@ src/rules.stet, src/audit.stet):
   a lifted one never changes.
 - A lifting, and the end of a wait, are dated on the day that they're marked. Only an office's wait
   can begin on another day, which is that of the trader's answer, or a past one since the arrival.
+  Lifting a hold gives the office no earlier days but those since an answer, and clearing gives none.
 - Only the goods' trader answers a hold, while it's waiting on them. The answer is dated that day,
   and stands until the office takes on the days since, or asks again.
 - Only a keeper logs goods or corrects their details. They're logged at the post's tariff, within
@@ -67,7 +68,11 @@ and the first day that were asked for, or from an earlier answer that the office
 
 ### Where the proofs stop
 - They take the caller and their role from the sign-in, and "today" from the server's clock and the
-  post's zone. They trust Stet's store.
+  post's zone. If that clock is set back, an office's day can come to be charged. They trust Stet's
+  store.
+- They know only the waits that officers have marked. The time that an office takes to read an
+  answer is charged if it then asks again.
+- They're about the history as it's saved. It's shown with the post's present names and time zone.
 - They're about the changes that this build makes, and not about entries that were saved before.
 - They say nothing of a call that panics, which saves nothing, or of the page.
 
@@ -85,7 +90,8 @@ A change that breaks one of these isn't saved:
 - That no list or other reply tells a trader about another's goods, that a code gets nothing more
   than the above, and that no other reply has a code. The register's numbers run in order, so they
   do show how many entries there are.
-- Accounts, roles, settings and mail, and all that the screens show, including the ledger's totals.
+- Accounts, the keeper's search of them, roles, settings and mail, and all that the screens show,
+  including the ledger's totals.
 - Old screens, lost replies and crashes, and seven pairs of requests that race.
 
 ## Limits
