@@ -3,30 +3,11 @@
 ## Open questions
 The brief leaves these open. Each is followed by what the app does today.
 
-1. **Is a day charged if one hold waits on the trader while another waits on an office?** No. If
-   any part of a day was spent waiting on either office, the whole day is free of charge.
-2. **Whose delay is a day with no open hold?** Until both countries have held or cleared the goods,
-   they're waiting for an office to look at them, so it isn't charged. Once both are done, leaving
-   them in the shed is the trader's delay, and is charged from the next day. A day with a hold on
-   the trader is charged even if the other country has yet to look, or if the hold was only placed
-   at 23:00 on goods that had waited all day to be seen. The alternative is to count those days as
-   an office's too.
-3. **May goods leave if a country has never looked at them?** Yes, since no hold is in the way. The
-   keeper is first told which country that is.
-4. **Does waiting on an office use up the free period?** Yes. The free period is a number of
-   calendar days, and the day of arrival is the first.
-5. **Are weekends and holidays charged?** Like any other day. If an office was shut, its officer
-   can date her office's wait back to cover them.
 6. **Does a trader's "I've done this" stop the bill?** Not by itself. If the officer then takes the
    hold over or lifts it, the wait is her office's from the day of the answer. If she asks again,
    those days stay the trader's, however long she took to read the answer, and even if she lifts
    the hold a minute later. The alternative is to give the office those days either way, which would
    let a trader stop the bill with a false answer.
-7. **What if the server's clock is set back past midnight?** The app follows it, so a hold that's
-   lifted meanwhile is dated early, even before it was placed, and the office's later days can then
-   be charged. Goods that are released meanwhile pay only up to the early date. Only a trader's
-   answer is refused, until the day on which they were asked. The alternative is to refuse any change
-   that's dated before an entry's last one, which would trap goods after a fast clock was put right.
 8. **May a trader who is given a role at the post handle their own goods?** Yes. The goods stay on
    their account, and the history names them. So one who is made an officer can lift her country's
    holds on them and wipe their bill. The alternative is to require a colleague.
@@ -37,12 +18,6 @@ The brief leaves these open. Each is followed by what the app does today.
     isn't mailed about it. An answer from the old account stands, with its author's name in the
     history, so the new trader can't answer until the officer asks again, and is charged meanwhile.
     The alternative is to drop the answer and mail the new trader.
-11. **May one office take over days that the other was waiting on the trader for?** Yes. Any one
-    officer can clear a whole bill, by dating a wait of her own back to the arrival. The history and
-    the ledger show it. The alternative is a limit, or a second signature.
-12. **May the countries be renamed once goods are logged?** Yes, and every entry then shows the new
-    names, so swapping the two makes Kenya's past holds read as Uganda's. The alternative is to fix
-    the names as the currency is, which would also stop a misspelling from being put right.
 
 ## Rules that always hold
 
@@ -58,7 +33,8 @@ The brief leaves these open. Each is followed by what the app does today.
 
 ### Charges
 - A day in the free period is never charged.
-- A day spent waiting on either office is never charged.
+- A day spent waiting on either office is never charged, even if that was for only part of it, and
+  even if another hold was waiting on the trader.
 - However many holds overlap, no day is counted twice.
 - Nothing that an officer does today adds a charge for an earlier day.
 - Goods keep the tariff and the arrival date that they were logged with.
@@ -89,12 +65,25 @@ Anyone can join, and is then a trader. Only a supervisor can give another role.
 - Goods can't be logged until a supervisor has saved the settings.
 - A day ends at midnight in the post's time zone. Once goods are logged, the currency is fixed, and
   the zone can only be changed at an hour when that wouldn't change the date.
+- If the server's clock is set back, the app follows it. Only a trader's answer is refused, until the
+  day on which they were asked.
+- The countries can be renamed at any time, and every entry then shows the new names.
 - Goods can be logged up to 14 days after they arrived, and never ahead.
+- The free period is a number of calendar days, and the day of arrival is the first. Waiting on an
+  office uses it up too.
+- Weekends and holidays are charged like any other day. If an office was shut, its officer can date
+  her office's wait back to cover them.
+- A day with a hold on the trader is charged even if the other country has yet to look, and however
+  late in the day the hold was placed.
+- A day with no open hold isn't charged until both countries have held or cleared the goods. Once
+  both are done, leaving the goods in the shed is charged from the next day.
+- Goods that a country has never looked at may leave. The keeper is first told which country that is.
 - The keeper's search shows up to eight traders, and a whole address puts its owner first. Picking
   one fills in the trader's name, unless the keeper has written another.
 - Correcting the pallet spaces changes the price of every charged day, including past ones.
-- An office's wait can be dated back as far as the arrival, for as long as the hold is open. A
-  trader's begins on the day it's marked.
+- An office's wait can be dated back as far as the arrival, for as long as the hold is open, even
+  over days that the other country was waiting on the trader for. A trader's begins on the day it's
+  marked.
 - Clearing goods counts that day as the office's.
 - A trader can answer once each time that they're asked.
 - Goods that have never been held are listed as "No holds yet", and aren't counted under "Can leave".

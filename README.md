@@ -98,7 +98,13 @@ A change that breaks one of these isn't saved:
 - Both countries have to trust the supervisors. One can give any role to any other account,
   including a second of their own, and can demote or disable another supervisor.
 - The app records what the keeper took, and doesn't move money. A release can't be undone.
-- The server's clock has to be right. What's marked while it's wrong keeps the wrong date.
+- Any one officer can clear a whole bill, by dating a wait of her own back to the arrival. That needs
+  no second signature. The history and the ledger show it.
+- The server's clock has to be right. What's marked while it's wrong keeps the wrong date. If it's set
+  back past midnight, a hold can be lifted before it was placed, an office's later days can come to
+  be charged, and goods that are released pay only up to the early date.
+- Renaming a country relabels every past entry, so swapping the two names makes one country's holds
+  read as the other's.
 - The page is in English only.
 
 ## Stet's parts
