@@ -1,12 +1,14 @@
 import test_tabs { css }
 import server/scenarios { TestClient, move_clock, wait }
 import ./goods
+import ./ledger
 import ./main { play }
 import ./officer { Waiting }
 import ./scenes {
   answer_hold, hold_of, lift_hold, log_goods, officers, open_shed, pass_hold, place_hold,
-  new_trader, race,
+  new_trader, race, clear_goods, release_goods,
 }
+import ./tariff { Money }
 
 with scenarios
 
@@ -104,5 +106,80 @@ test "an officer asks again, the days stay charged, and the trader answers afres
     tab.click("Send")
     expect tab.texts(css(".answer")) == ["The trader answered on Mar 8: Renewed it."]
     expect tab.count(css("main button")) == 0
+  })
+}
+
+// ## While an answer is unread
+
+data Cast { kofi: TestClient, kenya: TestClient, uma: TestClient }
+
+// On March 1 Kenya asks Uma for a permit, and Uganda clears her maize or asks for duty. It ends on
+// the 5th, when she has answered Kenya.
+fn answered_on_march_5(uganda_asks_too: Bool = false) -> Cast {
+  (kofi, (kenya, uganda), (uma, umas)) = (open_shed(), officers(), new_trader("uma"))
+  place_hold(kenya, log_goods(kofi, umas), "Permit", :trader)
+  if uganda_asks_too { place_hold(uganda, 1, "Duty", :trader) } else { clear_goods(uganda, 1) }
+  move_clock(4 * 24h)
+  answer_hold(uma, 1, 0)
+  Cast { kofi, kenya, uma }
+}
+
+fn owed(viewer: TestClient) -> Money { viewer.send(Server.goods.sheet(1)).standing.bill.amount }
+
+fn charged_dates(viewer: TestClient) -> List<Int> {
+  days = viewer.send(Server.goods.sheet(1)).standing.days
+  days.filter(day => day.is_charged).map(day => day.date.day)
+}
+
+// Returns what was paid, and the days that the ledger gives to Kenya's office.
+fn lift_and_release(cast: Cast) -> (Money, Int) {
+  lift_hold(cast.kenya, 1, 0)
+  release_goods(cast.kofi, 1)
+  closed = copy cast.kofi.send(Server.ledger.between(none, none)).entries[0]
+  (closed.paid.amount, closed.first_office_days)
+}
+
+test "an office that leaves an answer unread and then asks again keeps the days between"
+    with test_tabs {
+  play(() => {
+    cast = answered_on_march_5()
+    expect owed(cast.uma) == 20.00
+    move_clock(10 * 24h)
+    expect owed(cast.uma) == 20.00
+    expect cast.uma.open_tab("/").is_visible("Held: waiting on Kenya's office")
+
+    pass_hold(cast.kenya, 1, 0, :trader)
+    expect owed(cast.uma) == 30.00 and charged_dates(cast.uma) == [4, 5, 15]
+    expect lift_and_release(cast) == (30.00, 9)
+  })
+}
+
+test "an office that lifts an answered hold takes the answer's own day too" {
+  play(() => {
+    cast = answered_on_march_5()
+    move_clock(10 * 24h)
+    expect lift_and_release(cast) == (10.00, 11)
+  })
+}
+
+test "a false answer gains nothing from an office that reads it by the next day" {
+  play(() => {
+    Cast { kenya, uma, .. } = answered_on_march_5()
+    move_clock(24h)
+    pass_hold(kenya, 1, 0, :trader)
+    answer_hold(uma, 1, 0)
+    move_clock(24h)
+    expect owed(uma) == 30.00
+    pass_hold(kenya, 1, 0, :trader)
+    expect owed(uma) == 40.00
+  })
+}
+
+test "an unread answer frees its days even while the other country waits on the trader" {
+  play(() => {
+    Cast { kenya, uma, .. } = answered_on_march_5(uganda_asks_too: true)
+    move_clock(4 * 24h)
+    pass_hold(kenya, 1, 0, :trader)
+    expect owed(uma) == 30.00 and charged_dates(uma) == [4, 5, 9]
   })
 }
