@@ -39,6 +39,12 @@ pub fn kind_of(goods: Consignment, day: Int) -> DayKind {
     }
   }
 
+  claim every hold in goods.holds {
+    if hold.answer is some(unread) and unread.day < day and hold.lifted_on is none {
+      not result.is_charged
+    }
+  }
+
   // Nor does anyone pay for a day unless they had been asked for something, or both countries had
   // lifted a hold before it.
   spec had_been_asked = any hold in goods.holds {

@@ -86,7 +86,7 @@ pub fn Clerk.note(edit self, act: Act) {
     :answer(slot) => @tags[slot].answered = @today()
     :lift(slot) => {
       @accept_answer(slot)
-      @tags[slot].waiting_on = none
+      @tags[slot] = Tag { country: @tags[slot].country, waiting_on: none }
     }
     :clear(country) => {
       @tags.push(Tag { country, waiting_on: none })
@@ -99,24 +99,39 @@ pub fn Clerk.note(edit self, act: Act) {
 
 pub fn Clerk.begin_day(edit self) {
   if @is_closed { return }
+  @slate = @slate_at_midnight()
   is_left_lying = @has_looked(:first) and @has_looked(:second) and @all_are_lifted()
   @slate.push(Line { is_traders: is_left_lying })
   for tag in copy @tags {
-    if tag.waiting_on is some(party) { @chalk(tag.country, party, @today()) }
+    if tag.waiting_on is some(party) and tag.answered is none {
+      @chalk(tag.country, party, @today())
+    }
   }
+}
+
+// The slate if nothing else happens today. An earlier day's answer that's still unread by then makes
+// the day that office's.
+fn Clerk.slate_at_midnight(self) -> List<Line> {
+  var slate = copy @slate
+  for tag in @tags {
+    if tag.answered is some(day) and day < @today() { slate[@today()].offices.add(tag.country) }
+  }
+
+  slate
 }
 
 // Whether each day in the shed is charged.
 pub fn Clerk.charged(self) -> List<Bool> {
+  slate = @slate_at_midnight()
   List.filled_by(
-    @slate.size,
-    day => day >= @free_days and @slate[day].is_traders and @slate[day].offices.is_empty(),
+    slate.size,
+    day => day >= @free_days and slate[day].is_traders and slate[day].offices.is_empty(),
   )
 }
 
 // How many days that office took, after the free ones.
 pub fn Clerk.office_days(self, country: Country) -> Int {
-  @slate[min(@free_days, @slate.size)..].count(line => line.offices.has(country))
+  @slate_at_midnight()[min(@free_days, @slate.size)..].count(line => line.offices.has(country))
 }
 
 fn Clerk.chalk(edit self, country: Country, party: Party, from: Int) {

@@ -1,11 +1,12 @@
 import test_tabs { css }
 import server/scenarios { TestClient, move_clock, wait }
+import ./account { signed_in }
 import ./hold { Party }
 import ./main { play }
 import ./post { Post }
 import ./scenes {
   busia, change_post, clear_goods, figures, lift_hold, log_goods, officers, open_shed, pass_hold,
-  place_hold,
+  place_hold, answer_hold, column, new_trader,
 }
 import ./tariff { Tariff }
 
@@ -114,23 +115,34 @@ test "goods that a country has yet to see aren't said to cost anything until col
 }
 
 // What one office has done about some goods, past their free period.
-type Progress = unseen | waiting_on(Party) | lifted_today(Party) | handed_to_trader_today | cleared
+type Progress =
+  | unseen
+  | waiting_on(Party)
+  | answered_earlier
+  | answered_today
+  | lifted_today(Party)
+  | handed_to_trader_today
+  | cleared
 
 const all_progress: List<Progress> = [
-  :unseen, :waiting_on(:trader), :waiting_on(:office), :lifted_today(:trader),
-  :lifted_today(:office), :handed_to_trader_today, :cleared,
+  :unseen, :waiting_on(:trader), :waiting_on(:office), :answered_earlier, :answered_today,
+  :lifted_today(:trader), :lifted_today(:office), :handed_to_trader_today, :cleared,
 ]
 
-fn begin(progress: Progress, by: TestClient) {
+fn begin(progress: Progress, by: TestClient, owner: TestClient, index: Int) {
   match progress {
     :unseen => {}
     :waiting_on(party) | :lifted_today(party) => place_hold(by, 1, "Permit", party)
+    :answered_earlier | :answered_today => place_hold(by, 1, "Permit", :trader)
     :handed_to_trader_today => place_hold(by, 1, "Permit", :office)
     :cleared => clear_goods(by, 1)
   }
+
+  if progress is :answered_earlier { answer_hold(owner, 1, index) }
 }
 
-fn finish(progress: Progress, by: TestClient, index: Int) {
+fn finish(progress: Progress, by: TestClient, owner: TestClient, index: Int) {
+  if progress is :answered_today { answer_hold(owner, 1, index) }
   if progress is :lifted_today(_) { lift_hold(by, 1, index) }
   if progress is :handed_to_trader_today { pass_hold(by, 1, index, :trader) }
 }
@@ -138,17 +150,19 @@ fn finish(progress: Progress, by: TestClient, index: Int) {
 fn days_charged(viewer: TestClient) -> Int { viewer.send(Server.goods.sheet(1)).standing.bill.days }
 
 test "what the page says of storage is what the bill then does" with test_tabs {
+  set_time_limit(2m)
   play(() => {
-    (kofi, (kenya, uganda)) = (open_shed(), officers())
+    (kofi, (kenya, uganda), (tia, tias)) = (open_shed(), officers(), new_trader("tia"))
     (first, second) = (each(all_progress), each(all_progress))
-    _ = log_goods(kofi)
-    begin(first, kenya)
-    begin(second, uganda)
+    second_index = if first is :unseen { 0 } else { 1 }
+    _ = log_goods(kofi, tias)
+    begin(first, kenya, tia, 0)
+    begin(second, uganda, tia, second_index)
     move_clock(4 * 24h)
     yesterday = days_charged(kofi)
     move_clock(24h)
-    finish(first, kenya, 0)
-    finish(second, uganda, if first is :unseen { 0 } else { 1 })
+    finish(first, kenya, tia, 0)
+    finish(second, uganda, tia, second_index)
     (today, said) = (days_charged(kofi), kofi.open_tab("/goods/1").texts(css(".verdict p"))[0])
     move_clock(24h)
 
@@ -156,5 +170,38 @@ test "what the page says of storage is what the bill then does" with test_tabs {
     if today > yesterday {
       expect said.contains("a day") == (days_charged(kofi) > today)
     }
+  })
+}
+
+test "every screen says that an answered hold is with its office" with test_tabs {
+  play(() => {
+    (kofi, (kenya, _), (tia, tias)) = (open_shed(), officers(), new_trader("tia"))
+    place_hold(kenya, log_goods(kofi, tias), "Permit", :trader)
+    move_clock(4 * 24h)
+    answer_hold(tia, 1, 0)
+    unread_for = each(0, 2)
+    move_clock(24h * unread_for)
+
+    code = tia.send(Server.goods.sheet(1)).code else panic("the trader sees the code")
+    for (name, address) in [("tia", "/"), ("tia", "/goods/1"), ("kofi", "/track#{code}")] {
+      tab = signed_in(name).open_tab(address)
+      expect tab.texts(css(".verdict strong, .hold.on-office .hold-state"))
+        == ["Held: waiting on Kenya's office", "Waiting on Kenya's office to read the answer"]
+    }
+
+    desk = kenya.open_tab("/")
+    expect desk.texts(css("#answered .hold-state"))
+      == ["Waiting on Kenya's office to read the answer"]
+    expect desk.texts(css(".hold button")) == ["Now with us", "Ask again", "Lift"]
+
+    shed = kofi.open_tab("/")
+    expect column(shed, 3) + column(shed, 4) + column(shed, 8)
+      == ["Waiting on office", "Office", "$20.00"]
+    expect figures(shed, ".stats").has("Waiting on an office: 1")
+
+    chart = kofi.open_tab("/goods/1")
+    expect chart.count(css(".bar.day-trader")) == 5
+    expect chart.count(css(".bar.day-office")) == unread_for
+    expect chart.count(css(".tile.day-office")) == unread_for
   })
 }

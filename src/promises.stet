@@ -39,6 +39,23 @@ pub proof fn an_office_keeps_its_days(
   }
 }
 
+// Whatever is done next, a whole day on which an answer lay unread is that office's.
+pub proof fn an_unread_answer_costs_nothing(
+  was: Consignment,
+  now: Consignment,
+  role: Role,
+  by: Str,
+  today: Day,
+  day: Day,
+) {
+  require is_fair(was, now, role, by, today), day < today
+  claim every i in 0..was.holds.size {
+    if was.holds[i].answer is some(unread) and unread.day < day and was.holds[i].lifted_on is none {
+      now.holds[i].waited_on(:office, day) and not kind_of(now, day).is_charged
+    }
+  }
+}
+
 pub proof fn only_officers_move_a_day(
   was: Consignment,
   now: Consignment,
