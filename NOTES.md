@@ -3,11 +3,6 @@
 ## Open questions
 The brief leaves these open. Each is followed by what the app does today.
 
-6. **Does a trader's "I've done this" stop the bill?** Not by itself. If the officer then takes the
-   hold over or lifts it, the wait is her office's from the day of the answer. If she asks again,
-   those days stay the trader's, however long she took to read the answer, and even if she lifts
-   the hold a minute later. The alternative is to give the office those days either way, which would
-   let a trader stop the bill with a false answer.
 8. **May a trader who is given a role at the post handle their own goods?** Yes. The goods stay on
    their account, and the history names them. So one who is made an officer can lift her country's
    holds on them and wipe their bill. The alternative is to require a colleague.
@@ -25,8 +20,8 @@ The brief leaves these open. Each is followed by what the app does today.
 - Goods leave only when every hold is lifted.
 - An officer can place, change and lift only her own country's holds, and nobody else can.
 - A hold is never removed or renamed, and one that has been lifted stays lifted.
-- A lifting, and the end of a wait, are dated on the day that they're marked. No wait is forgotten
-  or dated ahead.
+- A lifting, and the end of a wait, are dated on the day that they're marked, and an answer marks the
+  end of a wait on the trader. No wait is forgotten or dated ahead.
 - A lifting gives the office no earlier days but those since a trader's answer, and a clearing none.
 - A trader's answer is dated on the day that it's given, which is never before they were asked. It
   stands until the office takes on the days since, or asks again.
@@ -35,6 +30,8 @@ The brief leaves these open. Each is followed by what the app does today.
 - A day in the free period is never charged.
 - A day spent waiting on either office is never charged, even if that was for only part of it, and
   even if another hold was waiting on the trader.
+- A whole day on which an answer lay unread is never charged, whatever the office does next. An
+  answer by itself never frees its own day or an earlier one.
 - However many holds overlap, no day is counted twice.
 - Nothing that an officer does today adds a charge for an earlier day.
 - Goods keep the tariff and the arrival date that they were logged with.
@@ -86,6 +83,13 @@ Anyone can join, and is then a trader. Only a supervisor can give another role.
   marked.
 - Clearing goods counts that day as the office's.
 - A trader can answer once each time that they're asked.
+- While an answer is unread, every screen says that the office is waited on, and each day after the
+  answer's own is that office's, today included.
+- If the officer asks again, the answer's day and the day of asking are the trader's, and the whole
+  days between stay the office's. If she lifts the hold or takes it over, the wait is her office's
+  from the answer's own day.
+- Where an officer asked again before unread answers stopped the bill, the days between stay the
+  trader's.
 - Goods that have never been held are listed as "No holds yet", and aren't counted under "Can leave".
 - A trader with an account is mailed when a hold begins to wait on them, and when both countries
   are done.

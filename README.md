@@ -30,8 +30,9 @@ src/rules.stet, src/audit.stet):
   recorded is that day's bill. Goods that have been held or cleared aren't struck out.
 - Only a country's own officers place, change or lift its holds. No hold is removed or renamed, and
   a lifted one never changes.
-- A lifting, and the end of a wait, are dated on the day that they're marked. Only an office's wait
-  can begin on another day, which is that of the trader's answer, or a past one since the arrival.
+- A lifting, and the end of a wait, are dated on the day that they're marked. A wait that was
+  answered ends on the answer's day, and the whole days until it's read are saved as the office's.
+  Only an office's wait can be dated back, to the trader's answer or a day since the arrival.
   Lifting a hold gives the office no earlier days but those since an answer, and clearing gives none.
 - Only the goods' trader answers a hold, while it's waiting on them. The answer is dated that day,
   and stands until the office takes on the days since, or asks again.
@@ -42,12 +43,18 @@ src/rules.stet, src/audit.stet):
   was. No line is changed, no entry is deleted, and a closed entry never changes.
 - Once goods are logged, no setting changes the currency or today's date.
 
-**It follows** that a day that has gone by uncharged never becomes charged, that a day that an
-office has taken stays its own, even today, and that only an officer's change alters which days are
-charged. A trader or a supervisor can't change an entry that isn't theirs (src/promises.stet).
+**It follows** that (src/promises.stet):
+- A day that has gone by uncharged never becomes charged.
+- A whole day on which an answer lay unread is that office's and isn't charged, whatever is done next.
+- A day that an office has taken stays its own, even today. The one exception is a day that was its
+  only for an unread answer, if it asks again that day.
+- Only an officer's change alters whether today or an earlier day is charged, so an answer by itself
+  frees neither.
+- A trader or a supervisor can't change an entry that isn't theirs.
 
 **For any list of holds** (src/charges.stet, src/standing.stet):
-- No day is charged if it's in the free period, or in a wait that's recorded against either office.
+- No day is charged if it's in the free period, in a wait that's recorded against either office, or
+  after the day of an answer that's still unread.
 - A day is only charged if it's in a wait on the trader, or both countries had lifted a hold before.
 - A bill is the rate, times the pallet spaces, times the charged days, each counted once.
 - The server says that goods in the shed can leave just when no hold is open.
@@ -70,8 +77,7 @@ and the first day that were asked for, or from an earlier answer that the office
 - They take the caller and their role from the sign-in, and "today" from the server's clock and the
   post's zone. If that clock is set back, an office's day can come to be charged. They trust Stet's
   store.
-- They know only the waits that officers have marked. The time that an office takes to read an
-  answer is charged if it then asks again.
+- They know only the waits that officers have marked, and the answers that were given in the app.
 - They're about the history as it's saved. It's shown with the post's present names and time zone.
 - They're about the changes that this build makes, and not about entries that were saved before.
 - They say nothing of a call that panics, which saves nothing, or of the page.

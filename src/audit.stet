@@ -23,9 +23,12 @@ fn has_happened(event: Event, was: Consignment, now: Consignment) -> Bool {
   match event {
     :logged => false
     :corrected(from, to) => from == was.details and to == now.details and from != to
-    :placed(turn) => turn.index == was.holds.size and has_begun(turn, now, 0)
-    :passed(turn) =>
-      was.holds.get(turn.index) is some(hold) and has_begun(turn, now, hold.earlier.size + 1)
+    :placed(turn) => turn.index == was.holds.size
+      and has_begun(turn, now)
+      and now.holds[turn.index].earlier.is_empty()
+    :passed(turn) => was.holds.get(turn.index) is some(hold)
+      and has_begun(turn, now)
+      and now.holds[turn.index].earlier.size > hold.earlier.size
     :answered(index, text) => was.holds.get(index) is some(Hold { answer: none, .. })
       and now.holds.get(index)?.answer?.text == text
     :lifted(index) => was.holds.get(index) is some(open)
@@ -46,10 +49,9 @@ fn is_only_lifted(was: Hold, now: Hold) -> Bool {
   now == Hold { ..was, lifted_on: now.lifted_on }
 }
 
-fn has_begun(turn: Turn, now: Consignment, earlier_waits: Int) -> Bool {
+fn has_begun(turn: Turn, now: Consignment) -> Bool {
   hold = now.holds.get(turn.index) else return false
   hold.lifted_on is none
-    and hold.earlier.size == earlier_waits
     and hold.waiting_on == turn.party
     and hold.since == turn.since
     and hold.note == turn.note

@@ -1,5 +1,5 @@
 import ./consignment { Details }
-import ./hold { Hold, Party }
+import ./hold { Answer, Hold, Party, Wait }
 import ./tariff { Tariff }
 
 // Goods that arrive on day 1, and cost 10 a day.
@@ -49,6 +49,14 @@ test "the day that a hold changes hands isn't charged, whichever way it goes" {
   hold.pass_to(:office, 3, 3)
   hold.pass_to(:trader, 5, 5)
   expect strip(goods_with(0, [hold]), 6) == "TToooT"
+}
+
+test "a saved answer frees the days after it, unless an older build had already asked again" {
+  unread = Hold { ..held(:first, :trader, 1, none), answer: Answer { text: "Done", day: 2 } }
+  expect strip(goods_with(0, [unread]), 6) == "TToooo"
+
+  earlier: List<Wait> = [Wait { party: :trader, first: 1, last: 5 }]
+  expect strip(goods_with(0, [Hold { ..held(:first, :trader, 5, none), earlier }]), 6) == "TTTTTT"
 }
 
 test "a day with no hold isn't charged while an office has yet to look" {

@@ -109,8 +109,8 @@ pub fn Clerk.begin_day(edit self) {
   }
 }
 
-// The slate if nothing else happens today. An earlier day's answer that's still unread by then makes
-// the day that office's.
+// The slate if nothing else happens today. An earlier day's answer that's still unread by then
+// makes the day that office's.
 fn Clerk.slate_at_midnight(self) -> List<Line> {
   var slate = copy @slate
   for tag in @tags {

@@ -20,7 +20,8 @@ pub type Party = trader | office
 // A wait that's over. It includes both days.
 pub data Wait { party: Party, first: Day, last: Day }
 
-// `waiting_on` and `since` describe the latest wait, which ends when the hold is lifted.
+// `waiting_on` and `since` describe the latest wait that an officer marked. It ends when the hold
+// is lifted or answered, and while an answer is unread, each later day is the office's.
 pub data Hold {
   country: Country,
   subject: Subject,
@@ -34,27 +35,47 @@ pub data Hold {
 
 pub fn Hold.is_lifted(self) -> Bool { @lifted_on is not none }
 
-// Whether it waited on that party for any part of the day. On a day that it changed hands, it
-// waited on both.
-pub fn Hold.waited_on(self, party: Party, day: Int) -> Bool {
-  is_in_latest = @waiting_on == party and @since <= day <= (@lifted_on else day)
-  is_in_latest or @earlier.any(wait => wait.party == party and wait.first <= day <= wait.last)
+// Who has to act next, or nobody once it's lifted.
+pub fn Hold.whose_move(self) -> Party? {
+  if @is_lifted() { return none }
+  if @answer is none { @waiting_on } else { Party.office }
 }
 
-// Ends the latest wait today, and begins another, which may be dated back.
+// Whether it waited on that party for any part of the day. On a day that an officer handed it from
+// one to the other, it waited on both.
+pub fn Hold.waited_on(self, party: Party, day: Int) -> Bool {
+  is_in_latest = if @is_unread_on(day) {
+    party is :office
+  } else {
+    @waiting_on == party and @since <= day
+  }
+
+  (is_in_latest and day <= (@lifted_on else day))
+    or @earlier.any(wait => wait.party == party and wait.first <= day <= wait.last)
+}
+
+fn Hold.is_unread_on(self, day: Int) -> Bool { @answer is some(given) and given.day < day }
+
+// Ends the latest wait, and begins another, which may be dated back. If an answer lay unread, the
+// office keeps the whole days that it took, and today goes with the new wait.
 pub fn Hold.pass_to(edit self, party: Party, since: Day, today: Day) {
   require not @is_lifted()
 
   // No day of an earlier wait is forgotten, and only the days of the new one are added.
   claim every who: Party {
     every day: Int {
-      if day <= today {
+      if day < today or (day == today and not (old self).is_unread_on(today)) {
         @waited_on(who, day) == ((old self).waited_on(who, day) or (who == party and since <= day))
       }
     }
   }
 
-  @earlier.push(Wait { party: @waiting_on, first: @since, last: today })
+  last = min(@answer?.day else today, today)
+  @earlier.push(Wait { party: @waiting_on, first: @since, last })
+  if last + 1 < today {
+    @earlier.push(Wait { party: :office, first: last + 1, last: today - 1 })
+  }
+
   @waiting_on = party
   @since = since
   @answer = none

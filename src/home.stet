@@ -43,7 +43,7 @@ fn Desk.new(country: Country, in_shed: Map<Int, Consignment>) -> Desk {
   var desk = Desk { country }
   for number, goods in in_shed { desk.add(number, goods) }
 
-  desk.answered.sort_by(job => job.hold.answer?.date else job.hold.since)
+  desk.answered.sort_by(job => job.hold.since)
   desk.with_us.sort_by(job => job.hold.since)
   desk.with_traders.sort_by(job => job.hold.since)
   desk.unseen.sort_by(arrival => arrival.arrived)

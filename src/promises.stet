@@ -5,6 +5,7 @@ import ./audit { is_recorded }
 import ./charges { kind_of }
 import ./consignment { Consignment }
 import ./days { Day }
+import ./hold { Hold }
 import ./roles { Role }
 import ./rules { is_fair, no_charge_is_dated_back }
 
@@ -23,6 +24,7 @@ pub proof fn a_free_day_stays_free(
 }
 
 // This covers today too, so an office can't be rid of a day by handing the hold on before midnight.
+// The one exception is the day on which it reads an answer and asks again.
 pub proof fn an_office_keeps_its_days(
   was: Consignment,
   now: Consignment,
@@ -33,10 +35,24 @@ pub proof fn an_office_keeps_its_days(
 ) {
   require is_fair(was, now, role, by, today), day <= today
   claim every i in 0..was.holds.size {
-    if was.holds[i].waited_on(:office, day) {
+    if was.holds[i].waited_on(:office, day)
+        and not (day == today and is_asked_again(was.holds[i], now.holds[i])) {
       now.holds[i].waited_on(:office, day) and not kind_of(now, day).is_charged
     }
   }
+
+  // Even that day stays the office's if an officer had marked it so.
+  claim every i in 0..was.holds.size {
+    every wait in was.holds[i].earlier {
+      if wait.party is :office and wait.first <= day <= wait.last {
+        not kind_of(now, day).is_charged
+      }
+    }
+  }
+}
+
+spec fn is_asked_again(was: Hold, now: Hold) -> Bool {
+  was.answer is not none and now.answer is none and now.waiting_on is :trader
 }
 
 // Whatever is done next, a whole day on which an answer lay unread is that office's.
@@ -56,6 +72,7 @@ pub proof fn an_unread_answer_costs_nothing(
   }
 }
 
+// An answer frees only the days after its own.
 pub proof fn only_officers_move_a_day(
   was: Consignment,
   now: Consignment,
@@ -65,7 +82,9 @@ pub proof fn only_officers_move_a_day(
   day: Day,
 ) {
   require is_fair(was, now, role, by, today), role is :trader | :keeper | :supervisor
-  claim kind_of(now, day).is_charged == kind_of(was, day).is_charged
+  claim if day <= today or was.details.account != by {
+    kind_of(now, day).is_charged == kind_of(was, day).is_charged
+  }
 }
 
 pub proof fn a_stranger_changes_nothing(

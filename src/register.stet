@@ -54,5 +54,5 @@ fn stance_of(goods: Consignment, country: Country) -> Stance {
   open = holds.filter(hold => not hold.is_lifted())
   if holds.is_empty() { return :not_seen }
   if open.is_empty() { return :cleared }
-  if open.any(hold => hold.waiting_on is :office) { :with_office } else { :with_trader }
+  if open.any(hold => hold.whose_move() is some(:office)) { :with_office } else { :with_trader }
 }

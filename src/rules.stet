@@ -112,13 +112,15 @@ fn is_answered_in_turn(was: Hold, now: Hold, today: Day) -> Bool {
 fn heeds_answer(was: Hold, now: Hold, today: Day) -> Bool {
   given = was.answer else return true
   if now.answer is not none { return now == was }
+  if now.earlier == was.earlier { return false }
   match now.waiting_on {
     :office => now.since <= given.day
     :trader => now.since == today and now.lifted_on is none
   }
 }
 
-// A hold is lifted today, a wait ends today, and the next begins today unless it's an office's.
+// A hold is lifted today, a wait ends as `ended_waits` says, and the next begins today unless it's
+// an office's.
 fn keeps_dates(was: Consignment, now: Consignment, today: Day) -> Bool {
   every i in 0..now.holds.size {
     if i < was.holds.size {
@@ -142,9 +144,20 @@ fn change_is_dated(was: Hold, now: Hold, arrived: Day, today: Day) -> Bool {
     return now.waiting_on == was.waiting_on and now.since == was.since
   }
 
-  ended = Wait { party: was.waiting_on, first: was.since, last: today }
   is_from_answer = now.waiting_on is :office and was.answer?.day == now.since
-  now.earlier == was.earlier + [ended] and (is_from_answer or begins_in_time(now, arrived, today))
+  now.earlier == was.earlier + ended_waits(was, today)
+    and (is_from_answer or begins_in_time(now, arrived, today))
+}
+
+// A wait ends today, or on an earlier day if it was answered then. The whole days between an answer
+// and today are the office's.
+fn ended_waits(was: Hold, today: Day) -> List<Wait> {
+  marked = Wait { party: was.waiting_on, first: was.since, last: today }
+  given = was.answer else return [marked]
+  if given.day >= today { return [marked] }
+  answered = Wait { ..marked, last: given.day }
+  if given.day == today - 1 { return [answered] }
+  [answered, Wait { party: :office, first: given.day + 1, last: today - 1 }]
 }
 
 fn begins_in_time(hold: Hold, arrived: Day, today: Day) -> Bool {

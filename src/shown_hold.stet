@@ -28,7 +28,7 @@ pub data ShownHold {
   country: Country,
   subject: Text,
   note: Text,
-  waiting_on: Party,
+  waiting_on: Party,  // the office, while an answer is unread
   since: time.Date,
   answer: ShownAnswer?,
   lifted_on: time.Date?,
@@ -43,8 +43,8 @@ pub fn ShownHold.new(number: Int, goods: Consignment, index: Int) -> ShownHold {
     country: hold.country,
     subject: hold.subject,
     note: hold.note,
-    waiting_on: hold.waiting_on,
-    since: date_of(hold.since),
+    waiting_on: hold.whose_move() else hold.waiting_on,
+    since: date_of(hold.answer?.day else hold.since),
     answer: hold.answer.map(answer => ShownAnswer { text: answer.text, date: date_of(answer.day) }),
     lifted_on: hold.lifted_on.map(day => date_of(day)),
   }

@@ -31,7 +31,7 @@ pub fn status_of(goods: Consignment) -> Status {
 }
 
 fn is_waiting_on(goods: Consignment, party: Party) -> Bool {
-  goods.holds.any(hold => not hold.is_lifted() and hold.waiting_on == party)
+  goods.holds.any(hold => hold.whose_move() == party)
 }
 
 // `waits` has an item for each hold, which says who it waited on that day, if anyone.

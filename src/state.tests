@@ -241,6 +241,31 @@ test "an answer stands until the office takes the days since, or asks again" {
   expect who_may(goods => goods.holds[0].pass_to(:office, 8, today), start: start).is_empty()
 }
 
+test "an office that asks again keeps just the whole days that the answer lay unread" {
+  start = asked_goods(answer: done_on(6))
+  asked = Wait { party: :trader, first: 5, last: 6 }
+  unread = Wait { party: :office, first: 7, last: today - 1 }
+  earlier = each<List<Wait>>(
+    [asked, unread],
+    [asked],
+    [Wait { ..asked, last: today }],
+    [asked, Wait { ..unread, first: 6 }],
+    [asked, Wait { ..unread, first: 8 }],
+    [asked, Wait { ..unread, last: 7 }],
+    [asked, Wait { ..unread, last: today }],
+  )
+
+  again = Hold { ..start.holds[0], since: today, earlier, answer: none }
+  expect who_may(goods => goods.holds[0] = again, start: start).has(:first_officer)
+    == (earlier == [asked, unread])
+}
+
+test "an answer isn't dropped without a new wait, even on the day of asking" {
+  var start = asked_goods(answer: done_on(today))
+  start.holds[0].since = today
+  expect who_may(goods => goods.holds[0].answer = none, start: start).is_empty()
+}
+
 test "an office can't blame its past days on the trader" {
   expect who_may(goods => goods.holds[0].waiting_on = :trader).is_empty()
   expect who_may(goods => goods.holds[0].lifted_on = today - 2).is_empty()

@@ -6,8 +6,8 @@ import ./hold { Answer, AnswerText }
 import ./shown_hold { HoldVersion }
 import ./state { State }
 
-// Tells the office that what it asked for has been done. Only an officer can say who a hold is
-// waiting on, so this doesn't change the bill until she accepts it.
+// Tells the office that what it asked for has been done. That stops the bill from tomorrow, and
+// frees today only if an officer accepts it.
 export mutation answer(edit db: State, edit tx: Tx, seen: Seen<HoldVersion>, text: AnswerText) {
   claim if succeeds { db.follows_from(old db, tx, seen.value.number) }
 

@@ -25,10 +25,10 @@ fn answered_three_days_ago() -> (TestClient, TestClient) {
 
 fn days_charged(viewer: TestClient) -> Int { viewer.send(Server.goods.sheet(1)).standing.bill.days }
 
-test "an answer doesn't stop the bill, but lifting the hold gives back the days since" {
+test "an answer stops the bill after its own day, and lifting the hold gives back that day too" {
   play(() => {
     (tia, kenya) = answered_three_days_ago()
-    expect days_charged(tia) == 5
+    expect days_charged(tia) == 2
     lift_hold(kenya, 1, 0)
     expect days_charged(tia) == 1
   })
@@ -66,7 +66,7 @@ test "a clock that's set back can't date an answer before the trader was asked" 
     move_clock(48h)
     answer_hold(tia, 1, 0)
     lift_hold(kenya, 1, 0)
-    expect days_charged(tia) == 4
+    expect days_charged(tia) == 2
   })
 }
 
@@ -89,19 +89,25 @@ test "if an answer races a new request, it's neither lost nor taken as an answer
   })
 }
 
-test "an officer asks again, the days stay charged, and the trader answers afresh" with test_tabs {
+test "an officer asks again, that day is charged, and the trader answers afresh" with test_tabs {
   play(() => {
     (tia, kenya) = answered_three_days_ago()
     office = kenya.open_tab("/goods/1")
     expect office.texts(css(".answer")) == ["The trader answered on Mar 5: Handed it in."]
     office.click("Ask again: Permit")
     office.type("What the trader should do", "That one has expired.")
+    expect office.texts(css("dialog h2")) == ["Ask the trader again"]
     office.click("Save")
-    expect days_charged(tia) == 5
+    expect days_charged(tia) == 3
 
     tab = tia.open_tab("/goods/1")
     expect tab.is_visible("That one has expired.") and tab.count(css(".answer")) == 0
     tab.click("I've done this: Permit")
+    expect tab.texts(css("dialog hgroup p")) == [
+      "From tomorrow, you pay nothing while Kenya's office has yet to read this. "
+        + "If they accept it, today isn't charged either. "
+        + "If they ask again, today and the day that they ask count as yours.",
+    ]
     tab.type("What did you do?", "Renewed it.")
     tab.click("Send")
     expect tab.texts(css(".answer")) == ["The trader answered on Mar 8: Renewed it."]

@@ -8,7 +8,7 @@ import ./layout { DialogButtons }
 import ./words
 
 pub fn needs_answer(hold: ShownHold) -> Bool {
-  hold.lifted_on is none and hold.waiting_on is :trader and hold.answer is none
+  hold.lifted_on is none and hold.waiting_on is :trader
 }
 
 pub view AnswerButton(post: Post, hold: ShownHold) {
@@ -26,7 +26,9 @@ pub view AnswerButton(post: Post, hold: ShownHold) {
         <hgroup>
           <h2>{hold.subject}</h2>
           <p>
-            "If {words.office(post, hold.country)} accepts this, the wait counts as theirs from today."
+            "From tomorrow, you pay nothing while {words.office(post, hold.country)} has yet to read this. "
+            "If they accept it, today isn't charged either. "
+            "If they ask again, today and the day that they ask count as yours."
           </p>
         </hgroup>
         <label>

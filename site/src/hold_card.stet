@@ -27,6 +27,7 @@ pub view HoldCard(post: Post, hold: ShownHold, about: view(), children: view()) 
 fn state_of(post: Post, hold: ShownHold) -> Text {
   if hold.lifted_on is some(day) { return "Lifted on {words.day(day)}" }
   party = if hold.waiting_on is :trader { "the trader" } else { words.office(post, hold.country) }
+  if hold.answer is not none { return "Waiting on {party} to read the answer" }
   "Waiting on {party} since {words.day(hold.since)}"
 }
 

@@ -138,8 +138,9 @@ pub view OfficerButtons(me: Me, hold: ShownHold) {
 
 // The label of the button that passes a hold on, if there's any point in doing so.
 table passing(from: Party, to: Party, is_answered: Bool) -> Str? {
+  _       | :office | true => "Now with us"
+  _       | :trader | true => "Ask again"
   :trader | :office | _    => "Now with us"
-  :trader | :trader | true => "Ask again"
   :trader | :trader | _    => none
   :office | :office | _    => "Date back"
   :office | :trader | _    => "Ask the trader"
@@ -156,12 +157,18 @@ view PassDialog(hold: ShownHold, party: Party, today: time.Date, on.pass: Waitin
     >
       <hgroup>
         <h2>
-          if party is :office { "Waiting on our office" } else { "Waiting on the trader" }
+          if party is :office {
+            "Waiting on our office"
+          } else if hold.answer is none {
+            "Waiting on the trader"
+          } else {
+            "Ask the trader again"
+          }
         </h2>
         <p>"{hold.subject}, on No. {hold.number}"</p>
       </hgroup>
       <input type="hidden" name="party" value={party.name}/>
-      if hold.waiting_on is :office and party is :office {
+      if hold.waiting_on is :office and hold.answer is none and party is :office {
         <WaitingFields party={party} since={hold.since} latest={hold.since} note={hold.note}/>
       } else {
         <WaitingFields party={party} since={hold.answer?.date else today}/>

@@ -51,7 +51,7 @@ view Totals(post: Post, all: [Listed]) {
     <div class="is-with_office">
       <dt>"Waiting on an office"</dt>
       <dd>"{all.count(it => it.status is :with_office | :with_both)}"</dd>
-      <dd>"Not being charged"</dd>
+      <dd>"Their bills have stopped"</dd>
     </div>
     <div class="is-with_trader">
       <dt>"Storage owed"</dt>

@@ -71,6 +71,8 @@ fn about_today(post: Post, standing: Standing) -> Text {
     :free => about_free_days(standing.tariff.free_days - standing.days.size)
     :office => "Today isn't charged, since an office has been waited on."
     :unexamined => "Not yet seen by {unseen_by}, so today isn't charged."
+    :trader if standing.holds.any(hold => hold.answer is not none) =>
+      "Storage is {daily} for today, and then stops while the answer is unread."
     :trader if standing.status is :ready and not standing.unseen_by.is_empty() =>
       "Storage is {daily} for today, and then stops while the goods wait to be seen by {unseen_by}."
     :trader | :uncollected if standing.status is :ready =>
