@@ -5,7 +5,10 @@ import ./goods
 import ./main { play }
 import ./people { invited }
 import ./roles { Role }
-import ./scenes { busy_shed, figures, log_goods, maize, march, open_shed, new_trader }
+import ./scenes {
+  busy_shed, clear_goods, figures, lift_hold, log_goods, maize, march, officers, open_shed,
+  new_trader, place_hold,
+}
 
 with scenarios
 
@@ -67,6 +70,35 @@ test "the keeper's search finds only traders whose accounts are in use" {
     for (name, matches) in [("ann", 1), ("anna", 0), ("annie", 0)] {
       expect kofi.send(Server.directory.matching("{name}@example.com")).size == matches
     }
+  })
+}
+
+test "goods that a country is done with can't become other goods until it holds them again" {
+  play(() => {
+    (kofi, (kenya, uganda), (_, umas)) = (open_shed(), officers(), new_trader("uma"))
+    place_hold(kenya, log_goods(kofi, umas), "Permit", :trader)
+    clear_goods(uganda, 1)
+    scenarios.wait(24h)
+
+    moved = Details { ..umas, vehicle: "UBA 1" }
+    larger = Details { ..moved, spaces: 6 }
+    expect kofi.send(Server.keeper.correct(1, Edit.of(umas, larger))) fails e
+      and e.message.contains(
+        "Uganda is done with these goods, so its officer must place a hold first."
+      )
+      and not e.message.contains("Kenya")
+    expect kofi.send(Server.goods.sheet(1)).details == umas
+    expect kofi.send(Server.keeper.correct(1, Edit.of(umas, moved))) == moved
+
+    place_hold(uganda, 1, "Recount", :office)
+    expect kofi.send(Server.keeper.correct(1, Edit.of(moved, larger))) == larger
+
+    lift_hold(kenya, 1, 0)
+    lift_hold(uganda, 1, 2)
+    swapped = Details { ..larger, goods: "Cigarettes" }
+    expect kofi.send(Server.keeper.correct(1, Edit.of(larger, swapped))) fails e
+      and e.message.contains("Kenya is done")
+      and e.message.contains("Uganda is done")
   })
 }
 
