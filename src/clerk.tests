@@ -63,7 +63,7 @@ pub fn Clerk.who_may(self, act: Act) -> Person? {
     :answer(slot) if @awaits_answer(slot) => :owner
     :lift(slot) if @is_open(slot) => :officer(@tags[slot].country)
     :clear(country) if not @has_looked(country) => :officer(country)
-    :correct(_) => :keeper
+    :correct(spaces) if spaces == @spaces or not (@is_done(:first) or @is_done(:second)) => :keeper
     :release if @all_are_lifted() => :keeper
     :strike_out if @tags.is_empty() => :keeper
     else => none
@@ -157,3 +157,7 @@ fn Clerk.today(self) -> Int { @slate.size - 1 }
 fn Clerk.is_open(self, slot: Int) -> Bool { @tags.get(slot)?.waiting_on is not none }
 fn Clerk.all_are_lifted(self) -> Bool { @tags.all(tag => tag.waiting_on is none) }
 fn Clerk.has_looked(self, country: Country) -> Bool { @tags.any(tag => tag.country == country) }
+
+fn Clerk.is_done(self, country: Country) -> Bool {
+  @has_looked(country) and @tags.all(tag => tag.country != country or tag.waiting_on is none)
+}

@@ -1,5 +1,5 @@
 import test_tabs { BrowserTab, css }
-import server/scenarios
+import server/scenarios { TestClient }
 import ./account { signed_in }
 import ./goods
 import ./main { play }
@@ -99,6 +99,49 @@ test "goods that a country is done with can't become other goods until it holds 
     expect kofi.send(Server.keeper.correct(1, Edit.of(larger, swapped))) fails e
       and e.message.contains("Kenya is done")
       and e.message.contains("Uganda is done")
+  })
+}
+
+type Dealings = unseen | holding | cleared | lifted | holding_again
+
+fn deal(dealings: Dealings, by: TestClient) {
+  index = by.send(Server.goods.sheet(1)).standing.holds.size
+  if dealings is :cleared | :holding_again { clear_goods(by, 1) }
+  if dealings is :holding | :lifted | :holding_again { place_hold(by, 1, "Permit", :trader) }
+  if dealings is :lifted { lift_hold(by, 1, index) }
+}
+
+test "a correction is refused just if it changes goods that a country is done with" {
+  play(() => {
+    (kofi, (kenya, uganda), (_, umas)) = (open_shed(), officers(), new_trader("uma"))
+    (first, second) = (each(Dealings.all), each(Dealings.all))
+    _ = log_goods(kofi)
+    deal(first, kenya)
+    deal(second, uganda)
+    (kenya_is_done, uganda_is_done) = (first is :cleared | :lifted, second is :cleared | :lifted)
+
+    var saved = Details { ..umas, vehicle: "UBA 1", phone: "0700 123" }
+    expect kofi.send(Server.keeper.correct(1, Edit.of(maize, saved))) == saved
+    others = [
+      Details { ..saved, goods: "Cigarettes" },
+      Details { ..saved, spaces: 40, phone: "" },
+      Details { ..saved, bound_for: :first },
+    ]
+
+    for other in others {
+      correcting = Server.keeper.correct(1, Edit.of(saved, other))
+      if kenya_is_done or uganda_is_done {
+        expect kofi.send(correcting) fails e
+          and e.kind is :invalid
+          and e.message.contains("Kenya") == kenya_is_done
+          and e.message.contains("Uganda") == uganda_is_done
+      } else {
+        _ = kofi.send(correcting)
+        saved = other
+      }
+
+      expect kofi.send(Server.goods.sheet(1)).details == saved
+    }
   })
 }
 

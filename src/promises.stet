@@ -3,10 +3,10 @@
 // here.
 import ./audit { is_recorded }
 import ./charges { kind_of }
-import ./consignment { Consignment }
+import ./consignment { Consignment, Details }
 import ./days { Day }
 import ./hold { Hold }
-import ./roles { Role }
+import ./roles { Country, Role }
 import ./rules { is_fair, no_charge_is_dated_back }
 
 pub proof fn a_free_day_stays_free(
@@ -84,6 +84,27 @@ pub proof fn only_officers_move_a_day(
   require is_fair(was, now, role, by, today), role is :trader | :keeper | :supervisor
   claim if day <= today or was.details.account != by {
     kind_of(now, day).is_charged == kind_of(was, day).is_charged
+  }
+}
+
+// A country that has let goods go never finds that they've become other goods. This lists what may
+// change, so it also covers any detail that's added later.
+pub proof fn a_clearance_fits_the_goods(
+  was: Consignment,
+  now: Consignment,
+  role: Role,
+  by: Str,
+  today: Day,
+  country: Country,
+) {
+  require is_fair(was, now, role, by, today), now.was_seen_by(country)
+  require every hold in now.holds { hold.country != country or hold.is_lifted() }
+  claim now.details == Details {
+    ..was.details,
+    vehicle: now.details.vehicle,
+    trader_name: now.details.trader_name,
+    phone: now.details.phone,
+    account: now.details.account,
   }
 }
 

@@ -12,6 +12,7 @@ pub fn is_fair(was: Consignment, now: Consignment, role: Role, user_id: Str, tod
   was.exit is none
     // Only a keeper corrects the details.
     and (role is :keeper or now.details == was.details)
+    and keeps_cleared_goods(was, now)
     and keeps_terms(was, now)
     and keeps_code(was, now)
     and keeps_history(was, now)
@@ -39,6 +40,16 @@ pub fn is_fresh(now: Consignment, post: Post, today: Day) -> Bool {
     and now.exit is none
     and now.tariff == post.tariff
     and today - 14 <= now.arrived <= today
+}
+
+// What the goods are only changes while each country that has looked at them still holds them.
+fn keeps_cleared_goods(was: Consignment, now: Consignment) -> Bool {
+  is_same_goods = now.details.goods == was.details.goods
+    and now.details.spaces == was.details.spaces
+    and now.details.bound_for == was.details.bound_for
+  is_same_goods or was.holds.all(seen => {
+    was.holds.any(open => open.country == seen.country and open.lifted_on is none)
+  })
 }
 
 // Goods keep the tariff and the arrival that they were logged with.

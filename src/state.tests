@@ -141,7 +141,20 @@ test "nobody adds a line for something that didn't happen" (role: Role, event: E
 }
 
 test "only a keeper corrects the details" {
-  expect who_may(goods => goods.details.spaces = 1) == [Role.keeper]
+  expect who_may(goods => goods.details.vehicle = "UBA 1") == [Role.keeper]
+}
+
+test "what the goods are doesn't change while a country is done with them" {
+  other = each(
+    Details { ..maize, goods: "Cigarettes" },
+    Details { ..maize, spaces: 1 },
+    Details { ..maize, bound_for: :first },
+  )
+
+  var start = held_goods()
+  expect who_may(goods => goods.details = other, start: start).is_empty()
+  start.holds.push(Hold { country: :second, subject: "Recount", waiting_on: :office, since: 2 })
+  expect who_may(goods => goods.details = other, start: start) == [Role.keeper]
 }
 
 test "goods belong to the account that their details name" (role: Role) {
