@@ -6,9 +6,6 @@ The brief leaves these open. Each is followed by what the app does today.
 8. **May a trader who is given a role at the post handle their own goods?** Yes. The goods stay on
    their account, and the history names them. So one who is made an officer can lift her country's
    holds on them and wipe their bill. The alternative is to require a colleague.
-9. **Does a clearance still stand if the keeper then corrects the goods?** Yes. Goods that were
-   cleared as 4 spaces of maize can become 40 of anything, for another trader, and leave. That shows
-   in the history, and on neither office's desk. The alternative is to have the offices look again.
 10. **What happens to a hold when goods are moved to another account?** Nothing. The new trader
     isn't mailed about it. An answer from the old account stands, with its author's name in the
     history, so the new trader can't answer until the officer asks again, and is charged meanwhile.
@@ -39,6 +36,8 @@ The brief leaves these open. Each is followed by what the app does today.
 
 ### The register
 - Only a keeper logs goods, corrects their details, releases them or strikes them out.
+- The goods' description, pallet spaces and destination never change while a country is done with
+  them, which is when it has held or cleared them and has no open hold.
 - Only an entry that no officer has held or cleared can be struck out.
 - Only the keeper and the goods' trader see a receipt's code. It changes when a keeper takes the
   goods off an account, and at no other time.
@@ -77,6 +76,9 @@ Anyone can join, and is then a trader. Only a supervisor can give another role.
 - Goods that a country has never looked at may leave. The keeper is first told which country that is.
 - The keeper's search shows up to eight traders, and a whole address puts its owner first. Picking
   one fills in the trader's name, unless the keeper has written another.
+- A correction to goods that a country is done with is refused whole if it changes their description,
+  spaces or destination. The refusal names each such country, whose officer must place a hold first.
+  The trader's name, phone, account and vehicle can still be corrected by themselves.
 - Correcting the pallet spaces changes the price of every charged day, including past ones.
 - An office's wait can be dated back as far as the arrival, for as long as the hold is open, even
   over days that the other country was waiting on the trader for. A trader's begins on the day it's

@@ -38,6 +38,8 @@ src/rules.stet, src/audit.stet):
   and stands until the office takes on the days since, or asks again.
 - Only a keeper logs goods or corrects their details. They're logged at the post's tariff, within
   14 days of arriving, and their tariff and arrival never change.
+- The description, pallet spaces and destination don't change while a country has held or cleared
+  the goods and has no open hold on them.
 - A receipt's code changes only when a keeper takes the goods off an account.
 - Each change to an entry adds one line to its history, which says who made it, when, and what it
   was. No line is changed, no entry is deleted, and a closed entry never changes.
@@ -98,7 +100,7 @@ A change that breaks one of these isn't saved:
   do show how many entries there are.
 - Accounts, the keeper's search of them, roles, settings and mail, and all that the screens show,
   including the ledger's totals.
-- Old screens, lost replies and crashes, and seven pairs of requests that race.
+- Old screens, lost replies and crashes, and eight pairs of requests that race.
 
 ## Limits
 - Both countries have to trust the supervisors. One can give any role to any other account,

@@ -60,3 +60,8 @@ pub data Consignment {
 pub fn Consignment.was_seen_by(self, country: Country) -> Bool {
   @holds.any(hold => hold.country == country)
 }
+
+// Whether that country has held or cleared the goods, and has no open hold on them.
+pub fn Consignment.is_cleared_by(self, country: Country) -> Bool {
+  @was_seen_by(country) and @holds.all(hold => hold.country != country or hold.is_lifted())
+}

@@ -105,15 +105,25 @@ test "if two keepers release the same goods at once, the trader pays once" {
 
 test "if a correction races a release, what's paid fits the details that are saved" {
   play(() => {
-    (kofi, _) = cleared_and_owing()
-    releasing = Server.gate.release(checkout_of(kofi, 1), "Driver")
-    correcting = Server.keeper.correct(1, Edit.of(maize, Details { ..maize, spaces: 1 }))
-    (released, corrected) = race(kofi.new_call(releasing), kofi.new_call(correcting))
-    standing = kofi.send(Server.goods.sheet(1)).standing
-    if released {
-      expect not corrected and standing.spaces == 4 and standing.bill.amount == 20.00
+    // Only goods that no country is done with can both leave and have their spaces corrected.
+    is_cleared = each(true, false)
+    kofi = if is_cleared { cleared_and_owing().0 } else { open_shed() }
+    if not is_cleared { _ = log_goods(kofi) }
+    wanted = if is_cleared {
+      Details { ..maize, vehicle: "UBA 1" }
     } else {
-      expect corrected and standing.status is :ready and standing.bill.amount == 5.00
+      Details { ..maize, spaces: 1 }
+    }
+
+    releasing = Server.gate.release(checkout_of(kofi, 1), "Driver")
+    correcting = Server.keeper.correct(1, Edit.of(maize, wanted))
+    (released, corrected) = race(kofi.new_call(releasing), kofi.new_call(correcting))
+    sheet = kofi.send(Server.goods.sheet(1))
+    expect sheet.standing.bill.amount == if is_cleared { 20.00 } else { 0 }
+    if released {
+      expect not corrected and sheet.details == maize and sheet.standing.status is :left
+    } else {
+      expect corrected and sheet.details == wanted and sheet.checkout is not none
     }
   })
 }

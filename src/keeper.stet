@@ -5,7 +5,9 @@ import server/backend { Tx, User }
 import ./access
 import ./consignment { Consignment, Details }
 import ./days { Day }
+import ./post { Post }
 import ./receipt_code
+import ./roles { Country }
 import ./state { State }
 import ./tariff { Tariff }
 import ./directory
@@ -45,6 +47,10 @@ export mutation correct(
   var goods = access.goods_for_keeper(db, access.writer(tx), number)
   (was, now) = (goods.details, change.over(goods.details))
   if now == was { return now }
+  if (now.goods, now.spaces, now.bound_for) != (was.goods, was.spaces, was.bound_for) {
+    check_not_cleared(db.post, goods)
+  }
+
   if now.account != was.account {
     check_account(tx, now)
 
@@ -55,6 +61,18 @@ export mutation correct(
   goods.details = now
   db.record(tx, number, goods, :corrected(was, now))
   now
+}
+
+// A country cleared the goods as they were described, so it has to look again at any others.
+fn check_not_cleared(post: Post, goods: Consignment) {
+  done = Country.all.filter(country => goods.is_cleared_by(country))
+  if done.is_empty() { return }
+  var message = "The description, pallet spaces and destination can't be changed."
+  for country in done {
+    message += " {post.name_of(country)} is done with these goods, so its officer must place a hold first."
+  }
+
+  fail calls.invalid(message)
 }
 
 fn check_account(tx: Tx, details: Details) {

@@ -1,13 +1,15 @@
+import calls { Seen }
 import test_tabs { BrowserTab, css }
 import server/scenarios { TestClient }
 import ./account { signed_in }
 import ./goods
 import ./main { play }
+import ./officer
 import ./people { invited }
 import ./roles { Role }
 import ./scenes {
   busy_shed, clear_goods, figures, lift_hold, log_goods, maize, march, officers, open_shed,
-  new_trader, place_hold,
+  new_trader, place_hold, race,
 }
 
 with scenarios
@@ -145,6 +147,24 @@ test "a correction is refused just if it changes goods that a country is done wi
   })
 }
 
+test "if a correction races a clearing, the goods that are cleared are those that she saw" {
+  play(() => {
+    (kofi, (kenya, _)) = (open_shed(), officers())
+    swapped = Details { ..maize, goods: "Cigarettes" }
+    (corrected, cleared) = race(
+      kofi.new_call(Server.keeper.correct(log_goods(kofi), Edit.of(maize, swapped))),
+      kenya.new_call(Server.officer.clear(1, Seen.of(maize))),
+    )
+
+    sheet = kofi.send(Server.goods.sheet(1))
+    if corrected {
+      expect not cleared and sheet.details == swapped and sheet.standing.holds.is_empty()
+    } else {
+      expect cleared and sheet.details == maize
+    }
+  })
+}
+
 // ## Through the page
 
 test "the keeper logs goods for a trader, once, even if the reply is lost" with test_tabs {
@@ -229,6 +249,25 @@ test "correcting the spaces changes the bill, and says so in the history" with t
     expect tab.is_visible("Corrected the pallet spaces from 4 to 2")
     tab.visit("/goods/4/correct")
     expect tab.is_visible("These goods have already left the shed.")
+  })
+}
+
+test "the keeper is told which countries must look again, and can still save the rest"
+    with test_tabs {
+  play(() => {
+    tab = busy_shed().kofi.open_tab("/goods/3/correct")
+    tab.type("Goods", "Cigarettes")
+    tab.type("Vehicle", "UBA 1")
+    tab.click("Save")
+    expect tab.is_visible(
+      "The description, pallet spaces and destination can't be changed. "
+        + "Kenya is done with these goods, so its officer must place a hold first. "
+        + "Uganda is done with these goods, so its officer must place a hold first."
+    )
+
+    tab.type("Goods", "Cloth")
+    tab.click("Save")
+    expect tab.is_visible("Corrected the vehicle")
   })
 }
 

@@ -34,8 +34,7 @@ pub fn tell_trader(edit tx: Tx, number: Int, goods: Consignment, news: News) {
 }
 
 pub fn tell_if_cleared(edit tx: Tx, number: Int, goods: Consignment) {
-  both_have_looked = Country.all.all(country => goods.was_seen_by(country))
-  if both_have_looked and goods.holds.all(hold => hold.is_lifted()) {
+  if Country.all.all(country => goods.is_cleared_by(country)) {
     tell_trader(edit tx, number, goods, :cleared)
   }
 }
