@@ -1,7 +1,7 @@
-import calls { Seen }
+import calls { Edit, Seen }
 import server/access_test { Customer }
 import server/saved_state
-import server/scenarios { TestClient, anonymous }
+import server/scenarios { TestClient, anonymous, move_clock }
 import server/two_worlds
 import ./account { joined, signed_in }
 import ./consignment { Details }
@@ -9,9 +9,10 @@ import ./goods
 import ./main { play }
 import ./officer { Waiting }
 import ./people { invited }
+import ./roles { Role }
 import ./scenes {
   busia, change_post, hold_of, log_goods, maize, march, new_trader, officers, open_shed, place_hold,
-  release_goods,
+  release_goods, answer_hold, clear_goods, lift_hold,
 }
 import ./shown_hold { HoldVersion }
 import ./tariff { Bill }
@@ -91,6 +92,39 @@ test "a visitor or a job isn't taken for the owner of goods that are on no accou
   unlinked = Consignment { details: maize, code: "1", arrived: 0, tariff: busia.tariff }
   nobody = writer(saved_state.fake_tx("", Moment.epoch()))
   expect open(nobody, Private("", unlinked)) is none
+}
+
+fn give_role(details: Details, role: Role) {
+  id = details.account else panic("the goods are on no account")
+  signed_in("admin").send(Server.people.set_role(id, role))
+}
+
+test "a trader who is given a role at the post leaves her own goods to a colleague" with scenarios {
+  play(() => {
+    (kofi, (kenya, uganda), (uma, umas)) = (open_shed(), officers(), new_trader("uma"))
+    place_hold(kenya, log_goods(kofi, umas), "Permit", :trader)
+    clear_goods(uganda, 1)
+    move_clock(9 * 24h)
+
+    give_role(umas, :first_officer)
+    dated_back = Waiting { party: :office, since: march(1) }
+    expect uma.send(Server.officer.pass(Seen.of(hold_of(uma, 1, 0).version), dated_back)) fails e
+      and e.kind is :forbidden
+      and e.message.contains("a colleague must")
+    expect lift_hold(uma, 1, 0) fails e and e.kind is :forbidden
+    expect place_hold(uma, 1, "Scan", :office) fails e and e.kind is :forbidden
+    expect uma.send(Server.goods.sheet(1)).standing.bill.amount == 70.00
+    answer_hold(uma, 1, 0)
+    place_hold(uma, log_goods(kofi, new_trader("tia").1), "Scan", :office)
+    lift_hold(kenya, 1, 0)
+
+    give_role(umas, :keeper)
+    expect release_goods(uma, 1) fails e and e.kind is :forbidden
+    unlinking = Edit.of(umas, Details { ..umas, account: none })
+    expect uma.send(Server.keeper.correct(1, unlinking)) fails e and e.kind is :forbidden
+    release_goods(kofi, 1)
+    expect uma.send(Server.goods.sheet(1)).standing.bill.amount == 60.00
+  })
 }
 
 // Each role is refused every route but those that it lists, so a new one starts out refused.
