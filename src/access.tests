@@ -1,4 +1,5 @@
 import calls { Edit, Seen }
+import test_tabs { css }
 import server/access_test { Customer }
 import server/saved_state
 import server/scenarios { TestClient, anonymous, move_clock }
@@ -124,6 +125,56 @@ test "a trader who is given a role at the post leaves her own goods to a colleag
     expect uma.send(Server.keeper.correct(1, unlinking)) fails e and e.kind is :forbidden
     release_goods(kofi, 1)
     expect uma.send(Server.goods.sheet(1)).standing.bill.amount == 60.00
+  })
+}
+
+test "a keeper can't put goods on her own account" with scenarios {
+  play(() => {
+    (kofi, (uma, umas)) = (open_shed(), new_trader("uma"))
+    give_role(umas, :keeper)
+    expect log_goods(uma, umas) fails e and e.field == "account"
+    expect uma.send(Server.keeper.correct(log_goods(kofi), Edit.of(maize, umas))) fails e
+      and e.field == "account"
+  })
+}
+
+test "whatever her role, the page offers an owner nothing but to answer" with scenarios, test_tabs {
+  play(() => {
+    (kofi, (kenya, _), (uma, umas)) = (open_shed(), officers(), new_trader("uma"))
+    (unheld, held, others) = (log_goods(kofi, umas), log_goods(kofi, umas), log_goods(kofi))
+    place_hold(kenya, held, "Permit", :trader)
+    place_hold(kenya, others, "Invoice", :trader)
+    role = each(Role.all)
+    if role is not :trader { give_role(umas, role) }
+    has_duties = role is :first_officer | :second_officer | :keeper
+    notice = "These goods are on your own account, so a colleague must deal with them."
+
+    tab = uma.open_tab("/goods/{unheld}")
+    offered = css("main button, main a.button")
+    expect tab.texts(offered) == ["Receipt"] and tab.is_visible(notice) == has_duties
+    tab.visit("/goods/{held}")
+    expect tab.texts(offered) == ["Receipt", "I've done this"]
+    expect tab.is_visible(notice) == has_duties
+    tab.click("I've done this: Permit")
+    tab.type("What did you do?", "Handed it in.")
+    tab.click("Send")
+    expect tab.texts(offered) == ["Receipt"] and hold_of(kenya, held, 0).answer is not none
+
+    if has_duties {
+      tab.visit("/goods/{others}")
+      expect tab.count(offered) > 1 and not tab.is_visible(notice)
+    }
+
+    if role is :first_officer {
+      tab.visit("/")
+      expect tab.count(css("#answered button")) == 0 and tab.has_text(css("#answered"), notice)
+      expect tab.texts(css("#with-traders button")) == ["Now with us", "Lift"]
+    }
+
+    if role is :keeper {
+      tab.visit("/goods/{unheld}/correct")
+      expect tab.is_visible(notice) and not tab.is_visible("Save")
+    }
   })
 }
 

@@ -72,7 +72,7 @@ pub proof fn an_unread_answer_costs_nothing(
   }
 }
 
-// An answer frees only the days after its own.
+// An answer frees only the days after its own, and an officer is no officer on her own goods.
 pub proof fn only_officers_move_a_day(
   was: Consignment,
   now: Consignment,
@@ -81,7 +81,8 @@ pub proof fn only_officers_move_a_day(
   today: Day,
   day: Day,
 ) {
-  require is_fair(was, now, role, by, today), role is :trader | :keeper | :supervisor
+  require is_fair(was, now, role, by, today)
+  require role is :trader | :keeper | :supervisor or was.details.account == by
   claim if day <= today or was.details.account != by {
     kind_of(now, day).is_charged == kind_of(was, day).is_charged
   }
@@ -105,6 +106,21 @@ pub proof fn a_clearance_fits_the_goods(
     trader_name: now.details.trader_name,
     phone: now.details.phone,
     account: now.details.account,
+  }
+}
+
+// Whatever their role, all that anyone can do to their own goods is answer a hold.
+pub proof fn an_owner_only_answers(
+  was: Consignment,
+  now: Consignment,
+  role: Role,
+  by: Str,
+  today: Day,
+) {
+  require is_fair(was, now, role, by, today), was.details.account == by
+  claim now.details == was.details and now.exit is none and now.holds.size == was.holds.size
+  claim every i in 0..was.holds.size {
+    was.holds[i] == now.holds[i] or was.holds[i] == Hold { ..now.holds[i], answer: none }
   }
 }
 

@@ -162,7 +162,7 @@ test "goods belong to the account that their details name" (role: Role) {
 }
 
 test "a receipt's code changes just when a keeper takes the goods off an account" {
-  start = each(held_goods(), asked_goods())
+  start = each(held_goods(), asked_goods(owner: "tia"))
   expect who_may(goods => goods.code = "2", start: start).is_empty()
 
   was_linked = start.details.account is not none
@@ -195,10 +195,10 @@ test "a hold isn't removed, renamed, taken over by the neighbor, or brought back
   expect who_may(goods => goods.holds[1].lifted_on = none).is_empty()
 }
 
-// Ann's own goods, which the first country has been waiting on her for since day 5.
-fn asked_goods(answer: Answer? = none) -> Consignment {
+// Goods that the first country has been waiting on their owner for since day 5.
+fn asked_goods(answer: Answer? = none, owner: Str = "ann") -> Consignment {
   var goods = held_goods()
-  goods.details.account = "ann"
+  goods.details.account = Text(owner)
   goods.holds[0] = Hold { ..goods.holds[0], waiting_on: :trader, since: 5, answer }
   goods
 }
@@ -242,20 +242,21 @@ test "an officer who owns the goods can't slip an answer into her own change" {
 }
 
 test "an answer stands until the office takes the days since, or asks again" {
-  start = asked_goods(answer: done_on(7))
+  start = asked_goods(answer: done_on(7), owner: "tia")
   officer = [Role.first_officer]
   expect who_may(goods => goods.holds[0].lift(today), start: start) == officer
   expect who_may(goods => goods.holds[0].take_over(today, today), start: start) == officer
   expect who_may(goods => goods.holds[0].pass_to(:trader, today, today), start: start) == officer
 
-  expect who_may(goods => goods.holds[0].answer = done_on(today), start: start).is_empty()
-  expect who_may(goods => goods.holds[0].answer = none, start: start).is_empty()
+  either = each(copy start, asked_goods(answer: done_on(7)))
+  expect who_may(goods => goods.holds[0].answer = done_on(today), start: either).is_empty()
+  expect who_may(goods => goods.holds[0].answer = none, start: either).is_empty()
   expect who_may(goods => goods.holds[0].lifted_on = today, start: start).is_empty()
   expect who_may(goods => goods.holds[0].pass_to(:office, 8, today), start: start).is_empty()
 }
 
 test "an office that asks again keeps just the whole days that the answer lay unread" {
-  start = asked_goods(answer: done_on(6))
+  start = asked_goods(answer: done_on(6), owner: "tia")
   asked = Wait { party: :trader, first: 5, last: 6 }
   unread = Wait { party: :office, first: 7, last: today - 1 }
   earlier = each<List<Wait>>(
@@ -274,7 +275,7 @@ test "an office that asks again keeps just the whole days that the answer lay un
 }
 
 test "an answer isn't dropped without a new wait, even on the day of asking" {
-  var start = asked_goods(answer: done_on(today))
+  var start = asked_goods(answer: done_on(today), owner: each("ann", "tia"))
   start.holds[0].since = today
   expect who_may(goods => goods.holds[0].answer = none, start: start).is_empty()
 }
@@ -287,7 +288,7 @@ test "an office can't blame its past days on the trader" {
 test "an office can't drop today from its wait, or forget the trader's" {
   handed_on = who_may(goods => goods.holds[0].pass_to(:trader, today, today - 1))
   expect handed_on.is_empty()
-  expect who_may(goods => goods.holds[0].since = today, start: asked_goods()).is_empty()
+  expect who_may(goods => goods.holds[0].since = today, start: asked_goods(owner: "tia")).is_empty()
 }
 
 test "no lifting or wait is dated ahead" {
@@ -359,6 +360,19 @@ test "a keeper strikes out only goods that no officer has held or cleared" {
   (unheld, for_nothing) =
     (Consignment { ..held_goods(), holds: [] }, Exit { ..struck_out, paid: unpaid.paid })
   expect who_may(goods => goods.exit = for_nothing, start: unheld) == [Role.keeper]
+}
+
+test "no role lets Ann do more to her own goods than answer" {
+  own = asked_goods()
+  var cleared = cleared_goods()
+  cleared.details.account = "ann"
+  another = Hold { country: :second, subject: "Duty", waiting_on: :office, since: 0 }
+  expect who_may(goods => goods.holds.push(another), start: own).is_empty()
+  expect who_may(goods => goods.holds[0].take_over(0, today), start: own).is_empty()
+  expect who_may(goods => goods.holds[0].lift(today), start: own).is_empty()
+  expect who_may(goods => goods.details.vehicle = "UBA 1", start: own).is_empty()
+  expect who_may(goods => goods.exit = paid_up, start: cleared).is_empty()
+  expect who_may(goods => goods.holds[0].answer = done_on(today), start: own) == Role.all
 }
 
 test "an entry that's closed never changes" {

@@ -84,15 +84,17 @@ fn Shed.new(free_days: FewDays) -> Shed {
   Shed { db, clerk: Clerk(free_days, maize.spaces) }
 }
 
-fn Shed.tx_of(self, person: Person) -> Tx {
-  saved_state.fake_tx(name_of(person), Moment.epoch() + 24h * @today, role_of(person).rank())
+fn Shed.tx_of(self, person: Person, role: Role) -> Tx {
+  saved_state.fake_tx(name_of(person), Moment.epoch() + 24h * @today, role.rank())
 }
 
-fn Shed.goods(self) -> Consignment { access.goods(@db, access.writer(@tx_of(:keeper)), 1) }
+fn Shed.goods(self) -> Consignment {
+  access.goods(@db, access.writer(@tx_of(:keeper, :keeper)), 1)
+}
 
 // Returns the register as the mutation leaves it, or none if it refuses.
-fn Shed.attempt(self, person: Person, act: Act) -> State? {
-  var db = copy @db, tx = @tx_of(person)
+fn Shed.attempt(self, person: Person, act: Act, role: Role? = none) -> State? {
+  var db = copy @db, tx = @tx_of(person, role else role_of(person))
   mutate(edit db, edit tx, act, @goods(), @today) catch _ { return none }
   saved_state.run_rules(@db, db, edit tx)
   expect tx.broken_rule is none
@@ -127,6 +129,11 @@ fn Shed.try_out(edit self, act: Act) {
     }
 
     if person != allowed { expect @attempt(person, act) is none }
+  }
+
+  // A role at the post gives the owner nothing more, and takes nothing away.
+  for role in [Role.first_officer, :second_officer, :keeper] {
+    expect (@attempt(:owner, act, role: role) is not none) == (allowed is some(:owner))
   }
 
   after = @attempt(allowed else return, act)
