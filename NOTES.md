@@ -3,9 +3,6 @@
 ## Open questions
 The brief leaves these open. Each is followed by what the app does today.
 
-8. **May a trader who is given a role at the post handle their own goods?** Yes. The goods stay on
-   their account, and the history names them. So one who is made an officer can lift her country's
-   holds on them and wipe their bill. The alternative is to require a colleague.
 10. **What happens to a hold when goods are moved to another account?** Nothing. The new trader
     isn't mailed about it. An answer from the old account stands, with its author's name in the
     history, so the new trader can't answer until the officer asks again, and is charged meanwhile.
@@ -57,6 +54,8 @@ The brief leaves these open. Each is followed by what the app does today.
 
 Anyone can join, and is then a trader. Only a supervisor can give another role.
 
+Nobody acts as an officer or a keeper on goods that are on their own account.
+
 ## Other rules
 - Goods can't be logged until a supervisor has saved the settings.
 - A day ends at midnight in the post's time zone. Once goods are logged, the currency is fixed, and
@@ -92,6 +91,8 @@ Anyone can join, and is then a trader. Only a supervisor can give another role.
   from the answer's own day.
 - Where an officer asked again before unread answers stopped the bill, the days between stay the
   trader's.
+- An officer or a keeper is told that a colleague must deal with her own goods. Anyone with a role at
+  the post still answers the holds on theirs, from the goods' screen.
 - Goods that have never been held are listed as "No holds yet", and aren't counted under "Can leave".
 - A trader with an account is mailed when a hold begins to wait on them, and when both countries
   are done.

@@ -34,6 +34,7 @@ src/rules.stet, src/audit.stet):
   answered ends on the answer's day, and the whole days until it's read are saved as the office's.
   Only an office's wait can be dated back, to the trader's answer or a day since the arrival.
   Lifting a hold gives the office no earlier days but those since an answer, and clearing gives none.
+- Whatever their role, all that anyone can do to goods that are on their own account is answer a hold.
 - Only the goods' trader answers a hold, while it's waiting on them. The answer is dated that day,
   and stands until the office takes on the days since, or asks again.
 - Only a keeper logs goods or corrects their details. They're logged at the post's tariff, within
@@ -63,7 +64,7 @@ src/rules.stet, src/audit.stet):
 
 **A fair request works** (src/gate.stet, src/officer.stet). A keeper who has today's bill and details
 isn't refused goods that have no open hold, and an officer isn't refused the lifting of her own
-country's open hold, if it's as she saw it. A hold that's placed or passed on is saved with the party
+country's open hold, if it's as she saw it, unless the goods are their own. A hold that's placed or passed on is saved with the party
 and the first day that were asked for, or from an earlier answer that the office has accepted.
 
 **Privacy** (src/access.stet, src/privacy.stet, src/goods.stet):
@@ -95,6 +96,7 @@ A change that breaks one of these isn't saved:
   and ledger, on generated histories that have answers, back-dated waits and clearing
   (src/tally.tests).
 - Which day it is at the post.
+- That a keeper can't log goods on her own account, or move them to it.
 - That no list or other reply tells a trader about another's goods, that a code gets nothing more
   than the above, and that no other reply has a code. The register's numbers run in order, so they
   do show how many entries there are.
@@ -105,6 +107,8 @@ A change that breaks one of these isn't saved:
 ## Limits
 - Both countries have to trust the supervisors. One can give any role to any other account,
   including a second of their own, and can demote or disable another supervisor.
+- Someone's own goods are those on the account that they're signed in to. The app can't tell that
+  goods on another account, or on none, are theirs.
 - The app records what the keeper took, and doesn't move money. A release can't be undone.
 - Any one officer can clear a whole bill, by dating a wait of her own back to the arrival. That needs
   no second signature. The history and the ledger show it.

@@ -17,6 +17,7 @@ pub fn writer(tx: Tx) -> Caller { Caller { id: tx.user_id, role: roles.with_rank
 
 pub fn Caller.works_here(self) -> Bool { @role is not :trader }
 pub fn Caller.country(self) -> Country? { @role.country() }
+pub fn Caller.owns(self, entry: Consignment) -> Bool { entry.details.account == @id }
 
 // ## Seeing
 
@@ -54,7 +55,7 @@ pub fn with_code(db: State, code: Str) -> (Int, Consignment)? {
 }
 
 pub fn code_for(caller: Caller, entry: Consignment) -> Text? {
-  if caller.role is :keeper or entry.details.account == caller.id { entry.code } else { none }
+  if caller.role is :keeper or caller.owns(entry) { entry.code } else { none }
 }
 
 // The goods that haven't left, by number.
@@ -94,7 +95,7 @@ fn Caller.check_works_here(self) {
 
 // ## Doing
 
-pub fn goods_in_shed(db: State, caller: Caller, number: Int) -> Consignment {
+fn goods_in_shed(db: State, caller: Caller, number: Int) -> Consignment {
   claim if succeeds { db.has_saved(number, result) and result.exit is none }
   claim succeeds == (goods(db, caller, number) returns entry and entry.exit is none)
 
@@ -112,8 +113,18 @@ pub fn goods_for_owner(db: State, caller: Caller, number: Int) -> Consignment {
   }
 
   found = goods_in_shed(db, caller, number)
-  if found.details.account != caller.id {
+  if not caller.owns(found) {
     fail calls.forbidden("Only the goods' own trader can do that.")
+  }
+
+  found
+}
+
+// Nobody acts for the post on their own goods.
+pub fn goods_for_post(db: State, caller: Caller, number: Int) -> Consignment {
+  found = goods_in_shed(db, caller, number)
+  if caller.owns(found) {
+    fail calls.forbidden("These goods are on your own account, so a colleague must deal with them.")
   }
 
   found
@@ -121,7 +132,7 @@ pub fn goods_for_owner(db: State, caller: Caller, number: Int) -> Consignment {
 
 pub fn goods_for_keeper(db: State, caller: Caller, number: Int) -> Consignment {
   caller.check_keeper()
-  goods_in_shed(db, caller, number)
+  goods_for_post(db, caller, number)
 }
 
 pub fn Caller.check_keeper(self) {
@@ -136,7 +147,7 @@ pub fn Caller.officer_of(self) -> Country {
 // Returns the goods, if the hold at `index` is one that the caller may change or lift.
 pub fn goods_with_own_hold(db: State, caller: Caller, number: Int, index: Int) -> Consignment {
   country = caller.officer_of()
-  found = goods_in_shed(db, caller, number)
+  found = goods_for_post(db, caller, number)
   hold = found.holds.get(index) else fail calls.not_found("There's no such hold.")
   if hold.country != country {
     fail calls.forbidden(

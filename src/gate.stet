@@ -18,11 +18,13 @@ pub fn Checkout.new(number: Int, goods: Consignment, today: Day) -> Checkout {
 }
 
 export mutation release(edit db: State, edit tx: Tx, seen: Seen<Checkout>, collected_by: Name) {
-  // Goods are never kept from a keeper who has the right bill, unless a hold is open.
+  // Goods are never kept from a keeper who has the right bill, unless a hold is open or they're her
+  // own.
   claim succeeds
     == (roles.with_rank(old tx.role) is :keeper
       and (old db).saved(seen.value.number) is some(was)
       and was.exit is none
+      and was.details.account != old tx.user_id
       and was.holds.all(hold => hold.lifted_on is not none)
       and seen.value.details == was.details
       and seen.value.bill == charges.bill_through(was, (old db).post.day_at(old tx.now)))

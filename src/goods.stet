@@ -13,6 +13,7 @@ import ./state { State }
 pub data Sheet {
   standing: Standing,
   details: Details,
+  is_own: Bool,  // whether they're on the reader's account
   code: Text?,
   history: List<Line>,
   checkout: Checkout?,
@@ -32,6 +33,7 @@ export query sheet(user: User, db: State, now: Now, number: Int) -> Sheet {
   Sheet {
     standing,
     details: goods.details,
+    is_own: caller.owns(goods),
     code: access.code_for(caller, goods),
     history: history.newest_first(db, goods),
     checkout: if can_leave { Checkout(number, goods, today) } else { none },

@@ -2,6 +2,7 @@
 import time
 import server/backend { Now, User }
 import ./access
+import ./access { Caller }
 import ./consignment { Consignment }
 import ./days { date_of }
 import ./register
@@ -23,11 +24,11 @@ export query mine(user: User, db: State, now: Now) -> Home {
   }
 
   in_shed = access.all_in_shed(db, caller)
-  if caller.country() is some(country) { return :desk(Desk(country, in_shed)) }
+  if caller.country() is some(country) { return :desk(Desk(caller, country, in_shed)) }
   :shed(register.list(in_shed, today))
 }
 
-pub data Job { goods: Text, trader_name: Text, hold: ShownHold }
+pub data Job { goods: Text, trader_name: Text, is_own: Bool, hold: ShownHold }
 pub data Arrival { key number: Int, goods: Text, trader_name: Text, arrived: time.Date }
 
 // One office's work. Each list begins with what has waited longest.
@@ -39,9 +40,9 @@ pub data Desk {
   unseen: List<Arrival> = [],
 }
 
-fn Desk.new(country: Country, in_shed: Map<Int, Consignment>) -> Desk {
+fn Desk.new(caller: Caller, country: Country, in_shed: Map<Int, Consignment>) -> Desk {
   var desk = Desk { country }
-  for number, goods in in_shed { desk.add(number, goods) }
+  for number, goods in in_shed { desk.add(caller, number, goods) }
 
   desk.answered.sort_by(job => job.hold.since)
   desk.with_us.sort_by(job => job.hold.since)
@@ -50,7 +51,7 @@ fn Desk.new(country: Country, in_shed: Map<Int, Consignment>) -> Desk {
   desk
 }
 
-fn Desk.add(edit self, number: Int, entry: Consignment) {
+fn Desk.add(edit self, caller: Caller, number: Int, entry: Consignment) {
   (goods, trader_name) = (entry.details.goods, entry.details.trader_name)
   if not entry.was_seen_by(@country) {
     @unseen.push(Arrival { number, goods, trader_name, arrived: date_of(entry.arrived) })
@@ -58,7 +59,7 @@ fn Desk.add(edit self, number: Int, entry: Consignment) {
 
   for hold in take shown_hold.all_of(number, entry) {
     if hold.country != @country or hold.lifted_on is not none { continue }
-    job = Job { goods, trader_name, hold }
+    job = Job { goods, trader_name, is_own: caller.owns(entry), hold }
     if job.hold.answer is not none {
       @answered.push(job)
     } else if job.hold.waiting_on is :office {

@@ -40,7 +40,7 @@ export mutation place(
 
   caller = access.writer(tx)
   country = caller.officer_of()
-  var goods = access.goods_in_shed(db, caller, number)
+  var goods = access.goods_for_post(db, caller, number)
   Waiting { party, note, .. } = waiting
   since = first_day(waiting, goods.arrived, db.post.day_at(tx.now))
 
@@ -77,10 +77,12 @@ export mutation pass(edit db: State, edit tx: Tx, seen: Seen<HoldVersion>, waiti
 export mutation lift(edit db: State, edit tx: Tx, seen: Seen<HoldVersion>) {
   spec named = seen.value
 
-  // An officer can always lift an open hold of her own country, as she last saw it.
+  // An officer can always lift an open hold of her own country, as she last saw it, unless the
+  // goods are hers.
   claim succeeds
     == ((old db).saved(named.number) is some(was)
       and was.exit is none
+      and was.details.account != old tx.user_id
       and was.holds.get(named.index) is some(hold)
       and hold.lifted_on is none
       and roles.with_rank(old tx.role).country() == hold.country
@@ -104,7 +106,7 @@ export mutation lift(edit db: State, edit tx: Tx, seen: Seen<HoldVersion>) {
 export mutation clear(edit db: State, edit tx: Tx, number: Int, seen: Seen<Details>) {
   caller = access.writer(tx)
   country = caller.officer_of()
-  var goods = access.goods_in_shed(db, caller, number)
+  var goods = access.goods_for_post(db, caller, number)
   if goods.was_seen_by(country) {
     fail calls.invalid("Your office has already dealt with these goods.")
   }

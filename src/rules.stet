@@ -7,7 +7,13 @@ import ./hold { Hold, Wait }
 import ./post { Post }
 import ./roles { Country, Role }
 
-pub fn is_fair(was: Consignment, now: Consignment, given_role: Role, user_id: Str, today: Day) -> Bool {
+pub fn is_fair(
+  was: Consignment,
+  now: Consignment,
+  given_role: Role,
+  user_id: Str,
+  today: Day,
+) -> Bool {
   // On their own goods, everyone is only a trader.
   role = if was.details.account == user_id { Role.trader } else { given_role }
 

@@ -38,7 +38,11 @@ view Jobs(me: Me, heading: Str, jobs: [Job], ...section) {
             <span class="muted">" · {job.trader_name}"</span>
           </p>
         }
-        <OfficerButtons me={me} hold={job.hold}/>
+        if job.is_own {
+          <p class="muted">{words.own_goods}</p>
+        } else {
+          <OfficerButtons me={me} hold={job.hold}/>
+        }
       </HoldCard>
     }
   </section>

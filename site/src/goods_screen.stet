@@ -33,13 +33,16 @@ view GoodsScreen(number: Int) at "/goods/{number}" in Shell {
           <Icon name={icons.printer}/>{words.slip(@standing.status)}
         </a>
       }
-      if @standing.exit is none { <Actions me={@me} sheet={@sheet}/> }
+      if @standing.exit is none and not @sheet.is_own { <Actions me={@me} sheet={@sheet}/> }
     </div>
   </header>
+  if @standing.exit is none and @sheet.is_own and @me.role is not :trader | :supervisor {
+    <p class="alert">{words.own_goods}</p>
+  }
   <Verdict post={@me.post} standing={@standing}/>
   <div class="sheet">
     <div class="stack">
-      <Holds me={@me} holds={@standing.holds}/>
+      <Holds me={@me} holds={@standing.holds} is_own={@sheet.is_own}/>
       <DayChart post={@me.post} standing={@standing}/>
     </div>
     <div class="stack side-cards">
@@ -70,13 +73,13 @@ view Actions(me: Me, sheet: Sheet) {
   }
 }
 
-view Holds(me: Me, holds: [ShownHold]) {
+view Holds(me: Me, holds: [ShownHold], is_own: Bool) {
   <HoldList post={me.post} holds={holds}>
     view buttons(hold) {
-      if hold.lifted_on is none and me.officer_of == hold.country {
+      if hold.lifted_on is none and me.officer_of == hold.country and not is_own {
         <OfficerButtons me={me} hold={hold}/>
       }
-      if me.role is :trader and needs_answer(hold) { <AnswerButton post={me.post} hold={hold}/> }
+      if is_own and needs_answer(hold) { <AnswerButton post={me.post} hold={hold}/> }
     }
   </HoldList>
 }

@@ -37,6 +37,8 @@ pub fn border(post: Post) -> Text { "{post.first_country}–{post.second_country
 
 pub fn dateline(me: Me) -> Text { "{border(me.post)} · {locale.date(me.today, :full)}" }
 
+pub const own_goods = "These goods are on your own account, so a colleague must deal with them."
+
 pub table status(which: Status) -> Str {
   :ready       => "Can leave"
   :with_trader => "Waiting on trader"
