@@ -1,11 +1,16 @@
-import calls { Seen }
+import calls { Edit, Seen }
 import server/scenarios { checkpoint, last_as_reply, wait }
+import ./hold { Party }
+import ./keeper
 import ./main { play }
 import ./officer
 import ./scenes {
-  clear_goods, hold_of, lift_hold, log_goods, new_trader, officers, open_shed, pass_hold,
+  clear_goods, hold_of, lift_hold, log_goods, maize, new_trader, officers, open_shed, pass_hold,
   place_hold, race,
 }
+
+const needed = "An officer needs something from you."
+const cleared = "Your goods are ready to collect."
 
 // Returns the first line of the mail that Tia gets after `step`, if there's one.
 fn mail_after(step: fn()) -> Text? {
@@ -22,7 +27,6 @@ fn mail_after(step: fn()) -> Text? {
 test "a trader is mailed when it's their move, and not before" with scenarios {
   play(() => {
     (kofi, (kenya, uganda), (_, tias)) = (open_shed(), officers(), new_trader("tia"))
-    (needed, cleared) = ("An officer needs something from you.", "Your goods are ready to collect.")
     expect mail_after(() => place_hold(kenya, log_goods(kofi, tias), "Scan", :office)) is none
     expect mail_after(() => pass_hold(kenya, 1, 0, :trader)) == needed
     expect mail_after(() => lift_hold(kenya, 1, 0)) is none
@@ -44,5 +48,24 @@ test "if the last two holds are lifted at once, the trader gets one mail" with s
     second = uganda.new_call(Server.officer.lift(Seen.of(hold_of(uganda, 1, 1).version)))
     sent = mail_after(() => { expect race(first, second) == (true, true) })
     expect sent == "Your goods are ready to collect."
+  })
+}
+
+test "a trader is told when goods are put on her account late" with scenarios {
+  play(() => {
+    (kofi, (kenya, uganda), (_, tias)) = (open_shed(), officers(), new_trader("tia"))
+    (party, is_lifted, expected) = each<(Party, Bool, Text?)>(
+      (:trader, false, Text(needed)),
+      (:trader, true, Text(cleared)),
+      (:office, false, none),
+    )
+
+    place_hold(kenya, log_goods(kofi), "Permit", party)
+    clear_goods(uganda, 1)
+    wait(48h)
+    if is_lifted { lift_hold(kenya, 1, 0) }
+    expect mail_after(() => {
+      _ = kofi.send(Server.keeper.correct(1, Edit.of(maize, tias)))
+    }) == expected
   })
 }
