@@ -1,12 +1,14 @@
 import calls { Edit, Seen }
-import server/scenarios { checkpoint, last_as_reply, wait }
+import server/scenarios { TestClient, checkpoint, last_as_reply, wait }
+import ./consignment { Details }
+import ./goods
 import ./hold { Party }
 import ./keeper
 import ./main { play }
 import ./officer
 import ./scenes {
-  clear_goods, hold_of, lift_hold, log_goods, maize, new_trader, officers, open_shed, pass_hold,
-  place_hold, race,
+  answer_hold, clear_goods, hold_of, lift_hold, log_goods, maize, new_trader, officers, open_shed,
+  pass_hold, place_hold, race,
 }
 
 const needed = "An officer needs something from you."
@@ -67,5 +69,55 @@ test "a trader is told when goods are put on her account late" with scenarios {
     expect mail_after(() => {
       _ = kofi.send(Server.keeper.correct(1, Edit.of(maize, tias)))
     }) == expected
+  })
+}
+
+// How far one country has got with the goods.
+type Stage = unseen | asking | answered | asking_again | examining | lifted | cleared
+
+fn reach(stage: Stage, by: TestClient, owner: TestClient) {
+  index = by.send(Server.goods.sheet(1)).standing.holds.size
+  match stage {
+    :unseen => {}
+    :cleared => clear_goods(by, 1)
+    :examining => place_hold(by, 1, "Scan", :office)
+    :asking | :answered | :asking_again | :lifted => place_hold(by, 1, "Permit", :trader)
+  }
+
+  if stage is :answered | :asking_again { answer_hold(owner, 1, index) }
+  if stage is :asking_again { pass_hold(by, 1, index, :trader) }
+  if stage is :lifted { lift_hold(by, 1, index) }
+}
+
+test "wherever goods stand, their new trader gets one mail just if it's her move" with scenarios {
+  set_time_limit(2m)
+  play(() => {
+    (kofi, (kenya, uganda)) = (open_shed(), officers())
+    ((uma, umas), (_, tias)) = (new_trader("uma"), new_trader("tia"))
+    stages = [each(Stage.all), each(Stage.all)]
+    sheet = Server.goods.sheet(log_goods(kofi, umas))
+    reach(stages[0], kenya, uma)
+    reach(stages[1], uganda, uma)
+    holds = copy kofi.send(sheet).standing.holds
+
+    var news: Text? = none
+    if stages.any(stage => stage is :asking | :asking_again) { news = Text(needed) }
+    if stages.all(stage => stage is :lifted | :cleared) { news = Text(cleared) }
+
+    // From Uma's account to Tia's, a slip that's put right, off her account, and on again.
+    var saved = copy umas
+    for (details, is_put_on) in [
+      (tias, true),
+      (Details { ..tias, phone: "0700" }, false),
+      (maize, false),
+      (tias, true),
+    ] {
+      sent = mail_after(() => {
+        saved = kofi.send(Server.keeper.correct(1, Edit.of(saved, details)))
+      })
+
+      expect sent == if is_put_on { news } else { none }
+      expect kofi.send(sheet).standing.holds == holds
+    }
   })
 }
