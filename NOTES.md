@@ -1,12 +1,7 @@
 # Notes
 
 ## Open questions
-The brief leaves these open. Each is followed by what the app does today.
-
-10. **What happens to a hold when goods are moved to another account?** Nothing. The new trader
-    isn't mailed about it. An answer from the old account stands, with its author's name in the
-    history, so the new trader can't answer until the officer asks again, and is charged meanwhile.
-    The alternative is to drop the answer and mail the new trader.
+There are none.
 
 ## Rules that always hold
 
@@ -96,4 +91,7 @@ Nobody acts as an officer or a keeper on goods that are on their own account.
 - Goods that have never been held are listed as "No holds yet", and aren't counted under "Can leave".
 - A trader with an account is mailed when a hold begins to wait on them, and when both countries
   are done.
+- When a correction puts goods on an account, its trader gets one of those mails: that something is
+  needed, if a hold waits on the trader unanswered, or that the goods are ready, if both countries are
+  done. An answer from the old account stands until an officer deals with it.
 - In the ledger, a day on which both offices were waited on counts for each of them.

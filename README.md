@@ -10,7 +10,7 @@ days when the delay was the trader's.
   move. One who has no account uses the code on the receipt.
 - **A supervisor** names the countries, sets the tariff and gives out roles.
 
-NOTES.md has the rules, and the questions that the brief leaves open.
+NOTES.md has the rules.
 
 ## Starting it
 It's written in Stet, and needs Node 22.15 or later to run this way or to be tested.

@@ -11,6 +11,7 @@ import ./roles { Country }
 import ./state { State }
 import ./tariff { Tariff }
 import ./directory
+import ./trader_mail
 
 // The free period runs from the arrival, so a slip in the month or the year would use it up.
 const most_days_late = 14
@@ -60,6 +61,7 @@ export mutation correct(
 
   goods.details = now
   db.record(tx, number, goods, :corrected(was, now))
+  if now.account != was.account { trader_mail.catch_up(edit tx, number, goods) }
   now
 }
 

@@ -39,6 +39,15 @@ pub fn tell_if_cleared(edit tx: Tx, number: Int, goods: Consignment) {
   }
 }
 
+// A trader whose account the goods have just been put on has missed any earlier mail.
+pub fn catch_up(edit tx: Tx, number: Int, goods: Consignment) {
+  if goods.holds.any(hold => hold.whose_move() is some(:trader)) {
+    tell_trader(edit tx, number, goods, :needed)
+  } else {
+    tell_if_cleared(edit tx, number, goods)
+  }
+}
+
 // Runs until the server stops. account_mail.stet logs what's wrong with the settings.
 pub fn send_all() {
   (mailer, site_url) = (mail_settings.mailer(), mail_settings.site_url()) catch _ { return }
