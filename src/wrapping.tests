@@ -1,0 +1,80 @@
+// Whatever people can type has to fit the screen, even if it has no spaces to break at.
+import calls { Seen }
+import test_tabs { BrowserTab, css }
+import server/scenarios
+import ./consignment { Details }
+import ./gate
+import ./goods
+import ./main { play }
+import ./officer { Waiting }
+import ./scenes { checkout_of, hold_of, log_goods, new_trader, officers, open_shed }
+import ./trader
+
+with scenarios, test_tabs
+
+fn word(letters: Int) -> Text { "W".repeat(letters) }
+
+// A table and the chart scroll inside boxes of their own, so neither is listed here.
+fn expect_fits(tab: BrowserTab) {
+  expect tab.has_text(css("body"), word(40))
+  for part in ["html", "h1", "h2", "h3", "p", "li", "dd", ".card", ".verdict", ".hold", "dialog"] {
+    if tab.count(css(part)) > 0 { expect not tab.overflows_horizontally(css(part)) }
+  }
+}
+
+fn expect_screens_fit(tab: BrowserTab, addresses: [Text]) {
+  for address in addresses {
+    tab.visit(address)
+    expect_fits(tab)
+  }
+}
+
+fn expect_dialog_fits(tab: BrowserTab, button: Str) {
+  tab.click(button)
+  expect_fits(tab)
+  tab.click("Cancel")
+}
+
+test "the longest word that each field takes fits every screen and dialog" {
+  set_time_limit(3m)
+  play(() => {
+    (kofi, (kenya, _), (tia, tias)) = (open_shed(), officers(), new_trader("tia"))
+    details = Details {
+      ..tias,
+      goods: word(120),
+      vehicle: word(40),
+      trader_name: word(100),
+      phone: word(40),
+    }
+
+    for _ in 1..=4 { _ = log_goods(kofi, details) }
+    subject = word(80)
+    for _ in 0..2 {
+      kenya.send(Server.officer.place(1, subject, Waiting { party: :trader, note: word(500) }))
+    }
+
+    tia.send(Server.trader.answer(Seen.of(hold_of(tia, 1, 0).version), word(500)))
+    kofi.send(Server.gate.release(checkout_of(kofi, 3), word(100)))
+    kofi.send(Server.gate.strike_out(checkout_of(kofi, 4), word(200)))
+    code = kofi.send(Server.goods.sheet(1)).code else panic("the keeper sees the code")
+
+    (gate_tab, desk, own) = (kofi.open_tab("/"), kenya.open_tab("/"), tia.open_tab("/"))
+    width = each(390, 1280)
+    for tab in [gate_tab, desk, own] { tab.resize(width, 800) }
+    for number in 1..=4 {
+      expect_screens_fit(gate_tab, ["/goods/{number}", "/goods/{number}/receipt"])
+    }
+
+    expect_screens_fit(gate_tab, ["/", "/ledger", "/track#{code}", "/goods/2"])
+    expect_dialog_fits(gate_tab, "Release goods")
+
+    expect_fits(desk)
+    expect_dialog_fits(desk, "Ask again: {subject}")
+    expect_dialog_fits(desk, css("#answered button", text: "Lift"))
+    desk.visit("/goods/2")
+    expect_dialog_fits(desk, "Clear with no hold")
+
+    expect_fits(own)
+    expect_dialog_fits(own, "I've done this: {subject}")
+  })
+}
