@@ -94,4 +94,5 @@ Nobody acts as an officer or a keeper on goods that are on their own account.
 - When a correction puts goods on an account, its trader gets one of those mails: that something is
   needed, if a hold waits on the trader unanswered, or that the goods are ready, if both countries are
   done. An answer from the old account stands until an officer deals with it.
+- A word that's too long for its line wraps. In the top bar, a long name is cut short with "…".
 - In the ledger, a day on which both offices were waited on counts for each of them.

@@ -13,7 +13,8 @@ days when the delay was the trader's.
 NOTES.md has the rules.
 
 ## Starting it
-It's written in Stet, and needs Node 22.15 or later to run this way or to be tested.
+It's written in Stet, and needs Node 22.15 or later to run this way or to be tested. The tests that
+measure the page also need Chromium.
 
     ADMIN_EMAIL=you@example.com ADMIN_PASSWORD=… stet run --watch
 

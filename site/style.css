@@ -30,6 +30,10 @@
   .shell > header { display: none }
 }
 
+/* What people type may have no spaces to break at. The top bar has room for only one line of it. */
+h1, h2, h3, p, li, dt, blockquote, .verdict { overflow-wrap: anywhere }
+.one-line { max-width: min(24rem, 55vw); overflow: hidden; text-overflow: ellipsis; white-space: nowrap }
+
 main > :is(.stats, .verdict) { margin-bottom: 2rem }
 :is(.hold, .history, .verdict) p, .amount, .amount + p { margin-block: 0 }
 .me { display: flex; align-items: center; gap: 0.5rem; color: inherit; text-decoration: none; line-height: 1.2 }
@@ -71,7 +75,7 @@ label [role=combobox] { width: 100% }
 /* ## The register */
 .stats dt + dd { color: var(--ink, inherit); font-size: clamp(1.25rem, 2.4vw, 1.85rem); overflow-wrap: anywhere }
 .period > button { align-self: end }
-.goods-cell { display: grid; min-width: 11rem; padding-block: 0.25rem; line-height: 1.3 }
+.goods-cell { display: grid; min-width: 11rem; padding-block: 0.25rem; line-height: 1.3; overflow-wrap: anywhere }
 .goods-cell a { font-weight: 600 }
 .stance { display: inline-flex; align-items: center; gap: 0.35rem; color: var(--ink, var(--muted-foreground)); vertical-align: middle }
 
@@ -121,10 +125,10 @@ label [role=combobox] { width: 100% }
 }
 
 .hold > div { margin: 0 }
-.hold-text { flex: 1 1 16rem; display: grid; gap: 0.2rem; overflow-wrap: anywhere }
+.hold-text { flex: 1 1 16rem; display: grid; gap: 0.2rem }
 .hold-state { color: var(--ink); font-size: 0.9rem }
 .hold p.answer { margin-top: 0.25rem; padding: 0.4rem 0.6rem; border-radius: 4px; background: var(--muted) }
-.note, blockquote { white-space: pre-line; overflow-wrap: anywhere }
+.note, blockquote { white-space: pre-line }
 
 .amount { font-size: 2rem; font-weight: 650; line-height: 1.2; font-variant-numeric: tabular-nums }
 .figures { display: grid; grid-template-columns: 1fr; gap: 0.45rem }
@@ -135,7 +139,7 @@ label [role=combobox] { width: 100% }
 .figures .total { padding-top: 0.5rem; border-top: 1px solid var(--border) }
 
 .history { display: grid; gap: 0.9rem; padding-left: 1rem; border-left: 2px solid var(--border); list-style: none }
-.history li { margin: 0; overflow-wrap: anywhere }
+.history li { margin: 0 }
 .history blockquote { margin-block: 0.25rem }
 
 /* ## Signing in */

@@ -7,7 +7,10 @@ import ./gate
 import ./goods
 import ./main { play }
 import ./officer { Waiting }
-import ./scenes { checkout_of, hold_of, log_goods, new_trader, officers, open_shed }
+import ./post { Post }
+import ./scenes {
+  busia, change_post, checkout_of, hold_of, log_goods, new_trader, officers, open_shed,
+}
 import ./trader
 
 with scenarios, test_tabs
@@ -17,9 +20,9 @@ fn word(letters: Int) -> Text { "W".repeat(letters) }
 // A table and the chart scroll inside boxes of their own, so neither is listed here.
 fn expect_fits(tab: BrowserTab) {
   expect tab.has_text(css("body"), word(40))
-  for part in ["html", "h1", "h2", "h3", "p", "li", "dd", ".card", ".verdict", ".hold", "dialog"] {
-    if tab.count(css(part)) > 0 { expect not tab.overflows_horizontally(css(part)) }
-  }
+  expect not tab.overflows_horizontally(
+    css("html, h1, h2, h3, p, li, dd, .card, .verdict, .hold, dialog")
+  )
 }
 
 fn expect_screens_fit(tab: BrowserTab, addresses: [Text]) {
@@ -39,6 +42,7 @@ test "the longest word that each field takes fits every screen and dialog" {
   set_time_limit(3m)
   play(() => {
     (kofi, (kenya, _), (tia, tias)) = (open_shed(), officers(), new_trader("tia"))
+    change_post(Post { ..busia, name: word(100), first_country: word(24) })
     details = Details {
       ..tias,
       goods: word(120),
