@@ -201,6 +201,13 @@ test "every screen says that an answered hold is with its office" with test_tabs
     expect figures(shed, ".stats").has("Waiting on an office: 1")
 
     chart = kofi.open_tab("/goods/1")
+    expect chart.texts(css(".verdict p"))[0]
+      == if unread_for == 0 {
+        "Storage is $10.00 for today, and then stops while the answer is unread."
+      } else {
+        "Today isn't charged while the answer is unread."
+      }
+
     expect chart.count(css(".bar.day-trader")) == 5
     expect chart.count(css(".bar.day-office")) == unread_for
     expect chart.count(css(".tile.day-office")) == unread_for

@@ -67,11 +67,13 @@ fn about_today(post: Post, standing: Standing) -> Text {
   today = standing.days.last() else return ""
   daily = words.money(post, standing.daily_charge)
   unseen_by = standing.unseen_by.map(country => words.country(post, country)).join(" or ")
+  has_unread = standing.holds.any(hold => hold.answer is not none)
   match today.kind {
     :free => about_free_days(standing.tariff.free_days - standing.days.size)
+    :office if has_unread => "Today isn't charged while the answer is unread."
     :office => "Today isn't charged, since an office has been waited on."
     :unexamined => "Not yet seen by {unseen_by}, so today isn't charged."
-    :trader if standing.holds.any(hold => hold.answer is not none) =>
+    :trader if has_unread =>
       "Storage is {daily} for today, and then stops while the answer is unread."
     :trader if standing.status is :ready and not standing.unseen_by.is_empty() =>
       "Storage is {daily} for today, and then stops while the goods wait to be seen by {unseen_by}."
