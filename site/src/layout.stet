@@ -43,12 +43,16 @@ pub view Shell(children: view()) in Layout {
 
   <div class="shell">
     <header>
-      <a class="brand" href="/"><Icon name={icons.warehouse}/><span class="one-line">{@me.post.name}</span></a>
+      <a class="brand" href="/">
+        <Icon name={icons.warehouse}/><span class="one-line">{@me.post.name}</span>
+      </a>
       <Links me={@me}/>
       <div class="row">
         <a class="me" href="/account" aria-label="Your account">
           <Avatar name={@me.name}/>
-          <span class="wide-only one-line">{@me.name} <small>{words.role(@me.post, @me.role)}</small></span>
+          <span class="wide-only one-line">
+            {@me.name} <small>{words.role(@me.post, @me.role)}</small>
+          </span>
         </a>
         <button
           class="ghost icon"
