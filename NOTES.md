@@ -18,7 +18,7 @@ There are none.
 ### Charges
 - A day in the free period is never charged.
 - A day spent waiting on either office is never charged, even if that was for only part of it, and
-  even if another hold was waiting on the trader.
+  even if another hold was waiting on the trader. An unread answer counts only for whole days.
 - A whole day on which an answer lay unread is never charged, whatever the office does next. An
   answer by itself never frees its own day or an earlier one.
 - However many holds overlap, no day is counted twice.

@@ -35,7 +35,8 @@ src/rules.stet, src/audit.stet):
   answered ends on the answer's day, and the whole days until it's read are saved as the office's.
   Only an office's wait can be dated back, to the trader's answer or a day since the arrival.
   Lifting a hold gives the office no earlier days but those since an answer, and clearing gives none.
-- Whatever their role, all that anyone can do to goods that are on their own account is answer a hold.
+- Whatever their role, all that anyone can do to an entry that's already on their own account is
+  answer a hold.
 - Only the goods' trader answers a hold, while it's waiting on them. The answer is dated that day,
   and stands until the office takes on the days since, or asks again.
 - Only a keeper logs goods or corrects their details. They're logged at the post's tariff, within
@@ -49,7 +50,8 @@ src/rules.stet, src/audit.stet):
 
 **It follows** that (src/promises.stet):
 - A day that has gone by uncharged never becomes charged.
-- A whole day on which an answer lay unread is that office's and isn't charged, whatever is done next.
+- A whole day on which an answer lay unread is that office's and isn't charged, whatever is done
+  next.
 - A day that an office has taken stays its own, even today. The one exception is a day that was its
   only for an unread answer, if it asks again that day.
 - Only an officer's change alters whether today or an earlier day is charged, so an answer by itself
@@ -65,8 +67,9 @@ src/rules.stet, src/audit.stet):
 
 **A fair request works** (src/gate.stet, src/officer.stet). A keeper who has today's bill and details
 isn't refused goods that have no open hold, and an officer isn't refused the lifting of her own
-country's open hold, if it's as she saw it, unless the goods are their own. A hold that's placed or passed on is saved with the party
-and the first day that were asked for, or from an earlier answer that the office has accepted.
+country's open hold, if it's as she saw it. Neither applies to their own goods. A hold that's placed
+or passed on is saved with the party and the first day that were asked for, or from an earlier answer
+that the office has accepted.
 
 **Privacy** (src/access.stet, src/privacy.stet, src/goods.stet):
 - Consignments are stored privately. The two functions that can show one open it only for its own
@@ -102,7 +105,7 @@ A change that breaks one of these isn't saved:
   than the above, and that no other reply has a code. The register's numbers run in order, so they
   do show how many entries there are.
 - Accounts, the keeper's search of them, roles, settings and mail, and all that the screens show,
-  including the ledger's totals.
+  including the ledger's totals, and that a long word fits them.
 - Old screens, lost replies and crashes, and eight pairs of requests that race.
 
 ## Limits
