@@ -6,7 +6,7 @@ There are none.
 ## Rules that always hold
 
 ### Holds
-- Goods leave only when every hold is lifted.
+- Goods leave only when every hold is lifted. An open hold stops every further part.
 - An officer can place, change and lift only her own country's holds, and nobody else can.
 - A hold is never removed or renamed, and one that has been lifted stays lifted.
 - A lifting, and the end of a wait, are dated on the day that they're marked, and an answer marks the
@@ -18,25 +18,36 @@ There are none.
 ### Charges
 - A day in the free period is never charged.
 - A day spent waiting on either office is never charged, even if that was for only part of it, and
-  even if another hold was waiting on the trader. An unread answer counts only for whole days.
+  even if another hold was waiting on the trader. An unread answer counts only for whole days. If a
+  day becomes an office's after a part has gone, it's free only for the spaces that remain.
 - A whole day on which an answer lay unread is never charged, whatever the office does next. An
   answer by itself never frees its own day or an earlier one.
 - However many holds overlap, no day is counted twice.
 - Nothing that an officer does today adds a charge for an earlier day.
 - Goods keep the tariff and the arrival date that they were logged with.
-- When goods leave, the trader pays exactly what the days add up to.
+
+### Parts
+- Every space leaves once and is paid for once. The parts and what remains always add up to the
+  entry's spaces, and the entry closes when its last space leaves.
+- A part pays the rate, times its spaces, times the entry's charged days from its arrival through the
+  day that the part leaves. No space pays for a day after it left.
+- A part's day, spaces, collector and payment never change, and it never pays for a day that was an
+  office's when it left.
+- An office's wait is never dated back before the day that the latest part left.
+- Pressing twice never lets out two parts.
 
 ### The register
 - Only a keeper logs goods, corrects their details, releases them or strikes them out.
 - The goods' description, pallet spaces and destination never change while a country is done with
-  them, which is when it has held or cleared them and has no open hold.
-- Only an entry that no officer has held or cleared can be struck out.
+  them, which is when it has held or cleared them and has no open hold. They never change once a
+  part has left, even under a hold.
+- Only an entry that no officer has held or cleared, and of which no part has left, can be struck out.
 - Only the keeper and the goods' trader see a receipt's code. It changes when a keeper takes the
   goods off an account, and at no other time.
 - No entry is ever deleted, and no line of its history is ever changed.
 - Each change to an entry adds one line to its history, which says who made it, when, and what
   it was.
-- Once goods have left or been struck out, their entry never changes, so nobody pays twice.
+- Once its last space has left, or it has been struck out, an entry never changes.
 
 ### Who sees and does what
 | Person | Sees | Does |
@@ -45,7 +56,7 @@ There are none.
 | Officer | The whole register | Places, changes and lifts her own country's holds, or clears goods that need none |
 | Keeper | The whole register, and the traders' accounts | Logs, corrects, releases and strikes out goods |
 | Supervisor | The whole register, and every account | Sets up the post and its tariff, and gives out roles |
-| Anyone with a receipt's code | That consignment's holds and bill, without the trader's details or the history | Nothing |
+| Anyone with a receipt's code | That consignment's holds, bill and parts, without the trader's details or the history | Nothing |
 
 Anyone can join, and is then a trader. Only a supervisor can give another role.
 
@@ -67,16 +78,28 @@ Nobody acts as an officer or a keeper on goods that are on their own account.
   late in the day the hold was placed.
 - A day with no open hold isn't charged until both countries have held or cleared the goods. Once
   both are done, leaving the goods in the shed is charged from the next day.
-- Goods that a country has never looked at may leave. The keeper is first told which country that is.
+- Goods that a country has never looked at may leave. The keeper is first told which country that is,
+  for each part.
+- The keeper says how many spaces are leaving, from 1 to all that remain, and sees their price first.
+  It starts as all. Goods that leave all at once are one part, and so are any that left before there
+  were parts.
+- A release is refused if another part has left, or the bill or details have changed, since the
+  keeper saw them. She's then shown the new figures, and can press again.
+- The entry, the trader's screen and a receipt's code show the spaces that remain, what has been
+  paid, what the rest owe and cost a day, and each part. A closed entry shows the total paid.
+- The shed's list and totals count only the spaces that remain, and what those owe.
+- Each part has a gate pass, numbered from 1 within its entry. The keeper and the goods' trader are
+  offered every pass, and the receipt while goods remain. A pass has the trader's details as they
+  are now, and the receipt's code for those who may see it.
 - The keeper's search shows up to eight traders, and a whole address puts its owner first. Picking
   one fills in the trader's name, unless the keeper has written another.
 - A correction to goods that a country is done with is refused whole if it changes their description,
   spaces or destination. The refusal names each such country, whose officer must place a hold first.
   The trader's name, phone, account and vehicle can still be corrected by themselves.
 - Correcting the pallet spaces changes the price of every charged day, including past ones.
-- An office's wait can be dated back as far as the arrival, for as long as the hold is open, even
-  over days that the other country was waiting on the trader for. A trader's begins on the day it's
-  marked.
+- An office's wait can be dated back as far as the arrival, or the day that the latest part left,
+  for as long as the hold is open, even over days that the other country was waiting on the trader
+  for. A refusal gives the part's day. A trader's wait begins on the day it's marked.
 - Clearing goods counts that day as the office's.
 - A trader can answer once each time that they're asked.
 - While an answer is unread, every screen says that the office is waited on, and each day after the
@@ -95,4 +118,11 @@ Nobody acts as an officer or a keeper on goods that are on their own account.
   needed, if a hold waits on the trader unanswered, or that the goods are ready, if both countries are
   done. An answer from the old account stands until an officer deals with it.
 - A word that's too long for its line wraps. In the top bar, a long name is cut short with "…".
+- On goods that are on the reader's own account, the heading and the holds say "you" for the trader.
+  A receipt's code can be in anyone's hands, so its screen says "the trader".
+- An empty list on an officer's desk, or under "Holds", takes one line.
+- The ledger has a row for each part, under the day that it left, and "Storage paid" adds up the
+  rows. "Released", each office's days and the total of charged days count an entry once, with its
+  last part.
+- If goods are moved to another account, the parts that have left go with them, in the ledger too.
 - In the ledger, a day on which both offices were waited on counts for each of them.
