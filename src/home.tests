@@ -1,4 +1,4 @@
-import test_tabs { css }
+import test_tabs { BrowserTab, css }
 import server/scenarios { wait }
 import ./account { joined }
 import ./consignment { Details }
@@ -6,7 +6,7 @@ import ./main { play }
 import ./officer { Waiting }
 import ./scenes {
   answer_hold, busy_shed, clear_goods, figures, lift_hold, log_goods, march, new_trader, place_hold,
-  release_goods,
+  release_goods, officers, open_shed,
 }
 
 with scenarios
@@ -64,4 +64,22 @@ test "an officer's desk has only her own office's work, oldest first" with test_
     tab.click("Save")
     expect tab.texts(css(".count")) == ["4", "1", "1"]
   })
+}
+
+test "an empty list on the desk or under Holds takes one line" with test_tabs {
+  play(() => {
+    (number, (kenya, _)) = (log_goods(open_shed()), officers())
+    tab = kenya.open_tab("/")
+    tab.resize(each(390, 1280), 800)
+    expect_one_line(tab, "#with-us", "Nothing just now.")
+    expect_one_line(tab, "#with-traders", "Nothing just now.")
+    tab.visit("/goods/{number}")
+    expect_one_line(tab, "#holds", "No holds have been placed.")
+  })
+}
+
+// A line of text is about 24 pixels high, and it has a gap above it.
+fn expect_one_line(tab: BrowserTab, list: Str, text: Str) {
+  expect tab.texts(css("{list} p")) == [text]
+  expect tab.bounding_box(css(list)).height - tab.bounding_box(css("{list} h2")).height < 48.0
 }

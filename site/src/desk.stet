@@ -29,7 +29,7 @@ pub view OfficeDesk(me: Me, work: Desk) {
 view Jobs(me: Me, heading: Str, jobs: [Job], ...section) {
   <section class="stack" ...>
     <h2>{heading} <span class="count">"{jobs.size}"</span></h2>
-    if jobs.is_empty() { <p class="empty">"Nothing just now."</p> }
+    if jobs.is_empty() { <p class="muted">"Nothing just now."</p> }
     for job in jobs key (job.hold.number, job.hold.index) {
       <HoldCard post={me.post} hold={job.hold}>
         view about() {

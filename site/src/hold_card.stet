@@ -37,9 +37,9 @@ pub view Stamp(post: Post, country: Country) {
 
 // A consignment's holds, with the open ones first.
 pub view HoldList(post: Post, holds: [ShownHold], buttons: view(ShownHold)) {
-  <section class="stack">
+  <section id="holds" class="stack">
     <h2>"Holds"</h2>
-    if holds.is_empty() { <p class="empty">"No holds have been placed."</p> }
+    if holds.is_empty() { <p class="muted">"No holds have been placed."</p> }
     for hold in holds.sorted_by(it => it.lifted_on is not none) key hold.index {
       <HoldCard post={post} hold={hold}>buttons(hold)</HoldCard>
     }
