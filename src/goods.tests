@@ -226,3 +226,35 @@ test "a description with no spaces wraps in the entry's heading" with test_tabs 
     expect not tab.overflows_horizontally(css("h1, html"))
   })
 }
+
+test "the heading and the holds say “you” to the goods' own trader, and to nobody else"
+    with test_tabs {
+  play(() => {
+    (kofi, (kenya, uganda), (tia, tias)) = (open_shed(), officers(), new_trader("tia"))
+    place_hold(kenya, log_goods(kofi, tias), "Permit", :trader)
+    place_hold(uganda, 1, "Duty", :trader)
+    move_clock(4 * 24h)
+    code = tia.send(Server.goods.sheet(1)).code else panic("the trader sees the code")
+    (name, address, is_own) = each(
+      ("tia", "/", true),
+      ("tia", "/goods/1", true),
+      ("kofi", "/goods/1", false),
+      ("kofi", "/track#{code}", false),
+    )
+
+    (who, subject) = if is_own { ("you", "you are") } else { ("the trader", "the trader is") }
+    tab = signed_in(name).open_tab(address)
+    expect tab.texts(css(".verdict strong, .verdict p, .hold-state")) == [
+      "Held: waiting on {who}",
+      "Storage is $10.00 a day while only {subject} waited on.",
+      "Waiting on {who} since Mar 1",
+      "Waiting on {who} since Mar 1",
+    ]
+
+    answer_hold(tia, 1, 1)
+    tab.reload()
+    expect tab.texts(css(".verdict strong")) == ["Held: waiting on {who} and Uganda's office"]
+    expect tab.texts(css(".answer b"))
+      == [if is_own { "You answered on Mar 5:" } else { "The trader answered on Mar 5:" }]
+  })
+}

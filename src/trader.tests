@@ -110,7 +110,7 @@ test "an officer asks again, that day is charged, and the trader answers afresh"
     ]
     tab.type("What did you do?", "Renewed it.")
     tab.click("Send")
-    expect tab.texts(css(".answer")) == ["The trader answered on Mar 8: Renewed it."]
+    expect tab.texts(css(".answer")) == ["You answered on Mar 8: Renewed it."]
     expect tab.count(css("main button")) == 0
   })
 }

@@ -31,7 +31,7 @@ view Jobs(me: Me, heading: Str, jobs: [Job], ...section) {
     <h2>{heading} <span class="count">"{jobs.size}"</span></h2>
     if jobs.is_empty() { <p class="muted">"Nothing just now."</p> }
     for job in jobs key (job.hold.number, job.hold.index) {
-      <HoldCard post={me.post} hold={job.hold}>
+      <HoldCard post={me.post} hold={job.hold} is_own={job.is_own}>
         view about() {
           <p class="about">
             <a href="/goods/{job.hold.number}">"No. {job.hold.number}: {job.goods}"</a>

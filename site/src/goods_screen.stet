@@ -39,7 +39,7 @@ view GoodsScreen(number: Int) at "/goods/{number}" in Shell {
   if @standing.exit is none and @sheet.is_own and @me.role is not :trader | :supervisor {
     <p class="alert">{words.own_goods}</p>
   }
-  <Verdict post={@me.post} standing={@standing}/>
+  <Verdict post={@me.post} standing={@standing} is_own={@sheet.is_own}/>
   <div class="sheet">
     <div class="stack">
       <Holds me={@me} holds={@standing.holds} is_own={@sheet.is_own}/>
@@ -74,7 +74,7 @@ view Actions(me: Me, sheet: Sheet) {
 }
 
 view Holds(me: Me, holds: [ShownHold], is_own: Bool) {
-  <HoldList post={me.post} holds={holds}>
+  <HoldList post={me.post} holds={holds} is_own={is_own}>
     view buttons(hold) {
       if hold.lifted_on is none and me.officer_of == hold.country and not is_own {
         <OfficerButtons me={me} hold={hold}/>

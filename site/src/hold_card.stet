@@ -4,7 +4,7 @@ import ../../src/roles { Country }
 import ../../src/shown_hold { ShownHold }
 import ./words
 
-pub view HoldCard(post: Post, hold: ShownHold, about: view(), children: view()) {
+pub view HoldCard(post: Post, hold: ShownHold, is_own: Bool, about: view(), children: view()) {
   <article class="hold on-{hold.waiting_on.name}" class.lifted={hold.lifted_on is not none}>
     <div class="hold-text">
       <div class="row">
@@ -12,11 +12,12 @@ pub view HoldCard(post: Post, hold: ShownHold, about: view(), children: view()) 
         <Stamp post={post} country={hold.country}/>
       </div>
       about()
-      <p class="hold-state">{state_of(post, hold)}</p>
+      <p class="hold-state">{state_of(post, hold, is_own)}</p>
       if hold.lifted_on is none and not hold.note.is_blank() { <p class="note">{hold.note}</p> }
       if hold.answer is some(answer) {
+        who = if is_own { "You" } else { "The trader" }
         <p class="note answer">
-          <b>"The trader answered on {words.day(answer.date)}: "</b> {answer.text}
+          <b>"{who} answered on {words.day(answer.date)}: "</b> {answer.text}
         </p>
       }
     </div>
@@ -24,9 +25,14 @@ pub view HoldCard(post: Post, hold: ShownHold, about: view(), children: view()) 
   </article>
 }
 
-fn state_of(post: Post, hold: ShownHold) -> Text {
+fn state_of(post: Post, hold: ShownHold, is_own: Bool) -> Text {
   if hold.lifted_on is some(day) { return "Lifted on {words.day(day)}" }
-  party = if hold.waiting_on is :trader { "the trader" } else { words.office(post, hold.country) }
+  party = if hold.waiting_on is :trader {
+    words.trader(is_own)
+  } else {
+    words.office(post, hold.country)
+  }
+
   if hold.answer is not none { return "Waiting on {party} to read the answer" }
   "Waiting on {party} since {words.day(hold.since)}"
 }
@@ -36,12 +42,12 @@ pub view Stamp(post: Post, country: Country) {
 }
 
 // A consignment's holds, with the open ones first.
-pub view HoldList(post: Post, holds: [ShownHold], buttons: view(ShownHold)) {
+pub view HoldList(post: Post, holds: [ShownHold], is_own: Bool, buttons: view(ShownHold)) {
   <section id="holds" class="stack">
     <h2>"Holds"</h2>
     if holds.is_empty() { <p class="muted">"No holds have been placed."</p> }
     for hold in holds.sorted_by(it => it.lifted_on is not none) key hold.index {
-      <HoldCard post={post} hold={hold}>buttons(hold)</HoldCard>
+      <HoldCard post={post} hold={hold} is_own={is_own}>buttons(hold)</HoldCard>
     }
   </section>
 }

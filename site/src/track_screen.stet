@@ -56,10 +56,10 @@ view TrackedGoods(tracked: Tracked) {
       </hgroup>
       <a class="button ghost" href="/track"><Icon name={icons.search}/>"Another code"</a>
     </header>
-    <Verdict post={@post} standing={@standing}/>
+    <Verdict post={@post} standing={@standing} is_own={false}/>
     <div class="sheet">
       <div class="stack">
-        <HoldList post={@post} holds={@standing.holds}/>
+        <HoldList post={@post} holds={@standing.holds} is_own={false}/>
         <DayChart post={@post} standing={@standing}/>
       </div>
       <BillCard post={@post} standing={@standing}/>

@@ -6,12 +6,12 @@ import ../../src/roles { Country }
 import ../../src/standing { Standing, Status }
 import ./words
 
-pub view Verdict(post: Post, standing: Standing) {
+pub view Verdict(post: Post, standing: Standing, is_own: Bool) {
   <div class="verdict is-{standing.status.name}" role="status">
     <Icon name={icon_for(standing.status)}/>
     <div>
-      <strong>{headline(post, standing)}</strong>
-      <p>{detail(post, standing)}</p>
+      <strong>{headline(post, standing, is_own)}</strong>
+      <p>{detail(post, standing, is_own)}</p>
     </div>
   </div>
 }
@@ -25,7 +25,7 @@ fn icon_for(status: Status) -> icons.Drawing {
   }
 }
 
-fn headline(post: Post, standing: Standing) -> Text {
+fn headline(post: Post, standing: Standing, is_own: Bool) -> Text {
   if standing.exit is some(exit) {
     date = locale.date(exit.date)
     return if exit.way is :collected(_) {
@@ -38,14 +38,14 @@ fn headline(post: Post, standing: Standing) -> Text {
   match standing.status {
     :ready => "Can leave: every hold is lifted"
     :never_held => "No officer has placed a hold"
-    else => "Held: waiting on {locale.list(waited_on(post, standing))}"
+    else => "Held: waiting on {locale.list(waited_on(post, standing, is_own))}"
   }
 }
 
-fn waited_on(post: Post, standing: Standing) -> List<Text> {
+fn waited_on(post: Post, standing: Standing, is_own: Bool) -> List<Text> {
   open = standing.holds.filter(hold => hold.lifted_on is none)
   var parties = List<Text>()
-  if open.any(hold => hold.waiting_on is :trader) { parties.push("the trader") }
+  if open.any(hold => hold.waiting_on is :trader) { parties.push(words.trader(is_own)) }
   for country in Country.all {
     if open.any(hold => hold.waiting_on is :office and hold.country == country) {
       parties.push(words.office(post, country))
@@ -55,15 +55,15 @@ fn waited_on(post: Post, standing: Standing) -> List<Text> {
   parties
 }
 
-fn detail(post: Post, standing: Standing) -> Text {
+fn detail(post: Post, standing: Standing, is_own: Bool) -> Text {
   match standing.exit?.way {
     some(:collected(by)) => "Collected by {by}."
     some(:struck_out(reason)) => reason
-    none => about_today(post, standing)
+    none => about_today(post, standing, is_own)
   }
 }
 
-fn about_today(post: Post, standing: Standing) -> Text {
+fn about_today(post: Post, standing: Standing, is_own: Bool) -> Text {
   today = standing.days.last() else return ""
   daily = words.money(post, standing.daily_charge)
   unseen_by = standing.unseen_by.map(country => words.country(post, country)).join(" or ")
@@ -79,6 +79,7 @@ fn about_today(post: Post, standing: Standing) -> Text {
       "Storage is {daily} for today, and then stops while the goods wait to be seen by {unseen_by}."
     :trader | :uncollected if standing.status is :ready =>
       "Storage is {daily} a day until the goods are collected."
+    :trader | :uncollected if is_own => "Storage is {daily} a day while only you are waited on."
     :trader | :uncollected => "Storage is {daily} a day while only the trader is waited on."
   }
 }

@@ -14,6 +14,11 @@ pub fn country(post: Post, which: Country) -> Text {
 
 pub fn office(post: Post, which: Country) -> Text { "{country(post, which)}'s office" }
 
+// `is_own` says that the goods are on the reader's account.
+pub fn trader(is_own: Bool) -> Text {
+  if is_own { "you" } else { "the trader" }
+}
+
 pub fn role(post: Post, which: Role) -> Text {
   match which {
     :trader => "Trader"
