@@ -65,6 +65,17 @@ test "no other trader can tell what's in a consignment, or what's holding it" wi
         kofi.post_call(Server.keeper.log(Details { ..maize, goods: "Gold" }, march(1)))
       },
     )
+
+    guess = Checkout {
+      number: held,
+      details: tias,
+      remaining: 4,
+      per_space: Bill { days: 0, amount: 0 },
+    }
+
+    for outsider in [uma, anonymous()] {
+      _ = outsider.post_call(Server.gate.release(Seen.of(guess), 1, "Driver"))
+    }
   })
 }
 
@@ -78,10 +89,11 @@ test "no other trader can tell that a consignment has left" with scenarios {
     checkout = Checkout {
       number: log_goods(kofi),
       details: maize,
-      bill: Bill { days: 0, amount: 0 },
+      remaining: 4,
+      per_space: Bill { days: 0, amount: 0 },
     }
 
-    releasing = Server.gate.release(Seen.of(checkout), "Driver")
+    releasing = Server.gate.release(Seen.of(checkout), 4, "Driver")
     _ = worlds.secretly(owner: kofi, outsiders: [uma], () => kofi.post_call(releasing))
 
     guess = HoldVersion { number: checkout.number, index: 0, earlier_waits: 0, is_answered: false }

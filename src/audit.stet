@@ -39,6 +39,7 @@ fn has_happened(event: Event, was: Consignment, now: Consignment) -> Bool {
       and hold.waiting_on is :office
       and hold.lifted_on == hold.since
     :closed(way) => was.exit is none and now.exit?.way == way
+    :part_left(index) => index == was.earlier_parts.size and now.earlier_parts.size == index + 1
   }
 }
 
@@ -62,6 +63,7 @@ fn leaves_out_nothing(event: Event, was: Consignment, now: Consignment) -> Bool 
   named = hold_named_by(event, was)
   (event is :corrected(_, _) or now.details == was.details)
     and (event is :closed(_) or now.exit == was.exit)
+    and (event is :part_left(_) or now.earlier_parts == was.earlier_parts)
     and every i in 0..now.holds.size {
       named == i or (i < was.holds.size and now.holds[i] == was.holds[i])
     }
@@ -72,6 +74,6 @@ fn hold_named_by(event: Event, was: Consignment) -> Int? {
     :placed(turn) | :passed(turn) => turn.index
     :answered(index, _) | :lifted(index) => index
     :cleared(_) => was.holds.size
-    :logged | :corrected(_, _) | :closed(_) => none
+    :logged | :corrected(_, _) | :closed(_) | :part_left(_) => none
   }
 }

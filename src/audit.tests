@@ -1,4 +1,4 @@
-import ./consignment { Details, Entry, Exit }
+import ./consignment { Details, Entry, Exit, Part }
 import ./days { Day }
 import ./hold { Answer }
 import ./scenes { busia, maize }
@@ -16,7 +16,7 @@ const held = Consignment {
   holds: [permit, permit],
 }
 
-type Change = correct | place | pass | answer | lift | clear | close
+type Change = correct | place | pass | answer | lift | clear | release_part | close
 
 // Returns the line that tells the truth about it.
 fn make(change: Change, edit goods: Consignment) -> Event {
@@ -44,6 +44,11 @@ fn make(change: Change, edit goods: Consignment) -> Event {
     :clear => {
       goods.holds.push(Hold { ..permit, waiting_on: :office, since: today, lifted_on: today })
       :cleared(:first)
+    }
+    :release_part => {
+      paid = Bill { days: 0, amount: 0 }
+      goods.earlier_parts.push(Part { day: today, spaces: 1, collected_by: "Bo", paid })
+      :part_left(0)
     }
     :close => {
       goods.exit = Exit { day: today, paid: Bill { days: 0, amount: 0 }, way: :collected("Bo") }
@@ -83,6 +88,7 @@ test "a line can't get a particular wrong" {
     (:answer, :answered(0, "Never said")),
     (:lift, :lifted(1)),
     (:clear, :cleared(:second)),
+    (:release_part, :part_left(1)),
     (:close, :closed(:collected("Cy"))),
   )
 

@@ -73,9 +73,10 @@ pub fn kinds_through(goods: Consignment, last: Day) -> List<DayKind> {
   List.filled_by(max(0, last - goods.arrived + 1), i => kind_of(goods, goods.arrived + i))
 }
 
-pub fn bill_through(goods: Consignment, last: Day) -> Bill {
+// What that many of the goods' spaces pay, if they leave on the day `last`.
+pub fn bill_for(goods: Consignment, spaces: Int, last: Day) -> Bill {
   claim result.days == kinds_through(goods, last).count(kind => kind.is_charged)
-  claim result.amount.units == goods.tariff.rate.units * goods.details.spaces * result.days
+  claim result.amount.units == goods.tariff.rate.units * spaces * result.days
 
   // The harm: however many holds there are, nobody pays for more days than the goods have spent in
   // the shed since their free period.
@@ -88,12 +89,14 @@ pub fn bill_through(goods: Consignment, last: Day) -> Bill {
     if kind.is_charged { days += 1 }
   }
 
-  Bill { days, amount: daily_charge(goods) * days }
+  Bill { days, amount: goods.tariff.rate * spaces * days }
 }
 
-pub fn daily_charge(goods: Consignment) -> Money { goods.tariff.rate * goods.details.spaces }
+pub fn bill_through(goods: Consignment, last: Day) -> Bill { bill_for(goods, goods.rest(), last) }
 
-// What was paid for goods that have left, or else what's owed so far.
+pub fn daily_charge(goods: Consignment) -> Money { goods.tariff.rate * goods.rest() }
+
+// What was paid when the entry was closed, or else what the spaces that remain owe so far.
 pub fn bill_on(goods: Consignment, today: Day) -> Bill {
   goods.exit?.paid else bill_through(goods, today)
 }

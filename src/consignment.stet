@@ -28,6 +28,10 @@ pub data Details {
   account: Text? = none,  // the id of the trader's account, if they have one
 }
 
+// Some pallet spaces that left together, and what was paid for them.
+pub data Part { day: Day, spaces: Int, collected_by: Name, paid: Bill }
+
+// How an entry was closed. If it was collected, this is its last part.
 pub type WayOut = collected(by: Name) | struck_out(reason: Reason)
 pub data Exit { day: Day, paid: Bill, way: WayOut }
 
@@ -43,6 +47,7 @@ pub type Event =
   | lifted(index: Int)
   | cleared(Country)
   | closed(WayOut)
+  | part_left(index: Int)  // in `earlier_parts`
 
 // A line of the history. `by` is an account's id.
 pub data Entry { at: Moment, by: Text, event: Event }
@@ -53,9 +58,14 @@ pub data Consignment {
   arrived: Day,
   tariff: Tariff,          // as it was when the goods were logged
   holds: List<Hold> = [],  // in the order that they were placed
+  // those that left some spaces behind, in the order that they went
+  earlier_parts: List<Part> = [],
   exit: Exit? = none,
   history: List<Entry> = [],
 }
+
+// The spaces that no earlier part took. They're in the shed until the entry is closed.
+pub fn Consignment.rest(self) -> Int { @details.spaces - @earlier_parts.sum(part => part.spaces) }
 
 pub fn Consignment.was_seen_by(self, country: Country) -> Bool {
   @holds.any(hold => hold.country == country)

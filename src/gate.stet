@@ -1,40 +1,69 @@
-// The two ways that the keeper closes an entry: the goods leave, or it was a mistake.
+// The keeper lets goods leave, all at once or in parts, or strikes out an entry that was a mistake.
 import calls { Seen }
 import server/backend { Tx }
 import ./access
 import ./charges
-import ./consignment { Consignment, Details, Exit, Name, Reason }
+import ./consignment { Consignment, Details, Exit, Name, Part, Reason }
 import ./days { Day }
 import ./roles
 import ./state { State }
 import ./tariff { Bill }
 
-// What the keeper sees while taking the money. If midnight passes or the entry is corrected in the
-// meantime, the release is refused, so the register never says that another amount was paid.
-pub data Checkout { number: Int, details: Details, bill: Bill }
+// What the keeper sees while taking the money. If midnight adds to the bill, the entry is corrected
+// or another part leaves in the meantime, the release is refused. So the register never says that
+// another amount was paid, and a second press can't let out a second part.
+pub data Checkout { number: Int, details: Details, remaining: Int, per_space: Bill }
 
 pub fn Checkout.new(number: Int, goods: Consignment, today: Day) -> Checkout {
-  Checkout { number, details: goods.details, bill: charges.bill_through(goods, today) }
+  Checkout {
+    number,
+    details: goods.details,
+    remaining: goods.rest(),
+    per_space: charges.bill_for(goods, 1, today),
+  }
 }
 
-export mutation release(edit db: State, edit tx: Tx, seen: Seen<Checkout>, collected_by: Name) {
+export mutation release(
+  edit db: State,
+  edit tx: Tx,
+  seen: Seen<Checkout>,
+  spaces: Int,
+  collected_by: Name,
+) {
+  spec shown = seen.value
+
   // Goods are never kept from a keeper who has the right bill, unless a hold is open or they're her
   // own.
   claim succeeds
     == (roles.with_rank(old tx.role) is :keeper
-      and (old db).saved(seen.value.number) is some(was)
+      and (old db).saved(shown.number) is some(was)
       and was.exit is none
       and was.details.account != old tx.user_id
       and was.holds.all(hold => hold.lifted_on is not none)
-      and seen.value.details == was.details
-      and seen.value.bill == charges.bill_through(was, (old db).post.day_at(old tx.now)))
+      and shown.details == was.details
+      and shown.remaining == was.rest()
+      and shown.per_space == charges.bill_for(was, 1, (old db).post.day_at(old tx.now))
+      and 1 <= spaces <= was.rest())
+
+  // What's saved is what she asked for, at the price that she saw.
   claim if succeeds {
-    db.saved(seen.value.number)?.exit is some(exit)
-      and exit.paid == seen.value.bill
-      and exit.way == :collected(collected_by)
+    db.saved(shown.number) is some(now)
+      and if spaces == shown.remaining {
+        now.exit is some(exit)
+          and now.rest() == spaces
+          and is_priced(exit.paid, spaces, shown)
+          and exit.way == :collected(collected_by)
+      } else {
+        now.exit is none
+          and now.rest() == shown.remaining - spaces
+          and now.earlier_parts.last() is some(part)
+          and part.spaces == spaces
+          and is_priced(part.paid, spaces, shown)
+          and part.collected_by == collected_by
+      }
   }
 
-  claim if succeeds { db.follows_from(old db, tx, seen.value.number) }
+  claim if succeeds { db.follows_from(old db, tx, shown.number) }
 
   number = seen.value.number
   var goods = access.goods_for_keeper(db, access.writer(tx), number)
@@ -45,12 +74,30 @@ export mutation release(edit db: State, edit tx: Tx, seen: Seen<Checkout>, colle
 
   today = db.post.day_at(tx.now)
   checkout = Checkout(number, goods, today)
-  seen.check_unchanged(
-    checkout,
-    message: "The bill or the details have changed. Check them, and press again.",
-  )
-  goods.exit = Exit { day: today, paid: checkout.bill, way: :collected(collected_by) }
-  db.record(tx, number, goods, :closed(:collected(collected_by)))
+  message = if seen.value.remaining > checkout.remaining {
+    "Another part has left. Check what remains before you release any more."
+  } else {
+    "The bill or the details have changed. Check them, and press again."
+  }
+
+  seen.check_unchanged(checkout, message: message)
+  if spaces < 1 or spaces > checkout.remaining {
+    fail calls.invalid("Enter a whole number from 1 to {checkout.remaining}.", field: "spaces")
+  }
+
+  paid = charges.bill_for(goods, spaces, today)
+  if spaces < checkout.remaining {
+    index = goods.earlier_parts.size
+    goods.earlier_parts.push(Part { day: today, spaces, collected_by, paid })
+    db.record(tx, number, goods, :part_left(index))
+  } else {
+    goods.exit = Exit { day: today, paid, way: :collected(collected_by) }
+    db.record(tx, number, goods, :closed(:collected(collected_by)))
+  }
+}
+
+spec fn is_priced(paid: Bill, spaces: Int, shown: Checkout) -> Bool {
+  paid.days == shown.per_space.days and paid.amount.units == shown.per_space.amount.units * spaces
 }
 
 // Once an officer has held the goods they may owe something, so they can only be released.
@@ -62,8 +109,12 @@ export mutation strike_out(edit db: State, edit tx: Tx, seen: Seen<Checkout>, re
   }
 
   today = db.post.day_at(tx.now)
-  checkout = Checkout(number, goods, today)
-  seen.check_unchanged(checkout)
-  goods.exit = Exit { day: today, paid: checkout.bill, way: :struck_out(reason) }
+  seen.check_unchanged(Checkout(number, goods, today))
+  goods.exit = Exit {
+    day: today,
+    paid: charges.bill_through(goods, today),
+    way: :struck_out(reason),
+  }
+
   db.record(tx, number, goods, :closed(:struck_out(reason)))
 }

@@ -6,11 +6,12 @@ import ./officer { Waiting }
 import ./people { invited }
 import ./roles { Role }
 import ./scenes {
-  checkout_of, clear_goods, lift_hold, log_goods, maize, officers, open_shed, place_hold, race,
-  release_goods,
+  Load, checkout_of, clear_goods, lift_hold, log_goods, maize, officers, open_shed, place_hold,
+  race, release_goods, cleared_load, release_part,
 }
 import ./goods
 import ./keeper
+import ./register
 
 with scenarios
 
@@ -28,7 +29,7 @@ test "goods leave only when both countries have lifted every hold" {
   play(() => {
     (kofi, (kenya, uganda)) = (open_shed(), officers())
     number = log_goods(kofi)
-    releasing = Server.gate.release(checkout_of(kofi, number), "Driver")
+    releasing = Server.gate.release(checkout_of(kofi, number), 4, "Driver")
     place_hold(kenya, number, "Permit", :trader)
     place_hold(uganda, number, "Scan", :office)
     lift_hold(kenya, number, 0)
@@ -44,7 +45,7 @@ test "only the keeper releases goods or strikes them out" {
     kofi = open_shed()
     seen = checkout_of(kofi, log_goods(kofi))
     (other, _) = invited("ann", each(Role.trader, :first_officer, :second_officer, :supervisor))
-    expect other.send(Server.gate.release(seen, "Ann")) fails e and e.kind is :forbidden
+    expect other.send(Server.gate.release(seen, 4, "Ann")) fails e and e.kind is :forbidden
     expect other.send(Server.gate.strike_out(seen, "Mine")) fails e and e.kind is :forbidden
   })
 }
@@ -54,7 +55,7 @@ test "yesterday's bill can't be paid today" {
     (kofi, _) = cleared_and_owing()
     yesterdays = checkout_of(kofi, 1)
     wait(13h)
-    expect kofi.send(Server.gate.release(yesterdays, "Driver")) fails e
+    expect kofi.send(Server.gate.release(yesterdays, 4, "Driver")) fails e
       and e.message.contains("The bill")
   })
 }
@@ -67,7 +68,7 @@ test "once goods have left, they can't be held or paid for again, and their bill
     kill()
     start([])
     wait(48h)
-    expect kofi.send(Server.gate.release(seen, "Driver")) fails e
+    expect kofi.send(Server.gate.release(seen, 4, "Driver")) fails e
       and e.message.contains("already left")
     expect place_hold(kenya, 1, "Too late", :trader) fails e and e.message.contains("already left")
     standing = kofi.send(Server.goods.sheet(1)).standing
@@ -78,7 +79,7 @@ test "once goods have left, they can't be held or paid for again, and their bill
 test "if a hold races a release, exactly one of them wins" {
   play(() => {
     (kofi, kenya) = cleared_and_owing()
-    releasing = Server.gate.release(checkout_of(kofi, 1), "Driver")
+    releasing = Server.gate.release(checkout_of(kofi, 1), 4, "Driver")
     holding = Server.officer.place(1, "Second look", Waiting { party: :trader })
     (released, held) = race(kofi.new_call(releasing), kenya.new_call(holding))
 
@@ -95,7 +96,7 @@ test "if a hold races a release, exactly one of them wins" {
 test "if two keepers release the same goods at once, the trader pays once" {
   play(() => {
     ((kofi, _), (ann, _)) = (cleared_and_owing(), invited("ann", :keeper))
-    releasing = Server.gate.release(checkout_of(kofi, 1), "Driver")
+    releasing = Server.gate.release(checkout_of(kofi, 1), 4, "Driver")
     (by_kofi, by_ann) = race(kofi.new_call(releasing), ann.new_call(releasing))
     expect by_kofi != by_ann
     history = kofi.send(Server.goods.sheet(1)).history
@@ -115,7 +116,7 @@ test "if a correction races a release, what's paid fits the details that are sav
       Details { ..maize, spaces: 1 }
     }
 
-    releasing = Server.gate.release(checkout_of(kofi, 1), "Driver")
+    releasing = Server.gate.release(checkout_of(kofi, 1), 4, "Driver")
     correcting = Server.keeper.correct(1, Edit.of(maize, wanted))
     (released, corrected) = race(kofi.new_call(releasing), kofi.new_call(correcting))
     sheet = kofi.send(Server.goods.sheet(1))
@@ -146,7 +147,7 @@ test "if a hold races a striking out, held goods aren't struck out" {
 test "a release is saved once, even if the server crashes or its disk fails" {
   play(() => {
     (kofi, _) = cleared_and_owing()
-    releasing = Server.gate.release(checkout_of(kofi, 1), "Driver")
+    releasing = Server.gate.release(checkout_of(kofi, 1), 4, "Driver")
     same_call = kofi.with_header("idempotency-key", "release-1")
     _ = simulate(() => same_call.post_call(releasing))
     same_call.send(releasing)
@@ -160,6 +161,74 @@ test "an entry that has been held can't be struck out to escape its bill" {
     (kofi, _) = cleared_and_owing()
     expect kofi.send(Server.gate.strike_out(checkout_of(kofi, 1), "A favor")) fails e
       and e.message.contains("can't be struck out")
+  })
+}
+
+// ## In parts
+
+test "each part adds a line to the history, and the last closes the entry" {
+  play(() => {
+    load = cleared_load()
+    load.release_on(5, 8, collected_by: "Otieno")
+    load.skip_to(6)
+    listed = copy load.kofi.send(Server.register.in_shed())[0]
+    expect listed.spaces == 16 and listed.bill == Bill { days: 3, amount: 120.00 }
+
+    load.release_on(8, 7)
+    load.release_on(11, 9)
+    sheet = load.uma.send(Server.goods.sheet(1))
+    expect sheet.standing.status is :left and load.kofi.send(Server.register.in_shed()).is_empty()
+    expect sheet.history.size == 6
+      and sheet.history[..3].map(line => line.what) == [
+        "Released the last 9 of 24 pallet spaces to Driver",
+        "Released 7 of 24 pallet spaces to Driver",
+        "Released 8 of 24 pallet spaces to Otieno",
+      ]
+  })
+}
+
+test "a part is from one space to all that remain" {
+  play(() => {
+    load = cleared_load()
+    load.release_on(2, 10)
+    expect load.release_on(5, each(Int.min_value(), -1, 0, 15, 24, Int.max_value())) fails e
+      and e.message == "Enter a whole number from 1 to 14."
+    release_part(load.kofi, 1, 14)
+    expect load.kofi.send(Server.goods.sheet(1)).standing.bill == Bill { days: 2, amount: 70.00 }
+  })
+}
+
+test "if two keepers release a part at once, or one sends it twice, one part leaves" {
+  play(() => {
+    (load, (ann, _)) = (cleared_load(), invited("ann", :keeper))
+    load.skip_to(2)
+    releasing = Server.gate.release(checkout_of(load.kofi, 1), 8, "Driver")
+    (by_kofi, by_ann) = race(load.kofi.new_call(releasing), ann.new_call(releasing))
+    expect by_kofi != by_ann
+    expect load.kofi.send(releasing) fails e and e.message.contains("Another part has left")
+    expect checkout_of(ann, 1).value.remaining == 16
+  })
+}
+
+test "if a hold races a part, the part leaves first or not at all" {
+  play(() => {
+    Load { kofi, kenya, .. } = cleared_load()
+    releasing = Server.gate.release(checkout_of(kofi, 1), 8, "Driver")
+    holding = Server.officer.place(1, "Second look", Waiting { party: :trader })
+    (released, held) = race(kofi.new_call(releasing), kenya.new_call(holding))
+    expect held and kofi.send(Server.goods.sheet(1)).history[0].by == "wanjiru"
+    expect kofi.send(Server.register.in_shed())[0].spaces == if released { 16 } else { 24 }
+  })
+}
+
+test "a part is saved once, even if the server crashes or its disk fails" {
+  play(() => {
+    kofi = cleared_load().kofi
+    releasing = Server.gate.release(checkout_of(kofi, 1), 8, "Driver")
+    same_call = kofi.with_header("idempotency-key", "release-1")
+    _ = simulate(() => same_call.post_call(releasing))
+    same_call.send(releasing)
+    expect checkout_of(kofi, 1).value.remaining == 16
   })
 }
 

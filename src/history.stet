@@ -43,9 +43,18 @@ fn describe(post: Post, goods: Consignment, event: Event) -> Text {
     :answered(index, _) => "{hold_name(post, goods, index)} answered"
     :lifted(index) => "{hold_name(post, goods, index)} lifted"
     :cleared(country) => "Cleared by {post.name_of(country)}, with nothing needed"
-    :closed(:collected(by)) => "Released to {by}"
+    :part_left(index) => {
+      part = goods.earlier_parts[index]
+      "Released {share(goods, part.spaces)} to {part.collected_by}"
+    }
+    :closed(:collected(by)) if goods.earlier_parts.is_empty() => "Released to {by}"
+    :closed(:collected(by)) => "Released the last {share(goods, goods.rest())} to {by}"
     :closed(:struck_out(reason)) => "Struck out: {reason}"
   }
+}
+
+fn share(goods: Consignment, spaces: Int) -> Text {
+  "{spaces} of {goods.details.spaces} pallet spaces"
 }
 
 // The old name and phone aren't shown, since they may have been another trader's.

@@ -18,7 +18,7 @@ pub data Listed {
   goods: Text,
   trader_name: Text,
   vehicle: Text,
-  spaces: Int,
+  spaces: Int,  // that remain
   arrived: time.Date,
   first: Stance,
   second: Stance,
@@ -40,7 +40,7 @@ fn listed(number: Int, goods: Consignment, today: Day) -> Listed {
     goods: goods.details.goods,
     trader_name: goods.details.trader_name,
     vehicle: goods.details.vehicle,
-    spaces: goods.details.spaces,
+    spaces: goods.rest(),
     arrived: date_of(goods.arrived),
     first: stance_of(goods, :first),
     second: stance_of(goods, :second),

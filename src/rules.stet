@@ -1,6 +1,6 @@
 // How an entry in the register may change. `State.rules` holds every change to these. Each takes
 // the entry as it `was`, and as it is `now`.
-import ./charges { bill_through, kind_of }
+import ./charges { bill_for, bill_through, kind_of }
 import ./consignment { Consignment }
 import ./days { Day }
 import ./hold { Hold, Wait }
@@ -31,9 +31,11 @@ pub fn is_fair(
     and keeps_answers(was, now, today)
     and keeps_dates(was, now, today)
     and spares_the_past(was, now, today)
-    and leaves_only_when_lifted(now)
+    and keeps_parts(was, now)
+    and leaves_only_when_lifted(was, now)
     and strikes_out_only_unheld(now)
     and leaves_paid(was, now, role, today)
+    and part_leaves_paid(was, now, role, today)
 }
 
 // This doesn't call `Role.country`, so that a slip there would break a rule.
@@ -46,6 +48,7 @@ table serves(role: Role, country: Country) -> Bool {
 // Goods are logged at the post's tariff, within 14 days of arriving, with nothing yet done to them.
 pub fn is_fresh(now: Consignment, post: Post, today: Day) -> Bool {
   now.holds.is_empty()
+    and now.earlier_parts.is_empty()
     and now.exit is none
     and now.tariff == post.tariff
     and today - 14 <= now.arrived <= today
@@ -216,9 +219,18 @@ pub proof fn no_charge_is_dated_back(was: Consignment, now: Consignment, today: 
   claim if kind_of(now, day).is_charged { kind_of(was, day).is_charged }
 }
 
-// Goods leave only when every hold is lifted.
-fn leaves_only_when_lifted(now: Consignment) -> Bool {
-  now.exit is none or now.holds.all(hold => hold.lifted_on is not none)
+// A part that has left never changes, and only one leaves at a time.
+fn keeps_parts(was: Consignment, now: Consignment) -> Bool {
+  now.earlier_parts == was.earlier_parts
+    or (now.earlier_parts.last() is some(part)
+      and now.earlier_parts == was.earlier_parts + [part]
+      and now.exit is none)
+}
+
+// Goods leave only when every hold is lifted, and so does any part of them.
+fn leaves_only_when_lifted(was: Consignment, now: Consignment) -> Bool {
+  (now.exit is none and now.earlier_parts.size == was.earlier_parts.size)
+    or now.holds.all(hold => hold.lifted_on is not none)
 }
 
 // An entry that an officer has held or cleared can only be released.
@@ -226,12 +238,24 @@ fn strikes_out_only_unheld(now: Consignment) -> Bool {
   now.holds.is_empty() or now.exit?.way is not some(:struck_out(_))
 }
 
-// Only a keeper closes an entry, and for exactly today's bill.
+// Only a keeper closes an entry, and for exactly today's bill on the spaces that remain.
 fn leaves_paid(was: Consignment, now: Consignment, role: Role, today: Day) -> Bool {
   exit = now.exit else return true
   role is :keeper
     and exit.day == today
     and exit.paid == bill_through(was, today)
+    and now.holds == was.holds
+    and now.details == was.details
+}
+
+// Only a keeper lets out a part, and for exactly today's bill on its spaces. It leaves some behind,
+// since the last part closes the entry.
+fn part_leaves_paid(was: Consignment, now: Consignment, role: Role, today: Day) -> Bool {
+  part = now.earlier_parts.get(was.earlier_parts.size) else return true
+  role is :keeper
+    and part.day == today
+    and 1 <= part.spaces < was.rest()
+    and part.paid == bill_for(was, part.spaces, today)
     and now.holds == was.holds
     and now.details == was.details
 }

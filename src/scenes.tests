@@ -4,9 +4,9 @@ import calls { Edit, Seen }
 import tasks
 import test_tabs { BrowserTab, css }
 import time
-import server/scenarios { Call, TestClient, wait }
+import server/scenarios { Call, TestClient, move_clock, wait }
 import ./account { signed_in }
-import ./consignment { Details }
+import ./consignment { Details, Name }
 import ./gate { Checkout }
 import ./goods
 import ./hold { Party, Subject }
@@ -89,7 +89,11 @@ pub fn checkout_of(viewer: TestClient, number: Int) -> Seen<Checkout> {
 }
 
 pub fn release_goods(by: TestClient, number: Int) {
-  by.send(Server.gate.release(checkout_of(by, number), "Driver"))
+  release_part(by, number, checkout_of(by, number).value.remaining)
+}
+
+pub fn release_part(by: TestClient, number: Int, spaces: Int, collected_by: Name = "Driver") {
+  by.send(Server.gate.release(checkout_of(by, number), spaces, collected_by))
 }
 
 pub data Staff { kofi: TestClient, kenya: TestClient, uganda: TestClient }
@@ -125,6 +129,33 @@ pub fn busy_shed() -> Staff {
 pub fn new_trader(name: Str) -> (TestClient, Details) {
   (client, id) = invited(name, :trader)
   (client, Details { ..maize, trader_name: name, account: id })
+}
+
+pub data Load { kofi: TestClient, kenya: TestClient, uganda: TestClient, uma: TestClient }
+
+// No. 1 is 24 spaces of Uma's maize, which arrive on March 1 and would cost $60 a day.
+pub fn unseen_load() -> Load {
+  (kofi, (kenya, uganda), (uma, umas)) = (open_shed(), officers(), new_trader("uma"))
+  _ = log_goods(kofi, Details { ..umas, spaces: 24 })
+  Load { kofi, kenya, uganda, uma }
+}
+
+// The same, once both countries have cleared it that day.
+pub fn cleared_load() -> Load {
+  load = unseen_load()
+  clear_goods(load.kenya, 1)
+  clear_goods(load.uganda, 1)
+  load
+}
+
+// Moves the clock on to the same hour of that day in March.
+pub fn Load.skip_to(self, day: Int) {
+  move_clock(24h * (day - @kofi.send(Server.account.me()).today.day))
+}
+
+pub fn Load.release_on(self, day: Int, spaces: Int, collected_by: Name = "Driver") {
+  @skip_to(day)
+  release_part(@kofi, 1, spaces, collected_by: collected_by)
 }
 
 // Reads a column of the page's table. The first is 1.

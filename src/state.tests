@@ -1,6 +1,6 @@
 // These tests break each rule in `State.rules` on purpose. The mutations never do, so nothing else
 // would notice if a rule were weakened or removed.
-import ./consignment { Details, Exit }
+import ./consignment { Details, Exit, Part }
 import ./hold { Answer, Hold, Party, Wait }
 import ./scenes { maize }
 import ./tariff { Bill }
@@ -76,6 +76,7 @@ test "only a keeper logs goods, with no holds and at the post's tariff" (role: R
   expect may_log(role, fresh) == (role is :keeper)
   expect not may_log(role, Consignment { ..fresh, holds: held_goods().holds })
   expect not may_log(role, Consignment { ..fresh, exit: unpaid })
+  expect not may_log(role, Consignment { ..fresh, earlier_parts: [one_space] })
   fresh.tariff.rate = 0
   expect not may_log(role, fresh)
 }
@@ -378,4 +379,87 @@ test "no role lets Ann do more to her own goods than answer" {
 test "an entry that's closed never changes" {
   gone = Consignment { ..cleared_goods(), exit: paid_up }
   expect who_may(goods => goods.exit = none, start: gone).is_empty()
+}
+
+// ## Parts
+
+const one_space = Part {
+  day: today,
+  spaces: 1,
+  collected_by: "Driver",
+  paid: Bill { days: 2, amount: 10.00 },
+}
+
+// One of the four spaces left yesterday.
+fn part_gone() -> Consignment {
+  gone = Part { ..one_space, day: today - 1, paid: Bill { days: 1, amount: 5.00 } }
+  Consignment { ..cleared_goods(), earlier_parts: [gone] }
+}
+
+test "only a keeper lets out a part, today, for exactly the bill on its spaces" {
+  start = each(cleared_goods(), part_gone())
+  expect who_may(goods => goods.earlier_parts.push(one_space), start: start) == [Role.keeper]
+  wrong = each(
+    Part { ..one_space, day: today - 1 },
+    Part { ..one_space, day: today + 1 },
+    Part { ..one_space, spaces: 2 },
+    Part { ..one_space, paid: Bill { days: 1, amount: 10.00 } },
+    Part { ..one_space, paid: paid_up.paid },
+  )
+
+  expect who_may(goods => goods.earlier_parts.push(wrong), start: start).is_empty()
+}
+
+test "a part that doesn't close the entry takes at least one space, and leaves at least one" {
+  spaces = each(-1..=4)
+  part = Part {
+    ..one_space,
+    spaces,
+    paid: Bill { days: 2, amount: one_space.paid.amount * spaces },
+  }
+
+  expect who_may(goods => goods.earlier_parts.push(part), start: part_gone()).has(:keeper)
+    == (spaces is 1 | 2)
+}
+
+test "no part leaves while a hold is open, or by the hand of its owner" {
+  free = Part { ..one_space, paid: unpaid.paid }
+  expect who_may(goods => goods.earlier_parts.push(free)).is_empty()
+
+  var own = cleared_goods()
+  own.details.account = "ann"
+  expect who_may(goods => goods.earlier_parts.push(one_space), start: own).is_empty()
+}
+
+test "a part leaves by itself" {
+  start = cleared_goods()
+  once = Consignment { ..start, earlier_parts: [one_space] }
+  edited = each(
+    Consignment { ..once, earlier_parts: [one_space, one_space] },
+    Consignment { ..once, exit: paid_up },
+    Consignment { ..once, details: Details { ..maize, vehicle: "UBA 1" } },
+  )
+
+  expect who_may(goods => goods = copy edited, start: start).is_empty()
+}
+
+test "a part that has left never changes" {
+  start = part_gone()
+  gone = copy start.earlier_parts[0]
+  parts = each<List<Part>>(
+    [],
+    [Part { ..gone, day: today }],
+    [Part { ..gone, spaces: 2 }],
+    [Part { ..gone, collected_by: "Bo" }],
+    [Part { ..gone, paid: unpaid.paid }],
+    [one_space, one_space],
+  )
+
+  expect who_may(goods => goods.earlier_parts = parts, start: start).is_empty()
+}
+
+test "the last part pays for just the spaces that remain" {
+  for_three = Exit { ..paid_up, paid: Bill { days: 2, amount: 30.00 } }
+  expect who_may(goods => goods.exit = for_three, start: part_gone()) == [Role.keeper]
+  expect who_may(goods => goods.exit = paid_up, start: part_gone()).is_empty()
 }

@@ -114,7 +114,7 @@ fn mutate(edit db: State, edit tx: Tx, act: Act, goods: Consignment, today: Day)
       change = Edit.of(goods.details, Details { ..goods.details, spaces })
       _ = keeper.correct(edit db, edit tx, 1, change)
     }
-    :release => gate.release(edit db, edit tx, checkout, "Driver")
+    :release => gate.release(edit db, edit tx, checkout, goods.rest(), "Driver")
     :strike_out => gate.strike_out(edit db, edit tx, checkout, "Logged twice")
   }
 }
@@ -220,7 +220,10 @@ fn Scene.new(free_days: FewDays) -> Scene {
 fn Scene.send(edit self, act: Act) {
   by = signed_in(name_of(@clerk.who_may(act) else return))
   sheet = by.send(Server.goods.sheet(1))
-  checkout = Seen.of(Checkout { number: 1, details: sheet.details, bill: bill_of(@clerk) })
+  days = bill_of(@clerk).days
+  per_space = Bill { days, amount: Money.units(250 * days) }
+  checkout =
+    Seen.of(Checkout { number: 1, details: sheet.details, remaining: @clerk.spaces, per_space })
   match act {
     :place(_, asked) => by.send(Server.officer.place(1, "Permit", waiting(asked, @today)))
     :pass(slot, asked) =>
@@ -232,7 +235,7 @@ fn Scene.send(edit self, act: Act) {
       change = Edit.of(sheet.details, Details { ..sheet.details, spaces })
       _ = by.send(Server.keeper.correct(1, change))
     }
-    :release => by.send(Server.gate.release(checkout, "Driver"))
+    :release => by.send(Server.gate.release(checkout, @clerk.spaces, "Driver"))
     :strike_out => by.send(Server.gate.strike_out(checkout, "Logged twice"))
   }
 

@@ -58,7 +58,7 @@ test "the longest word that each field takes fits every screen and dialog" {
     }
 
     tia.send(Server.trader.answer(Seen.of(hold_of(tia, 1, 0).version), word(500)))
-    kofi.send(Server.gate.release(checkout_of(kofi, 3), word(100)))
+    kofi.send(Server.gate.release(checkout_of(kofi, 3), 4, word(100)))
     kofi.send(Server.gate.strike_out(checkout_of(kofi, 4), word(200)))
     code = kofi.send(Server.goods.sheet(1)).code else panic("the keeper sees the code")
 

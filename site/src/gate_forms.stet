@@ -25,7 +25,7 @@ pub view GateButtons(post: Post, checkout: Checkout, unseen_by: [Country]) {
       post={post}
       checkout={checkout}
       unseen_by={unseen_by}
-      on.release={await Server.gate.release(@decision.seen, value)}
+      on.release={await Server.gate.release(@decision.seen, checkout.remaining, value)}
       on.close={@closing = none}
     />
   } else if @closing is some(:strike_out) {
@@ -43,7 +43,7 @@ view ReleaseDialog(
   on.release: Name,
   on.close,
 ) {
-  live amount = words.money(post, checkout.bill.amount)
+  live amount = words.money(post, checkout.per_space.amount * checkout.remaining)
 
   fn release(collected_by: Name) { await on.release(collected_by) }
 
@@ -62,13 +62,13 @@ view ReleaseDialog(
       <div>
         <p class="amount">{@amount}</p>
         <p class="muted">
-          "Storage for {checkout.bill.days.with_noun("charged day", "charged days")}"
+          "Storage for {checkout.per_space.days.with_noun("charged day", "charged days")}"
         </p>
       </div>
       <Field label="Collected by" name="collected_by" required autofocus autocomplete="off"/>
       <DialogButtons
         accept={
-          if checkout.bill.amount > 0 {
+          if checkout.per_space.amount > 0 {
             "Take {@amount} and release"
           } else {
             "Release with no charge"
