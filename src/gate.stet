@@ -104,6 +104,10 @@ spec fn is_priced(paid: Bill, spaces: Int, shown: Checkout) -> Bool {
 export mutation strike_out(edit db: State, edit tx: Tx, seen: Seen<Checkout>, reason: Reason) {
   number = seen.value.number
   var goods = access.goods_for_keeper(db, access.writer(tx), number)
+  if not goods.earlier_parts.is_empty() {
+    fail calls.invalid("Part of these goods has left, so their entry can't be struck out.")
+  }
+
   if not goods.holds.is_empty() {
     fail calls.invalid("An officer has held these goods, so their entry can't be struck out.")
   }

@@ -7,7 +7,7 @@ import ./people { invited }
 import ./roles { Role }
 import ./scenes {
   Load, checkout_of, clear_goods, lift_hold, log_goods, maize, officers, open_shed, place_hold,
-  race, release_goods, cleared_load, release_part,
+  race, release_goods, cleared_load, release_part, unseen_load,
 }
 import ./goods
 import ./keeper
@@ -195,6 +195,28 @@ test "a part is from one space to all that remain" {
       and e.message == "Enter a whole number from 1 to 14."
     release_part(load.kofi, 1, 14)
     expect load.kofi.send(Server.goods.sheet(1)).standing.bill == Bill { days: 2, amount: 70.00 }
+  })
+}
+
+test "once a part has left, the entry can't be struck out or made into other goods" {
+  play(() => {
+    load = unseen_load()
+    load.release_on(6, 4)
+    expect load.kofi.send(Server.gate.strike_out(checkout_of(load.kofi, 1), "A favor")) fails e
+      and e.message == "Part of these goods has left, so their entry can't be struck out."
+
+    if each(false, true) { place_hold(load.kenya, 1, "Recount", :office) }
+    was = load.kofi.send(Server.goods.sheet(1)).details
+    other = each(
+      Details { ..was, spaces: 30 },
+      Details { ..was, goods: "Cigarettes" },
+      Details { ..was, bound_for: :first },
+    )
+
+    expect load.kofi.send(Server.keeper.correct(1, Edit.of(was, other))) fails e
+      and e.message.starts_with("Part of these goods has left")
+    with_phone = Details { ..was, phone: "0700 123" }
+    expect load.kofi.send(Server.keeper.correct(1, Edit.of(was, with_phone))) == with_phone
   })
 }
 

@@ -49,6 +49,7 @@ export mutation correct(
   (was, now) = (goods.details, change.over(goods.details))
   if now == was { return now }
   if (now.goods, now.spaces, now.bound_for) != (was.goods, was.spaces, was.bound_for) {
+    check_all_here(goods)
     check_not_cleared(db.post, goods)
   }
 
@@ -63,6 +64,14 @@ export mutation correct(
   db.record(tx, number, goods, :corrected(was, now))
   if now.account != was.account { trader_mail.catch_up(edit tx, number, goods) }
   now
+}
+
+// A part's pass and payment are for the goods as they were described.
+fn check_all_here(goods: Consignment) {
+  if goods.earlier_parts.is_empty() { return }
+  fail calls.invalid(
+    "Part of these goods has left, so the description, pallet spaces and destination can't be changed."
+  )
 }
 
 // A country cleared the goods as they were described, so it has to look again at any others.

@@ -1,10 +1,11 @@
 // What an officer does: places a hold, says who it's waiting on, and lifts it.
 import calls { Seen }
 import time
+import zone
 import server/backend { Tx }
 import ./access
 import ./consignment { Consignment, Details, Turn }
-import ./days { Day }
+import ./days { Day, date_of }
 import ./hold { Hold, Note, Party, Subject }
 import ./roles
 import ./shown_hold { HoldVersion }
@@ -42,7 +43,7 @@ export mutation place(
   country = caller.officer_of()
   var goods = access.goods_for_post(db, caller, number)
   Waiting { party, note, .. } = waiting
-  since = first_day(waiting, goods.arrived, db.post.day_at(tx.now))
+  since = first_day(waiting, goods, db.post.day_at(tx.now))
 
   index = goods.holds.size
   goods.holds.push(Hold { country, subject, note, waiting_on: party, since })
@@ -64,7 +65,7 @@ export mutation pass(edit db: State, edit tx: Tx, seen: Seen<HoldVersion>, waiti
   var goods = goods_as_seen(db, tx, seen)
   Waiting { party, note, .. } = waiting
   today = db.post.day_at(tx.now)
-  since = first_day(waiting, goods.arrived, today)
+  since = first_day(waiting, goods, today)
 
   edit hold = goods.holds[index]
   if party is :office { hold.take_over(since, today) } else { hold.pass_to(:trader, today, today) }
@@ -137,7 +138,7 @@ fn goods_as_seen(db: State, tx: Tx, seen: Seen<HoldVersion>) -> Consignment {
 
 // An office can own up to a delay afterward, but a trader is never blamed for days before they were
 // asked.
-fn first_day(waiting: Waiting, arrived: Day, today: Day) -> Day {
+fn first_day(waiting: Waiting, goods: Consignment, today: Day) -> Day {
   claim if succeeds {
     result <= today and (waiting.party is :office or result == today)
   }
@@ -147,7 +148,18 @@ fn first_day(waiting: Waiting, arrived: Day, today: Day) -> Day {
     fail calls.invalid("A wait on the trader can only begin today.", field: "since")
   }
 
-  if since < arrived or since > today {
+  // That part has paid for the days before it left.
+  if goods.earlier_parts.last() is some(part)
+      and since != today
+      and not (part.day <= since < today) {
+    left = zone.format("%B %-d, %Y", date_of(part.day).start_of_day())
+    fail calls.invalid(
+      "Choose a day from {left}, when the latest part left, to today.",
+      field: "since",
+    )
+  }
+
+  if since < goods.arrived or since > today {
     fail calls.invalid("Choose a day from the goods' arrival to today.", field: "since")
   }
 

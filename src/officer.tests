@@ -1,5 +1,5 @@
 import test_tabs { css }
-import server/scenarios { becomes_true, wait }
+import server/scenarios { becomes_true, move_clock, wait }
 import ./account { signed_in }
 import ./goods
 import ./main { play }
@@ -7,7 +7,7 @@ import ./people { invited }
 import ./roles { Role }
 import ./scenes {
   answer_hold, clear_goods, hold_of, lift_hold, log_goods, maize, march, new_trader, officers,
-  open_shed, pass_hold, place_hold, race,
+  open_shed, pass_hold, place_hold, race, cleared_load,
 }
 
 with scenarios
@@ -51,6 +51,34 @@ test "an office's wait can be dated back as far as the arrival, and a trader's n
 
     kenya.send(Server.officer.place(number, "Test", Waiting { party: :office, since: march(2) }))
     expect hold_of(kenya, number, 0).since == march(2)
+  })
+}
+
+test "once parts have left, a wait goes back to the latest one's day, which a refusal gives" {
+  play(() => {
+    load = cleared_load()
+    load.release_on(3, 1)
+    load.release_on(5, 8)
+    load.skip_to(7)
+    place_hold(load.kenya, 1, "Scan", :trader)
+    seen = Seen.of(hold_of(load.kenya, 1, 2).version)
+    wrong = Waiting { party: :office, since: march(each(1, 3, 4, 8)) }
+    refusal = "Choose a day from March 5, 2027, when the latest part left, to today."
+    expect load.kenya.send(Server.officer.pass(seen, wrong)) fails e and e.message == refusal
+    expect load.kenya.send(Server.officer.place(1, "Duty", wrong)) fails e and e.message == refusal
+
+    load.kenya.send(Server.officer.pass(seen, Waiting { party: :office, since: march(5) }))
+    expect hold_of(load.kenya, 1, 2).since == march(5)
+  })
+}
+
+test "a clock that's set back to before a part left doesn't stop a hold from today" {
+  play(() => {
+    load = cleared_load()
+    load.release_on(5, 8)
+    move_clock(-24h)
+    load.kenya.send(Server.officer.place(1, "Scan", Waiting { party: :office, since: march(4) }))
+    expect hold_of(load.kenya, 1, 2).since == march(4)
   })
 }
 

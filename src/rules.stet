@@ -33,7 +33,7 @@ pub fn is_fair(
     and spares_the_past(was, now, today)
     and keeps_parts(was, now)
     and leaves_only_when_lifted(was, now)
-    and strikes_out_only_unheld(now)
+    and strikes_out_only_untouched(now)
     and leaves_paid(was, now, role, today)
     and part_leaves_paid(was, now, role, today)
 }
@@ -54,12 +54,14 @@ pub fn is_fresh(now: Consignment, post: Post, today: Day) -> Bool {
     and today - 14 <= now.arrived <= today
 }
 
-// What the goods are only changes while each country that has looked at them still holds them.
+// What the goods are only changes while each country that has looked at them still holds them,
+// and no part has left.
 fn keeps_cleared_goods(was: Consignment, now: Consignment) -> Bool {
   is_same_goods = now.details.goods == was.details.goods
     and now.details.spaces == was.details.spaces
     and now.details.bound_for == was.details.bound_for
-  is_same_goods or was.holds.all(seen => {
+  if is_same_goods { return true }
+  was.earlier_parts.is_empty() and was.holds.all(seen => {
     was.holds.any(open => open.country == seen.country and open.lifted_on is none)
   })
 }
@@ -143,25 +145,26 @@ fn heeds_answer(was: Hold, now: Hold, today: Day) -> Bool {
 }
 
 // A hold is lifted today, a wait ends as `ended_waits` says, and the next begins today unless it's
-// an office's.
+// an office's. That can go back to the arrival, or to the day that the latest part left.
 fn keeps_dates(was: Consignment, now: Consignment, today: Day) -> Bool {
+  earliest = max(was.arrived, was.earlier_parts.last()?.day else was.arrived)
   every i in 0..now.holds.size {
     if i < was.holds.size {
-      change_is_dated(was.holds[i], now.holds[i], was.arrived, today)
+      change_is_dated(was.holds[i], now.holds[i], earliest, today)
     } else {
-      new_hold_is_dated(now.holds[i], was.arrived, today)
+      new_hold_is_dated(now.holds[i], earliest, today)
     }
   }
 }
 
-fn new_hold_is_dated(hold: Hold, arrived: Day, today: Day) -> Bool {
+fn new_hold_is_dated(hold: Hold, earliest: Day, today: Day) -> Bool {
   hold.earlier.is_empty()
     and hold.answer is none
     and (hold.lifted_on else today) == today
-    and begins_in_time(hold, arrived, today)
+    and begins_in_time(hold, earliest, today)
 }
 
-fn change_is_dated(was: Hold, now: Hold, arrived: Day, today: Day) -> Bool {
+fn change_is_dated(was: Hold, now: Hold, earliest: Day, today: Day) -> Bool {
   if now.lifted_on != was.lifted_on and now.lifted_on != today { return false }
   if now.earlier == was.earlier {
     return now.waiting_on == was.waiting_on and now.since == was.since
@@ -169,7 +172,7 @@ fn change_is_dated(was: Hold, now: Hold, arrived: Day, today: Day) -> Bool {
 
   is_from_answer = now.waiting_on is :office and was.answer?.day == now.since
   now.earlier == was.earlier + ended_waits(was, today)
-    and (is_from_answer or begins_in_time(now, arrived, today))
+    and (is_from_answer or begins_in_time(now, earliest, today))
 }
 
 // A wait ends today, or on an earlier day if it was answered then. The whole days between an answer
@@ -183,8 +186,8 @@ fn ended_waits(was: Hold, today: Day) -> List<Wait> {
   [answered, Wait { party: :office, first: given.day + 1, last: today - 1 }]
 }
 
-fn begins_in_time(hold: Hold, arrived: Day, today: Day) -> Bool {
-  hold.since == today or (hold.waiting_on is :office and arrived <= hold.since < today)
+fn begins_in_time(hold: Hold, earliest: Day, today: Day) -> Bool {
+  hold.since == today or (hold.waiting_on is :office and earliest <= hold.since < today)
 }
 
 // No earlier day is taken from an office's account, or added to the trader's.
@@ -233,9 +236,10 @@ fn leaves_only_when_lifted(was: Consignment, now: Consignment) -> Bool {
     or now.holds.all(hold => hold.lifted_on is not none)
 }
 
-// An entry that an officer has held or cleared can only be released.
-fn strikes_out_only_unheld(now: Consignment) -> Bool {
-  now.holds.is_empty() or now.exit?.way is not some(:struck_out(_))
+// An entry that an officer has held or cleared, or of which a part has left, can only be released.
+fn strikes_out_only_untouched(now: Consignment) -> Bool {
+  (now.holds.is_empty() and now.earlier_parts.is_empty())
+    or now.exit?.way is not some(:struck_out(_))
 }
 
 // Only a keeper closes an entry, and for exactly today's bill on the spaces that remain.

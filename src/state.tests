@@ -463,3 +463,32 @@ test "the last part pays for just the spaces that remain" {
   expect who_may(goods => goods.exit = for_three, start: part_gone()) == [Role.keeper]
   expect who_may(goods => goods.exit = paid_up, start: part_gone()).is_empty()
 }
+
+test "once a part has left, the entry isn't struck out, and the goods stay what they were" {
+  var start = Consignment { ..part_gone(), holds: [] }
+  struck_out = Exit { ..unpaid, way: :struck_out("Logged twice") }
+  expect who_may(goods => goods.exit = struck_out, start: start).is_empty()
+
+  if each(true, false) { start.holds.push(held_goods().holds[0]) }
+  other = each(
+    Details { ..maize, goods: "Cigarettes" },
+    Details { ..maize, spaces: 30 },
+    Details { ..maize, bound_for: :first },
+  )
+
+  expect who_may(goods => goods.details = other, start: start).is_empty()
+  expect who_may(goods => goods.details.phone = "0700 123", start: start) == [Role.keeper]
+}
+
+test "an office's wait is dated back no further than the day that the latest part left" {
+  var start = part_gone()
+  start.earlier_parts.insert(0, Part { ..one_space, day: 3 })
+  since = each(0..=today)
+  is_fair = since >= today - 1
+  placed = Hold { country: :first, subject: "Duty", waiting_on: :office, since }
+  expect who_may(goods => goods.holds.push(placed), start: start).has(:first_officer) == is_fair
+
+  start.holds.push(Hold { ..placed, since: today })
+  expect who_may(goods => goods.holds[2].take_over(since, today), start: start).has(:first_officer)
+    == is_fair
+}
