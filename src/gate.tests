@@ -1,5 +1,5 @@
 import calls { Edit }
-import test_tabs { css }
+import test_tabs { BrowserTab, css }
 import server/scenarios { TestClient, becomes_true, kill, move_clock, start, wait }
 import ./main { play }
 import ./officer { Waiting }
@@ -295,5 +295,124 @@ test "the keeper is warned about goods that were never held, and can strike them
     tab.click("Strike it out")
     expect tab.texts(css(".verdict strong, .verdict p"))
       == ["Struck out on Mar 1, 2027", "Logged twice"]
+  })
+}
+
+// Opens the release of No. 1, and fills it in.
+fn begin_release(keeper_client: TestClient, spaces: Str) -> BrowserTab {
+  tab = keeper_client.open_tab("/goods/1")
+  tab.click("Release goods")
+  tab.type("Pallet spaces leaving", spaces)
+  tab.type("Collected by", "Otieno")
+  tab
+}
+
+fn remaining(load: Load) -> Int { checkout_of(load.kofi, 1).value.remaining }
+
+test "the release starts as all that remain, and prices the number that's typed" with test_tabs {
+  play(() => {
+    load = cleared_load()
+    load.skip_to(5)
+    tab = load.kofi.open_tab("/goods/1")
+    tab.click("Release goods")
+    expect tab.value("Pallet spaces leaving") == "24" and tab.is_visible("Take $120.00 and release")
+    tab.type("Pallet spaces leaving", "8")
+    expect tab.texts(css(".price p")) == ["$40.00", "Storage of 8 pallet spaces for 2 charged days"]
+    tab.type("Collected by", "Otieno")
+    tab.click("Take $40.00 and release")
+    expect remaining(load) == 16 and not tab.is_visible("Collected by")
+
+    tab.click("Release goods")
+    expect tab.value("Pallet spaces leaving") == "16" and tab.value("Collected by") == ""
+    tab.type("Collected by", "Achieng")
+    tab.click("Take $80.00 and release")
+    expect tab.is_visible("Left the shed on Mar 5, 2027")
+  })
+}
+
+test "the page refuses a part that isn't a whole number from 1 to all that remain" with test_tabs {
+  play(() => {
+    load = cleared_load()
+    load.skip_to(2)
+    begin_release(load.kofi, "10").click("Release with no charge")
+    load.skip_to(5)
+    tab = begin_release(load.kofi, each("0", "2.5", "15", ""))
+    expect tab.texts(css(".price p")) == ["To see the price, enter a whole number from 1 to 14."]
+    tab.click(css("dialog button.primary"))
+    expect tab.count(css(".field-error")) == 1 and remaining(load) == 14
+    tab.type("Pallet spaces leaving", "14")
+    tab.click("Take $70.00 and release")
+    expect tab.texts(css(".bill h2, .amount")) == ["Storage paid", "$70.00"]
+  })
+}
+
+test "pressing twice lets out one part, whatever the network does" with test_tabs {
+  play(() => {
+    load = cleared_load()
+    tab = begin_release(load.kofi, "8")
+    tab.set_network(each(:ok, :lost_request(1), :lost_reply(1), :repeat(5s), :late_request(5s)))
+    tab.double_click("Release with no charge")
+    wait(45s)
+    expect remaining(load) == 16 and not tab.is_visible("Collected by")
+  })
+}
+
+test "pressing again after the page gave up on a saved release lets out no more" with test_tabs {
+  play(() => {
+    load = cleared_load()
+    tab = begin_release(load.kofi, "8")
+    tab.set_network(:lost_reply(1000))
+    tab.click("Release with no charge")
+    wait(2m)
+    tab.set_network(:ok)
+    wait(each(0s, 10m))
+    expect remaining(load) == 16
+    tab.click("Release with no charge")
+    wait(45s)
+    expect remaining(load) == 16
+  })
+}
+
+test "of two keepers who have the release open, the second to press is refused" with test_tabs {
+  play(() => {
+    (load, (ann, _)) = (cleared_load(), invited("ann", :keeper))
+    load.skip_to(2)
+    (kofis, anns) = (begin_release(load.kofi, "8"), begin_release(ann, "8"))
+    kofis.click("Release with no charge")
+    wait(each(0s, 1m))
+    anns.click("Release with no charge")
+    expect remaining(load) == 16 and anns.count(css(".form-error")) == 1
+    expect anns.is_visible("16 pallet spaces in the shed")
+  })
+}
+
+test "a keeper who presses after midnight is refused, and shown the new price" with test_tabs {
+  play(() => {
+    load = cleared_load()
+    load.skip_to(5)
+    wait(11h + 58m)
+    tab = begin_release(load.kofi, "8")
+    expect tab.is_visible("Take $40.00 and release")
+
+    // The page catches up by itself within five minutes.
+    wait(each(3m, 10m, 2h))
+    tab.click(css("dialog button.primary"))
+    expect remaining(load) == 24 and tab.count(css(".form-error")) == 1
+    tab.click("Take $60.00 and release")
+    expect remaining(load) == 16
+  })
+}
+
+test "each part is warned of the countries that haven't looked" with test_tabs {
+  play(() => {
+    load = unseen_load()
+    load.skip_to(6)
+    tab = begin_release(load.kofi, "4")
+    warning = "No officer of Kenya or Uganda has held or cleared"
+    expect tab.has_text(css("dialog .alert"), warning)
+    tab.click("Release with no charge")
+    expect remaining(load) == 20 and not tab.is_visible("Strike out")
+    tab.click("Release goods")
+    expect tab.has_text(css("dialog .alert"), warning)
   })
 }

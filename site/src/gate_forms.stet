@@ -14,7 +14,7 @@ pub view GateButtons(post: Post, checkout: Checkout, unseen_by: [Country]) {
   live decision = calls.deciding_on(checkout)
   var closing: Closing? = none
 
-  if unseen_by.size == Country.all.size {
+  if unseen_by.size == Country.all.size and checkout.remaining == checkout.details.spaces {
     <button class="ghost" on.click={@closing = Closing.strike_out}>"Strike out"</button>
   }
   <button class.primary={unseen_by.is_empty()} on.click={@closing = Closing.release}>
@@ -25,7 +25,7 @@ pub view GateButtons(post: Post, checkout: Checkout, unseen_by: [Country]) {
       post={post}
       checkout={checkout}
       unseen_by={unseen_by}
-      on.release={await Server.gate.release(@decision.seen, checkout.remaining, value)}
+      on.release={await Server.gate.release(@decision.seen, value.spaces, value.collected_by)}
       on.close={@closing = none}
     />
   } else if @closing is some(:strike_out) {
@@ -36,16 +36,24 @@ pub view GateButtons(post: Post, checkout: Checkout, unseen_by: [Country]) {
   }
 }
 
+data Trip { spaces: Int, collected_by: Name }
+
 view ReleaseDialog(
   post: Post,
   checkout: Checkout,
   unseen_by: [Country],
-  on.release: Name,
+  on.release: Trip,
   on.close,
 ) {
-  live amount = words.money(post, checkout.per_space.amount * checkout.remaining)
+  var typed: Int? = checkout.remaining
+  live leaving = if @typed is some(count) and 1 <= count <= checkout.remaining { count } else { none }
 
-  fn release(collected_by: Name) { await on.release(collected_by) }
+  // The dialog closes even if some spaces remain, so that a second press has nothing to land on.
+  fn release(collected_by: Name) {
+    spaces = @leaving else return
+    await on.release(Trip { spaces, collected_by })
+    await on.close()
+  }
 
   <dialog.Dialog aria-label="Release" on.close={on.close()}>
     <form on.submit={await release(form)}>
@@ -59,25 +67,34 @@ view ReleaseDialog(
           "No officer of {countries} has held or cleared these goods. Make sure that they've been seen."
         </p>
       }
-      <div>
-        <p class="amount">{@amount}</p>
-        <p class="muted">
-          "Storage for {checkout.per_space.days.with_noun("charged day", "charged days")}"
-        </p>
+      <Field
+        label="Pallet spaces leaving"
+        hint="{words.spaces(checkout.remaining)} in the shed"
+        type="number"
+        min="1"
+        max="{checkout.remaining}"
+        value={edit @typed}
+        required
+      />
+      <div class="price" aria-live="polite">
+        if @leaving is some(spaces) {
+          <p class="amount">{words.money(post, checkout.per_space.amount * spaces)}</p>
+          <p class="muted">
+            "Storage of {words.spaces(spaces)} for {checkout.per_space.days.with_noun("charged day", "charged days")}"
+          </p>
+        } else {
+          <p class="muted">"To see the price, enter a whole number from 1 to {checkout.remaining}."</p>
+        }
       </div>
       <Field label="Collected by" name="collected_by" required autofocus autocomplete="off"/>
-      <DialogButtons
-        accept={
-          if checkout.per_space.amount > 0 {
-            "Take {@amount} and release"
-          } else {
-            "Release with no charge"
-          }
-        }
-        on.cancel={on.close()}
-      />
+      <DialogButtons accept={release_label(post, checkout, @leaving)} on.cancel={on.close()}/>
     </form>
   </dialog.Dialog>
+}
+
+fn release_label(post: Post, checkout: Checkout, leaving: Int?) -> Text {
+  price = checkout.per_space.amount * (leaving else return "Release")
+  if price > 0 { "Take {words.money(post, price)} and release" } else { "Release with no charge" }
 }
 
 view StrikeOutDialog(on.strike: Reason, on.close) {
