@@ -138,6 +138,11 @@ label [role=combobox] { width: 100% }
 .figures b { color: var(--foreground) }
 .figures .total { padding-top: 0.5rem; border-top: 1px solid var(--border) }
 
+.balance { display: grid; grid-template-columns: repeat(auto-fill, minmax(8.5rem, 1fr)); gap: 0.75rem 1rem }
+.balance > div { display: block }
+.balance dd { margin: 0; font-size: 1.1rem; font-weight: 600; overflow-wrap: anywhere }
+.parts .wrap { overflow-wrap: anywhere }
+
 .history { display: grid; gap: 0.9rem; padding-left: 1rem; border-left: 2px solid var(--border); list-style: none }
 .history li { margin: 0 }
 .history blockquote { margin-block: 0.25rem }

@@ -67,6 +67,17 @@ pub data Consignment {
 // The spaces that no earlier part took. They're in the shed until the entry is closed.
 pub fn Consignment.rest(self) -> Int { @details.spaces - @earlier_parts.sum(part => part.spaces) }
 
+pub fn Consignment.remaining(self) -> Int {
+  if @exit is none { @rest() } else { 0 }
+}
+
+// Every part that has left. Goods that left all at once are one part.
+pub fn Consignment.parts(self) -> List<Part> {
+  exit = @exit else return @earlier_parts
+  :collected(by) = exit.way else return @earlier_parts
+  @earlier_parts + [Part { day: exit.day, spaces: @rest(), collected_by: by, paid: exit.paid }]
+}
+
 pub fn Consignment.was_seen_by(self, country: Country) -> Bool {
   @holds.any(hold => hold.country == country)
 }

@@ -320,7 +320,7 @@ test "the release starts as all that remain, and prices the number that's typed"
     expect tab.texts(css(".price p")) == ["$40.00", "Storage of 8 pallet spaces for 2 charged days"]
     tab.type("Collected by", "Otieno")
     tab.click("Take $40.00 and release")
-    expect remaining(load) == 16 and not tab.is_visible("Collected by")
+    expect remaining(load) == 16 and not tab.is_visible("Pallet spaces leaving")
 
     tab.click("Release goods")
     expect tab.value("Pallet spaces leaving") == "16" and tab.value("Collected by") == ""
@@ -353,7 +353,7 @@ test "pressing twice lets out one part, whatever the network does" with test_tab
     tab.set_network(each(:ok, :lost_request(1), :lost_reply(1), :repeat(5s), :late_request(5s)))
     tab.double_click("Release with no charge")
     wait(45s)
-    expect remaining(load) == 16 and not tab.is_visible("Collected by")
+    expect remaining(load) == 16 and not tab.is_visible("Pallet spaces leaving")
   })
 }
 

@@ -2,7 +2,7 @@
 import time
 import ./charges
 import ./charges { DayKind }
-import ./consignment { Consignment, WayOut }
+import ./consignment { Consignment, Part, WayOut }
 import ./days { Day, date_of }
 import ./hold { Hold, Party }
 import ./roles { Country }
@@ -39,10 +39,21 @@ pub data ShownDay { date: time.Date, kind: DayKind, is_charged: Bool, waits: Lis
 
 pub data ShownExit { date: time.Date, way: WayOut }
 
+// Parts are numbered from 1, within their entry.
+pub data ShownPart {
+  number: Int,
+  date: time.Date,
+  spaces: Int,
+  collected_by: Text,
+  paid: Bill,
+  left_behind: Int,
+}
+
 pub data Standing {
   number: Int,
   goods: Text,
   spaces: Int,
+  remaining: Int,
   status: Status,
   holds: List<ShownHold>,
   unseen_by: List<Country>,
@@ -50,7 +61,9 @@ pub data Standing {
   days: List<ShownDay>,
   tariff: Tariff,
   daily_charge: Money,
-  bill: Bill,
+  bill: Bill,  // for the spaces that remain, or once there are none, for the last part
+  parts: List<ShownPart>,
+  total_paid: Money,
   exit: ShownExit?,
 }
 
@@ -59,6 +72,7 @@ pub fn Standing.new(number: Int, goods: Consignment, today: Day) -> Standing {
     number,
     goods: goods.details.goods,
     spaces: goods.details.spaces,
+    remaining: goods.remaining(),
     status: status_of(goods),
     holds: shown_hold.all_of(number, goods),
     unseen_by: Country.all.filter(country => not goods.was_seen_by(country)),
@@ -67,8 +81,28 @@ pub fn Standing.new(number: Int, goods: Consignment, today: Day) -> Standing {
     tariff: goods.tariff,
     daily_charge: charges.daily_charge(goods),
     bill: charges.bill_on(goods, today),
+    parts: shown_parts(goods.parts(), goods.details.spaces),
+    total_paid: goods.parts().sum(part => part.paid.amount),
     exit: goods.exit.map(exit => ShownExit { date: date_of(exit.day), way: exit.way }),
   }
+}
+
+fn shown_parts(parts: [Part], all_spaces: Int) -> List<ShownPart> {
+  var shown = List<ShownPart>(), left_behind = all_spaces
+  for index, part in parts {
+    Part { day, spaces, collected_by, paid } = part
+    left_behind -= spaces
+    shown.push(ShownPart {
+      number: index + 1,
+      date: date_of(day),
+      spaces,
+      collected_by,
+      paid,
+      left_behind,
+    })
+  }
+
+  shown
 }
 
 fn days_through(goods: Consignment, last: Day) -> List<ShownDay> {

@@ -5,15 +5,15 @@ import ../../src/standing { Standing }
 import ./words
 
 pub view BillCard(post: Post, standing: Standing) {
+  live amount = if standing.exit is none { standing.bill.amount } else { standing.total_paid }
+
   <section class="card stack bill">
     <h2>
       if standing.exit is none { "Storage owed" } else { "Storage paid" }
     </h2>
     <div>
-      <p class="amount">{words.money(post, standing.bill.amount)}</p>
-      <p class="muted sum">
-        "{words.days(standing.bill.days)} × {words.spaces(standing.spaces)} × {words.money(post, standing.tariff.rate)}"
-      </p>
+      <p class="amount">{words.money(post, @amount)}</p>
+      <p class="muted sum">{working(post, standing)}</p>
     </div>
     <dl class="figures">
       for kind in DayKind.all {
@@ -29,4 +29,14 @@ pub view BillCard(post: Post, standing: Standing) {
       <div><dt><b>"Days charged"</b></dt><dd><b>"{standing.bill.days}"</b></dd></div>
     </dl>
   </section>
+}
+
+// How the amount comes about. Parts pay for different days, so no one product gives their total.
+fn working(post: Post, standing: Standing) -> Text {
+  if standing.exit is not none and standing.parts.size > 1 {
+    return "For {words.spaces(standing.spaces)}, in {standing.parts.size} parts"
+  }
+
+  spaces = if standing.exit is none { standing.remaining } else { standing.spaces }
+  "{words.days(standing.bill.days)} × {words.spaces(spaces)} × {words.money(post, standing.tariff.rate)}"
 }

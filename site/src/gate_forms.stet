@@ -46,7 +46,11 @@ view ReleaseDialog(
   on.close,
 ) {
   var typed: Int? = checkout.remaining
-  live leaving = if @typed is some(count) and 1 <= count <= checkout.remaining { count } else { none }
+  live leaving = if @typed is some(count) and 1 <= count <= checkout.remaining {
+    count
+  } else {
+    none
+  }
 
   // The dialog closes even if some spaces remain, so that a second press has nothing to land on.
   fn release(collected_by: Name) {
@@ -83,7 +87,9 @@ view ReleaseDialog(
             "Storage of {words.spaces(spaces)} for {checkout.per_space.days.with_noun("charged day", "charged days")}"
           </p>
         } else {
-          <p class="muted">"To see the price, enter a whole number from 1 to {checkout.remaining}."</p>
+          <p class="muted">
+            "To see the price, enter a whole number from 1 to {checkout.remaining}."
+          </p>
         }
       </div>
       <Field label="Collected by" name="collected_by" required autofocus autocomplete="off"/>

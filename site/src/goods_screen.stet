@@ -13,6 +13,7 @@ import ./gate_forms { GateButtons }
 import ./hold_card { HoldList }
 import ./hold_forms { ClearButton, OfficerButtons, PlaceHoldButton }
 import ./layout { Shell }
+import ./parts { PartsSection }
 import ./verdict { Verdict }
 import ./words
 
@@ -43,6 +44,7 @@ view GoodsScreen(number: Int) at "/goods/{number}" in Shell {
   <div class="sheet">
     <div class="stack">
       <Holds me={@me} holds={@standing.holds} is_own={@sheet.is_own}/>
+      <PartsSection post={@me.post} standing={@standing}/>
       <DayChart post={@me.post} standing={@standing}/>
     </div>
     <div class="stack side-cards">

@@ -4,6 +4,7 @@ import ../../src/post { Post }
 import ../../src/standing { Standing }
 import ./answer_form { AnswerButton, needs_answer }
 import ./hold_card { HoldCard }
+import ./parts { Parts }
 import ./verdict { Verdict }
 import ./words
 
@@ -59,5 +60,6 @@ view GoodsCard(post: Post, standing: Standing) {
         if needs_answer(hold) { <AnswerButton post={post} hold={hold}/> }
       </HoldCard>
     }
+    <Parts post={post} standing={standing}/>
   </article>
 }

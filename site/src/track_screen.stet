@@ -6,6 +6,7 @@ import ./bill { BillCard }
 import ./day_chart { DayChart }
 import ./hold_card { HoldList }
 import ./layout { Field, Layout }
+import ./parts { PartsSection }
 import ./verdict { Verdict }
 
 // The code follows the #, which keeps it out of access logs.
@@ -60,6 +61,7 @@ view TrackedGoods(tracked: Tracked) {
     <div class="sheet">
       <div class="stack">
         <HoldList post={@post} holds={@standing.holds} is_own={false}/>
+        <PartsSection post={@post} standing={@standing}/>
         <DayChart post={@post} standing={@standing}/>
       </div>
       <BillCard post={@post} standing={@standing}/>

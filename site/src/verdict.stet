@@ -57,6 +57,8 @@ fn waited_on(post: Post, standing: Standing, is_own: Bool) -> List<Text> {
 
 fn detail(post: Post, standing: Standing, is_own: Bool) -> Text {
   match standing.exit?.way {
+    some(:collected(by)) if standing.parts.size > 1 =>
+      "The last of {standing.parts.size} parts was collected by {by}."
     some(:collected(by)) => "Collected by {by}."
     some(:struck_out(reason)) => reason
     none => about_today(post, standing, is_own)

@@ -1,0 +1,138 @@
+// What the screens show of a load that leaves in parts.
+import calls { Seen }
+import test_tabs { BrowserTab, css, open_tab }
+import server/scenarios
+import ./consignment { Details }
+import ./gate
+import ./goods
+import ./main { play }
+import ./officer { Waiting }
+import ./scenes {
+  Load, answer_hold, checkout_of, cleared_load, column, figures, hold_of, lift_hold, march,
+  place_hold, release_part, unseen_load, open_shed, log_goods, maize,
+}
+
+with scenarios, test_tabs
+
+fn open_by_code(load: Load) -> BrowserTab {
+  code = load.uma.send(Server.goods.sheet(1)).code else panic("the trader sees the code")
+  open_tab("/track#{code}", browser: "phone")
+}
+
+// Each part as one line: its number, day, spaces, collector, charged days and payment.
+fn parts_on(tab: BrowserTab) -> List<Text> {
+  tab.texts(css(".parts tbody tr > *")).chunks(6).map(cells => cells.join(" | "))
+}
+
+test "the entry, the trader's screen and the code show what remains, and each part" {
+  play(() => {
+    load = cleared_load()
+    load.release_on(5, 8, collected_by: "Otieno")
+    load.skip_to(6)
+    for tab in [load.kofi.open_tab("/goods/1"), load.uma.open_tab("/"), open_by_code(load)] {
+      expect figures(tab, ".balance") == [
+        "Spaces remaining: 16 of 24",
+        "Paid so far: $40.00",
+        "Owed now: $120.00",
+        "Each charged day: $40.00",
+      ]
+      expect tab.is_visible("Storage is $40.00 a day until the goods are collected.")
+      expect parts_on(tab) == ["Part 1 | Mar 5, 2027 | 8 | Otieno | 2 | $40.00"]
+    }
+
+    expect load.uma.open_tab("/goods/1").texts(css(".amount, .sum"))
+      == ["$120.00", "3 days × 16 pallet spaces × $2.50"]
+    shed = load.kofi.open_tab("/")
+    expect shed.is_visible("16 pallet spaces") and column(shed, 8) == ["$120.00"]
+    expect figures(shed, ".stats").has("Storage owed: $120.00")
+  })
+}
+
+test "a closed entry shows every part, and the total paid" {
+  play(() => {
+    load = cleared_load()
+    load.release_on(5, 8, collected_by: "Otieno")
+    load.release_on(8, 8)
+    load.release_on(11, 8, collected_by: "Achieng")
+    load.skip_to(13)
+    for tab in [load.uma.open_tab("/goods/1"), open_by_code(load)] {
+      expect tab.texts(css(".verdict strong, .verdict p"))
+        == ["Left the shed on Mar 11, 2027", "The last of 3 parts was collected by Achieng."]
+      expect tab.texts(css(".bill h2, .amount, .sum"))
+        == ["Storage paid", "$300.00", "For 24 pallet spaces, in 3 parts"]
+      expect figures(tab, ".balance") == ["Spaces remaining: 0 of 24", "Paid in all: $300.00"]
+      expect parts_on(tab) == [
+        "Part 1 | Mar 5, 2027 | 8 | Otieno | 2 | $40.00",
+        "Part 2 | Mar 8, 2027 | 8 | Driver | 5 | $100.00",
+        "Part 3 | Mar 11, 2027 | 8 | Achieng | 8 | $160.00",
+      ]
+    }
+  })
+}
+
+test "a load has no parts until one leaves, and one that's struck out has none" {
+  play(() => {
+    load = unseen_load()
+    tab = load.uma.open_tab("/goods/1")
+    expect figures(tab, ".balance")[0] == "Spaces remaining: 24 of 24" and parts_on(tab).is_empty()
+    load.kofi.send(Server.gate.strike_out(checkout_of(load.kofi, 1), "Logged twice"))
+    tab.reload()
+    expect tab.count(css(".balance, .parts")) == 0
+  })
+}
+
+test "a day that becomes an office's after a part has gone is free only for the rest" {
+  play(() => {
+    load = cleared_load()
+    load.release_on(5, 8)
+    load.skip_to(7)
+    releasing = Server.gate.release(checkout_of(load.kofi, 1), 1, "Driver")
+    place_hold(load.kenya, 1, "Scan", :office)
+    dated_back = Waiting { party: :office, since: march(5) }
+    load.kenya.send(Server.officer.pass(Seen.of(hold_of(load.kenya, 1, 2).version), dated_back))
+    expect load.kofi.send(releasing) fails e and e.message.contains("Kenya still holds them")
+
+    load.skip_to(9)
+    lift_hold(load.kenya, 1, 2)
+    load.release_on(11, 16)
+    tab = load.uma.open_tab("/goods/1")
+    expect tab.texts(css(".tile.charged"))
+      == [4, 10, 11].map(day => "Mar {day}: Waiting to be collected")
+    expect parts_on(tab) == [
+      "Part 1 | Mar 5, 2027 | 8 | Driver | 2 | $40.00",
+      "Part 2 | Mar 11, 2027 | 16 | Driver | 3 | $120.00",
+    ]
+  })
+}
+
+test "what remains is held, answered for and charged like any goods" {
+  play(() => {
+    load = cleared_load()
+    load.release_on(5, 8)
+    load.skip_to(7)
+    place_hold(load.uganda, 1, "Duty", :trader)
+    expect load.uma.open_tab("/").texts(css(".verdict strong, .hold-state"))
+      == ["Held: waiting on you", "Waiting on you since Mar 7"]
+    load.skip_to(8)
+    answer_hold(load.uma, 1, 2)
+    load.skip_to(12)
+    lift_hold(load.uganda, 1, 2)
+    release_part(load.kofi, 1, 16)
+
+    standing = load.uma.send(Server.goods.sheet(1)).standing
+    expect standing.parts.map(part => part.paid.amount) == [40.00, 160.00]
+    expect standing.days.filter(day => day.is_charged).map(day => day.date.day) == [4, 5, 6, 7]
+  })
+}
+
+test "a load that leaves a space at a time lists its parts in pages" {
+  play(() => {
+    kofi = open_shed()
+    number = log_goods(kofi, Details { ..maize, spaces: 30 })
+    for _ in 0..26 { release_part(kofi, number, 1) }
+    tab = kofi.open_tab("/goods/1")
+    expect parts_on(tab).size == 25
+    tab.click("Next page")
+    expect parts_on(tab) == ["Part 26 | Mar 1, 2027 | 1 | Driver | 0 | $0.00"]
+  })
+}
