@@ -2,6 +2,7 @@
 import calls { Seen }
 import test_tabs { BrowserTab, css, open_tab }
 import server/scenarios
+import ./account { signed_in }
 import ./consignment { Details }
 import ./gate
 import ./goods
@@ -9,7 +10,7 @@ import ./main { play }
 import ./officer { Waiting }
 import ./scenes {
   Load, answer_hold, checkout_of, cleared_load, column, figures, hold_of, lift_hold, march,
-  place_hold, release_part, unseen_load, open_shed, log_goods, maize,
+  place_hold, release_part, unseen_load, new_trader, open_shed, log_goods, maize,
 }
 
 with scenarios, test_tabs
@@ -19,9 +20,11 @@ fn open_by_code(load: Load) -> BrowserTab {
   open_tab("/track#{code}", browser: "phone")
 }
 
-// Each part as one line: its number, day, spaces, collector, charged days and payment.
+// Each part as one line: its number, day, spaces, collector, charged days and payment. For those
+// who can print its pass, the number is a link to that.
 fn parts_on(tab: BrowserTab) -> List<Text> {
-  tab.texts(css(".parts tbody tr > *")).chunks(6).map(cells => cells.join(" | "))
+  cells = tab.texts(css(".parts tbody tr > *"))
+  cells.chunks(6).map(row => row.join(" | ").replace("Gate pass", "Part"))
 }
 
 test "the entry, the trader's screen and the code show what remains, and each part" {
@@ -134,5 +137,79 @@ test "a load that leaves a space at a time lists its parts in pages" {
     expect parts_on(tab).size == 25
     tab.click("Next page")
     expect parts_on(tab) == ["Part 26 | Mar 1, 2027 | 1 | Driver | 0 | $0.00"]
+  })
+}
+
+// ## Gate passes
+
+fn pass_on(tab: BrowserTab) -> List<Text> {
+  tab.texts(css(".slip h1, .slip h2")) + figures(tab, ".leaving") + tab.texts(css(".terms"))
+}
+
+test "each part has a pass that stays the same, and the receipt lasts while goods remain" {
+  play(() => {
+    load = cleared_load()
+    load.release_on(5, 8, collected_by: "Otieno")
+    tab = signed_in(each("kofi", "uma")).open_tab("/goods/1")
+    tab.click("Gate pass 1")
+    first = pass_on(tab)
+    expect first == [
+      "Gate pass 1 for No. 1",
+      "Maize (8 of 24 pallet spaces)",
+      "Pallet spaces on this pass: 8",
+      "Left behind in the shed: 16",
+      "Paid $40.00 for 2 of 5 days. Released to Otieno on Mar 5, 2027, with no hold open.",
+    ]
+
+    tab.click("Back to the goods")
+    tab.click("Receipt")
+    expect tab.texts(css(".slip h1")) == ["Receipt No. 1"] and tab.count(css(".code")) == 1
+    expect tab.has_text(
+      css(".terms"),
+      "then $40.00 a day for the 16 pallet spaces still in the shed.",
+    )
+
+    load.release_on(8, 8)
+    load.release_on(11, 8, collected_by: "Achieng")
+    tab.visit("/goods/1/pass/1")
+    expect pass_on(tab) == first
+    tab.visit("/goods/1/pass/2")
+    expect figures(tab, ".leaving")
+      == ["Pallet spaces on this pass: 8", "Left behind in the shed: 8"]
+    tab.click("Back to the goods")
+    tab.click(each("Gate pass", "Gate pass 3"))
+    expect pass_on(tab) == [
+      "Gate pass 3 for No. 1",
+      "Maize (8 of 24 pallet spaces)",
+      "Pallet spaces on this pass: 8",
+      "Left behind in the shed: 0",
+      "Paid $160.00 for 8 of 11 days. Released to Achieng on Mar 11, 2027, with no hold open.",
+    ]
+
+    for missing in [0, 4] {
+      tab.visit("/goods/1/pass/{missing}")
+      expect tab.is_visible("No. 1 has no gate pass {missing}.")
+    }
+  })
+}
+
+test "only the keeper and the trader are offered a pass, and another trader can open none" {
+  play(() => {
+    load = cleared_load()
+    for day in [5, 8, 11] {
+      expect load.uma.open_tab("/").count(css(".parts a")) == (day - 5) / 3
+      load.release_on(day, 8, collected_by: "Otieno")
+    }
+
+    for tab in [load.kenya.open_tab("/goods/1"), open_by_code(load)] {
+      expect parts_on(tab).size == 3 and tab.count(css(".parts a")) == 0
+    }
+
+    for tab in [new_trader("tia").0.open_tab("/"), open_tab("/", browser: "visitor")] {
+      for slip in ["pass/1", "pass/2", "pass/3", "receipt"] {
+        tab.visit("/goods/1/{slip}")
+        expect tab.count(css(".slip")) == 0 and not tab.received_text().contains("Otieno")
+      }
+    }
   })
 }

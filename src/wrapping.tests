@@ -58,6 +58,7 @@ test "the longest word that each field takes fits every screen and dialog" {
     }
 
     tia.send(Server.trader.answer(Seen.of(hold_of(tia, 1, 0).version), word(500)))
+    kofi.send(Server.gate.release(checkout_of(kofi, 2), 1, word(100)))
     kofi.send(Server.gate.release(checkout_of(kofi, 3), 4, word(100)))
     kofi.send(Server.gate.strike_out(checkout_of(kofi, 4), word(200)))
     code = kofi.send(Server.goods.sheet(1)).code else panic("the keeper sees the code")
@@ -69,7 +70,7 @@ test "the longest word that each field takes fits every screen and dialog" {
       expect_screens_fit(gate_tab, ["/goods/{number}", "/goods/{number}/receipt"])
     }
 
-    expect_screens_fit(gate_tab, ["/", "/ledger", "/track#{code}", "/goods/2"])
+    expect_screens_fit(gate_tab, ["/", "/ledger", "/track#{code}", "/goods/2/pass/1", "/goods/2"])
     expect_dialog_fits(gate_tab, "Release goods")
 
     expect_fits(desk)

@@ -44,7 +44,7 @@ view GoodsScreen(number: Int) at "/goods/{number}" in Shell {
   <div class="sheet">
     <div class="stack">
       <Holds me={@me} holds={@standing.holds} is_own={@sheet.is_own}/>
-      <PartsSection post={@me.post} standing={@standing}/>
+      <PartsSection post={@me.post} standing={@standing} can_print={@sheet.code is not none}/>
       <DayChart post={@me.post} standing={@standing}/>
     </div>
     <div class="stack side-cards">

@@ -60,6 +60,6 @@ view GoodsCard(post: Post, standing: Standing) {
         if needs_answer(hold) { <AnswerButton post={post} hold={hold}/> }
       </HoldCard>
     }
-    <Parts post={post} standing={standing}/>
+    <Parts post={post} standing={standing} can_print={true}/>
   </article>
 }

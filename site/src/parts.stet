@@ -6,16 +6,17 @@ import ../../src/post { Post }
 import ../../src/standing { ShownPart, Standing }
 import ./words
 
-pub view PartsSection(post: Post, standing: Standing) {
+pub view PartsSection(post: Post, standing: Standing, can_print: Bool) {
   if standing.status is not :struck_out {
     <section class="stack">
       <h2>"Spaces and payments"</h2>
-      <Parts post={post} standing={standing}/>
+      <Parts post={post} standing={standing} can_print={can_print}/>
     </section>
   }
 }
 
-pub view Parts(post: Post, standing: Standing) {
+// `can_print` offers each part's gate pass.
+pub view Parts(post: Post, standing: Standing, can_print: Bool) {
   <dl class="balance">
     <div><dt>"Spaces remaining"</dt><dd>"{standing.remaining} of {standing.spaces}"</dd></div>
     if standing.exit is none {
@@ -26,14 +27,16 @@ pub view Parts(post: Post, standing: Standing) {
       <div><dt>"Paid in all"</dt><dd>{words.money(post, standing.total_paid)}</dd></div>
     }
   </dl>
-  if not standing.parts.is_empty() { <PartsTable post={post} standing={standing}/> }
+  if not standing.parts.is_empty() {
+    <PartsTable post={post} standing={standing} can_print={can_print}/>
+  }
 }
 
 data Row { part: ShownPart }
 
 Row is fields.Fields
 
-view PartsTable(post: Post, standing: Standing) {
+view PartsTable(post: Post, standing: Standing, can_print: Bool) {
   live rows = standing.parts.map(part => Row { part })
   live columns = [
     data_table.column("part.number", "Part", sortable: false),
@@ -53,6 +56,9 @@ view PartsTable(post: Post, standing: Standing) {
     view cell(row, field) {
       part = row.part
       match field {
+        "part.number" if can_print => <a href="/goods/{standing.number}/pass/{part.number}">
+          "Gate pass {part.number}"
+        </a>
         "part.number" => "Part {part.number}"
         "part.date" => "{locale.date(part.date)}"
         "part.paid.amount" => "{words.money(post, part.paid.amount)}"

@@ -61,7 +61,7 @@ view TrackedGoods(tracked: Tracked) {
     <div class="sheet">
       <div class="stack">
         <HoldList post={@post} holds={@standing.holds} is_own={false}/>
-        <PartsSection post={@post} standing={@standing}/>
+        <PartsSection post={@post} standing={@standing} can_print={false}/>
         <DayChart post={@post} standing={@standing}/>
       </div>
       <BillCard post={@post} standing={@standing}/>
