@@ -68,19 +68,21 @@ pub fn own_in_shed(db: State, caller: Caller) -> Map<Int, Consignment> {
   all_of(db, caller, db.consignments.all_with_key(it => it.owner_in_shed, caller.id).keys())
 }
 
-// The entries that were closed on those days or between them. A trader gets only their own.
-pub fn closed_between(db: State, caller: Caller, first: Int, last: Int) -> Map<Int, Consignment> {
+// The entries of which a part left, or that were struck out, on those days or between them. A
+// trader gets only their own.
+pub fn left_between(db: State, caller: Caller, first: Int, last: Int) -> Map<Int, Consignment> {
   numbers = if caller.works_here() {
-    db.consignments.all_by(it => it.closed).from(first).through(last).keys()
+    db.consignments.all_by(it => it.left).from(first).through(last).keys()
   } else {
     db.consignments
-      .all_by(it => it.owner_closed)
+      .all_by(it => it.owner_left)
       .from((caller.id, first))
       .through((caller.id, last))
       .keys()
   }
 
-  all_of(db, caller, numbers)
+  // An entry is found once for each of its days.
+  all_of(db, caller, Set.of(numbers).keys())
 }
 
 fn all_of(db: State, caller: Caller, numbers: [Int]) -> Map<Int, Consignment> {

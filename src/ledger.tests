@@ -4,6 +4,7 @@ import ./gate
 import ./main { play }
 import ./scenes {
   busy_shed, checkout_of, column, figures, lift_hold, log_goods, march, new_trader, release_goods,
+  clear_goods, cleared_load, place_hold, unseen_load,
 }
 
 with scenarios
@@ -25,8 +26,8 @@ test "the ledger adds up what left between two days, including both" with test_t
     expect column(tab, 3) == [1, 1, 1, 1].map(day => "Mar {day}, 2027")
     expect column(tab, 4) == [8, 7, 6, 5].map(day => "Mar {day}, 2027")
     expect column(tab, 5) == ["0", "0", "0", "0"] and column(tab, 6) == ["0", "4", "0", "0"]
-    expect column(tab, 7) == ["0", "0", "3", "2"]
-    expect column(tab, 8) == ["Struck out", "$0.00", "$30.00", "$10.00"]
+    expect column(tab, 7) == ["–", "2", "4", "2"] and column(tab, 8) == ["0", "0", "3", "2"]
+    expect column(tab, 9) == ["Struck out", "$0.00", "$30.00", "$10.00"]
     expect figures(tab, ".stats") == [
       "Released: 3",
       "Days with Kenya's office: 0",
@@ -52,5 +53,65 @@ test "a trader's ledger has only their own goods" {
     _ = log_goods(kofi, umas)
     expect uma.send(Server.ledger.between(none, none)).entries.map(it => it.number) == [6]
     expect uma.send(Server.ledger.between(none, march(5))).entries.is_empty()
+  })
+}
+
+test "each part has a row under its own day, and the entry is counted with the last"
+    with test_tabs {
+  play(() => {
+    load = cleared_load()
+    for day in [5, 8, 11] { load.release_on(day, 8) }
+    reader = each(load.kofi, load.uma)
+
+    tab = reader.open_tab("/ledger?from=2027-03-01&to=2027-03-08")
+    expect column(tab, 4) == ["Mar 8, 2027", "Mar 5, 2027"]
+    expect figures(tab, ".stats")[0] == "Released: 0"
+    expect figures(tab, ".stats")[3] == "Storage paid: $140.00"
+    expect tab.is_visible("0 days charged on released entries")
+
+    tab.visit("/ledger?from=2027-03-01&to=2027-03-31")
+    expect tab.texts(css(".goods-cell small"))
+      == ["uma · Part 3, the last", "uma · Part 2", "uma · Part 1"]
+    expect column(tab, 7) == ["8", "8", "8"] and column(tab, 8) == ["8", "5", "2"]
+    expect column(tab, 9) == ["$160.00", "$100.00", "$40.00"]
+    expect figures(tab, ".stats")[0] == "Released: 1"
+    expect figures(tab, ".stats")[3] == "Storage paid: $300.00"
+    expect tab.is_visible("8 days charged on released entries")
+
+    tab.visit("/ledger?from=2027-03-06&to=2027-03-10")
+    expect column(tab, 9) == ["$100.00"]
+  })
+}
+
+test "an office's days are counted once for a load that leaves in parts" with test_tabs {
+  play(() => {
+    load = unseen_load()
+    place_hold(load.kenya, 1, "Lab test", :office)
+    clear_goods(load.uganda, 1)
+    load.skip_to(6)
+    lift_hold(load.kenya, 1, 0)
+    load.release_on(8, 12)
+    load.release_on(10, 12)
+
+    tab = load.kofi.open_tab("/ledger")
+    expect column(tab, 5) == ["3", "–"] and column(tab, 9) == ["$120.00", "$60.00"]
+    expect figures(tab, ".stats") == [
+      "Released: 1",
+      "Days with Kenya's office: 3",
+      "Days with Uganda's office: 0",
+      "Storage paid: $180.00",
+    ]
+  })
+}
+
+test "parts that leave on one day each have one row, even while goods remain" with test_tabs {
+  play(() => {
+    load = cleared_load()
+    for spaces in [1, 2] { load.release_on(5, spaces) }
+    reader = each(load.kofi, load.uma)
+    expect column(reader.open_tab("/ledger"), 9).sorted() == ["$10.00", "$5.00"]
+    load.release_on(5, 21)
+    expect reader.send(Server.ledger.between(none, none)).entries.map(it => it.spaces) == [1, 2, 21]
+    expect new_trader("tia").0.send(Server.ledger.between(none, none)).entries.is_empty()
   })
 }

@@ -17,16 +17,21 @@ pub data Indexes {
   code: store.Index<Text>,
   in_shed: store.Index<Int>,  // by number
   owner_in_shed: store.Index<Text>,
-  closed: store.Index<Int>,  // by day
-  owner_closed: store.Index<(Text, Int)>,
+  left: store.Index<Int>,  // by each day on which a part left, or the entry was struck out
+  owner_left: store.Index<(Text, Int)>,
 }
 
 pub Indexes is store.Indexes<Int, Private<Consignment>> {
   fn add_keys(edit self, number: Int, row: Private<Consignment>) {
     @code.add_unique(receipt_code.fingerprint(row.read_for_index(@code).code))
-    if row.read_for_index(@closed).exit is some(exit) {
-      @closed.add(exit.day)
-      @owner_closed.add((row.owner, exit.day))
+    for day in row.read_for_index(@left).earlier_parts.map(part => part.day) {
+      @left.add(day)
+      @owner_left.add((row.owner, day))
+    }
+
+    if row.read_for_index(@left).exit is some(exit) {
+      @left.add(exit.day)
+      @owner_left.add((row.owner, exit.day))
     } else {
       @in_shed.add(number)
       @owner_in_shed.add(row.owner)

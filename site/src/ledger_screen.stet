@@ -4,7 +4,7 @@ import locale
 import time
 import extra/data_table { DataTable }
 import ../../src/account
-import ../../src/ledger { Closed }
+import ../../src/ledger { Departure }
 import ../../src/post { Post }
 import ./layout { Shell }
 import ./shed_screen { GoodsCell }
@@ -29,9 +29,12 @@ view LedgerScreen(edit from: time.Date? = none, edit to: time.Date? = none) at "
   <LedgerTable post={@me.post} entries={@book.entries}/>
 }
 
-view Totals(post: Post, entries: [Closed]) {
+view Totals(post: Post, entries: [Departure]) {
+  live closing = entries.filter(it => it.kind is not :earlier_part)
+  live charged = words.days(@closing.sum(it => it.paid.days))
+
   <dl class="stats">
-    <div><dt>"Released"</dt><dd>"{entries.count(it => not it.is_struck_out)}"</dd></div>
+    <div><dt>"Released"</dt><dd>"{entries.count(it => it.kind is :last_part)}"</dd></div>
     <div class="is-with_office">
       <dt>"Days with {words.office(post, :first)}"</dt>
       <dd>"{entries.sum(it => it.first_office_days)}"</dd>
@@ -45,16 +48,22 @@ view Totals(post: Post, entries: [Closed]) {
     <div class="is-with_trader">
       <dt>"Storage paid"</dt>
       <dd>{words.money(post, entries.sum(it => it.paid.amount))}</dd>
-      <dd>"For {words.days(entries.sum(it => it.paid.days))}"</dd>
+      <dd>
+        if @closing.size == entries.size {
+          "For {@charged}"
+        } else {
+          "{@charged} charged on released entries"
+        }
+      </dd>
     </div>
   </dl>
 }
 
-data Row { entry: Closed }
+data Row { entry: Departure }
 
 Row is fields.Fields
 
-view LedgerTable(post: Post, entries: [Closed]) {
+view LedgerTable(post: Post, entries: [Departure]) {
   live rows = entries.map(entry => Row { entry })
   live columns = [
     data_table.column("entry.goods", "Goods", cell_class: "wrap", also_shows: [
@@ -75,11 +84,16 @@ view LedgerTable(post: Post, entries: [Closed]) {
       cell_class: "wide-only",
       searchable: false,
     ),
+    data_table.column("entry.spaces", "Spaces", searchable: false),
     data_table.column("entry.paid.days", "Days charged", searchable: false),
     data_table.column("entry.paid.amount", "Paid", searchable: false),
   ]
-  live table =
-    data_table.table(@rows, row => "{row.entry.number}", @columns, default_sort: "-entry.left")
+  live table = data_table.table(
+    @rows,
+    row => "{row.entry.number}-{row.entry.part}",
+    @columns,
+    default_sort: "-entry.left",
+  )
 
   <DataTable table={@table} label="Ledger" empty="Nothing left the shed between these days.">
     view cell(row, field) {
@@ -88,15 +102,23 @@ view LedgerTable(post: Post, entries: [Closed]) {
         "entry.goods" => <GoodsCell
           number={entry.number}
           goods={entry.goods}
-          facts={[entry.trader_name]}
+          facts={[entry.trader_name, part_label(entry)]}
         />
         "entry.number" => "{entry.number}"
         "entry.arrived" => "{locale.date(entry.arrived)}"
         "entry.left" => "{locale.date(entry.left)}"
-        "entry.paid.amount" if entry.is_struck_out => <span class="badge">"Struck out"</span>
+        "entry.first_office_days" | "entry.second_office_days" if entry.kind is :earlier_part => "–"
+        "entry.spaces" if entry.kind is :struck_out => "–"
+        "entry.paid.amount" if entry.kind is :struck_out => <span class="badge">"Struck out"</span>
         "entry.paid.amount" => "{words.money(post, entry.paid.amount)}"
         else => "{@table.cell_text(row, field)}"
       }
     }
   </DataTable>
+}
+
+// Goods that left all at once have no label.
+fn part_label(entry: Departure) -> Text {
+  if entry.kind is :earlier_part { return "Part {entry.part}" }
+  if entry.part > 1 { "Part {entry.part}, the last" } else { "" }
 }
