@@ -14,6 +14,7 @@ pub const everyone: List<Person> = [
 pub type Slot = u8  // which hold
 pub type DaysBack = Int where -1 <= it <= 3
 pub type FewSpaces = Int where 1 <= it <= 3
+pub type PartSize = Int where 0 <= it <= 4
 
 // Who a hold is to wait on, and from when, if the officer gives a date.
 pub data Asked { party: Party, back: DaysBack? = none }
@@ -26,6 +27,7 @@ pub type Act =
   | clear(Country)
   | correct(FewSpaces)
   | release
+  | release_part(PartSize)
   | strike_out
 
 // A hold, which waits on nobody once it's lifted. `answered` is a line of the slate.
@@ -33,12 +35,16 @@ data Tag { country: Country, waiting_on: Party?, answered: Int? = none }
 
 data Line { offices: Set<Country> = Set(), is_traders: Bool = false }
 
+// What he copies from a part's gate pass. `day` is a line of the slate.
+pub data Stub { day: Int, spaces: Int, charged_days: Int }
+
 pub type Clerk {
   free_days: Int,
-  pub readonly spaces: Int,
+  pub readonly spaces: Int,  // that are still in the shed
+  pub readonly stubs: List<Stub> = [],
   tags: List<Tag> = [],
   slate: List<Line> = [Line {}],
-  is_closed: Bool = false,
+  pub readonly is_closed: Bool = false,
 }
 
 pub fn Clerk.new(free_days: Int, spaces: Int) -> Clerk { Clerk { free_days, spaces } }
@@ -63,9 +69,11 @@ pub fn Clerk.who_may(self, act: Act) -> Person? {
     :answer(slot) if @awaits_answer(slot) => :owner
     :lift(slot) if @is_open(slot) => :officer(@tags[slot].country)
     :clear(country) if not @has_looked(country) => :officer(country)
-    :correct(spaces) if spaces == @spaces or not (@is_done(:first) or @is_done(:second)) => :keeper
+    :correct(spaces) if spaces == @spaces + @stubs.sum(stub => stub.spaces) => :keeper
+    :correct(_) if @stubs.is_empty() and not (@is_done(:first) or @is_done(:second)) => :keeper
     :release if @all_are_lifted() => :keeper
-    :strike_out if @tags.is_empty() => :keeper
+    :release_part(spaces) if @all_are_lifted() and 1 <= spaces <= @spaces => :keeper
+    :strike_out if @tags.is_empty() and @stubs.is_empty() => :keeper
     else => none
   }
 }
@@ -92,9 +100,22 @@ pub fn Clerk.note(edit self, act: Act) {
       @tags.push(Tag { country, waiting_on: none })
       @chalk(country, :office, @today())
     }
-    :correct(spaces) => @spaces = spaces
-    :release | :strike_out => @is_closed = true
+    :correct(spaces) => @spaces = spaces - @stubs.sum(stub => stub.spaces)
+    :release => @let_out(@spaces)
+    :release_part(spaces) => @let_out(spaces)
+    :strike_out => @is_closed = true
   }
+}
+
+fn Clerk.let_out(edit self, take spaces: Int) {
+  @stubs.push(Stub {
+    day: @today(),
+    spaces,
+    charged_days: @charged().count(is_charged => is_charged),
+  })
+
+  @spaces -= spaces
+  @is_closed = @spaces == 0
 }
 
 pub fn Clerk.begin_day(edit self) {
@@ -146,7 +167,7 @@ fn Clerk.accept_answer(edit self, slot: Int) {
 
 fn Clerk.may_ask(self, asked: Asked) -> Bool {
   back = asked.back else 0
-  back == 0 or (asked.party is :office and 0 < back <= @today())
+  back == 0 or (asked.party is :office and 0 < back <= @today() - (@stubs.last()?.day else 0))
 }
 
 fn Clerk.awaits_answer(self, slot: Int) -> Bool {

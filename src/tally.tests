@@ -60,15 +60,38 @@ fn version_of(standing: Standing, index: Int) -> Seen<HoldVersion> {
   Seen.of(standing.holds.get(index)?.version else made_up)
 }
 
+fn priced(spaces: Int, days: Int) -> Bill {
+  Bill { days, amount: Money.units(250 * spaces * days) }
+}
+
+// What the spaces that remain owe, or once there are none, what the last part paid.
 fn bill_of(clerk: Clerk) -> Bill {
-  days = clerk.charged().count(is_charged => is_charged)
-  Bill { days, amount: Money.units(250 * clerk.spaces * days) }
+  spaces = if clerk.spaces == 0 and clerk.stubs.last() is some(last) {
+    last.spaces
+  } else {
+    clerk.spaces
+  }
+
+  priced(spaces, clerk.charged().count(is_charged => is_charged))
+}
+
+fn payments_of(clerk: Clerk) -> List<(Int, Bill)> {
+  clerk.stubs.map(stub => (stub.spaces, priced(stub.spaces, stub.charged_days)))
 }
 
 fn expect_same_days(standing: Standing, clerk: Clerk) {
   expect standing.days.map(day => day.is_charged) == clerk.charged()
   expect standing.bill == bill_of(clerk)
   expect (standing.status is :ready | :never_held) == (clerk.who_may(:release) is not none)
+
+  expect standing.remaining == if clerk.is_closed { 0 } else { clerk.spaces }
+  expect standing.parts.map(part => (part.spaces, part.paid)) == payments_of(clerk)
+  expect standing.total_paid == payments_of(clerk).sum(payment => payment.1.amount)
+  expect standing.parts.map(part => part.date.day_number() - standing.arrived.day_number())
+    == clerk.stubs.map(stub => stub.day)
+  expect standing.parts.all(part => {
+    part.left_behind == clerk.spaces + clerk.stubs[part.number..].sum(stub => stub.spaces)
+  })
 }
 
 // ## With no server, which is quick enough for thousands of histories
@@ -115,6 +138,7 @@ fn mutate(edit db: State, edit tx: Tx, act: Act, goods: Consignment, today: Day)
       _ = keeper.correct(edit db, edit tx, 1, change)
     }
     :release => gate.release(edit db, edit tx, checkout, goods.rest(), "Driver")
+    :release_part(spaces) => gate.release(edit db, edit tx, checkout, spaces, "Driver")
     :strike_out => gate.strike_out(edit db, edit tx, checkout, "Logged twice")
   }
 }
@@ -163,7 +187,7 @@ test "the mutations agree with the clerk" (free_days: FewDays, steps: Steps) {
     next.sleep(step.then_sleep)
 
     // A closed entry refuses the rest, and then the history goes on as if it were still open.
-    if step.act is :release | :strike_out {
+    if next.clerk.is_closed {
       for later in steps { next.try_out(next.clerk.aimed(later.act)) }
     } else {
       shed = next
@@ -183,16 +207,16 @@ const deciding_acts: List<Act> = [
   :lift(1),
 ]
 
-fn try_every_history(shed: Shed, steps_left: Int) {
+fn try_every_history(shed: Shed, acts: [Act], steps_left: Int) {
   var rested = copy shed
   rested.sleep(1)
   if steps_left == 0 { return }
-  try_every_history(rested, steps_left - 1)
-  for act in deciding_acts {
-    if shed.clerk.who_may(act) is none { continue }
+  try_every_history(rested, acts, steps_left - 1)
+  for act in acts {
     var next = copy shed
     next.try_out(act)
-    try_every_history(next, steps_left - 1)
+    if shed.clerk.who_may(act) is none { continue }
+    try_every_history(next, acts, steps_left - 1)
   }
 }
 
@@ -201,7 +225,27 @@ test "they agree on every short history that follows a hold on the trader" {
   var shed = Shed(0)
   shed.try_out(:place(:first, Asked { party: :trader }))
   shed.sleep(2)
-  try_every_history(shed, 5)
+  try_every_history(shed, deciding_acts, 5)
+}
+
+// A generated history seldom has every hold lifted, so few of its parts leave.
+const acts_between_parts: List<Act> = [
+  :release_part(1),
+  :release_part(3),
+  :place(:first, Asked { party: :trader }),
+  :place(:second, Asked { party: :office, back: 1 }),
+  :pass(2, Asked { party: :office, back: 2 }),
+  :answer(2),
+  :lift(2),
+]
+
+test "they agree on every short history of cleared goods that leave in parts" {
+  set_time_limit(2m)
+  var shed = Shed(0)
+  shed.try_out(:clear(:first))
+  shed.try_out(:clear(:second))
+  shed.sleep(2)
+  try_every_history(shed, acts_between_parts, 5)
 }
 
 // ## Through the server, to each reply that has a bill in it
@@ -220,8 +264,7 @@ fn Scene.new(free_days: FewDays) -> Scene {
 fn Scene.send(edit self, act: Act) {
   by = signed_in(name_of(@clerk.who_may(act) else return))
   sheet = by.send(Server.goods.sheet(1))
-  days = bill_of(@clerk).days
-  per_space = Bill { days, amount: Money.units(250 * days) }
+  per_space = priced(1, bill_of(@clerk).days)
   checkout =
     Seen.of(Checkout { number: 1, details: sheet.details, remaining: @clerk.spaces, per_space })
   match act {
@@ -236,6 +279,7 @@ fn Scene.send(edit self, act: Act) {
       _ = by.send(Server.keeper.correct(1, change))
     }
     :release => by.send(Server.gate.release(checkout, @clerk.spaces, "Driver"))
+    :release_part(spaces) => by.send(Server.gate.release(checkout, spaces, "Driver"))
     :strike_out => by.send(Server.gate.strike_out(checkout, "Logged twice"))
   }
 
@@ -263,7 +307,9 @@ test "the server's bills and its ledger agree with the clerk" (free_days: FewDay
   play(() => {
     var scene = Scene(free_days)
     for step in steps {
-      if step.act is not :release | :strike_out { scene.send(scene.clerk.aimed(step.act)) }
+      would_close =
+        step.act is :release | :strike_out or step.act == :release_part(scene.clerk.spaces)
+      if not would_close { scene.send(scene.clerk.aimed(step.act)) }
       scene.sleep(step.then_sleep)
     }
 
@@ -276,12 +322,13 @@ test "the server's bills and its ledger agree with the clerk" (free_days: FewDay
       scene.send(:lift(u8(hold.index)))
     }
 
+    if scene.clerk.spaces > 1 { scene.send(:release_part(1)) }
     scene.sleep(1)
     scene.send(:release)
     scene.sleep(1)
-    closed = copy kofi.send(Server.ledger.between(march(1), none)).entries[0]
-    expect closed.paid == bill_of(scene.clerk)
-    expect closed.first_office_days == scene.clerk.office_days(:first)
-    expect closed.second_office_days == scene.clerk.office_days(:second)
+    rows = kofi.send(Server.ledger.between(march(1), none)).entries
+    expect rows.map(row => (row.spaces, row.paid)) == payments_of(scene.clerk)
+    expect rows.sum(row => row.first_office_days) == scene.clerk.office_days(:first)
+    expect rows.sum(row => row.second_office_days) == scene.clerk.office_days(:second)
   })
 }
