@@ -2,12 +2,13 @@
 // is proved from the tests that `State.rules` makes, so weakening a rule too far breaks a proof
 // here.
 import ./audit { is_recorded }
-import ./charges { kind_of }
+import ./charges { kind_of, kinds_through }
 import ./consignment { Consignment, Details }
 import ./days { Day }
 import ./hold { Hold }
+import ./post { Post }
 import ./roles { Country, Role }
-import ./rules { is_fair, no_charge_is_dated_back }
+import ./rules { is_fair, is_fresh, no_charge_is_dated_back }
 
 pub proof fn a_free_day_stays_free(
   was: Consignment,
@@ -119,6 +120,7 @@ pub proof fn an_owner_only_answers(
 ) {
   require is_fair(was, now, role, by, today), was.details.account == by
   claim now.details == was.details and now.exit is none and now.holds.size == was.holds.size
+  claim now.earlier_parts == was.earlier_parts
   claim every i in 0..was.holds.size {
     was.holds[i] == now.holds[i] or was.holds[i] == Hold { ..now.holds[i], answer: none }
   }
@@ -135,4 +137,94 @@ pub proof fn a_stranger_changes_nothing(
   require is_fair(was, now, role, by, today), is_recorded(was, now, by, at)
   claim if role is :trader | :supervisor { was.details.account == by }
   claim role is :keeper or now.code == was.code
+}
+
+// ## Parts
+
+// Each space is in just one part or still in the shed, and an entry is open while any remain. One
+// that was struck out has let out nothing.
+spec fn is_accounted_for(goods: Consignment) -> Bool {
+  if goods.exit?.way is some(:struck_out(_)) { return goods.parts().is_empty() }
+  goods.parts().sum(part => part.spaces) + goods.remaining() == goods.details.spaces
+    and goods.parts().all(part => part.spaces >= 1)
+    and if goods.exit is none { goods.remaining() >= 1 } else { goods.remaining() == 0 }
+}
+
+pub proof fn new_goods_are_all_in_the_shed(now: Consignment, post: Post, today: Day) {
+  require is_fresh(now, post, today)
+  claim is_accounted_for(now) and now.remaining() == now.details.spaces
+}
+
+pub proof fn every_space_leaves_once(
+  was: Consignment,
+  now: Consignment,
+  role: Role,
+  by: Str,
+  today: Day,
+) {
+  require is_fair(was, now, role, by, today), is_accounted_for(was)
+  claim is_accounted_for(now)
+}
+
+// Nor do the goods that its pass describes.
+pub proof fn a_part_never_changes(
+  was: Consignment,
+  now: Consignment,
+  role: Role,
+  by: Str,
+  today: Day,
+) {
+  require is_fair(was, now, role, by, today)
+  claim was.parts().size <= now.parts().size <= was.parts().size + 1
+  claim every i in 0..was.parts().size { now.parts()[i] == was.parts()[i] }
+  claim if not was.parts().is_empty() {
+    now.details.goods == was.details.goods
+      and now.details.spaces == was.details.spaces
+      and now.details.bound_for == was.details.bound_for
+  }
+}
+
+// This covers the last part too.
+pub proof fn a_part_leaves_unheld_and_pays_for_its_own_stay(
+  was: Consignment,
+  now: Consignment,
+  role: Role,
+  by: Str,
+  today: Day,
+) {
+  require is_fair(was, now, role, by, today), now.parts().size > was.parts().size
+
+  spec part = now.parts()[was.parts().size]
+  claim role is :keeper and was.details.account != by and part.day == today
+  claim every hold in was.holds + now.holds { hold.lifted_on is not none }
+  claim part.paid.amount.units == was.tariff.rate.units * part.spaces * part.paid.days
+  claim part.paid.days == kinds_through(was, part.day).count(kind => kind.is_charged)
+
+  // The harm: it pays for no day after it left, and none that was an office's by then.
+  claim part.paid.days <= max(0, part.day - was.arrived + 1 - was.tariff.free_days)
+  claim every i, kind in kinds_through(was, part.day) {
+    if kind.is_charged {
+      every hold in was.holds { not hold.waited_on(:office, was.arrived + i) }
+    }
+  }
+}
+
+// No office takes a day from before the latest part left. An answer could only be that old if the
+// clock had been set back, since no hold was open when the part went.
+pub proof fn no_wait_is_dated_before_a_part(
+  was: Consignment,
+  now: Consignment,
+  role: Role,
+  by: Str,
+  today: Day,
+  day: Day,
+) {
+  require is_fair(was, now, role, by, today), day < today
+  require was.earlier_parts.last() is some(latest) and day < latest.day
+  claim every i in 0..now.holds.size {
+    if now.holds[i].waited_on(:office, day) {
+      was.holds.get(i) is some(hold)
+        and (hold.waited_on(:office, day) or (hold.answer is some(given) and given.day <= day))
+    }
+  }
 }

@@ -23,6 +23,13 @@ pub data Indexes {
 
 pub Indexes is store.Indexes<Int, Private<Consignment>> {
   fn add_keys(edit self, number: Int, row: Private<Consignment>) {
+    // A proof can't see past the loop below, and `access.with_code` relies on this.
+    claim every key: Text {
+      @code.has(key)
+        == ((old self).code.has(key)
+          or key == receipt_code.fingerprint(row.read_for_index(@code).code))
+    }
+
     @code.add_unique(receipt_code.fingerprint(row.read_for_index(@code).code))
     for day in row.read_for_index(@left).earlier_parts.map(part => part.day) {
       @left.add(day)
