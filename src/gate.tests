@@ -403,6 +403,22 @@ test "a keeper who presses after midnight is refused, and shown the new price" w
   })
 }
 
+test "once a part has left, the correction's screen says what's fixed" with test_tabs {
+  play(() => {
+    load = unseen_load()
+    load.release_on(6, 4)
+    tab = load.kofi.open_tab("/goods/1/correct")
+    expect tab.has_text(
+      css("hgroup p"),
+      "their description, pallet spaces and destination are fixed.",
+    )
+    tab.type("Pallet spaces", "30")
+    tab.click("Save")
+    expect tab.has_text(css(".form-error"), "Part of these goods has left")
+      and remaining(load) == 20
+  })
+}
+
 test "each part is warned of the countries that haven't looked" with test_tabs {
   play(() => {
     load = unseen_load()

@@ -57,7 +57,12 @@ view CorrectScreen(number: Int) at "/goods/{number}/correct" in Shell {
     <hgroup>
       <h1>"Correct No. {number}"</h1>
       <p>
-        "A change of pallet spaces applies to the whole stay. Every correction shows in the history."
+        if @sheet.standing.parts.is_empty() {
+          "A change of pallet spaces applies to the whole stay. "
+        } else {
+          "Part of these goods has left, so their description, pallet spaces and destination are fixed. "
+        }
+        "Every correction shows in the history."
       </p>
     </hgroup>
   </header>
