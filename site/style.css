@@ -139,6 +139,7 @@ label [role=combobox] { width: 100% }
 .figures .total { padding-top: 0.5rem; border-top: 1px solid var(--border) }
 
 .balance { display: grid; grid-template-columns: repeat(auto-fill, minmax(8.5rem, 1fr)); gap: 0.75rem 1rem }
+.balance, .parts { margin-block: 0 }
 .balance > div { display: block }
 .balance dd { margin: 0; font-size: 1.1rem; font-weight: 600; overflow-wrap: anywhere }
 .parts .wrap { overflow-wrap: anywhere }

@@ -32,14 +32,14 @@ pub view Parts(post: Post, standing: Standing, can_print: Bool) {
   }
 }
 
-data Row { part: ShownPart }
+data Row { label: Text, part: ShownPart }
 
 Row is fields.Fields
 
 view PartsTable(post: Post, standing: Standing, can_print: Bool) {
-  live rows = standing.parts.map(part => Row { part })
+  live rows = standing.parts.map(part => Row { label: "Part {part.number}", part })
   live columns = [
-    data_table.column("part.number", "Part", sortable: false),
+    data_table.column("label", "Part", sortable: false),
     data_table.column("part.date", "Left on", sortable: false),
     data_table.column("part.spaces", "Spaces", sortable: false),
     data_table.column("part.collected_by", "Collected by", sortable: false, cell_class: "wrap"),
@@ -56,15 +56,14 @@ view PartsTable(post: Post, standing: Standing, can_print: Bool) {
     view cell(row, field) {
       part = row.part
       match field {
-        "part.number" if can_print => <a href="/goods/{standing.number}/pass/{part.number}">
+        "label" if can_print => <a href="/goods/{standing.number}/pass/{part.number}">
           "Gate pass {part.number}"
         </a>
-        "part.number" => "Part {part.number}"
         "part.date" => "{locale.date(part.date)}"
         "part.paid.amount" => "{words.money(post, part.paid.amount)}"
         else => "{@table.cell_text(row, field)}"
       }
     }
   </data_table.Table>
-  if @table.page_count > 1 { <data_table.Footer table={@table}/> }
+  if standing.parts.size > data_table.Query {}.page_size { <data_table.Footer table={@table}/> }
 }
