@@ -4,6 +4,7 @@ A register for a shed that two countries share at a border post. It charges stor
 days when the delay was the trader's.
 
 - **The keeper** logs goods, prints their receipt, sees which can leave, and takes what's owed.
+  A load can leave in parts, each of which pays for its own spaces and gets its own gate pass.
 - **Officers** work from their own country's desk. They place holds, say whether each is waiting on
   the trader or on their office, and lift them.
 - **Traders** see what's still needed and how each day was counted, and are mailed when it's their
@@ -27,14 +28,16 @@ keeper and each country's officers under People. Their links are printed in plac
 ## What's proved
 **Every mutation** keeps these, and they're also checked on every change (src/state.stet,
 src/rules.stet, src/audit.stet):
-- Goods leave only when every hold is lifted. Only a keeper releases them, and the amount that's
-  recorded is that day's bill. Goods that have been held or cleared aren't struck out.
+- Goods, or any part of them, leave only when every hold is lifted. Only a keeper releases them, and
+  the amount that's recorded is that day's bill for the spaces that leave. An entry isn't struck out
+  once it has been held or cleared, or a part has left.
 - Only a country's own officers place, change or lift its holds. No hold is removed or renamed, and
   a lifted one never changes.
 - A lifting, and the end of a wait, are dated on the day that they're marked. A wait that was
   answered ends on the answer's day, and the whole days until it's read are saved as the office's.
-  Only an office's wait can be dated back, to the trader's answer or a day since the arrival.
-  Lifting a hold gives the office no earlier days but those since an answer, and clearing gives none.
+  Only an office's wait can be dated back, to the trader's answer or to a day that's no earlier than
+  the arrival, or than the day that the latest part left. Lifting a hold gives the office no earlier
+  days but those since an answer, and clearing gives none.
 - Whatever their role, all that anyone can do to an entry that's already on their own account is
   answer a hold.
 - Only the goods' trader answers a hold, while it's waiting on them. The answer is dated that day,
@@ -42,7 +45,7 @@ src/rules.stet, src/audit.stet):
 - Only a keeper logs goods or corrects their details. They're logged at the post's tariff, within
   14 days of arriving, and their tariff and arrival never change.
 - The description, pallet spaces and destination don't change while a country has held or cleared
-  the goods and has no open hold on them.
+  the goods and has no open hold on them, or once a part has left.
 - A receipt's code changes only when a keeper takes the goods off an account.
 - Each change to an entry adds one line to its history, which says who made it, when, and what it
   was. No line is changed, no entry is deleted, and a closed entry never changes.
@@ -57,19 +60,26 @@ src/rules.stet, src/audit.stet):
 - Only an officer's change alters whether today or an earlier day is charged, so an answer by itself
   frees neither.
 - A trader or a supervisor can't change an entry that isn't theirs.
+- Each space is in just one part, or is still in the shed. The parts and what remains add up to the
+  entry's spaces, and it closes just when the last one leaves, unless it's struck out with none gone.
+- A part's day, spaces, collector and payment never change.
+- A part pays the rate, times its spaces, times the charged days through the day that it leaves. None
+  of those days was an office's when it left.
 
 **For any list of holds** (src/charges.stet, src/standing.stet):
 - No day is charged if it's in the free period, in a wait that's recorded against either office, or
   after the day of an answer that's still unread.
 - A day is only charged if it's in a wait on the trader, or both countries had lifted a hold before.
-- A bill is the rate, times the pallet spaces, times the charged days, each counted once.
+- A bill is the rate, times the pallet spaces that it's for, times the charged days, each counted once.
 - The server says that goods in the shed can leave just when no hold is open.
 
-**A fair request works** (src/gate.stet, src/officer.stet). A keeper who has today's bill and details
-isn't refused goods that have no open hold, and an officer isn't refused the lifting of her own
-country's open hold, if it's as she saw it. Neither applies to their own goods. A hold that's placed
-or passed on is saved with the party and the first day that were asked for, or from an earlier answer
-that the office has accepted.
+**A fair request works** (src/gate.stet, src/officer.stet). A keeper can release from one space to
+all that remain just when no hold is open, and she has today's bill and details and the number that
+remain. So the same request can't let out a second part. What's saved is the spaces and the collector
+that she gave, at the price per space that she was sent. An officer isn't refused the lifting of her
+own country's open hold, if it's as she saw it. Neither applies to their own goods. A hold that's
+placed or passed on is saved with the party and the first day that were asked for, or from an earlier
+answer that the office has accepted.
 
 **Privacy** (src/access.stet, src/privacy.stet, src/goods.stet):
 - Consignments are stored privately. The two functions that can show one open it only for its own
@@ -77,7 +87,7 @@ that the office has accepted.
 - When a trader asks for an entry by its number, or tries to answer another's hold, neither the reply
   nor the refusal depends on anyone else's entry.
 - What's worked out for a receipt's code doesn't depend on the history, or on any detail but the
-  goods and their spaces. It does show what was written on each hold, and who collected the goods.
+  goods and their spaces. It does show what was written on each hold, and who collected each part.
 - An entry's sheet fills in its code only for a keeper and for the goods' trader.
 
 ### Where the proofs stop
@@ -97,7 +107,7 @@ A change that breaks one of these isn't saved:
 ## What's only tested
 - That the other fair requests succeed, and that the rules add up to the bills in NOTES.md. A clerk
   who keeps a separate day-by-day tally is compared with the mutations, and with the server's bills
-  and ledger, on generated histories that have answers, back-dated waits and clearing
+  and ledger, on generated histories that have answers, back-dated waits, clearing and parts
   (src/tally.tests).
 - Which day it is at the post.
 - That a keeper can't log goods on her own account, or move them to it.
@@ -105,17 +115,23 @@ A change that breaks one of these isn't saved:
   than the above, and that no other reply has a code. The register's numbers run in order, so they
   do show how many entries there are.
 - Accounts, the keeper's search of them, roles, settings and mail, and all that the screens show,
-  including the ledger's totals, and that a long word fits them.
-- Old screens, lost replies and crashes, and eight pairs of requests that race.
+  including the price in the keeper's dialog, the gate passes, the ledger's rows and totals, and that
+  a long word fits them.
+- Old screens, a second press on the page, lost replies and crashes, and ten pairs of requests that
+  race.
 
 ## Limits
 - Both countries have to trust the supervisors. One can give any role to any other account,
   including a second of their own, and can demote or disable another supervisor.
 - Someone's own goods are those on the account that they're signed in to. The app can't tell that
   goods on another account, or on none, are theirs.
-- The app records what the keeper took, and doesn't move money. A release can't be undone.
-- Any one officer can clear a whole bill, by dating a wait of her own back to the arrival. That needs
-  no second signature. The history and the ledger show it.
+- The app records what the keeper took, and doesn't move money. A release can't be undone, and
+  nor can a part.
+- Until a part has left, any one officer can clear a whole bill, by dating a wait of her own back to
+  the arrival. That needs no second signature. The history and the ledger show it.
+- An office's wait can be dated back no further than the day that the latest part left, even for the
+  spaces that remain. If that day becomes an office's after the part has gone, it's free only for the
+  spaces that remain, and the part gets no refund.
 - The server's clock has to be right. What's marked while it's wrong keeps the wrong date. If it's set
   back past midnight, a hold can be lifted before it was placed, an office's later days can come to
   be charged, and goods that are released pay only up to the early date.
@@ -135,5 +151,6 @@ For a hosting service, run `stet release --verify --target x86_64-linux-gnu` and
 - HOST=0.0.0.0 serves other machines, and PORT is 8080 by default. HOSTS lists the names that people call it by, separated by commas, such as notes.example.com or a router's nas.lan or nas.fritz.box. The server refuses any other, apart from an address or a local name such as localhost.
 - STET_BEHIND_PROXY=https says that a proxy in front of it handles TLS. With no proxy, as on a local network, set it to `none`. Passwords and cookies then travel unencrypted.
 - DATA is the folder that it saves in, which has to be on a disk that lasts. After the first start, set DATA_THERE=1, so that it won't start empty if that disk is missing. Back it up with `out/backup --from FOLDER --to NEW_FOLDER`, and never with cp.
+- Once a load has left in parts, a build from before there were parts won't start on that data.
 - ADMIN_EMAIL and ADMIN_PASSWORD add a supervisor. Use an address that's yours, since its mail can reset the password. If no supervisor can sign in, a new address adds another.
 - SMTP is the mail relay's HOST:PORT, and SMTP_LOGIN is user:password@HOST if it needs a login. MAIL_FROM is the sender's address, and SITE_URL is where a mail's links lead. Without them it starts, but nobody can join or be invited. To try a built server on your own machine, SMTP=log prints the mail.
