@@ -1,17 +1,28 @@
 # Notes
 
 ## Open questions
-There are none.
+- **Should a withdrawn hold's days on its office stay free?** The ticket counts the bill as if the
+  hold had never been placed. If it waited on its office while another hold waited on the trader, that
+  would charge days that were an office's, and raise the bill for the past. The rules under Charges
+  forbid both, so those days stay the office's, in the ledger too. So an office's wait that's put on
+  the wrong goods, or dated back on them, can't be taken back.
+- **Should a clearance count again if the goods were corrected under a hold that's then withdrawn?**
+  A country clears goods and holds them again, the keeper changes their description, and the hold is
+  withdrawn. The ticket only sends goods back to a country that has no other hold or clearing, so they
+  read as cleared, though that clearing was for the old description.
 
 ## Rules that always hold
 
 ### Holds
-- Goods leave only when every hold is lifted. An open hold stops every further part.
-- An officer can place, change and lift only her own country's holds, and nobody else can.
-- A hold is never removed or renamed, and one that has been lifted stays lifted.
-- A lifting, and the end of a wait, are dated on the day that they're marked, and an answer marks the
-  end of a wait on the trader. No wait is forgotten or dated ahead.
-- A lifting gives the office no earlier days but those since a trader's answer, and a clearing none.
+- Goods leave only when every hold is lifted or withdrawn. An open hold stops every further part.
+- An officer can place, change, lift and withdraw only her own country's holds, and nobody else can.
+- A hold is never removed or renamed, and one that has been lifted or withdrawn never changes again.
+- A withdrawn hold never counts as its country having seen, held or cleared the goods, except that
+  they still can't be struck out.
+- A lifting, a withdrawal and the end of a wait are dated on the day that they're marked, and an answer
+  marks the end of a wait on the trader. No wait is forgotten or dated ahead.
+- A lifting gives the office no earlier days but those since a trader's answer, and a clearing or a
+  withdrawal none.
 - A trader's answer is dated on the day that it's given, which is never before they were asked. It
   stands until the office takes on the days since, or asks again.
 
@@ -22,6 +33,8 @@ There are none.
   day becomes an office's after a part has gone, it's free only for the spaces that remain.
 - A whole day on which an answer lay unread is never charged, whatever the office does next. An
   answer by itself never frees its own day or an earlier one.
+- No day is charged because a withdrawn hold waited on the trader, and no day from its placing through
+  its withdrawal is charged as waiting to be collected.
 - However many holds overlap, no day is counted twice.
 - Nothing that an officer does today adds a charge for an earlier day.
 - Goods keep the tariff and the arrival date that they were logged with.
@@ -53,7 +66,7 @@ There are none.
 | Person | Sees | Does |
 |-|-|-|
 | Trader | Their own goods, and nobody else's | Tells an office that they've done what it asked |
-| Officer | The whole register | Places, changes and lifts her own country's holds, or clears goods that need none |
+| Officer | The whole register | Places, changes, lifts and withdraws her own country's holds, or clears goods that need none |
 | Keeper | The whole register, and the traders' accounts | Logs, corrects, releases and strikes out goods |
 | Supervisor | The whole register, and every account | Sets up the post and its tariff, and gives out roles |
 | Anyone with a receipt's code | That consignment's holds, bill and parts, without the trader's details or the history | Nothing |
@@ -109,11 +122,22 @@ Nobody acts as an officer or a keeper on goods that are on their own account.
   from the answer's own day.
 - Where an officer asked again before unread answers stopped the bill, the days between stay the
   trader's.
+- A withdrawal needs a reason of up to 200 characters, and is refused if the hold has changed since the
+  officer saw it. The hold then reads "Withdrawn on Mar 8" with the reason, on the entry and for the
+  receipt's code.
+- After a withdrawal, the bill is counted from the other holds alone, but for the days that the hold
+  waited on its office. If it had an unread answer, those are the days after the answer's own, through
+  the withdrawal. So a withdrawal never raises a bill.
+- A day that's free only because a withdrawn hold kept the goods in reads "Kept in by a withdrawn
+  hold", and is neither office's in the ledger. If it's free for another reason too, it gives that one.
+- A country whose only holds were withdrawn has the goods under "Not yet seen by us", and can clear
+  them. The keeper is warned of it before a release.
 - An officer or a keeper is told that a colleague must deal with her own goods. Anyone with a role at
   the post still answers the holds on theirs, from the goods' screen.
-- Goods that have never been held are listed as "No holds yet", and aren't counted under "Can leave".
+- Goods that have never been held, or have only withdrawn holds, are listed as "No holds yet", and
+  aren't counted under "Can leave".
 - A trader with an account is mailed when a hold begins to wait on them, and when both countries
-  are done.
+  are done, after a lifting, a clearing or a withdrawal.
 - When a correction puts goods on an account, its trader gets one of those mails: that something is
   needed, if a hold waits on the trader unanswered, or that the goods are ready, if both countries are
   done. An answer from the old account stands until an officer deals with it.
