@@ -2,6 +2,7 @@
 // the holds, so holds that overlap can't count a day twice.
 import ./consignment { Consignment }
 import ./days { Day }
+import ./hold { Hold }
 import ./roles { Country }
 import ./tariff { Bill, Money }
 
@@ -9,6 +10,7 @@ pub table DayKind | is_charged: Bool {
   free            | false
   office          | false
   unexamined      | false  // No hold was open, but an office had yet to look at the goods.
+  withdrawn       | false  // Both offices were done, but a hold that was a mistake kept them in.
   trader          | true
   uncollected     | true  // Both offices were done, but the goods were left in the shed.
 }
@@ -16,19 +18,28 @@ pub table DayKind | is_charged: Bool {
 pub fn kind_of(goods: Consignment, day: Int) -> DayKind {
   spec is_free = day < goods.arrived + goods.tariff.free_days
   spec waited_on_office = any hold in goods.holds { hold.waited_on(:office, day) }
-  spec waited_on_trader = any hold in goods.holds { hold.waited_on(:trader, day) }
+  spec waited_on_trader = any hold in goods.holds {
+    hold.withdrawal is none and hold.waited_on(:trader, day)
+  }
+
+  spec was_kept_in = any hold in goods.holds { hold.was_mistaken_on(day) }
   spec both_were_done = every country: Country {
     any hold in goods.holds {
-      hold.country == country and hold.lifted_on is some(lifted) and lifted < day
+      hold.country == country
+        and hold.withdrawal is none
+        and hold.lifted_on is some(lifted)
+        and lifted < day
     }
   }
 
   claim result.is_charged
-    == (not is_free and not waited_on_office and (waited_on_trader or both_were_done))
+    == (not is_free
+      and not waited_on_office
+      and (waited_on_trader or (both_were_done and not was_kept_in)))
 
   // The harm, in terms of the saved dates alone: nobody pays for a day that an office took.
   claim every hold in goods.holds {
-    if hold.waiting_on is :office and hold.since <= day and (hold.lifted_on else day) >= day {
+    if hold.waiting_on is :office and hold.since <= day and had_not_ended(hold, day) {
       not result.is_charged
     }
   }
@@ -40,29 +51,45 @@ pub fn kind_of(goods: Consignment, day: Int) -> DayKind {
   }
 
   claim every hold in goods.holds {
-    if hold.answer is some(unread) and unread.day < day and hold.lifted_on is none {
+    if hold.answer is some(unread) and unread.day < day and had_not_ended(hold, day) {
       not result.is_charged
     }
   }
 
-  // Nor does anyone pay for a day unless they had been asked for something, or both countries had
-  // lifted a hold before it.
+  // Nor does anyone pay for a day unless they had been asked for something by a hold that
+  // stands, or both countries had lifted a hold before it.
   spec had_been_asked = any hold in goods.holds {
-    (hold.waiting_on is :trader and hold.since <= day and (hold.lifted_on else day) >= day)
-      or any wait in hold.earlier { wait.party is :trader and wait.first <= day <= wait.last }
+    hold.withdrawal is none
+      and ((hold.waiting_on is :trader and hold.since <= day and had_not_ended(hold, day))
+        or any wait in hold.earlier { wait.party is :trader and wait.first <= day <= wait.last })
   }
 
   claim if result.is_charged { had_been_asked or both_were_done }
 
   if day < goods.arrived + goods.tariff.free_days { return :free }
+
+  // An office keeps its days even if it withdraws the hold, or its mistake could raise the bill.
   if goods.holds.any(hold => hold.waited_on(:office, day)) { return :office }
-  if goods.holds.any(hold => hold.waited_on(:trader, day)) { return :trader }
-  if had_lifted(goods, :first, day) and had_lifted(goods, :second, day) { return :uncollected }
-  :unexamined
+  if goods.holds.any(hold => not hold.is_withdrawn() and hold.waited_on(:trader, day)) {
+    return :trader
+  }
+
+  if not (had_lifted(goods, :first, day) and had_lifted(goods, :second, day)) { return :unexamined }
+  if goods.holds.any(hold => hold.was_mistaken_on(day)) { :withdrawn } else { :uncollected }
+}
+
+spec fn had_not_ended(hold: Hold, day: Int) -> Bool {
+  if hold.withdrawal is some(withdrawn) {
+    day <= withdrawn.day
+  } else {
+    day <= (hold.lifted_on else day)
+  }
 }
 
 fn had_lifted(goods: Consignment, country: Country, before: Int) -> Bool {
-  goods.holds.any(hold => hold.country == country and (hold.lifted_on else before) < before)
+  goods.holds.any(hold => {
+    hold.country == country and not hold.is_withdrawn() and (hold.lifted_on else before) < before
+  })
 }
 
 // One kind for each day in the shed, from the day of arrival through `last`.

@@ -1,5 +1,5 @@
 import ./consignment { Details }
-import ./hold { Answer, Hold, Party, Wait }
+import ./hold { Answer, Party, Wait, Withdrawal }
 import ./tariff { Tariff }
 
 // Goods that arrive on day 1, and cost 10 a day.
@@ -21,6 +21,7 @@ table letter(kind: DayKind) -> Str {
   :free        => "f"
   :office      => "o"
   :unexamined  => "-"
+  :withdrawn   => "w"
   :trader      => "T"
   :uncollected => "U"
 }
@@ -73,6 +74,39 @@ test "once both offices are done, each day is charged until a new hold" {
 
 test "a clock that's set back to before the arrival gives an empty bill" {
   expect bill_through(goods_with(0, [held(:first, :trader, 1, none)]), -3).days == 0
+}
+
+fn withdrawn(hold: Hold, day: Day) -> Hold {
+  Hold { ..hold, withdrawal: Withdrawal { day, reason: "Meant for No. 2" } }
+}
+
+test "a withdrawn hold charges no day, and isn't its country's look at the goods" {
+  mistake = withdrawn(held(:first, :trader, 1, none), 4)
+  expect strip(goods_with(1, [mistake, held(:second, :office, 1, 1)]), 6) == "f-----"
+  expect strip(goods_with(1, [mistake, held(:second, :trader, 3, none)]), 6) == "f-TTTT"
+}
+
+test "cleared goods aren't charged from a withdrawn hold's placing through its withdrawal" {
+  var mistake = held(:first, :trader, 3, none)
+  var goods = goods_with(0, [held(:first, :office, 1, 1), held(:second, :office, 1, 1)])
+  goods.holds.push(withdrawn(mistake, 3))
+  expect strip(goods, 8) == "oUwUUUUU"
+
+  mistake.pass_to(:office, 5, 5)
+  mistake.pass_to(:trader, 5, 5)
+  goods.holds[2] = withdrawn(mistake, 7)
+  expect strip(goods, 8) == "oUwwowwU"
+  goods.holds.push(held(:second, :trader, 6, 6))
+  expect strip(goods, 8) == "oUwwoTwU"
+}
+
+test "the days that a withdrawn hold waited on its office stay free, and end with it" {
+  asking = held(:second, :trader, 1, none)
+  expect strip(goods_with(0, [asking, withdrawn(held(:first, :office, 2, none), 4)]), 6) == "ToooTT"
+
+  unread = Hold { ..held(:first, :trader, 1, none), answer: Answer { text: "Done", day: 2 } }
+  expect strip(goods_with(0, [asking, withdrawn(unread, 4)]), 6) == "TTooTT"
+  expect strip(goods_with(0, [asking, withdrawn(unread, 2)]), 6) == "TTTTTT"
 }
 
 type Slot = Int where 0 <= it < 4

@@ -1,5 +1,6 @@
-// A hold keeps goods in the shed for one country. Until it's lifted, it's always waiting on
-// someone.
+// A hold keeps goods in the shed for one country. Until it's lifted or withdrawn, it's always
+// waiting on someone.
+import ./consignment { Reason }
 import ./days { Day }
 import ./roles { Country }
 
@@ -20,8 +21,11 @@ pub type Party = trader | office
 // A wait that's over. It includes both days.
 pub data Wait { party: Party, first: Day, last: Day }
 
+// An officer's word that the hold was a mistake.
+pub data Withdrawal { day: Day, reason: Reason }
+
 // `waiting_on` and `since` describe the latest wait that an officer marked. It ends when the hold
-// is lifted or answered, and while an answer is unread, each later day is the office's.
+// is lifted, withdrawn or answered, and while an answer is unread, each later day is the office's.
 pub data Hold {
   country: Country,
   subject: Subject,
@@ -31,13 +35,18 @@ pub data Hold {
   earlier: List<Wait> = [],
   answer: Answer? = none,
   lifted_on: Day? = none,
+  withdrawal: Withdrawal? = none,
 }
 
 pub fn Hold.is_lifted(self) -> Bool { @lifted_on is not none }
+pub fn Hold.is_withdrawn(self) -> Bool { @withdrawal is not none }
+pub fn Hold.is_open(self) -> Bool { @ended_on() is none }
 
-// Who has to act next, or nobody once it's lifted.
+fn Hold.ended_on(self) -> Day? { @withdrawal?.day else @lifted_on }
+
+// Who has to act next, or nobody once it has ended.
 pub fn Hold.whose_move(self) -> Party? {
-  if @is_lifted() { return none }
+  if not @is_open() { return none }
   if @answer is none { @waiting_on } else { Party.office }
 }
 
@@ -50,8 +59,13 @@ pub fn Hold.waited_on(self, party: Party, day: Int) -> Bool {
     @waiting_on == party and @since <= day
   }
 
-  (is_in_latest and day <= (@lifted_on else day))
+  (is_in_latest and day <= (@ended_on() else day))
     or @earlier.any(wait => wait.party == party and wait.first <= day <= wait.last)
+}
+
+// Whether it has been withdrawn, and the day is one from its first wait through the withdrawal.
+pub fn Hold.was_mistaken_on(self, day: Int) -> Bool {
+  @withdrawal is some(withdrawn) and (@earlier.first()?.first else @since) <= day <= withdrawn.day
 }
 
 fn Hold.is_unread_on(self, day: Int) -> Bool { @answer is some(given) and given.day < day }
@@ -59,7 +73,7 @@ fn Hold.is_unread_on(self, day: Int) -> Bool { @answer is some(given) and given.
 // Ends the latest wait, and begins another, which may be dated back. If an answer lay unread, the
 // office keeps the whole days that it took, and today goes with the new wait.
 pub fn Hold.pass_to(edit self, party: Party, since: Day, today: Day) {
-  require not @is_lifted()
+  require @is_open()
 
   // No day of an earlier wait is forgotten, and only the days of the new one are added.
   claim every who: Party {
@@ -83,13 +97,13 @@ pub fn Hold.pass_to(edit self, party: Party, since: Day, today: Day) {
 
 // The office has been waited on since that day, or since the trader answered if that's earlier.
 pub fn Hold.take_over(edit self, since: Day, today: Day) {
-  require not @is_lifted()
+  require @is_open()
 
   @pass_to(:office, min(since, @answer?.day else since), today)
 }
 
 pub fn Hold.lift(edit self, today: Day) {
-  require not @is_lifted()
+  require @is_open()
 
   // A trader whose answer was enough doesn't pay for the time that the office took to read it.
   claim if (old self).answer is some(given) {

@@ -75,6 +75,7 @@ fn about_today(post: Post, standing: Standing, is_own: Bool) -> Text {
     :office if has_unread => "Today isn't charged while the answer is unread."
     :office => "Today isn't charged, since an office has been waited on."
     :unexamined => "Not yet seen by {unseen_by}, so today isn't charged."
+    :withdrawn => "Today isn't charged, since a withdrawn hold kept the goods in."
     :trader if has_unread =>
       "Storage is {daily} for today, and then stops while the answer is unread."
     :trader if standing.status is :ready and not standing.unseen_by.is_empty() =>

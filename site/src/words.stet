@@ -58,6 +58,7 @@ pub table day_kind(kind: DayKind) -> Str {
   :free        => "Free period"
   :office      => "Waiting on an office"
   :unexamined  => "An office had yet to look"
+  :withdrawn   => "Kept in by a withdrawn hold"
   :trader      => "Waiting on the trader"
   :uncollected => "Waiting to be collected"
 }
