@@ -146,7 +146,7 @@ pub fn Caller.officer_of(self) -> Country {
   @country() else fail calls.forbidden("Only an officer can place, change or lift a hold.")
 }
 
-// Returns the goods, if the hold at `index` is one that the caller may change or lift.
+// Returns the goods, if the hold at `index` is one that the caller may change, lift or withdraw.
 pub fn goods_with_own_hold(db: State, caller: Caller, number: Int, index: Int) -> Consignment {
   country = caller.officer_of()
   found = goods_for_post(db, caller, number)
@@ -157,6 +157,7 @@ pub fn goods_with_own_hold(db: State, caller: Caller, number: Int, index: Int) -
     )
   }
 
-  if hold.is_lifted() { fail calls.invalid("That hold has already been lifted.") }
+  if hold.is_withdrawn() { fail calls.invalid("That hold has been withdrawn.") }
+  if not hold.is_open() { fail calls.invalid("That hold has already been lifted.") }
   found
 }

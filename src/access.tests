@@ -13,7 +13,7 @@ import ./people { invited }
 import ./roles { Role }
 import ./scenes {
   busia, change_post, hold_of, log_goods, maize, march, new_trader, officers, open_shed, place_hold,
-  release_goods, answer_hold, clear_goods, lift_hold,
+  release_goods, answer_hold, clear_goods, lift_hold, withdraw_hold,
 }
 import ./shown_hold { HoldVersion }
 import ./tariff { Bill }
@@ -125,6 +125,7 @@ test "a trader who is given a role at the post leaves her own goods to a colleag
       and e.kind is :forbidden
       and e.message.contains("a colleague must")
     expect lift_hold(uma, 1, 0) fails e and e.kind is :forbidden
+    expect withdraw_hold(uma, 1, 0) fails e and e.kind is :forbidden
     expect place_hold(uma, 1, "Scan", :office) fails e and e.kind is :forbidden
     expect uma.send(Server.goods.sheet(1)).standing.bill.amount == 70.00
     answer_hold(uma, 1, 0)

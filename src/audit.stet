@@ -34,6 +34,9 @@ fn has_happened(event: Event, was: Consignment, now: Consignment) -> Bool {
     :lifted(index) => was.holds.get(index) is some(open)
       and now.holds.get(index) is some(lifted)
       and is_only_lifted(open, lifted)
+    :withdrawn(index) => was.holds.get(index) is some(open)
+      and now.holds.get(index) is some(withdrawn)
+      and is_only_withdrawn(open, withdrawn)
     :cleared(country) => now.holds.get(was.holds.size) is some(hold)
       and hold.country == country
       and hold.waiting_on is :office
@@ -48,6 +51,12 @@ fn is_only_lifted(was: Hold, now: Hold) -> Bool {
   if was.lifted_on is not none or now.lifted_on is none { return false }
   if was.answer is some(given) { return now.since == given.day }
   now == Hold { ..was, lifted_on: now.lifted_on }
+}
+
+fn is_only_withdrawn(was: Hold, now: Hold) -> Bool {
+  was.withdrawal is none
+    and now.withdrawal is not none
+    and now == Hold { ..was, withdrawal: now.withdrawal }
 }
 
 fn has_begun(turn: Turn, now: Consignment) -> Bool {
@@ -72,7 +81,7 @@ fn leaves_out_nothing(event: Event, was: Consignment, now: Consignment) -> Bool 
 fn hold_named_by(event: Event, was: Consignment) -> Int? {
   match event {
     :placed(turn) | :passed(turn) => turn.index
-    :answered(index, _) | :lifted(index) => index
+    :answered(index, _) | :lifted(index) | :withdrawn(index) => index
     :cleared(_) => was.holds.size
     :logged | :corrected(_, _) | :closed(_) | :part_left(_) => none
   }

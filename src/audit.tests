@@ -1,6 +1,6 @@
 import ./consignment { Details, Entry, Exit, Part }
 import ./days { Day }
-import ./hold { Answer }
+import ./hold { Answer, Withdrawal }
 import ./scenes { busia, maize }
 import ./tariff { Bill }
 
@@ -16,7 +16,7 @@ const held = Consignment {
   holds: [permit, permit],
 }
 
-type Change = correct | place | pass | answer | lift | clear | release_part | close
+type Change = correct | place | pass | answer | lift | withdraw | clear | release_part | close
 
 // Returns the line that tells the truth about it.
 fn make(change: Change, edit goods: Consignment) -> Event {
@@ -40,6 +40,10 @@ fn make(change: Change, edit goods: Consignment) -> Event {
     :lift => {
       goods.holds[0].lifted_on = today
       :lifted(0)
+    }
+    :withdraw => {
+      goods.holds[0].withdrawal = Withdrawal { day: today, reason: "Meant for No. 2" }
+      :withdrawn(0)
     }
     :clear => {
       goods.holds.push(Hold { ..permit, waiting_on: :office, since: today, lifted_on: today })
@@ -87,6 +91,7 @@ test "a line can't get a particular wrong" {
     (:pass, :passed(Turn { ..turn_at(0), note: "Never said" })),
     (:answer, :answered(0, "Never said")),
     (:lift, :lifted(1)),
+    (:withdraw, :withdrawn(1)),
     (:clear, :cleared(:second)),
     (:release_part, :part_left(1)),
     (:close, :closed(:collected("Cy"))),

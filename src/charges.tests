@@ -146,12 +146,12 @@ test "the bill matches a clerk's daily tally" (free_days: FewDays, steps: List<S
         clerk.waiting.push(party)
         clerk.seen_today.push(party)
       }
-      :pass(slot, party) if slot < goods.holds.size and not goods.holds[slot].is_lifted() => {
+      :pass(slot, party) if slot < goods.holds.size and goods.holds[slot].is_open() => {
         goods.holds[slot].pass_to(party, today, today)
         clerk.waiting[slot] = party
         clerk.seen_today.push(party)
       }
-      :lift(slot) if slot < goods.holds.size and not goods.holds[slot].is_lifted() => {
+      :lift(slot) if slot < goods.holds.size and goods.holds[slot].is_open() => {
         goods.holds[slot].lifted_on = today
         clerk.waiting[slot] = none
       }

@@ -48,6 +48,7 @@ pub type Event =
   | cleared(Country)
   | closed(WayOut)
   | part_left(index: Int)  // in `earlier_parts`
+  | withdrawn(index: Int)
 
 // A line of the history. `by` is an account's id.
 pub data Entry { at: Moment, by: Text, event: Event }
@@ -78,11 +79,12 @@ pub fn Consignment.parts(self) -> List<Part> {
   @earlier_parts + [Part { day: exit.day, spaces: @rest(), collected_by: by, paid: exit.paid }]
 }
 
+// A withdrawn hold was a mistake, so it doesn't count.
 pub fn Consignment.was_seen_by(self, country: Country) -> Bool {
-  @holds.any(hold => hold.country == country)
+  @holds.any(hold => hold.country == country and not hold.is_withdrawn())
 }
 
 // Whether that country has held or cleared the goods, and has no open hold on them.
 pub fn Consignment.is_cleared_by(self, country: Country) -> Bool {
-  @was_seen_by(country) and @holds.all(hold => hold.country != country or hold.is_lifted())
+  @was_seen_by(country) and @holds.all(hold => hold.country != country or not hold.is_open())
 }

@@ -39,7 +39,7 @@ export mutation release(
       and (old db).saved(shown.number) is some(was)
       and was.exit is none
       and was.details.account != old tx.user_id
-      and was.holds.all(hold => hold.lifted_on is not none)
+      and was.holds.all(hold => hold.lifted_on is not none or hold.withdrawal is not none)
       and shown.details == was.details
       and shown.remaining == was.rest()
       and shown.per_space == charges.bill_for(was, 1, (old db).post.day_at(old tx.now))
@@ -67,7 +67,7 @@ export mutation release(
 
   number = seen.value.number
   var goods = access.goods_for_keeper(db, access.writer(tx), number)
-  if goods.holds.first_where(hold => not hold.is_lifted()) is some(hold) {
+  if goods.holds.first_where(hold => hold.is_open()) is some(hold) {
     country = db.post.name_of(hold.country)
     fail calls.invalid("These goods can't leave. {country} still holds them for “{hold.subject}”.")
   }

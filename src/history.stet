@@ -31,6 +31,10 @@ fn line_for(db: State, goods: Consignment, entry: Entry) -> Line {
   }
 
   if entry.event is :answered(_, text) { line.note = text }
+  if entry.event is :withdrawn(index) and goods.holds[index].withdrawal is some(withdrawal) {
+    line.note = withdrawal.reason
+  }
+
   line
 }
 
@@ -42,6 +46,7 @@ fn describe(post: Post, goods: Consignment, event: Event) -> Text {
     :passed(turn) => "{hold_name(post, goods, turn.index)} now waiting on {party(turn)}"
     :answered(index, _) => "{hold_name(post, goods, index)} answered"
     :lifted(index) => "{hold_name(post, goods, index)} lifted"
+    :withdrawn(index) => "{hold_name(post, goods, index)} withdrawn"
     :cleared(country) => "Cleared by {post.name_of(country)}, with nothing needed"
     :part_left(index) => {
       part = goods.earlier_parts[index]

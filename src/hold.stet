@@ -38,7 +38,6 @@ pub data Hold {
   withdrawal: Withdrawal? = none,
 }
 
-pub fn Hold.is_lifted(self) -> Bool { @lifted_on is not none }
 pub fn Hold.is_withdrawn(self) -> Bool { @withdrawal is not none }
 pub fn Hold.is_open(self) -> Bool { @ended_on() is none }
 

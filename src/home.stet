@@ -58,7 +58,7 @@ fn Desk.add(edit self, caller: Caller, number: Int, entry: Consignment) {
   }
 
   for hold in take shown_hold.all_of(number, entry) {
-    if hold.country != @country or hold.lifted_on is not none { continue }
+    if hold.country != @country or not hold.is_open { continue }
     job = Job { goods, trader_name, is_own: caller.owns(entry), hold }
     if job.hold.answer is not none {
       @answered.push(job)

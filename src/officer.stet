@@ -1,12 +1,12 @@
-// What an officer does: places a hold, says who it's waiting on, and lifts it.
+// What an officer does: places a hold, says who it's waiting on, and lifts or withdraws it.
 import calls { Seen }
 import time
 import zone
 import server/backend { Tx }
 import ./access
-import ./consignment { Consignment, Details, Turn }
+import ./consignment { Consignment, Details, Reason, Turn }
 import ./days { Day, date_of }
-import ./hold { Hold, Note, Party, Subject }
+import ./hold { Hold, Note, Party, Subject, Withdrawal }
 import ./roles
 import ./shown_hold { HoldVersion }
 import ./state { State }
@@ -86,6 +86,7 @@ export mutation lift(edit db: State, edit tx: Tx, seen: Seen<HoldVersion>) {
       and was.details.account != old tx.user_id
       and was.holds.get(named.index) is some(hold)
       and hold.lifted_on is none
+      and hold.withdrawal is none
       and roles.with_rank(old tx.role).country() == hold.country
       and named == HoldVersion(named.number, was, named.index))
   claim if succeeds {
@@ -99,6 +100,15 @@ export mutation lift(edit db: State, edit tx: Tx, seen: Seen<HoldVersion>) {
   today = db.post.day_at(tx.now)
   goods.holds[index].lift(today)
   db.record(tx, number, goods, :lifted(index))
+  trader_mail.tell_if_cleared(edit tx, number, goods)
+}
+
+// Takes back a hold that was placed by mistake.
+export mutation withdraw(edit db: State, edit tx: Tx, seen: Seen<HoldVersion>, reason: Reason) {
+  HoldVersion { number, index, .. } = seen.value
+  var goods = goods_as_seen(db, tx, seen)
+  goods.holds[index].withdrawal = Withdrawal { day: db.post.day_at(tx.now), reason }
+  db.record(tx, number, goods, :withdrawn(index))
   trader_mail.tell_if_cleared(edit tx, number, goods)
 }
 

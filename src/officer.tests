@@ -7,7 +7,7 @@ import ./people { invited }
 import ./roles { Role }
 import ./scenes {
   answer_hold, clear_goods, hold_of, lift_hold, log_goods, maize, march, new_trader, officers,
-  open_shed, pass_hold, place_hold, race, cleared_load,
+  open_shed, pass_hold, place_hold, race, cleared_load, unseen_load, withdraw_hold,
 }
 
 with scenarios
@@ -122,6 +122,59 @@ test "holds that both countries place at the same moment are both kept" {
     placing = Server.officer.place(number, "Permit", Waiting { party: :trader })
     expect race(kenya.new_call(placing), uganda.new_call(placing)) == (true, true)
     expect hold_of(kenya, number, 0).country != hold_of(kenya, number, 1).country
+  })
+}
+
+test "only an officer of the hold's own country withdraws it, and then it's over" {
+  play(() => {
+    load = unseen_load(spaces: 4)
+    place_hold(load.kenya, 1, "Permit", :trader)
+    for other in [load.uganda, load.kofi, signed_in("admin"), load.uma] {
+      expect withdraw_hold(other, 1, 0) fails e and e.kind is :forbidden
+    }
+
+    withdraw_hold(load.kenya, 1, 0, reason: "é".repeat(200))
+    refusal = "That hold has been withdrawn."
+    expect withdraw_hold(load.kenya, 1, 0) fails e and e.message == refusal
+    expect lift_hold(load.kenya, 1, 0) fails e and e.message == refusal
+    expect pass_hold(load.kenya, 1, 0, each(Party.all)) fails e and e.message == refusal
+    expect answer_hold(load.uma, 1, 0) fails e and e.message == "That hold isn't waiting on you."
+  })
+}
+
+test "a hold that has been answered or passed on can't be withdrawn from an old screen" {
+  play(() => {
+    load = unseen_load()
+    place_hold(load.kenya, 1, "Permit", :trader)
+    seen = Seen.of(hold_of(load.kenya, 1, 0).version)
+    if each(true, false) {
+      answer_hold(load.uma, 1, 0)
+    } else {
+      pass_hold(load.kenya, 1, 0, :office)
+    }
+
+    expect load.kenya.send(Server.officer.withdraw(seen, "Wrong goods")) fails e
+      and e.code == "changed_elsewhere"
+    expect hold_of(load.kenya, 1, 0).is_open
+  })
+}
+
+test "of a lifting and a withdrawal at the same moment, just one is kept" {
+  play(() => {
+    (number, (kenya, _)) = (log_goods(open_shed()), officers())
+    (colleague, _) = invited("colleague", :first_officer)
+    place_hold(kenya, number, "Permit", :trader)
+    seen = Seen.of(hold_of(kenya, number, 0).version)
+    (is_lifted, is_withdrawn) = race(
+      kenya.new_call(Server.officer.lift(seen)),
+      colleague.new_call(Server.officer.withdraw(seen, "Wrong goods")),
+    )
+
+    standing = kenya.send(Server.goods.sheet(number)).standing
+    expect is_lifted != is_withdrawn
+    expect (standing.holds[0].lifted_on is not none) == is_lifted
+    expect (standing.holds[0].withdrawal is not none) == is_withdrawn
+    expect standing.unseen_by.has(:first) == is_withdrawn
   })
 }
 

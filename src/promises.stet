@@ -100,7 +100,7 @@ pub proof fn a_clearance_fits_the_goods(
   country: Country,
 ) {
   require is_fair(was, now, role, by, today), now.was_seen_by(country)
-  require every hold in now.holds { hold.country != country or hold.is_lifted() }
+  require every hold in now.holds { hold.country != country or not hold.is_open() }
   claim now.details == Details {
     ..was.details,
     vehicle: now.details.vehicle,

@@ -50,8 +50,8 @@ fn listed(number: Int, goods: Consignment, today: Day) -> Listed {
 }
 
 fn stance_of(goods: Consignment, country: Country) -> Stance {
-  holds = goods.holds.filter(hold => hold.country == country)
-  open = holds.filter(hold => not hold.is_lifted())
+  holds = goods.holds.filter(hold => hold.country == country and not hold.is_withdrawn())
+  open = holds.filter(hold => hold.is_open())
   if holds.is_empty() { return :not_seen }
   if open.is_empty() { return :cleared }
   if open.any(hold => hold.whose_move() is some(:office)) { :with_office } else { :with_trader }

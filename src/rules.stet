@@ -27,12 +27,13 @@ pub fn is_fair(
     and keeps_history(was, now)
     and keeps_holds(was, now)
     and touches_only_own_holds(was, now, role)
+    and withdraws_plainly(was, now, today)
     and only_owner_answers(was, now, role, user_id)
     and keeps_answers(was, now, today)
     and keeps_dates(was, now, today)
     and spares_the_past(was, now, today)
     and keeps_parts(was, now)
-    and leaves_only_when_lifted(was, now)
+    and leaves_only_when_unheld(was, now)
     and strikes_out_only_untouched(now)
     and leaves_paid(was, now, role, today)
     and part_leaves_paid(was, now, role, today)
@@ -45,6 +46,9 @@ table serves(role: Role, country: Country) -> Bool {
   _               | _       => false
 }
 
+// Nor does this call `Hold.is_open`.
+fn has_ended(hold: Hold) -> Bool { hold.lifted_on is not none or hold.withdrawal is not none }
+
 // Goods are logged at the post's tariff, within 14 days of arriving, with nothing yet done to them.
 pub fn is_fresh(now: Consignment, post: Post, today: Day) -> Bool {
   now.holds.is_empty()
@@ -55,14 +59,15 @@ pub fn is_fresh(now: Consignment, post: Post, today: Day) -> Bool {
 }
 
 // What the goods are only changes while each country that has looked at them still holds them,
-// and no part has left.
+// and no part has left. A withdrawn hold was no look at them.
 fn keeps_cleared_goods(was: Consignment, now: Consignment) -> Bool {
   is_same_goods = now.details.goods == was.details.goods
     and now.details.spaces == was.details.spaces
     and now.details.bound_for == was.details.bound_for
   if is_same_goods { return true }
   was.earlier_parts.is_empty() and was.holds.all(seen => {
-    was.holds.any(open => open.country == seen.country and open.lifted_on is none)
+    seen.withdrawal is not none
+      or was.holds.any(open => open.country == seen.country and not has_ended(open))
   })
 }
 
@@ -86,16 +91,17 @@ fn keeps_history(was: Consignment, now: Consignment) -> Bool {
     and every i in 0..was.history.size { now.history[i] == was.history[i] }
 }
 
-// A hold is never removed, renamed or given to the other country, and a lifted one never changes.
+// A hold is never removed, renamed or given to the other country, and one that has ended never
+// changes.
 fn keeps_holds(was: Consignment, now: Consignment) -> Bool {
   was.holds.size <= now.holds.size and every i in 0..was.holds.size {
     now.holds[i].country == was.holds[i].country
       and now.holds[i].subject == was.holds[i].subject  // The history calls it by this.
-      and (was.holds[i].lifted_on is none or now.holds[i] == was.holds[i])
+      and (not has_ended(was.holds[i]) or now.holds[i] == was.holds[i])
   }
 }
 
-// Only a country's own officers place, change or lift its holds.
+// Only a country's own officers place, change, lift or withdraw its holds.
 fn touches_only_own_holds(was: Consignment, now: Consignment, role: Role) -> Bool {
   every i in 0..now.holds.size {
     serves(role, now.holds[i].country)
@@ -105,6 +111,21 @@ fn touches_only_own_holds(was: Consignment, now: Consignment, role: Role) -> Boo
 
 fn is_same_but_for_answer(was: Hold, now: Hold) -> Bool {
   now == Hold { ..was, answer: now.answer }
+}
+
+// A hold is withdrawn today, and keeps its waits and its answer as they were. None is placed
+// withdrawn.
+fn withdraws_plainly(was: Consignment, now: Consignment, today: Day) -> Bool {
+  every i in 0..now.holds.size {
+    now.holds[i].withdrawal == was.holds.get(i)?.withdrawal
+      or (i < was.holds.size
+        and now.holds[i].withdrawal?.day == today
+        and is_same_but_for_withdrawal(was.holds[i], now.holds[i]))
+  }
+}
+
+fn is_same_but_for_withdrawal(was: Hold, now: Hold) -> Bool {
+  now == Hold { ..was, withdrawal: now.withdrawal }
 }
 
 // An officer clears an answer when she has dealt with it, but can't put words in a trader's mouth.
@@ -136,7 +157,7 @@ fn is_answered_in_turn(was: Hold, now: Hold, today: Day) -> Bool {
 // An answer stands until the office takes on the days since it was given, or asks again.
 fn heeds_answer(was: Hold, now: Hold, today: Day) -> Bool {
   given = was.answer else return true
-  if now.answer is not none { return now == was }
+  if now.answer is not none { return is_same_but_for_withdrawal(was, now) }
   if now.earlier == was.earlier { return false }
   match now.waiting_on {
     :office => now.since <= given.day
@@ -230,13 +251,14 @@ fn keeps_parts(was: Consignment, now: Consignment) -> Bool {
       and now.exit is none)
 }
 
-// Goods leave only when every hold is lifted, and so does any part of them.
-fn leaves_only_when_lifted(was: Consignment, now: Consignment) -> Bool {
+// Goods leave only when every hold is lifted or withdrawn, and so does any part of them.
+fn leaves_only_when_unheld(was: Consignment, now: Consignment) -> Bool {
   (now.exit is none and now.earlier_parts.size == was.earlier_parts.size)
-    or now.holds.all(hold => hold.lifted_on is not none)
+    or now.holds.all(has_ended)
 }
 
 // An entry that an officer has held or cleared, or of which a part has left, can only be released.
+// That goes for a withdrawn hold too.
 fn strikes_out_only_untouched(now: Consignment) -> Bool {
   (now.holds.is_empty() and now.earlier_parts.is_empty())
     or now.exit?.way is not some(:struck_out(_))

@@ -6,7 +6,7 @@ import test_tabs { BrowserTab, css }
 import time
 import server/scenarios { Call, TestClient, move_clock, wait }
 import ./account { signed_in }
-import ./consignment { Details, Name }
+import ./consignment { Details, Name, Reason, Spaces }
 import ./gate { Checkout }
 import ./goods
 import ./hold { Party, Subject }
@@ -75,6 +75,10 @@ pub fn lift_hold(by: TestClient, number: Int, index: Int) {
   by.send(Server.officer.lift(Seen.of(hold_of(by, number, index).version)))
 }
 
+pub fn withdraw_hold(by: TestClient, number: Int, index: Int, reason: Reason = "Meant for No. 2") {
+  by.send(Server.officer.withdraw(Seen.of(hold_of(by, number, index).version), reason))
+}
+
 pub fn clear_goods(by: TestClient, number: Int) {
   by.send(Server.officer.clear(number, Seen.of(by.send(Server.goods.sheet(number)).details)))
 }
@@ -134,15 +138,15 @@ pub fn new_trader(name: Str) -> (TestClient, Details) {
 pub data Load { kofi: TestClient, kenya: TestClient, uganda: TestClient, uma: TestClient }
 
 // No. 1 is 24 spaces of Uma's maize, which arrive on March 1 and would cost $60 a day.
-pub fn unseen_load() -> Load {
+pub fn unseen_load(spaces: Spaces = 24) -> Load {
   (kofi, (kenya, uganda), (uma, umas)) = (open_shed(), officers(), new_trader("uma"))
-  _ = log_goods(kofi, Details { ..umas, spaces: 24 })
+  _ = log_goods(kofi, Details { ..umas, spaces })
   Load { kofi, kenya, uganda, uma }
 }
 
 // The same, once both countries have cleared it that day.
-pub fn cleared_load() -> Load {
-  load = unseen_load()
+pub fn cleared_load(spaces: Spaces = 24) -> Load {
+  load = unseen_load(spaces: spaces)
   clear_goods(load.kenya, 1)
   clear_goods(load.uganda, 1)
   load

@@ -6,6 +6,7 @@ import ./hold { Party }
 import ./roles { Country }
 
 pub data ShownAnswer { text: Text, date: time.Date }
+pub data ShownWithdrawal { reason: Text, date: time.Date }
 
 // The page passes this back with each decision, which is refused if the hold has changed since. An
 // open hold only changes by being answered, or by beginning another wait.
@@ -30,12 +31,15 @@ pub data ShownHold {
   note: Text,
   waiting_on: Party,  // the office, while an answer is unread
   since: time.Date,
-  answer: ShownAnswer?,
+  answer: ShownAnswer?,  // only while it's waiting to be read
+  is_open: Bool,
   lifted_on: time.Date?,
+  withdrawal: ShownWithdrawal?,
 }
 
 pub fn ShownHold.new(number: Int, goods: Consignment, index: Int) -> ShownHold {
   hold = goods.holds[index]
+  unread = if hold.is_open() { hold.answer } else { none }
   ShownHold {
     number,
     index,
@@ -45,8 +49,10 @@ pub fn ShownHold.new(number: Int, goods: Consignment, index: Int) -> ShownHold {
     note: hold.note,
     waiting_on: hold.whose_move() else hold.waiting_on,
     since: date_of(hold.answer?.day else hold.since),
-    answer: hold.answer.map(answer => ShownAnswer { text: answer.text, date: date_of(answer.day) }),
+    answer: unread.map(answer => ShownAnswer { text: answer.text, date: date_of(answer.day) }),
+    is_open: hold.is_open(),
     lifted_on: hold.lifted_on.map(day => date_of(day)),
+    withdrawal: hold.withdrawal.map(it => ShownWithdrawal { reason: it.reason, date: date_of(it.day) }),
   }
 }
 

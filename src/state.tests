@@ -1,7 +1,7 @@
 // These tests break each rule in `State.rules` on purpose. The mutations never do, so nothing else
 // would notice if a rule were weakened or removed.
 import ./consignment { Details, Exit, Part }
-import ./hold { Answer, Hold, Party, Wait }
+import ./hold { Answer, Hold, Party, Wait, Withdrawal }
 import ./scenes { maize }
 import ./tariff { Bill }
 
@@ -491,4 +491,68 @@ test "an office's wait is dated back no further than the day that the latest par
   start.holds.push(Hold { ..placed, since: today })
   expect who_may(goods => goods.holds[2].take_over(since, today), start: start).has(:first_officer)
     == is_fair
+}
+
+// ## Withdrawals
+
+fn mistake_on(day: Int) -> Withdrawal { Withdrawal { day, reason: "Meant for No. 2" } }
+
+// The first country withdrew its only hold yesterday.
+fn withdrawn_from(take goods: Consignment) -> Consignment {
+  goods.holds[0].withdrawal = mistake_on(today - 1)
+  goods
+}
+
+test "only a country's own officers withdraw its hold, and not on their own goods" {
+  start =
+    each(held_goods(), asked_goods(owner: "tia"), asked_goods(answer: done_on(7), owner: "tia"))
+  expect who_may(goods => goods.holds[0].withdrawal = mistake_on(today), start: start)
+    == [Role.first_officer]
+  expect who_may(goods => goods.holds[0].withdrawal = mistake_on(today), start: asked_goods())
+    .is_empty()
+}
+
+test "a withdrawal is dated today, is of an open hold, and changes nothing else in it" {
+  start = asked_goods(answer: each(none, some(done_on(7))), owner: "tia")
+  fair = Hold { ..start.holds[0], withdrawal: mistake_on(today) }
+  var taken_over = copy start.holds[0]
+  taken_over.take_over(0, today)
+  wrong = each(
+    Hold { ..fair, withdrawal: mistake_on(today - 1) },
+    Hold { ..fair, withdrawal: mistake_on(today + 1) },
+    Hold { ..fair, lifted_on: today },
+    Hold { ..taken_over, withdrawal: mistake_on(today) },
+  )
+
+  expect who_may(goods => goods.holds[0] = wrong, start: start).is_empty()
+  expect who_may(goods => goods.holds[1].withdrawal = mistake_on(today)).is_empty()
+  expect who_may(goods => goods.holds.push(Hold { ..fair, since: today, answer: none })).is_empty()
+}
+
+test "a withdrawn hold never changes" {
+  start = withdrawn_from(asked_goods(owner: each("ann", "tia")))
+  ended = copy start.holds[0]
+  changed = each(
+    Hold { ..ended, withdrawal: none },
+    Hold { ..ended, withdrawal: mistake_on(today) },
+    Hold { ..ended, lifted_on: today },
+    Hold { ..ended, answer: done_on(today) },
+    Hold { ..ended, note: "Never said" },
+  )
+
+  expect who_may(goods => goods.holds[0] = changed, start: start).is_empty()
+}
+
+test "a withdrawn hold stops a striking out, but not a release or a correction" {
+  var start = withdrawn_from(held_goods())
+  expect who_may(goods => goods.details.spaces = 6, start: start).is_empty()
+  start.holds.truncate(1)
+  expect who_may(goods => goods.details.spaces = 6, start: start) == [Role.keeper]
+  expect who_may(goods => goods.exit = unpaid, start: start) == [Role.keeper]
+  struck_out = Exit { ..unpaid, way: :struck_out("Logged twice") }
+  expect who_may(goods => goods.exit = struck_out, start: start).is_empty()
+
+  // Nor does it reopen goods that its country has cleared.
+  start.holds.push(Hold { ..held_goods().holds[1], country: :first })
+  expect who_may(goods => goods.details.spaces = 6, start: start).is_empty()
 }

@@ -14,7 +14,7 @@ export mutation answer(edit db: State, edit tx: Tx, seen: Seen<HoldVersion>, tex
   HoldVersion { number, index, .. } = seen.value
   var goods = access.goods_for_owner(db, access.writer(tx), number)
   hold = goods.holds.get(index) else fail calls.not_found("There's no such hold.")
-  if hold.is_lifted() or hold.waiting_on is :office {
+  if not hold.is_open() or hold.waiting_on is :office {
     fail calls.invalid("That hold isn't waiting on you.")
   }
 

@@ -8,7 +8,7 @@ import ./main { play }
 import ./officer
 import ./scenes {
   answer_hold, clear_goods, hold_of, lift_hold, log_goods, maize, new_trader, officers, open_shed,
-  pass_hold, place_hold, race,
+  pass_hold, place_hold, race, withdraw_hold,
 }
 
 const needed = "An officer needs something from you."
@@ -38,6 +38,21 @@ test "a trader is mailed when it's their move, and not before" with scenarios {
     place_hold(kenya, 1, "Second scan", :office)
     expect mail_after(() => lift_hold(uganda, 1, 2)) is none
     expect mail_after(() => lift_hold(kenya, 1, 3)) == cleared
+  })
+}
+
+test "a withdrawal mails the trader just if both countries are then done" with scenarios {
+  play(() => {
+    (kofi, (kenya, uganda), (_, tias)) = (open_shed(), officers(), new_trader("tia"))
+    clear_goods(uganda, log_goods(kofi, tias))
+    place_hold(kenya, 1, "Scan", :office)
+    expect mail_after(() => withdraw_hold(kenya, 1, 1)) is none
+    expect mail_after(() => clear_goods(kenya, 1)) == cleared
+
+    place_hold(kenya, 1, "Second scan", :office)
+    place_hold(uganda, 1, "Lab test", :office)
+    expect mail_after(() => withdraw_hold(kenya, 1, 3)) is none
+    expect mail_after(() => withdraw_hold(uganda, 1, 4)) == cleared
   })
 }
 
@@ -73,7 +88,7 @@ test "a trader is told when goods are put on her account late" with scenarios {
 }
 
 // How far one country has got with the goods.
-type Stage = unseen | asking | answered | asking_again | examining | lifted | cleared
+type Stage = unseen | asking | answered | asking_again | examining | lifted | cleared | withdrawn
 
 fn reach(stage: Stage, by: TestClient, owner: TestClient) {
   index = by.send(Server.goods.sheet(1)).standing.holds.size
@@ -81,12 +96,14 @@ fn reach(stage: Stage, by: TestClient, owner: TestClient) {
     :unseen => {}
     :cleared => clear_goods(by, 1)
     :examining => place_hold(by, 1, "Scan", :office)
-    :asking | :answered | :asking_again | :lifted => place_hold(by, 1, "Permit", :trader)
+    :asking | :answered | :asking_again | :lifted | :withdrawn =>
+      place_hold(by, 1, "Permit", :trader)
   }
 
   if stage is :answered | :asking_again { answer_hold(owner, 1, index) }
   if stage is :asking_again { pass_hold(by, 1, index, :trader) }
   if stage is :lifted { lift_hold(by, 1, index) }
+  if stage is :withdrawn { withdraw_hold(by, 1, index) }
 }
 
 test "wherever goods stand, their new trader gets one mail just if it's her move" with scenarios {
