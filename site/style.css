@@ -49,11 +49,12 @@ label [role=combobox] { width: 100% }
 .is-with_trader, .on-trader, .day-trader, .day-uncollected { --tone: var(--trader); --ink: var(--trader-text) }
 .is-with_office, .is-with_both, .on-office, .day-office { --tone: var(--office); --ink: var(--office-text) }
 .is-ready, .lifted, .day-free { --tone: var(--clear); --ink: var(--clear-text) }
-.is-never_held, .is-left, .is-struck_out, .day-unexamined { --tone: var(--idle); --ink: var(--foreground) }
+.is-never_held, .is-left, .is-struck_out, .withdrawn, .day-unexamined, .day-withdrawn { --tone: var(--idle); --ink: var(--foreground) }
 [class*="day-"] { background-color: var(--tone); print-color-adjust: exact }
 
-/* Stripes tell an office's days apart without relying on color. */
+/* Stripes tell an office's days apart without relying on color, and dots a withdrawn hold's. */
 .day-office { background-image: repeating-linear-gradient(135deg, transparent 0 4px, #fff5 4px 6px) }
+.day-withdrawn { background-image: radial-gradient(var(--muted-foreground) 1px, transparent 1.5px); background-size: 5px 5px }
 .swatch { display: inline-block; width: 0.75rem; height: 0.75rem; margin-right: 0.5rem; border-radius: 3px; vertical-align: -1px }
 
 .stamp {

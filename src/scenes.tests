@@ -2,7 +2,7 @@
 // at the post.
 import calls { Edit, Seen }
 import tasks
-import test_tabs { BrowserTab, css }
+import test_tabs { BrowserTab, css, open_tab }
 import time
 import server/scenarios { Call, TestClient, move_clock, wait }
 import ./account { signed_in }
@@ -160,6 +160,11 @@ pub fn Load.skip_to(self, day: Int) {
 pub fn Load.release_on(self, day: Int, spaces: Int, collected_by: Name = "Driver") {
   @skip_to(day)
   release_part(@kofi, 1, spaces, collected_by: collected_by)
+}
+
+pub fn open_by_code(load: Load) -> BrowserTab {
+  code = load.uma.send(Server.goods.sheet(1)).code else panic("the trader sees the code")
+  open_tab("/track#{code}", browser: "phone")
 }
 
 // Reads a column of the page's table. The first is 1.

@@ -52,7 +52,10 @@ pub fn ShownHold.new(number: Int, goods: Consignment, index: Int) -> ShownHold {
     answer: unread.map(answer => ShownAnswer { text: answer.text, date: date_of(answer.day) }),
     is_open: hold.is_open(),
     lifted_on: hold.lifted_on.map(day => date_of(day)),
-    withdrawal: hold.withdrawal.map(it => ShownWithdrawal { reason: it.reason, date: date_of(it.day) }),
+    withdrawal: hold.withdrawal.map(it => ShownWithdrawal {
+      reason: it.reason,
+      date: date_of(it.day),
+    }),
   }
 }
 

@@ -15,7 +15,8 @@ pub type Status = ready | with_trader | with_both | with_office | never_held | l
 pub fn status_of(goods: Consignment) -> Status {
   // The keeper is told that goods can leave exactly when no hold is in the way.
   claim (result is :ready | :never_held)
-    == (goods.exit is none and every hold in goods.holds { hold.lifted_on is not none or hold.withdrawal is not none })
+    == (goods.exit is none
+      and every hold in goods.holds { hold.lifted_on is not none or hold.withdrawal is not none })
 
   if goods.exit is some(exit) {
     return if exit.way is :collected(_) { :left } else { :struck_out }

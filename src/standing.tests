@@ -10,15 +10,10 @@ import ./main { play }
 import ./officer { Waiting }
 import ./scenes {
   Load, answer_hold, checkout_of, cleared_load, column, figures, hold_of, lift_hold, march,
-  place_hold, release_part, unseen_load, new_trader, open_shed, log_goods, maize,
+  place_hold, release_part, unseen_load, new_trader, open_shed, log_goods, maize, open_by_code,
 }
 
 with scenarios, test_tabs
-
-fn open_by_code(load: Load) -> BrowserTab {
-  code = load.uma.send(Server.goods.sheet(1)).code else panic("the trader sees the code")
-  open_tab("/track#{code}", browser: "phone")
-}
 
 // Each part as one line: its number, day, spaces, collector, charged days and payment. For those
 // who can print its pass, the number is a link to that.

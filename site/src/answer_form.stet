@@ -7,9 +7,7 @@ import ../../src/trader
 import ./layout { DialogButtons }
 import ./words
 
-pub fn needs_answer(hold: ShownHold) -> Bool {
-  hold.lifted_on is none and hold.waiting_on is :trader
-}
+pub fn needs_answer(hold: ShownHold) -> Bool { hold.is_open and hold.waiting_on is :trader }
 
 pub view AnswerButton(post: Post, hold: ShownHold) {
   live decision = calls.deciding_on(hold.version)

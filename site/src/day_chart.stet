@@ -2,6 +2,7 @@
 import icons { Icon }
 import locale
 import time
+import ../../src/charges { DayKind }
 import ../../src/hold { Party }
 import ../../src/post { Post }
 import ../../src/shown_hold { ShownHold }
@@ -28,8 +29,8 @@ pub view DayChart(post: Post, standing: Standing) {
         <span><span class="swatch day-free"></span>"Free period"</span>
         <span><span class="swatch day-office"></span>"An office's delay, never charged"</span>
         <span><span class="swatch day-trader"></span>"The trader's delay"</span>
-        if standing.days.any(day => day.kind is :unexamined) {
-          <span><span class="swatch day-unexamined"></span>{words.day_kind(:unexamined)}</span>
+        for kind in [DayKind.unexamined, :withdrawn] if standing.days.any(day => day.kind == kind) {
+          <span><span class="swatch day-{kind.name}"></span>{words.day_kind(kind)}</span>
         }
       </p>
     </div>
@@ -50,13 +51,19 @@ view DateCell(date: time.Date, is_first: Bool) {
 view HoldLane(post: Post, hold: ShownHold, days: [ShownDay]) {
   <div class="lane hold-lane">
     <span class="lane-name">
-      {hold.subject} <small>{words.country(post, hold.country)}</small>
+      {hold.subject}
+      <small>
+        {words.country(post, hold.country)}
+        if hold.withdrawal is not none { ", withdrawn" }
+      </small>
     </span>
     for i, day in days key i {
       if day.waits[hold.index] is some(party) {
-        label = "{words.day(day.date)}: {hold.subject} waited on {name_of(party)}"
+        is_mistake = hold.withdrawal is not none and party is :trader
+        what = if is_mistake { "was in place by mistake" } else { "waited on {name_of(party)}" }
+        label = "{words.day(day.date)}: {hold.subject} {what}"
         <span
-          class="cell bar day-{party.name}"
+          class="cell bar day-{if is_mistake { "withdrawn" } else { party.name }}"
           role="img"
           aria-label={label}
           data-tip={label}

@@ -10,11 +10,11 @@ import ./words
 
 type Closing = release | strike_out
 
-pub view GateButtons(post: Post, checkout: Checkout, unseen_by: [Country]) {
+pub view GateButtons(post: Post, checkout: Checkout, unseen_by: [Country], has_holds: Bool) {
   live decision = calls.deciding_on(checkout)
   var closing: Closing? = none
 
-  if unseen_by.size == Country.all.size and checkout.remaining == checkout.details.spaces {
+  if not has_holds and checkout.remaining == checkout.details.spaces {
     <button class="ghost" on.click={@closing = Closing.strike_out}>"Strike out"</button>
   }
   <button class.primary={unseen_by.is_empty()} on.click={@closing = Closing.release}>

@@ -64,7 +64,12 @@ view Actions(me: Me, sheet: Sheet) {
   if me.role is :keeper {
     <a class="button ghost" href="/goods/{@number}/correct">"Correct details"</a>
     if sheet.checkout is some(checkout) {
-      <GateButtons post={me.post} checkout={checkout} unseen_by={sheet.standing.unseen_by}/>
+      <GateButtons
+        post={me.post}
+        checkout={checkout}
+        unseen_by={sheet.standing.unseen_by}
+        has_holds={not sheet.standing.holds.is_empty()}
+      />
     }
   }
   if me.officer_of is some(country) {
@@ -78,7 +83,7 @@ view Actions(me: Me, sheet: Sheet) {
 view Holds(me: Me, holds: [ShownHold], is_own: Bool) {
   <HoldList post={me.post} holds={holds} is_own={is_own}>
     view buttons(hold) {
-      if hold.lifted_on is none and me.officer_of == hold.country and not is_own {
+      if hold.is_open and me.officer_of == hold.country and not is_own {
         <OfficerButtons me={me} hold={hold}/>
       }
       if is_own and needs_answer(hold) { <AnswerButton post={me.post} hold={hold}/> }

@@ -55,7 +55,7 @@ view GoodsCard(post: Post, standing: Standing) {
       </p>
     </div>
     <Verdict post={post} standing={standing} is_own={true}/>
-    for hold in standing.holds.filter(it => it.lifted_on is none) key hold.index {
+    for hold in standing.holds.filter(it => it.is_open) key hold.index {
       <HoldCard post={post} hold={hold} is_own={true}>
         if needs_answer(hold) { <AnswerButton post={post} hold={hold}/> }
       </HoldCard>

@@ -35,7 +35,10 @@ fn headline(post: Post, standing: Standing, is_own: Bool) -> Text {
     }
   }
 
+  has_withdrawn = standing.holds.any(hold => hold.withdrawal is not none)
   match standing.status {
+    :ready if has_withdrawn => "Can leave: every hold is lifted or withdrawn"
+    :never_held if has_withdrawn => "No holds yet: any that were placed have been withdrawn"
     :ready => "Can leave: every hold is lifted"
     :never_held => "No officer has placed a hold"
     else => "Held: waiting on {locale.list(waited_on(post, standing, is_own))}"
@@ -43,7 +46,7 @@ fn headline(post: Post, standing: Standing, is_own: Bool) -> Text {
 }
 
 fn waited_on(post: Post, standing: Standing, is_own: Bool) -> List<Text> {
-  open = standing.holds.filter(hold => hold.lifted_on is none)
+  open = standing.holds.filter(hold => hold.is_open)
   var parties = List<Text>()
   if open.any(hold => hold.waiting_on is :trader) { parties.push(words.trader(is_own)) }
   for country in Country.all {
