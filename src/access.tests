@@ -181,7 +181,7 @@ test "whatever her role, the page offers an owner nothing but to answer" with sc
     if role is :first_officer {
       tab.visit("/")
       expect tab.count(css("#answered button")) == 0 and tab.has_text(css("#answered"), notice)
-      expect tab.texts(css("#with-traders button")) == ["Now with us", "Lift"]
+      expect tab.texts(css("#with-traders button")) == ["Now with us", "Lift", "Withdraw"]
     }
 
     if role is :keeper {

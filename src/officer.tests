@@ -133,6 +133,14 @@ test "only an officer of the hold's own country withdraws it, and then it's over
       expect withdraw_hold(other, 1, 0) fails e and e.kind is :forbidden
     }
 
+    for reason in ["", "  ", "x".repeat(201)] {
+      var call = load.kenya.new_call(
+        Server.officer.withdraw(Seen.of(hold_of(load.kenya, 1, 0).version), "REASON")
+      )
+      call.body = call.body.replace("REASON", reason)
+      expect call.send().status() == 400
+    }
+
     withdraw_hold(load.kenya, 1, 0, reason: "é".repeat(200))
     refusal = "That hold has been withdrawn."
     expect withdraw_hold(load.kenya, 1, 0) fails e and e.message == refusal
@@ -273,7 +281,7 @@ test "an officer sees the neighbor's hold arrive, with no buttons on it" with te
       15s,
       () => tab.is_visible("Held: waiting on the trader and Uganda's office"),
     )
-    expect tab.texts(css(".hold button")) == ["Now with us", "Lift"]
+    expect tab.texts(css(".hold button")) == ["Now with us", "Lift", "Withdraw"]
   })
 }
 
@@ -304,5 +312,65 @@ test "goods cost nothing while they wait for the second country to clear them" w
     tab.click("Clear the goods")
     expect tab.is_visible("Cleared by Uganda, with nothing needed")
     expect tab.texts(css(".amount")) == ["$0.00"] and not tab.is_visible("Clear with no hold")
+  })
+}
+
+test "an officer withdraws a hold from her desk or the entry, with a reason" with test_tabs {
+  play(() => {
+    (number, (kenya, _)) = (log_goods(open_shed()), officers())
+    place_hold(kenya, number, "Permit", :trader)
+    tab = kenya.open_tab(each("/", "/goods/{number}"))
+    tab.click("Withdraw Permit")
+    for reason in ["  ", "x".repeat(201)] {
+      tab.type("Reason", reason)
+      tab.click("Withdraw the hold")
+      expect tab.texts(css(".field-error")) == ["Give a reason of up to 200 characters."]
+      expect hold_of(kenya, number, 0).is_open
+    }
+
+    tab.type("Reason", "Meant for No. 2")
+    tab.set_network(each(:ok, :lost_reply(1), :repeat(5s)))
+    tab.click("Withdraw the hold")
+    expect becomes_true(45s, () => tab.is_visible("The hold is withdrawn."))
+    wait(45s)
+    expect tab.count(css("dialog[open], .hold button")) == 0
+    expect hold_of(kenya, number, 0).withdrawal?.reason == "Meant for No. 2"
+    expect kenya.send(Server.goods.sheet(number)).history.size == 3
+  })
+}
+
+test "a withdrawal is refused once a colleague has lifted the hold" with test_tabs {
+  play(() => {
+    (number, (kenya, _)) = (log_goods(open_shed()), officers())
+    (colleague, _) = invited("colleague", :first_officer)
+    place_hold(kenya, number, "Permit", :trader)
+    tab = kenya.open_tab("/goods/{number}")
+    tab.click("Withdraw Permit")
+    tab.type("Reason", "Meant for No. 2")
+    lift_hold(colleague, number, 0)
+    tab.click("Withdraw the hold")
+    expect tab.is_visible("That hold has already been lifted.")
+
+    tab.visit("/shed")
+    expect tab.texts(css(".stance")) == ["Cleared", "Not seen"]
+    expect hold_of(kenya, number, 0).withdrawal is none
+  })
+}
+
+test "an answer that comes while the reason is being typed stops the withdrawal once"
+    with test_tabs {
+  play(() => {
+    load = unseen_load()
+    place_hold(load.kenya, 1, "Permit", :trader)
+    tab = load.kenya.open_tab("/goods/1")
+    tab.click("Withdraw Permit")
+    tab.type("Reason", "Meant for No. 2")
+    answer_hold(load.uma, 1, 0)
+    wait(each(0s, 1m))
+    tab.click("Withdraw the hold")
+    expect hold_of(load.kenya, 1, 0).is_open
+    wait(5s)
+    tab.click("Withdraw the hold")
+    expect tab.is_visible("Withdrawn on Mar 1")
   })
 }

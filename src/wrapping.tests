@@ -10,6 +10,7 @@ import ./officer { Waiting }
 import ./post { Post }
 import ./scenes {
   busia, change_post, checkout_of, hold_of, log_goods, new_trader, officers, open_shed,
+  withdraw_hold,
 }
 import ./trader
 
@@ -53,10 +54,11 @@ test "the longest word that each field takes fits every screen and dialog" {
 
     for _ in 1..=4 { _ = log_goods(kofi, details) }
     subject = word(80)
-    for _ in 0..2 {
+    for _ in 0..3 {
       kenya.send(Server.officer.place(1, subject, Waiting { party: :trader, note: word(500) }))
     }
 
+    withdraw_hold(kenya, 1, 2, reason: word(200))
     tia.send(Server.trader.answer(Seen.of(hold_of(tia, 1, 0).version), word(500)))
     kofi.send(Server.gate.release(checkout_of(kofi, 2), 1, word(100)))
     kofi.send(Server.gate.release(checkout_of(kofi, 3), 4, word(100)))
@@ -76,6 +78,7 @@ test "the longest word that each field takes fits every screen and dialog" {
     expect_fits(desk)
     expect_dialog_fits(desk, "Ask again: {subject}")
     expect_dialog_fits(desk, css("#answered button", text: "Lift"))
+    expect_dialog_fits(desk, css("#answered button", text: "Withdraw"))
     desk.visit("/goods/2")
     expect_dialog_fits(desk, "Clear with no hold")
 

@@ -1,10 +1,10 @@
-// An officer's buttons and dialogs, for placing a hold, passing it on and lifting it.
+// An officer's buttons and dialogs, for placing a hold, passing it on, lifting it and withdrawing it.
 import calls
 import time
 import widgets/dialog
 import widgets/toasts
 import ../../src/account { Me }
-import ../../src/consignment { Details }
+import ../../src/consignment { Details, Reason }
 import ../../src/hold { Party }
 import ../../src/officer { Waiting }
 import ../../src/roles { Country }
@@ -105,6 +105,7 @@ view WaitingFields(party: Party?, since: time.Date, latest: time.Date? = none, n
 pub view OfficerButtons(me: Me, hold: ShownHold) {
   live decision = calls.deciding_on(hold.version)
   var passing_to: Party? = none
+  var is_withdrawing = false
 
   fn lift() {
     var detail = "It will no longer keep No. {hold.number} in the shed."
@@ -124,7 +125,18 @@ pub view OfficerButtons(me: Me, hold: ShownHold) {
       <button aria-label="{label}: {hold.subject}" on.click={@passing_to = party}>{label}</button>
     }
     <button aria-label="Lift {hold.subject}" on.click={await lift()}>"Lift"</button>
+    <button aria-label="Withdraw {hold.subject}" on.click={@is_withdrawing = true}>"Withdraw"</button>
   </div>
+  if @is_withdrawing {
+    <WithdrawDialog
+      hold={hold}
+      on.withdraw={
+        await Server.officer.withdraw(@decision.seen, value)
+        toasts.show("The hold is withdrawn.", kind: :success)
+      }
+      on.close={@is_withdrawing = false}
+    />
+  }
   if @passing_to is some(party) {
     <PassDialog
       hold={hold}
@@ -174,6 +186,31 @@ view PassDialog(hold: ShownHold, party: Party, today: time.Date, on.pass: Waitin
         <WaitingFields party={party} since={hold.answer?.date else today}/>
       }
       <DialogButtons accept="Save" on.cancel={on.close()}/>
+    </form>
+  </dialog.Dialog>
+}
+
+view WithdrawDialog(hold: ShownHold, on.withdraw: Reason, on.close) {
+  fn withdraw(reason: Reason) { await on.withdraw(reason) }
+
+  <dialog.Dialog aria-label="Withdraw this hold?" on.close={on.close()}>
+    <form on.submit={await withdraw(form)}>
+      <hgroup>
+        <h2>"Withdraw “{hold.subject}”?"</h2>
+        <p>
+          "This is for a hold that was placed on No. {hold.number} by mistake, and can't be undone. "
+          "It will charge no day, and won't count as our having seen the goods."
+        </p>
+      </hgroup>
+      <Field
+        label="Reason"
+        hint="The trader sees this, and so does anyone with the receipt's code."
+        name="reason"
+        placeholder="Meant for other goods"
+        required
+        autofocus
+      />
+      <DialogButtons accept="Withdraw the hold" on.cancel={on.close()}/>
     </form>
   </dialog.Dialog>
 }
