@@ -24,16 +24,25 @@ pub type Act =
   | pass(Slot, Asked)
   | answer(Slot)
   | lift(Slot)
+  | withdraw(Slot)
   | clear(Country)
   | correct(FewSpaces)
   | release
   | release_part(PartSize)
   | strike_out
 
-// A hold, which waits on nobody once it's lifted. `answered` is a line of the slate.
-data Tag { country: Country, waiting_on: Party?, answered: Int? = none }
+// A hold, which waits on nobody once it's lifted or withdrawn. `placed` and `answered` are lines of
+// the slate.
+data Tag {
+  country: Country,
+  placed: Int,
+  waiting_on: Party?,
+  answered: Int? = none,
+  is_withdrawn: Bool = false,
+}
 
-data Line { offices: Set<Country> = Set(), is_traders: Bool = false }
+// `askers` are the holds that waited on the trader.
+data Line { offices: Set<Country> = Set(), askers: Set<Int> = Set(), is_left_lying: Bool = false }
 
 // What he copies from a part's gate pass. `day` is a line of the slate.
 pub data Stub { day: Int, spaces: Int, charged_days: Int }
@@ -56,6 +65,7 @@ pub fn Clerk.aimed(self, act: Act) -> Act {
     :pass(slot, asked) => :pass(slot % holds, asked)
     :answer(slot) => :answer(slot % holds)
     :lift(slot) => :lift(slot % holds)
+    :withdraw(slot) => :withdraw(slot % holds)
     else => act
   }
 }
@@ -67,12 +77,12 @@ pub fn Clerk.who_may(self, act: Act) -> Person? {
     :place(country, asked) if @may_ask(asked) => :officer(country)
     :pass(slot, asked) if @is_open(slot) and @may_ask(asked) => :officer(@tags[slot].country)
     :answer(slot) if @awaits_answer(slot) => :owner
-    :lift(slot) if @is_open(slot) => :officer(@tags[slot].country)
+    :lift(slot) | :withdraw(slot) if @is_open(slot) => :officer(@tags[slot].country)
     :clear(country) if not @has_looked(country) => :officer(country)
     :correct(spaces) if spaces == @spaces + @stubs.sum(stub => stub.spaces) => :keeper
     :correct(_) if @stubs.is_empty() and not (@is_done(:first) or @is_done(:second)) => :keeper
-    :release if @all_are_lifted() => :keeper
-    :release_part(spaces) if @all_are_lifted() and 1 <= spaces <= @spaces => :keeper
+    :release if @none_is_open() => :keeper
+    :release_part(spaces) if @none_is_open() and 1 <= spaces <= @spaces => :keeper
     :strike_out if @tags.is_empty() and @stubs.is_empty() => :keeper
     else => none
   }
@@ -82,29 +92,40 @@ pub fn Clerk.who_may(self, act: Act) -> Person? {
 pub fn Clerk.note(edit self, act: Act) {
   match act {
     :place(country, asked) => {
-      @tags.push(Tag { country, waiting_on: asked.party })
-      @chalk(country, asked.party, @today() - (asked.back else 0))
+      @tags.push(Tag { country, placed: @today(), waiting_on: asked.party })
+      @chalk(@tags.size - 1, asked.party, @today() - (asked.back else 0))
     }
     :pass(slot, asked) => {
       if asked.party is :office { @accept_answer(slot) }
-      country = @tags[slot].country
-      @tags[slot] = Tag { country, waiting_on: asked.party }
-      @chalk(country, asked.party, @today() - (asked.back else 0))
+      @tags[slot] = Tag { ..@tags[slot], waiting_on: asked.party, answered: none }
+      @chalk(slot, asked.party, @today() - (asked.back else 0))
     }
     :answer(slot) => @tags[slot].answered = @today()
     :lift(slot) => {
       @accept_answer(slot)
-      @tags[slot] = Tag { country: @tags[slot].country, waiting_on: none }
+      @tags[slot] = Tag { ..@tags[slot], waiting_on: none, answered: none }
     }
+    :withdraw(slot) => @rub_out(slot)
     :clear(country) => {
-      @tags.push(Tag { country, waiting_on: none })
-      @chalk(country, :office, @today())
+      @tags.push(Tag { country, placed: @today(), waiting_on: none })
+      @chalk(@tags.size - 1, :office, @today())
     }
     :correct(spaces) => @spaces = spaces - @stubs.sum(stub => stub.spaces)
     :release => @let_out(@spaces)
     :release_part(spaces) => @let_out(spaces)
     :strike_out => @is_closed = true
   }
+}
+
+// He never rubs out an office's mark, and gives it today too if an answer was lying unread.
+fn Clerk.rub_out(edit self, slot: Int) {
+  if @tags[slot].answered is some(day) and day < @today() { @chalk(slot, :office, @today()) }
+  for edit line in @slate[@tags[slot].placed..] {
+    _ = line.askers.swap_remove(slot)
+    line.is_left_lying = false
+  }
+
+  @tags[slot] = Tag { ..@tags[slot], waiting_on: none, answered: none, is_withdrawn: true }
 }
 
 fn Clerk.let_out(edit self, take spaces: Int) {
@@ -121,11 +142,11 @@ fn Clerk.let_out(edit self, take spaces: Int) {
 pub fn Clerk.begin_day(edit self) {
   if @is_closed { return }
   @slate = @slate_at_midnight()
-  is_left_lying = @has_looked(:first) and @has_looked(:second) and @all_are_lifted()
-  @slate.push(Line { is_traders: is_left_lying })
-  for tag in copy @tags {
+  is_left_lying = @has_looked(:first) and @has_looked(:second) and @none_is_open()
+  @slate.push(Line { is_left_lying })
+  for slot, tag in copy @tags {
     if tag.waiting_on is some(party) and tag.answered is none {
-      @chalk(tag.country, party, @today())
+      @chalk(slot, party, @today())
     }
   }
 }
@@ -146,23 +167,26 @@ pub fn Clerk.charged(self) -> List<Bool> {
   slate = @slate_at_midnight()
   List.filled_by(
     slate.size,
-    day => day >= @free_days and slate[day].is_traders and slate[day].offices.is_empty(),
+    day => day >= @free_days and slate[day].is_traders() and slate[day].offices.is_empty(),
   )
 }
+
+fn Line.is_traders(self) -> Bool { @is_left_lying or not @askers.is_empty() }
 
 // How many days that office took, after the free ones.
 pub fn Clerk.office_days(self, country: Country) -> Int {
   @slate_at_midnight()[min(@free_days, @slate.size)..].count(line => line.offices.has(country))
 }
 
-fn Clerk.chalk(edit self, country: Country, party: Party, from: Int) {
+fn Clerk.chalk(edit self, slot: Int, party: Party, from: Int) {
+  country = @tags[slot].country
   for edit line in @slate[from..] {
-    if party is :office { line.offices.add(country) } else { line.is_traders = true }
+    if party is :office { line.offices.add(country) } else { line.askers.add(slot) }
   }
 }
 
 fn Clerk.accept_answer(edit self, slot: Int) {
-  if @tags[slot].answered is some(day) { @chalk(@tags[slot].country, :office, day) }
+  if @tags[slot].answered is some(day) { @chalk(slot, :office, day) }
 }
 
 fn Clerk.may_ask(self, asked: Asked) -> Bool {
@@ -176,8 +200,11 @@ fn Clerk.awaits_answer(self, slot: Int) -> Bool {
 
 fn Clerk.today(self) -> Int { @slate.size - 1 }
 fn Clerk.is_open(self, slot: Int) -> Bool { @tags.get(slot)?.waiting_on is not none }
-fn Clerk.all_are_lifted(self) -> Bool { @tags.all(tag => tag.waiting_on is none) }
-fn Clerk.has_looked(self, country: Country) -> Bool { @tags.any(tag => tag.country == country) }
+fn Clerk.none_is_open(self) -> Bool { @tags.all(tag => tag.waiting_on is none) }
+
+pub fn Clerk.has_looked(self, country: Country) -> Bool {
+  @tags.any(tag => tag.country == country and not tag.is_withdrawn)
+}
 
 fn Clerk.is_done(self, country: Country) -> Bool {
   @has_looked(country) and @tags.all(tag => tag.country != country or tag.waiting_on is none)

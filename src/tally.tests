@@ -22,7 +22,7 @@ import ./officer { Waiting }
 import ./people { invited }
 import ./post { Post }
 import ./register
-import ./roles { Role }
+import ./roles { Country, Role }
 import ./scenes { busia, change_post, log_goods, maize, march, new_trader, officers }
 import ./shown_hold { HoldVersion }
 import ./standing { Standing }
@@ -83,6 +83,7 @@ fn expect_same_days(standing: Standing, clerk: Clerk) {
   expect standing.days.map(day => day.is_charged) == clerk.charged()
   expect standing.bill == bill_of(clerk)
   expect (standing.status is :ready | :never_held) == (clerk.who_may(:release) is not none)
+  expect standing.unseen_by == Country.all.filter(country => not clerk.has_looked(country))
 
   expect standing.remaining == if clerk.is_closed { 0 } else { clerk.spaces }
   expect standing.parts.map(part => (part.spaces, part.paid)) == payments_of(clerk)
@@ -132,6 +133,7 @@ fn mutate(edit db: State, edit tx: Tx, act: Act, goods: Consignment, today: Day)
       officer.pass(edit db, edit tx, version_of(standing, slot), waiting(asked, today))
     :answer(slot) => trader.answer(edit db, edit tx, version_of(standing, slot), "Done")
     :lift(slot) => officer.lift(edit db, edit tx, version_of(standing, slot))
+    :withdraw(slot) => officer.withdraw(edit db, edit tx, version_of(standing, slot), "A slip")
     :clear(_) => officer.clear(edit db, edit tx, 1, Seen.of(goods.details))
     :correct(spaces) => {
       change = Edit.of(goods.details, Details { ..goods.details, spaces })
@@ -248,6 +250,32 @@ test "they agree on every short history of cleared goods that leave in parts" {
   try_every_history(shed, acts_between_parts, 5)
 }
 
+// Hold 1 is the one that may be a mistake.
+const acts_around_a_mistake: List<Act> = [
+  :withdraw(1),
+  :answer(1),
+  :pass(1, Asked { party: :trader }),
+  :pass(1, Asked { party: :office, back: 1 }),
+  :lift(0),
+  :clear(:first),
+  :release_part(1),
+]
+
+test "they agree on every short history of a hold that may be withdrawn" {
+  set_time_limit(2m)
+  var shed = Shed(0)
+  shed.try_out(each(Act.clear(:second), :place(:second, Asked { party: :trader })))
+  shed.sleep(1)
+  shed.try_out(:place(:first, Asked { party: :trader }))
+  if each(true, false) {
+    shed.try_out(:place(:first, Asked { party: :trader }))
+    shed.try_out(:lift(2))
+  }
+
+  shed.sleep(1)
+  try_every_history(shed, acts_around_a_mistake, 4)
+}
+
 // ## Through the server, to each reply that has a bill in it
 
 data Scene { clerk: Clerk, today: Day }
@@ -273,6 +301,7 @@ fn Scene.send(edit self, act: Act) {
       by.send(Server.officer.pass(version_of(sheet.standing, slot), waiting(asked, @today)))
     :answer(slot) => by.send(Server.trader.answer(version_of(sheet.standing, slot), "Done"))
     :lift(slot) => by.send(Server.officer.lift(version_of(sheet.standing, slot)))
+    :withdraw(slot) => by.send(Server.officer.withdraw(version_of(sheet.standing, slot), "A slip"))
     :clear(_) => by.send(Server.officer.clear(1, Seen.of(sheet.details)))
     :correct(spaces) => {
       change = Edit.of(sheet.details, Details { ..sheet.details, spaces })
