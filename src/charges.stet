@@ -22,7 +22,12 @@ pub fn kind_of(goods: Consignment, day: Int) -> DayKind {
     hold.withdrawal is none and hold.waited_on(:trader, day)
   }
 
-  spec was_kept_in = any hold in goods.holds { hold.was_mistaken_on(day) }
+  spec was_kept_in = any hold in goods.holds {
+    hold.withdrawal is some(withdrawn)
+      and day <= withdrawn.day
+      and if hold.earlier.is_empty() { hold.since <= day } else { hold.earlier[0].first <= day }
+  }
+
   spec both_were_done = every country: Country {
     any hold in goods.holds {
       hold.country == country

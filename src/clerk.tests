@@ -145,9 +145,7 @@ pub fn Clerk.begin_day(edit self) {
   is_left_lying = @has_looked(:first) and @has_looked(:second) and @none_is_open()
   @slate.push(Line { is_left_lying })
   for slot, tag in copy @tags {
-    if tag.waiting_on is some(party) and tag.answered is none {
-      @chalk(slot, party, @today())
-    }
+    if tag.waiting_on is some(party) and tag.answered is none { @chalk(slot, party, @today()) }
   }
 }
 

@@ -75,20 +75,22 @@ export mutation pass(edit db: State, edit tx: Tx, seen: Seen<HoldVersion>, waiti
   if party is :trader { trader_mail.tell_trader(edit tx, number, goods, :needed) }
 }
 
+// An officer can always end an open hold of her own country, as she last saw it, unless the goods
+// are hers.
+spec fn may_end(db: State, tx: Tx, named: HoldVersion) -> Bool {
+  db.saved(named.number) is some(was)
+    and was.exit is none
+    and was.details.account != tx.user_id
+    and was.holds.get(named.index) is some(hold)
+    and hold.lifted_on is none
+    and hold.withdrawal is none
+    and roles.with_rank(tx.role).country() == hold.country
+    and named == HoldVersion(named.number, was, named.index)
+}
+
 export mutation lift(edit db: State, edit tx: Tx, seen: Seen<HoldVersion>) {
   spec named = seen.value
-
-  // An officer can always lift an open hold of her own country, as she last saw it, unless the
-  // goods are hers.
-  claim succeeds
-    == ((old db).saved(named.number) is some(was)
-      and was.exit is none
-      and was.details.account != old tx.user_id
-      and was.holds.get(named.index) is some(hold)
-      and hold.lifted_on is none
-      and hold.withdrawal is none
-      and roles.with_rank(old tx.role).country() == hold.country
-      and named == HoldVersion(named.number, was, named.index))
+  claim succeeds == may_end(old db, old tx, named)
   claim if succeeds {
     db.saved_hold(named.number, named.index)?.lifted_on == db.post.day_at(tx.now)
   }
@@ -105,6 +107,17 @@ export mutation lift(edit db: State, edit tx: Tx, seen: Seen<HoldVersion>) {
 
 // Takes back a hold that was placed by mistake.
 export mutation withdraw(edit db: State, edit tx: Tx, seen: Seen<HoldVersion>, reason: Reason) {
+  spec named = seen.value
+
+  // Just those who could lift it can withdraw it.
+  claim succeeds == may_end(old db, old tx, named)
+  claim if succeeds {
+    db.saved_hold(named.number, named.index)?.withdrawal
+      == Withdrawal { day: db.post.day_at(tx.now), reason }
+  }
+
+  claim if succeeds { db.follows_from(old db, tx, named.number) }
+
   HoldVersion { number, index, .. } = seen.value
   var goods = goods_as_seen(db, tx, seen)
   goods.holds[index].withdrawal = Withdrawal { day: db.post.day_at(tx.now), reason }

@@ -1,7 +1,7 @@
 // The harms that the rules are there to prevent, from the side of whoever would suffer them. Each
 // is proved from the tests that `State.rules` makes, so weakening a rule too far breaks a proof
 // here.
-import ./audit { is_recorded }
+import ./audit { describes, is_recorded }
 import ./charges { kind_of, kinds_through }
 import ./consignment { Consignment, Details }
 import ./days { Day }
@@ -67,7 +67,10 @@ pub proof fn an_unread_answer_costs_nothing(
 ) {
   require is_fair(was, now, role, by, today), day < today
   claim every i in 0..was.holds.size {
-    if was.holds[i].answer is some(unread) and unread.day < day and was.holds[i].lifted_on is none {
+    if was.holds[i].answer is some(unread)
+        and unread.day < day
+        and was.holds[i].lifted_on is none
+        and day <= (was.holds[i].withdrawal?.day else day) {
       now.holds[i].waited_on(:office, day) and not kind_of(now, day).is_charged
     }
   }
@@ -139,6 +142,78 @@ pub proof fn a_stranger_changes_nothing(
   claim role is :keeper or now.code == was.code
 }
 
+// ## Withdrawals
+
+pub proof fn only_its_own_officer_withdraws_a_hold(
+  was: Consignment,
+  now: Consignment,
+  role: Role,
+  by: Str,
+  today: Day,
+) {
+  require is_fair(was, now, role, by, today)
+  claim every i in 0..now.holds.size {
+    if now.holds[i].withdrawal is some(withdrawn) and was.holds.get(i) != now.holds[i] {
+      was.holds.get(i) is some(hold)
+        and hold.is_open()
+        and role.country() == hold.country
+        and was.details.account != by
+        and withdrawn.day == today
+    }
+  }
+
+  claim every i in 0..was.holds.size {
+    if was.holds[i].withdrawal is not none { now.holds[i] == was.holds[i] }
+  }
+}
+
+// `rest` is the entry as it would be if no withdrawn hold had ever been placed.
+spec fn is_without_mistakes(rest: Consignment, goods: Consignment) -> Bool {
+  rest.arrived == goods.arrived
+    and rest.tariff == goods.tariff
+    and rest.holds == goods.holds.filter(hold => hold.withdrawal is none)
+}
+
+pub proof fn a_withdrawn_hold_is_no_look_at_the_goods(
+  goods: Consignment,
+  rest: Consignment,
+  country: Country,
+) {
+  require is_without_mistakes(rest, goods)
+  claim goods.was_seen_by(country) == rest.holds.any(hold => hold.country == country)
+  claim goods.is_cleared_by(country)
+    == (goods.was_seen_by(country)
+      and rest.holds.all(hold => hold.country != country or hold.lifted_on is not none))
+}
+
+pub proof fn a_withdrawn_hold_charges_no_day(goods: Consignment, rest: Consignment, day: Day) {
+  require is_without_mistakes(rest, goods)
+  claim if kind_of(goods, day).is_charged { kind_of(goods, day) == kind_of(rest, day) }
+
+  // Nor does it free any, but its office's own and those on which it kept cleared goods in.
+  claim if kind_of(rest, day).is_charged and not kind_of(goods, day).is_charged {
+    any hold in goods.holds {
+      hold.withdrawal is not none
+        and (hold.waited_on(:office, day)
+          or (hold.was_mistaken_on(day) and kind_of(rest, day) is :uncollected))
+    }
+  }
+}
+
+// This covers today too, which `a_free_day_stays_free` leaves out.
+pub proof fn a_withdrawal_never_raises_the_bill(
+  was: Consignment,
+  now: Consignment,
+  role: Role,
+  by: Str,
+  today: Day,
+  index: Int,
+  day: Day,
+) {
+  require is_fair(was, now, role, by, today), describes(:withdrawn(index), was, now), day <= today
+  claim if kind_of(now, day).is_charged { kind_of(was, day).is_charged }
+}
+
 // ## Parts
 
 // Each space is in just one part or still in the shed, and an entry is open while any remain. One
@@ -196,7 +271,10 @@ pub proof fn a_part_leaves_unheld_and_pays_for_its_own_stay(
 
   spec part = now.parts()[was.parts().size]
   claim role is :keeper and was.details.account != by and part.day == today
-  claim every hold in was.holds + now.holds { hold.lifted_on is not none }
+  claim every hold in was.holds + now.holds {
+    hold.lifted_on is not none or hold.withdrawal is not none
+  }
+
   claim part.paid.amount.units == was.tariff.rate.units * part.spaces * part.paid.days
   claim part.paid.days == kinds_through(was, part.day).count(kind => kind.is_charged)
 

@@ -1,4 +1,5 @@
-// An officer's buttons and dialogs, for placing a hold, passing it on, lifting it and withdrawing it.
+// An officer's buttons and dialogs, for placing a hold, passing it on, lifting it and withdrawing
+// it.
 import calls
 import time
 import widgets/dialog
@@ -125,7 +126,9 @@ pub view OfficerButtons(me: Me, hold: ShownHold) {
       <button aria-label="{label}: {hold.subject}" on.click={@passing_to = party}>{label}</button>
     }
     <button aria-label="Lift {hold.subject}" on.click={await lift()}>"Lift"</button>
-    <button aria-label="Withdraw {hold.subject}" on.click={@is_withdrawing = true}>"Withdraw"</button>
+    <button aria-label="Withdraw {hold.subject}" on.click={@is_withdrawing = true}>
+      "Withdraw"
+    </button>
   </div>
   if @is_withdrawing {
     <WithdrawDialog
