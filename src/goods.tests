@@ -193,7 +193,7 @@ test "every screen says that an answered hold is with its office" with test_tabs
     desk = kenya.open_tab("/")
     expect desk.texts(css("#answered .hold-state"))
       == ["Waiting on Kenya's office to read the answer"]
-    expect desk.texts(css(".hold button")) == ["Now with us", "Ask again", "Lift"]
+    expect desk.texts(css(".hold button")) == ["Now with us", "Ask again", "Lift", "Withdraw"]
 
     shed = kofi.open_tab("/")
     expect column(shed, 3) + column(shed, 4) + column(shed, 8)
