@@ -26,88 +26,99 @@ keeper and each country's officers under People. Their links are printed in plac
     stet prove    # proves the rules
 
 ## What's proved
-**Every mutation** keeps these, and they're also checked on every change (src/state.stet,
-src/rules.stet, src/audit.stet):
+### Every change to the register
+These are also checked as each change is saved (src/state.stet, src/rules.stet, src/audit.stet).
 - Goods, or any part of them, leave only when every hold is lifted or withdrawn. Only a keeper
-  releases them, and the amount that's recorded is that day's bill for the spaces that leave. An entry
-  isn't struck out once it has been held or cleared, even by a hold that's withdrawn, or a part has left.
+  releases them, and the amount that's recorded is that day's bill for the spaces that leave.
+- An entry can't be struck out once it has been cleared or held, even by a hold that was withdrawn, or
+  once a part has left.
 - Only a country's own officers place, change, lift or withdraw its holds. No hold is removed or
   renamed, and one that's lifted or withdrawn never changes.
-- A withdrawal is of an open hold, is dated that day, and changes nothing else in the hold.
-- A lifting, and the end of a wait, are dated on the day that they're marked. A wait that was
-  answered ends on the answer's day, and the whole days until it's read are saved as the office's.
-  Only an office's wait can be dated back, to the trader's answer or to a day that's no earlier than
-  the arrival, or than the day that the latest part left. Lifting a hold gives the office no earlier
-  days but those since an answer, and clearing gives none.
+- Only an open hold can be withdrawn, and that changes nothing else in it.
+- A lifting, a withdrawal and an answer are dated on the day that they're made. So is the end of a wait,
+  except that an answered wait ends on the answer's day. The whole days until that answer is read are
+  saved as the office's.
+- Only an office's wait can be dated back. It can go back to the trader's answer, or else as far as the
+  arrival, or once a part has left, as far as the latest part's day.
+- Clearing goods gives the office no earlier days, and lifting a hold only those since an answer.
+- Only the goods' trader answers a hold, and only while it's waiting on them. The answer stands until
+  the office takes on the days since, or asks again.
 - Whatever their role, all that anyone can do to an entry that's already on their own account is
   answer a hold.
-- Only the goods' trader answers a hold, while it's waiting on them. The answer is dated that day,
-  and stands until the office takes on the days since, or asks again.
 - Only a keeper logs goods or corrects their details. They're logged at the post's tariff, within
   14 days of arriving, and their tariff and arrival never change.
-- The description, pallet spaces and destination don't change while a country has held or cleared
-  the goods and has no open hold on them, or once a part has left. A withdrawn hold doesn't count.
+- The description, pallet spaces and destination don't change once a part has left, or while a country
+  is done with the goods. It's done when it has cleared them or lifted a hold, and has no open hold.
 - A receipt's code changes only when a keeper takes the goods off an account.
 - Each change to an entry adds one line to its history, which says who made it, when, and what it
   was. No line is changed, no entry is deleted, and a closed entry never changes.
 - Once goods are logged, no setting changes the currency or today's date.
 
-**It follows** that (src/promises.stet):
+### What follows from those
+These are in src/promises.stet.
 - A day that has gone by uncharged never becomes charged, and a withdrawal adds no charge for
-  today either.
+  today either. Correcting the spaces does change the price of the days that were charged.
 - A whole day on which an answer lay unread is that office's and isn't charged, whatever is done
   next.
-- A day that an office has taken stays its own, even today. The one exception is a day that was its
-  only for an unread answer, if it asks again that day.
+- A day that counts as an office's stays that way. The one exception is the day on which an officer
+  reads an answer and asks again, which can go back to the trader.
 - Only an officer's change alters whether today or an earlier day is charged, so an answer by itself
   frees neither.
 - A trader or a supervisor can't change an entry that isn't theirs.
-- Each space is in just one part, or is still in the shed. The parts and what remains add up to the
-  entry's spaces, and it closes just when the last one leaves, unless it's struck out with none gone.
+- Each space is in just one part, or is still in the shed. An entry closes just when its last space
+  leaves, unless it's struck out with none gone.
 - A part's day, spaces, collector and payment never change.
-- A part pays the rate, times its spaces, times the charged days through the day that it leaves. None
-  of those days was an office's when it left.
+- A part pays the rate, times its spaces, times the charged days through the day that it leaves. Each
+  day is counted once, and none of them was an office's when the part left.
 
-**For any list of holds** (src/charges.stet, src/standing.stet, src/promises.stet):
+### Which days are charged, whatever the holds
+These are in src/charges.stet, src/standing.stet and src/promises.stet.
 - No day is charged if it's in the free period, in a wait that's recorded against either office, or
-  after the day of an answer that's still unread. A withdrawn hold keeps those days, up to its
-  withdrawal.
-- A day is only charged if a hold that isn't withdrawn waited on the trader, or both countries had
-  lifted a hold before.
-- Any day that's charged would be charged for the same reason if the withdrawn holds had never been
-  placed. They free only their office's days, and those from their first wait through their withdrawal
-  that would be charged as waiting to be collected.
-- Whether a country has seen or cleared the goods is worked out without its withdrawn holds. That the
-  desk, the shed's list, the keeper's warning and the mail go by this is only tested.
-- A bill is the rate, times the pallet spaces that it's for, times the charged days, each counted once.
-- The server says that goods in the shed can leave just when no hold is open.
+  after the day of an answer that's still unread. If the hold is withdrawn, such days stay free up to
+  the withdrawal.
+- A day is only charged if a hold waited on the trader that day, or if each country had lifted a hold
+  or cleared the goods before it. A withdrawn hold counts for neither.
+- A withdrawn hold never adds a charged day. It frees only two kinds: the days that it waited on its
+  office, and the days that it kept in goods that would have been charged as waiting to be collected.
+- A withdrawn hold never counts as its country having seen or cleared the goods. That the desk, the
+  shed's list, the keeper's warning and the mail go by this is only tested.
+- Goods in the shed have the status "Can leave" or "No holds yet" just when no hold is open. Which of
+  the two they have is only tested.
 
-**A fair request works** (src/gate.stet, src/officer.stet). A keeper can release from one space to
-all that remain just when no hold is open, and she has today's bill and details and the number that
-remain. So the same request can't let out a second part. What's saved is the spaces and the collector
-that she gave, at the price per space that she was sent. An officer can lift or withdraw a hold just
-when it's her own country's, is open, and is as she saw it. Neither applies to their own goods. A
-withdrawal is saved with her reason. A hold that's placed or passed on is saved with the party and the
-first day that were asked for, or from an earlier answer that the office has accepted.
+### A fair request works
+These are in src/gate.stet and src/officer.stet. None applies to someone's own goods.
+- A keeper can release from one space to all that remain, just when no hold is open and her request
+  has the present details, price and number of spaces. So the same request can't let out a second part.
+- What's saved is the spaces and the collector that she gave, at the price in her request.
+- An officer can lift or withdraw a hold just when it's open, it's her own country's, and her request
+  has its present version. That the version changes whenever the hold does, so that an old screen is
+  refused, is only tested.
+- A withdrawal is saved with her reason.
+- A hold that's placed or passed on waits on whoever she chose. A trader's wait begins today, and an
+  office's on the day that she gave, or on the day of the trader's answer if that's earlier.
 
-**Privacy** (src/access.stet, src/privacy.stet, src/goods.stet):
-- Consignments are stored privately. The two functions that can show one open it only for its own
-  trader, for someone who works at the post, or for its receipt's code.
+### Privacy
+These are in src/access.stet, src/privacy.stet and src/goods.stet.
+- A saved entry is opened only for its own trader, for someone who works at the post, or for a code
+  that matches its receipt's. That a wrong code doesn't match is only tested.
 - When a trader asks for an entry by its number, or tries to answer another's hold, neither the reply
   nor the refusal depends on anyone else's entry.
-- What's worked out for a receipt's code doesn't depend on the history, or on any detail but the
-  goods and their spaces. It does show what was written on each hold, why one was withdrawn, and
-  who collected each part.
-- An entry's sheet fills in its code only for a keeper and for the goods' trader.
+- The holds and the bill that a code gets reveal nothing of the history, or of any detail but the goods
+  and their spaces. They do include officers' notes, the trader's unread answers, why a hold was
+  withdrawn, and who collected each part.
+- When an entry is asked for by its number, only a keeper and the goods' trader get its code.
 
 ### Where the proofs stop
+- They don't say that a country saw the goods that leave. The keeper can change what the goods are
+  under an open hold, and lifting or withdrawing it doesn't check for that. REVIEWS.md has both cases.
+- They cover what's paid at a release. What's shown as owed before then is only tested.
 - They take the caller and their role from the sign-in, and "today" from the server's clock and the
   post's zone. If that clock is set back, an office's day can come to be charged. They trust Stet's
   store.
 - They know only the waits that officers have marked, and the answers that were given in the app.
 - They're about the history as it's saved. It's shown with the post's present names and time zone.
 - They're about the changes that this build makes, and not about entries that were saved before.
-- They say nothing of a call that panics, which saves nothing, or of the page.
+- They say nothing of the page, or of a call that panics, which saves nothing.
 
 ## What's only checked as it runs
 A change that breaks one of these isn't saved:
