@@ -65,3 +65,57 @@ is only tested.
 - Only the first two characters of a receipt's code are compared.
 - Goods that nobody has held get the status "Can leave".
 - What's shown as owed counts the spaces that have already left.
+
+## 2027-01-08, a second review, at be2b54e
+
+The cases use the same tariff and maize. The code hasn't changed, so all of the above still stands.
+
+### Bug
+**The first link in the top bar is dead, for every role and on every screen.**
+- **Input.** Sign in, go to the ledger or an entry, and press the bar's first link. That's "Our desk"
+  for an officer, "Your goods" for a trader, and "In the shed" for a keeper or a supervisor. On a phone
+  it's the first tab at the foot of the screen.
+- **Right answer.** It opens that screen, as the links beside it do. It's the screen that each person
+  works from, and goes back to after every entry.
+- **What it did.** The screen stayed as it was, with no message. The page panicked with "this link has
+  data that doesn't fit in its address, such as an empty part of its path". The Tab key skips the link.
+  The shed's name and the browser's Back do still lead there. I saw it in Chromium on the built
+  server, for all four roles and at a phone's width, and in a scene.
+
+### For the owner to decide
+1. **A slip in the rate, the arrival or a second logging can't be mended once an officer has acted.**
+   The tariff and the arrival never change, and the entry can no longer be struck out. An officer can
+   only free days by calling them her office's, in the ledger too.
+   - The supervisor saves 250 for 2.50, the maize is logged and held, and she mends the rate that day.
+     On March 10 Uma owes $7,000 in place of $70.
+   - Maize that comes on March 10 is logged as arriving on March 1, and held that day. On March 12 Uma
+     owes $30, for what should be her three free days.
+   - Both countries clear an entry that was logged twice. On March 10 the keeper's only way to close it
+     is "Take $70.00 and release", for goods that were never there.
+2. **After a mail outage, a trader's last mail can say that held goods are ready.** With the relay
+   down, both countries clear the maize, and 40 seconds later Kenya holds it on Uma. The relay comes
+   back. She gets "An officer needs something from you", and 15 seconds after it, "Your goods are ready
+   to collect". The goods are held, and waiting on her.
+3. **Moving goods off an account ends the printed receipt, and nobody is told.** The keeper logs Uma's
+   maize on Tia's account, and then corrects that. The code that was on the receipt now gets "No goods
+   have that code". NOTES.md asks for the new code, but no screen tells the keeper to print it.
+4. **Striking out goods that are on the wrong account leaves them there for good.** The keeper logs
+   Uma's maize on Tia's account, and strikes it out as "Wrong account". Tia can still read the entry,
+   with Uma's name and phone number, and it can no longer be corrected.
+
+### What else I tried, and found sound
+- **Mail, through a real SMTP connection:** 40 mails to refused or full mailboxes didn't hold up a good
+  one. A mail that was on its way to a silent relay when the server was killed was sent after the restart.
+- **Upgrading:** data from the build before parts (8b8a77a) opened with the same payments, sessions and
+  receipt's code. After a withdrawal, that old build refused the data, as README.md says.
+- **Accounts:** inviting an address that's taken, invited or in capitals; joining while invited; a keeper
+  who's demoted with a release open; and a trader's address as ADMIN_EMAIL, which gave her no role.
+- **On the page:** searching and sorting the shed and the ledger; browsers in other languages and time
+  zones, and rates as they write them; mistyped codes and addresses; a reload or Back with a form half
+  filled or a Lift unconfirmed; two keepers who correct one entry; and an answer whose reply is lost.
+  About 500 random steps, in a copy without the dead link, found no other panic.
+- **At size:** a desk of 1,000 holds, a trader with 200 loads, and 2,000 accounts were all quick. Goods that
+  were logged 20 at a time each got their own number.
+
+I couldn't try README.md's `stet deploy docker`, its backup, or the last step of `stet release --verify`,
+since this machine lacks Stet's extra tools. The release's proofs and 214 tests passed.
