@@ -1,9 +1,11 @@
 // Every link that a person is shown opens its screen.
-import test_tabs { BrowserTab, css }
+import test_tabs { BrowserTab, css, open_tab }
 import server/scenarios
 import ./account { signed_in }
+import ./consignment { Details }
+import ./goods
 import ./main { play }
-import ./scenes { unseen_load }
+import ./scenes { cleared_load, log_goods, open_by_code, place_hold, release_goods, unseen_load }
 
 with scenarios, test_tabs
 
@@ -50,6 +52,71 @@ test "each link in the top bar opens its screen, and the first is that person's 
         expect tab.texts(css("h1")) == [heading]
         expect tab.texts(css("nav a[aria-current]")) == [label]
       }
+    }
+  })
+}
+
+// Presses every link that can be reached from the tab's screen, and returns where they led.
+fn follow_every_link(tab: BrowserTab) -> List<Text> {
+  var screens: List<Text> = [tab.address()], pressed = Set<(Text, Text)>(), done = 0
+  while done < screens.size {
+    tab.visit(screens[done])
+    for label in tab.texts(css("a")) {
+      link = css("a", text: label)
+      address = tab.attribute(link, "href") else "nowhere"
+      if pressed.has((label, address)) { continue }
+      pressed.add((label, address))
+      tab.click(link)
+      expect tab.address() == address
+
+      // A screen that's missing or refused has no title of its own. A visitor's home has none too.
+      expect tab.title() != "The Border Holding Shed"
+        or (address == "/" and tab.is_visible("Sign in"))
+      if not screens.has(address) { screens.push(address) }
+      tab.visit(screens[done])
+    }
+
+    done += 1
+  }
+
+  screens[1..].sorted()
+}
+
+test "every link on every screen opens its screen" {
+  set_time_limit(2m)
+  play(() => {
+    // No. 1 is held after a part has left, No. 2 has left, and nobody has looked at No. 3.
+    load = cleared_load()
+    load.release_on(5, 8)
+    place_hold(load.kenya, 1, "Permit", :trader)
+    umas = load.uma.send(Server.goods.sheet(1)).details
+    release_goods(load.kofi, log_goods(load.kofi, Details { ..umas, goods: "Fish" }))
+    _ = log_goods(load.kofi, Details { ..umas, goods: "Cloth" })
+
+    entries: List<Text> = ["/", "/goods/1", "/goods/2", "/goods/3", "/ledger"]
+    slips: List<Text> = [
+      "/goods/1/pass/1", "/goods/1/receipt", "/goods/2/pass/1", "/goods/2/receipt",
+      "/goods/3/receipt",
+    ]
+    (name, own_screens) = each<(Str, List<Text>)>(
+      ("wanjiru", ["/shed"]),
+      ("uma", copy slips),
+      ("kofi", slips + ["/goods/1/correct", "/goods/3/correct", "/log"]),
+      ("admin", ["/people", "/settings"]),
+    )
+
+    expect follow_every_link(signed_in(name).open_tab("/account"))
+      == (entries + own_screens).sorted()
+  })
+}
+
+test "so does every link that a visitor or a new post is shown" {
+  play(() => {
+    expect follow_every_link(signed_in("admin").open_tab("/"))
+      == ["/account", "/ledger", "/people", "/settings"]
+    expect follow_every_link(open_by_code(unseen_load())) == ["/", "/forgot-password", "/track"]
+    for address in ["/reset#code", "/no-such-screen"] {
+      expect follow_every_link(open_tab(address)) == ["/", "/forgot-password"]
     }
   })
 }
