@@ -75,6 +75,8 @@ Anyone can join, and is then a trader. Only a supervisor can give another role.
 
 Nobody acts as an officer or a keeper on goods that are on their own account.
 
+Every link that a person is shown opens its screen.
+
 ## Other rules
 - Goods can't be logged until a supervisor has saved the settings.
 - A day ends at midnight in the post's time zone. Once goods are logged, the currency is fixed, and

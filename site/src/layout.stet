@@ -71,27 +71,27 @@ pub view Shell(children: view()) in Layout {
 view Links(me: Me) {
   <nav>
     if me.officer_of is not none {
-      <Link section="" icon={icons.stamp} label="Our desk"/>
-      <Link section="shed" icon={icons.boxes} label="In the shed"/>
+      <Link to="/" icon={icons.stamp} label="Our desk"/>
+      <Link to="/shed" icon={icons.boxes} label="In the shed"/>
     } else {
       <Link
-        section=""
+        to="/"
         icon={icons.boxes}
         label={if me.role is :trader { "Your goods" } else { "In the shed" }}
       />
     }
-    <Link section="ledger" icon={icons.book_open} label="Ledger"/>
+    <Link to="/ledger" icon={icons.book_open} label="Ledger"/>
     if me.role is :supervisor {
-      <Link section="people" icon={icons.users} label="People"/>
-      <Link section="settings" icon={icons.settings} label="Settings"/>
+      <Link to="/people" icon={icons.users} label="People"/>
+      <Link to="/settings" icon={icons.settings} label="Settings"/>
     }
   </nav>
 }
 
-view Link(section: Str, icon: icons.Drawing, label: Str) {
-  live is_current = (router.segments().first() else "") == section
+view Link(to: Href, icon: icons.Drawing, label: Str) {
+  live is_current = to.text() == "/{router.segments().first() else ""}"
 
-  <a href="/{section}" aria-current={if @is_current { "page" }}>
+  <a href={to} aria-current={if @is_current { "page" }}>
     <Icon name={icon}/>{label}
   </a>
 }
