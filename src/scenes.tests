@@ -4,7 +4,7 @@ import calls { Edit, Seen }
 import tasks
 import test_tabs { BrowserTab, css, open_tab }
 import time
-import server/scenarios { Call, TestClient, move_clock, wait }
+import server/scenarios { Call, TestClient, checkpoint, last_as_reply, move_clock, wait }
 import ./account { signed_in }
 import ./consignment { Details, Name, Reason, Spaces }
 import ./gate { Checkout }
@@ -16,7 +16,7 @@ import ./people { invited }
 import ./post { Post }
 import ./setup
 import ./shown_hold { ShownHold }
-import ./tariff { Tariff }
+import ./tariff { Bill, Money, Tariff }
 import ./trader
 
 pub const busia = Post {
@@ -77,6 +77,18 @@ pub fn lift_hold(by: TestClient, number: Int, index: Int) {
 
 pub fn withdraw_hold(by: TestClient, number: Int, index: Int, reason: Reason = "Meant for No. 2") {
   by.send(Server.officer.withdraw(Seen.of(hold_of(by, number, index).version), reason))
+}
+
+pub fn correct_goods(by: TestClient, number: Int, change: fn(edit Details)) {
+  was = by.send(Server.goods.sheet(number)).details
+  var now = copy was
+  change(edit now)
+  _ = by.send(Server.keeper.correct(number, Edit.of(was, now)))
+}
+
+pub fn make_cigarettes(edit details: Details) {
+  details.goods = "Cigarettes"
+  details.spaces = 40
 }
 
 pub fn clear_goods(by: TestClient, number: Int) {
@@ -160,6 +172,30 @@ pub fn Load.skip_to(self, day: Int) {
 pub fn Load.release_on(self, day: Int, spaces: Int, collected_by: Name = "Driver") {
   @skip_to(day)
   release_part(@kofi, 1, spaces, collected_by: collected_by)
+}
+
+pub fn owed(load: Load) -> Money { load.uma.send(Server.goods.sheet(1)).standing.bill.amount }
+
+pub fn charged_days(load: Load) -> List<Int> {
+  days = load.uma.send(Server.goods.sheet(1)).standing.days
+  days.filter(day => day.is_charged).map(day => day.date.day)
+}
+
+pub fn payments(load: Load) -> List<Bill> {
+  load.uma.send(Server.goods.sheet(1)).standing.parts.map(part => part.paid)
+}
+
+pub const needed_mail = "An officer needs something from you."
+pub const ready_mail = "Your goods are ready to collect."
+
+// Returns the first line of each mail that someone gets because of `step`. A mail that failed is
+// tried again within ten minutes.
+pub fn mail_to(name: Str, step: fn()) -> List<Text> {
+  wait(30s)
+  since = checkpoint()
+  step()
+  wait(11m)
+  since.outgoing_calls("MAIL {name}@example.com").map(sent => Text(last_as_reply([sent]).body.lines()[0]))
 }
 
 pub fn open_by_code(load: Load) -> BrowserTab {

@@ -9,23 +9,12 @@ import ./keeper
 import ./ledger
 import ./main { play }
 import ./scenes {
-  Load, answer_hold, checkout_of, clear_goods, cleared_load, column, figures, lift_hold, march,
-  open_by_code, place_hold, unseen_load, withdraw_hold,
+  Load, answer_hold, charged_days, owed, payments, checkout_of, clear_goods, cleared_load, column,
+  figures, lift_hold, march, open_by_code, place_hold, unseen_load, withdraw_hold,
 }
-import ./tariff { Bill, Money }
+import ./tariff { Bill }
 
 with scenarios, test_tabs
-
-fn owed(load: Load) -> Money { load.uma.send(Server.goods.sheet(1)).standing.bill.amount }
-
-fn charged_days(load: Load) -> List<Int> {
-  days = load.uma.send(Server.goods.sheet(1)).standing.days
-  days.filter(day => day.is_charged).map(day => day.date.day)
-}
-
-fn payments(load: Load) -> List<Bill> {
-  load.uma.send(Server.goods.sheet(1)).standing.parts.map(part => part.paid)
-}
 
 fn office_days(load: Load) -> List<(Int, Int)> {
   rows = load.kofi.send(Server.ledger.between(march(1), none)).entries

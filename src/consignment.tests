@@ -1,0 +1,112 @@
+// A lifting or a clearing is for the goods as they were then described.
+import test_tabs { css }
+import server/scenarios
+import ./gate
+import ./main { play }
+import ./scenes {
+  Load, charged_days, checkout_of, clear_goods, cleared_load, column, correct_goods, figures,
+  lift_hold, mail_to, make_cigarettes, owed, payments, place_hold, ready_mail, withdraw_hold,
+}
+
+with scenarios, test_tabs
+
+// Both countries clear the maize on March 1, and hold it on March 6, when it's corrected. Kenya's
+// hold is at index 2, and Uganda's at 3. This ends on March 8.
+fn corrected_under_holds(change: fn(edit Details)) -> Load {
+  load = cleared_load(spaces: 4)
+  load.skip_to(6)
+  place_hold(load.kenya, 1, "Permit", :trader)
+  place_hold(load.uganda, 1, "Duty", :trader)
+  correct_goods(load.kofi, 1, change)
+  load.skip_to(8)
+  load
+}
+
+fn withdraw_both(load: Load) {
+  withdraw_hold(load.kenya, 1, 2)
+  withdraw_hold(load.uganda, 1, 3)
+}
+
+// The status, and then where the goods stand with Kenya and with Uganda.
+fn listed_as(load: Load) -> List<Text> {
+  tab = load.kofi.open_tab("/")
+  column(tab, 3) + column(tab, 4) + column(tab, 5)
+}
+
+fn warnings(load: Load) -> List<Text> {
+  tab = load.kofi.open_tab("/goods/1")
+  tab.click("Release goods")
+  tab.texts(css("dialog .alert"))
+}
+
+fn warning_of(countries: Str) -> Text {
+  "No officer of {countries} has held or cleared these goods. Make sure that they've been seen."
+}
+
+test "a clearing for maize doesn't cover cigarettes once the holds are withdrawn" {
+  play(() => {
+    load = corrected_under_holds(make_cigarettes)
+    expect mail_to("uma", () => withdraw_both(load)) == []
+    expect listed_as(load) == ["No holds yet", "Not seen", "Not seen"]
+    for officer in [load.kenya, load.uganda] {
+      expect officer.open_tab("/").texts(css("#unseen a")) == ["Cigarettes"]
+      expect officer.open_tab("/goods/1").is_visible("Clear with no hold")
+    }
+
+    expect warnings(load) == [warning_of("Kenya or Uganda")]
+    expect load.kofi.send(Server.gate.strike_out(checkout_of(load.kofi, 1), "A slip")) fails e
+      and e.message == "An officer has held these goods, so their entry can't be struck out."
+    expect owed(load) == 200.00
+    load.skip_to(10)
+    expect owed(load) == 200.00 and charged_days(load) == [4, 5]
+
+    tab = load.kofi.open_tab("/goods/1")
+    expect not tab.is_visible("Strike out")
+    expect tab.texts(css(".verdict strong, .verdict p")) == [
+      "No holds yet: neither country has seen the goods since they were corrected",
+      "Not yet seen by Kenya or Uganda, so today isn't charged.",
+    ]
+    expect figures(tab, ".bill")[..4] == [
+      "Free period: 3",
+      "An office had yet to look: 4",
+      "Kept in by a withdrawn hold: 1",
+      "Waiting to be collected: 2",
+    ]
+
+    expect mail_to("uma", () => clear_goods(load.kenya, 1)) == []
+    expect mail_to("uma", () => clear_goods(load.uganda, 1)) == [ready_mail]
+    load.release_on(12, 40)
+    expect payments(load) == [Bill { days: 4, amount: 400.00 }]
+    expect charged_days(load) == [4, 5, 11, 12]
+  })
+}
+
+test "a country that lifts its hold after the correction is done, and the other isn't" {
+  play(() => {
+    load = corrected_under_holds(make_cigarettes)
+    expect mail_to("uma", () => {
+      withdraw_hold(load.kenya, 1, 2)
+      lift_hold(load.uganda, 1, 3)
+    }) == []
+
+    load.skip_to(10)
+    expect listed_as(load) == ["Can leave", "Not seen", "Cleared"]
+    expect warnings(load) == [warning_of("Kenya")]
+    load.release_on(10, 40)
+    expect payments(load) == [Bill { days: 5, amount: 500.00 }]
+    expect charged_days(load) == [4, 5, 6, 7, 8]
+  })
+}
+
+test "a clearing outlasts a correction of the trader's phone" {
+  play(() => {
+    load = corrected_under_holds(details => details.phone = "0700 111222")
+    expect mail_to("uma", () => withdraw_both(load)) == [ready_mail]
+    expect listed_as(load) == ["Can leave", "Cleared", "Cleared"]
+    load.skip_to(10)
+    expect warnings(load) == []
+    load.release_on(10, 4)
+    expect payments(load) == [Bill { days: 4, amount: 40.00 }]
+    expect charged_days(load) == [4, 5, 9, 10]
+  })
+}
