@@ -38,7 +38,7 @@ data Tag {
   placed: Int,
   waiting_on: Party?,
   answered: Int? = none,
-  is_withdrawn: Bool = false,
+  is_a_look: Bool = true,  // until it's withdrawn, or the goods change after it has ended
 }
 
 // `askers` are the holds that waited on the trader.
@@ -110,10 +110,18 @@ pub fn Clerk.note(edit self, act: Act) {
       @tags.push(Tag { country, placed: @today(), waiting_on: none })
       @chalk(@tags.size - 1, :office, @today())
     }
-    :correct(spaces) => @spaces = spaces - @stubs.sum(stub => stub.spaces)
+    :correct(spaces) => @recount(spaces - @stubs.sum(stub => stub.spaces))
     :release => @let_out(@spaces)
     :release_part(spaces) => @let_out(spaces)
     :strike_out => @is_closed = true
+  }
+}
+
+fn Clerk.recount(edit self, spaces: Int) {
+  if spaces == @spaces { return }
+  @spaces = spaces
+  for edit tag in @tags {
+    if tag.waiting_on is none { tag.is_a_look = false }
   }
 }
 
@@ -125,7 +133,7 @@ fn Clerk.rub_out(edit self, slot: Int) {
     line.is_left_lying = false
   }
 
-  @tags[slot] = Tag { ..@tags[slot], waiting_on: none, answered: none, is_withdrawn: true }
+  @tags[slot] = Tag { ..@tags[slot], waiting_on: none, answered: none, is_a_look: false }
 }
 
 fn Clerk.let_out(edit self, take spaces: Int) {
@@ -201,9 +209,9 @@ fn Clerk.is_open(self, slot: Int) -> Bool { @tags.get(slot)?.waiting_on is not n
 fn Clerk.none_is_open(self) -> Bool { @tags.all(tag => tag.waiting_on is none) }
 
 pub fn Clerk.has_looked(self, country: Country) -> Bool {
-  @tags.any(tag => tag.country == country and not tag.is_withdrawn)
+  @tags.any(tag => tag.country == country and tag.is_a_look)
 }
 
-fn Clerk.is_done(self, country: Country) -> Bool {
+pub fn Clerk.is_done(self, country: Country) -> Bool {
   @has_looked(country) and @tags.all(tag => tag.country != country or tag.waiting_on is none)
 }

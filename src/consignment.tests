@@ -2,10 +2,12 @@
 import test_tabs { css }
 import server/scenarios
 import ./gate
+import ./goods
 import ./main { play }
 import ./scenes {
   Load, charged_days, checkout_of, clear_goods, cleared_load, column, correct_goods, figures,
-  lift_hold, mail_to, make_cigarettes, owed, payments, place_hold, ready_mail, withdraw_hold,
+  lift_hold, mail_to, make_cigarettes, other_details, owed, payments, place_hold, ready_mail,
+  withdraw_hold,
 }
 
 with scenarios, test_tabs
@@ -108,5 +110,22 @@ test "a clearing outlasts a correction of the trader's phone" {
     load.release_on(10, 4)
     expect payments(load) == [Bill { days: 4, amount: 40.00 }]
     expect charged_days(load) == [4, 5, 9, 10]
+  })
+}
+
+test "a clearing ends with any correction of what the goods are, even one that's undone" {
+  play(() => {
+    load = corrected_under_holds(_ => {})
+    was = load.kofi.send(Server.goods.sheet(1)).details
+    (other, is_same_goods) = each(other_details(was))
+    correct_goods(load.kofi, 1, details => details = copy other)
+    if each(false, true) { correct_goods(load.kofi, 1, details => details = copy was) }
+    withdraw_both(load)
+    expect listed_as(load)
+      == if is_same_goods {
+        ["Can leave", "Cleared", "Cleared"]
+      } else {
+        ["No holds yet", "Not seen", "Not seen"]
+      }
   })
 }

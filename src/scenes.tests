@@ -91,6 +91,21 @@ pub fn make_cigarettes(edit details: Details) {
   details.spaces = 40
 }
 
+// A correction of each detail by itself, and whether it leaves them the same goods.
+pub fn other_details(was: Details) -> List<(Details, Bool)> {
+  // A new detail won't compile until it's listed here.
+  Details { goods: _, spaces: _, bound_for: _, vehicle: _, trader_name: _, phone: _, account: _ } = was
+  [
+    (Details { ..was, goods: "Cigarettes" }, false),
+    (Details { ..was, spaces: 40 }, false),
+    (Details { ..was, bound_for: :first }, false),
+    (Details { ..was, vehicle: "UBA 1" }, true),
+    (Details { ..was, trader_name: "Okello" }, true),
+    (Details { ..was, phone: "0700 111222" }, true),
+    (Details { ..was, account: none }, true),
+  ]
+}
+
 pub fn clear_goods(by: TestClient, number: Int) {
   by.send(Server.officer.clear(number, Seen.of(by.send(Server.goods.sheet(number)).details)))
 }

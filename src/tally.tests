@@ -84,6 +84,7 @@ fn expect_same_days(standing: Standing, clerk: Clerk) {
   expect standing.bill == bill_of(clerk)
   expect (standing.status is :ready | :never_held) == (clerk.who_may(:release) is not none)
   expect standing.unseen_by == Country.all.filter(country => not clerk.has_looked(country))
+  expect (standing.status is :never_held) == (not clerk.is_closed and standing.unseen_by.size == 2)
 
   expect standing.remaining == if clerk.is_closed { 0 } else { clerk.spaces }
   expect standing.parts.map(part => (part.spaces, part.paid)) == payments_of(clerk)
@@ -167,6 +168,13 @@ fn Shed.try_out(edit self, act: Act) {
   @db = after else return
   @clerk.note(act)
   expect_same_days(Standing(1, @goods(), @today), @clerk)
+
+  listed = register.list(Map.of([1], number => (number, @goods())), @today)[0]
+  for (country, stance) in [(Country.first, listed.first), (Country.second, listed.second)] {
+    expect @goods().is_cleared_by(country) == @clerk.is_done(country)
+    expect (stance is :cleared) == @clerk.is_done(country)
+    expect (stance is :not_seen) == not @clerk.has_looked(country)
+  }
 }
 
 fn Shed.sleep(edit self, days: Int) {
@@ -274,6 +282,28 @@ test "they agree on every short history of a hold that may be withdrawn" {
 
   shed.sleep(1)
   try_every_history(shed, acts_around_a_mistake, 4)
+}
+
+// The goods begin as 3 spaces, so a correction can be undone. Holds 2 and 3 are open.
+const acts_around_a_correction: List<Act> = [
+  :correct(2),
+  :correct(3),
+  :withdraw(2),
+  :withdraw(3),
+  :lift(2),
+  :lift(3),
+  :clear(:first),
+  :place(:first, Asked { party: :trader }),
+]
+
+test "they agree on every short history of cleared goods that are held again and corrected" {
+  set_time_limit(2m)
+  var shed = Shed(0)
+  shed.try_out(:correct(3))
+  for country in Country.all { shed.try_out(:clear(country)) }
+  shed.sleep(1)
+  for country in Country.all { shed.try_out(:place(country, Asked { party: :trader })) }
+  try_every_history(shed, acts_around_a_correction, 5)
 }
 
 // ## Through the server, to each reply that has a bill in it
