@@ -1,15 +1,7 @@
 # Notes
 
 ## Open questions
-- **Should a withdrawn hold's days on its office stay free?** The ticket counts the bill as if the
-  hold had never been placed. If it waited on its office while another hold waited on the trader, that
-  would charge days that were an office's, and raise the bill for the past. The rules under Charges
-  forbid both, so those days stay the office's, in the ledger too. So an office's wait that's put on
-  the wrong goods, or dated back on them, can't be taken back.
-- **Should a clearance count again if the goods were corrected under a hold that's then withdrawn?**
-  A country clears goods and holds them again, the keeper changes their description, and the hold is
-  withdrawn. The ticket only sends goods back to a country that has no other hold or clearing, so they
-  read as cleared, though that clearing was for the old description.
+None.
 
 ## Rules that always hold
 
@@ -19,6 +11,9 @@
 - A hold is never removed or renamed, and one that has been lifted or withdrawn never changes again.
 - A withdrawn hold never counts as its country having seen, held or cleared the goods, except that
   they still can't be struck out.
+- A country counts as done with goods only if its officer lifted a hold on them, or cleared them, as
+  they're now described, and it has no open hold. Once the description, spaces or destination is
+  corrected, no earlier lifting or clearing counts, even if the correction is undone.
 - A lifting, a withdrawal and the end of a wait are dated on the day that they're marked, and an answer
   marks the end of a wait on the trader. No wait is forgotten or dated ahead.
 - A lifting gives the office no earlier days but those since a trader's answer, and a clearing or a
@@ -35,8 +30,12 @@
   answer by itself never frees its own day or an earlier one.
 - No day is charged because a withdrawn hold waited on the trader, and no day from its placing through
   its withdrawal is charged as waiting to be collected.
+- A withdrawn hold's days on its office stay free, and stay that office's in the ledger.
+- After the day on which the description, spaces or destination is corrected, no day is charged as
+  waiting to be collected until both countries are done with the corrected goods. Days through the
+  correction's own count as they did.
 - However many holds overlap, no day is counted twice.
-- Nothing that an officer does today adds a charge for an earlier day.
+- A day that has gone by uncharged never becomes charged, whatever anyone does.
 - Goods keep the tariff and the arrival date that they were logged with.
 
 ### Parts
@@ -52,8 +51,7 @@
 ### The register
 - Only a keeper logs goods, corrects their details, releases them or strikes them out.
 - The goods' description, pallet spaces and destination never change while a country is done with
-  them, which is when it has held or cleared them and has no open hold. They never change once a
-  part has left, even under a hold.
+  them. They never change once a part has left, even under a hold.
 - Only an entry that no officer has held or cleared, and of which no part has left, can be struck out.
 - Only the keeper and the goods' trader see a receipt's code. It changes when a keeper takes the
   goods off an account, and at no other time.
@@ -132,12 +130,12 @@ Every link that a person is shown opens its screen.
   the withdrawal. So a withdrawal never raises a bill.
 - A day that's free only because a withdrawn hold kept the goods in reads "Kept in by a withdrawn
   hold", and is neither office's in the ledger. If it's free for another reason too, it gives that one.
-- A country whose only holds were withdrawn has the goods under "Not yet seen by us", and can clear
-  them. The keeper is warned of it before a release.
+- A country with no open hold, and no lifting or clearing of the goods as they're now described, has
+  them under "Not yet seen by us", and can clear them. The keeper is warned of it before a release.
 - An officer or a keeper is told that a colleague must deal with her own goods. Anyone with a role at
   the post still answers the holds on theirs, from the goods' screen.
-- Goods that have never been held, or have only withdrawn holds, are listed as "No holds yet", and
-  aren't counted under "Can leave".
+- Goods that both countries have yet to see are listed as "No holds yet", and aren't counted under
+  "Can leave". If a correction is why, the entry's heading says so.
 - A trader with an account is mailed when a hold begins to wait on them, and when both countries
   are done, after a lifting, a clearing or a withdrawal.
 - When a correction puts goods on an account, its trader gets one of those mails: that something is

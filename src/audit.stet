@@ -50,7 +50,7 @@ fn has_happened(event: Event, was: Consignment, now: Consignment) -> Bool {
 fn is_only_lifted(was: Hold, now: Hold) -> Bool {
   if was.lifted_on is not none or now.lifted_on is none { return false }
   if was.answer is some(given) { return now.since == given.day }
-  now == Hold { ..was, lifted_on: now.lifted_on }
+  now == Hold { ..was, lifted_on: now.lifted_on, revision: now.revision }
 }
 
 fn is_only_withdrawn(was: Hold, now: Hold) -> Bool {

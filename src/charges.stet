@@ -34,6 +34,7 @@ pub fn kind_of(goods: Consignment, day: Int) -> DayKind {
         and hold.withdrawal is none
         and hold.lifted_on is some(lifted)
         and lifted < day
+        and not (goods.revised_on.get(hold.revision) is some(corrected) and corrected < day)
     }
   }
 
@@ -62,7 +63,7 @@ pub fn kind_of(goods: Consignment, day: Int) -> DayKind {
   }
 
   // Nor does anyone pay for a day unless they had been asked for something by a hold that
-  // stands, or both countries had lifted a hold before it.
+  // stands, or both countries had lifted a hold before it, with no correction in between.
   spec had_been_asked = any hold in goods.holds {
     hold.withdrawal is none
       and ((hold.waiting_on is :trader and hold.since <= day and had_not_ended(hold, day))
@@ -91,9 +92,13 @@ spec fn had_not_ended(hold: Hold, day: Int) -> Bool {
   }
 }
 
+// A lifting counts through the day on which its cargo is corrected.
 fn had_lifted(goods: Consignment, country: Country, before: Int) -> Bool {
   goods.holds.any(hold => {
-    hold.country == country and not hold.is_withdrawn() and (hold.lifted_on else before) < before
+    hold.country == country
+      and not hold.is_withdrawn()
+      and (hold.lifted_on else before) < before
+      and before <= (goods.outdated_on(hold) else before)
   })
 }
 

@@ -28,6 +28,13 @@ pub data Details {
   account: Text? = none,  // the id of the trader's account, if they have one
 }
 
+// What the goods are, which is what a country clears.
+pub data Cargo { goods: Goods, spaces: Spaces, bound_for: Country }
+
+pub fn Details.cargo(self) -> Cargo {
+  Cargo { goods: @goods, spaces: @spaces, bound_for: @bound_for }
+}
+
 // Some pallet spaces that left together, and what was paid for them.
 pub data Part { day: Day, spaces: Int, collected_by: Name, paid: Bill }
 
@@ -63,7 +70,14 @@ pub data Consignment {
   earlier_parts: List<Part> = [],
   exit: Exit? = none,
   history: List<Entry> = [],
+  revised_on: List<Day> = [],  // the day of each correction to the cargo, in order
 }
+
+// How many times the cargo has been corrected.
+pub fn Consignment.revision(self) -> Int { @revised_on.size }
+
+// The day on which the cargo that this hold was lifted for was corrected, if it has been.
+pub fn Consignment.outdated_on(self, lifted: Hold) -> Day? { @revised_on.get(lifted.revision) }
 
 // The spaces that no earlier part took. They're in the shed until the entry is closed.
 pub fn Consignment.rest(self) -> Int { @details.spaces - @earlier_parts.sum(part => part.spaces) }
@@ -79,12 +93,18 @@ pub fn Consignment.parts(self) -> List<Part> {
   @earlier_parts + [Part { day: exit.day, spaces: @rest(), collected_by: by, paid: exit.paid }]
 }
 
-// A withdrawn hold was a mistake, so it doesn't count.
+// A withdrawn hold was a mistake, and one that was lifted before the cargo was corrected was about
+// other goods, so neither counts.
 pub fn Consignment.was_seen_by(self, country: Country) -> Bool {
-  @holds.any(hold => hold.country == country and not hold.is_withdrawn())
+  @holds.any(hold => {
+    hold.country == country
+      and not hold.is_withdrawn()
+      and (hold.is_open() or @outdated_on(hold) is none)
+  })
 }
 
-// Whether that country has held or cleared the goods, and has no open hold on them.
+// Whether that country has lifted a hold on the goods or cleared them, as they're now described,
+// and has no open hold on them.
 pub fn Consignment.is_cleared_by(self, country: Country) -> Bool {
   @was_seen_by(country) and @holds.all(hold => hold.country != country or not hold.is_open())
 }

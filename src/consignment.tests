@@ -7,7 +7,7 @@ import ./main { play }
 import ./scenes {
   Load, charged_days, checkout_of, clear_goods, cleared_load, column, correct_goods, figures,
   lift_hold, mail_to, make_cigarettes, other_details, owed, payments, place_hold, ready_mail,
-  withdraw_hold,
+  unseen_load, withdraw_hold,
 }
 
 with scenarios, test_tabs
@@ -127,5 +127,22 @@ test "a clearing ends with any correction of what the goods are, even one that's
       } else {
         ["No holds yet", "Not seen", "Not seen"]
       }
+  })
+}
+
+test "goods that lose their last clearing aren't said to cost anything after today" {
+  play(() => {
+    load = unseen_load(spaces: 4)
+    for subject in ["Permit", "Invoice"] { place_hold(load.kenya, 1, subject, :trader) }
+    load.skip_to(6)
+    lift_hold(load.kenya, 1, 0)
+    correct_goods(load.kofi, 1, make_cigarettes)
+    withdraw_hold(load.kenya, 1, 1)
+    expect load.uma.open_tab("/").texts(css(".verdict p")) == [
+      "Storage is $100.00 for today, and then stops while the goods wait to be seen by Kenya or Uganda.",
+    ]
+
+    load.skip_to(8)
+    expect charged_days(load) == [4, 5, 6]
   })
 }

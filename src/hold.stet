@@ -36,6 +36,7 @@ pub data Hold {
   answer: Answer? = none,
   lifted_on: Day? = none,
   withdrawal: Withdrawal? = none,
+  revision: Int = 0,  // of the cargo, when the hold was lifted
 }
 
 pub fn Hold.is_withdrawn(self) -> Bool { @withdrawal is not none }
@@ -101,7 +102,7 @@ pub fn Hold.take_over(edit self, since: Day, today: Day) {
   @pass_to(:office, min(since, @answer?.day else since), today)
 }
 
-pub fn Hold.lift(edit self, today: Day) {
+pub fn Hold.lift(edit self, today: Day, revision: Int) {
   require @is_open()
 
   // A trader whose answer was enough doesn't pay for the time that the office took to read it.
@@ -111,4 +112,5 @@ pub fn Hold.lift(edit self, today: Day) {
 
   if @answer?.day is some(answered) { @pass_to(:office, answered, today) }
   @lifted_on = today
+  @revision = revision
 }

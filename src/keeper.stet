@@ -48,9 +48,10 @@ export mutation correct(
   var goods = access.goods_for_keeper(db, access.writer(tx), number)
   (was, now) = (goods.details, change.over(goods.details))
   if now == was { return now }
-  if (now.goods, now.spaces, now.bound_for) != (was.goods, was.spaces, was.bound_for) {
+  if now.cargo() != was.cargo() {
     check_all_here(goods)
     check_not_cleared(db.post, goods)
+    goods.revised_on.push(db.post.day_at(tx.now))
   }
 
   if now.account != was.account {

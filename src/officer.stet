@@ -100,7 +100,7 @@ export mutation lift(edit db: State, edit tx: Tx, seen: Seen<HoldVersion>) {
   HoldVersion { number, index, .. } = seen.value
   var goods = goods_as_seen(db, tx, seen)
   today = db.post.day_at(tx.now)
-  goods.holds[index].lift(today)
+  goods.holds[index].lift(today, goods.revision())
   db.record(tx, number, goods, :lifted(index))
   trader_mail.tell_if_cleared(edit tx, number, goods)
 }
@@ -144,6 +144,7 @@ export mutation clear(edit db: State, edit tx: Tx, number: Int, seen: Seen<Detai
     waiting_on: :office,
     since: today,
     lifted_on: today,
+    revision: goods.revision(),
   })
 
   db.record(tx, number, goods, :cleared(country))

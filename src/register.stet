@@ -50,9 +50,8 @@ fn listed(number: Int, goods: Consignment, today: Day) -> Listed {
 }
 
 fn stance_of(goods: Consignment, country: Country) -> Stance {
-  holds = goods.holds.filter(hold => hold.country == country and not hold.is_withdrawn())
-  open = holds.filter(hold => hold.is_open())
-  if holds.is_empty() { return :not_seen }
+  if not goods.was_seen_by(country) { return :not_seen }
+  open = goods.holds.filter(hold => hold.country == country and hold.is_open())
   if open.is_empty() { return :cleared }
   if open.any(hold => hold.whose_move() is some(:office)) { :with_office } else { :with_trader }
 }

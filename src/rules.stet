@@ -22,6 +22,7 @@ pub fn is_fair(
     // Only a keeper corrects the details.
     and (role is :keeper or now.details == was.details)
     and keeps_cleared_goods(was, now)
+    and counts_revisions(was, now, today)
     and keeps_terms(was, now)
     and keeps_code(was, now)
     and keeps_history(was, now)
@@ -54,21 +55,37 @@ pub fn is_fresh(now: Consignment, post: Post, today: Day) -> Bool {
   now.holds.is_empty()
     and now.earlier_parts.is_empty()
     and now.exit is none
+    and now.revised_on.is_empty()
     and now.tariff == post.tariff
     and today - 14 <= now.arrived <= today
 }
 
-// What the goods are only changes while each country that has looked at them still holds them,
-// and no part has left. A withdrawn hold was no look at them.
-fn keeps_cleared_goods(was: Consignment, now: Consignment) -> Bool {
-  is_same_goods = now.details.goods == was.details.goods
+// This doesn't call `Details.cargo`, so that a slip there would break a rule.
+fn is_same_goods(was: Consignment, now: Consignment) -> Bool {
+  now.details.goods == was.details.goods
     and now.details.spaces == was.details.spaces
     and now.details.bound_for == was.details.bound_for
-  if is_same_goods { return true }
+}
+
+// What the goods are only changes while each country that has looked at them still holds them,
+// and no part has left. A withdrawn hold was no look at them, and nor is an outdated lifting.
+fn keeps_cleared_goods(was: Consignment, now: Consignment) -> Bool {
+  if is_same_goods(was, now) { return true }
   was.earlier_parts.is_empty() and was.holds.all(seen => {
     seen.withdrawal is not none
+      or was.outdated_on(seen) is not none
       or was.holds.any(open => open.country == seen.country and not has_ended(open))
   })
+}
+
+// Each change to what the goods are begins a revision, today, and a hold is lifted for the latest.
+fn counts_revisions(was: Consignment, now: Consignment, today: Day) -> Bool {
+  now.revised_on
+      == (if is_same_goods(was, now) { was.revised_on } else { was.revised_on + [today] })
+    and every i in 0..now.holds.size {
+      now.holds[i].lifted_on == was.holds.get(i)?.lifted_on
+        or now.holds[i].revision == was.revised_on.size
+    }
 }
 
 // Goods keep the tariff and the arrival that they were logged with.
@@ -239,7 +256,7 @@ fn ended_before(hold: Hold, day: Int) -> Bool { hold.lifted_on is some(lifted) a
 // What those rules are for: a day that has gone by without a charge never gets one.
 pub proof fn no_charge_is_dated_back(was: Consignment, now: Consignment, today: Day, day: Day) {
   require keeps_terms(was, now) and keeps_holds(was, now) and spares_the_past(was, now, today)
-  require was.arrived <= day < today
+  require counts_revisions(was, now, today), was.arrived <= day < today
   claim if kind_of(now, day).is_charged { kind_of(was, day).is_charged }
 }
 

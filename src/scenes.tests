@@ -94,7 +94,8 @@ pub fn make_cigarettes(edit details: Details) {
 // A correction of each detail by itself, and whether it leaves them the same goods.
 pub fn other_details(was: Details) -> List<(Details, Bool)> {
   // A new detail won't compile until it's listed here.
-  Details { goods: _, spaces: _, bound_for: _, vehicle: _, trader_name: _, phone: _, account: _ } = was
+  Details { goods: _, spaces: _, bound_for: _, vehicle: _, trader_name: _, phone: _, account: _ } =
+    was
   [
     (Details { ..was, goods: "Cigarettes" }, false),
     (Details { ..was, spaces: 40 }, false),
@@ -210,7 +211,8 @@ pub fn mail_to(name: Str, step: fn()) -> List<Text> {
   since = checkpoint()
   step()
   wait(11m)
-  since.outgoing_calls("MAIL {name}@example.com").map(sent => Text(last_as_reply([sent]).body.lines()[0]))
+  since.outgoing_calls("MAIL {name}@example.com")
+    .map(sent => Text(last_as_reply([sent]).body.lines()[0]))
 }
 
 pub fn open_by_code(load: Load) -> BrowserTab {

@@ -22,7 +22,7 @@ pub fn status_of(goods: Consignment) -> Status {
     return if exit.way is :collected(_) { :left } else { :struck_out }
   }
 
-  if goods.holds.all(hold => hold.is_withdrawn()) { return :never_held }
+  if not (goods.was_seen_by(:first) or goods.was_seen_by(:second)) { return :never_held }
   match (is_waiting_on(goods, :trader), is_waiting_on(goods, :office)) {
     (true, true) => :with_both
     (true, false) => :with_trader

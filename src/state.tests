@@ -1,8 +1,9 @@
 // These tests break each rule in `State.rules` on purpose. The mutations never do, so nothing else
 // would notice if a rule were weakened or removed.
 import ./consignment { Details, Exit, Part }
+import ./days { Day }
 import ./hold { Answer, Hold, Party, Wait, Withdrawal }
-import ./scenes { maize }
+import ./scenes { maize, other_details }
 import ./tariff { Bill }
 
 const today = 9
@@ -77,6 +78,7 @@ test "only a keeper logs goods, with no holds and at the post's tariff" (role: R
   expect not may_log(role, Consignment { ..fresh, holds: held_goods().holds })
   expect not may_log(role, Consignment { ..fresh, exit: unpaid })
   expect not may_log(role, Consignment { ..fresh, earlier_parts: [one_space] })
+  expect not may_log(role, Consignment { ..fresh, revised_on: [today] })
   fresh.tariff.rate = 0
   expect not may_log(role, fresh)
 }
@@ -145,6 +147,11 @@ test "only a keeper corrects the details" {
   expect who_may(goods => goods.details.vehicle = "UBA 1") == [Role.keeper]
 }
 
+fn revise(edit goods: Consignment, details: Details) {
+  goods.details = details
+  goods.revised_on.push(today)
+}
+
 test "what the goods are doesn't change while a country is done with them" {
   other = each(
     Details { ..maize, goods: "Cigarettes" },
@@ -153,9 +160,39 @@ test "what the goods are doesn't change while a country is done with them" {
   )
 
   var start = held_goods()
-  expect who_may(goods => goods.details = other, start: start).is_empty()
+  expect who_may(goods => revise(edit goods, other), start: start).is_empty()
+  outdated = Consignment { ..start, revised_on: [1] }
+  expect who_may(goods => revise(edit goods, other), start: outdated) == [Role.keeper]
   start.holds.push(Hold { country: :second, subject: "Recount", waiting_on: :office, since: 2 })
-  expect who_may(goods => goods.details = other, start: start) == [Role.keeper]
+  expect who_may(goods => revise(edit goods, other), start: start) == [Role.keeper]
+}
+
+test "a revision begins just when what the goods are changes, and is dated that day" {
+  start = Consignment { ..held_goods(), revised_on: [1] }
+  (details, is_same_goods) = each(other_details(maize))
+  revised_on = each<List<Day>>(
+    [],
+    [1],
+    [2],
+    [today],
+    [1, today],
+    [1, today - 1],
+    [1, today + 1],
+    [1, today, today],
+  )
+  edited = Consignment { ..start, details, revised_on }
+  expect who_may(goods => goods = copy edited, start: start).has(:keeper)
+    == (revised_on == if is_same_goods { [1] } else { [1, today] })
+}
+
+test "a hold is lifted, and goods are cleared, for the latest revision" {
+  (start, revision) = (Consignment { ..held_goods(), revised_on: [1] }, each(-1..=2))
+  clearing = Hold { ..start.holds[0], since: today, lifted_on: today, revision }
+  expect who_may(goods => goods.holds[0].lift(today, revision), start: start).has(:first_officer)
+    == (revision == 1)
+  expect who_may(goods => goods.holds.push(clearing), start: start).has(:first_officer)
+    == (revision == 1)
+  expect who_may(goods => goods.holds[1].revision = 1, start: start).is_empty()
 }
 
 test "goods belong to the account that their details name" (role: Role) {
@@ -245,7 +282,7 @@ test "an officer who owns the goods can't slip an answer into her own change" {
 test "an answer stands until the office takes the days since, or asks again" {
   start = asked_goods(answer: done_on(7), owner: "tia")
   officer = [Role.first_officer]
-  expect who_may(goods => goods.holds[0].lift(today), start: start) == officer
+  expect who_may(goods => goods.holds[0].lift(today, 0), start: start) == officer
   expect who_may(goods => goods.holds[0].take_over(today, today), start: start) == officer
   expect who_may(goods => goods.holds[0].pass_to(:trader, today, today), start: start) == officer
 
@@ -370,7 +407,7 @@ test "no role lets Ann do more to her own goods than answer" {
   another = Hold { country: :second, subject: "Duty", waiting_on: :office, since: 0 }
   expect who_may(goods => goods.holds.push(another), start: own).is_empty()
   expect who_may(goods => goods.holds[0].take_over(0, today), start: own).is_empty()
-  expect who_may(goods => goods.holds[0].lift(today), start: own).is_empty()
+  expect who_may(goods => goods.holds[0].lift(today, 0), start: own).is_empty()
   expect who_may(goods => goods.details.vehicle = "UBA 1", start: own).is_empty()
   expect who_may(goods => goods.exit = paid_up, start: cleared).is_empty()
   expect who_may(goods => goods.holds[0].answer = done_on(today), start: own) == Role.all
@@ -476,7 +513,7 @@ test "once a part has left, the entry isn't struck out, and the goods stay what 
     Details { ..maize, bound_for: :first },
   )
 
-  expect who_may(goods => goods.details = other, start: start).is_empty()
+  expect who_may(goods => revise(edit goods, other), start: start).is_empty()
   expect who_may(goods => goods.details.phone = "0700 123", start: start) == [Role.keeper]
 }
 
@@ -545,14 +582,17 @@ test "a withdrawn hold never changes" {
 
 test "a withdrawn hold stops a striking out, but not a release or a correction" {
   var start = withdrawn_from(held_goods())
-  expect who_may(goods => goods.details.spaces = 6, start: start).is_empty()
+  expect who_may(goods => revise(edit goods, Details { ..maize, spaces: 6 }), start: start)
+    .is_empty()
   start.holds.truncate(1)
-  expect who_may(goods => goods.details.spaces = 6, start: start) == [Role.keeper]
+  expect who_may(goods => revise(edit goods, Details { ..maize, spaces: 6 }), start: start)
+    == [Role.keeper]
   expect who_may(goods => goods.exit = unpaid, start: start) == [Role.keeper]
   struck_out = Exit { ..unpaid, way: :struck_out("Logged twice") }
   expect who_may(goods => goods.exit = struck_out, start: start).is_empty()
 
   // Nor does it reopen goods that its country has cleared.
   start.holds.push(Hold { ..held_goods().holds[1], country: :first })
-  expect who_may(goods => goods.details.spaces = 6, start: start).is_empty()
+  expect who_may(goods => revise(edit goods, Details { ..maize, spaces: 6 }), start: start)
+    .is_empty()
 }
