@@ -109,6 +109,8 @@ Every link that a person is shown opens its screen.
 - A correction to goods that a country is done with is refused whole if it changes their description,
   spaces or destination. The refusal names each such country, whose officer must place a hold first.
   The trader's name, phone, account and vehicle can still be corrected by themselves.
+- A correction that an older build saved ends earlier liftings too, unless the entry was already
+  closed. Its own day may then read "An office had yet to look", but is charged just as it was.
 - Correcting the pallet spaces changes the price of every charged day, including past ones.
 - An office's wait can be dated back as far as the arrival, or the day that the latest part left,
   for as long as the hold is open, even over days that the other country was waiting on the trader

@@ -1,6 +1,8 @@
 // One entry in the shed's register.
+import server/store
 import ./days { Day }
 import ./hold { AnswerText, Hold, Note, Party }
+import ./older_entries { ConsignmentV1 }
 import ./roles { Country }
 import ./tariff { Bill, Tariff }
 
@@ -71,6 +73,11 @@ pub data Consignment {
   exit: Exit? = none,
   history: List<Entry> = [],
   revised_on: List<Day> = [],  // the day of each correction to the cargo, in order
+}
+
+pub Consignment is store.Row {
+  version = 2
+  fn upgrade(take old: ConsignmentV1) -> Consignment { older_entries.with_revisions(old) }
 }
 
 // How many times the cargo has been corrected.

@@ -19,6 +19,7 @@ import ./ledger
 import ./main { play }
 import ./officer
 import ./officer { Waiting }
+import ./older_entries
 import ./people { invited }
 import ./post { Post }
 import ./register
@@ -182,6 +183,11 @@ fn Shed.sleep(edit self, days: Int) {
     @today += 1
     @clerk.begin_day()
     expect_same_days(Standing(1, @goods(), @today), @clerk)
+
+    // It's the same if an older build saved the entry.
+    if @goods().revision() > 0 and not @clerk.is_closed {
+      expect_same_days(Standing(1, older_entries.saved_and_upgraded(@goods()), @today), @clerk)
+    }
   }
 }
 
