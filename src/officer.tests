@@ -4,10 +4,12 @@ import ./account { signed_in }
 import ./goods
 import ./main { play }
 import ./people { invited }
+import ./register
 import ./roles { Role }
 import ./scenes {
   answer_hold, clear_goods, hold_of, lift_hold, log_goods, maize, march, new_trader, officers,
-  open_shed, pass_hold, place_hold, race, cleared_load, unseen_load, withdraw_hold,
+  open_shed, pass_hold, place_hold, race, cleared_load, unseen_load, withdraw_hold, correct_goods,
+  make_cigarettes,
 }
 
 with scenarios
@@ -372,5 +374,39 @@ test "an answer that comes while the reason is being typed stops the withdrawal 
     wait(5s)
     tab.click("Withdraw the hold")
     expect tab.is_visible("Withdrawn on Mar 1")
+  })
+}
+
+test "a lifting is refused if the goods changed under its confirmation, until she has seen them"
+    with test_tabs {
+  play(() => {
+    load = unseen_load(spaces: 4)
+    place_hold(load.kenya, 1, "Permit", :trader)
+    place_hold(load.uganda, 1, "Permit", :trader)
+    tabs = [load.kenya.open_tab("/goods/1"), load.uganda.open_tab("/")]
+    for tab in tabs { tab.click("Lift Permit") }
+    asked = tabs.flat_map(tab => tab.texts(css("dialog p")))
+
+    correct_goods(load.kofi, 1, make_cigarettes)
+    wait(each(0s, 1m))
+    for tab in tabs { tab.click("Lift the hold") }
+    sheet = load.kofi.send(Server.goods.sheet(1))
+    expect sheet.standing.holds.map(hold => hold.is_open) == [true, true]
+    expect sheet.history[0].what.starts_with("Corrected the goods")
+    expect asked.size == 2
+      and asked.all(text => text.contains("“Maize”, 4 pallet spaces, bound for Uganda"))
+
+    for tab in tabs {
+      expect tab.is_visible(
+        "The goods have changed since you saw them. Check them, and press Lift again."
+      )
+      tab.click("Lift Permit")
+      expect tab.has_text(css("dialog p"), "“Cigarettes”, 40 pallet spaces, bound for Uganda")
+      tab.click("Lift the hold")
+      expect tab.is_visible("The hold is lifted.")
+    }
+
+    expect load.kofi.send(Server.register.in_shed()).map(it => (it.first, it.second))
+      == [(:cleared, :cleared)]
   })
 }
