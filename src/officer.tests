@@ -9,7 +9,7 @@ import ./roles { Role }
 import ./scenes {
   answer_hold, clear_goods, hold_of, lift_hold, log_goods, maize, march, new_trader, officers,
   open_shed, pass_hold, place_hold, race, cleared_load, unseen_load, withdraw_hold, correct_goods,
-  make_cigarettes,
+  make_cigarettes, other_details,
 }
 
 with scenarios
@@ -408,5 +408,44 @@ test "a lifting is refused if the goods changed under its confirmation, until sh
 
     expect load.kofi.send(Server.register.in_shed()).map(it => (it.first, it.second))
       == [(:cleared, :cleared)]
+  })
+}
+
+// Who decides what, from which screen, and the buttons that begin and confirm it.
+table Decision  | by: Str   | address: Str | begin: Str               | confirm: Str {
+  lift_on_entry | "wanjiru" | "/goods/1"   | "Lift Permit"            | "Lift the hold"
+  lift_on_desk  | "wanjiru" | "/"          | "Lift Permit"            | "Lift the hold"
+  clear         | "nakato"  | "/goods/1"   | "Clear with no hold"     | "Clear the goods"
+  pass          | "wanjiru" | "/goods/1"   | "Now with us: Permit"    | "Save"
+  withdraw      | "wanjiru" | "/goods/1"   | "Withdraw Permit"        | "Withdraw the hold"
+  answer        | "uma"     | "/goods/1"   | "I've done this: Permit" | "Send"
+}
+
+test "whatever is corrected under a dialog, a country is only done with the goods that it saw"
+    with test_tabs {
+  set_time_limit(2m)
+  play(() => {
+    (load, decision) = (unseen_load(spaces: 4), each(Decision.all))
+    place_hold(load.kenya, 1, "Permit", :trader)
+    tab = signed_in(decision.by).open_tab(decision.address)
+    tab.click(decision.begin)
+    if decision is :withdraw { tab.type("Reason", "Meant for No. 2") }
+    if decision is :answer { tab.type("What did you do?", "Handed it in.") }
+
+    // The page may or may not have heard of the correction.
+    (other, is_same_goods) = each(other_details(load.kofi.send(Server.goods.sheet(1)).details))
+    if decision is :answer and other.account is none { return }
+    correct_goods(load.kofi, 1, details => details = copy other)
+    wait(each(0s, 1m))
+    tab.click(decision.confirm)
+
+    listed = copy load.kofi.send(Server.register.in_shed())[0]
+    expect is_same_goods or (listed.first is not :cleared and listed.second is not :cleared)
+    is_accepted = load.kofi.send(Server.goods.sheet(1)).history[0].by == decision.by
+    expect is_accepted == match decision {
+      :lift_on_entry | :lift_on_desk => is_same_goods
+      :clear => false
+      :pass | :withdraw | :answer => true
+    }
   })
 }
