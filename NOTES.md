@@ -124,6 +124,8 @@ Every link that a person is shown opens its screen.
   from the answer's own day.
 - Where an officer asked again before unread answers stopped the bill, the days between stay the
   trader's.
+- Lift's confirmation names the goods, their spaces and their destination. The lifting is refused if any
+  of those then differs. The officer is told that the goods have changed, and can press Lift again.
 - A withdrawal needs a reason of up to 200 characters, and is refused if the hold has changed since the
   officer saw it. The hold then reads "Withdrawn on Mar 8" with the reason, on the entry and for the
   receipt's code.

@@ -1,7 +1,7 @@
 // Everything about one consignment.
 import server/backend { Now, User }
 import ./access
-import ./consignment { Details }
+import ./consignment { Cargo, Details }
 import ./gate { Checkout }
 import ./history
 import ./history { Line }
@@ -13,6 +13,7 @@ import ./state { State }
 pub data Sheet {
   standing: Standing,
   details: Details,
+  cargo: Cargo,
   is_own: Bool,  // whether they're on the reader's account
   code: Text?,
   history: List<Line>,
@@ -33,6 +34,7 @@ export query sheet(user: User, db: State, now: Now, number: Int) -> Sheet {
   Sheet {
     standing,
     details: goods.details,
+    cargo: goods.details.cargo(),
     is_own: caller.owns(goods),
     code: access.code_for(caller, goods),
     history: history.newest_first(db, goods),

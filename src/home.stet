@@ -3,7 +3,7 @@ import time
 import server/backend { Now, User }
 import ./access
 import ./access { Caller }
-import ./consignment { Consignment }
+import ./consignment { Cargo, Consignment }
 import ./days { date_of }
 import ./register
 import ./register { Listed }
@@ -28,7 +28,7 @@ export query mine(user: User, db: State, now: Now) -> Home {
   :shed(register.list(in_shed, today))
 }
 
-pub data Job { goods: Text, trader_name: Text, is_own: Bool, hold: ShownHold }
+pub data Job { cargo: Cargo, trader_name: Text, is_own: Bool, hold: ShownHold }
 pub data Arrival { key number: Int, goods: Text, trader_name: Text, arrived: time.Date }
 
 // One office's work. Each list begins with what has waited longest.
@@ -59,7 +59,7 @@ fn Desk.add(edit self, caller: Caller, number: Int, entry: Consignment) {
 
   for hold in take shown_hold.all_of(number, entry) {
     if hold.country != @country or not hold.is_open { continue }
-    job = Job { goods, trader_name, is_own: caller.owns(entry), hold }
+    job = Job { cargo: entry.details.cargo(), trader_name, is_own: caller.owns(entry), hold }
     if job.hold.answer is not none {
       @answered.push(job)
     } else if job.hold.waiting_on is :office {

@@ -4,7 +4,7 @@ import time
 import zone
 import server/backend { Tx }
 import ./access
-import ./consignment { Consignment, Details, Reason, Turn }
+import ./consignment { Cargo, Consignment, Details, Reason, Turn }
 import ./days { Day, date_of }
 import ./hold { Hold, Note, Party, Subject, Withdrawal }
 import ./roles
@@ -88,9 +88,15 @@ spec fn may_end(db: State, tx: Tx, named: HoldVersion) -> Bool {
     and named == HoldVersion(named.number, was, named.index)
 }
 
-export mutation lift(edit db: State, edit tx: Tx, seen: Seen<HoldVersion>) {
+// A lifting clears the goods, so unlike other decisions on a hold, it's for the cargo that she saw.
+export mutation lift(edit db: State, edit tx: Tx, seen: Seen<HoldVersion>, cargo: Seen<Cargo>) {
   spec named = seen.value
-  claim succeeds == may_end(old db, old tx, named)
+  claim succeeds
+    == (may_end(old db, old tx, named)
+      and (old db).saved(named.number) is some(was)
+      and was.details.goods == cargo.value.goods
+      and was.details.spaces == cargo.value.spaces
+      and was.details.bound_for == cargo.value.bound_for)
   claim if succeeds {
     db.saved_hold(named.number, named.index)?.lifted_on == db.post.day_at(tx.now)
   }
@@ -99,6 +105,11 @@ export mutation lift(edit db: State, edit tx: Tx, seen: Seen<HoldVersion>) {
 
   HoldVersion { number, index, .. } = seen.value
   var goods = goods_as_seen(db, tx, seen)
+  cargo.check_unchanged(
+    goods.details.cargo(),
+    message: "The goods have changed since you saw them. Check them, and press Lift again.",
+  )
+
   today = db.post.day_at(tx.now)
   goods.holds[index].lift(today, goods.revision())
   db.record(tx, number, goods, :lifted(index))
@@ -109,7 +120,7 @@ export mutation lift(edit db: State, edit tx: Tx, seen: Seen<HoldVersion>) {
 export mutation withdraw(edit db: State, edit tx: Tx, seen: Seen<HoldVersion>, reason: Reason) {
   spec named = seen.value
 
-  // Just those who could lift it can withdraw it.
+  // Just those who could lift it can withdraw it, whatever has become of the goods.
   claim succeeds == may_end(old db, old tx, named)
   claim if succeeds {
     db.saved_hold(named.number, named.index)?.withdrawal
@@ -128,6 +139,9 @@ export mutation withdraw(edit db: State, edit tx: Tx, seen: Seen<HoldVersion>, r
 // Signs off goods that her country has no reason to hold. That's saved as a hold on her own office,
 // which is lifted as it's placed.
 export mutation clear(edit db: State, edit tx: Tx, number: Int, seen: Seen<Details>) {
+  claim if succeeds { db.saved(number)?.details == seen.value }
+  claim if succeeds { db.follows_from(old db, tx, number) }
+
   caller = access.writer(tx)
   country = caller.officer_of()
   var goods = access.goods_for_post(db, caller, number)

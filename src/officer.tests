@@ -1,7 +1,9 @@
+import calls { Edit }
 import test_tabs { css }
 import server/scenarios { becomes_true, move_clock, wait }
 import ./account { signed_in }
 import ./goods
+import ./keeper
 import ./main { play }
 import ./people { invited }
 import ./register
@@ -9,7 +11,7 @@ import ./roles { Role }
 import ./scenes {
   answer_hold, clear_goods, hold_of, lift_hold, log_goods, maize, march, new_trader, officers,
   open_shed, pass_hold, place_hold, race, cleared_load, unseen_load, withdraw_hold, correct_goods,
-  make_cigarettes, other_details,
+  make_cigarettes, other_details, seen_maize,
 }
 
 with scenarios
@@ -36,7 +38,7 @@ test "nobody but an officer places or lifts a hold" {
     (other, _) = invited("ann", each(Role.trader, :keeper, :supervisor))
     expect place_hold(other, number, "Fee", :trader) fails e and e.kind is :forbidden
     expect other.send(Server.officer.clear(number, Seen.of(maize))) fails e and e.kind is :forbidden
-    lifting = Server.officer.lift(Seen.of(hold_of(kenya, number, 0).version))
+    lifting = Server.officer.lift(Seen.of(hold_of(kenya, number, 0).version), seen_maize())
     expect other.send(lifting) fails e and e.kind is :forbidden
   })
 }
@@ -91,7 +93,8 @@ test "a hold that has changed hands and come back can't be lifted from an old sc
     seen = Seen.of(hold_of(kenya, number, 0).version)
     pass_hold(kenya, number, 0, :trader)
     pass_hold(kenya, number, 0, :office)
-    expect kenya.send(Server.officer.lift(seen)) fails e and e.code == "changed_elsewhere"
+    expect kenya.send(Server.officer.lift(seen, seen_maize())) fails e
+      and e.code == "changed_elsewhere"
   })
 }
 
@@ -105,7 +108,8 @@ test "a hold or a number that doesn't exist is refused in plain words" {
       is_answered: false,
     }
 
-    expect kenya.send(Server.officer.lift(Seen.of(made_up))) fails e and e.kind is :not_found
+    expect kenya.send(Server.officer.lift(Seen.of(made_up), seen_maize())) fails e
+      and e.kind is :not_found
   })
 }
 
@@ -176,7 +180,7 @@ test "of a lifting and a withdrawal at the same moment, just one is kept" {
     place_hold(kenya, number, "Permit", :trader)
     seen = Seen.of(hold_of(kenya, number, 0).version)
     (is_lifted, is_withdrawn) = race(
-      kenya.new_call(Server.officer.lift(seen)),
+      kenya.new_call(Server.officer.lift(seen, seen_maize())),
       colleague.new_call(Server.officer.withdraw(seen, "Wrong goods")),
     )
 
@@ -185,6 +189,21 @@ test "of a lifting and a withdrawal at the same moment, just one is kept" {
     expect (standing.holds[0].lifted_on is not none) == is_lifted
     expect (standing.holds[0].withdrawal is not none) == is_withdrawn
     expect standing.unseen_by.has(:first) == is_withdrawn
+  })
+}
+
+test "if a correction races a lifting, the goods that are cleared are those that she saw" {
+  play(() => {
+    (kofi, (kenya, _)) = (open_shed(), officers())
+    place_hold(kenya, log_goods(kofi), "Permit", :trader)
+    swapped = Details { ..maize, goods: "Cigarettes" }
+    (is_corrected, is_lifted) = race(
+      kofi.new_call(Server.keeper.correct(1, Edit.of(maize, swapped))),
+      kenya.new_call(Server.officer.lift(Seen.of(hold_of(kenya, 1, 0).version), seen_maize())),
+    )
+
+    expect is_corrected != is_lifted and hold_of(kenya, 1, 0).is_open == is_corrected
+    expect kofi.send(Server.goods.sheet(1)).details == if is_lifted { maize } else { swapped }
   })
 }
 

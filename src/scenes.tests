@@ -6,7 +6,7 @@ import test_tabs { BrowserTab, css, open_tab }
 import time
 import server/scenarios { Call, TestClient, checkpoint, last_as_reply, move_clock, wait }
 import ./account { signed_in }
-import ./consignment { Details, Name, Reason, Spaces }
+import ./consignment { Cargo, Details, Name, Reason, Spaces }
 import ./gate { Checkout }
 import ./goods
 import ./hold { Party, Subject }
@@ -30,6 +30,8 @@ pub const busia = Post {
 
 // At Busia's rate, this costs $10 a day.
 pub const maize = Details { goods: "Maize", spaces: 4, bound_for: :second, trader_name: "Tia" }
+
+pub fn seen_maize() -> Seen<Cargo> { Seen.of(maize.cargo()) }
 
 pub fn change_post(wanted: Post) {
   supervisor = signed_in("admin")
@@ -72,7 +74,8 @@ pub fn answer_hold(by: TestClient, number: Int, index: Int) {
 }
 
 pub fn lift_hold(by: TestClient, number: Int, index: Int) {
-  by.send(Server.officer.lift(Seen.of(hold_of(by, number, index).version)))
+  sheet = by.send(Server.goods.sheet(number))
+  by.send(Server.officer.lift(Seen.of(sheet.standing.holds[index].version), Seen.of(sheet.cargo)))
 }
 
 pub fn withdraw_hold(by: TestClient, number: Int, index: Int, reason: Reason = "Meant for No. 2") {

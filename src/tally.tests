@@ -134,7 +134,8 @@ fn mutate(edit db: State, edit tx: Tx, act: Act, goods: Consignment, today: Day)
     :pass(slot, asked) =>
       officer.pass(edit db, edit tx, version_of(standing, slot), waiting(asked, today))
     :answer(slot) => trader.answer(edit db, edit tx, version_of(standing, slot), "Done")
-    :lift(slot) => officer.lift(edit db, edit tx, version_of(standing, slot))
+    :lift(slot) =>
+      officer.lift(edit db, edit tx, version_of(standing, slot), Seen.of(goods.details.cargo()))
     :withdraw(slot) => officer.withdraw(edit db, edit tx, version_of(standing, slot), "A slip")
     :clear(_) => officer.clear(edit db, edit tx, 1, Seen.of(goods.details))
     :correct(spaces) => {
@@ -336,7 +337,8 @@ fn Scene.send(edit self, act: Act) {
     :pass(slot, asked) =>
       by.send(Server.officer.pass(version_of(sheet.standing, slot), waiting(asked, @today)))
     :answer(slot) => by.send(Server.trader.answer(version_of(sheet.standing, slot), "Done"))
-    :lift(slot) => by.send(Server.officer.lift(version_of(sheet.standing, slot)))
+    :lift(slot) =>
+      by.send(Server.officer.lift(version_of(sheet.standing, slot), Seen.of(sheet.cargo)))
     :withdraw(slot) => by.send(Server.officer.withdraw(version_of(sheet.standing, slot), "A slip"))
     :clear(_) => by.send(Server.officer.clear(1, Seen.of(sheet.details)))
     :correct(spaces) => {

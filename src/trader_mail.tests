@@ -8,7 +8,7 @@ import ./main { play }
 import ./officer
 import ./scenes {
   answer_hold, clear_goods, hold_of, lift_hold, log_goods, maize, new_trader, officers, open_shed,
-  pass_hold, place_hold, race, withdraw_hold,
+  pass_hold, place_hold, race, seen_maize, withdraw_hold,
 }
 
 const needed = "An officer needs something from you."
@@ -61,8 +61,9 @@ test "if the last two holds are lifted at once, the trader gets one mail" with s
     (kofi, (kenya, uganda), (_, tias)) = (open_shed(), officers(), new_trader("tia"))
     place_hold(kenya, log_goods(kofi, tias), "Scan", :office)
     place_hold(uganda, 1, "Lab test", :office)
-    first = kenya.new_call(Server.officer.lift(Seen.of(hold_of(kenya, 1, 0).version)))
-    second = uganda.new_call(Server.officer.lift(Seen.of(hold_of(uganda, 1, 1).version)))
+    first = kenya.new_call(Server.officer.lift(Seen.of(hold_of(kenya, 1, 0).version), seen_maize()))
+    second =
+      uganda.new_call(Server.officer.lift(Seen.of(hold_of(uganda, 1, 1).version), seen_maize()))
     sent = mail_after(() => { expect race(first, second) == (true, true) })
     expect sent == "Your goods are ready to collect."
   })

@@ -34,14 +34,14 @@ view Jobs(me: Me, heading: Str, jobs: [Job], ...section) {
       <HoldCard post={me.post} hold={job.hold} is_own={job.is_own}>
         view about() {
           <p class="about">
-            <a href="/goods/{job.hold.number}">"No. {job.hold.number}: {job.goods}"</a>
+            <a href="/goods/{job.hold.number}">"No. {job.hold.number}: {job.cargo.goods}"</a>
             <span class="muted">" · {job.trader_name}"</span>
           </p>
         }
         if job.is_own {
           <p class="muted">{words.own_goods}</p>
         } else {
-          <OfficerButtons me={me} hold={job.hold}/>
+          <OfficerButtons me={me} hold={job.hold} cargo={job.cargo}/>
         }
       </HoldCard>
     }

@@ -2,6 +2,7 @@
 import icons { Icon }
 import locale
 import ../../src/account { Me }
+import ../../src/consignment { Cargo }
 import ../../src/goods { Sheet }
 import ../../src/history { Line }
 import ../../src/post { Post }
@@ -43,7 +44,7 @@ view GoodsScreen(number: Int) at "/goods/{number}" in Shell {
   <Verdict post={@me.post} standing={@standing} is_own={@sheet.is_own}/>
   <div class="sheet">
     <div class="stack">
-      <Holds me={@me} holds={@standing.holds} is_own={@sheet.is_own}/>
+      <Holds me={@me} holds={@standing.holds} cargo={@sheet.cargo} is_own={@sheet.is_own}/>
       <PartsSection post={@me.post} standing={@standing} can_print={@sheet.code is not none}/>
       <DayChart post={@me.post} standing={@standing}/>
     </div>
@@ -80,11 +81,11 @@ view Actions(me: Me, sheet: Sheet) {
   }
 }
 
-view Holds(me: Me, holds: [ShownHold], is_own: Bool) {
+view Holds(me: Me, holds: [ShownHold], cargo: Cargo, is_own: Bool) {
   <HoldList post={me.post} holds={holds} is_own={is_own}>
     view buttons(hold) {
       if hold.is_open and me.officer_of == hold.country and not is_own {
-        <OfficerButtons me={me} hold={hold}/>
+        <OfficerButtons me={me} hold={hold} cargo={cargo}/>
       }
       if is_own and needs_answer(hold) { <AnswerButton post={me.post} hold={hold}/> }
     }

@@ -5,7 +5,7 @@ import time
 import widgets/dialog
 import widgets/toasts
 import ../../src/account { Me }
-import ../../src/consignment { Details, Reason }
+import ../../src/consignment { Cargo, Details, Reason }
 import ../../src/hold { Party }
 import ../../src/officer { Waiting }
 import ../../src/roles { Country }
@@ -103,19 +103,22 @@ view WaitingFields(party: Party?, since: time.Date, latest: time.Date? = none, n
   </label>
 }
 
-pub view OfficerButtons(me: Me, hold: ShownHold) {
+pub view OfficerButtons(me: Me, hold: ShownHold, cargo: Cargo) {
   live decision = calls.deciding_on(hold.version)
   var passing_to: Party? = none
   var is_withdrawing = false
 
   fn lift() {
-    var detail = "It will no longer keep No. {hold.number} in the shed."
+    // allow(unchecked-edit): this is what the confirmation names, and no refresh changes that.
+    named = calls.Seen.of(cargo)
+    var detail = "It will no longer keep No. {hold.number} in the shed: “{cargo.goods}”, "
+      + "{words.spaces(cargo.spaces)}, bound for {words.country(me.post, cargo.bound_for)}."
     if hold.answer is some(answer) {
       detail += " The trader answered on {words.day(answer.date)}, so the days since count as ours."
     }
 
     if await dialog.confirm("Lift “{hold.subject}”?", detail: detail, accept: "Lift the hold") {
-      await Server.officer.lift(@decision.seen)
+      await Server.officer.lift(@decision.seen, named)
       toasts.show("The hold is lifted.", kind: :success)
     }
   }
