@@ -208,3 +208,24 @@ test "only the keeper and the trader are offered a pass, and another trader can 
     }
   })
 }
+
+fn code_of(load: Load) -> Text {
+  load.kofi.send(Server.goods.sheet(1)).code else panic("the keeper sees the code")
+}
+
+test "a gate pass has no code, and the receipt's still opens the entry" {
+  play(() => {
+    load = cleared_load()
+    load.release_on(5, 8)
+    tab = signed_in(each("kofi", "uma")).open_tab("/goods/1/pass/1")
+    expect tab.is_visible("Gate pass 1 for No. 1") and not tab.screen().contains(code_of(load))
+
+    tab.visit("/goods/1/receipt")
+    expect tab.texts(css(".code")) == [code_of(load)]
+    expect open_tab("/track#{code_of(load)}", browser: "phone").texts(css("h1")) == ["Maize"]
+
+    load.release_on(6, 16)
+    tab.visit("/goods/1/pass/2")
+    expect tab.is_visible("Gate pass 2 for No. 1") and not tab.screen().contains(code_of(load))
+  })
+}
