@@ -5,7 +5,7 @@ import ./account { signed_in }
 import ./consignment { Details }
 import ./goods
 import ./main { play }
-import ./scenes { cleared_load, log_goods, open_by_code, place_hold, release_goods, unseen_load }
+import ./scenes { Load, cleared_load, log_goods, open_by_code, place_hold, release_goods, unseen_load }
 
 with scenarios, test_tabs
 
@@ -57,7 +57,7 @@ test "each link in the top bar opens its screen, and the first is that person's 
 }
 
 // Presses every link that can be reached from the tab's screen, and returns where they led.
-fn follow_every_link(tab: BrowserTab) -> List<Text> {
+pub fn follow_every_link(tab: BrowserTab) -> List<Text> {
   var screens: List<Text> = [tab.address()], pressed = Set<(Text, Text)>(), done = 0
   while done < screens.size {
     tab.visit(screens[done])
@@ -82,17 +82,21 @@ fn follow_every_link(tab: BrowserTab) -> List<Text> {
   screens[1..].sorted()
 }
 
+// No. 1 is held after a part has left, No. 2 has left, and nobody has looked at No. 3.
+pub fn varied_shed() -> Load {
+  load = cleared_load()
+  load.release_on(5, 8)
+  place_hold(load.kenya, 1, "Permit", :trader)
+  umas = load.uma.send(Server.goods.sheet(1)).details
+  release_goods(load.kofi, log_goods(load.kofi, Details { ..umas, goods: "Fish" }))
+  _ = log_goods(load.kofi, Details { ..umas, goods: "Cloth" })
+  load
+}
+
 test "every link on every screen opens its screen" {
   set_time_limit(2m)
   play(() => {
-    // No. 1 is held after a part has left, No. 2 has left, and nobody has looked at No. 3.
-    load = cleared_load()
-    load.release_on(5, 8)
-    place_hold(load.kenya, 1, "Permit", :trader)
-    umas = load.uma.send(Server.goods.sheet(1)).details
-    release_goods(load.kofi, log_goods(load.kofi, Details { ..umas, goods: "Fish" }))
-    _ = log_goods(load.kofi, Details { ..umas, goods: "Cloth" })
-
+    _ = varied_shed()
     entries: List<Text> = ["/", "/goods/1", "/goods/2", "/goods/3", "/ledger"]
     slips: List<Text> = [
       "/goods/1/pass/1", "/goods/1/receipt", "/goods/2/pass/1", "/goods/2/receipt",

@@ -5,6 +5,7 @@ import ./account { signed_in }
 import ./consignment { Details }
 import ./goods
 import ./keeper
+import ./links { follow_every_link, varied_shed }
 import ./main { play }
 import ./scenes { busy_shed, log_goods, maize, new_trader, officers, open_shed }
 
@@ -76,5 +77,25 @@ test "no screen sends a code to an officer or a supervisor" with test_tabs {
       code = kofi.send(Server.goods.sheet(number)).code else panic("the keeper sees the code")
       expect tab.received_text().contains(code) == (name == "kofi")
     }
+  })
+}
+
+test "of all the screens that someone with a code can reach, only a receipt shows it"
+    with test_tabs {
+  set_time_limit(2m)
+  play(() => {
+    kofi = varied_shed().kofi
+    codes = [1, 2, 3].map(number => {
+      kofi.send(Server.goods.sheet(number)).code else panic("the keeper sees the code")
+    })
+
+    tab = signed_in(each("kofi", "uma")).open_tab("/account")
+    var showing = List<Text>()
+    for address in follow_every_link(tab) {
+      tab.visit(address)
+      if codes.any(code => tab.screen().contains(code)) { showing.push(tab.title()) }
+    }
+
+    expect showing == ["Receipt No. 1", "Receipt No. 3"]
   })
 }
