@@ -1,7 +1,8 @@
 # Notes
 
 ## Open questions
-None.
+- **Should goods get a new code if a gate pass that showed it was printed before passes lost it?** Such a
+  pass still opens the entry. A new code would end the trader's receipt too, so the code is kept.
 
 ## Rules that always hold
 
@@ -55,6 +56,7 @@ None.
 - Only an entry that no officer has held or cleared, and of which no part has left, can be struck out.
 - Only the keeper and the goods' trader see a receipt's code. It changes when a keeper takes the
   goods off an account, and at no other time.
+- No gate pass shows the receipt's code, whoever opens it.
 - No entry is ever deleted, and no line of its history is ever changed.
 - Each change to an entry adds one line to its history, which says who made it, when, and what
   it was.
@@ -103,7 +105,7 @@ Every link that a person is shown opens its screen.
 - The shed's list and totals count only the spaces that remain, and what those owe.
 - Each part has a gate pass, numbered from 1 within its entry. The keeper and the goods' trader are
   offered every pass, and the receipt while goods remain. A pass has the trader's details as they
-  are now, and the receipt's code for those who may see it.
+  are now.
 - The keeper's search shows up to eight traders, and a whole address puts its owner first. Picking
   one fills in the trader's name, unless the keeper has written another.
 - A correction to goods that a country is done with is refused whole if it changes their description,

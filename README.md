@@ -138,6 +138,7 @@ A change that breaks one of these isn't saved:
 - Accounts, the keeper's search of them, roles, settings and mail, and all that the screens show,
   including the price in the keeper's dialog, the gate passes, the ledger's rows and totals, and that
   a long word fits them.
+- That only a receipt shows its code, and no gate pass does.
 - That every link opens its screen. A test presses all that each role can reach (src/links.tests).
 - Old screens, a second press on the page, lost replies and crashes, and eleven pairs of requests that
   race.

@@ -38,6 +38,9 @@ view PassScreen(number: Int, part: Int) at "/goods/{number}/pass/{part}" in Shel
 
 view Receipt(post: Post, sheet: Sheet) {
   live standing = sheet.standing
+  var origin = ""
+
+  task read_origin { @origin = window.origin }
 
   <Slip
     post={post}
@@ -60,9 +63,16 @@ view Receipt(post: Post, sheet: Sheet) {
         "A day spent waiting on either office is never charged."
       }
     </p>
+    if sheet.code is some(code) {
+      <div class="stub">
+        <p>"To see what's needed and what's owed, enter this code at {@origin}/track"</p>
+        <b class="code">{code}</b>
+      </div>
+    }
   </Slip>
 }
 
+// Whoever collects a part keeps its pass, so that never has the receipt's code.
 view GatePass(post: Post, sheet: Sheet, part: ShownPart) {
   live stay = max(0, time.days_between(sheet.standing.arrived, part.date) + 1)
 
@@ -89,9 +99,6 @@ view GatePass(post: Post, sheet: Sheet, part: ShownPart) {
 
 view Slip(post: Post, sheet: Sheet, title: Str, load: Str, children: view()) {
   live standing = sheet.standing
-  var origin = ""
-
-  task read_origin { @origin = window.origin }
 
   <title>{title}</title>
   <div class="row controls">
@@ -105,11 +112,5 @@ view Slip(post: Post, sheet: Sheet, title: Str, load: Str, children: view()) {
     <h2>"{@standing.goods} ({load})"</h2>
     <Particulars post={post} sheet={sheet}/>
     children()
-    if sheet.code is some(code) {
-      <div class="stub">
-        <p>"To see what's needed and what's owed, enter this code at {@origin}/track"</p>
-        <b class="code">{code}</b>
-      </div>
-    }
   </article>
 }
