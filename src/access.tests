@@ -232,8 +232,8 @@ fn set_up_trader(name: Str) -> Customer {
 fn add_goods(kofi: TestClient, kenya: TestClient, owner: TestClient, details: Details) {
   (held, _) = (log_goods(kofi, details), log_goods(kofi, details))
   for _ in 0..2 { place_hold(kenya, held, "Permit", :trader) }
-  taking_over = Waiting { party: :office, since: march(1) }
-  kenya.send(Server.officer.pass(Seen.of(hold_of(kenya, held, 1).version), taking_over))
   _ = owner.send(Server.tracking.find(owner.send(Server.goods.sheet(held)).code else ""))
   release_goods(kofi, log_goods(kofi, details))
+  taking_over = Waiting { party: :office, since: march(1) }
+  kenya.send(Server.officer.pass(Seen.of(hold_of(kenya, held, 1).version), taking_over))
 }
