@@ -1,5 +1,5 @@
 import calls { Edit, Seen }
-import server/scenarios { TestClient, checkpoint, last_as_reply, wait }
+import server/scenarios { TestClient, checkpoint, last_as_reply, set_peer, wait, wait_for }
 import ./consignment { Details }
 import ./goods
 import ./hold { Party }
@@ -8,11 +8,9 @@ import ./main { play }
 import ./officer
 import ./scenes {
   answer_hold, clear_goods, hold_of, lift_hold, log_goods, maize, new_trader, officers, open_shed,
-  pass_hold, place_hold, race, seen_maize, withdraw_hold,
+  pass_hold, place_hold, race, seen_maize, mail_to, needed_mail, ready_mail, release_part,
+  unseen_load, withdraw_hold,
 }
-
-const needed = "An officer needs something from you."
-const cleared = "Your goods are ready to collect."
 
 // Returns the first line of the mail that Tia gets after `step`, if there's one.
 fn mail_after(step: fn()) -> Text? {
@@ -30,14 +28,14 @@ test "a trader is mailed when it's their move, and not before" with scenarios {
   play(() => {
     (kofi, (kenya, uganda), (_, tias)) = (open_shed(), officers(), new_trader("tia"))
     expect mail_after(() => place_hold(kenya, log_goods(kofi, tias), "Scan", :office)) is none
-    expect mail_after(() => pass_hold(kenya, 1, 0, :trader)) == needed
+    expect mail_after(() => pass_hold(kenya, 1, 0, :trader)) == needed_mail
     expect mail_after(() => lift_hold(kenya, 1, 0)) is none
-    expect mail_after(() => clear_goods(uganda, 1)) == cleared
+    expect mail_after(() => clear_goods(uganda, 1)) == ready_mail
 
-    expect mail_after(() => place_hold(uganda, 1, "Duty", :trader)) == needed
+    expect mail_after(() => place_hold(uganda, 1, "Duty", :trader)) == needed_mail
     place_hold(kenya, 1, "Second scan", :office)
     expect mail_after(() => lift_hold(uganda, 1, 2)) is none
-    expect mail_after(() => lift_hold(kenya, 1, 3)) == cleared
+    expect mail_after(() => lift_hold(kenya, 1, 3)) == ready_mail
   })
 }
 
@@ -47,12 +45,12 @@ test "a withdrawal mails the trader just if both countries are then done" with s
     clear_goods(uganda, log_goods(kofi, tias))
     place_hold(kenya, 1, "Scan", :office)
     expect mail_after(() => withdraw_hold(kenya, 1, 1)) is none
-    expect mail_after(() => clear_goods(kenya, 1)) == cleared
+    expect mail_after(() => clear_goods(kenya, 1)) == ready_mail
 
     place_hold(kenya, 1, "Second scan", :office)
     place_hold(uganda, 1, "Lab test", :office)
     expect mail_after(() => withdraw_hold(kenya, 1, 3)) is none
-    expect mail_after(() => withdraw_hold(uganda, 1, 4)) == cleared
+    expect mail_after(() => withdraw_hold(uganda, 1, 4)) == ready_mail
   })
 }
 
@@ -73,8 +71,8 @@ test "a trader is told when goods are put on her account late" with scenarios {
   play(() => {
     (kofi, (kenya, uganda), (_, tias)) = (open_shed(), officers(), new_trader("tia"))
     (party, is_lifted, expected) = each<(Party, Bool, Text?)>(
-      (:trader, false, Text(needed)),
-      (:trader, true, Text(cleared)),
+      (:trader, false, Text(needed_mail)),
+      (:trader, true, Text(ready_mail)),
       (:office, false, none),
     )
 
@@ -119,8 +117,8 @@ test "wherever goods stand, their new trader gets one mail just if it's her move
     holds = copy kofi.send(sheet).standing.holds
 
     var news: Text? = none
-    if stages.any(stage => stage is :asking | :asking_again) { news = Text(needed) }
-    if stages.all(stage => stage is :lifted | :cleared) { news = Text(cleared) }
+    if stages.any(stage => stage is :asking | :asking_again) { news = Text(needed_mail) }
+    if stages.all(stage => stage is :lifted | :cleared) { news = Text(ready_mail) }
 
     // From Uma's account to Tia's, a slip that's put right, off her account, and on again.
     var saved = copy umas
@@ -137,5 +135,52 @@ test "wherever goods stand, their new trader gets one mail just if it's her move
       expect sent == if is_put_on { news } else { none }
       expect kofi.send(sheet).standing.holds == holds
     }
+  })
+}
+
+// ## While the relay is down
+
+test "a trader isn't told late that held goods are ready, and is told once when they are"
+    with scenarios {
+  play(() => {
+    load = unseen_load(spaces: 4)
+
+    // If Kenya lifts the hold at once, the first mail is true again before it's next tried.
+    is_lifted_at_once = each(false, true)
+    sent = mail_to("uma", () => {
+      since = checkpoint()
+      set_peer("smtp", :down)
+      clear_goods(load.kenya, 1)
+      clear_goods(load.uganda, 1)
+      wait(40s)
+      place_hold(load.kenya, 1, "Permit", :trader)
+      set_peer("smtp", :ok)
+      wait_for(10m, () => since.outgoing_calls("MAIL uma").any(call => call.contains(needed_mail)))
+      if is_lifted_at_once { lift_hold(load.kenya, 1, 2) }
+    })
+
+    if is_lifted_at_once {
+      expect sent == [needed_mail, ready_mail]
+    } else {
+      expect sent == [needed_mail]
+      expect mail_to("uma", () => lift_hold(load.kenya, 1, 2)) == [ready_mail]
+    }
+  })
+}
+
+test "a trader isn't told late of a hold that's lifted, or of goods that have left" with scenarios {
+  play(() => {
+    (load, spaces_gone) = (unseen_load(spaces: 4), each(0, 3, 4))
+    sent = mail_to("uma", () => {
+      set_peer("smtp", :down)
+      clear_goods(load.uganda, 1)
+      place_hold(load.kenya, 1, "Permit", :trader)
+      wait(1m)
+      lift_hold(load.kenya, 1, 1)
+      if spaces_gone > 0 { release_part(load.kofi, 1, spaces_gone) }
+      set_peer("smtp", :ok)
+    })
+
+    expect sent == if spaces_gone == 4 { [] } else { [ready_mail] }
   })
 }
