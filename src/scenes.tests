@@ -4,7 +4,7 @@ import calls { Edit, Seen }
 import tasks
 import test_tabs { BrowserTab, css, open_tab }
 import time
-import server/scenarios { Call, TestClient, checkpoint, last_as_reply, move_clock, wait }
+import server/scenarios { Call, Checkpoint, TestClient, checkpoint, last_as_reply, move_clock, wait }
 import ./account { signed_in }
 import ./consignment { Cargo, Details, Name, Reason, Spaces }
 import ./gate { Checkout }
@@ -214,6 +214,10 @@ pub fn mail_to(name: Str, step: fn()) -> List<Text> {
   since = checkpoint()
   step()
   wait(11m)
+  mail_since(since, name)
+}
+
+pub fn mail_since(since: Checkpoint, name: Str) -> List<Text> {
   since.outgoing_calls("MAIL {name}@example.com")
     .map(sent => Text(last_as_reply([sent]).body.lines()[0]))
 }

@@ -1,15 +1,17 @@
 import calls { Edit, Seen }
 import server/scenarios { TestClient, checkpoint, last_as_reply, set_peer, wait, wait_for }
+import ./account { signed_in }
 import ./consignment { Details }
 import ./goods
 import ./hold { Party }
+import ./home
 import ./keeper
 import ./main { play }
 import ./officer
 import ./scenes {
-  answer_hold, clear_goods, hold_of, lift_hold, log_goods, maize, new_trader, officers, open_shed,
-  pass_hold, place_hold, race, seen_maize, mail_to, needed_mail, ready_mail, release_part,
-  unseen_load, withdraw_hold,
+  Load, correct_goods, release_goods, mail_since, answer_hold, clear_goods, hold_of, lift_hold,
+  log_goods, maize, new_trader, officers, open_shed, pass_hold, place_hold, race, seen_maize,
+  mail_to, needed_mail, ready_mail, release_part, unseen_load, withdraw_hold,
 }
 
 // Returns the first line of the mail that Tia gets after `step`, if there's one.
@@ -155,7 +157,7 @@ test "a trader isn't told late that held goods are ready, and is told once when 
       wait(40s)
       place_hold(load.kenya, 1, "Permit", :trader)
       set_peer("smtp", :ok)
-      wait_for(10m, () => since.outgoing_calls("MAIL uma").any(call => call.contains(needed_mail)))
+      wait_for(10m, () => mail_since(since, "uma").has(needed_mail))
       if is_lifted_at_once { lift_hold(load.kenya, 1, 2) }
     })
 
@@ -182,5 +184,60 @@ test "a trader isn't told late of a hold that's lifted, or of goods that have le
     })
 
     expect sent == if spaces_gone == 4 { [] } else { [ready_mail] }
+  })
+}
+
+type Step = clear | ask | answer | take_over | lift | withdraw | change_account | release
+
+// Kenya acts on its latest hold. Returns false if the step is refused.
+fn try_step(load: Load, step: Step, tias: Details) -> Bool {
+  sheet = load.kofi.send(Server.goods.sheet(1))
+  latest = sheet.standing.holds.size - 1
+  if step is :release and sheet.checkout is none { return false }
+  {
+    match step {
+      :clear => clear_goods(load.kenya, 1)
+      :ask => place_hold(load.kenya, 1, "Permit", :trader)
+      :answer => answer_hold(signed_in(sheet.details.trader_name), 1, latest)
+      :take_over => pass_hold(load.kenya, 1, latest, :office)
+      :lift => lift_hold(load.kenya, 1, latest)
+      :withdraw => withdraw_hold(load.kenya, 1, latest)
+      :change_account => correct_goods(load.kofi, 1, details => details = copy tias)
+      :release => release_goods(load.kofi, 1)
+    }
+  } catch _ {
+    return false
+  }
+
+  true
+}
+
+// What that trader's own screen says.
+fn news_for(name: Str) -> List<Text> {
+  :own_goods(all) = signed_in(name).send(Server.home.mine()) else panic("she's a trader")
+  goods = all.first() else return []
+  if goods.holds.any(hold => hold.is_open and hold.waiting_on is :trader) { return [needed_mail] }
+  if goods.status is :ready and goods.unseen_by.is_empty() { [ready_mail] } else { [] }
+}
+
+test "whatever happens during an outage, a trader is then mailed just what's true" with scenarios {
+  set_time_limit(2m)
+  play(() => {
+    (load, (_, tias)) = (unseen_load(spaces: 4), new_trader("tia"))
+    clear_goods(load.uganda, 1)
+    set_peer("smtp", :down)
+    expect try_step(load, each(Step.clear, :ask), tias)
+    for _ in 0..3 {
+      wait(20s)
+      if not try_step(load, each(Step.all), tias) { break }
+    }
+
+    since = checkpoint()
+    set_peer("smtp", :ok)
+    wait(11m)
+    for name in ["uma", "tia"] {
+      sent = mail_since(since, name)
+      expect Set.of(sent).keys() == news_for(name) and sent.count(mail => mail == ready_mail) <= 1
+    }
   })
 }
