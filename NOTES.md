@@ -144,6 +144,10 @@ Every link that a person is shown opens its screen.
   "Can leave". If a correction is why, the entry's heading says so.
 - A trader with an account is mailed when a hold begins to wait on them, and when both countries
   are done, after a lifting, a clearing or a withdrawal.
+- A mail that's no longer true when it comes to be sent is dropped. Either kind needs the goods to be in
+  the shed and on that account. "Ready" needs both countries to be done, and the other needs a hold that
+  waits on the trader unanswered. If goods are held and ready again before their "ready" has gone, only
+  the later one is sent.
 - When a correction puts goods on an account, its trader gets one of those mails: that something is
   needed, if a hold waits on the trader unanswered, or that the goods are ready, if both countries are
   done. An answer from the old account stands until an officer deals with it.

@@ -160,6 +160,8 @@ A change that breaks one of these isn't saved:
 - The server's clock has to be right. What's marked while it's wrong keeps the wrong date. If it's set
   back past midnight, a hold can end before it was placed, an office's later days can come to
   be charged, and goods that are released pay only up to the early date.
+- A mail is checked just before it's handed to the relay. One that the relay has taken can't be called
+  back, so it may be out of date by the time that it's read.
 - Renaming a country relabels every past entry, so swapping the two names makes one country's holds
   read as the other's.
 - The page is in English only.

@@ -5,7 +5,9 @@ import ./account { signed_in }
 import ./consignment { Details }
 import ./goods
 import ./main { play }
-import ./scenes { Load, cleared_load, log_goods, open_by_code, place_hold, release_goods, unseen_load }
+import ./scenes {
+  Load, cleared_load, log_goods, open_by_code, place_hold, release_goods, unseen_load,
+}
 
 with scenarios, test_tabs
 

@@ -18,9 +18,13 @@ import ./privacy
 import ./promises
 import ./routes
 import ./state { database }
+import ./trader_mail
 
 // Nothing else can look inside a saved consignment.
 claim never uses private_rows.read_as except [access.open, access.with_code, state.State.rules]
+
+// So that no export can use it to ask as someone else.
+claim never uses access.goods_to_mail_about except [trader_mail.send_all]
 
 fn main() {
   system.private_file_modes()  // so that this machine's other users can't read what it saves

@@ -4,7 +4,9 @@ import calls { Edit, Seen }
 import tasks
 import test_tabs { BrowserTab, css, open_tab }
 import time
-import server/scenarios { Call, Checkpoint, TestClient, checkpoint, last_as_reply, move_clock, wait }
+import server/scenarios {
+  Call, Checkpoint, TestClient, checkpoint, last_as_reply, move_clock, wait,
+}
 import ./account { signed_in }
 import ./consignment { Cargo, Details, Name, Reason, Spaces }
 import ./gate { Checkout }

@@ -5,18 +5,19 @@ import smtp
 import server/backend { Tx }
 import server/jobs
 import server/mail
+import ./access
 import ./consignment { Consignment }
 import ./mail_settings
 import ./mail_settings { Mailer }
-import ./roles { Country }
-import ./state { database }
+import ./state { State, database }
 
 pub table News | headline: Str {
   needed       | "An officer needs something from you"
   cleared      | "Your goods are ready to collect"
 }
 
-data Notice { account: Text, number: Int, news: News }
+// `holds` is how many the goods had. Older builds didn't save that.
+data Notice { account: Text, number: Int, news: News, holds: Int? = none }
 
 Notice is Json { is_saved = true }
 
@@ -30,22 +31,37 @@ Notices is jobs.Queue {
 // The mail is saved with the change, so it's only sent if that succeeds.
 pub fn tell_trader(edit tx: Tx, number: Int, goods: Consignment, news: News) {
   account = goods.details.account else return
-  Notices {}.add(edit tx, account, Notice { account, number, news })
+  Notices {}.add(edit tx, account, Notice { account, number, news, holds: goods.holds.size })
 }
 
 pub fn tell_if_cleared(edit tx: Tx, number: Int, goods: Consignment) {
-  if Country.all.all(country => goods.is_cleared_by(country)) {
-    tell_trader(edit tx, number, goods, :cleared)
-  }
+  if is_true(:cleared, goods) { tell_trader(edit tx, number, goods, :cleared) }
 }
 
 // A trader whose account the goods have just been put on has missed any earlier mail.
 pub fn catch_up(edit tx: Tx, number: Int, goods: Consignment) {
-  if goods.holds.any(hold => hold.whose_move() is some(:trader)) {
-    tell_trader(edit tx, number, goods, :needed)
-  } else {
-    tell_if_cleared(edit tx, number, goods)
+  for news in News.all {
+    if is_true(news, goods) { tell_trader(edit tx, number, goods, news) }
   }
+}
+
+fn is_true(news: News, goods: Consignment) -> Bool {
+  match news {
+    :needed => goods.holds.any(hold => hold.whose_move() is some(:trader))
+    :cleared => goods.is_cleared_by(:first) and goods.is_cleared_by(:second)
+  }
+}
+
+// A mail can wait for days if the relay is down, so this is asked at each try.
+fn is_still_due(db: State, notice: Notice) -> Bool {
+  goods = access.goods_to_mail_about(db, notice.account, notice.number) else return false
+
+  // If the goods have been held since and are ready again, a later mail says so.
+  if notice.news is :cleared and notice.holds is some(holds) and holds < goods.holds.size {
+    return false
+  }
+
+  is_true(notice.news, goods)
 }
 
 // Runs until the server stops. account_mail.stet logs what's wrong with the settings.
@@ -56,6 +72,7 @@ pub fn send_all() {
 
 // If this fails, it's called again later.
 fn send(mailer: Mailer, site_url: Href, notice: Notice) {
+  if not is_still_due(database.state(), notice) { return }
   member = database.members().get(notice.account) else return
   if member.disabled { return }
   address = smtp.Address.parse_international(member.name) else return
