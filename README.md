@@ -48,7 +48,8 @@ These are also checked as each change is saved (src/state.stet, src/rules.stet, 
 - Only a keeper logs goods or corrects their details. They're logged at the post's tariff, within
   14 days of arriving, and their tariff and arrival never change.
 - The description, pallet spaces and destination don't change once a part has left, or while a country
-  is done with the goods. It's done when it has cleared them or lifted a hold, and has no open hold.
+  is done with the goods. It's done when it has cleared them or lifted a hold since they last changed,
+  and has no open hold.
 - A receipt's code changes only when a keeper takes the goods off an account.
 - Each change to an entry adds one line to its history, which says who made it, when, and what it
   was. No line is changed, no entry is deleted, and a closed entry never changes.
@@ -62,8 +63,14 @@ These are in src/promises.stet.
   next.
 - A day that counts as an office's stays that way. The one exception is the day on which an officer
   reads an answer and asks again, which can go back to the trader.
-- Only an officer's change alters whether today or an earlier day is charged, so an answer by itself
-  frees neither.
+- Only an officer's change alters whether today or an earlier day is charged, so an answer or a
+  correction by itself frees neither.
+- A country counts as done with goods only if its own officer lifted a hold on them, or cleared them,
+  as they're now described. Any change of their description, spaces or destination ends that, even one
+  that puts them back, and no other correction does. That the desk, the shed's list and the keeper's
+  warning go by this is only tested.
+- After the day of such a change, no day is charged as waiting to be collected unless both countries
+  have lifted a hold or cleared the goods since.
 - A trader or a supervisor can't change an entry that isn't theirs.
 - Each space is in just one part, or is still in the shed. An entry closes just when its last space
   leaves, unless it's struck out with none gone.
@@ -77,11 +84,12 @@ These are in src/charges.stet, src/standing.stet and src/promises.stet.
   after the day of an answer that's still unread. If the hold is withdrawn, such days stay free up to
   the withdrawal.
 - A day is only charged if a hold waited on the trader that day, or if each country had lifted a hold
-  or cleared the goods before it. A withdrawn hold counts for neither.
+  or cleared the goods before it. A withdrawn hold counts for neither, and a lifting counts only through
+  the day that the description, spaces or destination next changed.
 - A withdrawn hold never adds a charged day. It frees only two kinds: the days that it waited on its
   office, and the days that it kept in goods that would have been charged as waiting to be collected.
 - A withdrawn hold never counts as its country having seen or cleared the goods. That the desk, the
-  shed's list, the keeper's warning and the mail go by this is only tested.
+  shed's list and the keeper's warning go by this is only tested.
 - Goods in the shed have the status "Can leave" or "No holds yet" just when no hold is open. Which of
   the two they have is only tested.
 
@@ -91,11 +99,19 @@ These are in src/gate.stet and src/officer.stet. None applies to someone's own g
   has the present details, price and number of spaces. So the same request can't let out a second part.
 - What's saved is the spaces and the collector that she gave, at the price in her request.
 - An officer can lift or withdraw a hold just when it's open, it's her own country's, and her request
-  has its present version. That the version changes whenever the hold does, so that an old screen is
-  refused, is only tested.
+  has its present version. To lift it, her request also needs the goods' present description, spaces
+  and destination. That the version changes whenever the hold does, and that the page sends the
+  goods that her confirmation named, are only tested.
+- Goods are only cleared with no hold if the officer's request has their present details.
 - A withdrawal is saved with her reason.
 - A hold that's placed or passed on waits on whoever she chose. A trader's wait begins today, and an
   office's on the day that she gave, or on the day of the trader's answer if that's earlier.
+
+### Mail
+This is in src/trader_mail.stet.
+- Just before a mail goes to the relay, the goods were in the shed and on that account. For "ready",
+  both countries were done, and for the other, a hold waited on the trader unanswered. That a true mail
+  is sent, and to that account's address, is only tested.
 
 ### Privacy
 These are in src/access.stet, src/privacy.stet and src/goods.stet.
@@ -105,12 +121,13 @@ These are in src/access.stet, src/privacy.stet and src/goods.stet.
   nor the refusal depends on anyone else's entry.
 - The holds and the bill that a code gets reveal nothing of the history, or of any detail but the goods
   and their spaces. They do include officers' notes, the trader's unread answers, why a hold was
-  withdrawn, and who collected each part.
+  withdrawn, and who collected each part. They can also show that the goods were corrected after a
+  lifting, and when.
 - When an entry is asked for by its number, only a keeper and the goods' trader get its code.
 
 ### Where the proofs stop
-- They don't say that a country saw the goods that leave. The keeper can change what the goods are
-  under an open hold, and lifting or withdrawing it doesn't check for that. REVIEWS.md has both cases.
+- They don't say that a country saw the goods that leave. The keeper may release goods that a country
+  has yet to see, once she has been warned.
 - They cover what's paid at a release. What's shown as owed before then is only tested.
 - They take the caller and their role from the sign-in, and "today" from the server's clock and the
   post's zone. If that clock is set back, an office's day can come to be charged. They trust Stet's
@@ -128,19 +145,20 @@ A change that breaks one of these isn't saved:
 ## What's only tested
 - That the other fair requests succeed, and that the rules add up to the bills in NOTES.md. A clerk
   who keeps a separate day-by-day tally is compared with the mutations, and with the server's bills
-  and ledger, on generated histories that have answers, back-dated waits, clearing, withdrawals and
-  parts (src/tally.tests).
+  and ledger, on generated histories that have answers, back-dated waits, clearing, withdrawals,
+  corrections and parts (src/tally.tests).
+- That an entry which an older build saved loses the liftings that a correction had outdated.
 - Which day it is at the post.
 - That a keeper can't log goods on her own account, or move them to it.
 - That no list or other reply tells a trader about another's goods, that a code gets nothing more
   than the above, and that no other reply has a code. The register's numbers run in order, so they
   do show how many entries there are.
-- Accounts, the keeper's search of them, roles, settings and mail, and all that the screens show,
+- Accounts and their mail, the keeper's search of them, roles and settings, and all that the screens show,
   including the price in the keeper's dialog, the gate passes, the ledger's rows and totals, and that
   a long word fits them.
 - That only a receipt shows its code, and no gate pass does.
 - That every link opens its screen. A test presses all that each role can reach (src/links.tests).
-- Old screens, a second press on the page, lost replies and crashes, and eleven pairs of requests that
+- Old screens, a second press on the page, lost replies and crashes, and twelve pairs of requests that
   race.
 
 ## Limits
@@ -153,13 +171,15 @@ A change that breaks one of these isn't saved:
 - Until a part has left, any one officer can clear a whole bill, by dating a wait of her own back to
   the arrival. That needs no second signature. The history and the ledger show it.
 - A withdrawal can't be undone. It doesn't take back the days that the hold waited on its office, or a
-  correction that was made while the hold was open. NOTES.md asks the owner about both.
+  correction that was made while the hold was open.
 - An office's wait can be dated back no further than the day that the latest part left, even for the
   spaces that remain. If that day becomes an office's after the part has gone, it's free only for the
   spaces that remain, and the part gets no refund.
 - The server's clock has to be right. What's marked while it's wrong keeps the wrong date. If it's set
   back past midnight, a hold can end before it was placed, an office's later days can come to
   be charged, and goods that are released pay only up to the early date.
+- Gate passes from an older build have the receipt's code on them, and it still works. Nor can the app
+  tell whether a lifting that such a build accepted came from an old screen.
 - A mail is checked just before it's handed to the relay. One that the relay has taken can't be called
   back, so it may be out of date by the time that it's read.
 - Renaming a country relabels every past entry, so swapping the two names makes one country's holds

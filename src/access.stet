@@ -56,12 +56,6 @@ pub fn with_code(db: State, code: Str) -> (Int, Consignment)? {
 
 // The goods, if they're in the shed and on that account. This is for mail, which has no caller.
 pub fn goods_to_mail_about(db: State, account: Str, number: Int) -> Consignment? {
-  claim if result is some(found) {
-    db.has_saved(number, found)
-      and found.exit is none
-      and db.consignments.row(number)?.owner == account
-  }
-
   goods_in_shed(db, Caller { id: account, role: :trader }, number) catch _ { return none }
 }
 

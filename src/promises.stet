@@ -76,7 +76,8 @@ pub proof fn an_unread_answer_costs_nothing(
   }
 }
 
-// An answer frees only the days after its own, and an officer is no officer on her own goods.
+// An answer or a correction frees only the days after its own, and an officer is no officer on her
+// own goods.
 pub proof fn only_officers_move_a_day(
   was: Consignment,
   now: Consignment,
@@ -87,7 +88,8 @@ pub proof fn only_officers_move_a_day(
 ) {
   require is_fair(was, now, role, by, today)
   require role is :trader | :keeper | :supervisor or was.details.account == by
-  claim if day <= today or was.details.account != by {
+  claim if day <= today
+      or (was.details.account != by and now.details.cargo() == was.details.cargo()) {
     kind_of(now, day).is_charged == kind_of(was, day).is_charged
   }
 }
@@ -142,6 +144,59 @@ pub proof fn a_stranger_changes_nothing(
   claim role is :keeper or now.code == was.code
 }
 
+// ## Corrections
+
+// Whether a lifting or a clearing by that country counts for the goods as they're now described.
+spec fn has_passed(goods: Consignment, country: Country) -> Bool {
+  any hold in goods.holds {
+    hold.country == country and hold.lifted_on is not none and hold.revision == goods.revision()
+  }
+}
+
+// No lifting is for a revision that has yet to come. New goods have no holds, so they start so.
+spec fn has_true_revisions(goods: Consignment) -> Bool {
+  every hold in goods.holds {
+    hold.lifted_on is none or 0 <= hold.revision <= goods.revision()
+  }
+}
+
+// Only a country's own officer passes the goods, and that ends when they change, even back again.
+pub proof fn a_country_is_done_only_with_what_it_passed(
+  was: Consignment,
+  now: Consignment,
+  role: Role,
+  by: Str,
+  today: Day,
+  country: Country,
+) {
+  require is_fair(was, now, role, by, today), has_true_revisions(was)
+  claim has_true_revisions(now)
+  claim if now.is_cleared_by(country) { has_passed(now, country) }
+
+  spec is_same_goods = now.details.goods == was.details.goods
+    and now.details.spaces == was.details.spaces
+    and now.details.bound_for == was.details.bound_for
+  spec has_just_lifted = role.country() == country and any i in 0..now.holds.size {
+    now.holds[i].country == country
+      and now.holds[i].lifted_on == today
+      and was.holds.get(i)?.lifted_on is none
+  }
+
+  claim if has_passed(now, country) {
+    is_same_goods and (has_passed(was, country) or has_just_lifted)
+  }
+
+  // Nor does anything else take a country's clearance away.
+  claim if has_passed(was, country) and is_same_goods { has_passed(now, country) }
+}
+
+pub proof fn corrected_goods_wait_for_both_countries(goods: Consignment, day: Day) {
+  require has_true_revisions(goods), goods.revised_on.all(corrected => corrected < day)
+  claim if kind_of(goods, day) is :uncollected {
+    every country: Country { has_passed(goods, country) }
+  }
+}
+
 // ## Withdrawals
 
 pub proof fn only_its_own_officer_withdraws_a_hold(
@@ -171,6 +226,7 @@ pub proof fn only_its_own_officer_withdraws_a_hold(
 spec fn is_without_mistakes(rest: Consignment, goods: Consignment) -> Bool {
   rest.arrived == goods.arrived
     and rest.tariff == goods.tariff
+    and rest.revised_on == goods.revised_on
     and rest.holds == goods.holds.filter(hold => hold.withdrawal is none)
 }
 
@@ -180,7 +236,9 @@ pub proof fn a_withdrawn_hold_is_no_look_at_the_goods(
   country: Country,
 ) {
   require is_without_mistakes(rest, goods)
-  claim goods.was_seen_by(country) == rest.holds.any(hold => hold.country == country)
+  claim goods.was_seen_by(country) == rest.holds.any(
+    hold => hold.country == country and (hold.lifted_on is none or rest.outdated_on(hold) is none)
+  )
   claim goods.is_cleared_by(country)
     == (goods.was_seen_by(country)
       and rest.holds.all(hold => hold.country != country or hold.lifted_on is not none))

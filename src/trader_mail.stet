@@ -54,6 +54,21 @@ fn is_true(news: News, goods: Consignment) -> Bool {
 
 // A mail can wait for days if the relay is down, so this is asked at each try.
 fn is_still_due(db: State, notice: Notice) -> Bool {
+  claim if result {
+    db.saved(notice.number) is some(saved)
+      and saved.exit is none
+      and db.consignments.row(notice.number)?.owner == notice.account
+      and if notice.news is :cleared {
+        saved.holds.all(hold => not hold.is_open())
+          and saved.was_seen_by(:first)
+          and saved.was_seen_by(:second)
+      } else {
+        any hold in saved.holds {
+          hold.is_open() and hold.waiting_on is :trader and hold.answer is none
+        }
+      }
+  }
+
   goods = access.goods_to_mail_about(db, notice.account, notice.number) else return false
 
   // If the goods have been held since and are ready again, a later mail says so.
@@ -72,6 +87,8 @@ pub fn send_all() {
 
 // If this fails, it's called again later.
 fn send(mailer: Mailer, site_url: Href, notice: Notice) {
+  claim before mail.try_send(_, _) { is_still_due(_, notice) returned true }
+
   if not is_still_due(database.state(), notice) { return }
   member = database.members().get(notice.account) else return
   if member.disabled { return }
