@@ -1,8 +1,8 @@
 # Notes
 
 ## Open questions
-- **Should goods get a new code if a gate pass that showed it was printed before passes lost it?** Such a
-  pass still opens the entry. A new code would end the trader's receipt too, so the code is kept.
+- **Should goods get a new code if an older build printed theirs on a gate pass?** Such a pass
+  still opens the entry. A new code would end the trader's receipt too, so the code is kept.
 
 ## Rules that always hold
 

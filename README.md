@@ -109,9 +109,9 @@ These are in src/gate.stet and src/officer.stet. None applies to someone's own g
 
 ### Mail
 This is in src/trader_mail.stet.
-- Just before a mail goes to the relay, the goods were in the shed and on that account. For "ready",
-  both countries were done, and for the other, a hold waited on the trader unanswered. That a true mail
-  is sent, and to that account's address, is only tested.
+- Just before a mail about goods goes to the relay, they were in the shed and on that account. For
+  "ready", both countries were done, and for the other, a hold waited on the trader unanswered. That a
+  true mail is sent, and to that account's address, is only tested.
 
 ### Privacy
 These are in src/access.stet, src/privacy.stet and src/goods.stet.

@@ -104,8 +104,8 @@ pub proof fn a_clearance_fits_the_goods(
   today: Day,
   country: Country,
 ) {
-  require is_fair(was, now, role, by, today), now.was_seen_by(country)
-  require every hold in now.holds { hold.country != country or not hold.is_open() }
+  require is_fair(was, now, role, by, today)
+  require was.is_cleared_by(country) or now.is_cleared_by(country)
   claim now.details == Details {
     ..was.details,
     vehicle: now.details.vehicle,
