@@ -4,14 +4,16 @@ import server/scenarios { TestClient, becomes_true, kill, move_clock, start, wai
 import ./main { play }
 import ./officer { Waiting }
 import ./people { invited }
+import ./post { Post }
 import ./roles { Role }
 import ./scenes {
-  Load, checkout_of, clear_goods, lift_hold, log_goods, maize, officers, open_shed, place_hold,
-  race, release_goods, cleared_load, release_part, unseen_load,
+  Load, busia, change_post, checkout_of, clear_goods, cleared_load, lift_hold, log_goods, maize,
+  officers, open_shed, place_hold, race, release_goods, release_part, unseen_load,
 }
 import ./goods
 import ./keeper
 import ./register
+import ./tariff { Tariff }
 
 with scenarios
 
@@ -430,5 +432,23 @@ test "each part is warned of the countries that haven't looked" with test_tabs {
     expect remaining(load) == 20 and not tab.is_visible("Strike out")
     tab.click("Release goods")
     expect tab.has_text(css("dialog .alert"), warning)
+  })
+}
+
+test "at a rate of nothing, days are charged and the release is free" with test_tabs {
+  play(() => {
+    (kofi, (kenya, _)) = (open_shed(), officers())
+    change_post(Post { ..busia, tariff: Tariff { free_days: 0, rate: 0 } })
+    place_hold(kenya, log_goods(kofi), "Permit", :trader)
+    move_clock(48h)
+    lift_hold(kenya, 1, 0)
+    tab = kofi.open_tab("/goods/1/receipt")
+    expect tab.has_text(css(".terms"), "0 days free, then $0.00 a day.")
+
+    tab.visit("/goods/1")
+    tab.click("Release goods")
+    expect tab.has_text(css("dialog .alert"), "No officer of Uganda has held or cleared")
+    expect tab.texts(css(".price p")) == ["$0.00", "Storage of 4 pallet spaces for 3 charged days"]
+    expect tab.is_visible("Release with no charge")
   })
 }

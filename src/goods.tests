@@ -1,13 +1,14 @@
-import test_tabs { css }
-import server/scenarios { TestClient, move_clock, wait }
+import test_tabs { BrowserTab, css }
+import server/scenarios { TestClient, becomes_true, move_clock, wait }
 import ./account { signed_in }
 import ./consignment { Details, Goods }
 import ./hold { Party }
 import ./main { play }
 import ./post { Post }
 import ./scenes {
-  busia, change_post, clear_goods, figures, lift_hold, log_goods, maize, officers, open_shed,
-  pass_hold, place_hold, answer_hold, column, new_trader,
+  answer_hold, busia, change_post, charged_days, clear_goods, column, correct_goods, figures,
+  lift_hold, log_goods, maize, new_trader, officers, open_shed, pass_hold, place_hold, unseen_load,
+  withdraw_hold,
 }
 import ./tariff { Tariff }
 
@@ -256,5 +257,55 @@ test "the heading and the holds say “you” to the goods' own trader, and to n
     expect tab.texts(css(".verdict strong")) == ["Held: waiting on {who} and Uganda's office"]
     expect tab.texts(css(".answer b"))
       == [if is_own { "You answered on Mar 5:" } else { "The trader answered on Mar 5:" }]
+  })
+}
+
+test "the cards put open holds first, and one that has ended shows no answer" with test_tabs {
+  play(() => {
+    load = unseen_load(spaces: 4)
+    clear_goods(load.uganda, 1)
+    for subject in ["Permit", "Invoice", "Scan"] { place_hold(load.kenya, 1, subject, :trader) }
+    load.skip_to(5)
+    for index in [1, 2] { answer_hold(load.uma, 1, index) }
+    load.skip_to(7)
+    withdraw_hold(load.kenya, 1, 2, reason: "Meant for No. 2")
+    load.skip_to(8)
+    lift_hold(load.kenya, 1, 1)
+    load.skip_to(10)
+
+    tab = load.uma.open_tab("/goods/1")
+    expect tab.texts(css(".hold h3")) == ["Scan", "Routine check", "Permit", "Invoice"]
+    expect tab.texts(css(".hold p")) == [
+      "Waiting on you since Mar 1",
+      "Lifted on Mar 1",
+      "Lifted on Mar 8",
+      "Withdrawn on Mar 7",
+      "Meant for No. 2",
+    ]
+    expect tab.texts(css(".amount")) == ["$30.00"] and charged_days(load) == [4, 9, 10]
+  })
+}
+
+fn expect_heading(tab: BrowserTab, heading: Str) {
+  expect becomes_true(15s, () => tab.texts(css(".verdict strong")) == [heading])
+}
+
+test "the heading says why goods have no holds yet" with test_tabs {
+  play(() => {
+    load = unseen_load(spaces: 4)
+    tab = load.kofi.open_tab("/goods/1")
+    expect_heading(tab, "No officer has placed a hold")
+    place_hold(load.kenya, 1, "Permit", :trader)
+    withdraw_hold(load.kenya, 1, 0)
+    expect_heading(tab, "No holds yet: any that were placed have been withdrawn")
+    clear_goods(load.kenya, 1)
+    expect_heading(tab, "Can leave: every hold is lifted or withdrawn")
+    place_hold(load.kenya, 1, "Permit", :trader)
+    correct_goods(load.kofi, 1, details => details.bound_for = :first)
+    withdraw_hold(load.kenya, 1, 2)
+    expect_heading(
+      tab,
+      "No holds yet: neither country has seen the goods since they were corrected",
+    )
   })
 }

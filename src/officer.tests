@@ -9,9 +9,9 @@ import ./people { invited }
 import ./register
 import ./roles { Role }
 import ./scenes {
-  answer_hold, clear_goods, hold_of, lift_hold, log_goods, maize, march, new_trader, officers,
-  open_shed, pass_hold, place_hold, race, cleared_load, unseen_load, withdraw_hold, correct_goods,
-  make_cigarettes, other_details, seen_maize,
+  answer_hold, clear_goods, cleared_load, correct_goods, hold_of, lift_hold, log_goods, maize,
+  make_cigarettes, march, new_trader, officers, open_shed, other_details, owed, pass_hold,
+  place_hold, race, seen_maize, unseen_load, withdraw_hold,
 }
 
 with scenarios
@@ -427,6 +427,30 @@ test "a lifting is refused if the goods changed under its confirmation, until sh
 
     expect load.kofi.send(Server.register.in_shed()).map(it => (it.first, it.second))
       == [(:cleared, :cleared)]
+  })
+}
+
+test "a lifting is accepted if the goods changed under its confirmation, and then changed back"
+    with test_tabs {
+  play(() => {
+    load = unseen_load(spaces: 4)
+    place_hold(load.kenya, 1, "Permit", :trader)
+    load.skip_to(4)
+    answer_hold(load.uma, 1, 0)
+    load.skip_to(6)
+    tab = load.kenya.open_tab("/")
+    tab.click("Lift Permit")
+    expect tab.texts(css("dialog p")) == [
+      "It will no longer keep No. 1 in the shed: “Maize”, 4 pallet spaces, bound for Uganda. "
+        + "The trader answered on Mar 4, so the days since count as ours.",
+    ]
+
+    correct_goods(load.kofi, 1, details => details.spaces = 40)
+    wait(each(0s, 1m))
+    correct_goods(load.kofi, 1, details => details.spaces = 4)
+    tab.click("Lift the hold")
+    expect tab.is_visible("The hold is lifted.")
+    expect load.uma.send(Server.goods.sheet(1)).standing.unseen_by == [:second] and owed(load) == 0
   })
 }
 

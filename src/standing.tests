@@ -9,8 +9,9 @@ import ./goods
 import ./main { play }
 import ./officer { Waiting }
 import ./scenes {
-  Load, answer_hold, checkout_of, cleared_load, column, figures, hold_of, lift_hold, march,
-  place_hold, release_part, unseen_load, new_trader, open_shed, log_goods, maize, open_by_code,
+  Load, answer_hold, checkout_of, cleared_load, column, correct_goods, figures, hold_of, lift_hold,
+  log_goods, mail_to, maize, march, new_trader, open_by_code, open_shed, place_hold, ready_mail,
+  release_part, unseen_load,
 }
 
 with scenarios, test_tabs
@@ -227,5 +228,49 @@ test "a gate pass has no code, and the receipt's still opens the entry" {
     load.release_on(6, 16)
     tab.visit("/goods/1/pass/2")
     expect tab.is_visible("Gate pass 2 for No. 1") and not tab.screen().contains(code_of(load))
+  })
+}
+
+test "an entry that's struck out has paid nothing, and has a void receipt and no pass" {
+  play(() => {
+    load = unseen_load(spaces: 4)
+    load.skip_to(9)
+    load.kofi.send(Server.gate.strike_out(checkout_of(load.kofi, 1), "Logged twice"))
+    load.skip_to(12)
+    tab = load.uma.open_tab("/goods/1")
+    expect tab.texts(css(".bill h2, .amount, .sum"))
+      == ["Storage paid", "$0.00", "0 days × 4 pallet spaces × $2.50"]
+    expect figures(tab, ".bill").has("Days in the shed: 9")
+
+    tab.click("Void receipt")
+    expect tab.texts(css(".slip h1, .terms, .code"))
+      == ["Void receipt No. 1", "Struck out on Mar 9, 2027: Logged twice", code_of(load)]
+    tab.visit("/goods/1/pass/1")
+    expect tab.is_visible("No. 1 has no gate pass 1.")
+  })
+}
+
+test "goods that move to another account take their parts and passes with them" {
+  play(() => {
+    (load, (tia, tias)) = (cleared_load(), new_trader("tia"))
+    load.release_on(5, 8, collected_by: "Otieno")
+    load.skip_to(6)
+    old_code = code_of(load)
+    moved = Details { ..tias, spaces: 24 }
+    expect mail_to("tia", () => correct_goods(load.kofi, 1, details => details = copy moved))
+      == [ready_mail]
+    expect open_tab("/track#{old_code}", browser: "phone")
+      .has_text(css(".alert"), "No goods have that code.")
+
+    load.release_on(7, 16)
+    tab = tia.open_tab("/ledger")
+    expect column(tab, 9) == ["$160.00", "$40.00"]
+    expect figures(tab, ".stats").has("Storage paid: $200.00")
+    expect load.uma.open_tab("/ledger").is_visible("Nothing left the shed between these days.")
+
+    tab.visit("/goods/1/pass/1")
+    expect figures(tab, ".particulars").has("Trader: tia")
+    expect tab.texts(css(".terms"))
+      == ["Paid $40.00 for 2 of 5 days. Released to Otieno on Mar 5, 2027, with no hold open."]
   })
 }

@@ -187,6 +187,23 @@ test "a trader isn't told late of a hold that's lifted, or of goods that have le
   })
 }
 
+test "goods that are ready twice during an outage get one mail" with scenarios {
+  play(() => {
+    load = unseen_load(spaces: 4)
+    sent = mail_to("uma", () => {
+      set_peer("smtp", :down)
+      clear_goods(load.kenya, 1)
+      clear_goods(load.uganda, 1)
+      wait(40s)
+      place_hold(load.kenya, 1, "Scan", :office)
+      withdraw_hold(load.kenya, 1, 2)
+      set_peer("smtp", :ok)
+    })
+
+    expect sent == [ready_mail]
+  })
+}
+
 type Step = clear | ask | answer | take_over | lift | withdraw | change_account | release
 
 // Kenya acts on its latest hold. Returns false if the step is refused.
