@@ -11,7 +11,7 @@ import ./roles { Role }
 import ./scenes {
   answer_hold, clear_goods, cleared_load, correct_goods, hold_of, lift_hold, log_goods, maize,
   make_cigarettes, march, new_trader, officers, open_shed, other_details, owed, pass_hold,
-  place_hold, race, seen_maize, unseen_load, withdraw_hold,
+  place_hold, race, release_part, seen_maize, unseen_load, withdraw_hold,
 }
 
 with scenarios
@@ -83,6 +83,20 @@ test "a clock that's set back to before a part left doesn't stop a hold from tod
     move_clock(-24h)
     load.kenya.send(Server.officer.place(1, "Scan", Waiting { party: :office, since: march(4) }))
     expect hold_of(load.kenya, 1, 2).since == march(4)
+  })
+}
+
+test "a clock that's set back to before the arrival stops a dated wait, part or no part" {
+  play(() => {
+    (kofi, (kenya, _)) = (open_shed(), officers())
+    move_clock(4 * 24h)
+    number = log_goods(kofi)
+    move_clock(-48h)
+    if each(false, true) { release_part(kofi, number, 1) }
+    move_clock(24h * each(0, 1))
+    dated = Waiting { party: :office, since: march(3) }
+    expect kenya.send(Server.officer.place(number, "Scan", dated)) fails e
+      and e.message == "Choose a day from the goods' arrival to today."
   })
 }
 
@@ -393,6 +407,41 @@ test "an answer that comes while the reason is being typed stops the withdrawal 
     wait(5s)
     tab.click("Withdraw the hold")
     expect tab.is_visible("Withdrawn on Mar 1")
+  })
+}
+
+test "a change to a hold stops one press, and not one of each button" with test_tabs {
+  play(() => {
+    load = unseen_load()
+    place_hold(load.kenya, 1, "Permit", :trader)
+    tab = load.kenya.open_tab("/goods/1")
+    tab.click("Now with us: Permit")
+    answer_hold(load.uma, 1, 0)
+    wait(1m)
+    tab.click("Save")
+    expect tab.count(css(".form-error")) == 1
+    tab.click("Cancel")
+    wait(5s)
+    tab.click("Lift Permit")
+    tab.click("Lift the hold")
+    expect tab.is_visible("The hold is lifted.")
+  })
+}
+
+test "the dialog that passes a hold on stays open while a colleague passes it" with test_tabs {
+  play(() => {
+    (load, (colleague, _)) = (unseen_load(), invited("colleague", :first_officer))
+    place_hold(load.kenya, 1, "Permit", :office)
+    tab = load.kenya.open_tab("/goods/1")
+    tab.click("Ask the trader: Permit")
+    tab.type("What the trader should do", "Bring the original.")
+    pass_hold(colleague, 1, 0, :trader)
+    wait(1m)
+    expect tab.texts(css("dialog h2")) == ["Waiting on the trader"]
+    answer_hold(load.uma, 1, 0)
+    wait(1m)
+    expect tab.texts(css("dialog h2")) == ["Ask the trader again"]
+    expect tab.value("What the trader should do") == "Bring the original."
   })
 }
 

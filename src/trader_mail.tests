@@ -1,4 +1,5 @@
 import calls { Edit, Seen }
+import json
 import server/scenarios { TestClient, checkpoint, last_as_reply, set_peer, wait, wait_for }
 import ./account { signed_in }
 import ./consignment { Details }
@@ -257,4 +258,17 @@ test "whatever happens during an outage, a trader is then mailed just what's tru
       expect Set.of(sent).keys() == news_for(name) and sent.count(mail => mail == ready_mail) <= 1
     }
   })
+}
+
+// ## As it's saved
+
+test "mail that's queued keeps the form that earlier builds saved it in" {
+  (saved, news, holds) = each<(Str, News, Int?)>(
+    (`{"account":"a1","number":7,"news":"cleared","holds":2}`, :cleared, 2),
+    (`{"account":"a1","number":7,"news":"needed","holds":1}`, :needed, 1),
+    (`{"account":"a1","number":7,"news":"cleared"}`, :cleared, none),
+  )
+
+  notice = Notice { account: "a1", number: 7, news, holds }
+  expect json.decode<Notice>(saved) == notice and json.encode(notice) == saved
 }
