@@ -49,7 +49,7 @@ label [role=combobox] { width: 100% }
 .is-with_trader, .on-trader, .day-trader, .day-uncollected { --tone: var(--trader); --ink: var(--trader-text) }
 .is-with_office, .is-with_both, .on-office, .day-office { --tone: var(--office); --ink: var(--office-text) }
 .is-ready, .lifted, .day-free { --tone: var(--clear); --ink: var(--clear-text) }
-.is-never_held, .is-left, .is-struck_out, .withdrawn, .day-unexamined, .day-withdrawn { --tone: var(--idle); --ink: var(--foreground) }
+.is-unseen, .is-left, .is-struck_out, .withdrawn, .day-unexamined, .day-withdrawn { --tone: var(--idle); --ink: var(--foreground) }
 [class*="day-"] { background-color: var(--tone); print-color-adjust: exact }
 
 /* Stripes tell an office's days apart without relying on color, and dots a withdrawn hold's. */

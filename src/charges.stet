@@ -92,13 +92,9 @@ spec fn had_not_ended(hold: Hold, day: Int) -> Bool {
   }
 }
 
-// A lifting counts through the day on which its cargo is corrected.
-fn had_lifted(goods: Consignment, country: Country, before: Int) -> Bool {
+fn had_lifted(goods: Consignment, country: Country, day: Int) -> Bool {
   goods.holds.any(hold => {
-    hold.country == country
-      and not hold.is_withdrawn()
-      and (hold.lifted_on else before) < before
-      and before <= (goods.outdated_on(hold) else before)
+    hold.country == country and goods.lifting_of(hold) is some(lifting) and lifting.counts_on(day)
   })
 }
 

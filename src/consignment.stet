@@ -83,8 +83,40 @@ pub Consignment is store.Row {
 // How many times the cargo has been corrected.
 pub fn Consignment.revision(self) -> Int { @revised_on.size }
 
-// The day on which the cargo that this hold was lifted for was corrected, if it has been.
-pub fn Consignment.outdated_on(self, lifted: Hold) -> Day? { @revised_on.get(lifted.revision) }
+// A hold's lifting, or a clearing. It's for the cargo as it then was, so the next correction to
+// that outdates it.
+pub data Lifting { day: Day, outdated_on: Day? }
+
+// This is none if the hold is open, or was withdrawn.
+pub fn Consignment.lifting_of(self, hold: Hold) -> Lifting? {
+  if hold.is_withdrawn() { return none }
+  Lifting { day: try hold.lifted_on, outdated_on: @revised_on.get(hold.revision) }
+}
+
+pub fn Lifting.is_outdated(self) -> Bool { @outdated_on is not none }
+
+// For the bill, a lifting counts from the next day, through the day on which it's outdated.
+pub fn Lifting.counts_on(self, day: Int) -> Bool {
+  if @outdated_on is some(last) { @day < day <= last } else { @day < day }
+}
+
+// Where the goods stand with one country. If its open holds wait on both, that's `with_office`.
+// With none open, it's `done` if it has lifted a hold or cleared the goods as they're now
+// described.
+pub type Stance = not_seen | with_office | with_trader | done
+
+pub fn Consignment.stance_of(self, country: Country) -> Stance {
+  if @holds.any(hold => hold.country == country and hold.is_open()) {
+    is_with_office = @holds.any(hold => hold.country == country and hold.whose_move() == :office)
+    return if is_with_office { :with_office } else { :with_trader }
+  }
+
+  has_lifted = @holds.any(hold => {
+    hold.country == country and @lifting_of(hold) is some(lifting) and not lifting.is_outdated()
+  })
+
+  if has_lifted { :done } else { :not_seen }
+}
 
 // The spaces that no earlier part took. They're in the shed until the entry is closed.
 pub fn Consignment.rest(self) -> Int { @details.spaces - @earlier_parts.sum(part => part.spaces) }
@@ -98,20 +130,4 @@ pub fn Consignment.parts(self) -> List<Part> {
   exit = @exit else return @earlier_parts
   :collected(by) = exit.way else return @earlier_parts
   @earlier_parts + [Part { day: exit.day, spaces: @rest(), collected_by: by, paid: exit.paid }]
-}
-
-// A withdrawn hold was a mistake, and one that was lifted before the cargo was corrected was about
-// other goods, so neither counts.
-pub fn Consignment.was_seen_by(self, country: Country) -> Bool {
-  @holds.any(hold => {
-    hold.country == country
-      and not hold.is_withdrawn()
-      and (hold.is_open() or @outdated_on(hold) is none)
-  })
-}
-
-// Whether that country has lifted a hold on the goods or cleared them, as they're now described,
-// and has no open hold on them.
-pub fn Consignment.is_cleared_by(self, country: Country) -> Bool {
-  @was_seen_by(country) and @holds.all(hold => hold.country != country or not hold.is_open())
 }

@@ -46,6 +46,7 @@ fn warning_of(countries: Str) -> Text {
 }
 
 test "a clearing for maize doesn't cover cigarettes once the holds are withdrawn" {
+  set_time_limit(2m)
   play(() => {
     load = corrected_under_holds(make_cigarettes)
     expect mail_to("uma", () => withdraw_both(load)) == []

@@ -30,7 +30,7 @@ export query sheet(user: User, db: State, now: Now, number: Int) -> Sheet {
   goods = access.goods(db, caller, number)
   today = db.post.day_at(now)
   standing = Standing(number, goods, today)
-  can_leave = standing.status is :ready | :never_held
+  can_leave = standing.status is :ready | :unseen(_)
   Sheet {
     standing,
     details: goods.details,

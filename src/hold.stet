@@ -36,7 +36,7 @@ pub data Hold {
   answer: Answer? = none,
   lifted_on: Day? = none,
   withdrawal: Withdrawal? = none,
-  revision: Int = 0,  // of the cargo, when the hold was lifted
+  revision: Int = 0,  // of the cargo, at the lifting. Read it through `Consignment.lifting_of`.
 }
 
 pub fn Hold.is_withdrawn(self) -> Bool { @withdrawal is not none }

@@ -53,7 +53,7 @@ fn Desk.new(caller: Caller, country: Country, in_shed: Map<Int, Consignment>) ->
 
 fn Desk.add(edit self, caller: Caller, number: Int, entry: Consignment) {
   (goods, trader_name) = (entry.details.goods, entry.details.trader_name)
-  if not entry.was_seen_by(@country) {
+  if entry.stance_of(@country) is :not_seen {
     @unseen.push(Arrival { number, goods, trader_name, arrived: date_of(entry.arrived) })
   }
 

@@ -50,7 +50,7 @@ export mutation correct(
   if now == was { return now }
   if now.cargo() != was.cargo() {
     check_all_here(goods)
-    check_not_cleared(db.post, goods)
+    check_none_is_done(db.post, goods)
     goods.revised_on.push(db.post.day_at(tx.now))
   }
 
@@ -75,9 +75,9 @@ fn check_all_here(goods: Consignment) {
   )
 }
 
-// A country cleared the goods as they were described, so it has to look again at any others.
-fn check_not_cleared(post: Post, goods: Consignment) {
-  done = Country.all.filter(country => goods.is_cleared_by(country))
+// A country is done with the goods as they were described, so it has to look again at any others.
+fn check_none_is_done(post: Post, goods: Consignment) {
+  done = Country.all.filter(country => goods.stance_of(country) is :done)
   if done.is_empty() { return }
   var message = "The description, pallet spaces and destination can't be changed."
   for country in done {

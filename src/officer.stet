@@ -145,7 +145,7 @@ export mutation clear(edit db: State, edit tx: Tx, number: Int, seen: Seen<Detai
   caller = access.writer(tx)
   country = caller.officer_of()
   var goods = access.goods_for_post(db, caller, number)
-  if goods.was_seen_by(country) {
+  if goods.stance_of(country) is not :not_seen {
     fail calls.invalid("Your office has already dealt with these goods.")
   }
 

@@ -475,7 +475,7 @@ test "a lifting is refused if the goods changed under its confirmation, until sh
     }
 
     expect load.kofi.send(Server.register.in_shed()).map(it => (it.first, it.second))
-      == [(:cleared, :cleared)]
+      == [(:done, :done)]
   })
 }
 
@@ -532,7 +532,7 @@ test "whatever is corrected under a dialog, a country is only done with the good
     tab.click(decision.confirm)
 
     listed = copy load.kofi.send(Server.register.in_shed())[0]
-    expect is_same_goods or (listed.first is not :cleared and listed.second is not :cleared)
+    expect is_same_goods or (listed.first is not :done and listed.second is not :done)
     is_accepted = load.kofi.send(Server.goods.sheet(1)).history[0].by == decision.by
     expect is_accepted == match decision {
       :lift_on_entry | :lift_on_desk => is_same_goods

@@ -105,7 +105,7 @@ pub proof fn a_clearance_fits_the_goods(
   country: Country,
 ) {
   require is_fair(was, now, role, by, today)
-  require was.is_cleared_by(country) or now.is_cleared_by(country)
+  require was.stance_of(country) is :done or now.stance_of(country) is :done
   claim now.details == Details {
     ..was.details,
     vehicle: now.details.vehicle,
@@ -147,7 +147,7 @@ pub proof fn a_stranger_changes_nothing(
 // ## Corrections
 
 // Whether a lifting or a clearing by that country counts for the goods as they're now described.
-spec fn has_passed(goods: Consignment, country: Country) -> Bool {
+spec fn has_current_lifting(goods: Consignment, country: Country) -> Bool {
   any hold in goods.holds {
     hold.country == country and hold.lifted_on is not none and hold.revision == goods.revision()
   }
@@ -160,8 +160,9 @@ spec fn has_true_revisions(goods: Consignment) -> Bool {
   }
 }
 
-// Only a country's own officer passes the goods, and that ends when they change, even back again.
-pub proof fn a_country_is_done_only_with_what_it_passed(
+// A lifting is only by the country's own officer, and is outdated when the goods change, even back
+// again.
+pub proof fn a_country_is_done_only_with_what_it_saw(
   was: Consignment,
   now: Consignment,
   role: Role,
@@ -171,7 +172,7 @@ pub proof fn a_country_is_done_only_with_what_it_passed(
 ) {
   require is_fair(was, now, role, by, today), has_true_revisions(was)
   claim has_true_revisions(now)
-  claim if now.is_cleared_by(country) { has_passed(now, country) }
+  claim if now.stance_of(country) is :done { has_current_lifting(now, country) }
 
   spec is_same_goods = now.details.goods == was.details.goods
     and now.details.spaces == was.details.spaces
@@ -182,18 +183,18 @@ pub proof fn a_country_is_done_only_with_what_it_passed(
       and was.holds.get(i)?.lifted_on is none
   }
 
-  claim if has_passed(now, country) {
-    is_same_goods and (has_passed(was, country) or has_just_lifted)
+  claim if has_current_lifting(now, country) {
+    is_same_goods and (has_current_lifting(was, country) or has_just_lifted)
   }
 
   // Nor does anything else take a country's clearance away.
-  claim if has_passed(was, country) and is_same_goods { has_passed(now, country) }
+  claim if has_current_lifting(was, country) and is_same_goods { has_current_lifting(now, country) }
 }
 
 pub proof fn corrected_goods_wait_for_both_countries(goods: Consignment, day: Day) {
   require has_true_revisions(goods), goods.revised_on.all(corrected => corrected < day)
   claim if kind_of(goods, day) is :uncollected {
-    every country: Country { has_passed(goods, country) }
+    every country: Country { has_current_lifting(goods, country) }
   }
 }
 
@@ -236,12 +237,15 @@ pub proof fn a_withdrawn_hold_is_no_look_at_the_goods(
   country: Country,
 ) {
   require is_without_mistakes(rest, goods)
-  claim goods.was_seen_by(country) == rest.holds.any(
-    hold => hold.country == country and (hold.lifted_on is none or rest.outdated_on(hold) is none)
-  )
-  claim goods.is_cleared_by(country)
-    == (goods.was_seen_by(country)
-      and rest.holds.all(hold => hold.country != country or hold.lifted_on is not none))
+
+  spec was_seen = any hold in rest.holds {
+    hold.country == country
+      and (hold.lifted_on is none or rest.revised_on.get(hold.revision) is none)
+  }
+
+  claim (goods.stance_of(country) is not :not_seen) == was_seen
+  claim (goods.stance_of(country) is :done)
+    == (was_seen and rest.holds.all(hold => hold.country != country or hold.lifted_on is not none))
 }
 
 pub proof fn a_withdrawn_hold_charges_no_day(goods: Consignment, rest: Consignment, day: Day) {

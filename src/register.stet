@@ -3,15 +3,11 @@ import time
 import server/backend { Now, User }
 import ./access
 import ./charges
-import ./consignment { Consignment }
+import ./consignment { Consignment, Stance }
 import ./days { Day, date_of }
-import ./roles { Country }
 import ./standing { Status, status_of }
 import ./state { State }
 import ./tariff { Bill }
-
-// Where some goods stand with one country.
-pub type Stance = not_seen | with_office | with_trader | cleared
 
 pub data Listed {
   number: Int,
@@ -42,16 +38,9 @@ fn listed(number: Int, goods: Consignment, today: Day) -> Listed {
     vehicle: goods.details.vehicle,
     spaces: goods.rest(),
     arrived: date_of(goods.arrived),
-    first: stance_of(goods, :first),
-    second: stance_of(goods, :second),
+    first: goods.stance_of(:first),
+    second: goods.stance_of(:second),
     status: status_of(goods),
     bill: charges.bill_on(goods, today),
   }
-}
-
-fn stance_of(goods: Consignment, country: Country) -> Stance {
-  if not goods.was_seen_by(country) { return :not_seen }
-  open = goods.holds.filter(hold => hold.country == country and hold.is_open())
-  if open.is_empty() { return :cleared }
-  if open.any(hold => hold.whose_move() is some(:office)) { :with_office } else { :with_trader }
 }

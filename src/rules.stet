@@ -21,7 +21,7 @@ pub fn is_fair(
   was.exit is none
     // Only a keeper corrects the details.
     and (role is :keeper or now.details == was.details)
-    and keeps_cleared_goods(was, now)
+    and keeps_cargo(was, now)
     and counts_revisions(was, now, today)
     and keeps_terms(was, now)
     and keeps_code(was, now)
@@ -69,11 +69,11 @@ fn is_same_goods(was: Consignment, now: Consignment) -> Bool {
 
 // What the goods are only changes while each country that has looked at them still holds them,
 // and no part has left. A withdrawn hold was no look at them, and nor is an outdated lifting.
-fn keeps_cleared_goods(was: Consignment, now: Consignment) -> Bool {
+fn keeps_cargo(was: Consignment, now: Consignment) -> Bool {
   if is_same_goods(was, now) { return true }
   was.earlier_parts.is_empty() and was.holds.all(seen => {
     seen.withdrawal is not none
-      or was.outdated_on(seen) is not none
+      or (was.lifting_of(seen) is some(lifting) and lifting.is_outdated())
       or was.holds.any(open => open.country == seen.country and not has_ended(open))
   })
 }

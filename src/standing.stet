@@ -10,11 +10,22 @@ import ./shown_hold
 import ./shown_hold { ShownHold }
 import ./tariff { Bill, Money, Tariff }
 
-pub type Status = ready | with_trader | with_both | with_office | never_held | left | struck_out
+// Why neither country has seen the goods as they're now described.
+pub type WhyUnseen = never_held | holds_withdrawn | liftings_outdated
+
+// Goods can leave if they're `ready` or `unseen`.
+pub type Status =
+  | ready
+  | unseen(WhyUnseen)
+  | with_trader
+  | with_both
+  | with_office
+  | left
+  | struck_out
 
 pub fn status_of(goods: Consignment) -> Status {
   // The keeper is told that goods can leave exactly when no hold is in the way.
-  claim (result is :ready | :never_held)
+  claim (result is :ready | :unseen(_))
     == (goods.exit is none
       and every hold in goods.holds { hold.lifted_on is not none or hold.withdrawal is not none })
 
@@ -22,13 +33,21 @@ pub fn status_of(goods: Consignment) -> Status {
     return if exit.way is :collected(_) { :left } else { :struck_out }
   }
 
-  if not (goods.was_seen_by(:first) or goods.was_seen_by(:second)) { return :never_held }
+  if goods.stance_of(:first) is :not_seen and goods.stance_of(:second) is :not_seen {
+    return :unseen(why_unseen(goods))
+  }
+
   match (is_waiting_on(goods, :trader), is_waiting_on(goods, :office)) {
     (true, true) => :with_both
     (true, false) => :with_trader
     (false, true) => :with_office
     (false, false) => :ready
   }
+}
+
+fn why_unseen(goods: Consignment) -> WhyUnseen {
+  if goods.holds.is_empty() { return :never_held }
+  if goods.holds.all(hold => hold.is_withdrawn()) { :holds_withdrawn } else { :liftings_outdated }
 }
 
 fn is_waiting_on(goods: Consignment, party: Party) -> Bool {
@@ -76,7 +95,7 @@ pub fn Standing.new(number: Int, goods: Consignment, today: Day) -> Standing {
     remaining: goods.remaining(),
     status: status_of(goods),
     holds: shown_hold.all_of(number, goods),
-    unseen_by: Country.all.filter(country => not goods.was_seen_by(country)),
+    unseen_by: Country.all.filter(country => goods.stance_of(country) is :not_seen),
     arrived: date_of(goods.arrived),
     days: days_through(goods, goods.exit?.day else today),
     tariff: goods.tariff,

@@ -83,9 +83,9 @@ fn payments_of(clerk: Clerk) -> List<(Int, Bill)> {
 fn expect_same_days(standing: Standing, clerk: Clerk) {
   expect standing.days.map(day => day.is_charged) == clerk.charged()
   expect standing.bill == bill_of(clerk)
-  expect (standing.status is :ready | :never_held) == (clerk.who_may(:release) is not none)
+  expect (standing.status is :ready | :unseen(_)) == (clerk.who_may(:release) is not none)
   expect standing.unseen_by == Country.all.filter(country => not clerk.has_looked(country))
-  expect (standing.status is :never_held) == (not clerk.is_closed and standing.unseen_by.size == 2)
+  expect (standing.status is :unseen(_)) == (not clerk.is_closed and standing.unseen_by.size == 2)
 
   expect standing.remaining == if clerk.is_closed { 0 } else { clerk.spaces }
   expect standing.parts.map(part => (part.spaces, part.paid)) == payments_of(clerk)
@@ -173,8 +173,8 @@ fn Shed.try_out(edit self, act: Act) {
 
   listed = register.list(Map.of([1], number => (number, @goods())), @today)[0]
   for (country, stance) in [(Country.first, listed.first), (Country.second, listed.second)] {
-    expect @goods().is_cleared_by(country) == @clerk.is_done(country)
-    expect (stance is :cleared) == @clerk.is_done(country)
+    expect @goods().stance_of(country) == stance
+    expect (stance is :done) == @clerk.is_done(country)
     expect (stance is :not_seen) == not @clerk.has_looked(country)
   }
 }

@@ -48,7 +48,7 @@ pub fn catch_up(edit tx: Tx, number: Int, goods: Consignment) {
 fn is_true(news: News, goods: Consignment) -> Bool {
   match news {
     :needed => goods.holds.any(hold => hold.whose_move() is some(:trader))
-    :cleared => goods.is_cleared_by(:first) and goods.is_cleared_by(:second)
+    :cleared => goods.stance_of(:first) is :done and goods.stance_of(:second) is :done
   }
 }
 
@@ -60,8 +60,8 @@ fn is_still_due(db: State, notice: Notice) -> Bool {
       and db.consignments.row(notice.number)?.owner == notice.account
       and if notice.news is :cleared {
         saved.holds.all(hold => not hold.is_open())
-          and saved.was_seen_by(:first)
-          and saved.was_seen_by(:second)
+          and saved.stance_of(:first) is :done
+          and saved.stance_of(:second) is :done
       } else {
         any hold in saved.holds {
           hold.is_open() and hold.waiting_on is :trader and hold.answer is none

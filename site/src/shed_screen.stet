@@ -3,8 +3,9 @@ import fields
 import icons { Icon }
 import extra/data_table { DataTable }
 import ../../src/account { Me }
+import ../../src/consignment { Stance }
 import ../../src/post { Post }
-import ../../src/register { Listed, Stance }
+import ../../src/register { Listed }
 import ./layout { Shell }
 import ./words
 
@@ -131,6 +132,6 @@ view StanceCell(stance: Stance) {
     :not_seen => <span class="stance muted"><Icon name={icons.minus}/>"Not seen"</span>
     :with_office => <span class="stance on-office"><Icon name={icons.landmark}/>"Office"</span>
     :with_trader => <span class="stance on-trader"><Icon name={icons.user}/>"Trader"</span>
-    :cleared => <span class="stance lifted"><Icon name={icons.check}/>"Cleared"</span>
+    :done => <span class="stance lifted"><Icon name={icons.check}/>"Cleared"</span>
   }
 }

@@ -18,7 +18,7 @@ pub view Verdict(post: Post, standing: Standing, is_own: Bool) {
 
 fn icon_for(status: Status) -> icons.Drawing {
   match status {
-    :ready | :never_held => icons.lock_open
+    :ready | :unseen(_) => icons.lock_open
     :with_trader | :with_both | :with_office => icons.lock
     :left => icons.truck
     :struck_out => icons.ban
@@ -38,11 +38,11 @@ fn headline(post: Post, standing: Standing, is_own: Bool) -> Text {
   has_withdrawn = standing.holds.any(hold => hold.withdrawal is not none)
   match standing.status {
     :ready if has_withdrawn => "Can leave: every hold is lifted or withdrawn"
-    :never_held if standing.holds.any(hold => hold.lifted_on is not none) =>
-      "No holds yet: neither country has seen the goods since they were corrected"
-    :never_held if has_withdrawn => "No holds yet: any that were placed have been withdrawn"
     :ready => "Can leave: every hold is lifted"
-    :never_held => "No officer has placed a hold"
+    :unseen(:never_held) => "No officer has placed a hold"
+    :unseen(:holds_withdrawn) => "No holds yet: any that were placed have been withdrawn"
+    :unseen(:liftings_outdated) =>
+      "No holds yet: neither country has seen the goods since they were corrected"
     else => "Held: waiting on {locale.list(waited_on(post, standing, is_own))}"
   }
 }
@@ -83,7 +83,7 @@ fn about_today(post: Post, standing: Standing, is_own: Bool) -> Text {
     :withdrawn => "Today isn't charged, since a withdrawn hold kept the goods in."
     :trader if has_unread =>
       "Storage is {daily} for today, and then stops while the answer is unread."
-    :trader if standing.status is :ready | :never_held and not standing.unseen_by.is_empty() =>
+    :trader if standing.status is :ready | :unseen(_) and not standing.unseen_by.is_empty() =>
       "Storage is {daily} for today, and then stops while the goods wait to be seen by {unseen_by}."
     :trader | :uncollected if standing.status is :ready =>
       "Storage is {daily} a day until the goods are collected."

@@ -49,7 +49,7 @@ pub table status(which: Status) -> Str {
   :with_trader => "Waiting on trader"
   :with_both   => "Waiting on both"
   :with_office => "Waiting on office"
-  :never_held  => "No holds yet"
+  :unseen(_)   => "No holds yet"
   :left        => "Left"
   :struck_out  => "Struck out"
 }
