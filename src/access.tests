@@ -127,7 +127,7 @@ test "a trader who is given a role at the post leaves her own goods to a colleag
     expect lift_hold(uma, 1, 0) fails e and e.kind is :forbidden
     expect withdraw_hold(uma, 1, 0) fails e and e.kind is :forbidden
     expect place_hold(uma, 1, "Scan", :office) fails e and e.kind is :forbidden
-    expect uma.send(Server.goods.sheet(1)).standing.bill.amount == 70.00
+    expect uma.send(Server.goods.sheet(1)).standing.owed == 70.00
     answer_hold(uma, 1, 0)
     place_hold(uma, log_goods(kofi, new_trader("tia").1), "Scan", :office)
     lift_hold(kenya, 1, 0)
@@ -137,7 +137,7 @@ test "a trader who is given a role at the post leaves her own goods to a colleag
     unlinking = Edit.of(umas, Details { ..umas, account: none })
     expect uma.send(Server.keeper.correct(1, unlinking)) fails e and e.kind is :forbidden
     release_goods(kofi, 1)
-    expect uma.send(Server.goods.sheet(1)).standing.bill.amount == 60.00
+    expect uma.send(Server.goods.sheet(1)).standing.paid == 60.00
   })
 }
 

@@ -125,11 +125,7 @@ pub fn bill_for(goods: Consignment, spaces: Int, last: Day) -> Bill {
   Bill { days, amount: goods.tariff.rate * spaces * days }
 }
 
-pub fn bill_through(goods: Consignment, last: Day) -> Bill { bill_for(goods, goods.rest(), last) }
+// What the spaces that remain owe, if they leave today.
+pub fn owed(goods: Consignment, today: Day) -> Bill { bill_for(goods, goods.remaining(), today) }
 
-pub fn daily_charge(goods: Consignment) -> Money { goods.tariff.rate * goods.rest() }
-
-// What was paid when the entry was closed, or else what the spaces that remain owe so far.
-pub fn bill_on(goods: Consignment, today: Day) -> Bill {
-  goods.exit?.paid else bill_through(goods, today)
-}
+pub fn daily_charge(goods: Consignment) -> Money { goods.tariff.rate * goods.remaining() }

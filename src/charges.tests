@@ -34,7 +34,7 @@ test "the free period begins on the day of arrival" {
 test "holds that overlap count each day once" {
   goods = goods_with(1, [held(:first, :trader, 1, 4), held(:second, :trader, 3, 6)])
   expect strip(goods, 6) == "fTTTTT"
-  expect bill_through(goods, 6) == Bill { days: 5, amount: 50.00 }
+  expect owed(goods, 6) == Bill { days: 5, amount: 50.00 }
 }
 
 test "either office's wait frees a day that the trader was also late on" {
@@ -73,7 +73,7 @@ test "once both offices are done, each day is charged until a new hold" {
 }
 
 test "a clock that's set back to before the arrival gives an empty bill" {
-  expect bill_through(goods_with(0, [held(:first, :trader, 1, none)]), -3).days == 0
+  expect owed(goods_with(0, [held(:first, :trader, 1, none)]), -3).days == 0
 }
 
 fn withdrawn(hold: Hold, day: Day) -> Hold {
@@ -160,6 +160,6 @@ test "the bill matches a clerk's daily tally" (free_days: FewDays, steps: List<S
   }
 
   clerk.end_day()
-  expect bill_through(goods, today)
+  expect owed(goods, today)
     == Bill { days: clerk.chalked, amount: Money.units(1000 * clerk.chalked) }
 }

@@ -118,16 +118,22 @@ pub fn Consignment.stance_of(self, country: Country) -> Stance {
   if has_lifted { :done } else { :not_seen }
 }
 
-// The spaces that no earlier part took. They're in the shed until the entry is closed.
-pub fn Consignment.rest(self) -> Int { @details.spaces - @earlier_parts.sum(part => part.spaces) }
-
+// The spaces that are still in the shed.
 pub fn Consignment.remaining(self) -> Int {
-  if @exit is none { @rest() } else { 0 }
+  if @exit is none { @spaces_after_earlier_parts() } else { 0 }
 }
 
-// Every part that has left. Goods that left all at once are one part.
+// Every part that has left, in order. Goods that left all at once are one part.
 pub fn Consignment.parts(self) -> List<Part> {
-  exit = @exit else return @earlier_parts
-  :collected(by) = exit.way else return @earlier_parts
-  @earlier_parts + [Part { day: exit.day, spaces: @rest(), collected_by: by, paid: exit.paid }]
+  if @last_part() is some(last) { @earlier_parts + [last] } else { @earlier_parts }
+}
+
+// The part that emptied the entry, which is saved as its exit.
+pub fn Consignment.last_part(self) -> Part? {
+  some(Exit { day, paid, way: :collected(collected_by) }) = @exit else return none
+  Part { day, spaces: @spaces_after_earlier_parts(), collected_by, paid }
+}
+
+fn Consignment.spaces_after_earlier_parts(self) -> Int {
+  @details.spaces - @earlier_parts.sum(part => part.spaces)
 }

@@ -18,7 +18,7 @@ pub fn Checkout.new(number: Int, goods: Consignment, today: Day) -> Checkout {
   Checkout {
     number,
     details: goods.details,
-    remaining: goods.rest(),
+    remaining: goods.remaining(),
     per_space: charges.bill_for(goods, 1, today),
   }
 }
@@ -41,26 +41,19 @@ export mutation release(
       and was.details.account != old tx.user_id
       and was.holds.all(hold => hold.lifted_on is not none or hold.withdrawal is not none)
       and shown.details == was.details
-      and shown.remaining == was.rest()
+      and shown.remaining == was.remaining()
       and shown.per_space == charges.bill_for(was, 1, (old db).post.day_at(old tx.now))
-      and 1 <= spaces <= was.rest())
+      and 1 <= spaces <= was.remaining())
 
   // What's saved is what she asked for, at the price that she saw.
   claim if succeeds {
     db.saved(shown.number) is some(now)
-      and if spaces == shown.remaining {
-        now.exit is some(exit)
-          and now.rest() == spaces
-          and is_priced(exit.paid, spaces, shown)
-          and exit.way == :collected(collected_by)
-      } else {
-        now.exit is none
-          and now.rest() == shown.remaining - spaces
-          and now.earlier_parts.last() is some(part)
-          and part.spaces == spaces
-          and is_priced(part.paid, spaces, shown)
-          and part.collected_by == collected_by
-      }
+      and now.parts().last() is some(part)
+      and part.spaces == spaces
+      and is_priced(part.paid, spaces, shown)
+      and part.collected_by == collected_by
+      and now.remaining() == shown.remaining - spaces
+      and if spaces == shown.remaining { now.last_part() == part } else { now.exit is none }
   }
 
   claim if succeeds { db.follows_from(old db, tx, shown.number) }
@@ -114,11 +107,7 @@ export mutation strike_out(edit db: State, edit tx: Tx, seen: Seen<Checkout>, re
 
   today = db.post.day_at(tx.now)
   seen.check_unchanged(Checkout(number, goods, today))
-  goods.exit = Exit {
-    day: today,
-    paid: charges.bill_through(goods, today),
-    way: :struck_out(reason),
-  }
+  goods.exit = Exit { day: today, paid: charges.owed(goods, today), way: :struck_out(reason) }
 
   db.record(tx, number, goods, :closed(:struck_out(reason)))
 }

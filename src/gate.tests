@@ -8,7 +8,7 @@ import ./post { Post }
 import ./roles { Role }
 import ./scenes {
   Load, busia, change_post, checkout_of, clear_goods, cleared_load, lift_hold, log_goods, maize,
-  officers, open_shed, place_hold, race, release_goods, release_part, unseen_load,
+  officers, open_shed, payments, place_hold, race, release_goods, release_part, unseen_load,
 }
 import ./goods
 import ./keeper
@@ -74,7 +74,8 @@ test "once goods have left, they can't be held or paid for again, and their bill
       and e.message.contains("already left")
     expect place_hold(kenya, 1, "Too late", :trader) fails e and e.message.contains("already left")
     standing = kofi.send(Server.goods.sheet(1)).standing
-    expect standing.bill == Bill { days: 2, amount: 20.00 } and standing.days.size == 5
+    expect (standing.days_charged, standing.paid, standing.owed) == (2, 20.00, 0)
+    expect standing.days.size == 5
   })
 }
 
@@ -122,7 +123,8 @@ test "if a correction races a release, what's paid fits the details that are sav
     correcting = Server.keeper.correct(1, Edit.of(maize, wanted))
     (released, corrected) = race(kofi.new_call(releasing), kofi.new_call(correcting))
     sheet = kofi.send(Server.goods.sheet(1))
-    expect sheet.standing.bill.amount == if is_cleared { 20.00 } else { 0 }
+    amount = if released { sheet.standing.paid } else { sheet.standing.owed }
+    expect amount == if is_cleared { 20.00 } else { 0 }
     if released {
       expect not corrected and sheet.details == maize and sheet.standing.status is :left
     } else {
@@ -196,7 +198,7 @@ test "a part is from one space to all that remain" {
     expect load.release_on(5, each(Int.min_value(), -1, 0, 15, 24, Int.max_value())) fails e
       and e.message == "Enter a whole number from 1 to 14."
     release_part(load.kofi, 1, 14)
-    expect load.kofi.send(Server.goods.sheet(1)).standing.bill == Bill { days: 2, amount: 70.00 }
+    expect payments(load).last() == Bill { days: 2, amount: 70.00 }
   })
 }
 

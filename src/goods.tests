@@ -149,7 +149,9 @@ fn finish(progress: Progress, by: TestClient, owner: TestClient, index: Int) {
   if progress is :handed_to_trader_today { pass_hold(by, 1, index, :trader) }
 }
 
-fn days_charged(viewer: TestClient) -> Int { viewer.send(Server.goods.sheet(1)).standing.bill.days }
+fn days_charged(viewer: TestClient) -> Int {
+  viewer.send(Server.goods.sheet(1)).standing.days_charged
+}
 
 test "what the page says of storage is what the bill then does" with test_tabs {
   set_time_limit(2m)

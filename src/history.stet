@@ -1,7 +1,7 @@
 // A consignment's history, put into words.
 import time
 import ./account
-import ./consignment { Consignment, Details, Entry, Event, Turn }
+import ./consignment { Consignment, Details, Entry, Event, Part, Turn }
 import ./days { date_of }
 import ./post { Post }
 import ./state { State }
@@ -48,18 +48,18 @@ fn describe(post: Post, goods: Consignment, event: Event) -> Text {
     :lifted(index) => "{hold_name(post, goods, index)} lifted"
     :withdrawn(index) => "{hold_name(post, goods, index)} withdrawn"
     :cleared(country) => "Cleared by {post.name_of(country)}, with nothing needed"
-    :part_left(index) => {
-      part = goods.earlier_parts[index]
-      "Released {share(goods, part.spaces)} to {part.collected_by}"
-    }
+    :part_left(index) => "Released {share(goods, goods.earlier_parts[index])}"
     :closed(:collected(by)) if goods.earlier_parts.is_empty() => "Released to {by}"
-    :closed(:collected(by)) => "Released the last {share(goods, goods.rest())} to {by}"
+    :closed(:collected(_)) => {
+      last = goods.last_part() else panic("the line is saved with the exit")
+      "Released the last {share(goods, last)}"
+    }
     :closed(:struck_out(reason)) => "Struck out: {reason}"
   }
 }
 
-fn share(goods: Consignment, spaces: Int) -> Text {
-  "{spaces} of {goods.details.spaces} pallet spaces"
+fn share(goods: Consignment, part: Part) -> Text {
+  "{part.spaces} of {goods.details.spaces} pallet spaces to {part.collected_by}"
 }
 
 // The old name and phone aren't shown, since they may have been another trader's.

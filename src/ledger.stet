@@ -3,7 +3,7 @@
 import time
 import server/backend { Now, User }
 import ./access
-import ./consignment { Consignment, Exit }
+import ./consignment { Consignment, Exit, Part }
 import ./days { Day, date_of }
 import ./roles { Country }
 import ./state { State }
@@ -21,8 +21,8 @@ pub data Departure {
   arrived: time.Date,
   left: time.Date,
   spaces: Int,
-  first_office_days: Int = 0,
-  second_office_days: Int = 0,
+  first_office_days: Int,
+  second_office_days: Int,
   paid: Bill,
 }
 
@@ -45,45 +45,48 @@ export query between(user: User, db: State, now: Now, from: time.Date?, to: time
 }
 
 fn departures(number: Int, goods: Consignment) -> List<Departure> {
-  var rows = List<Departure>()
-  for index, part in goods.earlier_parts {
-    rows.push(Departure(number, goods, index + 1, part.day, part.spaces, part.paid))
+  if goods.exit is some(Exit { day, paid, way: :struck_out(_) }) {
+    return [Departure(number, goods, :struck_out, 1, day, goods.details.spaces, paid)]
   }
 
-  exit = goods.exit else return rows
-  var closing = Departure(number, goods, rows.size + 1, exit.day, goods.rest(), exit.paid)
-  closing.kind = if exit.way is :collected(_) { :last_part } else { :struck_out }
-  closing.first_office_days = office_days(goods, exit, :first)
-  closing.second_office_days = office_days(goods, exit, :second)
-  rows.push(closing)
-  rows
+  parts = goods.parts()
+  List.filled_by(parts.size, index => {
+    Part { day, spaces, paid, .. } = parts[index]
+    is_last = goods.exit is not none and index == parts.size - 1
+    kind = if is_last { Kind.last_part } else { :earlier_part }
+    Departure(number, goods, kind, index + 1, day, spaces, paid)
+  })
 }
 
 fn Departure.new(
   number: Int,
   goods: Consignment,
+  kind: Kind,
   part: Int,
   day: Day,
   spaces: Int,
   paid: Bill,
 ) -> Departure {
+  closes_entry = kind is not :earlier_part
   Departure {
     number,
     part,
-    kind: :earlier_part,
+    kind,
     goods: goods.details.goods,
     trader_name: goods.details.trader_name,
     arrived: date_of(goods.arrived),
     left: date_of(day),
     spaces,
+    first_office_days: if closes_entry { office_days(goods, :first, day) } else { 0 },
+    second_office_days: if closes_entry { office_days(goods, :second, day) } else { 0 },
     paid,
   }
 }
 
 // Counts the days after the free period on which the goods waited on that country's office.
-fn office_days(goods: Consignment, exit: Exit, country: Country) -> Int {
+fn office_days(goods: Consignment, country: Country, last: Day) -> Int {
   var days = 0
-  for day in goods.arrived + goods.tariff.free_days..=exit.day {
+  for day in goods.arrived + goods.tariff.free_days..=last {
     if goods.holds.any(hold => hold.country == country and hold.waited_on(:office, day)) {
       days += 1
     }

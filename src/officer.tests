@@ -302,7 +302,7 @@ test "wherever an open hold stands, the page lets its office own up to any day" 
     tab.click(css(".hold button:first-child"))
     tab.type("Waiting on us since", "2027-03-05")
     tab.click("Save")
-    expect tia.send(Server.goods.sheet(number)).standing.bill.days == 1
+    expect tia.send(Server.goods.sheet(number)).standing.days_charged == 1
   })
 }
 

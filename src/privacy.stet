@@ -3,7 +3,7 @@
 import calls { Seen }
 import server/backend { Now, Tx, User }
 import server/private_rows { Private }
-import ./charges { bill_through, kind_of, kinds_through }
+import ./charges { kind_of, kinds_through, owed }
 import ./consignment { Consignment }
 import ./days { Day }
 import ./goods
@@ -81,7 +81,7 @@ pub proof fn standing_hides_the_trader(
 
   prove every day: Day { kind_of(entry, day) == kind_of(other, day) }
   prove kinds_through(entry, today) == kinds_through(other, today)
-  prove bill_through(entry, today) == bill_through(other, today)
+  prove owed(entry, today) == owed(other, today)
   prove shown_hold.all_of(number, entry) == shown_hold.all_of(number, other)
   prove Standing(number, entry, today).unseen_by == Standing(number, other, today).unseen_by
   prove Standing(number, entry, today).days == Standing(number, other, today).days

@@ -36,11 +36,11 @@ fn listed(number: Int, goods: Consignment, today: Day) -> Listed {
     goods: goods.details.goods,
     trader_name: goods.details.trader_name,
     vehicle: goods.details.vehicle,
-    spaces: goods.rest(),
+    spaces: goods.remaining(),
     arrived: date_of(goods.arrived),
     first: goods.stance_of(:first),
     second: goods.stance_of(:second),
     status: status_of(goods),
-    bill: charges.bill_on(goods, today),
+    bill: charges.owed(goods, today),
   }
 }

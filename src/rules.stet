@@ -1,6 +1,6 @@
 // How an entry in the register may change. `State.rules` holds every change to these. Each takes
 // the entry as it `was`, and as it is `now`.
-import ./charges { bill_for, bill_through, kind_of }
+import ./charges { bill_for, kind_of, owed }
 import ./consignment { Consignment }
 import ./days { Day }
 import ./hold { Hold, Wait }
@@ -286,7 +286,7 @@ fn leaves_paid(was: Consignment, now: Consignment, role: Role, today: Day) -> Bo
   exit = now.exit else return true
   role is :keeper
     and exit.day == today
-    and exit.paid == bill_through(was, today)
+    and exit.paid == owed(was, today)
     and now.holds == was.holds
     and now.details == was.details
 }
@@ -297,7 +297,7 @@ fn part_leaves_paid(was: Consignment, now: Consignment, role: Role, today: Day) 
   part = now.earlier_parts.get(was.earlier_parts.size) else return true
   role is :keeper
     and part.day == today
-    and 1 <= part.spaces < was.rest()
+    and 1 <= part.spaces < was.remaining()
     and part.paid == bill_for(was, part.spaces, today)
     and now.holds == was.holds
     and now.details == was.details

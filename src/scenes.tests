@@ -195,7 +195,7 @@ pub fn Load.release_on(self, day: Int, spaces: Int, collected_by: Name = "Driver
   release_part(@kofi, 1, spaces, collected_by: collected_by)
 }
 
-pub fn owed(load: Load) -> Money { load.uma.send(Server.goods.sheet(1)).standing.bill.amount }
+pub fn owed(load: Load) -> Money { load.uma.send(Server.goods.sheet(1)).standing.owed }
 
 pub fn charged_days(load: Load) -> List<Int> {
   days = load.uma.send(Server.goods.sheet(1)).standing.days

@@ -80,14 +80,23 @@ pub data Standing {
   arrived: time.Date,
   days: List<ShownDay>,
   tariff: Tariff,
-  daily_charge: Money,
-  bill: Bill,  // for the spaces that remain, or once there are none, for the last part
+  days_charged: Int,
+  daily_charge: Money,  // for the spaces that remain
+  owed: Money,          // by the spaces that remain
   parts: List<ShownPart>,
-  total_paid: Money,
+  paid: Money,  // by all the parts
   exit: ShownExit?,
 }
 
 pub fn Standing.new(number: Int, goods: Consignment, today: Day) -> Standing {
+  // A closed entry owes nothing, and keeps the count of days that it was closed with.
+  owing = if goods.exit is some(exit) {
+    Bill { days: exit.paid.days, amount: 0 }
+  } else {
+    charges.owed(goods, today)
+  }
+
+  parts = goods.parts()
   Standing {
     number,
     goods: goods.details.goods,
@@ -99,10 +108,11 @@ pub fn Standing.new(number: Int, goods: Consignment, today: Day) -> Standing {
     arrived: date_of(goods.arrived),
     days: days_through(goods, goods.exit?.day else today),
     tariff: goods.tariff,
+    days_charged: owing.days,
     daily_charge: charges.daily_charge(goods),
-    bill: charges.bill_on(goods, today),
-    parts: shown_parts(goods.parts(), goods.details.spaces),
-    total_paid: goods.parts().sum(part => part.paid.amount),
+    owed: owing.amount,
+    parts: shown_parts(parts, goods.details.spaces),
+    paid: parts.sum(part => part.paid.amount),
     exit: goods.exit.map(exit => ShownExit { date: date_of(exit.day), way: exit.way }),
   }
 }

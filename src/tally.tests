@@ -65,15 +65,9 @@ fn priced(spaces: Int, days: Int) -> Bill {
   Bill { days, amount: Money.units(250 * spaces * days) }
 }
 
-// What the spaces that remain owe, or once there are none, what the last part paid.
+// What the spaces that remain owe.
 fn bill_of(clerk: Clerk) -> Bill {
-  spaces = if clerk.spaces == 0 and clerk.stubs.last() is some(last) {
-    last.spaces
-  } else {
-    clerk.spaces
-  }
-
-  priced(spaces, clerk.charged().count(is_charged => is_charged))
+  priced(clerk.spaces, clerk.charged().count(is_charged => is_charged))
 }
 
 fn payments_of(clerk: Clerk) -> List<(Int, Bill)> {
@@ -82,14 +76,14 @@ fn payments_of(clerk: Clerk) -> List<(Int, Bill)> {
 
 fn expect_same_days(standing: Standing, clerk: Clerk) {
   expect standing.days.map(day => day.is_charged) == clerk.charged()
-  expect standing.bill == bill_of(clerk)
+  expect Bill { days: standing.days_charged, amount: standing.owed } == bill_of(clerk)
   expect (standing.status is :ready | :unseen(_)) == (clerk.who_may(:release) is not none)
   expect standing.unseen_by == Country.all.filter(country => not clerk.has_looked(country))
   expect (standing.status is :unseen(_)) == (not clerk.is_closed and standing.unseen_by.size == 2)
 
   expect standing.remaining == if clerk.is_closed { 0 } else { clerk.spaces }
   expect standing.parts.map(part => (part.spaces, part.paid)) == payments_of(clerk)
-  expect standing.total_paid == payments_of(clerk).sum(payment => payment.1.amount)
+  expect standing.paid == payments_of(clerk).sum(payment => payment.1.amount)
   expect standing.parts.map(part => part.date.day_number() - standing.arrived.day_number())
     == clerk.stubs.map(stub => stub.day)
   expect standing.parts.all(part => {
@@ -142,7 +136,7 @@ fn mutate(edit db: State, edit tx: Tx, act: Act, goods: Consignment, today: Day)
       change = Edit.of(goods.details, Details { ..goods.details, spaces })
       _ = keeper.correct(edit db, edit tx, 1, change)
     }
-    :release => gate.release(edit db, edit tx, checkout, goods.rest(), "Driver")
+    :release => gate.release(edit db, edit tx, checkout, goods.remaining(), "Driver")
     :release_part(spaces) => gate.release(edit db, edit tx, checkout, spaces, "Driver")
     :strike_out => gate.strike_out(edit db, edit tx, checkout, "Logged twice")
   }

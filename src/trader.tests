@@ -23,7 +23,9 @@ fn answered_three_days_ago() -> (TestClient, TestClient) {
   (tia, kenya)
 }
 
-fn days_charged(viewer: TestClient) -> Int { viewer.send(Server.goods.sheet(1)).standing.bill.days }
+fn days_charged(viewer: TestClient) -> Int {
+  viewer.send(Server.goods.sheet(1)).standing.days_charged
+}
 
 test "an answer stops the bill after its own day, and lifting the hold gives back that day too" {
   play(() => {
@@ -130,7 +132,7 @@ fn answered_on_march_5(uganda_asks_too: Bool = false) -> Cast {
   Cast { kofi, kenya, uma }
 }
 
-fn owed(viewer: TestClient) -> Money { viewer.send(Server.goods.sheet(1)).standing.bill.amount }
+fn owed(viewer: TestClient) -> Money { viewer.send(Server.goods.sheet(1)).standing.owed }
 
 fn charged_dates(viewer: TestClient) -> List<Int> {
   days = viewer.send(Server.goods.sheet(1)).standing.days

@@ -2,18 +2,17 @@
 import ../../src/charges { DayKind }
 import ../../src/post { Post }
 import ../../src/standing { Standing }
+import ../../src/tariff { Money }
 import ./words
 
 pub view BillCard(post: Post, standing: Standing) {
-  live amount = if standing.exit is none { standing.bill.amount } else { standing.total_paid }
+  live sum = if standing.exit is none { sum_owed(post, standing) } else { sum_paid(post, standing) }
 
   <section class="card stack bill">
-    <h2>
-      if standing.exit is none { "Storage owed" } else { "Storage paid" }
-    </h2>
+    <h2>{@sum.heading}</h2>
     <div>
-      <p class="amount">{words.money(post, @amount)}</p>
-      <p class="muted sum">{working(post, standing)}</p>
+      <p class="amount">{words.money(post, @sum.amount)}</p>
+      <p class="muted sum">{@sum.working}</p>
     </div>
     <dl class="figures">
       for kind in DayKind.all {
@@ -26,17 +25,31 @@ pub view BillCard(post: Post, standing: Standing) {
         }
       }
       <div class="total"><dt>"Days in the shed"</dt><dd>"{standing.days.size}"</dd></div>
-      <div><dt><b>"Days charged"</b></dt><dd><b>"{standing.bill.days}"</b></dd></div>
+      <div><dt><b>"Days charged"</b></dt><dd><b>"{standing.days_charged}"</b></dd></div>
     </dl>
   </section>
 }
 
-// How the amount comes about. Parts pay for different days, so no one product gives their total.
-fn working(post: Post, standing: Standing) -> Text {
-  if standing.exit is not none and standing.parts.size > 1 {
-    return "For {words.spaces(standing.spaces)}, in {standing.parts.size} parts"
+// `working` says how the amount comes about.
+data Sum { heading: Text, amount: Money, working: Text }
+
+fn sum_owed(post: Post, standing: Standing) -> Sum {
+  working = product(post, standing, standing.remaining)
+  Sum { heading: "Storage owed", amount: standing.owed, working }
+}
+
+fn sum_paid(post: Post, standing: Standing) -> Sum {
+  // Parts pay for different days, so no one product gives their total.
+  working = if standing.parts.size > 1 {
+    "For {words.spaces(standing.spaces)}, in {standing.parts.size} parts"
+  } else {
+    product(post, standing, standing.spaces)
   }
 
-  spaces = if standing.exit is none { standing.remaining } else { standing.spaces }
-  "{words.days(standing.bill.days)} × {words.spaces(spaces)} × {words.money(post, standing.tariff.rate)}"
+  Sum { heading: "Storage paid", amount: standing.paid, working }
+}
+
+fn product(post: Post, standing: Standing, spaces: Int) -> Text {
+  rate = words.money(post, standing.tariff.rate)
+  "{words.days(standing.days_charged)} × {words.spaces(spaces)} × {rate}"
 }

@@ -26,7 +26,7 @@ pub view OwnGoods(me: Me, all: [Standing]) {
         <dt>"Ready to collect"</dt><dd>"{all.count(it => it.status is :ready)}"</dd>
       </div>
       <div>
-        <dt>"Storage owed"</dt><dd>{words.money(me.post, all.sum(it => it.bill.amount))}</dd>
+        <dt>"Storage owed"</dt><dd>{words.money(me.post, all.sum(it => it.owed))}</dd>
       </div>
     </dl>
   }
@@ -48,9 +48,9 @@ view GoodsCard(post: Post, standing: Standing) {
         <p>"No. {standing.number} · arrived {words.day(standing.arrived)}"</p>
       </hgroup>
       <p class="end owed">
-        <b>{words.money(post, standing.bill.amount)}</b>
+        <b>{words.money(post, standing.owed)}</b>
         <small class="muted">
-          "{standing.bill.days} of {words.days(standing.days.size)} charged"
+          "{standing.days_charged} of {words.days(standing.days.size)} charged"
         </small>
       </p>
     </div>

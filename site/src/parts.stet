@@ -20,11 +20,11 @@ pub view Parts(post: Post, standing: Standing, can_print: Bool) {
   <dl class="balance">
     <div><dt>"Spaces remaining"</dt><dd>"{standing.remaining} of {standing.spaces}"</dd></div>
     if standing.exit is none {
-      <div><dt>"Paid so far"</dt><dd>{words.money(post, standing.total_paid)}</dd></div>
-      <div><dt>"Owed now"</dt><dd>{words.money(post, standing.bill.amount)}</dd></div>
+      <div><dt>"Paid so far"</dt><dd>{words.money(post, standing.paid)}</dd></div>
+      <div><dt>"Owed now"</dt><dd>{words.money(post, standing.owed)}</dd></div>
       <div><dt>"Each charged day"</dt><dd>{words.money(post, standing.daily_charge)}</dd></div>
     } else {
-      <div><dt>"Paid in all"</dt><dd>{words.money(post, standing.total_paid)}</dd></div>
+      <div><dt>"Paid in all"</dt><dd>{words.money(post, standing.paid)}</dd></div>
     }
   </dl>
   if not standing.parts.is_empty() {
