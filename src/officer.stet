@@ -186,20 +186,25 @@ fn first_day(waiting: Waiting, goods: Consignment, today: Day) -> Day {
     fail calls.invalid("A wait on the trader can only begin today.", field: "since")
   }
 
-  // That part has paid for the days before it left.
-  if goods.earlier_parts.last() is some(part)
-      and since != today
-      and not (part.day <= since < today) {
-    left = zone.format("%B %-d, %Y", date_of(part.day).start_of_day())
-    fail calls.invalid(
-      "Choose a day from {left}, when the latest part left, to today.",
-      field: "since",
-    )
-  }
-
-  if since < goods.arrived or since > today {
-    fail calls.invalid("Choose a day from the goods' arrival to today.", field: "since")
-  }
-
+  // A part's limit is the tighter one, so it's the one for a refusal to give.
+  check_after_parts(since, goods, today)
+  check_within_stay(since, goods, today)
   since
+}
+
+// A part has paid for the days before it left. If the clock has since been set back to one of
+// those, a wait can still begin today.
+fn check_after_parts(since: Day, goods: Consignment, today: Day) {
+  latest = goods.earlier_parts.last() else return
+  if min(latest.day, today) <= since <= today { return }
+  left = zone.format("%B %-d, %Y", date_of(latest.day).start_of_day())
+  fail calls.invalid(
+    "Choose a day from {left}, when the latest part left, to today.",
+    field: "since",
+  )
+}
+
+fn check_within_stay(since: Day, goods: Consignment, today: Day) {
+  if goods.arrived <= since <= today { return }
+  fail calls.invalid("Choose a day from the goods' arrival to today.", field: "since")
 }
