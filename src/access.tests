@@ -12,8 +12,8 @@ import ./officer { Waiting }
 import ./people { invited }
 import ./roles { Role }
 import ./scenes {
-  busia, change_post, hold_of, log_goods, maize, march, new_trader, officers, open_shed, place_hold,
-  release_goods, answer_hold, clear_goods, lift_hold, withdraw_hold,
+  Cast, answer_hold, busia, change_post, clear_goods, hold_of, lift_hold, log_goods, maize, march,
+  new_cast, new_trader, officers, open_shed, place_hold, release_goods, withdraw_hold,
 }
 import ./shown_hold { HoldVersion }
 import ./tariff { Bill }
@@ -114,7 +114,7 @@ fn give_role(details: Details, role: Role) {
 
 test "a trader who is given a role at the post leaves her own goods to a colleague" with scenarios {
   play(() => {
-    (kofi, (kenya, uganda), (uma, umas)) = (open_shed(), officers(), new_trader("uma"))
+    Cast { kofi, kenya, uganda, uma, umas } = new_cast()
     place_hold(kenya, log_goods(kofi, umas), "Permit", :trader)
     clear_goods(uganda, 1)
     move_clock(9 * 24h)
@@ -153,7 +153,7 @@ test "a keeper can't put goods on her own account" with scenarios {
 
 test "whatever her role, the page offers an owner nothing but to answer" with scenarios, test_tabs {
   play(() => {
-    (kofi, (kenya, _), (uma, umas)) = (open_shed(), officers(), new_trader("uma"))
+    Cast { kofi, kenya, uma, umas, .. } = new_cast()
     (unheld, held, others) = (log_goods(kofi, umas), log_goods(kofi, umas), log_goods(kofi))
     place_hold(kenya, held, "Permit", :trader)
     place_hold(kenya, others, "Invoice", :trader)

@@ -5,38 +5,37 @@ import ./gate
 import ./goods
 import ./main { play }
 import ./scenes {
-  Load, charged_days, checkout_of, clear_goods, cleared_load, column, correct_goods, figures,
-  lift_hold, mail_to, make_cigarettes, other_details, owed, payments, place_hold, ready_mail,
-  unseen_load, withdraw_hold,
+  Cast, checkout_of, clear_goods, cleared_load, column, correct_goods, figures, lift_hold, mail_to,
+  make_cigarettes, other_details, place_hold, ready_mail, unseen_load, withdraw_hold,
 }
 
 with scenarios, test_tabs
 
 // Both countries clear the maize on March 1, and hold it on March 6, when it's corrected. Kenya's
 // hold is at index 2, and Uganda's at 3. This ends on March 8.
-fn corrected_under_holds(change: fn(edit Details)) -> Load {
-  load = cleared_load(spaces: 4)
-  load.skip_to(6)
-  place_hold(load.kenya, 1, "Permit", :trader)
-  place_hold(load.uganda, 1, "Duty", :trader)
-  correct_goods(load.kofi, 1, change)
-  load.skip_to(8)
-  load
+fn corrected_under_holds(change: fn(edit Details)) -> Cast {
+  cast = cleared_load(spaces: 4)
+  cast.skip_to(6)
+  place_hold(cast.kenya, 1, "Permit", :trader)
+  place_hold(cast.uganda, 1, "Duty", :trader)
+  correct_goods(cast.kofi, 1, change)
+  cast.skip_to(8)
+  cast
 }
 
-fn withdraw_both(load: Load) {
-  withdraw_hold(load.kenya, 1, 2)
-  withdraw_hold(load.uganda, 1, 3)
+fn withdraw_both(cast: Cast) {
+  withdraw_hold(cast.kenya, 1, 2)
+  withdraw_hold(cast.uganda, 1, 3)
 }
 
 // The status, and then where the goods stand with Kenya and with Uganda.
-fn listed_as(load: Load) -> List<Text> {
-  tab = load.kofi.open_tab("/")
+fn listed_as(cast: Cast) -> List<Text> {
+  tab = cast.kofi.open_tab("/")
   column(tab, 3) + column(tab, 4) + column(tab, 5)
 }
 
-fn warnings(load: Load) -> List<Text> {
-  tab = load.kofi.open_tab("/goods/1")
+fn warnings(cast: Cast) -> List<Text> {
+  tab = cast.kofi.open_tab("/goods/1")
   tab.click("Release goods")
   tab.texts(css("dialog .alert"))
 }
@@ -48,22 +47,22 @@ fn warning_of(countries: Str) -> Text {
 test "a clearing for maize doesn't cover cigarettes once the holds are withdrawn" {
   set_time_limit(2m)
   play(() => {
-    load = corrected_under_holds(make_cigarettes)
-    expect mail_to("uma", () => withdraw_both(load)) == []
-    expect listed_as(load) == ["No holds yet", "Not seen", "Not seen"]
-    for officer in [load.kenya, load.uganda] {
+    cast = corrected_under_holds(make_cigarettes)
+    expect mail_to("uma", () => withdraw_both(cast)) == []
+    expect listed_as(cast) == ["No holds yet", "Not seen", "Not seen"]
+    for officer in [cast.kenya, cast.uganda] {
       expect officer.open_tab("/").texts(css("#unseen a")) == ["Cigarettes"]
       expect officer.open_tab("/goods/1").is_visible("Clear with no hold")
     }
 
-    expect warnings(load) == [warning_of("Kenya or Uganda")]
-    expect load.kofi.send(Server.gate.strike_out(checkout_of(load.kofi, 1), "A slip")) fails e
+    expect warnings(cast) == [warning_of("Kenya or Uganda")]
+    expect cast.kofi.send(Server.gate.strike_out(checkout_of(cast.kofi, 1), "A slip")) fails e
       and e.message == "An officer has held these goods, so their entry can't be struck out."
-    expect owed(load) == 200.00
-    load.skip_to(10)
-    expect owed(load) == 200.00 and charged_days(load) == [4, 5]
+    expect cast.owed() == 200.00
+    cast.skip_to(10)
+    expect cast.owed() == 200.00 and cast.charged_dates() == [4, 5]
 
-    tab = load.kofi.open_tab("/goods/1")
+    tab = cast.kofi.open_tab("/goods/1")
     expect not tab.is_visible("Strike out")
     expect tab.texts(css(".verdict strong, .verdict p")) == [
       "No holds yet: neither country has seen the goods since they were corrected",
@@ -76,53 +75,53 @@ test "a clearing for maize doesn't cover cigarettes once the holds are withdrawn
       "Waiting to be collected: 2",
     ]
 
-    expect mail_to("uma", () => clear_goods(load.kenya, 1)) == []
-    expect mail_to("uma", () => clear_goods(load.uganda, 1)) == [ready_mail]
-    load.release_on(12, 40)
-    expect payments(load) == [Bill { days: 4, amount: 400.00 }]
-    expect charged_days(load) == [4, 5, 11, 12]
+    expect mail_to("uma", () => clear_goods(cast.kenya, 1)) == []
+    expect mail_to("uma", () => clear_goods(cast.uganda, 1)) == [ready_mail]
+    cast.release_on(12, 40)
+    expect cast.payments() == [Bill { days: 4, amount: 400.00 }]
+    expect cast.charged_dates() == [4, 5, 11, 12]
   })
 }
 
 test "a country that lifts its hold after the correction is done, and the other isn't" {
   play(() => {
-    load = corrected_under_holds(make_cigarettes)
+    cast = corrected_under_holds(make_cigarettes)
     expect mail_to("uma", () => {
-      withdraw_hold(load.kenya, 1, 2)
-      lift_hold(load.uganda, 1, 3)
+      withdraw_hold(cast.kenya, 1, 2)
+      lift_hold(cast.uganda, 1, 3)
     }) == []
 
-    load.skip_to(10)
-    expect listed_as(load) == ["Can leave", "Not seen", "Cleared"]
-    expect warnings(load) == [warning_of("Kenya")]
-    load.release_on(10, 40)
-    expect payments(load) == [Bill { days: 5, amount: 500.00 }]
-    expect charged_days(load) == [4, 5, 6, 7, 8]
+    cast.skip_to(10)
+    expect listed_as(cast) == ["Can leave", "Not seen", "Cleared"]
+    expect warnings(cast) == [warning_of("Kenya")]
+    cast.release_on(10, 40)
+    expect cast.payments() == [Bill { days: 5, amount: 500.00 }]
+    expect cast.charged_dates() == [4, 5, 6, 7, 8]
   })
 }
 
 test "a clearing outlasts a correction of the trader's phone" {
   play(() => {
-    load = corrected_under_holds(details => details.phone = "0700 111222")
-    expect mail_to("uma", () => withdraw_both(load)) == [ready_mail]
-    expect listed_as(load) == ["Can leave", "Cleared", "Cleared"]
-    load.skip_to(10)
-    expect warnings(load) == []
-    load.release_on(10, 4)
-    expect payments(load) == [Bill { days: 4, amount: 40.00 }]
-    expect charged_days(load) == [4, 5, 9, 10]
+    cast = corrected_under_holds(details => details.phone = "0700 111222")
+    expect mail_to("uma", () => withdraw_both(cast)) == [ready_mail]
+    expect listed_as(cast) == ["Can leave", "Cleared", "Cleared"]
+    cast.skip_to(10)
+    expect warnings(cast) == []
+    cast.release_on(10, 4)
+    expect cast.payments() == [Bill { days: 4, amount: 40.00 }]
+    expect cast.charged_dates() == [4, 5, 9, 10]
   })
 }
 
 test "a clearing ends with any correction of what the goods are, even one that's undone" {
   play(() => {
-    load = corrected_under_holds(_ => {})
-    was = load.kofi.send(Server.goods.sheet(1)).details
+    cast = corrected_under_holds(_ => {})
+    was = cast.kofi.send(Server.goods.sheet(1)).details
     (other, is_same_goods) = each(other_details(was))
-    correct_goods(load.kofi, 1, details => details = copy other)
-    if each(false, true) { correct_goods(load.kofi, 1, details => details = copy was) }
-    withdraw_both(load)
-    expect listed_as(load)
+    correct_goods(cast.kofi, 1, details => details = copy other)
+    if each(false, true) { correct_goods(cast.kofi, 1, details => details = copy was) }
+    withdraw_both(cast)
+    expect listed_as(cast)
       == if is_same_goods {
         ["Can leave", "Cleared", "Cleared"]
       } else {
@@ -133,17 +132,17 @@ test "a clearing ends with any correction of what the goods are, even one that's
 
 test "goods that lose their last clearing aren't said to cost anything after today" {
   play(() => {
-    load = unseen_load(spaces: 4)
-    for subject in ["Permit", "Invoice"] { place_hold(load.kenya, 1, subject, :trader) }
-    load.skip_to(6)
-    lift_hold(load.kenya, 1, 0)
-    correct_goods(load.kofi, 1, make_cigarettes)
-    withdraw_hold(load.kenya, 1, 1)
-    expect load.uma.open_tab("/").texts(css(".verdict p")) == [
+    cast = unseen_load(spaces: 4)
+    for subject in ["Permit", "Invoice"] { place_hold(cast.kenya, 1, subject, :trader) }
+    cast.skip_to(6)
+    lift_hold(cast.kenya, 1, 0)
+    correct_goods(cast.kofi, 1, make_cigarettes)
+    withdraw_hold(cast.kenya, 1, 1)
+    expect cast.uma.open_tab("/").texts(css(".verdict p")) == [
       "Storage is $100.00 for today, and then stops while the goods wait to be seen by Kenya or Uganda.",
     ]
 
-    load.skip_to(8)
-    expect charged_days(load) == [4, 5, 6]
+    cast.skip_to(8)
+    expect cast.charged_dates() == [4, 5, 6]
   })
 }

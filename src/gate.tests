@@ -7,8 +7,8 @@ import ./people { invited }
 import ./post { Post }
 import ./roles { Role }
 import ./scenes {
-  Load, busia, change_post, checkout_of, clear_goods, cleared_load, lift_hold, log_goods, maize,
-  officers, open_shed, payments, place_hold, race, release_goods, release_part, unseen_load,
+  Cast, busia, change_post, checkout_of, clear_goods, cleared_load, lift_hold, log_goods, maize,
+  officers, open_shed, place_hold, race, release_goods, release_part, unseen_load,
 }
 import ./goods
 import ./keeper
@@ -172,16 +172,16 @@ test "an entry that has been held can't be struck out to escape its bill" {
 
 test "each part adds a line to the history, and the last closes the entry" {
   play(() => {
-    load = cleared_load()
-    load.release_on(5, 8, collected_by: "Otieno")
-    load.skip_to(6)
-    listed = copy load.kofi.send(Server.register.in_shed())[0]
+    cast = cleared_load()
+    cast.release_on(5, 8, collected_by: "Otieno")
+    cast.skip_to(6)
+    listed = copy cast.kofi.send(Server.register.in_shed())[0]
     expect listed.spaces == 16 and listed.bill == Bill { days: 3, amount: 120.00 }
 
-    load.release_on(8, 7)
-    load.release_on(11, 9)
-    sheet = load.uma.send(Server.goods.sheet(1))
-    expect sheet.standing.status is :left and load.kofi.send(Server.register.in_shed()).is_empty()
+    cast.release_on(8, 7)
+    cast.release_on(11, 9)
+    sheet = cast.uma.send(Server.goods.sheet(1))
+    expect sheet.standing.status is :left and cast.kofi.send(Server.register.in_shed()).is_empty()
     expect sheet.history.size == 6
       and sheet.history[..3].map(line => line.what) == [
         "Released the last 9 of 24 pallet spaces to Driver",
@@ -193,52 +193,52 @@ test "each part adds a line to the history, and the last closes the entry" {
 
 test "a part is from one space to all that remain" {
   play(() => {
-    load = cleared_load()
-    load.release_on(2, 10)
-    expect load.release_on(5, each(Int.min_value(), -1, 0, 15, 24, Int.max_value())) fails e
+    cast = cleared_load()
+    cast.release_on(2, 10)
+    expect cast.release_on(5, each(Int.min_value(), -1, 0, 15, 24, Int.max_value())) fails e
       and e.message == "Enter a whole number from 1 to 14."
-    release_part(load.kofi, 1, 14)
-    expect payments(load).last() == Bill { days: 2, amount: 70.00 }
+    release_part(cast.kofi, 1, 14)
+    expect cast.payments().last() == Bill { days: 2, amount: 70.00 }
   })
 }
 
 test "once a part has left, the entry can't be struck out or made into other goods" {
   play(() => {
-    load = unseen_load()
-    load.release_on(6, 4)
-    expect load.kofi.send(Server.gate.strike_out(checkout_of(load.kofi, 1), "A favor")) fails e
+    cast = unseen_load()
+    cast.release_on(6, 4)
+    expect cast.kofi.send(Server.gate.strike_out(checkout_of(cast.kofi, 1), "A favor")) fails e
       and e.message == "Part of these goods has left, so their entry can't be struck out."
 
-    if each(false, true) { place_hold(load.kenya, 1, "Recount", :office) }
-    was = load.kofi.send(Server.goods.sheet(1)).details
+    if each(false, true) { place_hold(cast.kenya, 1, "Recount", :office) }
+    was = cast.kofi.send(Server.goods.sheet(1)).details
     other = each(
       Details { ..was, spaces: 30 },
       Details { ..was, goods: "Cigarettes" },
       Details { ..was, bound_for: :first },
     )
 
-    expect load.kofi.send(Server.keeper.correct(1, Edit.of(was, other))) fails e
+    expect cast.kofi.send(Server.keeper.correct(1, Edit.of(was, other))) fails e
       and e.message.starts_with("Part of these goods has left")
     with_phone = Details { ..was, phone: "0700 123" }
-    expect load.kofi.send(Server.keeper.correct(1, Edit.of(was, with_phone))) == with_phone
+    expect cast.kofi.send(Server.keeper.correct(1, Edit.of(was, with_phone))) == with_phone
   })
 }
 
 test "if two keepers release a part at once, or one sends it twice, one part leaves" {
   play(() => {
-    (load, (ann, _)) = (cleared_load(), invited("ann", :keeper))
-    load.skip_to(2)
-    releasing = Server.gate.release(checkout_of(load.kofi, 1), 8, "Driver")
-    (by_kofi, by_ann) = race(load.kofi.new_call(releasing), ann.new_call(releasing))
+    (cast, (ann, _)) = (cleared_load(), invited("ann", :keeper))
+    cast.skip_to(2)
+    releasing = Server.gate.release(checkout_of(cast.kofi, 1), 8, "Driver")
+    (by_kofi, by_ann) = race(cast.kofi.new_call(releasing), ann.new_call(releasing))
     expect by_kofi != by_ann
-    expect load.kofi.send(releasing) fails e and e.message.contains("Another part has left")
+    expect cast.kofi.send(releasing) fails e and e.message.contains("Another part has left")
     expect checkout_of(ann, 1).value.remaining == 16
   })
 }
 
 test "if a hold races a part, the part leaves first or not at all" {
   play(() => {
-    Load { kofi, kenya, .. } = cleared_load()
+    Cast { kofi, kenya, .. } = cleared_load()
     releasing = Server.gate.release(checkout_of(kofi, 1), 8, "Driver")
     holding = Server.officer.place(1, "Second look", Waiting { party: :trader })
     (released, held) = race(kofi.new_call(releasing), kenya.new_call(holding))
@@ -311,20 +311,20 @@ fn begin_release(keeper_client: TestClient, spaces: Str) -> BrowserTab {
   tab
 }
 
-fn remaining(load: Load) -> Int { checkout_of(load.kofi, 1).value.remaining }
+fn remaining(cast: Cast) -> Int { checkout_of(cast.kofi, 1).value.remaining }
 
 test "the release starts as all that remain, and prices the number that's typed" with test_tabs {
   play(() => {
-    load = cleared_load()
-    load.skip_to(5)
-    tab = load.kofi.open_tab("/goods/1")
+    cast = cleared_load()
+    cast.skip_to(5)
+    tab = cast.kofi.open_tab("/goods/1")
     tab.click("Release goods")
     expect tab.value("Pallet spaces leaving") == "24" and tab.is_visible("Take $120.00 and release")
     tab.type("Pallet spaces leaving", "8")
     expect tab.texts(css(".price p")) == ["$40.00", "Storage of 8 pallet spaces for 2 charged days"]
     tab.type("Collected by", "Otieno")
     tab.click("Take $40.00 and release")
-    expect remaining(load) == 16 and not tab.is_visible("Pallet spaces leaving")
+    expect remaining(cast) == 16 and not tab.is_visible("Pallet spaces leaving")
 
     tab.click("Release goods")
     expect tab.value("Pallet spaces leaving") == "16" and tab.value("Collected by") == ""
@@ -336,14 +336,14 @@ test "the release starts as all that remain, and prices the number that's typed"
 
 test "the page refuses a part that isn't a whole number from 1 to all that remain" with test_tabs {
   play(() => {
-    load = cleared_load()
-    load.skip_to(2)
-    begin_release(load.kofi, "10").click("Release with no charge")
-    load.skip_to(5)
-    tab = begin_release(load.kofi, each("0", "2.5", "15", ""))
+    cast = cleared_load()
+    cast.skip_to(2)
+    begin_release(cast.kofi, "10").click("Release with no charge")
+    cast.skip_to(5)
+    tab = begin_release(cast.kofi, each("0", "2.5", "15", ""))
     expect tab.texts(css(".price p")) == ["To see the price, enter a whole number from 1 to 14."]
     tab.click(css("dialog button.primary"))
-    expect tab.count(css(".field-error")) == 1 and remaining(load) == 14
+    expect tab.count(css(".field-error")) == 1 and remaining(cast) == 14
     tab.type("Pallet spaces leaving", "14")
     tab.click("Take $70.00 and release")
     expect tab.texts(css(".bill h2, .amount")) == ["Storage paid", "$70.00"]
@@ -352,66 +352,66 @@ test "the page refuses a part that isn't a whole number from 1 to all that remai
 
 test "pressing twice lets out one part, whatever the network does" with test_tabs {
   play(() => {
-    load = cleared_load()
-    tab = begin_release(load.kofi, "8")
+    cast = cleared_load()
+    tab = begin_release(cast.kofi, "8")
     tab.set_network(each(:ok, :lost_request(1), :lost_reply(1), :repeat(5s), :late_request(5s)))
     tab.double_click("Release with no charge")
     wait(45s)
-    expect remaining(load) == 16 and not tab.is_visible("Pallet spaces leaving")
+    expect remaining(cast) == 16 and not tab.is_visible("Pallet spaces leaving")
   })
 }
 
 test "pressing again after the page gave up on a saved release lets out no more" with test_tabs {
   play(() => {
-    load = cleared_load()
-    tab = begin_release(load.kofi, "8")
+    cast = cleared_load()
+    tab = begin_release(cast.kofi, "8")
     tab.set_network(:lost_reply(1000))
     tab.click("Release with no charge")
     wait(2m)
     tab.set_network(:ok)
     wait(each(0s, 10m))
-    expect remaining(load) == 16
+    expect remaining(cast) == 16
     tab.click("Release with no charge")
     wait(45s)
-    expect remaining(load) == 16
+    expect remaining(cast) == 16
   })
 }
 
 test "of two keepers who have the release open, the second to press is refused" with test_tabs {
   play(() => {
-    (load, (ann, _)) = (cleared_load(), invited("ann", :keeper))
-    load.skip_to(2)
-    (kofis, anns) = (begin_release(load.kofi, "8"), begin_release(ann, "8"))
+    (cast, (ann, _)) = (cleared_load(), invited("ann", :keeper))
+    cast.skip_to(2)
+    (kofis, anns) = (begin_release(cast.kofi, "8"), begin_release(ann, "8"))
     kofis.click("Release with no charge")
     wait(each(0s, 1m))
     anns.click("Release with no charge")
-    expect remaining(load) == 16 and anns.count(css(".form-error")) == 1
+    expect remaining(cast) == 16 and anns.count(css(".form-error")) == 1
     expect anns.is_visible("16 pallet spaces in the shed")
   })
 }
 
 test "a keeper who presses after midnight is refused, and shown the new price" with test_tabs {
   play(() => {
-    load = cleared_load()
-    load.skip_to(5)
+    cast = cleared_load()
+    cast.skip_to(5)
     wait(11h + 58m)
-    tab = begin_release(load.kofi, "8")
+    tab = begin_release(cast.kofi, "8")
     expect tab.is_visible("Take $40.00 and release")
 
     // The page catches up by itself within five minutes.
     wait(each(3m, 10m, 2h))
     tab.click(css("dialog button.primary"))
-    expect remaining(load) == 24 and tab.count(css(".form-error")) == 1
+    expect remaining(cast) == 24 and tab.count(css(".form-error")) == 1
     tab.click("Take $60.00 and release")
-    expect remaining(load) == 16
+    expect remaining(cast) == 16
   })
 }
 
 test "once a part has left, the correction's screen says what's fixed" with test_tabs {
   play(() => {
-    load = unseen_load()
-    load.release_on(6, 4)
-    tab = load.kofi.open_tab("/goods/1/correct")
+    cast = unseen_load()
+    cast.release_on(6, 4)
+    tab = cast.kofi.open_tab("/goods/1/correct")
     expect tab.has_text(
       css("hgroup p"),
       "their description, pallet spaces and destination are fixed.",
@@ -419,19 +419,19 @@ test "once a part has left, the correction's screen says what's fixed" with test
     tab.type("Pallet spaces", "30")
     tab.click("Save")
     expect tab.has_text(css(".form-error"), "Part of these goods has left")
-      and remaining(load) == 20
+      and remaining(cast) == 20
   })
 }
 
 test "each part is warned of the countries that haven't looked" with test_tabs {
   play(() => {
-    load = unseen_load()
-    load.skip_to(6)
-    tab = begin_release(load.kofi, "4")
+    cast = unseen_load()
+    cast.skip_to(6)
+    tab = begin_release(cast.kofi, "4")
     warning = "No officer of Kenya or Uganda has held or cleared"
     expect tab.has_text(css("dialog .alert"), warning)
     tab.click("Release with no charge")
-    expect remaining(load) == 20 and not tab.is_visible("Strike out")
+    expect remaining(cast) == 20 and not tab.is_visible("Strike out")
     tab.click("Release goods")
     expect tab.has_text(css("dialog .alert"), warning)
   })

@@ -6,8 +6,8 @@ import ./hold { Party }
 import ./main { play }
 import ./post { Post }
 import ./scenes {
-  answer_hold, busia, change_post, charged_days, clear_goods, column, correct_goods, figures,
-  lift_hold, log_goods, maize, new_trader, officers, open_shed, pass_hold, place_hold, unseen_load,
+  Cast, answer_hold, busia, change_post, clear_goods, column, correct_goods, figures, lift_hold,
+  log_goods, maize, new_trader, officers, open_shed, pass_hold, place_hold, unseen_load,
   withdraw_hold,
 }
 import ./tariff { Tariff }
@@ -149,30 +149,26 @@ fn finish(progress: Progress, by: TestClient, owner: TestClient, index: Int) {
   if progress is :handed_to_trader_today { pass_hold(by, 1, index, :trader) }
 }
 
-fn days_charged(viewer: TestClient) -> Int {
-  viewer.send(Server.goods.sheet(1)).standing.days_charged
-}
-
 test "what the page says of storage is what the bill then does" with test_tabs {
   set_time_limit(2m)
   play(() => {
-    (kofi, (kenya, uganda), (tia, tias)) = (open_shed(), officers(), new_trader("tia"))
+    cast = unseen_load(spaces: 4)
+    Cast { kofi, kenya, uganda, uma, .. } = cast
     (first, second) = (each(all_progress), each(all_progress))
     second_index = if first is :unseen { 0 } else { 1 }
-    _ = log_goods(kofi, tias)
-    begin(first, kenya, tia, 0)
-    begin(second, uganda, tia, second_index)
+    begin(first, kenya, uma, 0)
+    begin(second, uganda, uma, second_index)
     move_clock(4 * 24h)
-    yesterday = days_charged(kofi)
+    yesterday = cast.days_charged()
     move_clock(24h)
-    finish(first, kenya, tia, 0)
-    finish(second, uganda, tia, second_index)
-    (today, said) = (days_charged(kofi), kofi.open_tab("/goods/1").texts(css(".verdict p"))[0])
+    finish(first, kenya, uma, 0)
+    finish(second, uganda, uma, second_index)
+    (today, said) = (cast.days_charged(), kofi.open_tab("/goods/1").texts(css(".verdict p"))[0])
     move_clock(24h)
 
     expect said.contains("isn't charged") == (today == yesterday)
     if today > yesterday {
-      expect said.contains("a day") == (days_charged(kofi) > today)
+      expect said.contains("a day") == (cast.days_charged() > today)
     }
   })
 }
@@ -264,18 +260,18 @@ test "the heading and the holds say “you” to the goods' own trader, and to n
 
 test "the cards put open holds first, and one that has ended shows no answer" with test_tabs {
   play(() => {
-    load = unseen_load(spaces: 4)
-    clear_goods(load.uganda, 1)
-    for subject in ["Permit", "Invoice", "Scan"] { place_hold(load.kenya, 1, subject, :trader) }
-    load.skip_to(5)
-    for index in [1, 2] { answer_hold(load.uma, 1, index) }
-    load.skip_to(7)
-    withdraw_hold(load.kenya, 1, 2, reason: "Meant for No. 2")
-    load.skip_to(8)
-    lift_hold(load.kenya, 1, 1)
-    load.skip_to(10)
+    cast = unseen_load(spaces: 4)
+    clear_goods(cast.uganda, 1)
+    for subject in ["Permit", "Invoice", "Scan"] { place_hold(cast.kenya, 1, subject, :trader) }
+    cast.skip_to(5)
+    for index in [1, 2] { answer_hold(cast.uma, 1, index) }
+    cast.skip_to(7)
+    withdraw_hold(cast.kenya, 1, 2, reason: "Meant for No. 2")
+    cast.skip_to(8)
+    lift_hold(cast.kenya, 1, 1)
+    cast.skip_to(10)
 
-    tab = load.uma.open_tab("/goods/1")
+    tab = cast.uma.open_tab("/goods/1")
     expect tab.texts(css(".hold h3")) == ["Scan", "Routine check", "Permit", "Invoice"]
     expect tab.texts(css(".hold p")) == [
       "Waiting on you since Mar 1",
@@ -284,7 +280,7 @@ test "the cards put open holds first, and one that has ended shows no answer" wi
       "Withdrawn on Mar 7",
       "Meant for No. 2",
     ]
-    expect tab.texts(css(".amount")) == ["$30.00"] and charged_days(load) == [4, 9, 10]
+    expect tab.texts(css(".amount")) == ["$30.00"] and cast.charged_dates() == [4, 9, 10]
   })
 }
 
@@ -294,17 +290,17 @@ fn expect_heading(tab: BrowserTab, heading: Str) {
 
 test "the heading says why goods have no holds yet" with test_tabs {
   play(() => {
-    load = unseen_load(spaces: 4)
-    tab = load.kofi.open_tab("/goods/1")
+    cast = unseen_load(spaces: 4)
+    tab = cast.kofi.open_tab("/goods/1")
     expect_heading(tab, "No officer has placed a hold")
-    place_hold(load.kenya, 1, "Permit", :trader)
-    withdraw_hold(load.kenya, 1, 0)
+    place_hold(cast.kenya, 1, "Permit", :trader)
+    withdraw_hold(cast.kenya, 1, 0)
     expect_heading(tab, "No holds yet: any that were placed have been withdrawn")
-    clear_goods(load.kenya, 1)
+    clear_goods(cast.kenya, 1)
     expect_heading(tab, "Can leave: every hold is lifted or withdrawn")
-    place_hold(load.kenya, 1, "Permit", :trader)
-    correct_goods(load.kofi, 1, details => details.bound_for = :first)
-    withdraw_hold(load.kenya, 1, 2)
+    place_hold(cast.kenya, 1, "Permit", :trader)
+    correct_goods(cast.kofi, 1, details => details.bound_for = :first)
+    withdraw_hold(cast.kenya, 1, 2)
     expect_heading(
       tab,
       "No holds yet: neither country has seen the goods since they were corrected",

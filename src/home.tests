@@ -5,25 +5,25 @@ import ./consignment { Details }
 import ./main { play }
 import ./officer { Waiting }
 import ./scenes {
-  answer_hold, busy_shed, clear_goods, figures, lift_hold, log_goods, march, new_trader, place_hold,
-  release_goods, officers, open_shed,
+  Cast, answer_hold, busy_shed, clear_goods, figures, lift_hold, log_goods, march, new_trader,
+  place_hold, release_goods, officers, open_shed,
 }
 
 with scenarios
 
 test "a trader sees what's still needed for their own goods, and what they owe" with test_tabs {
   play(() => {
-    (staff, (uma, umas)) = (busy_shed(), new_trader("uma"))
-    tea = log_goods(staff.kofi, Details { ..umas, goods: "Tea", spaces: 1 })
-    rice = log_goods(staff.kofi, Details { ..umas, goods: "Rice" })
-    release_goods(staff.kofi, log_goods(staff.kofi, umas))
-    clear_goods(staff.kenya, tea)
-    clear_goods(staff.uganda, tea)
-    place_hold(staff.kenya, rice, "Invoice", :trader)
-    place_hold(staff.uganda, rice, "Duty", :trader)
+    Cast { kofi, kenya, uganda, uma, umas } = busy_shed()
+    tea = log_goods(kofi, Details { ..umas, goods: "Tea", spaces: 1 })
+    rice = log_goods(kofi, Details { ..umas, goods: "Rice" })
+    release_goods(kofi, log_goods(kofi, umas))
+    clear_goods(kenya, tea)
+    clear_goods(uganda, tea)
+    place_hold(kenya, rice, "Invoice", :trader)
+    place_hold(uganda, rice, "Duty", :trader)
     wait(4 * 24h)
-    lift_hold(staff.kenya, rice, 0)
-    place_hold(staff.kenya, rice, "Weighing", :office)
+    lift_hold(kenya, rice, 0)
+    place_hold(kenya, rice, "Weighing", :office)
 
     tab = uma.open_tab("/")
     expect figures(tab, ".stats")
@@ -45,16 +45,16 @@ test "a trader with no goods is told how to get them listed" with test_tabs {
 
 test "an officer's desk has only her own office's work, oldest first" with test_tabs {
   play(() => {
-    (staff, (uma, umas)) = (busy_shed(), new_trader("uma"))
-    place_hold(staff.uganda, 1, "Weighing", :office)
+    Cast { kofi, uganda, uma, umas, .. } = busy_shed()
+    place_hold(uganda, 1, "Weighing", :office)
     dated_back = Waiting { party: :office, since: march(3) }
-    staff.uganda.send(Server.officer.place(3, "Valuation", dated_back))
-    number = log_goods(staff.kofi, umas)
-    place_hold(staff.uganda, number, "Duty", :trader)
-    place_hold(staff.uganda, number, "License", :trader)
+    uganda.send(Server.officer.place(3, "Valuation", dated_back))
+    number = log_goods(kofi, umas)
+    place_hold(uganda, number, "Duty", :trader)
+    place_hold(uganda, number, "License", :trader)
     answer_hold(uma, number, 0)
 
-    tab = staff.uganda.open_tab("/")
+    tab = uganda.open_tab("/")
     expect tab.texts(css("#answered h3")) == ["Duty"]
     expect tab.texts(css("#with-us h3")) == ["Lab test", "Valuation", "Weighing"]
     expect tab.texts(css("#with-traders h3")) == ["License"]

@@ -8,8 +8,8 @@ import ./officer
 import ./people { invited }
 import ./roles { Role }
 import ./scenes {
-  busy_shed, clear_goods, figures, lift_hold, log_goods, maize, march, officers, open_shed,
-  new_trader, place_hold, race,
+  Cast, busy_shed, clear_goods, figures, lift_hold, log_goods, maize, march, new_cast, new_trader,
+  officers, open_shed, place_hold, race,
 }
 
 with scenarios
@@ -77,7 +77,7 @@ test "the keeper's search finds only traders whose accounts are in use" {
 
 test "goods that a country is done with can't become other goods until it holds them again" {
   play(() => {
-    (kofi, (kenya, uganda), (_, umas)) = (open_shed(), officers(), new_trader("uma"))
+    Cast { kofi, kenya, uganda, umas, .. } = new_cast()
     place_hold(kenya, log_goods(kofi, umas), "Permit", :trader)
     clear_goods(uganda, 1)
     scenarios.wait(24h)
@@ -115,7 +115,7 @@ fn deal(dealings: Dealings, by: TestClient) {
 
 test "a correction is refused just if it changes goods that a country is done with" {
   play(() => {
-    (kofi, (kenya, uganda), (_, umas)) = (open_shed(), officers(), new_trader("uma"))
+    Cast { kofi, kenya, uganda, umas, .. } = new_cast()
     (first, second) = (each(Dealings.all), each(Dealings.all))
     _ = log_goods(kofi)
     deal(first, kenya)

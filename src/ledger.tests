@@ -3,25 +3,25 @@ import server/scenarios { wait }
 import ./gate
 import ./main { play }
 import ./scenes {
-  busy_shed, checkout_of, column, figures, lift_hold, log_goods, march, new_trader, release_goods,
-  clear_goods, cleared_load, place_hold, unseen_load,
+  Cast, busy_shed, checkout_of, clear_goods, cleared_load, column, figures, lift_hold, log_goods,
+  march, new_trader, place_hold, release_goods, unseen_load,
 }
 
 with scenarios
 
 test "the ledger adds up what left between two days, including both" with test_tabs {
   play(() => {
-    staff = busy_shed()
-    lift_hold(staff.kenya, 1, 0)
-    release_goods(staff.kofi, 1)
+    cast = busy_shed()
+    lift_hold(cast.kenya, 1, 0)
+    release_goods(cast.kofi, 1)
     wait(24h)
-    lift_hold(staff.kenya, 2, 0)
-    lift_hold(staff.uganda, 2, 1)
-    release_goods(staff.kofi, 2)
+    lift_hold(cast.kenya, 2, 0)
+    lift_hold(cast.uganda, 2, 1)
+    release_goods(cast.kofi, 2)
     wait(24h)
-    staff.kofi.send(Server.gate.strike_out(checkout_of(staff.kofi, 5), "Logged twice"))
+    cast.kofi.send(Server.gate.strike_out(checkout_of(cast.kofi, 5), "Logged twice"))
 
-    tab = staff.kofi.open_tab("/ledger")
+    tab = cast.kofi.open_tab("/ledger")
     expect tab.texts(css(".row-link")) == ["Tiles", "Fish", "Maize", "Soap"]
     expect column(tab, 3) == [1, 1, 1, 1].map(day => "Mar {day}, 2027")
     expect column(tab, 4) == [8, 7, 6, 5].map(day => "Mar {day}, 2027")
@@ -48,7 +48,7 @@ test "the ledger adds up what left between two days, including both" with test_t
 
 test "a trader's ledger has only their own goods" {
   play(() => {
-    (kofi, (uma, umas)) = (busy_shed().kofi, new_trader("uma"))
+    Cast { kofi, uma, umas, .. } = busy_shed()
     release_goods(kofi, log_goods(kofi, umas))
     _ = log_goods(kofi, umas)
     expect uma.send(Server.ledger.between(none, none)).entries.map(it => it.number) == [6]
@@ -59,9 +59,9 @@ test "a trader's ledger has only their own goods" {
 test "each part has a row under its own day, and the entry is counted with the last"
     with test_tabs {
   play(() => {
-    load = cleared_load()
-    for day in [5, 8, 11] { load.release_on(day, 8) }
-    reader = each(load.kofi, load.uma)
+    cast = cleared_load()
+    for day in [5, 8, 11] { cast.release_on(day, 8) }
+    reader = each(cast.kofi, cast.uma)
 
     tab = reader.open_tab("/ledger?from=2027-03-01&to=2027-03-08")
     expect column(tab, 4) == ["Mar 8, 2027", "Mar 5, 2027"]
@@ -85,15 +85,15 @@ test "each part has a row under its own day, and the entry is counted with the l
 
 test "an office's days are counted once for a load that leaves in parts" with test_tabs {
   play(() => {
-    load = unseen_load()
-    place_hold(load.kenya, 1, "Lab test", :office)
-    clear_goods(load.uganda, 1)
-    load.skip_to(6)
-    lift_hold(load.kenya, 1, 0)
-    load.release_on(8, 12)
-    load.release_on(10, 12)
+    cast = unseen_load()
+    place_hold(cast.kenya, 1, "Lab test", :office)
+    clear_goods(cast.uganda, 1)
+    cast.skip_to(6)
+    lift_hold(cast.kenya, 1, 0)
+    cast.release_on(8, 12)
+    cast.release_on(10, 12)
 
-    tab = load.kofi.open_tab("/ledger")
+    tab = cast.kofi.open_tab("/ledger")
     expect column(tab, 5) == ["3", "–"] and column(tab, 9) == ["$120.00", "$60.00"]
     expect figures(tab, ".stats") == [
       "Released: 1",
@@ -106,11 +106,11 @@ test "an office's days are counted once for a load that leaves in parts" with te
 
 test "parts that leave on one day each have one row, even while goods remain" with test_tabs {
   play(() => {
-    load = cleared_load()
-    for spaces in [1, 2] { load.release_on(5, spaces) }
-    reader = each(load.kofi, load.uma)
+    cast = cleared_load()
+    for spaces in [1, 2] { cast.release_on(5, spaces) }
+    reader = each(cast.kofi, cast.uma)
     expect column(reader.open_tab("/ledger"), 9).sorted() == ["$10.00", "$5.00"]
-    load.release_on(5, 21)
+    cast.release_on(5, 21)
     expect reader.send(Server.ledger.between(none, none)).entries.map(it => it.spaces) == [1, 2, 21]
     expect new_trader("tia").0.send(Server.ledger.between(none, none)).entries.is_empty()
   })

@@ -6,7 +6,7 @@ import ./consignment { Details }
 import ./goods
 import ./main { play }
 import ./scenes {
-  Load, cleared_load, log_goods, open_by_code, place_hold, release_goods, unseen_load,
+  Cast, cleared_load, log_goods, open_by_code, place_hold, release_goods, unseen_load,
 }
 
 with scenarios, test_tabs
@@ -85,14 +85,14 @@ pub fn follow_every_link(tab: BrowserTab) -> List<Text> {
 }
 
 // No. 1 is held after a part has left, No. 2 has left, and nobody has looked at No. 3.
-pub fn varied_shed() -> Load {
-  load = cleared_load()
-  load.release_on(5, 8)
-  place_hold(load.kenya, 1, "Permit", :trader)
-  umas = load.uma.send(Server.goods.sheet(1)).details
-  release_goods(load.kofi, log_goods(load.kofi, Details { ..umas, goods: "Fish" }))
-  _ = log_goods(load.kofi, Details { ..umas, goods: "Cloth" })
-  load
+pub fn varied_shed() -> Cast {
+  cast = cleared_load()
+  cast.release_on(5, 8)
+  place_hold(cast.kenya, 1, "Permit", :trader)
+  umas = cast.uma.send(Server.goods.sheet(1)).details
+  release_goods(cast.kofi, log_goods(cast.kofi, Details { ..umas, goods: "Fish" }))
+  _ = log_goods(cast.kofi, Details { ..umas, goods: "Cloth" })
+  cast
 }
 
 test "every link on every screen opens its screen" {

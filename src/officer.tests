@@ -10,8 +10,8 @@ import ./register
 import ./roles { Role }
 import ./scenes {
   answer_hold, clear_goods, cleared_load, correct_goods, hold_of, lift_hold, log_goods, maize,
-  make_cigarettes, march, new_trader, officers, open_shed, other_details, owed, pass_hold,
-  place_hold, race, release_part, seen_maize, unseen_load, withdraw_hold,
+  make_cigarettes, march, new_trader, officers, open_shed, other_details, pass_hold, place_hold,
+  race, release_part, seen_maize, unseen_load, withdraw_hold,
 }
 
 with scenarios
@@ -60,29 +60,29 @@ test "an office's wait can be dated back as far as the arrival, and a trader's n
 
 test "once parts have left, a wait goes back to the latest one's day, which a refusal gives" {
   play(() => {
-    load = cleared_load()
-    load.release_on(3, 1)
-    load.release_on(5, 8)
-    load.skip_to(7)
-    place_hold(load.kenya, 1, "Scan", :trader)
-    seen = Seen.of(hold_of(load.kenya, 1, 2).version)
+    cast = cleared_load()
+    cast.release_on(3, 1)
+    cast.release_on(5, 8)
+    cast.skip_to(7)
+    place_hold(cast.kenya, 1, "Scan", :trader)
+    seen = Seen.of(hold_of(cast.kenya, 1, 2).version)
     wrong = Waiting { party: :office, since: march(each(1, 3, 4, 8)) }
     refusal = "Choose a day from March 5, 2027, when the latest part left, to today."
-    expect load.kenya.send(Server.officer.pass(seen, wrong)) fails e and e.message == refusal
-    expect load.kenya.send(Server.officer.place(1, "Duty", wrong)) fails e and e.message == refusal
+    expect cast.kenya.send(Server.officer.pass(seen, wrong)) fails e and e.message == refusal
+    expect cast.kenya.send(Server.officer.place(1, "Duty", wrong)) fails e and e.message == refusal
 
-    load.kenya.send(Server.officer.pass(seen, Waiting { party: :office, since: march(5) }))
-    expect hold_of(load.kenya, 1, 2).since == march(5)
+    cast.kenya.send(Server.officer.pass(seen, Waiting { party: :office, since: march(5) }))
+    expect hold_of(cast.kenya, 1, 2).since == march(5)
   })
 }
 
 test "a clock that's set back to before a part left doesn't stop a hold from today" {
   play(() => {
-    load = cleared_load()
-    load.release_on(5, 8)
+    cast = cleared_load()
+    cast.release_on(5, 8)
     move_clock(-24h)
-    load.kenya.send(Server.officer.place(1, "Scan", Waiting { party: :office, since: march(4) }))
-    expect hold_of(load.kenya, 1, 2).since == march(4)
+    cast.kenya.send(Server.officer.place(1, "Scan", Waiting { party: :office, since: march(4) }))
+    expect hold_of(cast.kenya, 1, 2).since == march(4)
   })
 }
 
@@ -147,43 +147,43 @@ test "holds that both countries place at the same moment are both kept" {
 
 test "only an officer of the hold's own country withdraws it, and then it's over" {
   play(() => {
-    load = unseen_load(spaces: 4)
-    place_hold(load.kenya, 1, "Permit", :trader)
-    for other in [load.uganda, load.kofi, signed_in("admin"), load.uma] {
+    cast = unseen_load(spaces: 4)
+    place_hold(cast.kenya, 1, "Permit", :trader)
+    for other in [cast.uganda, cast.kofi, signed_in("admin"), cast.uma] {
       expect withdraw_hold(other, 1, 0) fails e and e.kind is :forbidden
     }
 
     for reason in ["", "  ", "x".repeat(201)] {
-      var call = load.kenya.new_call(
-        Server.officer.withdraw(Seen.of(hold_of(load.kenya, 1, 0).version), "REASON")
+      var call = cast.kenya.new_call(
+        Server.officer.withdraw(Seen.of(hold_of(cast.kenya, 1, 0).version), "REASON")
       )
       call.body = call.body.replace("REASON", reason)
       expect call.send().status() == 400
     }
 
-    withdraw_hold(load.kenya, 1, 0, reason: "é".repeat(200))
+    withdraw_hold(cast.kenya, 1, 0, reason: "é".repeat(200))
     refusal = "That hold has been withdrawn."
-    expect withdraw_hold(load.kenya, 1, 0) fails e and e.message == refusal
-    expect lift_hold(load.kenya, 1, 0) fails e and e.message == refusal
-    expect pass_hold(load.kenya, 1, 0, each(Party.all)) fails e and e.message == refusal
-    expect answer_hold(load.uma, 1, 0) fails e and e.message == "That hold isn't waiting on you."
+    expect withdraw_hold(cast.kenya, 1, 0) fails e and e.message == refusal
+    expect lift_hold(cast.kenya, 1, 0) fails e and e.message == refusal
+    expect pass_hold(cast.kenya, 1, 0, each(Party.all)) fails e and e.message == refusal
+    expect answer_hold(cast.uma, 1, 0) fails e and e.message == "That hold isn't waiting on you."
   })
 }
 
 test "a hold that has been answered or passed on can't be withdrawn from an old screen" {
   play(() => {
-    load = unseen_load()
-    place_hold(load.kenya, 1, "Permit", :trader)
-    seen = Seen.of(hold_of(load.kenya, 1, 0).version)
+    cast = unseen_load()
+    place_hold(cast.kenya, 1, "Permit", :trader)
+    seen = Seen.of(hold_of(cast.kenya, 1, 0).version)
     if each(true, false) {
-      answer_hold(load.uma, 1, 0)
+      answer_hold(cast.uma, 1, 0)
     } else {
-      pass_hold(load.kenya, 1, 0, :office)
+      pass_hold(cast.kenya, 1, 0, :office)
     }
 
-    expect load.kenya.send(Server.officer.withdraw(seen, "Wrong goods")) fails e
+    expect cast.kenya.send(Server.officer.withdraw(seen, "Wrong goods")) fails e
       and e.code == "changed_elsewhere"
-    expect hold_of(load.kenya, 1, 0).is_open
+    expect hold_of(cast.kenya, 1, 0).is_open
   })
 }
 
@@ -395,15 +395,15 @@ test "a withdrawal is refused once a colleague has lifted the hold" with test_ta
 test "an answer that comes while the reason is being typed stops the withdrawal once"
     with test_tabs {
   play(() => {
-    load = unseen_load()
-    place_hold(load.kenya, 1, "Permit", :trader)
-    tab = load.kenya.open_tab("/goods/1")
+    cast = unseen_load()
+    place_hold(cast.kenya, 1, "Permit", :trader)
+    tab = cast.kenya.open_tab("/goods/1")
     tab.click("Withdraw Permit")
     tab.type("Reason", "Meant for No. 2")
-    answer_hold(load.uma, 1, 0)
+    answer_hold(cast.uma, 1, 0)
     wait(each(0s, 1m))
     tab.click("Withdraw the hold")
-    expect hold_of(load.kenya, 1, 0).is_open
+    expect hold_of(cast.kenya, 1, 0).is_open
     wait(5s)
     tab.click("Withdraw the hold")
     expect tab.is_visible("Withdrawn on Mar 1")
@@ -412,11 +412,11 @@ test "an answer that comes while the reason is being typed stops the withdrawal 
 
 test "a change to a hold stops one press, and not one of each button" with test_tabs {
   play(() => {
-    load = unseen_load()
-    place_hold(load.kenya, 1, "Permit", :trader)
-    tab = load.kenya.open_tab("/goods/1")
+    cast = unseen_load()
+    place_hold(cast.kenya, 1, "Permit", :trader)
+    tab = cast.kenya.open_tab("/goods/1")
     tab.click("Now with us: Permit")
-    answer_hold(load.uma, 1, 0)
+    answer_hold(cast.uma, 1, 0)
     wait(1m)
     tab.click("Save")
     expect tab.count(css(".form-error")) == 1
@@ -430,15 +430,15 @@ test "a change to a hold stops one press, and not one of each button" with test_
 
 test "the dialog that passes a hold on stays open while a colleague passes it" with test_tabs {
   play(() => {
-    (load, (colleague, _)) = (unseen_load(), invited("colleague", :first_officer))
-    place_hold(load.kenya, 1, "Permit", :office)
-    tab = load.kenya.open_tab("/goods/1")
+    (cast, (colleague, _)) = (unseen_load(), invited("colleague", :first_officer))
+    place_hold(cast.kenya, 1, "Permit", :office)
+    tab = cast.kenya.open_tab("/goods/1")
     tab.click("Ask the trader: Permit")
     tab.type("What the trader should do", "Bring the original.")
     pass_hold(colleague, 1, 0, :trader)
     wait(1m)
     expect tab.texts(css("dialog h2")) == ["Waiting on the trader"]
-    answer_hold(load.uma, 1, 0)
+    answer_hold(cast.uma, 1, 0)
     wait(1m)
     expect tab.texts(css("dialog h2")) == ["Ask the trader again"]
     expect tab.value("What the trader should do") == "Bring the original."
@@ -448,17 +448,17 @@ test "the dialog that passes a hold on stays open while a colleague passes it" w
 test "a lifting is refused if the goods changed under its confirmation, until she has seen them"
     with test_tabs {
   play(() => {
-    load = unseen_load(spaces: 4)
-    place_hold(load.kenya, 1, "Permit", :trader)
-    place_hold(load.uganda, 1, "Permit", :trader)
-    tabs = [load.kenya.open_tab("/goods/1"), load.uganda.open_tab("/")]
+    cast = unseen_load(spaces: 4)
+    place_hold(cast.kenya, 1, "Permit", :trader)
+    place_hold(cast.uganda, 1, "Permit", :trader)
+    tabs = [cast.kenya.open_tab("/goods/1"), cast.uganda.open_tab("/")]
     for tab in tabs { tab.click("Lift Permit") }
     asked = tabs.flat_map(tab => tab.texts(css("dialog p")))
 
-    correct_goods(load.kofi, 1, make_cigarettes)
+    correct_goods(cast.kofi, 1, make_cigarettes)
     wait(each(0s, 1m))
     for tab in tabs { tab.click("Lift the hold") }
-    sheet = load.kofi.send(Server.goods.sheet(1))
+    sheet = cast.kofi.send(Server.goods.sheet(1))
     expect sheet.standing.holds.map(hold => hold.is_open) == [true, true]
     expect sheet.history[0].what.starts_with("Corrected the goods")
     expect asked.size == 2
@@ -474,7 +474,7 @@ test "a lifting is refused if the goods changed under its confirmation, until sh
       expect tab.is_visible("The hold is lifted.")
     }
 
-    expect load.kofi.send(Server.register.in_shed()).map(it => (it.first, it.second))
+    expect cast.kofi.send(Server.register.in_shed()).map(it => (it.first, it.second))
       == [(:done, :done)]
   })
 }
@@ -482,24 +482,24 @@ test "a lifting is refused if the goods changed under its confirmation, until sh
 test "a lifting is accepted if the goods changed under its confirmation, and then changed back"
     with test_tabs {
   play(() => {
-    load = unseen_load(spaces: 4)
-    place_hold(load.kenya, 1, "Permit", :trader)
-    load.skip_to(4)
-    answer_hold(load.uma, 1, 0)
-    load.skip_to(6)
-    tab = load.kenya.open_tab("/")
+    cast = unseen_load(spaces: 4)
+    place_hold(cast.kenya, 1, "Permit", :trader)
+    cast.skip_to(4)
+    answer_hold(cast.uma, 1, 0)
+    cast.skip_to(6)
+    tab = cast.kenya.open_tab("/")
     tab.click("Lift Permit")
     expect tab.texts(css("dialog p")) == [
       "It will no longer keep No. 1 in the shed: “Maize”, 4 pallet spaces, bound for Uganda. "
         + "The trader answered on Mar 4, so the days since count as ours.",
     ]
 
-    correct_goods(load.kofi, 1, details => details.spaces = 40)
+    correct_goods(cast.kofi, 1, details => details.spaces = 40)
     wait(each(0s, 1m))
-    correct_goods(load.kofi, 1, details => details.spaces = 4)
+    correct_goods(cast.kofi, 1, details => details.spaces = 4)
     tab.click("Lift the hold")
     expect tab.is_visible("The hold is lifted.")
-    expect load.uma.send(Server.goods.sheet(1)).standing.unseen_by == [:second] and owed(load) == 0
+    expect cast.standing().unseen_by == [:second] and cast.owed() == 0
   })
 }
 
@@ -517,23 +517,23 @@ test "whatever is corrected under a dialog, a country is only done with the good
     with test_tabs {
   set_time_limit(2m)
   play(() => {
-    (load, decision) = (unseen_load(spaces: 4), each(Decision.all))
-    place_hold(load.kenya, 1, "Permit", :trader)
+    (cast, decision) = (unseen_load(spaces: 4), each(Decision.all))
+    place_hold(cast.kenya, 1, "Permit", :trader)
     tab = signed_in(decision.by).open_tab(decision.address)
     tab.click(decision.begin)
     if decision is :withdraw { tab.type("Reason", "Meant for No. 2") }
     if decision is :answer { tab.type("What did you do?", "Handed it in.") }
 
     // The page may or may not have heard of the correction.
-    (other, is_same_goods) = each(other_details(load.kofi.send(Server.goods.sheet(1)).details))
+    (other, is_same_goods) = each(other_details(cast.kofi.send(Server.goods.sheet(1)).details))
     if decision is :answer and other.account is none { return }
-    correct_goods(load.kofi, 1, details => details = copy other)
+    correct_goods(cast.kofi, 1, details => details = copy other)
     wait(each(0s, 1m))
     tab.click(decision.confirm)
 
-    listed = copy load.kofi.send(Server.register.in_shed())[0]
+    listed = copy cast.kofi.send(Server.register.in_shed())[0]
     expect is_same_goods or (listed.first is not :done and listed.second is not :done)
-    is_accepted = load.kofi.send(Server.goods.sheet(1)).history[0].by == decision.by
+    is_accepted = cast.kofi.send(Server.goods.sheet(1)).history[0].by == decision.by
     expect is_accepted == match decision {
       :lift_on_entry | :lift_on_desk => is_same_goods
       :clear => false

@@ -30,9 +30,9 @@ test "the shed lists what's in it, newest first, and adds it up" with test_tabs 
 
 test "any office's wait shows in the list, and takes today off the bill" with test_tabs {
   play(() => {
-    staff = busy_shed()
-    for number in [1, 3] { place_hold(staff.kenya, number, "Weighing", :office) }
-    tab = staff.kenya.open_tab("/shed")
+    cast = busy_shed()
+    for number in [1, 3] { place_hold(cast.kenya, number, "Weighing", :office) }
+    tab = cast.kenya.open_tab("/shed")
     expect column(tab, 4) == ["Not seen", "Office", "Trader", "Office"]
     expect figures(tab, ".stats")
       == ["Consignments: 4", "Can leave: 0", "Waiting on an office: 3", "Storage owed: $25.00"]

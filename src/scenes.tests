@@ -18,6 +18,7 @@ import ./people { invited }
 import ./post { Post }
 import ./setup
 import ./shown_hold { ShownHold }
+import ./standing { Standing }
 import ./tariff { Bill, Money, Tariff }
 import ./trader
 
@@ -133,16 +134,31 @@ pub fn release_part(by: TestClient, number: Int, spaces: Int, collected_by: Name
   by.send(Server.gate.release(checkout_of(by, number), spaces, collected_by))
 }
 
-pub data Staff { kofi: TestClient, kenya: TestClient, uganda: TestClient }
+// The keeper, each country's officer, and a trader. `umas` is some maize on her account.
+pub data Cast {
+  kofi: TestClient,
+  kenya: TestClient,
+  uganda: TestClient,
+  uma: TestClient,
+  umas: Details,
+}
 
-// Five consignments arrive on March 1. This ends on March 6, three days after their free period.
+// Sets up the post, with nothing in the shed.
+pub fn new_cast() -> Cast {
+  (kofi, (kenya, uganda), (uma, umas)) = (open_shed(), officers(), new_trader("uma"))
+  Cast { kofi, kenya, uganda, uma, umas }
+}
+
+// Five consignments arrive on March 1, on no account. This ends on March 6, three days after their
+// free period.
 // 1. Maize, 4 spaces: Kenya waits on the trader.
 // 2. Fish, 2 spaces: Kenya waits on the trader, and Uganda on its own office.
 // 3. Cloth, 1 space: both countries cleared it at once, but it's still there.
 // 4. Soap, 2 spaces: cleared like the cloth, and collected on March 5.
 // 5. Tiles, 3 spaces: no officer has looked at them.
-pub fn busy_shed() -> Staff {
-  (kofi, (kenya, uganda)) = (open_shed(), officers())
+pub fn busy_shed() -> Cast {
+  cast = new_cast()
+  Cast { kofi, kenya, uganda, .. } = cast
   _ = log_goods(kofi)
   _ = log_goods(kofi, Details { ..maize, goods: "Fish", spaces: 2, trader_name: "Okello" })
   _ = log_goods(kofi, Details { ..maize, goods: "Cloth", spaces: 1 })
@@ -159,7 +175,7 @@ pub fn busy_shed() -> Staff {
   wait(4 * 24h)
   release_goods(kofi, 4)
   wait(24h)
-  Staff { kofi, kenya, uganda }
+  cast
 }
 
 // Returns a trader who has an account, and the details of some maize that's linked to it.
@@ -168,42 +184,41 @@ pub fn new_trader(name: Str) -> (TestClient, Details) {
   (client, Details { ..maize, trader_name: name, account: id })
 }
 
-pub data Load { kofi: TestClient, kenya: TestClient, uganda: TestClient, uma: TestClient }
-
 // No. 1 is 24 spaces of Uma's maize, which arrive on March 1 and would cost $60 a day.
-pub fn unseen_load(spaces: Spaces = 24) -> Load {
-  (kofi, (kenya, uganda), (uma, umas)) = (open_shed(), officers(), new_trader("uma"))
-  _ = log_goods(kofi, Details { ..umas, spaces })
-  Load { kofi, kenya, uganda, uma }
+pub fn unseen_load(spaces: Spaces = 24) -> Cast {
+  cast = new_cast()
+  _ = log_goods(cast.kofi, Details { ..cast.umas, spaces })
+  cast
 }
 
 // The same, once both countries have cleared it that day.
-pub fn cleared_load(spaces: Spaces = 24) -> Load {
-  load = unseen_load(spaces: spaces)
-  clear_goods(load.kenya, 1)
-  clear_goods(load.uganda, 1)
-  load
+pub fn cleared_load(spaces: Spaces = 24) -> Cast {
+  cast = unseen_load(spaces: spaces)
+  clear_goods(cast.kenya, 1)
+  clear_goods(cast.uganda, 1)
+  cast
 }
 
 // Moves the clock on to the same hour of that day in March.
-pub fn Load.skip_to(self, day: Int) {
+pub fn Cast.skip_to(self, day: Int) {
   move_clock(24h * (day - @kofi.send(Server.account.me()).today.day))
 }
 
-pub fn Load.release_on(self, day: Int, spaces: Int, collected_by: Name = "Driver") {
+pub fn Cast.release_on(self, day: Int, spaces: Int, collected_by: Name = "Driver") {
   @skip_to(day)
   release_part(@kofi, 1, spaces, collected_by: collected_by)
 }
 
-pub fn owed(load: Load) -> Money { load.uma.send(Server.goods.sheet(1)).standing.owed }
+// No. 1, as Uma sees it.
+pub fn Cast.standing(self) -> Standing { @uma.send(Server.goods.sheet(1)).standing }
 
-pub fn charged_days(load: Load) -> List<Int> {
-  days = load.uma.send(Server.goods.sheet(1)).standing.days
-  days.filter(day => day.is_charged).map(day => day.date.day)
-}
+pub fn Cast.owed(self) -> Money { @standing().owed }
+pub fn Cast.days_charged(self) -> Int { @standing().days_charged }
+pub fn Cast.payments(self) -> List<Bill> { @standing().parts.map(part => part.paid) }
 
-pub fn payments(load: Load) -> List<Bill> {
-  load.uma.send(Server.goods.sheet(1)).standing.parts.map(part => part.paid)
+// Each as its day of the month.
+pub fn Cast.charged_dates(self) -> List<Int> {
+  @standing().days.filter(day => day.is_charged).map(day => day.date.day)
 }
 
 pub const needed_mail = "An officer needs something from you."
@@ -224,8 +239,8 @@ pub fn mail_since(since: Checkpoint, name: Str) -> List<Text> {
     .map(sent => Text(last_as_reply([sent]).body.lines()[0]))
 }
 
-pub fn open_by_code(load: Load) -> BrowserTab {
-  code = load.uma.send(Server.goods.sheet(1)).code else panic("the trader sees the code")
+pub fn open_by_code(cast: Cast) -> BrowserTab {
+  code = cast.uma.send(Server.goods.sheet(1)).code else panic("the trader sees the code")
   open_tab("/track#{code}", browser: "phone")
 }
 

@@ -9,15 +9,15 @@ import ./keeper
 import ./ledger
 import ./main { play }
 import ./scenes {
-  Load, answer_hold, charged_days, owed, payments, checkout_of, clear_goods, cleared_load, column,
-  figures, lift_hold, march, open_by_code, place_hold, unseen_load, withdraw_hold,
+  Cast, answer_hold, checkout_of, clear_goods, cleared_load, column, figures, lift_hold, march,
+  open_by_code, place_hold, unseen_load, withdraw_hold,
 }
 import ./tariff { Bill }
 
 with scenarios, test_tabs
 
-fn office_days(load: Load) -> List<(Int, Int)> {
-  rows = load.kofi.send(Server.ledger.between(march(1), none)).entries
+fn office_days(cast: Cast) -> List<(Int, Int)> {
+  rows = cast.kofi.send(Server.ledger.between(march(1), none)).entries
   rows.map(row => (row.first_office_days, row.second_office_days))
 }
 
@@ -33,16 +33,16 @@ fn mails_ready(step: fn()) -> Bool {
 
 test "a withdrawn hold costs nothing, and its country has still to look" {
   play(() => {
-    load = unseen_load(spaces: 4)
-    clear_goods(load.uganda, 1)
-    place_hold(load.kenya, 1, "Permit", :trader)
-    load.skip_to(8)
-    lines = load.uma.send(Server.goods.sheet(1)).history.size
-    expect owed(load) == 50.00
-    expect not mails_ready(() => withdraw_hold(load.kenya, 1, 1, reason: "Meant for No. 2"))
+    cast = unseen_load(spaces: 4)
+    clear_goods(cast.uganda, 1)
+    place_hold(cast.kenya, 1, "Permit", :trader)
+    cast.skip_to(8)
+    lines = cast.uma.send(Server.goods.sheet(1)).history.size
+    expect cast.owed() == 50.00
+    expect not mails_ready(() => withdraw_hold(cast.kenya, 1, 1, reason: "Meant for No. 2"))
 
-    (entry, officers_view) = (load.uma.open_tab("/goods/1"), load.kenya.open_tab("/goods/1"))
-    for tab in [entry, officers_view, open_by_code(load)] {
+    (entry, officers_view) = (cast.uma.open_tab("/goods/1"), cast.kenya.open_tab("/goods/1"))
+    for tab in [entry, officers_view, open_by_code(cast)] {
       expect tab.texts(css(".hold.withdrawn p")) == ["Withdrawn on Mar 8", "Meant for No. 2"]
       expect tab.texts(css(".amount")) == ["$0.00"] and tab.count(css(".hold button")) == 0
       expect tab.texts(css(".verdict strong, .verdict p")) == [
@@ -63,45 +63,45 @@ test "a withdrawn hold costs nothing, and its country has still to look" {
     officers_view.visit("/shed")
     expect officers_view.texts(css(".stance")) == ["Not seen", "Cleared"]
 
-    load.skip_to(10)
-    expect mails_ready(() => clear_goods(load.kenya, 1))
-    load.release_on(12, 4)
-    expect payments(load) == [Bill { days: 2, amount: 20.00 }] and charged_days(load) == [11, 12]
+    cast.skip_to(10)
+    expect mails_ready(() => clear_goods(cast.kenya, 1))
+    cast.release_on(12, 4)
+    expect cast.payments() == [Bill { days: 2, amount: 20.00 }] and cast.charged_dates() == [11, 12]
   })
 }
 
 test "the other country's hold still charges its own days, and keeps the goods in" {
   play(() => {
-    load = unseen_load(spaces: 4)
-    checkout = checkout_of(load.kofi, 1)
-    place_hold(load.kenya, 1, "Permit", :trader)
-    load.skip_to(6)
-    place_hold(load.uganda, 1, "Invoice", :trader)
-    load.skip_to(8)
-    expect owed(load) == 50.00
-    withdraw_hold(load.kenya, 1, 0)
-    expect owed(load) == 30.00 and charged_days(load) == [6, 7, 8]
-    expect load.kofi.send(Server.gate.release(checkout, 4, "Driver")) fails e
+    cast = unseen_load(spaces: 4)
+    checkout = checkout_of(cast.kofi, 1)
+    place_hold(cast.kenya, 1, "Permit", :trader)
+    cast.skip_to(6)
+    place_hold(cast.uganda, 1, "Invoice", :trader)
+    cast.skip_to(8)
+    expect cast.owed() == 50.00
+    withdraw_hold(cast.kenya, 1, 0)
+    expect cast.owed() == 30.00 and cast.charged_dates() == [6, 7, 8]
+    expect cast.kofi.send(Server.gate.release(checkout, 4, "Driver")) fails e
       and e.message == "These goods can't leave. Uganda still holds them for “Invoice”."
-    expect load.kofi.open_tab("/goods/1").texts(css(".hold h3")) == ["Invoice", "Permit"]
+    expect cast.kofi.open_tab("/goods/1").texts(css(".hold h3")) == ["Invoice", "Permit"]
   })
 }
 
 test "cleared goods aren't charged while a withdrawn hold kept them in, and the screens say why" {
   play(() => {
-    load = cleared_load(spaces: 4)
-    load.skip_to(6)
-    place_hold(load.kenya, 1, "Permit", :trader)
-    load.skip_to(8)
-    expect mails_ready(() => withdraw_hold(load.kenya, 1, 2))
-    expect load.uma.open_tab("/")
+    cast = cleared_load(spaces: 4)
+    cast.skip_to(6)
+    place_hold(cast.kenya, 1, "Permit", :trader)
+    cast.skip_to(8)
+    expect mails_ready(() => withdraw_hold(cast.kenya, 1, 2))
+    expect cast.uma.open_tab("/")
       .is_visible("Today isn't charged, since a withdrawn hold kept the goods in.")
 
-    load.release_on(10, 4)
-    expect payments(load) == [Bill { days: 4, amount: 40.00 }]
-    expect charged_days(load) == [4, 5, 9, 10] and office_days(load) == [(0, 0)]
+    cast.release_on(10, 4)
+    expect cast.payments() == [Bill { days: 4, amount: 40.00 }]
+    expect cast.charged_dates() == [4, 5, 9, 10] and office_days(cast) == [(0, 0)]
     why = "Kept in by a withdrawn hold"
-    for tab in [load.kofi.open_tab("/goods/1"), open_by_code(load)] {
+    for tab in [cast.kofi.open_tab("/goods/1"), open_by_code(cast)] {
       expect figures(tab, ".bill") == [
         "Free period: 3",
         "{why}: 3",
@@ -118,17 +118,17 @@ test "cleared goods aren't charged while a withdrawn hold kept them in, and the 
 
 test "goods with only a withdrawn hold have no holds yet, but can't be struck out" {
   play(() => {
-    load = unseen_load(spaces: 4)
-    place_hold(load.kenya, 1, "Permit", :trader)
-    load.skip_to(6)
-    withdraw_hold(load.kenya, 1, 0)
-    tab = load.kofi.open_tab("/")
+    cast = unseen_load(spaces: 4)
+    place_hold(cast.kenya, 1, "Permit", :trader)
+    cast.skip_to(6)
+    withdraw_hold(cast.kenya, 1, 0)
+    tab = cast.kofi.open_tab("/")
     expect column(tab, 3) == ["No holds yet"] and figures(tab, ".stats").has("Can leave: 0")
-    expect load.kofi.send(Server.gate.strike_out(checkout_of(load.kofi, 1), "Logged twice")) fails e
+    expect cast.kofi.send(Server.gate.strike_out(checkout_of(cast.kofi, 1), "Logged twice")) fails e
       and e.message == "An officer has held these goods, so their entry can't be struck out."
 
-    details = load.kofi.send(Server.goods.sheet(1)).details
-    _ = load.kofi.send(Server.keeper.correct(1, Edit.of(details, Details { ..details, spaces: 6 })))
+    details = cast.kofi.send(Server.goods.sheet(1)).details
+    _ = cast.kofi.send(Server.keeper.correct(1, Edit.of(details, Details { ..details, spaces: 6 })))
     tab.visit("/goods/1")
     expect tab.is_visible("No holds yet: any that were placed have been withdrawn")
     expect not tab.is_visible("Strike out")
@@ -136,48 +136,48 @@ test "goods with only a withdrawn hold have no holds yet, but can't be struck ou
     expect tab.has_text(css("dialog .alert"), "No officer of Kenya or Uganda has held or cleared")
     tab.type("Collected by", "Driver")
     tab.click("Release with no charge")
-    parts = load.uma.send(Server.goods.sheet(1)).standing.parts
+    parts = cast.standing().parts
     expect parts.map(part => (part.date, part.spaces, part.paid.amount)) == [(march(6), 6, 0)]
   })
 }
 
 test "a withdrawal leaves a part that has gone as it was" {
   play(() => {
-    load = cleared_load()
-    load.release_on(5, 8)
-    load.skip_to(7)
-    place_hold(load.uganda, 1, "Invoice", :trader)
-    load.skip_to(9)
-    withdraw_hold(load.uganda, 1, 2)
-    load.release_on(11, 16)
-    expect payments(load) == [Bill { days: 2, amount: 40.00 }, Bill { days: 5, amount: 200.00 }]
-    expect charged_days(load) == [4, 5, 6, 10, 11]
+    cast = cleared_load()
+    cast.release_on(5, 8)
+    cast.skip_to(7)
+    place_hold(cast.uganda, 1, "Invoice", :trader)
+    cast.skip_to(9)
+    withdraw_hold(cast.uganda, 1, 2)
+    cast.release_on(11, 16)
+    expect cast.payments() == [Bill { days: 2, amount: 40.00 }, Bill { days: 5, amount: 200.00 }]
+    expect cast.charged_dates() == [4, 5, 6, 10, 11]
   })
 }
 
 test "an office keeps the days that it took over a withdrawn hold, so the bill doesn't rise" {
   play(() => {
-    load = unseen_load(spaces: 4)
-    place_hold(load.uganda, 1, "Invoice", :trader)
+    cast = unseen_load(spaces: 4)
+    place_hold(cast.uganda, 1, "Invoice", :trader)
     if each(true, false) {
-      load.skip_to(6)
-      place_hold(load.kenya, 1, "Scan", :office)
+      cast.skip_to(6)
+      place_hold(cast.kenya, 1, "Scan", :office)
     } else {
-      place_hold(load.kenya, 1, "Permit", :trader)
-      load.skip_to(5)
-      answer_hold(load.uma, 1, 1)
+      place_hold(cast.kenya, 1, "Permit", :trader)
+      cast.skip_to(5)
+      answer_hold(cast.uma, 1, 1)
     }
 
-    load.skip_to(8)
-    expect charged_days(load) == [4, 5]
-    withdraw_hold(load.kenya, 1, 1)
-    expect charged_days(load) == [4, 5]
+    cast.skip_to(8)
+    expect cast.charged_dates() == [4, 5]
+    withdraw_hold(cast.kenya, 1, 1)
+    expect cast.charged_dates() == [4, 5]
 
-    load.skip_to(10)
-    expect load.uma.open_tab("/goods/1").texts(css(".verdict strong, .verdict p"))
+    cast.skip_to(10)
+    expect cast.uma.open_tab("/goods/1").texts(css(".verdict strong, .verdict p"))
       == ["Held: waiting on you", "Storage is $10.00 a day while only you are waited on."]
-    lift_hold(load.uganda, 1, 0)
-    load.release_on(10, 4)
-    expect charged_days(load) == [4, 5, 9, 10] and office_days(load) == [(3, 0)]
+    lift_hold(cast.uganda, 1, 0)
+    cast.release_on(10, 4)
+    expect cast.charged_dates() == [4, 5, 9, 10] and office_days(cast) == [(3, 0)]
   })
 }

@@ -9,7 +9,7 @@ import ./goods
 import ./main { play }
 import ./officer { Waiting }
 import ./scenes {
-  Load, answer_hold, checkout_of, cleared_load, column, correct_goods, figures, hold_of, lift_hold,
+  Cast, answer_hold, checkout_of, cleared_load, column, correct_goods, figures, hold_of, lift_hold,
   log_goods, mail_to, maize, march, new_trader, open_by_code, open_shed, place_hold, ready_mail,
   release_part, unseen_load,
 }
@@ -25,10 +25,10 @@ fn parts_on(tab: BrowserTab) -> List<Text> {
 
 test "the entry, the trader's screen and the code show what remains, and each part" {
   play(() => {
-    load = cleared_load()
-    load.release_on(5, 8, collected_by: "Otieno")
-    load.skip_to(6)
-    for tab in [load.kofi.open_tab("/goods/1"), load.uma.open_tab("/"), open_by_code(load)] {
+    cast = cleared_load()
+    cast.release_on(5, 8, collected_by: "Otieno")
+    cast.skip_to(6)
+    for tab in [cast.kofi.open_tab("/goods/1"), cast.uma.open_tab("/"), open_by_code(cast)] {
       expect figures(tab, ".balance") == [
         "Spaces remaining: 16 of 24",
         "Paid so far: $40.00",
@@ -39,9 +39,9 @@ test "the entry, the trader's screen and the code show what remains, and each pa
       expect parts_on(tab) == ["Part 1 | Mar 5, 2027 | 8 | Otieno | 2 | $40.00"]
     }
 
-    expect load.uma.open_tab("/goods/1").texts(css(".amount, .sum"))
+    expect cast.uma.open_tab("/goods/1").texts(css(".amount, .sum"))
       == ["$120.00", "3 days × 16 pallet spaces × $2.50"]
-    shed = load.kofi.open_tab("/")
+    shed = cast.kofi.open_tab("/")
     expect shed.is_visible("16 pallet spaces") and column(shed, 8) == ["$120.00"]
     expect figures(shed, ".stats").has("Storage owed: $120.00")
   })
@@ -49,12 +49,12 @@ test "the entry, the trader's screen and the code show what remains, and each pa
 
 test "a closed entry shows every part, and the total paid" {
   play(() => {
-    load = cleared_load()
-    load.release_on(5, 8, collected_by: "Otieno")
-    load.release_on(8, 8)
-    load.release_on(11, 8, collected_by: "Achieng")
-    load.skip_to(13)
-    for tab in [load.uma.open_tab("/goods/1"), open_by_code(load)] {
+    cast = cleared_load()
+    cast.release_on(5, 8, collected_by: "Otieno")
+    cast.release_on(8, 8)
+    cast.release_on(11, 8, collected_by: "Achieng")
+    cast.skip_to(13)
+    for tab in [cast.uma.open_tab("/goods/1"), open_by_code(cast)] {
       expect tab.texts(css(".verdict strong, .verdict p"))
         == ["Left the shed on Mar 11, 2027", "The last of 3 parts was collected by Achieng."]
       expect tab.texts(css(".bill h2, .amount, .sum"))
@@ -71,10 +71,10 @@ test "a closed entry shows every part, and the total paid" {
 
 test "a load has no parts until one leaves, and one that's struck out has none" {
   play(() => {
-    load = unseen_load()
-    tab = load.uma.open_tab("/goods/1")
+    cast = unseen_load()
+    tab = cast.uma.open_tab("/goods/1")
     expect figures(tab, ".balance")[0] == "Spaces remaining: 24 of 24" and parts_on(tab).is_empty()
-    load.kofi.send(Server.gate.strike_out(checkout_of(load.kofi, 1), "Logged twice"))
+    cast.kofi.send(Server.gate.strike_out(checkout_of(cast.kofi, 1), "Logged twice"))
     tab.reload()
     expect tab.count(css(".balance, .parts")) == 0
   })
@@ -82,19 +82,19 @@ test "a load has no parts until one leaves, and one that's struck out has none" 
 
 test "a day that becomes an office's after a part has gone is free only for the rest" {
   play(() => {
-    load = cleared_load()
-    load.release_on(5, 8)
-    load.skip_to(7)
-    releasing = Server.gate.release(checkout_of(load.kofi, 1), 1, "Driver")
-    place_hold(load.kenya, 1, "Scan", :office)
+    cast = cleared_load()
+    cast.release_on(5, 8)
+    cast.skip_to(7)
+    releasing = Server.gate.release(checkout_of(cast.kofi, 1), 1, "Driver")
+    place_hold(cast.kenya, 1, "Scan", :office)
     dated_back = Waiting { party: :office, since: march(5) }
-    load.kenya.send(Server.officer.pass(Seen.of(hold_of(load.kenya, 1, 2).version), dated_back))
-    expect load.kofi.send(releasing) fails e and e.message.contains("Kenya still holds them")
+    cast.kenya.send(Server.officer.pass(Seen.of(hold_of(cast.kenya, 1, 2).version), dated_back))
+    expect cast.kofi.send(releasing) fails e and e.message.contains("Kenya still holds them")
 
-    load.skip_to(9)
-    lift_hold(load.kenya, 1, 2)
-    load.release_on(11, 16)
-    tab = load.uma.open_tab("/goods/1")
+    cast.skip_to(9)
+    lift_hold(cast.kenya, 1, 2)
+    cast.release_on(11, 16)
+    tab = cast.uma.open_tab("/goods/1")
     expect tab.texts(css(".tile.charged"))
       == [4, 10, 11].map(day => "Mar {day}: Waiting to be collected")
     expect parts_on(tab) == [
@@ -106,21 +106,20 @@ test "a day that becomes an office's after a part has gone is free only for the 
 
 test "what remains is held, answered for and charged like any goods" {
   play(() => {
-    load = cleared_load()
-    load.release_on(5, 8)
-    load.skip_to(7)
-    place_hold(load.uganda, 1, "Duty", :trader)
-    expect load.uma.open_tab("/").texts(css(".verdict strong, .hold-state"))
+    cast = cleared_load()
+    cast.release_on(5, 8)
+    cast.skip_to(7)
+    place_hold(cast.uganda, 1, "Duty", :trader)
+    expect cast.uma.open_tab("/").texts(css(".verdict strong, .hold-state"))
       == ["Held: waiting on you", "Waiting on you since Mar 7"]
-    load.skip_to(8)
-    answer_hold(load.uma, 1, 2)
-    load.skip_to(12)
-    lift_hold(load.uganda, 1, 2)
-    release_part(load.kofi, 1, 16)
+    cast.skip_to(8)
+    answer_hold(cast.uma, 1, 2)
+    cast.skip_to(12)
+    lift_hold(cast.uganda, 1, 2)
+    release_part(cast.kofi, 1, 16)
 
-    standing = load.uma.send(Server.goods.sheet(1)).standing
-    expect standing.parts.map(part => part.paid.amount) == [40.00, 160.00]
-    expect standing.days.filter(day => day.is_charged).map(day => day.date.day) == [4, 5, 6, 7]
+    expect cast.payments().map(paid => paid.amount) == [40.00, 160.00]
+    expect cast.charged_dates() == [4, 5, 6, 7]
   })
 }
 
@@ -144,8 +143,8 @@ fn pass_on(tab: BrowserTab) -> List<Text> {
 
 test "each part has a pass that stays the same, and the receipt lasts while goods remain" {
   play(() => {
-    load = cleared_load()
-    load.release_on(5, 8, collected_by: "Otieno")
+    cast = cleared_load()
+    cast.release_on(5, 8, collected_by: "Otieno")
     tab = signed_in(each("kofi", "uma")).open_tab("/goods/1")
     tab.click("Gate pass 1")
     first = pass_on(tab)
@@ -165,8 +164,8 @@ test "each part has a pass that stays the same, and the receipt lasts while good
       "then $40.00 a day for the 16 pallet spaces still in the shed.",
     )
 
-    load.release_on(8, 8)
-    load.release_on(11, 8, collected_by: "Achieng")
+    cast.release_on(8, 8)
+    cast.release_on(11, 8, collected_by: "Achieng")
     tab.visit("/goods/1/pass/1")
     expect pass_on(tab) == first
     tab.visit("/goods/1/pass/2")
@@ -191,13 +190,13 @@ test "each part has a pass that stays the same, and the receipt lasts while good
 
 test "only the keeper and the trader are offered a pass, and another trader can open none" {
   play(() => {
-    load = cleared_load()
+    cast = cleared_load()
     for day in [5, 8, 11] {
-      expect load.uma.open_tab("/").count(css(".parts a")) == (day - 5) / 3
-      load.release_on(day, 8, collected_by: "Otieno")
+      expect cast.uma.open_tab("/").count(css(".parts a")) == (day - 5) / 3
+      cast.release_on(day, 8, collected_by: "Otieno")
     }
 
-    for tab in [load.kenya.open_tab("/goods/1"), open_by_code(load)] {
+    for tab in [cast.kenya.open_tab("/goods/1"), open_by_code(cast)] {
       expect parts_on(tab).size == 3 and tab.count(css(".parts a")) == 0
     }
 
@@ -210,41 +209,41 @@ test "only the keeper and the trader are offered a pass, and another trader can 
   })
 }
 
-fn code_of(load: Load) -> Text {
-  load.kofi.send(Server.goods.sheet(1)).code else panic("the keeper sees the code")
+fn code_of(cast: Cast) -> Text {
+  cast.kofi.send(Server.goods.sheet(1)).code else panic("the keeper sees the code")
 }
 
 test "a gate pass has no code, and the receipt's still opens the entry" {
   play(() => {
-    load = cleared_load()
-    load.release_on(5, 8)
+    cast = cleared_load()
+    cast.release_on(5, 8)
     tab = signed_in(each("kofi", "uma")).open_tab("/goods/1/pass/1")
-    expect tab.is_visible("Gate pass 1 for No. 1") and not tab.screen().contains(code_of(load))
+    expect tab.is_visible("Gate pass 1 for No. 1") and not tab.screen().contains(code_of(cast))
 
     tab.visit("/goods/1/receipt")
-    expect tab.texts(css(".code")) == [code_of(load)]
-    expect open_tab("/track#{code_of(load)}", browser: "phone").texts(css("h1")) == ["Maize"]
+    expect tab.texts(css(".code")) == [code_of(cast)]
+    expect open_tab("/track#{code_of(cast)}", browser: "phone").texts(css("h1")) == ["Maize"]
 
-    load.release_on(6, 16)
+    cast.release_on(6, 16)
     tab.visit("/goods/1/pass/2")
-    expect tab.is_visible("Gate pass 2 for No. 1") and not tab.screen().contains(code_of(load))
+    expect tab.is_visible("Gate pass 2 for No. 1") and not tab.screen().contains(code_of(cast))
   })
 }
 
 test "an entry that's struck out has paid nothing, and has a void receipt and no pass" {
   play(() => {
-    load = unseen_load(spaces: 4)
-    load.skip_to(9)
-    load.kofi.send(Server.gate.strike_out(checkout_of(load.kofi, 1), "Logged twice"))
-    load.skip_to(12)
-    tab = load.uma.open_tab("/goods/1")
+    cast = unseen_load(spaces: 4)
+    cast.skip_to(9)
+    cast.kofi.send(Server.gate.strike_out(checkout_of(cast.kofi, 1), "Logged twice"))
+    cast.skip_to(12)
+    tab = cast.uma.open_tab("/goods/1")
     expect tab.texts(css(".bill h2, .amount, .sum"))
       == ["Storage paid", "$0.00", "0 days × 4 pallet spaces × $2.50"]
     expect figures(tab, ".bill").has("Days in the shed: 9")
 
     tab.click("Void receipt")
     expect tab.texts(css(".slip h1, .terms, .code"))
-      == ["Void receipt No. 1", "Struck out on Mar 9, 2027: Logged twice", code_of(load)]
+      == ["Void receipt No. 1", "Struck out on Mar 9, 2027: Logged twice", code_of(cast)]
     tab.visit("/goods/1/pass/1")
     expect tab.is_visible("No. 1 has no gate pass 1.")
   })
@@ -252,21 +251,21 @@ test "an entry that's struck out has paid nothing, and has a void receipt and no
 
 test "goods that move to another account take their parts and passes with them" {
   play(() => {
-    (load, (tia, tias)) = (cleared_load(), new_trader("tia"))
-    load.release_on(5, 8, collected_by: "Otieno")
-    load.skip_to(6)
-    old_code = code_of(load)
+    (cast, (tia, tias)) = (cleared_load(), new_trader("tia"))
+    cast.release_on(5, 8, collected_by: "Otieno")
+    cast.skip_to(6)
+    old_code = code_of(cast)
     moved = Details { ..tias, spaces: 24 }
-    expect mail_to("tia", () => correct_goods(load.kofi, 1, details => details = copy moved))
+    expect mail_to("tia", () => correct_goods(cast.kofi, 1, details => details = copy moved))
       == [ready_mail]
     expect open_tab("/track#{old_code}", browser: "phone")
       .has_text(css(".alert"), "No goods have that code.")
 
-    load.release_on(7, 16)
+    cast.release_on(7, 16)
     tab = tia.open_tab("/ledger")
     expect column(tab, 9) == ["$160.00", "$40.00"]
     expect figures(tab, ".stats").has("Storage paid: $200.00")
-    expect load.uma.open_tab("/ledger").is_visible("Nothing left the shed between these days.")
+    expect cast.uma.open_tab("/ledger").is_visible("Nothing left the shed between these days.")
 
     tab.visit("/goods/1/pass/1")
     expect figures(tab, ".particulars").has("Trader: tia")

@@ -10,9 +10,9 @@ import ./keeper
 import ./main { play }
 import ./officer
 import ./scenes {
-  Load, correct_goods, release_goods, mail_since, answer_hold, clear_goods, hold_of, lift_hold,
-  log_goods, maize, new_trader, officers, open_shed, pass_hold, place_hold, race, seen_maize,
-  mail_to, needed_mail, ready_mail, release_part, unseen_load, withdraw_hold,
+  Cast, answer_hold, clear_goods, correct_goods, hold_of, lift_hold, log_goods, mail_since, mail_to,
+  maize, needed_mail, new_trader, officers, open_shed, pass_hold, place_hold, race, ready_mail,
+  release_goods, release_part, seen_maize, unseen_load, withdraw_hold,
 }
 
 // Returns the first line of the mail that Tia gets after `step`, if there's one.
@@ -146,41 +146,41 @@ test "wherever goods stand, their new trader gets one mail just if it's her move
 test "a trader isn't told late that held goods are ready, and is told once when they are"
     with scenarios {
   play(() => {
-    load = unseen_load(spaces: 4)
+    cast = unseen_load(spaces: 4)
 
     // If Kenya lifts the hold at once, the first mail is true again before it's next tried.
     is_lifted_at_once = each(false, true)
     sent = mail_to("uma", () => {
       since = checkpoint()
       set_peer("smtp", :down)
-      clear_goods(load.kenya, 1)
-      clear_goods(load.uganda, 1)
+      clear_goods(cast.kenya, 1)
+      clear_goods(cast.uganda, 1)
       wait(40s)
-      place_hold(load.kenya, 1, "Permit", :trader)
+      place_hold(cast.kenya, 1, "Permit", :trader)
       set_peer("smtp", :ok)
       wait_for(10m, () => mail_since(since, "uma").has(needed_mail))
-      if is_lifted_at_once { lift_hold(load.kenya, 1, 2) }
+      if is_lifted_at_once { lift_hold(cast.kenya, 1, 2) }
     })
 
     if is_lifted_at_once {
       expect sent == [needed_mail, ready_mail]
     } else {
       expect sent == [needed_mail]
-      expect mail_to("uma", () => lift_hold(load.kenya, 1, 2)) == [ready_mail]
+      expect mail_to("uma", () => lift_hold(cast.kenya, 1, 2)) == [ready_mail]
     }
   })
 }
 
 test "a trader isn't told late of a hold that's lifted, or of goods that have left" with scenarios {
   play(() => {
-    (load, spaces_gone) = (unseen_load(spaces: 4), each(0, 3, 4))
+    (cast, spaces_gone) = (unseen_load(spaces: 4), each(0, 3, 4))
     sent = mail_to("uma", () => {
       set_peer("smtp", :down)
-      clear_goods(load.uganda, 1)
-      place_hold(load.kenya, 1, "Permit", :trader)
+      clear_goods(cast.uganda, 1)
+      place_hold(cast.kenya, 1, "Permit", :trader)
       wait(1m)
-      lift_hold(load.kenya, 1, 1)
-      if spaces_gone > 0 { release_part(load.kofi, 1, spaces_gone) }
+      lift_hold(cast.kenya, 1, 1)
+      if spaces_gone > 0 { release_part(cast.kofi, 1, spaces_gone) }
       set_peer("smtp", :ok)
     })
 
@@ -190,14 +190,14 @@ test "a trader isn't told late of a hold that's lifted, or of goods that have le
 
 test "goods that are ready twice during an outage get one mail" with scenarios {
   play(() => {
-    load = unseen_load(spaces: 4)
+    cast = unseen_load(spaces: 4)
     sent = mail_to("uma", () => {
       set_peer("smtp", :down)
-      clear_goods(load.kenya, 1)
-      clear_goods(load.uganda, 1)
+      clear_goods(cast.kenya, 1)
+      clear_goods(cast.uganda, 1)
       wait(40s)
-      place_hold(load.kenya, 1, "Scan", :office)
-      withdraw_hold(load.kenya, 1, 2)
+      place_hold(cast.kenya, 1, "Scan", :office)
+      withdraw_hold(cast.kenya, 1, 2)
       set_peer("smtp", :ok)
     })
 
@@ -208,20 +208,20 @@ test "goods that are ready twice during an outage get one mail" with scenarios {
 type Step = clear | ask | answer | take_over | lift | withdraw | change_account | release
 
 // Kenya acts on its latest hold. Returns false if the step is refused.
-fn try_step(load: Load, step: Step, tias: Details) -> Bool {
-  sheet = load.kofi.send(Server.goods.sheet(1))
+fn try_step(cast: Cast, step: Step, tias: Details) -> Bool {
+  sheet = cast.kofi.send(Server.goods.sheet(1))
   latest = sheet.standing.holds.size - 1
   if step is :release and sheet.checkout is none { return false }
   {
     match step {
-      :clear => clear_goods(load.kenya, 1)
-      :ask => place_hold(load.kenya, 1, "Permit", :trader)
+      :clear => clear_goods(cast.kenya, 1)
+      :ask => place_hold(cast.kenya, 1, "Permit", :trader)
       :answer => answer_hold(signed_in(sheet.details.trader_name), 1, latest)
-      :take_over => pass_hold(load.kenya, 1, latest, :office)
-      :lift => lift_hold(load.kenya, 1, latest)
-      :withdraw => withdraw_hold(load.kenya, 1, latest)
-      :change_account => correct_goods(load.kofi, 1, details => details = copy tias)
-      :release => release_goods(load.kofi, 1)
+      :take_over => pass_hold(cast.kenya, 1, latest, :office)
+      :lift => lift_hold(cast.kenya, 1, latest)
+      :withdraw => withdraw_hold(cast.kenya, 1, latest)
+      :change_account => correct_goods(cast.kofi, 1, details => details = copy tias)
+      :release => release_goods(cast.kofi, 1)
     }
   } catch _ {
     return false
@@ -241,13 +241,13 @@ fn news_for(name: Str) -> List<Text> {
 test "whatever happens during an outage, a trader is then mailed just what's true" with scenarios {
   set_time_limit(2m)
   play(() => {
-    (load, (_, tias)) = (unseen_load(spaces: 4), new_trader("tia"))
-    clear_goods(load.uganda, 1)
+    (cast, (_, tias)) = (unseen_load(spaces: 4), new_trader("tia"))
+    clear_goods(cast.uganda, 1)
     set_peer("smtp", :down)
-    expect try_step(load, each(Step.clear, :ask), tias)
+    expect try_step(cast, each(Step.clear, :ask), tias)
     for _ in 0..3 {
       wait(20s)
-      if not try_step(load, each(Step.all), tias) { break }
+      if not try_step(cast, each(Step.all), tias) { break }
     }
 
     since = checkpoint()
