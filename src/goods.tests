@@ -2,13 +2,11 @@ import test_tabs { BrowserTab, css }
 import server/scenarios { TestClient, becomes_true, move_clock, wait }
 import ./account { signed_in }
 import ./consignment { Details, Goods }
-import ./hold { Party }
 import ./main { play }
 import ./post { Post }
 import ./scenes {
-  Cast, answer_hold, busia, change_post, clear_goods, column, correct_goods, figures, lift_hold,
-  log_goods, maize, new_trader, officers, open_shed, pass_hold, place_hold, unseen_load,
-  withdraw_hold,
+  Move, answer_hold, busia, change_post, clear_goods, column, correct_goods, figures, lift_hold,
+  log_goods, maize, new_trader, officers, open_shed, place_hold, unseen_load, withdraw_hold,
 }
 import ./tariff { Tariff }
 
@@ -116,54 +114,35 @@ test "goods that a country has yet to see aren't said to cost anything until col
   })
 }
 
-// What one office has done about some goods, past their free period.
-type Progress =
-  | unseen
-  | waiting_on(Party)
-  | answered_earlier
-  | answered_today
-  | lifted_today(Party)
-  | handed_to_trader_today
-  | cleared
+// What one country does about some goods as they arrive, and on a day past their free period.
+data Progress { earlier: List<Move> = [], today: List<Move> = [] }
 
 const all_progress: List<Progress> = [
-  :unseen, :waiting_on(:trader), :waiting_on(:office), :answered_earlier, :answered_today,
-  :lifted_today(:trader), :lifted_today(:office), :handed_to_trader_today, :cleared,
+  Progress {},
+  Progress { earlier: [:clear] },
+  Progress { earlier: [:ask] },
+  Progress { earlier: [:examine] },
+  Progress { earlier: [:ask, :answer] },
+  Progress { earlier: [:ask], today: [:answer] },
+  Progress { earlier: [:ask], today: [:lift] },
+  Progress { earlier: [:examine], today: [:lift] },
+  Progress { earlier: [:examine], today: [:hand_to_trader] },
 ]
-
-fn begin(progress: Progress, by: TestClient, owner: TestClient, index: Int) {
-  match progress {
-    :unseen => {}
-    :waiting_on(party) | :lifted_today(party) => place_hold(by, 1, "Permit", party)
-    :answered_earlier | :answered_today => place_hold(by, 1, "Permit", :trader)
-    :handed_to_trader_today => place_hold(by, 1, "Permit", :office)
-    :cleared => clear_goods(by, 1)
-  }
-
-  if progress is :answered_earlier { answer_hold(owner, 1, index) }
-}
-
-fn finish(progress: Progress, by: TestClient, owner: TestClient, index: Int) {
-  if progress is :answered_today { answer_hold(owner, 1, index) }
-  if progress is :lifted_today(_) { lift_hold(by, 1, index) }
-  if progress is :handed_to_trader_today { pass_hold(by, 1, index, :trader) }
-}
 
 test "what the page says of storage is what the bill then does" with test_tabs {
   set_time_limit(2m)
   play(() => {
     cast = unseen_load(spaces: 4)
-    Cast { kofi, kenya, uganda, uma, .. } = cast
     (first, second) = (each(all_progress), each(all_progress))
-    second_index = if first is :unseen { 0 } else { 1 }
-    begin(first, kenya, uma, 0)
-    begin(second, uganda, uma, second_index)
+    cast.make_moves(:first, first.earlier)
+    cast.make_moves(:second, second.earlier)
     move_clock(4 * 24h)
     yesterday = cast.days_charged()
     move_clock(24h)
-    finish(first, kenya, uma, 0)
-    finish(second, uganda, uma, second_index)
-    (today, said) = (cast.days_charged(), kofi.open_tab("/goods/1").texts(css(".verdict p"))[0])
+    cast.make_moves(:first, first.today)
+    cast.make_moves(:second, second.today)
+    today = cast.days_charged()
+    said = copy cast.kofi.open_tab("/goods/1").texts(css(".verdict p"))[0]
     move_clock(24h)
 
     expect said.contains("isn't charged") == (today == yesterday)

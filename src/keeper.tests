@@ -1,6 +1,6 @@
 import calls { Seen }
 import test_tabs { BrowserTab, css }
-import server/scenarios { TestClient }
+import server/scenarios
 import ./account { signed_in }
 import ./goods
 import ./main { play }
@@ -8,8 +8,8 @@ import ./officer
 import ./people { invited }
 import ./roles { Role }
 import ./scenes {
-  Cast, busy_shed, clear_goods, figures, lift_hold, log_goods, maize, march, new_cast, new_trader,
-  officers, open_shed, place_hold, race,
+  Cast, Move, busy_shed, clear_goods, figures, lift_hold, log_goods, maize, march, new_cast,
+  new_trader, officers, open_shed, place_hold, race,
 }
 
 with scenarios
@@ -104,23 +104,17 @@ test "goods that a country is done with can't become other goods until it holds 
   })
 }
 
-type Dealings = unseen | holding | cleared | lifted | holding_again
-
-fn deal(dealings: Dealings, by: TestClient) {
-  index = by.send(Server.goods.sheet(1)).standing.holds.size
-  if dealings is :cleared | :holding_again { clear_goods(by, 1) }
-  if dealings is :holding | :lifted | :holding_again { place_hold(by, 1, "Permit", :trader) }
-  if dealings is :lifted { lift_hold(by, 1, index) }
-}
+const stages: List<List<Move>> = [[], [:ask], [:clear], [:ask, :lift], [:clear, :ask]]
 
 test "a correction is refused just if it changes goods that a country is done with" {
   play(() => {
-    Cast { kofi, kenya, uganda, umas, .. } = new_cast()
-    (first, second) = (each(Dealings.all), each(Dealings.all))
+    (cast, first, second) = (new_cast(), each(stages), each(stages))
+    Cast { kofi, umas, .. } = cast
     _ = log_goods(kofi)
-    deal(first, kenya)
-    deal(second, uganda)
-    (kenya_is_done, uganda_is_done) = (first is :cleared | :lifted, second is :cleared | :lifted)
+    cast.make_moves(:first, first)
+    cast.make_moves(:second, second)
+    kenya_is_done = first.last() is some(:clear | :lift)
+    uganda_is_done = second.last() is some(:clear | :lift)
 
     var saved = Details { ..umas, vehicle: "UBA 1", phone: "0700 123" }
     expect kofi.send(Server.keeper.correct(1, Edit.of(maize, saved))) == saved

@@ -9,9 +9,9 @@ import ./people { invited }
 import ./register
 import ./roles { Role }
 import ./scenes {
-  answer_hold, clear_goods, cleared_load, correct_goods, hold_of, lift_hold, log_goods, maize,
-  make_cigarettes, march, new_trader, officers, open_shed, other_details, pass_hold, place_hold,
-  race, release_part, seen_maize, unseen_load, withdraw_hold,
+  Move, answer_hold, clear_goods, cleared_load, correct_goods, hold_of, lift_hold, log_goods, maize,
+  make_cigarettes, march, officers, open_shed, other_details, pass_hold, place_hold, race,
+  release_part, seen_maize, unseen_load, withdraw_hold,
 }
 
 with scenarios
@@ -277,32 +277,28 @@ test "an officer who took a hold over from too late a day can date it back" with
   })
 }
 
-type Stage = with_trader | answered | taken_over | with_office | handed_back
-
 test "wherever an open hold stands, the page lets its office own up to any day" with test_tabs {
   play(() => {
-    (kofi, (kenya, uganda), (tia, tias)) = (open_shed(), officers(), new_trader("tia"))
-    number = log_goods(kofi, tias)
-    clear_goods(kenya, number)
-    clear_goods(uganda, number)
-    wait(5 * 24h)
-    stage = each(Stage.all)
-    party = if stage is :with_office | :handed_back { Party.office } else { :trader }
-    place_hold(kenya, number, "Permit", party)
-    wait(24h)
-    match stage {
-      :answered => answer_hold(tia, number, 2)
-      :taken_over => pass_hold(kenya, number, 2, :office)
-      :handed_back => pass_hold(kenya, number, 2, :trader)
-      :with_trader | :with_office => {}
-    }
+    cast = cleared_load(spaces: 4)
+    moves = each<List<Move>>(
+      [:ask],
+      [:ask, :answer],
+      [:ask, :take_over],
+      [:examine],
+      [:examine, :hand_to_trader],
+    )
+
+    cast.skip_to(6)
+    cast.make_moves(:first, moves[..1])
+    cast.skip_to(7)
+    cast.make_moves(:first, moves[1..])
 
     // March 4 is the first day that isn't free, so it's all that's left to pay for.
-    tab = kenya.open_tab(each("/", "/goods/{number}"))
+    tab = cast.kenya.open_tab(each("/", "/goods/1"))
     tab.click(css(".hold button:first-child"))
     tab.type("Waiting on us since", "2027-03-05")
     tab.click("Save")
-    expect tia.send(Server.goods.sheet(number)).standing.days_charged == 1
+    expect cast.days_charged() == 1
   })
 }
 

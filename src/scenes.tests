@@ -16,6 +16,7 @@ import ./keeper
 import ./officer { Waiting }
 import ./people { invited }
 import ./post { Post }
+import ./roles { Country }
 import ./setup
 import ./shown_hold { ShownHold }
 import ./standing { Standing }
@@ -207,6 +208,30 @@ pub fn Cast.skip_to(self, day: Int) {
 pub fn Cast.release_on(self, day: Int, spaces: Int, collected_by: Name = "Driver") {
   @skip_to(day)
   release_part(@kofi, 1, spaces, collected_by: collected_by)
+}
+
+// One thing that's done about No. 1. `ask` and `examine` place a hold on the trader or the office,
+// and those after them are done to that country's latest hold.
+pub type Move = clear | ask | examine | answer | hand_to_trader | take_over | lift | withdraw
+
+// Brings the goods to some stage with that country. Its officer makes each move but Uma's answer.
+pub fn Cast.make_moves(self, country: Country, moves: [Move]) {
+  by = if country is :first { @kenya } else { @uganda }
+  for move in moves {
+    holds = copy by.send(Server.goods.sheet(1)).standing.holds
+    latest = holds.find_last_where(hold => hold.country == country)
+    match (move, latest) {
+      (:clear, _) => clear_goods(by, 1)
+      (:ask, _) => place_hold(by, 1, "Permit", :trader)
+      (:examine, _) => place_hold(by, 1, "Scan", :office)
+      (_, none) => panic("that country has no hold")
+      (:answer, some(index)) => answer_hold(@uma, 1, index)
+      (:hand_to_trader, some(index)) => pass_hold(by, 1, index, :trader)
+      (:take_over, some(index)) => pass_hold(by, 1, index, :office)
+      (:lift, some(index)) => lift_hold(by, 1, index)
+      (:withdraw, some(index)) => withdraw_hold(by, 1, index)
+    }
+  }
 }
 
 // No. 1, as Uma sees it.

@@ -1,22 +1,22 @@
 import test_tabs { css }
-import server/scenarios { TestClient, move_clock, wait }
+import server/scenarios { move_clock, wait }
 import ./ledger
 import ./main { play }
 import ./officer { Waiting }
 import ./scenes {
-  Cast, answer_hold, clear_goods, hold_of, lift_hold, new_trader, pass_hold, place_hold, race,
+  Cast, Move, answer_hold, hold_of, lift_hold, new_trader, pass_hold, place_hold, race,
   release_goods, unseen_load,
 }
 import ./tariff { Money }
 
 with scenarios
 
-// On March 1 Kenya asks Uma for a permit, and Uganda does as `uganda_acts` says. It ends on the
-// 5th, when she has answered Kenya.
-fn answered_on_march_5(uganda_acts: fn(TestClient)) -> Cast {
+// On March 1 Kenya asks Uma for a permit, and Uganda makes its own moves. It ends on the 5th, when
+// she has answered Kenya.
+fn answered_on_march_5(uganda: List<Move> = [:clear]) -> Cast {
   cast = unseen_load(spaces: 4)
   place_hold(cast.kenya, 1, "Permit", :trader)
-  uganda_acts(cast.uganda)
+  cast.make_moves(:second, uganda)
   cast.skip_to(5)
   answer_hold(cast.uma, 1, 0)
   cast
@@ -24,7 +24,7 @@ fn answered_on_march_5(uganda_acts: fn(TestClient)) -> Cast {
 
 // The same on the 8th, where Uganda has yet to look.
 fn answered_three_days_ago() -> Cast {
-  cast = answered_on_march_5(_ => {})
+  cast = answered_on_march_5(uganda: [])
   wait(3 * 24h)
   cast
 }
@@ -132,7 +132,7 @@ fn lift_and_release(cast: Cast) -> (Money, Int) {
 test "an office that leaves an answer unread and then asks again keeps the days between"
     with test_tabs {
   play(() => {
-    cast = answered_on_march_5(uganda => clear_goods(uganda, 1))
+    cast = answered_on_march_5()
     expect cast.owed() == 20.00
     move_clock(10 * 24h)
     expect cast.owed() == 20.00
@@ -146,7 +146,7 @@ test "an office that leaves an answer unread and then asks again keeps the days 
 
 test "an office that lifts an answered hold takes the answer's own day too" {
   play(() => {
-    cast = answered_on_march_5(uganda => clear_goods(uganda, 1))
+    cast = answered_on_march_5()
     move_clock(10 * 24h)
     expect lift_and_release(cast) == (10.00, 11)
   })
@@ -154,7 +154,7 @@ test "an office that lifts an answered hold takes the answer's own day too" {
 
 test "a false answer gains nothing from an office that reads it by the next day" {
   play(() => {
-    cast = answered_on_march_5(uganda => clear_goods(uganda, 1))
+    cast = answered_on_march_5()
     move_clock(24h)
     pass_hold(cast.kenya, 1, 0, :trader)
     answer_hold(cast.uma, 1, 0)
@@ -167,7 +167,7 @@ test "a false answer gains nothing from an office that reads it by the next day"
 
 test "an unread answer frees its days even while the other country waits on the trader" {
   play(() => {
-    cast = answered_on_march_5(uganda => place_hold(uganda, 1, "Duty", :trader))
+    cast = answered_on_march_5(uganda: [:ask])
     move_clock(4 * 24h)
     pass_hold(cast.kenya, 1, 0, :trader)
     expect cast.owed() == 30.00 and cast.charged_dates() == [4, 5, 9]

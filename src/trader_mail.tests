@@ -1,6 +1,6 @@
 import calls { Edit, Seen }
 import json
-import server/scenarios { TestClient, checkpoint, last_as_reply, set_peer, wait, wait_for }
+import server/scenarios { checkpoint, last_as_reply, set_peer, wait, wait_for }
 import ./account { signed_in }
 import ./consignment { Details }
 import ./goods
@@ -10,9 +10,9 @@ import ./keeper
 import ./main { play }
 import ./officer
 import ./scenes {
-  Cast, answer_hold, clear_goods, correct_goods, hold_of, lift_hold, log_goods, mail_since, mail_to,
-  maize, needed_mail, new_trader, officers, open_shed, pass_hold, place_hold, race, ready_mail,
-  release_goods, release_part, seen_maize, unseen_load, withdraw_hold,
+  Cast, Move, answer_hold, clear_goods, correct_goods, hold_of, lift_hold, log_goods, mail_since,
+  mail_to, maize, needed_mail, new_cast, new_trader, officers, open_shed, pass_hold, place_hold,
+  race, ready_mail, release_goods, release_part, seen_maize, unseen_load, withdraw_hold,
 }
 
 // Returns the first line of the mail that Tia gets after `step`, if there's one.
@@ -89,39 +89,33 @@ test "a trader is told when goods are put on her account late" with scenarios {
   })
 }
 
-// How far one country has got with the goods.
-type Stage = unseen | asking | answered | asking_again | examining | lifted | cleared | withdrawn
-
-fn reach(stage: Stage, by: TestClient, owner: TestClient) {
-  index = by.send(Server.goods.sheet(1)).standing.holds.size
-  match stage {
-    :unseen => {}
-    :cleared => clear_goods(by, 1)
-    :examining => place_hold(by, 1, "Scan", :office)
-    :asking | :answered | :asking_again | :lifted | :withdrawn =>
-      place_hold(by, 1, "Permit", :trader)
-  }
-
-  if stage is :answered | :asking_again { answer_hold(owner, 1, index) }
-  if stage is :asking_again { pass_hold(by, 1, index, :trader) }
-  if stage is :lifted { lift_hold(by, 1, index) }
-  if stage is :withdrawn { withdraw_hold(by, 1, index) }
-}
+// How far one country may have got with the goods.
+const stages: List<List<Move>> = [
+  [],
+  [:clear],
+  [:examine],
+  [:ask],
+  [:ask, :answer],
+  [:ask, :answer, :hand_to_trader],
+  [:ask, :lift],
+  [:ask, :withdraw],
+]
 
 test "wherever goods stand, their new trader gets one mail just if it's her move" with scenarios {
   set_time_limit(2m)
   play(() => {
-    (kofi, (kenya, uganda)) = (open_shed(), officers())
-    ((uma, umas), (_, tias)) = (new_trader("uma"), new_trader("tia"))
-    stages = [each(Stage.all), each(Stage.all)]
+    (cast, (_, tias)) = (new_cast(), new_trader("tia"))
+    Cast { kofi, umas, .. } = cast
+    (first, second) = (each(stages), each(stages))
     sheet = Server.goods.sheet(log_goods(kofi, umas))
-    reach(stages[0], kenya, uma)
-    reach(stages[1], uganda, uma)
+    cast.make_moves(:first, first)
+    cast.make_moves(:second, second)
     holds = copy kofi.send(sheet).standing.holds
 
     var news: Text? = none
-    if stages.any(stage => stage is :asking | :asking_again) { news = Text(needed_mail) }
-    if stages.all(stage => stage is :lifted | :cleared) { news = Text(ready_mail) }
+    last_moves = [first.last(), second.last()]
+    if last_moves.any(move => move is some(:ask | :hand_to_trader)) { news = Text(needed_mail) }
+    if last_moves.all(move => move is some(:lift | :clear)) { news = Text(ready_mail) }
 
     // From Uma's account to Tia's, a slip that's put right, off her account, and on again.
     var saved = copy umas
