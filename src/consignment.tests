@@ -3,10 +3,11 @@ import test_tabs { css }
 import server/scenarios
 import ./gate
 import ./goods
+import ./inbox { mail_to, ready_mail, retry_time }
 import ./main { play }
 import ./scenes {
-  Cast, checkout_of, clear_goods, cleared_load, column, correct_goods, figures, lift_hold, mail_to,
-  make_cigarettes, other_details, place_hold, ready_mail, unseen_load, withdraw_hold,
+  Cast, checkout_of, clear_goods, cleared_load, column, correct_goods, figures, lift_hold,
+  make_cigarettes, other_details, place_hold, unseen_load, withdraw_hold,
 }
 
 with scenarios, test_tabs
@@ -48,7 +49,7 @@ test "a clearing for maize doesn't cover cigarettes once the holds are withdrawn
   set_time_limit(2m)
   play(() => {
     cast = corrected_under_holds(make_cigarettes)
-    expect mail_to("uma", () => withdraw_both(cast)) == []
+    expect mail_to("uma", () => withdraw_both(cast), within: retry_time) == []
     expect listed_as(cast) == ["No holds yet", "Not seen", "Not seen"]
     for officer in [cast.kenya, cast.uganda] {
       expect officer.open_tab("/").texts(css("#unseen a")) == ["Cigarettes"]
@@ -75,8 +76,8 @@ test "a clearing for maize doesn't cover cigarettes once the holds are withdrawn
       "Waiting to be collected: 2",
     ]
 
-    expect mail_to("uma", () => clear_goods(cast.kenya, 1)) == []
-    expect mail_to("uma", () => clear_goods(cast.uganda, 1)) == [ready_mail]
+    expect mail_to("uma", () => clear_goods(cast.kenya, 1), within: retry_time) == []
+    expect mail_to("uma", () => clear_goods(cast.uganda, 1), within: retry_time) == [ready_mail]
     cast.release_on(12, 40)
     expect cast.payments() == [Bill { days: 4, amount: 400.00 }]
     expect cast.charged_dates() == [4, 5, 11, 12]
@@ -89,7 +90,7 @@ test "a country that lifts its hold after the correction is done, and the other 
     expect mail_to("uma", () => {
       withdraw_hold(cast.kenya, 1, 2)
       lift_hold(cast.uganda, 1, 3)
-    }) == []
+    }, within: retry_time) == []
 
     cast.skip_to(10)
     expect listed_as(cast) == ["Can leave", "Not seen", "Cleared"]
@@ -103,7 +104,7 @@ test "a country that lifts its hold after the correction is done, and the other 
 test "a clearing outlasts a correction of the trader's phone" {
   play(() => {
     cast = corrected_under_holds(details => details.phone = "0700 111222")
-    expect mail_to("uma", () => withdraw_both(cast)) == [ready_mail]
+    expect mail_to("uma", () => withdraw_both(cast), within: retry_time) == [ready_mail]
     expect listed_as(cast) == ["Can leave", "Cleared", "Cleared"]
     cast.skip_to(10)
     expect warnings(cast) == []

@@ -4,9 +4,7 @@ import calls { Edit, Seen }
 import tasks
 import test_tabs { BrowserTab, css, open_tab }
 import time
-import server/scenarios {
-  Call, Checkpoint, TestClient, checkpoint, last_as_reply, move_clock, wait,
-}
+import server/scenarios { Call, TestClient, move_clock, wait }
 import ./account { signed_in }
 import ./consignment { Cargo, Details, Name, Reason, Spaces }
 import ./gate { Checkout }
@@ -244,24 +242,6 @@ pub fn Cast.payments(self) -> List<Bill> { @standing().parts.map(part => part.pa
 // Each as its day of the month.
 pub fn Cast.charged_dates(self) -> List<Int> {
   @standing().days.filter(day => day.is_charged).map(day => day.date.day)
-}
-
-pub const needed_mail = "An officer needs something from you."
-pub const ready_mail = "Your goods are ready to collect."
-
-// Returns the first line of each mail that someone gets because of `step`. A mail that failed is
-// tried again within ten minutes.
-pub fn mail_to(name: Str, step: fn()) -> List<Text> {
-  wait(30s)
-  since = checkpoint()
-  step()
-  wait(11m)
-  mail_since(since, name)
-}
-
-pub fn mail_since(since: Checkpoint, name: Str) -> List<Text> {
-  since.outgoing_calls("MAIL {name}@example.com")
-    .map(sent => Text(last_as_reply([sent]).body.lines()[0]))
 }
 
 pub fn open_by_code(cast: Cast) -> BrowserTab {

@@ -1,10 +1,11 @@
 // What a withdrawn hold does to the bill, and what the screens show of it.
 import calls { Edit }
 import test_tabs { css }
-import server/scenarios { checkpoint, last_as_reply, wait }
+import server/scenarios
 import ./consignment { Details }
 import ./gate
 import ./goods
+import ./inbox { mail_to, ready_mail }
 import ./keeper
 import ./ledger
 import ./main { play }
@@ -21,16 +22,6 @@ fn office_days(cast: Cast) -> List<(Int, Int)> {
   rows.map(row => (row.first_office_days, row.second_office_days))
 }
 
-// Whether `step` has Uma mailed that her goods are ready.
-fn mails_ready(step: fn()) -> Bool {
-  wait(30s)
-  since = checkpoint()
-  step()
-  wait(30s)
-  sent = since.outgoing_calls("MAIL uma@example.com")
-  not sent.is_empty() and last_as_reply(sent).body.contains("ready to collect")
-}
-
 test "a withdrawn hold costs nothing, and its country has still to look" {
   play(() => {
     cast = unseen_load(spaces: 4)
@@ -39,7 +30,7 @@ test "a withdrawn hold costs nothing, and its country has still to look" {
     cast.skip_to(8)
     lines = cast.uma.send(Server.goods.sheet(1)).history.size
     expect cast.owed() == 50.00
-    expect not mails_ready(() => withdraw_hold(cast.kenya, 1, 1, reason: "Meant for No. 2"))
+    expect mail_to("uma", () => withdraw_hold(cast.kenya, 1, 1, reason: "Meant for No. 2")) == []
 
     (entry, officers_view) = (cast.uma.open_tab("/goods/1"), cast.kenya.open_tab("/goods/1"))
     for tab in [entry, officers_view, open_by_code(cast)] {
@@ -64,7 +55,7 @@ test "a withdrawn hold costs nothing, and its country has still to look" {
     expect officers_view.texts(css(".stance")) == ["Not seen", "Cleared"]
 
     cast.skip_to(10)
-    expect mails_ready(() => clear_goods(cast.kenya, 1))
+    expect mail_to("uma", () => clear_goods(cast.kenya, 1)) == [ready_mail]
     cast.release_on(12, 4)
     expect cast.payments() == [Bill { days: 2, amount: 20.00 }] and cast.charged_dates() == [11, 12]
   })
@@ -93,7 +84,7 @@ test "cleared goods aren't charged while a withdrawn hold kept them in, and the 
     cast.skip_to(6)
     place_hold(cast.kenya, 1, "Permit", :trader)
     cast.skip_to(8)
-    expect mails_ready(() => withdraw_hold(cast.kenya, 1, 2))
+    expect mail_to("uma", () => withdraw_hold(cast.kenya, 1, 2)) == [ready_mail]
     expect cast.uma.open_tab("/")
       .is_visible("Today isn't charged, since a withdrawn hold kept the goods in.")
 

@@ -6,12 +6,13 @@ import ./account { signed_in }
 import ./consignment { Details }
 import ./gate
 import ./goods
+import ./inbox { mail_to, ready_mail, retry_time }
 import ./main { play }
 import ./officer { Waiting }
 import ./scenes {
   Cast, answer_hold, checkout_of, cleared_load, column, correct_goods, figures, hold_of, lift_hold,
-  log_goods, mail_to, maize, march, new_trader, open_by_code, open_shed, place_hold, ready_mail,
-  release_part, unseen_load,
+  log_goods, maize, march, new_trader, open_by_code, open_shed, place_hold, release_part,
+  unseen_load,
 }
 
 with scenarios, test_tabs
@@ -256,8 +257,11 @@ test "goods that move to another account take their parts and passes with them" 
     cast.skip_to(6)
     old_code = code_of(cast)
     moved = Details { ..tias, spaces: 24 }
-    expect mail_to("tia", () => correct_goods(cast.kofi, 1, details => details = copy moved))
-      == [ready_mail]
+    expect mail_to(
+      "tia",
+      () => correct_goods(cast.kofi, 1, details => details = copy moved),
+      within: retry_time,
+    ) == [ready_mail]
     expect open_tab("/track#{old_code}", browser: "phone")
       .has_text(css(".alert"), "No goods have that code.")
 

@@ -1,44 +1,33 @@
 import calls { Edit, Seen }
 import json
-import server/scenarios { checkpoint, last_as_reply, set_peer, wait, wait_for }
+import server/scenarios { checkpoint, set_peer, wait, wait_for }
 import ./account { signed_in }
 import ./consignment { Details }
 import ./goods
 import ./hold { Party }
 import ./home
+import ./inbox { mail_since, mail_to, needed_mail, ready_mail, retry_time }
 import ./keeper
 import ./main { play }
 import ./officer
 import ./scenes {
-  Cast, Move, answer_hold, clear_goods, correct_goods, hold_of, lift_hold, log_goods, mail_since,
-  mail_to, maize, needed_mail, new_cast, new_trader, officers, open_shed, pass_hold, place_hold,
-  race, ready_mail, release_goods, release_part, seen_maize, unseen_load, withdraw_hold,
-}
-
-// Returns the first line of the mail that Tia gets after `step`, if there's one.
-fn mail_after(step: fn()) -> Text? {
-  since = checkpoint()
-  step()
-  wait(30s)
-  sent = since.outgoing_calls("MAIL tia@example.com")
-  if sent.is_empty() { return none }
-  body = last_as_reply(sent).body
-  expect sent.size == 1 and body.contains("https://app.example/goods/1")
-  Text(body.lines()[0])
+  Cast, Move, answer_hold, clear_goods, correct_goods, hold_of, lift_hold, log_goods, maize,
+  new_cast, new_trader, officers, open_shed, pass_hold, place_hold, race, release_goods,
+  release_part, seen_maize, unseen_load, withdraw_hold,
 }
 
 test "a trader is mailed when it's their move, and not before" with scenarios {
   play(() => {
     (kofi, (kenya, uganda), (_, tias)) = (open_shed(), officers(), new_trader("tia"))
-    expect mail_after(() => place_hold(kenya, log_goods(kofi, tias), "Scan", :office)) is none
-    expect mail_after(() => pass_hold(kenya, 1, 0, :trader)) == needed_mail
-    expect mail_after(() => lift_hold(kenya, 1, 0)) is none
-    expect mail_after(() => clear_goods(uganda, 1)) == ready_mail
+    expect mail_to("tia", () => place_hold(kenya, log_goods(kofi, tias), "Scan", :office)) == []
+    expect mail_to("tia", () => pass_hold(kenya, 1, 0, :trader)) == [needed_mail]
+    expect mail_to("tia", () => lift_hold(kenya, 1, 0)) == []
+    expect mail_to("tia", () => clear_goods(uganda, 1)) == [ready_mail]
 
-    expect mail_after(() => place_hold(uganda, 1, "Duty", :trader)) == needed_mail
+    expect mail_to("tia", () => place_hold(uganda, 1, "Duty", :trader)) == [needed_mail]
     place_hold(kenya, 1, "Second scan", :office)
-    expect mail_after(() => lift_hold(uganda, 1, 2)) is none
-    expect mail_after(() => lift_hold(kenya, 1, 3)) == ready_mail
+    expect mail_to("tia", () => lift_hold(uganda, 1, 2)) == []
+    expect mail_to("tia", () => lift_hold(kenya, 1, 3)) == [ready_mail]
   })
 }
 
@@ -47,13 +36,13 @@ test "a withdrawal mails the trader just if both countries are then done" with s
     (kofi, (kenya, uganda), (_, tias)) = (open_shed(), officers(), new_trader("tia"))
     clear_goods(uganda, log_goods(kofi, tias))
     place_hold(kenya, 1, "Scan", :office)
-    expect mail_after(() => withdraw_hold(kenya, 1, 1)) is none
-    expect mail_after(() => clear_goods(kenya, 1)) == ready_mail
+    expect mail_to("tia", () => withdraw_hold(kenya, 1, 1)) == []
+    expect mail_to("tia", () => clear_goods(kenya, 1)) == [ready_mail]
 
     place_hold(kenya, 1, "Second scan", :office)
     place_hold(uganda, 1, "Lab test", :office)
-    expect mail_after(() => withdraw_hold(kenya, 1, 3)) is none
-    expect mail_after(() => withdraw_hold(uganda, 1, 4)) == ready_mail
+    expect mail_to("tia", () => withdraw_hold(kenya, 1, 3)) == []
+    expect mail_to("tia", () => withdraw_hold(uganda, 1, 4)) == [ready_mail]
   })
 }
 
@@ -65,25 +54,25 @@ test "if the last two holds are lifted at once, the trader gets one mail" with s
     first = kenya.new_call(Server.officer.lift(Seen.of(hold_of(kenya, 1, 0).version), seen_maize()))
     second =
       uganda.new_call(Server.officer.lift(Seen.of(hold_of(uganda, 1, 1).version), seen_maize()))
-    sent = mail_after(() => { expect race(first, second) == (true, true) })
-    expect sent == "Your goods are ready to collect."
+    sent = mail_to("tia", () => { expect race(first, second) == (true, true) })
+    expect sent == [ready_mail]
   })
 }
 
 test "a trader is told when goods are put on her account late" with scenarios {
   play(() => {
     (kofi, (kenya, uganda), (_, tias)) = (open_shed(), officers(), new_trader("tia"))
-    (party, is_lifted, expected) = each<(Party, Bool, Text?)>(
-      (:trader, false, Text(needed_mail)),
-      (:trader, true, Text(ready_mail)),
-      (:office, false, none),
+    (party, is_lifted, expected) = each<(Party, Bool, List<Text>)>(
+      (:trader, false, [needed_mail]),
+      (:trader, true, [ready_mail]),
+      (:office, false, []),
     )
 
     place_hold(kenya, log_goods(kofi), "Permit", party)
     clear_goods(uganda, 1)
     wait(48h)
     if is_lifted { lift_hold(kenya, 1, 0) }
-    expect mail_after(() => {
+    expect mail_to("tia", () => {
       _ = kofi.send(Server.keeper.correct(1, Edit.of(maize, tias)))
     }) == expected
   })
@@ -112,10 +101,10 @@ test "wherever goods stand, their new trader gets one mail just if it's her move
     cast.make_moves(:second, second)
     holds = copy kofi.send(sheet).standing.holds
 
-    var news: Text? = none
+    var news = List<Text>()
     last_moves = [first.last(), second.last()]
-    if last_moves.any(move => move is some(:ask | :hand_to_trader)) { news = Text(needed_mail) }
-    if last_moves.all(move => move is some(:lift | :clear)) { news = Text(ready_mail) }
+    if last_moves.any(move => move is some(:ask | :hand_to_trader)) { news = [needed_mail] }
+    if last_moves.all(move => move is some(:lift | :clear)) { news = [ready_mail] }
 
     // From Uma's account to Tia's, a slip that's put right, off her account, and on again.
     var saved = copy umas
@@ -125,11 +114,11 @@ test "wherever goods stand, their new trader gets one mail just if it's her move
       (maize, false),
       (tias, true),
     ] {
-      sent = mail_after(() => {
+      sent = mail_to("tia", () => {
         saved = kofi.send(Server.keeper.correct(1, Edit.of(saved, details)))
       })
 
-      expect sent == if is_put_on { news } else { none }
+      expect sent == if is_put_on { news } else { [] }
       expect kofi.send(sheet).standing.holds == holds
     }
   })
@@ -154,13 +143,13 @@ test "a trader isn't told late that held goods are ready, and is told once when 
       set_peer("smtp", :ok)
       wait_for(10m, () => mail_since(since, "uma").has(needed_mail))
       if is_lifted_at_once { lift_hold(cast.kenya, 1, 2) }
-    })
+    }, within: retry_time)
 
     if is_lifted_at_once {
       expect sent == [needed_mail, ready_mail]
     } else {
       expect sent == [needed_mail]
-      expect mail_to("uma", () => lift_hold(cast.kenya, 1, 2)) == [ready_mail]
+      expect mail_to("uma", () => lift_hold(cast.kenya, 1, 2), within: retry_time) == [ready_mail]
     }
   })
 }
@@ -176,7 +165,7 @@ test "a trader isn't told late of a hold that's lifted, or of goods that have le
       lift_hold(cast.kenya, 1, 1)
       if spaces_gone > 0 { release_part(cast.kofi, 1, spaces_gone) }
       set_peer("smtp", :ok)
-    })
+    }, within: retry_time)
 
     expect sent == if spaces_gone == 4 { [] } else { [ready_mail] }
   })
@@ -193,7 +182,7 @@ test "goods that are ready twice during an outage get one mail" with scenarios {
       place_hold(cast.kenya, 1, "Scan", :office)
       withdraw_hold(cast.kenya, 1, 2)
       set_peer("smtp", :ok)
-    })
+    }, within: retry_time)
 
     expect sent == [ready_mail]
   })
@@ -246,7 +235,7 @@ test "whatever happens during an outage, a trader is then mailed just what's tru
 
     since = checkpoint()
     set_peer("smtp", :ok)
-    wait(11m)
+    wait(retry_time)
     for name in ["uma", "tia"] {
       sent = mail_since(since, name)
       expect Set.of(sent).keys() == news_for(name) and sent.count(mail => mail == ready_mail) <= 1
