@@ -1,4 +1,4 @@
-import calls { Edit, Seen }
+import calls { Seen }
 import test_tabs { css }
 import server/access_test { Customer }
 import server/saved_state
@@ -12,8 +12,9 @@ import ./officer { Waiting }
 import ./people { invited }
 import ./roles { Role }
 import ./scenes {
-  Cast, answer_hold, busia, change_post, clear_goods, hold_of, lift_hold, log_goods, maize, march,
-  new_cast, new_trader, officers, open_shed, place_hold, release_goods, withdraw_hold,
+  Cast, answer_hold, busia, change_post, clear_goods, code_of, correct_goods, hold_of, lift_hold,
+  log_goods, maize, march, new_cast, new_trader, officers, open_shed, place_hold, release_goods,
+  withdraw_hold,
 }
 import ./shown_hold { HoldVersion }
 import ./tariff { Bill }
@@ -134,8 +135,7 @@ test "a trader who is given a role at the post leaves her own goods to a colleag
 
     give_role(umas, :keeper)
     expect release_goods(uma, 1) fails e and e.kind is :forbidden
-    unlinking = Edit.of(umas, Details { ..umas, account: none })
-    expect uma.send(Server.keeper.correct(1, unlinking)) fails e and e.kind is :forbidden
+    expect correct_goods(uma, 1, Details { ..umas, account: none }) fails e and e.kind is :forbidden
     release_goods(kofi, 1)
     expect uma.send(Server.goods.sheet(1)).standing.paid == 60.00
   })
@@ -146,8 +146,7 @@ test "a keeper can't put goods on her own account" with scenarios {
     (kofi, (uma, umas)) = (open_shed(), new_trader("uma"))
     give_role(umas, :keeper)
     expect log_goods(uma, umas) fails e and e.field == "account"
-    expect uma.send(Server.keeper.correct(log_goods(kofi), Edit.of(maize, umas))) fails e
-      and e.field == "account"
+    expect correct_goods(uma, log_goods(kofi), umas) fails e and e.field == "account"
   })
 }
 
@@ -232,7 +231,7 @@ fn set_up_trader(name: Str) -> Customer {
 fn add_goods(kofi: TestClient, kenya: TestClient, owner: TestClient, details: Details) {
   (held, _) = (log_goods(kofi, details), log_goods(kofi, details))
   for _ in 0..2 { place_hold(kenya, held, "Permit", :trader) }
-  _ = owner.send(Server.tracking.find(owner.send(Server.goods.sheet(held)).code else ""))
+  _ = owner.send(Server.tracking.find(code_of(owner, held)))
   release_goods(kofi, log_goods(kofi, details))
   taking_over = Waiting { party: :office, since: march(1) }
   kenya.send(Server.officer.pass(Seen.of(hold_of(kenya, held, 1).version), taking_over))

@@ -2,24 +2,23 @@
 import test_tabs { css }
 import server/scenarios
 import ./gate
-import ./goods
 import ./inbox { mail_to, ready_mail, retry_time }
 import ./main { play }
 import ./scenes {
-  Cast, checkout_of, clear_goods, cleared_load, column, correct_goods, figures, lift_hold,
-  make_cigarettes, other_details, place_hold, unseen_load, withdraw_hold,
+  Cast, as_cigarettes, checkout_of, clear_goods, cleared_load, column, correct_goods, figures,
+  lift_hold, other_details, place_hold, unseen_load, withdraw_hold,
 }
 
 with scenarios, test_tabs
 
 // Both countries clear the maize on March 1, and hold it on March 6, when it's corrected. Kenya's
 // hold is at index 2, and Uganda's at 3. This ends on March 8.
-fn corrected_under_holds(change: fn(edit Details)) -> Cast {
+fn corrected_under_holds(change: fn(Details) -> Details) -> Cast {
   cast = cleared_load(spaces: 4)
   cast.skip_to(6)
   place_hold(cast.kenya, 1, "Permit", :trader)
   place_hold(cast.uganda, 1, "Duty", :trader)
-  correct_goods(cast.kofi, 1, change)
+  _ = correct_goods(cast.kofi, 1, change(cast.umas))
   cast.skip_to(8)
   cast
 }
@@ -48,7 +47,7 @@ fn warning_of(countries: Str) -> Text {
 test "a clearing for maize doesn't cover cigarettes once the holds are withdrawn" {
   set_time_limit(2m)
   play(() => {
-    cast = corrected_under_holds(make_cigarettes)
+    cast = corrected_under_holds(as_cigarettes)
     expect mail_to("uma", () => withdraw_both(cast), within: retry_time) == []
     expect listed_as(cast) == ["No holds yet", "Not seen", "Not seen"]
     for officer in [cast.kenya, cast.uganda] {
@@ -86,7 +85,7 @@ test "a clearing for maize doesn't cover cigarettes once the holds are withdrawn
 
 test "a country that lifts its hold after the correction is done, and the other isn't" {
   play(() => {
-    cast = corrected_under_holds(make_cigarettes)
+    cast = corrected_under_holds(as_cigarettes)
     expect mail_to("uma", () => {
       withdraw_hold(cast.kenya, 1, 2)
       lift_hold(cast.uganda, 1, 3)
@@ -103,7 +102,7 @@ test "a country that lifts its hold after the correction is done, and the other 
 
 test "a clearing outlasts a correction of the trader's phone" {
   play(() => {
-    cast = corrected_under_holds(details => details.phone = "0700 111222")
+    cast = corrected_under_holds(was => Details { ..was, phone: "0700 111222" })
     expect mail_to("uma", () => withdraw_both(cast), within: retry_time) == [ready_mail]
     expect listed_as(cast) == ["Can leave", "Cleared", "Cleared"]
     cast.skip_to(10)
@@ -116,11 +115,10 @@ test "a clearing outlasts a correction of the trader's phone" {
 
 test "a clearing ends with any correction of what the goods are, even one that's undone" {
   play(() => {
-    cast = corrected_under_holds(_ => {})
-    was = cast.kofi.send(Server.goods.sheet(1)).details
-    (other, is_same_goods) = each(other_details(was))
-    correct_goods(cast.kofi, 1, details => details = copy other)
-    if each(false, true) { correct_goods(cast.kofi, 1, details => details = copy was) }
+    cast = corrected_under_holds(was => was)
+    (other, is_same_goods) = each(other_details(cast.umas))
+    _ = correct_goods(cast.kofi, 1, other)
+    if each(false, true) { _ = correct_goods(cast.kofi, 1, cast.umas) }
     withdraw_both(cast)
     expect listed_as(cast)
       == if is_same_goods {
@@ -137,7 +135,7 @@ test "goods that lose their last clearing aren't said to cost anything after tod
     for subject in ["Permit", "Invoice"] { place_hold(cast.kenya, 1, subject, :trader) }
     cast.skip_to(6)
     lift_hold(cast.kenya, 1, 0)
-    correct_goods(cast.kofi, 1, make_cigarettes)
+    _ = correct_goods(cast.kofi, 1, as_cigarettes(cast.umas))
     withdraw_hold(cast.kenya, 1, 1)
     expect cast.uma.open_tab("/").texts(css(".verdict p")) == [
       "Storage is $100.00 for today, and then stops while the goods wait to be seen by Kenya or Uganda.",

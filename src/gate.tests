@@ -7,8 +7,9 @@ import ./people { invited }
 import ./post { Post }
 import ./roles { Role }
 import ./scenes {
-  Cast, busia, change_post, checkout_of, clear_goods, cleared_load, lift_hold, log_goods, maize,
-  officers, open_shed, place_hold, race, release_goods, release_part, unseen_load,
+  Cast, busia, change_post, checkout_of, clear_goods, cleared_load, correct_goods, lift_hold,
+  log_goods, maize, officers, open_shed, other_goods, place_hold, race, release_goods, release_part,
+  unseen_load,
 }
 import ./goods
 import ./keeper
@@ -210,17 +211,11 @@ test "once a part has left, the entry can't be struck out or made into other goo
       and e.message == "Part of these goods has left, so their entry can't be struck out."
 
     if each(false, true) { place_hold(cast.kenya, 1, "Recount", :office) }
-    was = cast.kofi.send(Server.goods.sheet(1)).details
-    other = each(
-      Details { ..was, spaces: 30 },
-      Details { ..was, goods: "Cigarettes" },
-      Details { ..was, bound_for: :first },
-    )
-
-    expect cast.kofi.send(Server.keeper.correct(1, Edit.of(was, other))) fails e
+    other = each(other_goods(cast.umas))
+    expect correct_goods(cast.kofi, 1, other) fails e
       and e.message.starts_with("Part of these goods has left")
-    with_phone = Details { ..was, phone: "0700 123" }
-    expect cast.kofi.send(Server.keeper.correct(1, Edit.of(was, with_phone))) == with_phone
+    with_phone = Details { ..cast.umas, phone: "0700 123" }
+    expect correct_goods(cast.kofi, 1, with_phone) == with_phone
   })
 }
 

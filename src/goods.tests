@@ -5,8 +5,9 @@ import ./consignment { Details, Goods }
 import ./main { play }
 import ./post { Post }
 import ./scenes {
-  Move, answer_hold, busia, change_post, clear_goods, column, correct_goods, figures, lift_hold,
-  log_goods, maize, new_trader, officers, open_shed, place_hold, unseen_load, withdraw_hold,
+  Move, answer_hold, busia, change_post, clear_goods, code_of, column, correct_goods, figures,
+  lift_hold, log_goods, maize, new_trader, officers, open_shed, place_hold, unseen_load,
+  withdraw_hold,
 }
 import ./tariff { Tariff }
 
@@ -161,7 +162,7 @@ test "every screen says that an answered hold is with its office" with test_tabs
     unread_for = each(0, 2)
     move_clock(24h * unread_for)
 
-    code = tia.send(Server.goods.sheet(1)).code else panic("the trader sees the code")
+    code = code_of(tia, 1)
     for (name, address) in [("tia", "/"), ("tia", "/goods/1"), ("kofi", "/track#{code}")] {
       tab = signed_in(name).open_tab(address)
       expect tab.texts(css(".verdict strong, .hold.on-office .hold-state"))
@@ -212,7 +213,7 @@ test "the heading and the holds say “you” to the goods' own trader, and to n
     place_hold(kenya, log_goods(kofi, tias), "Permit", :trader)
     place_hold(uganda, 1, "Duty", :trader)
     move_clock(4 * 24h)
-    code = tia.send(Server.goods.sheet(1)).code else panic("the trader sees the code")
+    code = code_of(tia, 1)
     (name, address, is_own) = each(
       ("tia", "/", true),
       ("tia", "/goods/1", true),
@@ -278,7 +279,7 @@ test "the heading says why goods have no holds yet" with test_tabs {
     clear_goods(cast.kenya, 1)
     expect_heading(tab, "Can leave: every hold is lifted or withdrawn")
     place_hold(cast.kenya, 1, "Permit", :trader)
-    correct_goods(cast.kofi, 1, details => details.bound_for = :first)
+    _ = correct_goods(cast.kofi, 1, Details { ..cast.umas, bound_for: :first })
     withdraw_hold(cast.kenya, 1, 2)
     expect_heading(
       tab,

@@ -8,8 +8,8 @@ import ./officer
 import ./people { invited }
 import ./roles { Role }
 import ./scenes {
-  Cast, Move, busy_shed, clear_goods, figures, lift_hold, log_goods, maize, march, new_cast,
-  new_trader, officers, open_shed, place_hold, race,
+  Cast, Move, busy_shed, clear_goods, correct_goods, figures, lift_hold, log_goods, maize, march,
+  new_cast, new_trader, officers, open_shed, other_goods, place_hold, race,
 }
 
 with scenarios
@@ -45,9 +45,9 @@ test "goods are seen by the trader they're linked to, and by no other" {
     sheet = Server.goods.sheet(log_goods(kofi, tias))
     expect tia.send(sheet).details == tias
     expect uma.send(sheet) fails e and e.kind is :not_found
-    expect tia.send(Server.keeper.correct(1, Edit.of(tias, umas))) fails e and e.kind is :forbidden
+    expect correct_goods(tia, 1, umas) fails e and e.kind is :forbidden
 
-    _ = kofi.send(Server.keeper.correct(1, Edit.of(tias, umas)))
+    _ = correct_goods(kofi, 1, umas)
     expect tia.send(sheet) fails e and e.kind is :not_found
     expect uma.send(sheet).history[0].what == "Corrected the trader's name, the trader's account"
   })
@@ -58,8 +58,7 @@ test "goods can only be linked to a trader's account" {
     (kofi, (_, officer_id)) = (open_shed(), invited("ann", :first_officer))
     wrong = Details { ..maize, account: each(officer_id, "", "nobody") }
     expect log_goods(kofi, wrong) fails e and e.field == "account"
-    expect kofi.send(Server.keeper.correct(log_goods(kofi), Edit.of(maize, wrong))) fails e
-      and e.field == "account"
+    expect correct_goods(kofi, log_goods(kofi), wrong) fails e and e.field == "account"
   })
 }
 
@@ -84,21 +83,21 @@ test "goods that a country is done with can't become other goods until it holds 
 
     moved = Details { ..umas, vehicle: "UBA 1" }
     larger = Details { ..moved, spaces: 6 }
-    expect kofi.send(Server.keeper.correct(1, Edit.of(umas, larger))) fails e
+    expect correct_goods(kofi, 1, larger) fails e
       and e.message.contains(
         "Uganda is done with these goods, so its officer must place a hold first."
       )
       and not e.message.contains("Kenya")
     expect kofi.send(Server.goods.sheet(1)).details == umas
-    expect kofi.send(Server.keeper.correct(1, Edit.of(umas, moved))) == moved
+    expect correct_goods(kofi, 1, moved) == moved
 
     place_hold(uganda, 1, "Recount", :office)
-    expect kofi.send(Server.keeper.correct(1, Edit.of(moved, larger))) == larger
+    expect correct_goods(kofi, 1, larger) == larger
 
     lift_hold(kenya, 1, 0)
     lift_hold(uganda, 1, 2)
     swapped = Details { ..larger, goods: "Cigarettes" }
-    expect kofi.send(Server.keeper.correct(1, Edit.of(larger, swapped))) fails e
+    expect correct_goods(kofi, 1, swapped) fails e
       and e.message.contains("Kenya is done")
       and e.message.contains("Uganda is done")
   })
@@ -117,22 +116,16 @@ test "a correction is refused just if it changes goods that a country is done wi
     uganda_is_done = second.last() is some(:clear | :lift)
 
     var saved = Details { ..umas, vehicle: "UBA 1", phone: "0700 123" }
-    expect kofi.send(Server.keeper.correct(1, Edit.of(maize, saved))) == saved
-    others = [
-      Details { ..saved, goods: "Cigarettes" },
-      Details { ..saved, spaces: 40, phone: "" },
-      Details { ..saved, bound_for: :first },
-    ]
-
-    for other in others {
-      correcting = Server.keeper.correct(1, Edit.of(saved, other))
+    expect correct_goods(kofi, 1, saved) == saved
+    with_another_detail = Details { ..saved, spaces: 40, phone: "" }
+    for other in other_goods(saved) + [with_another_detail] {
       if kenya_is_done or uganda_is_done {
-        expect kofi.send(correcting) fails e
+        expect correct_goods(kofi, 1, other) fails e
           and e.kind is :invalid
           and e.message.contains("Kenya") == kenya_is_done
           and e.message.contains("Uganda") == uganda_is_done
       } else {
-        _ = kofi.send(correcting)
+        _ = correct_goods(kofi, 1, other)
         saved = other
       }
 
@@ -268,9 +261,7 @@ test "the keeper is told which countries must look again, and can still save the
 test "a correction from an old screen doesn't undo a newer one" {
   play(() => {
     kofi = open_shed()
-    _ = kofi.send(
-      Server.keeper.correct(log_goods(kofi), Edit.of(maize, Details { ..maize, spaces: 2 }))
-    )
+    _ = correct_goods(kofi, log_goods(kofi), Details { ..maize, spaces: 2 })
     late = Edit.of(maize, Details { ..maize, vehicle: "UBA 1" })
     expect kofi.send(Server.keeper.correct(1, late)) fails e and e.code == "changed_elsewhere"
   })

@@ -3,7 +3,6 @@ import test_tabs { BrowserTab, css, open_tab }
 import server/scenarios
 import ./account { signed_in }
 import ./consignment { Details }
-import ./goods
 import ./main { play }
 import ./scenes {
   Cast, cleared_load, log_goods, open_by_code, place_hold, release_goods, unseen_load,
@@ -89,9 +88,8 @@ pub fn varied_shed() -> Cast {
   cast = cleared_load()
   cast.release_on(5, 8)
   place_hold(cast.kenya, 1, "Permit", :trader)
-  umas = cast.uma.send(Server.goods.sheet(1)).details
-  release_goods(cast.kofi, log_goods(cast.kofi, Details { ..umas, goods: "Fish" }))
-  _ = log_goods(cast.kofi, Details { ..umas, goods: "Cloth" })
+  release_goods(cast.kofi, log_goods(cast.kofi, Details { ..cast.umas, goods: "Fish" }))
+  _ = log_goods(cast.kofi, Details { ..cast.umas, goods: "Cloth" })
   cast
 }
 

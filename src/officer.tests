@@ -9,8 +9,8 @@ import ./people { invited }
 import ./register
 import ./roles { Role }
 import ./scenes {
-  Move, answer_hold, clear_goods, cleared_load, correct_goods, hold_of, lift_hold, log_goods, maize,
-  make_cigarettes, march, officers, open_shed, other_details, pass_hold, place_hold, race,
+  Move, answer_hold, as_cigarettes, clear_goods, cleared_load, correct_goods, hold_of, lift_hold,
+  log_goods, maize, march, officers, open_shed, other_details, pass_hold, place_hold, race,
   release_part, seen_maize, unseen_load, withdraw_hold,
 }
 
@@ -451,7 +451,7 @@ test "a lifting is refused if the goods changed under its confirmation, until sh
     for tab in tabs { tab.click("Lift Permit") }
     asked = tabs.flat_map(tab => tab.texts(css("dialog p")))
 
-    correct_goods(cast.kofi, 1, make_cigarettes)
+    _ = correct_goods(cast.kofi, 1, as_cigarettes(cast.umas))
     wait(each(0s, 1m))
     for tab in tabs { tab.click("Lift the hold") }
     sheet = cast.kofi.send(Server.goods.sheet(1))
@@ -490,9 +490,9 @@ test "a lifting is accepted if the goods changed under its confirmation, and the
         + "The trader answered on Mar 4, so the days since count as ours.",
     ]
 
-    correct_goods(cast.kofi, 1, details => details.spaces = 40)
+    _ = correct_goods(cast.kofi, 1, Details { ..cast.umas, spaces: 40 })
     wait(each(0s, 1m))
-    correct_goods(cast.kofi, 1, details => details.spaces = 4)
+    _ = correct_goods(cast.kofi, 1, cast.umas)
     tab.click("Lift the hold")
     expect tab.is_visible("The hold is lifted.")
     expect cast.standing().unseen_by == [:second] and cast.owed() == 0
@@ -521,9 +521,9 @@ test "whatever is corrected under a dialog, a country is only done with the good
     if decision is :answer { tab.type("What did you do?", "Handed it in.") }
 
     // The page may or may not have heard of the correction.
-    (other, is_same_goods) = each(other_details(cast.kofi.send(Server.goods.sheet(1)).details))
+    (other, is_same_goods) = each(other_details(cast.umas))
     if decision is :answer and other.account is none { return }
-    correct_goods(cast.kofi, 1, details => details = copy other)
+    _ = correct_goods(cast.kofi, 1, other)
     wait(each(0s, 1m))
     tab.click(decision.confirm)
 

@@ -63,6 +63,10 @@ pub fn hold_of(viewer: TestClient, number: Int, index: Int) -> ShownHold {
   viewer.send(Server.goods.sheet(number)).standing.holds[index]
 }
 
+pub fn code_of(viewer: TestClient, number: Int) -> Text {
+  viewer.send(Server.goods.sheet(number)).code else panic("only the keeper and the trader see it")
+}
+
 pub fn place_hold(by: TestClient, number: Int, subject: Subject, party: Party) {
   by.send(Server.officer.place(number, subject, Waiting { party }))
 }
@@ -84,17 +88,13 @@ pub fn withdraw_hold(by: TestClient, number: Int, index: Int, reason: Reason = "
   by.send(Server.officer.withdraw(Seen.of(hold_of(by, number, index).version), reason))
 }
 
-pub fn correct_goods(by: TestClient, number: Int, change: fn(edit Details)) {
+// Saves these details over the present ones, and returns them as they were saved.
+pub fn correct_goods(by: TestClient, number: Int, details: Details) -> Details {
   was = by.send(Server.goods.sheet(number)).details
-  var now = copy was
-  change(edit now)
-  _ = by.send(Server.keeper.correct(number, Edit.of(was, now)))
+  by.send(Server.keeper.correct(number, Edit.of(was, details)))
 }
 
-pub fn make_cigarettes(edit details: Details) {
-  details.goods = "Cigarettes"
-  details.spaces = 40
-}
+pub fn as_cigarettes(was: Details) -> Details { Details { ..was, goods: "Cigarettes", spaces: 40 } }
 
 // A correction of each detail by itself, and whether it leaves them the same goods.
 pub fn other_details(was: Details) -> List<(Details, Bool)> {
@@ -104,12 +104,18 @@ pub fn other_details(was: Details) -> List<(Details, Bool)> {
   [
     (Details { ..was, goods: "Cigarettes" }, false),
     (Details { ..was, spaces: 40 }, false),
+    (Details { ..was, spaces: 1 }, false),
     (Details { ..was, bound_for: :first }, false),
     (Details { ..was, vehicle: "UBA 1" }, true),
     (Details { ..was, trader_name: "Okello" }, true),
     (Details { ..was, phone: "0700 111222" }, true),
     (Details { ..was, account: none }, true),
   ]
+}
+
+// Those of them that make the goods other goods.
+pub fn other_goods(was: Details) -> List<Details> {
+  other_details(was).filter(((_, is_same_goods)) => not is_same_goods).map(other => other.0)
 }
 
 pub fn clear_goods(by: TestClient, number: Int) {
@@ -183,10 +189,11 @@ pub fn new_trader(name: Str) -> (TestClient, Details) {
   (client, Details { ..maize, trader_name: name, account: id })
 }
 
-// No. 1 is 24 spaces of Uma's maize, which arrive on March 1 and would cost $60 a day.
+// No. 1 is `umas`: 24 spaces of her maize, which arrive on March 1 and would cost $60 a day.
 pub fn unseen_load(spaces: Spaces = 24) -> Cast {
-  cast = new_cast()
-  _ = log_goods(cast.kofi, Details { ..cast.umas, spaces })
+  var cast = new_cast()
+  cast.umas.spaces = spaces
+  _ = log_goods(cast.kofi, cast.umas)
   cast
 }
 
@@ -245,8 +252,7 @@ pub fn Cast.charged_dates(self) -> List<Int> {
 }
 
 pub fn open_by_code(cast: Cast) -> BrowserTab {
-  code = cast.uma.send(Server.goods.sheet(1)).code else panic("the trader sees the code")
-  open_tab("/track#{code}", browser: "phone")
+  open_tab("/track#{code_of(cast.uma, 1)}", browser: "phone")
 }
 
 // Reads a column of the page's table. The first is 1.

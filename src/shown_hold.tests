@@ -1,17 +1,15 @@
 // What a withdrawn hold does to the bill, and what the screens show of it.
-import calls { Edit }
 import test_tabs { css }
 import server/scenarios
 import ./consignment { Details }
 import ./gate
 import ./goods
 import ./inbox { mail_to, ready_mail }
-import ./keeper
 import ./ledger
 import ./main { play }
 import ./scenes {
-  Cast, answer_hold, checkout_of, clear_goods, cleared_load, column, figures, lift_hold, march,
-  open_by_code, place_hold, unseen_load, withdraw_hold,
+  Cast, answer_hold, checkout_of, clear_goods, cleared_load, column, correct_goods, figures,
+  lift_hold, march, open_by_code, place_hold, unseen_load, withdraw_hold,
 }
 import ./tariff { Bill }
 
@@ -118,8 +116,7 @@ test "goods with only a withdrawn hold have no holds yet, but can't be struck ou
     expect cast.kofi.send(Server.gate.strike_out(checkout_of(cast.kofi, 1), "Logged twice")) fails e
       and e.message == "An officer has held these goods, so their entry can't be struck out."
 
-    details = cast.kofi.send(Server.goods.sheet(1)).details
-    _ = cast.kofi.send(Server.keeper.correct(1, Edit.of(details, Details { ..details, spaces: 6 })))
+    _ = correct_goods(cast.kofi, 1, Details { ..cast.umas, spaces: 6 })
     tab.visit("/goods/1")
     expect tab.is_visible("No holds yet: any that were placed have been withdrawn")
     expect not tab.is_visible("Strike out")

@@ -5,13 +5,12 @@ import server/scenarios
 import ./account { signed_in }
 import ./consignment { Details }
 import ./gate
-import ./goods
 import ./inbox { mail_to, ready_mail, retry_time }
 import ./main { play }
 import ./officer { Waiting }
 import ./scenes {
-  Cast, answer_hold, checkout_of, cleared_load, column, correct_goods, figures, hold_of, lift_hold,
-  log_goods, maize, march, new_trader, open_by_code, open_shed, place_hold, release_part,
+  answer_hold, checkout_of, cleared_load, code_of, column, correct_goods, figures, hold_of,
+  lift_hold, log_goods, maize, march, new_trader, open_by_code, open_shed, place_hold, release_part,
   unseen_load,
 }
 
@@ -210,24 +209,23 @@ test "only the keeper and the trader are offered a pass, and another trader can 
   })
 }
 
-fn code_of(cast: Cast) -> Text {
-  cast.kofi.send(Server.goods.sheet(1)).code else panic("the keeper sees the code")
-}
-
 test "a gate pass has no code, and the receipt's still opens the entry" {
   play(() => {
     cast = cleared_load()
     cast.release_on(5, 8)
     tab = signed_in(each("kofi", "uma")).open_tab("/goods/1/pass/1")
-    expect tab.is_visible("Gate pass 1 for No. 1") and not tab.screen().contains(code_of(cast))
+    expect tab.is_visible("Gate pass 1 for No. 1")
+      and not tab.screen().contains(code_of(cast.kofi, 1))
 
     tab.visit("/goods/1/receipt")
-    expect tab.texts(css(".code")) == [code_of(cast)]
-    expect open_tab("/track#{code_of(cast)}", browser: "phone").texts(css("h1")) == ["Maize"]
+    expect tab.texts(css(".code")) == [code_of(cast.kofi, 1)]
+    expect open_tab("/track#{code_of(cast.kofi, 1)}", browser: "phone").texts(css("h1"))
+      == ["Maize"]
 
     cast.release_on(6, 16)
     tab.visit("/goods/1/pass/2")
-    expect tab.is_visible("Gate pass 2 for No. 1") and not tab.screen().contains(code_of(cast))
+    expect tab.is_visible("Gate pass 2 for No. 1")
+      and not tab.screen().contains(code_of(cast.kofi, 1))
   })
 }
 
@@ -244,7 +242,7 @@ test "an entry that's struck out has paid nothing, and has a void receipt and no
 
     tab.click("Void receipt")
     expect tab.texts(css(".slip h1, .terms, .code"))
-      == ["Void receipt No. 1", "Struck out on Mar 9, 2027: Logged twice", code_of(cast)]
+      == ["Void receipt No. 1", "Struck out on Mar 9, 2027: Logged twice", code_of(cast.kofi, 1)]
     tab.visit("/goods/1/pass/1")
     expect tab.is_visible("No. 1 has no gate pass 1.")
   })
@@ -255,13 +253,10 @@ test "goods that move to another account take their parts and passes with them" 
     (cast, (tia, tias)) = (cleared_load(), new_trader("tia"))
     cast.release_on(5, 8, collected_by: "Otieno")
     cast.skip_to(6)
-    old_code = code_of(cast)
+    old_code = code_of(cast.kofi, 1)
     moved = Details { ..tias, spaces: 24 }
-    expect mail_to(
-      "tia",
-      () => correct_goods(cast.kofi, 1, details => details = copy moved),
-      within: retry_time,
-    ) == [ready_mail]
+    expect mail_to("tia", () => { _ = correct_goods(cast.kofi, 1, moved) }, within: retry_time)
+      == [ready_mail]
     expect open_tab("/track#{old_code}", browser: "phone")
       .has_text(css(".alert"), "No goods have that code.")
 

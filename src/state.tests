@@ -3,7 +3,7 @@
 import ./consignment { Details, Exit, Part }
 import ./days { Day }
 import ./hold { Answer, Hold, Party, Wait, Withdrawal }
-import ./scenes { maize, other_details }
+import ./scenes { maize, other_details, other_goods }
 import ./tariff { Bill }
 
 const today = 9
@@ -153,12 +153,7 @@ fn revise(edit goods: Consignment, details: Details) {
 }
 
 test "what the goods are doesn't change while a country is done with them" {
-  other = each(
-    Details { ..maize, goods: "Cigarettes" },
-    Details { ..maize, spaces: 1 },
-    Details { ..maize, bound_for: :first },
-  )
-
+  other = each(other_goods(maize))
   var start = held_goods()
   expect who_may(goods => revise(edit goods, other), start: start).is_empty()
   outdated = Consignment { ..start, revised_on: [1] }
@@ -507,12 +502,7 @@ test "once a part has left, the entry isn't struck out, and the goods stay what 
   expect who_may(goods => goods.exit = struck_out, start: start).is_empty()
 
   if each(true, false) { start.holds.push(held_goods().holds[0]) }
-  other = each(
-    Details { ..maize, goods: "Cigarettes" },
-    Details { ..maize, spaces: 30 },
-    Details { ..maize, bound_for: :first },
-  )
-
+  other = each(other_goods(maize))
   expect who_may(goods => revise(edit goods, other), start: start).is_empty()
   expect who_may(goods => goods.details.phone = "0700 123", start: start) == [Role.keeper]
 }

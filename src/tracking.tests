@@ -1,13 +1,13 @@
-import calls { Edit }
 import test_tabs { css, open_tab }
 import server/scenarios { anonymous }
 import ./account { signed_in }
 import ./consignment { Details }
 import ./goods
-import ./keeper
 import ./links { follow_every_link, varied_shed }
 import ./main { play }
-import ./scenes { busy_shed, log_goods, maize, new_trader, officers, open_shed }
+import ./scenes {
+  busy_shed, code_of, correct_goods, log_goods, maize, new_trader, officers, open_shed,
+}
 
 with scenarios
 
@@ -41,14 +41,13 @@ test "a gate pass says what was paid" with test_tabs {
 test "a code lasts until the goods are taken off an account, whose holder has seen it" {
   play(() => {
     (kofi, (tia, tias)) = (open_shed(), new_trader("tia"))
-    sheet = Server.goods.sheet(log_goods(kofi))
-    code = kofi.send(sheet).code else panic("the keeper sees the code")
-    expect officers().0.send(sheet).code is none
+    code = code_of(kofi, log_goods(kofi))
+    expect officers().0.send(Server.goods.sheet(1)).code is none
 
-    _ = kofi.send(Server.keeper.correct(1, Edit.of(maize, tias)))
-    expect tia.send(sheet).code == code
+    _ = correct_goods(kofi, 1, tias)
+    expect code_of(tia, 1) == code
     expect anonymous().send(Server.tracking.find(code)) is not none
-    _ = kofi.send(Server.keeper.correct(1, Edit.of(tias, maize)))
+    _ = correct_goods(kofi, 1, maize)
     expect anonymous().send(Server.tracking.find(each(code, ""))) is none
   })
 }
@@ -56,13 +55,12 @@ test "a code lasts until the goods are taken off an account, whose holder has se
 test "what a code shows doesn't depend on the trader's details or the history" {
   play(() => {
     (kofi, (_, umas)) = (open_shed(), new_trader("uma"))
-    code =
-      kofi.send(Server.goods.sheet(log_goods(kofi))).code else panic("the keeper sees the code")
+    code = code_of(kofi, log_goods(kofi))
     before = anonymous().post_call(Server.tracking.find(code))
     expect before.contains("Maize")
 
     other = Details { ..umas, bound_for: :first, vehicle: "UBA 1", phone: "0700 123" }
-    _ = kofi.send(Server.keeper.correct(1, Edit.of(maize, other)))
+    _ = correct_goods(kofi, 1, other)
     expect anonymous().post_call(Server.tracking.find(code)).body == before.body
   })
 }
@@ -74,7 +72,7 @@ test "no screen sends a code to an officer or a supervisor" with test_tabs {
     tab = signed_in(name).open_tab("/")
     for address in ["/shed", "/ledger", "/goods/1", "/goods/4"] { tab.visit(address) }
     for number in [1, 4] {
-      code = kofi.send(Server.goods.sheet(number)).code else panic("the keeper sees the code")
+      code = code_of(kofi, number)
       expect tab.received_text().contains(code) == (name == "kofi")
     }
   })
@@ -85,10 +83,7 @@ test "of all the screens that someone with a code can reach, only a receipt show
   set_time_limit(2m)
   play(() => {
     kofi = varied_shed().kofi
-    codes = [1, 2, 3].map(number => {
-      kofi.send(Server.goods.sheet(number)).code else panic("the keeper sees the code")
-    })
-
+    codes = [1, 2, 3].map(number => code_of(kofi, number))
     tab = signed_in(each("kofi", "uma")).open_tab("/account")
     var showing = List<Text>()
     for address in follow_every_link(tab) {

@@ -1,4 +1,4 @@
-import calls { Edit, Seen }
+import calls { Seen }
 import json
 import server/scenarios { checkpoint, set_peer, wait, wait_for }
 import ./account { signed_in }
@@ -7,7 +7,6 @@ import ./goods
 import ./hold { Party }
 import ./home
 import ./inbox { mail_since, mail_to, needed_mail, ready_mail, retry_time }
-import ./keeper
 import ./main { play }
 import ./officer
 import ./scenes {
@@ -72,9 +71,7 @@ test "a trader is told when goods are put on her account late" with scenarios {
     clear_goods(uganda, 1)
     wait(48h)
     if is_lifted { lift_hold(kenya, 1, 0) }
-    expect mail_to("tia", () => {
-      _ = kofi.send(Server.keeper.correct(1, Edit.of(maize, tias)))
-    }) == expected
+    expect mail_to("tia", () => { _ = correct_goods(kofi, 1, tias) }) == expected
   })
 }
 
@@ -107,17 +104,13 @@ test "wherever goods stand, their new trader gets one mail just if it's her move
     if last_moves.all(move => move is some(:lift | :clear)) { news = [ready_mail] }
 
     // From Uma's account to Tia's, a slip that's put right, off her account, and on again.
-    var saved = copy umas
     for (details, is_put_on) in [
       (tias, true),
       (Details { ..tias, phone: "0700" }, false),
       (maize, false),
       (tias, true),
     ] {
-      sent = mail_to("tia", () => {
-        saved = kofi.send(Server.keeper.correct(1, Edit.of(saved, details)))
-      })
-
+      sent = mail_to("tia", () => { _ = correct_goods(kofi, 1, details) })
       expect sent == if is_put_on { news } else { [] }
       expect kofi.send(sheet).standing.holds == holds
     }
@@ -203,7 +196,7 @@ fn try_step(cast: Cast, step: Step, tias: Details) -> Bool {
       :take_over => pass_hold(cast.kenya, 1, latest, :office)
       :lift => lift_hold(cast.kenya, 1, latest)
       :withdraw => withdraw_hold(cast.kenya, 1, latest)
-      :change_account => correct_goods(cast.kofi, 1, details => details = copy tias)
+      :change_account => { _ = correct_goods(cast.kofi, 1, tias) }
       :release => release_goods(cast.kofi, 1)
     }
   } catch _ {

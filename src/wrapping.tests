@@ -4,12 +4,11 @@ import test_tabs { BrowserTab, css }
 import server/scenarios
 import ./consignment { Details }
 import ./gate
-import ./goods
 import ./main { play }
 import ./officer { Waiting }
 import ./post { Post }
 import ./scenes {
-  busia, change_post, checkout_of, hold_of, log_goods, new_trader, officers, open_shed,
+  busia, change_post, checkout_of, code_of, hold_of, log_goods, new_trader, officers, open_shed,
   withdraw_hold,
 }
 import ./trader
@@ -63,7 +62,7 @@ test "the longest word that each field takes fits every screen and dialog" {
     kofi.send(Server.gate.release(checkout_of(kofi, 2), 1, word(100)))
     kofi.send(Server.gate.release(checkout_of(kofi, 3), 4, word(100)))
     kofi.send(Server.gate.strike_out(checkout_of(kofi, 4), word(200)))
-    code = kofi.send(Server.goods.sheet(1)).code else panic("the keeper sees the code")
+    code = code_of(kofi, 1)
 
     (gate_tab, desk, own) = (kofi.open_tab("/"), kenya.open_tab("/"), tia.open_tab("/"))
     width = each(390, 1280)
