@@ -1,3 +1,4 @@
+import ./clerk { Asked, Clerk }
 import ./consignment { Details }
 import ./hold { Answer, Party, Wait, Withdrawal }
 import ./tariff { Tariff }
@@ -113,53 +114,33 @@ type Slot = Int where 0 <= it < 4
 type FewDays = Int where 0 <= it <= 3
 type Step = sleep | place(Country, Party) | pass(Slot, Party) | lift(Slot)
 
-// A clerk who keeps no dates. He watches who is being waited on, and chalks up each day as it ends.
-data Clerk {
-  free_left: Int,
-  waiting: List<Party?> = [],
-  seen_today: List<Party> = [],
-  have_looked: Set<Country> = Set(),
-  chalked: Int = 0,
-}
-
-fn Clerk.end_day(edit self) {
-  if @free_left > 0 {
-    @free_left -= 1
-  } else if not @seen_today.has(:office) and (@seen_today.has(:trader) or @have_looked.size == 2) {
-    @chalked += 1
-  }
-
-  @seen_today = @waiting.filter_map(party => party)
-}
-
-test "the bill matches a clerk's daily tally" (free_days: FewDays, steps: List<Step>) {
-  var goods = goods_with(free_days, []), clerk = Clerk { free_left: free_days }, today: Day = 1
+// tally.tests puts the same clerk through the mutations, which is slow, so its histories are short.
+// This changes the holds directly, and its histories have no limit.
+test "the bill matches the clerk's daily tally" (free_days: FewDays, steps: List<Step>) {
+  var goods = goods_with(free_days, []), clerk = Clerk(free_days, 4), today: Day = 1
   for step in steps {
     match step {
       :sleep => {
-        clerk.end_day()
+        clerk.begin_day()
         today += 1
       }
       :place(country, party) => {
         goods.holds.push(held(country, party, today, none))
-        clerk.have_looked.add(country)
-        clerk.waiting.push(party)
-        clerk.seen_today.push(party)
+        clerk.note(:place(country, Asked { party }))
       }
       :pass(slot, party) if slot < goods.holds.size and goods.holds[slot].is_open() => {
         goods.holds[slot].pass_to(party, today, today)
-        clerk.waiting[slot] = party
-        clerk.seen_today.push(party)
+        clerk.note(:pass(u8(slot), Asked { party }))
       }
       :lift(slot) if slot < goods.holds.size and goods.holds[slot].is_open() => {
         goods.holds[slot].lifted_on = today
-        clerk.waiting[slot] = none
+        clerk.note(:lift(u8(slot)))
       }
       else => {}
     }
   }
 
-  clerk.end_day()
-  expect owed(goods, today)
-    == Bill { days: clerk.chalked, amount: Money.units(1000 * clerk.chalked) }
+  days = clerk.charged().count(is_charged => is_charged)
+  expect owed(goods, today) == Bill { days, amount: Money.units(1000 * days) }
+  expect kinds_through(goods, today).map(kind => kind.is_charged) == clerk.charged()
 }

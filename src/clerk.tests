@@ -1,6 +1,6 @@
-// A plain model of one entry, written from NOTES.md, which tally.tests compares with the app. The
-// clerk keeps no dates. He has a slate with a line for each day, and chalks up who was waited on.
-// He calls none of the app's code, so that a slip there isn't his too.
+// A plain model of one entry, written from NOTES.md, which tally.tests and charges.tests compare
+// with the app. The clerk keeps no dates. He has a slate with a line for each day, and chalks up
+// who was waited on. He calls none of the app's code, so that a slip there isn't his too.
 import ./hold { Party }
 import ./roles { Country }
 
