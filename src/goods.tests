@@ -1,14 +1,14 @@
 import test_tabs { BrowserTab, css }
 import server/scenarios { TestClient, becomes_true, move_clock, wait }
 import ./account { signed_in }
-import ./consignment { Details, Goods }
+import ./consignment { Details }
 import ./main { play }
 import ./post { Post }
 import ./scenes {
-  Move, answer_hold, busia, change_post, clear_goods, code_of, column, correct_goods, figures,
-  lift_hold, log_goods, maize, new_trader, officers, open_shed, place_hold, unseen_load,
-  withdraw_hold,
+  Move, answer_hold, busia, change_post, clear_goods, code_of, correct_goods, lift_hold, log_goods,
+  new_trader, officers, open_shed, place_hold, unseen_load, withdraw_hold,
 }
+import ./screens { column, figures }
 import ./tariff { Tariff }
 
 with scenarios
@@ -190,19 +190,6 @@ test "every screen says that an answered hold is with its office" with test_tabs
     expect chart.count(css(".bar.day-trader")) == 5
     expect chart.count(css(".bar.day-office")) == unread_for
     expect chart.count(css(".tile.day-office")) == unread_for
-  })
-}
-
-test "a description with no spaces wraps in the entry's heading" with test_tabs {
-  play(() => {
-    kofi = open_shed()
-    word = Goods.of("Maize".repeat(24)) else panic("a description can have 120 letters")
-    tab = kofi.open_tab("/goods/{log_goods(kofi, Details { ..maize, goods: word })}")
-    width = each(390, 1280)
-    tab.resize(width, 800)
-    heading = tab.bounding_box(css("h1"))
-    expect tab.texts(css("h1")) == [word] and heading.x + heading.width <= F64(width)
-    expect not tab.overflows_horizontally(css("h1, html"))
   })
 }
 

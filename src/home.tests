@@ -5,9 +5,10 @@ import ./consignment { Details }
 import ./main { play }
 import ./officer { Waiting }
 import ./scenes {
-  Cast, answer_hold, busy_shed, clear_goods, figures, lift_hold, log_goods, march, new_trader,
-  place_hold, release_goods, officers, open_shed,
+  Cast, answer_hold, busy_shed, clear_goods, lift_hold, log_goods, march, officers, open_shed,
+  place_hold, release_goods,
 }
+import ./screens { figures }
 
 with scenarios
 

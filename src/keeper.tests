@@ -8,9 +8,10 @@ import ./officer
 import ./people { invited }
 import ./roles { Role }
 import ./scenes {
-  Cast, Move, busy_shed, clear_goods, correct_goods, figures, lift_hold, log_goods, maize, march,
-  new_cast, new_trader, officers, open_shed, other_goods, place_hold, race,
+  Cast, Move, busy_shed, clear_goods, correct_goods, lift_hold, log_goods, maize, march, new_cast,
+  new_trader, officers, open_shed, other_goods, place_hold, race,
 }
+import ./screens { figures }
 
 with scenarios
 

@@ -3,9 +3,10 @@ import server/scenarios { wait }
 import ./gate
 import ./main { play }
 import ./scenes {
-  Cast, busy_shed, checkout_of, clear_goods, cleared_load, column, figures, lift_hold, log_goods,
-  march, new_trader, place_hold, release_goods, unseen_load,
+  Cast, busy_shed, checkout_of, clear_goods, cleared_load, lift_hold, log_goods, march, new_trader,
+  place_hold, release_goods, unseen_load,
 }
+import ./screens { column, figures }
 
 with scenarios
 

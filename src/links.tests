@@ -2,11 +2,9 @@
 import test_tabs { BrowserTab, css, open_tab }
 import server/scenarios
 import ./account { signed_in }
-import ./consignment { Details }
 import ./main { play }
-import ./scenes {
-  Cast, cleared_load, log_goods, open_by_code, place_hold, release_goods, unseen_load,
-}
+import ./scenes { open_by_code, unseen_load, varied_shed }
+import ./screens { follow_every_link }
 
 with scenarios, test_tabs
 
@@ -55,42 +53,6 @@ test "each link in the top bar opens its screen, and the first is that person's 
       }
     }
   })
-}
-
-// Presses every link that can be reached from the tab's screen, and returns where they led.
-pub fn follow_every_link(tab: BrowserTab) -> List<Text> {
-  var screens: List<Text> = [tab.address()], pressed = Set<(Text, Text)>(), done = 0
-  while done < screens.size {
-    tab.visit(screens[done])
-    for label in tab.texts(css("a")) {
-      link = css("a", text: label)
-      address = tab.attribute(link, "href") else "nowhere"
-      if pressed.has((label, address)) { continue }
-      pressed.add((label, address))
-      tab.click(link)
-      expect tab.address() == address
-
-      // A screen that's missing or refused has no title of its own. A visitor's home has none too.
-      expect tab.title() != "The Border Holding Shed"
-        or (address == "/" and tab.is_visible("Sign in"))
-      if not screens.has(address) { screens.push(address) }
-      tab.visit(screens[done])
-    }
-
-    done += 1
-  }
-
-  screens[1..].sorted()
-}
-
-// No. 1 is held after a part has left, No. 2 has left, and nobody has looked at No. 3.
-pub fn varied_shed() -> Cast {
-  cast = cleared_load()
-  cast.release_on(5, 8)
-  place_hold(cast.kenya, 1, "Permit", :trader)
-  release_goods(cast.kofi, log_goods(cast.kofi, Details { ..cast.umas, goods: "Fish" }))
-  _ = log_goods(cast.kofi, Details { ..cast.umas, goods: "Cloth" })
-  cast
 }
 
 test "every link on every screen opens its screen" {

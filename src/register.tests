@@ -2,7 +2,8 @@ import test_tabs { css }
 import server/scenarios { anonymous }
 import ./account { joined, signed_in }
 import ./main { play }
-import ./scenes { busy_shed, column, figures, open_shed, place_hold }
+import ./scenes { busy_shed, open_shed, place_hold }
+import ./screens { column, figures }
 
 with scenarios
 

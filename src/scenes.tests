@@ -2,7 +2,7 @@
 // at the post.
 import calls { Edit, Seen }
 import tasks
-import test_tabs { BrowserTab, css, open_tab }
+import test_tabs { BrowserTab, open_tab }
 import time
 import server/scenarios { Call, TestClient, move_clock, wait }
 import ./account { signed_in }
@@ -122,11 +122,6 @@ pub fn clear_goods(by: TestClient, number: Int) {
   by.send(Server.officer.clear(number, Seen.of(by.send(Server.goods.sheet(number)).details)))
 }
 
-// Reads a list of figures from the page, each as "name: value".
-pub fn figures(tab: BrowserTab, within: Str) -> List<Text> {
-  tab.texts(css("{within} dt, {within} dt + dd")).chunks(2).map(pair => pair.join(": "))
-}
-
 pub fn checkout_of(viewer: TestClient, number: Int) -> Seen<Checkout> {
   Seen.of(viewer.send(Server.goods.sheet(number)).checkout else panic("the goods can't leave"))
 }
@@ -205,6 +200,16 @@ pub fn cleared_load(spaces: Spaces = 24) -> Cast {
   cast
 }
 
+// No. 1 is held after a part has left, No. 2 has left, and nobody has looked at No. 3.
+pub fn varied_shed() -> Cast {
+  cast = cleared_load()
+  cast.release_on(5, 8)
+  place_hold(cast.kenya, 1, "Permit", :trader)
+  release_goods(cast.kofi, log_goods(cast.kofi, Details { ..cast.umas, goods: "Fish" }))
+  _ = log_goods(cast.kofi, Details { ..cast.umas, goods: "Cloth" })
+  cast
+}
+
 // Moves the clock on to the same hour of that day in March.
 pub fn Cast.skip_to(self, day: Int) {
   move_clock(24h * (day - @kofi.send(Server.account.me()).today.day))
@@ -253,11 +258,6 @@ pub fn Cast.charged_dates(self) -> List<Int> {
 
 pub fn open_by_code(cast: Cast) -> BrowserTab {
   open_tab("/track#{code_of(cast.uma, 1)}", browser: "phone")
-}
-
-// Reads a column of the page's table. The first is 1.
-pub fn column(tab: BrowserTab, position: Int) -> List<Text> {
-  tab.texts(css("tbody tr > :nth-child({position})"))
 }
 
 // Sends two calls together, and returns whether each was accepted. A scene is too long for

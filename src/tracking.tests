@@ -3,7 +3,6 @@ import server/scenarios { anonymous }
 import ./account { signed_in }
 import ./consignment { Details }
 import ./goods
-import ./links { follow_every_link, varied_shed }
 import ./main { play }
 import ./scenes {
   busy_shed, code_of, correct_goods, log_goods, maize, new_trader, officers, open_shed,
@@ -26,15 +25,6 @@ test "a trader with no account follows their goods by the code on the receipt" w
     tab.click("Look up")
     expect tab.texts(css("h1, .hold h3, .amount")) == ["Maize", "Permit", "$30.00"]
     expect not tab.received_text().contains("\"Tia\"")
-  })
-}
-
-test "a gate pass says what was paid" with test_tabs {
-  play(() => {
-    tab = busy_shed().kofi.open_tab("/goods/4")
-    tab.click("Gate pass")
-    expect tab.texts(css(".terms"))
-      == ["Paid $10.00 for 2 of 5 days. Released to Driver on Mar 5, 2027, with no hold open."]
   })
 }
 
@@ -75,22 +65,5 @@ test "no screen sends a code to an officer or a supervisor" with test_tabs {
       code = code_of(kofi, number)
       expect tab.received_text().contains(code) == (name == "kofi")
     }
-  })
-}
-
-test "of all the screens that someone with a code can reach, only a receipt shows it"
-    with test_tabs {
-  set_time_limit(2m)
-  play(() => {
-    kofi = varied_shed().kofi
-    codes = [1, 2, 3].map(number => code_of(kofi, number))
-    tab = signed_in(each("kofi", "uma")).open_tab("/account")
-    var showing = List<Text>()
-    for address in follow_every_link(tab) {
-      tab.visit(address)
-      if codes.any(code => tab.screen().contains(code)) { showing.push(tab.title()) }
-    }
-
-    expect showing == ["Receipt No. 1", "Receipt No. 3"]
   })
 }

@@ -2,14 +2,14 @@
 import calls { Seen }
 import test_tabs { BrowserTab, css }
 import server/scenarios
-import ./consignment { Details }
+import ./consignment { Details, Goods }
 import ./gate
 import ./main { play }
 import ./officer { Waiting }
 import ./post { Post }
 import ./scenes {
-  busia, change_post, checkout_of, code_of, hold_of, log_goods, new_trader, officers, open_shed,
-  withdraw_hold,
+  busia, change_post, checkout_of, code_of, hold_of, log_goods, maize, new_trader, officers,
+  open_shed, withdraw_hold,
 }
 import ./trader
 
@@ -36,6 +36,19 @@ fn expect_dialog_fits(tab: BrowserTab, button: Str) {
   tab.click(button)
   expect_fits(tab)
   tab.click("Cancel")
+}
+
+test "a description with no spaces wraps in the entry's heading" {
+  play(() => {
+    kofi = open_shed()
+    description = Goods.of("Maize".repeat(24)) else panic("a description can have 120 letters")
+    tab = kofi.open_tab("/goods/{log_goods(kofi, Details { ..maize, goods: description })}")
+    width = each(390, 1280)
+    tab.resize(width, 800)
+    heading = tab.bounding_box(css("h1"))
+    expect tab.texts(css("h1")) == [description] and heading.x + heading.width <= F64(width)
+    expect not tab.overflows_horizontally(css("h1, html"))
+  })
 }
 
 test "the longest word that each field takes fits every screen and dialog" {

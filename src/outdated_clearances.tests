@@ -1,13 +1,16 @@
 // A lifting or a clearing is for the goods as they were then described.
 import test_tabs { css }
 import server/scenarios
+import ./consignment { Details }
 import ./gate
 import ./inbox { mail_to, ready_mail, retry_time }
 import ./main { play }
 import ./scenes {
-  Cast, as_cigarettes, checkout_of, clear_goods, cleared_load, column, correct_goods, figures,
-  lift_hold, other_details, place_hold, unseen_load, withdraw_hold,
+  Cast, as_cigarettes, checkout_of, clear_goods, cleared_load, correct_goods, lift_hold,
+  other_details, place_hold, unseen_load, withdraw_hold,
 }
+import ./screens { column, figures }
+import ./tariff { Bill }
 
 with scenarios, test_tabs
 

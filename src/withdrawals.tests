@@ -1,4 +1,5 @@
-// What a withdrawn hold does to the bill, and what the screens show of it.
+// What a withdrawn hold does to the bill, and what the screens show of it. officer.tests has who
+// may withdraw one, and how.
 import test_tabs { css }
 import server/scenarios
 import ./consignment { Details }
@@ -8,9 +9,10 @@ import ./inbox { mail_to, ready_mail }
 import ./ledger
 import ./main { play }
 import ./scenes {
-  Cast, answer_hold, checkout_of, clear_goods, cleared_load, column, correct_goods, figures,
-  lift_hold, march, open_by_code, place_hold, unseen_load, withdraw_hold,
+  Cast, answer_hold, checkout_of, clear_goods, cleared_load, correct_goods, lift_hold, march,
+  open_by_code, place_hold, unseen_load, withdraw_hold,
 }
+import ./screens { column, figures }
 import ./tariff { Bill }
 
 with scenarios, test_tabs
