@@ -170,7 +170,7 @@ test "whatever her role, the page offers an owner nothing but to answer" with sc
     tab.click("I've done this: Permit")
     tab.type("What did you do?", "Handed it in.")
     tab.click("Send")
-    expect tab.texts(offered) == ["Receipt"] and hold_of(kenya, held, 0).answer is not none
+    expect tab.texts(offered) == ["Receipt"] and hold_of(kenya, held, 0).state is :answered(_)
 
     if has_duties {
       tab.visit("/goods/{others}")

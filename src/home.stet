@@ -8,7 +8,6 @@ import ./days { date_of }
 import ./register
 import ./register { Listed }
 import ./roles { Country }
-import ./shown_hold
 import ./shown_hold { ShownHold }
 import ./standing { Standing }
 import ./state { State }
@@ -57,15 +56,15 @@ fn Desk.add(edit self, caller: Caller, number: Int, entry: Consignment) {
     @unseen.push(Arrival { number, goods, trader_name, arrived: date_of(entry.arrived) })
   }
 
-  for hold in take shown_hold.all_of(number, entry) {
-    if hold.country != @country or not hold.is_open { continue }
+  for index, saved in entry.holds {
+    if saved.country != @country or not saved.is_open() { continue }
+    hold = ShownHold(number, entry, index)
     job = Job { cargo: entry.details.cargo(), trader_name, is_own: caller.owns(entry), hold }
-    if job.hold.answer is not none {
-      @answered.push(job)
-    } else if job.hold.waiting_on is :office {
-      @with_us.push(job)
-    } else {
-      @with_traders.push(job)
+    match job.hold.state {
+      :answered(_) => @answered.push(job)
+      :with_office => @with_us.push(job)
+      :with_trader => @with_traders.push(job)
+      :lifted | :withdrawn(_) => panic("the hold is open")
     }
   }
 }

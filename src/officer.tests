@@ -25,7 +25,8 @@ test "an officer lifts her own country's hold, even a colleague's, but not the n
     expect pass_hold(uganda, number, 0, :office) fails e and e.kind is :forbidden
 
     lift_hold(invited("colleague", :first_officer).0, number, 0)
-    expect hold_of(kenya, number, 0).lifted_on == march(1)
+    lifted = hold_of(kenya, number, 0)
+    expect lifted.state is :lifted and lifted.since == march(1)
     expect pass_hold(kenya, number, 0, :trader) fails e
       and e.message.contains("already been lifted")
   })
@@ -175,15 +176,10 @@ test "a hold that has been answered or passed on can't be withdrawn from an old 
     cast = unseen_load()
     place_hold(cast.kenya, 1, "Permit", :trader)
     seen = Seen.of(hold_of(cast.kenya, 1, 0).version)
-    if each(true, false) {
-      answer_hold(cast.uma, 1, 0)
-    } else {
-      pass_hold(cast.kenya, 1, 0, :office)
-    }
-
+    cast.make_moves(:first, [each(Move.answer, :take_over)])
     expect cast.kenya.send(Server.officer.withdraw(seen, "Wrong goods")) fails e
       and e.code == "changed_elsewhere"
-    expect hold_of(cast.kenya, 1, 0).is_open
+    expect hold_of(cast.kenya, 1, 0).state is :answered(_) | :with_office
   })
 }
 
@@ -200,8 +196,8 @@ test "of a lifting and a withdrawal at the same moment, just one is kept" {
 
     standing = kenya.send(Server.goods.sheet(number)).standing
     expect is_lifted != is_withdrawn
-    expect (standing.holds[0].lifted_on is not none) == is_lifted
-    expect (standing.holds[0].withdrawal is not none) == is_withdrawn
+    expect (standing.holds[0].state is :lifted) == is_lifted
+    expect (standing.holds[0].state is :withdrawn(_)) == is_withdrawn
     expect standing.unseen_by.has(:first) == is_withdrawn
   })
 }
@@ -216,7 +212,8 @@ test "if a correction races a lifting, the goods that are cleared are those that
       kenya.new_call(Server.officer.lift(Seen.of(hold_of(kenya, 1, 0).version), seen_maize())),
     )
 
-    expect is_corrected != is_lifted and hold_of(kenya, 1, 0).is_open == is_corrected
+    expect is_corrected != is_lifted
+    expect (hold_of(kenya, 1, 0).state is :with_trader) == is_corrected
     expect kofi.send(Server.goods.sheet(1)).details == if is_lifted { maize } else { swapped }
   })
 }
@@ -356,7 +353,7 @@ test "an officer withdraws a hold from her desk or the entry, with a reason" wit
       tab.type("Reason", reason)
       tab.click("Withdraw the hold")
       expect tab.texts(css(".field-error")) == ["Give a reason of up to 200 characters."]
-      expect hold_of(kenya, number, 0).is_open
+      expect hold_of(kenya, number, 0).state is :with_trader
     }
 
     tab.type("Reason", "Meant for No. 2")
@@ -365,7 +362,7 @@ test "an officer withdraws a hold from her desk or the entry, with a reason" wit
     expect becomes_true(45s, () => tab.is_visible("The hold is withdrawn."))
     wait(45s)
     expect tab.count(css("dialog[open], .hold button")) == 0
-    expect hold_of(kenya, number, 0).withdrawal?.reason == "Meant for No. 2"
+    expect hold_of(kenya, number, 0).state == :withdrawn("Meant for No. 2")
     expect kenya.send(Server.goods.sheet(number)).history.size == 3
   })
 }
@@ -384,7 +381,7 @@ test "a withdrawal is refused once a colleague has lifted the hold" with test_ta
 
     tab.visit("/shed")
     expect tab.texts(css(".stance")) == ["Cleared", "Not seen"]
-    expect hold_of(kenya, number, 0).withdrawal is none
+    expect hold_of(kenya, number, 0).state is :lifted
   })
 }
 
@@ -399,7 +396,7 @@ test "an answer that comes while the reason is being typed stops the withdrawal 
     answer_hold(cast.uma, 1, 0)
     wait(each(0s, 1m))
     tab.click("Withdraw the hold")
-    expect hold_of(cast.kenya, 1, 0).is_open
+    expect hold_of(cast.kenya, 1, 0).state is :answered(_)
     wait(5s)
     tab.click("Withdraw the hold")
     expect tab.is_visible("Withdrawn on Mar 1")
@@ -455,7 +452,7 @@ test "a lifting is refused if the goods changed under its confirmation, until sh
     wait(each(0s, 1m))
     for tab in tabs { tab.click("Lift the hold") }
     sheet = cast.kofi.send(Server.goods.sheet(1))
-    expect sheet.standing.holds.map(hold => hold.is_open) == [true, true]
+    expect sheet.standing.holds.map(hold => hold.state) == [:with_trader, :with_trader]
     expect sheet.history[0].what.starts_with("Corrected the goods")
     expect asked.size == 2
       and asked.all(text => text.contains("“Maize”, 4 pallet spaces, bound for Uganda"))

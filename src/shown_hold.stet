@@ -1,12 +1,9 @@
 // A hold as the page shows it.
 import time
 import ./consignment { Consignment }
-import ./days { date_of }
-import ./hold { Party }
+import ./days { Day, date_of }
+import ./hold { Hold }
 import ./roles { Country }
-
-pub data ShownAnswer { text: Text, date: time.Date }
-pub data ShownWithdrawal { reason: Text, date: time.Date }
 
 // The page passes this back with each decision, which is refused if the hold has changed since. An
 // open hold only changes by being answered, or by beginning another wait.
@@ -22,6 +19,15 @@ pub fn HoldVersion.new(number: Int, goods: Consignment, index: Int) -> HoldVersi
   }
 }
 
+// Who an open hold is with, or how it ended. One that's `answered` is with its office, which has
+// yet to read the answer.
+pub type HoldState =
+  | with_trader
+  | with_office
+  | answered(text: Text)
+  | lifted
+  | withdrawn(reason: Text)
+
 pub data ShownHold {
   number: Int,
   index: Int,
@@ -29,17 +35,13 @@ pub data ShownHold {
   country: Country,
   subject: Text,
   note: Text,
-  waiting_on: Party,  // the office, while an answer is unread
-  since: time.Date,
-  answer: ShownAnswer?,  // only while it's waiting to be read
-  is_open: Bool,
-  lifted_on: time.Date?,
-  withdrawal: ShownWithdrawal?,
+  state: HoldState,
+  since: time.Date,  // the day from which it has been in that state
 }
 
 pub fn ShownHold.new(number: Int, goods: Consignment, index: Int) -> ShownHold {
   hold = goods.holds[index]
-  unread = if hold.is_open() { hold.answer } else { none }
+  (state, since) = state_of(hold)
   ShownHold {
     number,
     index,
@@ -47,16 +49,16 @@ pub fn ShownHold.new(number: Int, goods: Consignment, index: Int) -> ShownHold {
     country: hold.country,
     subject: hold.subject,
     note: hold.note,
-    waiting_on: hold.whose_move() else hold.waiting_on,
-    since: date_of(hold.answer?.day else hold.since),
-    answer: unread.map(answer => ShownAnswer { text: answer.text, date: date_of(answer.day) }),
-    is_open: hold.is_open(),
-    lifted_on: hold.lifted_on.map(day => date_of(day)),
-    withdrawal: hold.withdrawal.map(it => ShownWithdrawal {
-      reason: it.reason,
-      date: date_of(it.day),
-    }),
+    state,
+    since: date_of(since),
   }
+}
+
+fn state_of(hold: Hold) -> (HoldState, Day) {
+  if hold.withdrawal is some(withdrawal) { return (:withdrawn(withdrawal.reason), withdrawal.day) }
+  if hold.lifted_on is some(day) { return (:lifted, day) }
+  if hold.answer is some(answer) { return (:answered(answer.text), answer.day) }
+  (if hold.waiting_on is :trader { :with_trader } else { :with_office }, hold.since)
 }
 
 pub fn all_of(number: Int, goods: Consignment) -> List<ShownHold> {

@@ -86,9 +86,9 @@ test "if an answer races a new request, it's neither lost nor taken as an answer
 
     hold = hold_of(cast.uma, 1, 0)
     if answered {
-      expect not asked and hold.answer?.text == "Done" and hold.note == ""
+      expect not asked and hold.state == :answered("Done") and hold.note == ""
     } else {
-      expect asked and hold.answer is none and hold.note == "A new one"
+      expect asked and hold.state is :with_trader and hold.note == "A new one"
     }
   })
 }

@@ -210,7 +210,7 @@ fn try_step(cast: Cast, step: Step, tias: Details) -> Bool {
 fn news_for(name: Str) -> List<Text> {
   :own_goods(all) = signed_in(name).send(Server.home.mine()) else panic("she's a trader")
   goods = all.first() else return []
-  if goods.holds.any(hold => hold.is_open and hold.waiting_on is :trader) { return [needed_mail] }
+  if goods.holds.any(hold => hold.state is :with_trader) { return [needed_mail] }
   if goods.status is :ready and goods.unseen_by.is_empty() { [ready_mail] } else { [] }
 }
 

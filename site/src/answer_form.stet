@@ -7,8 +7,6 @@ import ../../src/trader
 import ./layout { DialogButtons }
 import ./words
 
-pub fn needs_answer(hold: ShownHold) -> Bool { hold.is_open and hold.waiting_on is :trader }
-
 pub view AnswerButton(post: Post, hold: ShownHold) {
   live decision = calls.deciding_on(hold.version)
   var is_open = false

@@ -7,6 +7,7 @@ import ../../src/hold { Party }
 import ../../src/post { Post }
 import ../../src/shown_hold { ShownHold }
 import ../../src/standing { ShownDay, Standing }
+import ./holds { is_withdrawn }
 import ./words
 
 pub view DayChart(post: Post, standing: Standing) {
@@ -54,12 +55,12 @@ view HoldLane(post: Post, hold: ShownHold, days: [ShownDay]) {
       {hold.subject}
       <small>
         {words.country(post, hold.country)}
-        if hold.withdrawal is not none { ", withdrawn" }
+        if is_withdrawn(hold) { ", withdrawn" }
       </small>
     </span>
     for i, day in days key i {
       if day.waits[hold.index] is some(party) {
-        is_mistake = hold.withdrawal is not none and party is :trader
+        is_mistake = is_withdrawn(hold) and party is :trader
         what = if is_mistake { "was in place by mistake" } else { "waited on {name_of(party)}" }
         label = "{words.day(day.date)}: {hold.subject} {what}"
         <span

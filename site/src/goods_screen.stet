@@ -7,12 +7,13 @@ import ../../src/goods { Sheet }
 import ../../src/history { Line }
 import ../../src/post { Post }
 import ../../src/shown_hold { ShownHold }
-import ./answer_form { AnswerButton, needs_answer }
+import ./answer_form { AnswerButton }
 import ./bill { BillCard }
 import ./day_chart { DayChart }
 import ./gate_forms { GateButtons }
 import ./hold_card { HoldList }
 import ./hold_forms { ClearButton, OfficerButtons, PlaceHoldButton }
+import ./holds { is_open, needs_answer }
 import ./layout { Shell }
 import ./parts { PartsSection }
 import ./verdict { Verdict }
@@ -84,7 +85,7 @@ view Actions(me: Me, sheet: Sheet) {
 view Holds(me: Me, holds: [ShownHold], cargo: Cargo, is_own: Bool) {
   <HoldList post={me.post} holds={holds} is_own={is_own}>
     view buttons(hold) {
-      if hold.is_open and me.officer_of == hold.country and not is_own {
+      if is_open(hold) and me.officer_of == hold.country and not is_own {
         <OfficerButtons me={me} hold={hold} cargo={cargo}/>
       }
       if is_own and needs_answer(hold) { <AnswerButton post={me.post} hold={hold}/> }

@@ -1,15 +1,12 @@
 // One hold, with any buttons that the screen gives it.
 import ../../src/post { Post }
 import ../../src/roles { Country }
-import ../../src/shown_hold { ShownHold }
+import ../../src/shown_hold { HoldState, ShownHold }
+import ./holds { is_open }
 import ./words
 
 pub view HoldCard(post: Post, hold: ShownHold, is_own: Bool, about: view(), children: view()) {
-  <article
-    class="hold on-{hold.waiting_on.name}"
-    class.lifted={hold.lifted_on is not none}
-    class.withdrawn={hold.withdrawal is not none}
-  >
+  <article class="hold {tone_of(hold.state)}">
     <div class="hold-text">
       <div class="row">
         <h3>{hold.subject}</h3>
@@ -17,12 +14,12 @@ pub view HoldCard(post: Post, hold: ShownHold, is_own: Bool, about: view(), chil
       </div>
       about()
       <p class="hold-state">{state_of(post, hold, is_own)}</p>
-      if hold.is_open and not hold.note.is_blank() { <p class="note">{hold.note}</p> }
-      if hold.withdrawal is some(withdrawal) { <p class="note">{withdrawal.reason}</p> }
-      if hold.answer is some(answer) {
+      if is_open(hold) and not hold.note.is_blank() { <p class="note">{hold.note}</p> }
+      if hold.state is :withdrawn(reason) { <p class="note">{reason}</p> }
+      if hold.state is :answered(text) {
         who = if is_own { "You" } else { "The trader" }
         <p class="note answer">
-          <b>"{who} answered on {words.day(answer.date)}: "</b> {answer.text}
+          <b>"{who} answered on {words.day(hold.since)}: "</b> {text}
         </p>
       }
     </div>
@@ -30,17 +27,21 @@ pub view HoldCard(post: Post, hold: ShownHold, is_own: Bool, about: view(), chil
   </article>
 }
 
-fn state_of(post: Post, hold: ShownHold, is_own: Bool) -> Text {
-  if hold.lifted_on is some(day) { return "Lifted on {words.day(day)}" }
-  if hold.withdrawal is some(withdrawal) { return "Withdrawn on {words.day(withdrawal.date)}" }
-  party = if hold.waiting_on is :trader {
-    words.trader(is_own)
-  } else {
-    words.office(post, hold.country)
-  }
+table tone_of(state: HoldState) -> Literal {
+  :with_trader                 => "on-trader"
+  :with_office or :answered(_) => "on-office"
+  :lifted                      => "lifted"
+  :withdrawn(_)                => "withdrawn"
+}
 
-  if hold.answer is not none { return "Waiting on {party} to read the answer" }
-  "Waiting on {party} since {words.day(hold.since)}"
+fn state_of(post: Post, hold: ShownHold, is_own: Bool) -> Text {
+  match hold.state {
+    :with_trader => "Waiting on {words.trader(is_own)} since {words.day(hold.since)}"
+    :with_office => "Waiting on {words.office(post, hold.country)} since {words.day(hold.since)}"
+    :answered(_) => "Waiting on {words.office(post, hold.country)} to read the answer"
+    :lifted => "Lifted on {words.day(hold.since)}"
+    :withdrawn(_) => "Withdrawn on {words.day(hold.since)}"
+  }
 }
 
 pub view Stamp(post: Post, country: Country) {
@@ -52,7 +53,7 @@ pub view HoldList(post: Post, holds: [ShownHold], is_own: Bool, buttons: view(Sh
   <section id="holds" class="stack">
     <h2>"Holds"</h2>
     if holds.is_empty() { <p class="muted">"No holds have been placed."</p> }
-    for hold in holds.sorted_by(it => not it.is_open) key hold.index {
+    for hold in holds.sorted_by(it => not is_open(it)) key hold.index {
       <HoldCard post={post} hold={hold} is_own={is_own}>buttons(hold)</HoldCard>
     }
   </section>

@@ -9,7 +9,7 @@ import ../../src/consignment { Cargo, Details, Reason }
 import ../../src/hold { Party }
 import ../../src/officer { Waiting }
 import ../../src/roles { Country }
-import ../../src/shown_hold { ShownHold }
+import ../../src/shown_hold { HoldState, ShownHold }
 import ./layout { DialogButtons, Field }
 import ./words
 
@@ -113,8 +113,8 @@ pub view OfficerButtons(me: Me, hold: ShownHold, cargo: Cargo) {
     named = calls.Seen.of(cargo)
     var detail = "It will no longer keep No. {hold.number} in the shed: “{cargo.goods}”, "
       + "{words.spaces(cargo.spaces)}, bound for {words.country(me.post, cargo.bound_for)}."
-    if hold.answer is some(answer) {
-      detail += " The trader answered on {words.day(answer.date)}, so the days since count as ours."
+    if hold.state is :answered(_) {
+      detail += " The trader answered on {words.day(hold.since)}, so the days since count as ours."
     }
 
     if await dialog.confirm("Lift “{hold.subject}”?", detail: detail, accept: "Lift the hold") {
@@ -125,7 +125,9 @@ pub view OfficerButtons(me: Me, hold: ShownHold, cargo: Cargo) {
 
   <div class="row">
     for party in [Party.office, :trader] {
-      label = passing(hold.waiting_on, party, is_answered: hold.answer is not none) else continue
+      // There's no point in asking a trader who has yet to answer.
+      if party is :trader and hold.state is :with_trader { continue }
+      label = passing_of(hold.state, party).label
       <button aria-label="{label}: {hold.subject}" on.click={@passing_to = party}>{label}</button>
     }
     <button aria-label="Lift {hold.subject}" on.click={await lift()}>"Lift"</button>
@@ -146,7 +148,7 @@ pub view OfficerButtons(me: Me, hold: ShownHold, cargo: Cargo) {
   if @passing_to is some(party) {
     <PassDialog
       hold={hold}
-      party={party}
+      passing={passing_of(hold.state, party)}
       today={me.today}
       on.pass={await Server.officer.pass(@decision.seen, value)}
       on.close={@passing_to = none}
@@ -154,17 +156,24 @@ pub view OfficerButtons(me: Me, hold: ShownHold, cargo: Cargo) {
   }
 }
 
-// The label of the button that passes a hold on, if there's any point in doing so.
-table passing(from: Party, to: Party, is_answered: Bool) -> Str? {
-  _       | :office | true => "Now with us"
-  _       | :trader | true => "Ask again"
-  :trader | :office | _    => "Now with us"
-  :trader | :trader | _    => none
-  :office | :office | _    => "Date back"
-  :office | :trader | _    => "Ask the trader"
+// Each way to pass a hold on, with its button's label and its dialog's heading.
+table Passing   | party: Party | label: Str       | heading: Str {
+  take_over     | :office      | "Now with us"    | "Waiting on our office"
+  accept_answer | :office      | "Now with us"    | "Waiting on our office"
+  date_back     | :office      | "Date back"      | "Waiting on our office"
+  ask           | :trader      | "Ask the trader" | "Waiting on the trader"
+  ask_again     | :trader      | "Ask again"      | "Ask the trader again"
 }
 
-view PassDialog(hold: ShownHold, party: Party, today: time.Date, on.pass: Waiting, on.close) {
+table passing_of(from: HoldState, to: Party) -> Passing {
+  :answered(_) | :office => :accept_answer
+  :answered(_) | :trader => :ask_again
+  :with_office | :office => :date_back
+  _            | :office => :take_over
+  _            | :trader => :ask
+}
+
+view PassDialog(hold: ShownHold, passing: Passing, today: time.Date, on.pass: Waiting, on.close) {
   <dialog.Dialog aria-label="Change who is waited on" on.close={on.close()}>
     <form
       on.submit={
@@ -174,22 +183,22 @@ view PassDialog(hold: ShownHold, party: Party, today: time.Date, on.pass: Waitin
       }
     >
       <hgroup>
-        <h2>
-          if party is :office {
-            "Waiting on our office"
-          } else if hold.answer is none {
-            "Waiting on the trader"
-          } else {
-            "Ask the trader again"
-          }
-        </h2>
+        <h2>{passing.heading}</h2>
         <p>"{hold.subject}, on No. {hold.number}"</p>
       </hgroup>
-      <input type="hidden" name="party" value={party.name}/>
-      if hold.waiting_on is :office and hold.answer is none and party is :office {
-        <WaitingFields party={party} since={hold.since} latest={hold.since} note={hold.note}/>
+      <input type="hidden" name="party" value={passing.party.name}/>
+      if passing is :date_back {
+        <WaitingFields
+          party={passing.party}
+          since={hold.since}
+          latest={hold.since}
+          note={hold.note}
+        />
       } else {
-        <WaitingFields party={party} since={hold.answer?.date else today}/>
+        <WaitingFields
+          party={passing.party}
+          since={if passing is :accept_answer { hold.since } else { today }}
+        />
       }
       <DialogButtons accept="Save" on.cancel={on.close()}/>
     </form>

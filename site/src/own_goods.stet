@@ -2,8 +2,9 @@
 import ../../src/account { Me }
 import ../../src/post { Post }
 import ../../src/standing { Standing }
-import ./answer_form { AnswerButton, needs_answer }
+import ./answer_form { AnswerButton }
 import ./hold_card { HoldCard }
+import ./holds { is_open, needs_answer }
 import ./parts { Parts }
 import ./verdict { Verdict }
 import ./words
@@ -55,7 +56,7 @@ view GoodsCard(post: Post, standing: Standing) {
       </p>
     </div>
     <Verdict post={post} standing={standing} is_own={true}/>
-    for hold in standing.holds.filter(it => it.is_open) key hold.index {
+    for hold in standing.holds.filter(is_open) key hold.index {
       <HoldCard post={post} hold={hold} is_own={true}>
         if needs_answer(hold) { <AnswerButton post={post} hold={hold}/> }
       </HoldCard>

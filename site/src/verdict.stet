@@ -4,6 +4,7 @@ import locale
 import ../../src/post { Post }
 import ../../src/roles { Country }
 import ../../src/standing { Standing, Status }
+import ./holds { is_withdrawn, needs_answer, needs_office }
 import ./words
 
 pub view Verdict(post: Post, standing: Standing, is_own: Bool) {
@@ -35,9 +36,8 @@ fn headline(post: Post, standing: Standing, is_own: Bool) -> Text {
     }
   }
 
-  has_withdrawn = standing.holds.any(hold => hold.withdrawal is not none)
   match standing.status {
-    :ready if has_withdrawn => "Can leave: every hold is lifted or withdrawn"
+    :ready if standing.holds.any(is_withdrawn) => "Can leave: every hold is lifted or withdrawn"
     :ready => "Can leave: every hold is lifted"
     :unseen(:never_held) => "No officer has placed a hold"
     :unseen(:holds_withdrawn) => "No holds yet: any that were placed have been withdrawn"
@@ -48,11 +48,10 @@ fn headline(post: Post, standing: Standing, is_own: Bool) -> Text {
 }
 
 fn waited_on(post: Post, standing: Standing, is_own: Bool) -> List<Text> {
-  open = standing.holds.filter(hold => hold.is_open)
   var parties = List<Text>()
-  if open.any(hold => hold.waiting_on is :trader) { parties.push(words.trader(is_own)) }
+  if standing.holds.any(needs_answer) { parties.push(words.trader(is_own)) }
   for country in Country.all {
-    if open.any(hold => hold.waiting_on is :office and hold.country == country) {
+    if standing.holds.any(hold => needs_office(hold) and hold.country == country) {
       parties.push(words.office(post, country))
     }
   }
@@ -74,7 +73,7 @@ fn about_today(post: Post, standing: Standing, is_own: Bool) -> Text {
   today = standing.days.last() else return ""
   daily = words.money(post, standing.daily_charge)
   unseen_by = standing.unseen_by.map(country => words.country(post, country)).join(" or ")
-  has_unread = standing.holds.any(hold => hold.answer is not none)
+  has_unread = standing.holds.any(hold => hold.state is :answered(_))
   match today.kind {
     :free => about_free_days(standing.tariff.free_days - standing.days.size)
     :office if has_unread => "Today isn't charged while the answer is unread."
