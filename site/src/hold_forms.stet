@@ -8,6 +8,7 @@ import ../../src/account { Me }
 import ../../src/consignment { Cargo, Details, Reason }
 import ../../src/hold { Party }
 import ../../src/officer { Waiting }
+import ../../src/post { Post }
 import ../../src/roles { Country }
 import ../../src/shown_hold { HoldState, ShownHold }
 import ./layout { DialogButtons, Field }
@@ -104,57 +105,31 @@ view WaitingFields(party: Party?, since: time.Date, latest: time.Date? = none, n
 }
 
 pub view OfficerButtons(me: Me, hold: ShownHold, cargo: Cargo) {
+  // The buttons share this, so that someone else's change stops one press, and not one of each.
   live decision = calls.deciding_on(hold.version)
-  var passing_to: Party? = none
-  var is_withdrawing = false
-
-  fn lift() {
-    // allow(unchecked-edit): this is what the confirmation names, and no refresh changes that.
-    named = calls.Seen.of(cargo)
-    var detail = "It will no longer keep No. {hold.number} in the shed: “{cargo.goods}”, "
-      + "{words.spaces(cargo.spaces)}, bound for {words.country(me.post, cargo.bound_for)}."
-    if hold.state is :answered(_) {
-      detail += " The trader answered on {words.day(hold.since)}, so the days since count as ours."
-    }
-
-    if await dialog.confirm("Lift “{hold.subject}”?", detail: detail, accept: "Lift the hold") {
-      await Server.officer.lift(@decision.seen, named)
-      toasts.show("The hold is lifted.", kind: :success)
-    }
-  }
 
   <div class="row">
-    for party in [Party.office, :trader] {
-      // There's no point in asking a trader who has yet to answer.
-      if party is :trader and hold.state is :with_trader { continue }
-      label = passing_of(hold.state, party).label
-      <button aria-label="{label}: {hold.subject}" on.click={@passing_to = party}>{label}</button>
-    }
-    <button aria-label="Lift {hold.subject}" on.click={await lift()}>"Lift"</button>
-    <button aria-label="Withdraw {hold.subject}" on.click={@is_withdrawing = true}>
-      "Withdraw"
-    </button>
-  </div>
-  if @is_withdrawing {
-    <WithdrawDialog
+    <PassButtons hold={hold} today={me.today} on.pass={await Server.officer.pass(@decision.seen, value)}/>
+    <LiftButton
+      post={me.post}
+      hold={hold}
+      cargo={cargo}
+      on.lift={
+        await Server.officer.lift(@decision.seen, value)
+        toasts.show("The hold is lifted.", kind: :success)
+      }
+    />
+    <WithdrawButton
       hold={hold}
       on.withdraw={
         await Server.officer.withdraw(@decision.seen, value)
         toasts.show("The hold is withdrawn.", kind: :success)
       }
-      on.close={@is_withdrawing = false}
     />
-  }
-  if @passing_to is some(party) {
-    <PassDialog
-      hold={hold}
-      passing={passing_of(hold.state, party)}
-      today={me.today}
-      on.pass={await Server.officer.pass(@decision.seen, value)}
-      on.close={@passing_to = none}
-    />
-  }
+  </div>
 }
+
+// ## Passing a hold on
 
 // Each way to pass a hold on, with its button's label and its dialog's heading.
 table Passing   | party: Party | label: Str       | heading: Str {
@@ -171,6 +146,26 @@ table passing_of(from: HoldState, to: Party) -> Passing {
   :with_office | :office => :date_back
   _            | :office => :take_over
   _            | :trader => :ask
+}
+
+view PassButtons(hold: ShownHold, today: time.Date, on.pass: Waiting) {
+  var passing_to: Party? = none
+
+  for party in [Party.office, :trader] {
+    // There's no point in asking a trader who has yet to answer.
+    if party is :trader and hold.state is :with_trader { continue }
+    label = passing_of(hold.state, party).label
+    <button aria-label="{label}: {hold.subject}" on.click={@passing_to = party}>{label}</button>
+  }
+  if @passing_to is some(party) {
+    <PassDialog
+      hold={hold}
+      passing={passing_of(hold.state, party)}
+      today={today}
+      on.pass={await on.pass(value)}
+      on.close={@passing_to = none}
+    />
+  }
 }
 
 view PassDialog(hold: ShownHold, passing: Passing, today: time.Date, on.pass: Waiting, on.close) {
@@ -203,6 +198,35 @@ view PassDialog(hold: ShownHold, passing: Passing, today: time.Date, on.pass: Wa
       <DialogButtons accept="Save" on.cancel={on.close()}/>
     </form>
   </dialog.Dialog>
+}
+
+// ## Ending a hold
+
+view LiftButton(post: Post, hold: ShownHold, cargo: Cargo, on.lift: calls.Seen<Cargo>) {
+  fn lift() {
+    // allow(unchecked-edit): this is what the confirmation names, and no refresh changes that.
+    named = calls.Seen.of(cargo)
+    var detail = "It will no longer keep No. {hold.number} in the shed: “{cargo.goods}”, "
+      + "{words.spaces(cargo.spaces)}, bound for {words.country(post, cargo.bound_for)}."
+    if hold.state is :answered(_) {
+      detail += " The trader answered on {words.day(hold.since)}, so the days since count as ours."
+    }
+
+    if await dialog.confirm("Lift “{hold.subject}”?", detail: detail, accept: "Lift the hold") {
+      await on.lift(named)
+    }
+  }
+
+  <button aria-label="Lift {hold.subject}" on.click={await lift()}>"Lift"</button>
+}
+
+view WithdrawButton(hold: ShownHold, on.withdraw: Reason) {
+  var is_open = false
+
+  <button aria-label="Withdraw {hold.subject}" on.click={@is_open = true}>"Withdraw"</button>
+  if @is_open {
+    <WithdrawDialog hold={hold} on.withdraw={await on.withdraw(value)} on.close={@is_open = false}/>
+  }
 }
 
 view WithdrawDialog(hold: ShownHold, on.withdraw: Reason, on.close) {
