@@ -1,4 +1,4 @@
-import ./consignment { Details, Entry, Exit, Part }
+import ./consignment { Details, HistoryLine, Exit, Part }
 import ./days { Day }
 import ./hold { Answer, Withdrawal }
 import ./scenes { busia, maize }
@@ -69,7 +69,7 @@ fn event_of(change: Change) -> Event {
 }
 
 fn accepts(event: Event, take now: Consignment) -> Bool {
-  now.history.push(Entry { at: Moment.epoch(), by: "ann", event })
+  now.history.push(HistoryLine { at: Moment.epoch(), by: "ann", event })
   is_recorded(held, now, "ann", Moment.epoch())
 }
 

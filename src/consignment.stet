@@ -59,8 +59,8 @@ pub type Event =
   | part_left(index: Int)  // in `earlier_parts`
   | withdrawn(index: Int)
 
-// A line of the history. `by` is an account's id.
-pub data Entry { at: Moment, by: Text, event: Event }
+// `by` is an account's id.
+pub data HistoryLine { at: Moment, by: Text, event: Event }
 
 pub data Consignment {
   details: Details,
@@ -71,7 +71,7 @@ pub data Consignment {
   // those that left some spaces behind, in the order that they went
   earlier_parts: List<Part> = [],
   exit: Exit? = none,
-  history: List<Entry> = [],
+  history: List<HistoryLine> = [],
   revised_on: List<Day> = [],  // the day of each correction to the cargo, in order
 }
 

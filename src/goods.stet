@@ -4,7 +4,7 @@ import ./access
 import ./consignment { Cargo, Details }
 import ./gate { Checkout }
 import ./history
-import ./history { Line }
+import ./history { ShownLine }
 import ./roles
 import ./standing { Standing }
 import ./state { State }
@@ -16,7 +16,7 @@ pub data Sheet {
   cargo: Cargo,
   is_own: Bool,  // whether they're on the reader's account
   code: Text?,
-  history: List<Line>,
+  history: List<ShownLine>,
   checkout: Checkout?,
 }
 

@@ -1,12 +1,12 @@
 // A consignment's history, put into words.
 import time
 import ./account
-import ./consignment { Consignment, Details, Entry, Event, Part, Turn }
+import ./consignment { Consignment, Details, HistoryLine, Event, Part, Turn }
 import ./days { date_of }
 import ./post { Post }
 import ./state { State }
 
-pub data Line {
+pub data ShownLine {
   at: Moment,
   by: Text,
   what: Text,
@@ -14,24 +14,24 @@ pub data Line {
   dated_back_to: time.Date? = none,
 }
 
-pub fn newest_first(db: State, goods: Consignment) -> List<Line> {
-  goods.history.reversed().map(entry => line_for(db, goods, entry))
+pub fn newest_first(db: State, goods: Consignment) -> List<ShownLine> {
+  goods.history.reversed().map(saved => line_for(db, goods, saved))
 }
 
-fn line_for(db: State, goods: Consignment, entry: Entry) -> Line {
-  var line = Line {
-    at: entry.at,
-    by: account.name_of(db, entry.by),
-    what: describe(db.post, goods, entry.event),
+fn line_for(db: State, goods: Consignment, saved: HistoryLine) -> ShownLine {
+  var line = ShownLine {
+    at: saved.at,
+    by: account.name_of(db, saved.by),
+    what: describe(db.post, goods, saved.event),
   }
 
-  if entry.event is :placed(turn) | :passed(turn) {
+  if saved.event is :placed(turn) | :passed(turn) {
     line.note = turn.note
-    if turn.since < db.post.day_at(entry.at) { line.dated_back_to = date_of(turn.since) }
+    if turn.since < db.post.day_at(saved.at) { line.dated_back_to = date_of(turn.since) }
   }
 
-  if entry.event is :answered(_, text) { line.note = text }
-  if entry.event is :withdrawn(index) and goods.holds[index].withdrawal is some(withdrawal) {
+  if saved.event is :answered(_, text) { line.note = text }
+  if saved.event is :withdrawn(index) and goods.holds[index].withdrawal is some(withdrawal) {
     line.note = withdrawal.reason
   }
 

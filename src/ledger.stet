@@ -26,7 +26,7 @@ pub data Departure {
   paid: Bill,
 }
 
-pub data Ledger { first: time.Date, last: time.Date, entries: List<Departure> }
+pub data Ledger { first: time.Date, last: time.Date, rows: List<Departure> }
 
 // It ends today unless `to` says otherwise, and begins with that month, or for a trader, a year
 // before it.
@@ -36,12 +36,12 @@ export query between(user: User, db: State, now: Now, from: time.Date?, to: time
   month = last.with_day(1)
   first = from else if caller.works_here() { month } else { month.plus_months(-12) else month }
 
-  var entries = List<Departure>()
+  var rows = List<Departure>()
   for number, goods in access.left_between(db, caller, first.day_number(), last.day_number()) {
-    entries.append(departures(number, goods).filter(row => first <= row.left <= last))
+    rows.append(departures(number, goods).filter(row => first <= row.left <= last))
   }
 
-  Ledger { first, last, entries }
+  Ledger { first, last, rows }
 }
 
 fn departures(number: Int, goods: Consignment) -> List<Departure> {

@@ -52,8 +52,8 @@ test "a trader's ledger has only their own goods" {
     Cast { kofi, uma, umas, .. } = busy_shed()
     release_goods(kofi, log_goods(kofi, umas))
     _ = log_goods(kofi, umas)
-    expect uma.send(Server.ledger.between(none, none)).entries.map(it => it.number) == [6]
-    expect uma.send(Server.ledger.between(none, march(5))).entries.is_empty()
+    expect uma.send(Server.ledger.between(none, none)).rows.map(it => it.number) == [6]
+    expect uma.send(Server.ledger.between(none, march(5))).rows.is_empty()
   })
 }
 
@@ -112,7 +112,7 @@ test "parts that leave on one day each have one row, even while goods remain" wi
     reader = each(cast.kofi, cast.uma)
     expect column(reader.open_tab("/ledger"), 9).sorted() == ["$10.00", "$5.00"]
     cast.release_on(5, 21)
-    expect reader.send(Server.ledger.between(none, none)).entries.map(it => it.spaces) == [1, 2, 21]
-    expect new_trader("tia").0.send(Server.ledger.between(none, none)).entries.is_empty()
+    expect reader.send(Server.ledger.between(none, none)).rows.map(it => it.spaces) == [1, 2, 21]
+    expect new_trader("tia").0.send(Server.ledger.between(none, none)).rows.is_empty()
   })
 }

@@ -113,7 +113,7 @@ export mutation lift(edit db: State, edit tx: Tx, seen: Seen<HoldVersion>, cargo
   today = db.post.day_at(tx.now)
   goods.holds[index].lift(today, goods.revision())
   db.record(tx, number, goods, :lifted(index))
-  trader_mail.tell_if_cleared(edit tx, number, goods)
+  trader_mail.tell_if_ready(edit tx, number, goods)
 }
 
 // Takes back a hold that was placed by mistake.
@@ -133,7 +133,7 @@ export mutation withdraw(edit db: State, edit tx: Tx, seen: Seen<HoldVersion>, r
   var goods = goods_as_seen(db, tx, seen)
   goods.holds[index].withdrawal = Withdrawal { day: db.post.day_at(tx.now), reason }
   db.record(tx, number, goods, :withdrawn(index))
-  trader_mail.tell_if_cleared(edit tx, number, goods)
+  trader_mail.tell_if_ready(edit tx, number, goods)
 }
 
 // Signs off goods that her country has no reason to hold. That's saved as a hold on her own office,
@@ -162,7 +162,7 @@ export mutation clear(edit db: State, edit tx: Tx, number: Int, seen: Seen<Detai
   })
 
   db.record(tx, number, goods, :cleared(country))
-  trader_mail.tell_if_cleared(edit tx, number, goods)
+  trader_mail.tell_if_ready(edit tx, number, goods)
 }
 
 fn goods_as_seen(db: State, tx: Tx, seen: Seen<HoldVersion>) -> Consignment {

@@ -1,7 +1,7 @@
 // Reads entries that were saved before they had revisions.
 import time
 import server/store
-import ./consignment { Consignment, Details, Entry, Exit, Part }
+import ./consignment { Consignment, Details, HistoryLine, Exit, Part }
 import ./days { Day }
 import ./hold { Hold }
 import ./tariff { Tariff }
@@ -14,7 +14,7 @@ pub data ConsignmentV1 {
   holds: List<Hold> = [],
   earlier_parts: List<Part> = [],
   exit: Exit? = none,
-  history: List<Entry> = [],
+  history: List<HistoryLine> = [],
 }
 
 pub ConsignmentV1 is store.Row

@@ -18,8 +18,8 @@ pub fn saved_and_upgraded(goods: Consignment) -> Consignment {
   })
 }
 
-fn at_noon(day: Day, event: Event) -> Entry {
-  Entry { at: Moment.epoch() + 24h * day + 12h, by: "ann", event }
+fn at_noon(day: Day, event: Event) -> HistoryLine {
+  HistoryLine { at: Moment.epoch() + 24h * day + 12h, by: "ann", event }
 }
 
 test "an older entry's clearing is outdated just if its goods changed, and are still in the shed" {

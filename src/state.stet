@@ -5,7 +5,7 @@ import server/private_rows { Private }
 import server/saved_state
 import server/store
 import ./audit
-import ./consignment { Consignment, Entry, Event, Name }
+import ./consignment { Consignment, HistoryLine, Event, Name }
 import ./post { Post }
 import ./receipt_code
 import ./roles
@@ -76,10 +76,10 @@ pub fn State.record(
   claim @saved(number) is some(now)
     and identical(now, Consignment { ..goods, history: now.history })
     and now.history.size == goods.history.size + 1
-    and now.history[goods.history.size] == Entry { at: tx.now, by: tx.user_id, event }
+    and now.history[goods.history.size] == HistoryLine { at: tx.now, by: tx.user_id, event }
 
   owner = copy (goods.details.account else "")
-  goods.history.push(Entry { at: tx.now, by: tx.user_id, event })
+  goods.history.push(HistoryLine { at: tx.now, by: tx.user_id, event })
   @consignments.put(number, Private(owner, goods))
 }
 

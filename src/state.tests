@@ -16,7 +16,7 @@ fn held_goods() -> Consignment {
     Hold { country: :first, subject: "Lab test", waiting_on: :office, since: 0 },
     Hold { country: :second, subject: "Permit", waiting_on: :trader, since: 0, lifted_on: 1 },
   ]
-  history: List<Entry> = [Entry { at: Moment.epoch(), by: "kofi", event: :logged }]
+  history: List<HistoryLine> = [HistoryLine { at: Moment.epoch(), by: "kofi", event: :logged }]
   Consignment { details: maize, code: "1", arrived: 0, tariff: Post {}.tariff, holds, history }
 }
 
@@ -64,7 +64,7 @@ test "once goods are logged, the currency and the date stay" {
 }
 
 fn fresh_goods() -> Consignment {
-  line = Entry { at: this_moment(), by: "ann", event: :logged }
+  line = HistoryLine { at: this_moment(), by: "ann", event: :logged }
   Consignment { ..held_goods(), code: "2", holds: [], history: [line] }
 }
 
@@ -99,12 +99,12 @@ test "goods are logged up to 14 days after they arrive" {
 test "a history begins with who logged the goods, and when" {
   var fresh = fresh_goods()
   line = copy fresh.history[0]
-  fresh.history = each<List<Entry>>(
+  fresh.history = each<List<HistoryLine>>(
     [],
     [line, line],
-    [Entry { ..line, by: "bo" }],
-    [Entry { ..line, at: Moment.epoch() }],
-    [Entry { ..line, event: :cleared(:first) }],
+    [HistoryLine { ..line, by: "bo" }],
+    [HistoryLine { ..line, at: Moment.epoch() }],
+    [HistoryLine { ..line, event: :cleared(:first) }],
   )
 
   expect not may_log(:keeper, fresh)
@@ -116,7 +116,7 @@ test "no entry is deleted, and its history isn't changed" (role: Role) {
   expect who_may(goods => goods.history[0].by = "bo").is_empty()
 }
 
-fn with_lines(take goods: Consignment, lines: [Entry]) -> Private<Consignment> {
+fn with_lines(take goods: Consignment, lines: [HistoryLine]) -> Private<Consignment> {
   goods.history.extend(lines)
   stored(goods)
 }
@@ -124,14 +124,14 @@ fn with_lines(take goods: Consignment, lines: [Entry]) -> Private<Consignment> {
 test "a change adds one line, in its maker's name and at its own time" {
   var lifted = held_goods()
   lifted.holds[0].lifted_on = today
-  line = Entry { at: this_moment(), by: "ann", event: :lifted(0) }
-  lines = each<List<Entry>>(
+  line = HistoryLine { at: this_moment(), by: "ann", event: :lifted(0) }
+  lines = each<List<HistoryLine>>(
     [line],
     [],
     [line, line],
-    [Entry { ..line, by: "bo" }],
-    [Entry { ..line, at: line.at - 1ms }],
-    [Entry { ..line, at: line.at + 1ms }],
+    [HistoryLine { ..line, by: "bo" }],
+    [HistoryLine { ..line, at: line.at - 1ms }],
+    [HistoryLine { ..line, at: line.at + 1ms }],
   )
 
   expect is_allowed(:first_officer, db => db.consignments.put(1, with_lines(lifted, lines)))
@@ -139,7 +139,7 @@ test "a change adds one line, in its maker's name and at its own time" {
 }
 
 test "nobody adds a line for something that didn't happen" (role: Role, event: Event) {
-  line = Entry { at: this_moment(), by: "ann", event }
+  line = HistoryLine { at: this_moment(), by: "ann", event }
   expect not is_allowed(role, db => db.consignments.put(1, with_lines(held_goods(), [line])))
 }
 

@@ -387,7 +387,7 @@ test "the server's bills and its ledger agree with the clerk" (free_days: FewDay
     scene.sleep(1)
     scene.send(:release)
     scene.sleep(1)
-    rows = kofi.send(Server.ledger.between(march(1), none)).entries
+    rows = kofi.send(Server.ledger.between(march(1), none)).rows
     expect rows.map(row => (row.spaces, row.paid)) == payments_of(scene.clerk)
     expect rows.sum(row => row.first_office_days) == scene.clerk.office_days(:first)
     expect rows.sum(row => row.second_office_days) == scene.clerk.office_days(:second)

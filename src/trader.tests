@@ -125,7 +125,7 @@ test "an officer asks again, that day is charged, and the trader answers afresh"
 fn lift_and_release(cast: Cast) -> (Money, Int) {
   lift_hold(cast.kenya, 1, 0)
   release_goods(cast.kofi, 1)
-  closed = copy cast.kofi.send(Server.ledger.between(none, none)).entries[0]
+  closed = copy cast.kofi.send(Server.ledger.between(none, none)).rows[0]
   (closed.paid.amount, closed.first_office_days)
 }
 

@@ -13,13 +13,25 @@ import ./state { State, database }
 
 pub table News | headline: Str {
   needed       | "An officer needs something from you"
-  cleared      | "Your goods are ready to collect"
+  ready        | "Your goods are ready to collect"
 }
 
-// `holds` is how many the goods had. Older builds didn't save that.
-data Notice { account: Text, number: Int, news: News, holds: Int? = none }
+// Older builds didn't save `holds_when_queued`.
+data Notice { account: Text, number: Int, news: News, holds_when_queued: Int? = none }
 
-Notice is Json { is_saved = true }
+// Mail that's already queued has these names, so they stay.
+pub News is Json { ready as "cleared" }
+
+Notice is Json {
+  is_saved = true
+  holds_when_queued as "holds"
+}
+
+// If the goods have been held since a "ready" was queued, a later one says when they're ready
+// again.
+fn Notice.is_superseded(self, goods: Consignment) -> Bool {
+  @news is :ready and @holds_when_queued is some(count) and count < goods.holds.size
+}
 
 data Notices {}
 
@@ -31,11 +43,12 @@ Notices is jobs.Queue {
 // The mail is saved with the change, so it's only sent if that succeeds.
 pub fn tell_trader(edit tx: Tx, number: Int, goods: Consignment, news: News) {
   account = goods.details.account else return
-  Notices {}.add(edit tx, account, Notice { account, number, news, holds: goods.holds.size })
+  notice = Notice { account, number, news, holds_when_queued: goods.holds.size }
+  Notices {}.add(edit tx, account, notice)
 }
 
-pub fn tell_if_cleared(edit tx: Tx, number: Int, goods: Consignment) {
-  if is_true(:cleared, goods) { tell_trader(edit tx, number, goods, :cleared) }
+pub fn tell_if_ready(edit tx: Tx, number: Int, goods: Consignment) {
+  if is_true(:ready, goods) { tell_trader(edit tx, number, goods, :ready) }
 }
 
 // A trader whose account the goods have just been put on has missed any earlier mail.
@@ -48,7 +61,7 @@ pub fn catch_up(edit tx: Tx, number: Int, goods: Consignment) {
 fn is_true(news: News, goods: Consignment) -> Bool {
   match news {
     :needed => goods.holds.any(hold => hold.whose_move() is some(:trader))
-    :cleared => goods.stance_of(:first) is :done and goods.stance_of(:second) is :done
+    :ready => goods.stance_of(:first) is :done and goods.stance_of(:second) is :done
   }
 }
 
@@ -58,7 +71,7 @@ fn is_still_due(db: State, notice: Notice) -> Bool {
     db.saved(notice.number) is some(saved)
       and saved.exit is none
       and db.consignments.row(notice.number)?.owner == notice.account
-      and if notice.news is :cleared {
+      and if notice.news is :ready {
         saved.holds.all(hold => not hold.is_open())
           and saved.stance_of(:first) is :done
           and saved.stance_of(:second) is :done
@@ -70,13 +83,7 @@ fn is_still_due(db: State, notice: Notice) -> Bool {
   }
 
   goods = access.goods_to_mail_about(db, notice.account, notice.number) else return false
-
-  // If the goods have been held since and are ready again, a later mail says so.
-  if notice.news is :cleared and notice.holds is some(holds) and holds < goods.holds.size {
-    return false
-  }
-
-  is_true(notice.news, goods)
+  is_true(notice.news, goods) and not notice.is_superseded(goods)
 }
 
 // Runs until the server stops. account_mail.stet logs what's wrong with the settings.

@@ -239,12 +239,12 @@ test "whatever happens during an outage, a trader is then mailed just what's tru
 // ## As it's saved
 
 test "mail that's queued keeps the form that earlier builds saved it in" {
-  (saved, news, holds) = each<(Str, News, Int?)>(
-    (`{"account":"a1","number":7,"news":"cleared","holds":2}`, :cleared, 2),
+  (saved, news, holds_when_queued) = each<(Str, News, Int?)>(
+    (`{"account":"a1","number":7,"news":"cleared","holds":2}`, :ready, 2),
     (`{"account":"a1","number":7,"news":"needed","holds":1}`, :needed, 1),
-    (`{"account":"a1","number":7,"news":"cleared"}`, :cleared, none),
+    (`{"account":"a1","number":7,"news":"cleared"}`, :ready, none),
   )
 
-  notice = Notice { account: "a1", number: 7, news, holds }
+  notice = Notice { account: "a1", number: 7, news, holds_when_queued }
   expect json.decode<Notice>(saved) == notice and json.encode(notice) == saved
 }

@@ -18,7 +18,7 @@ import ./tariff { Bill }
 with scenarios, test_tabs
 
 fn office_days(cast: Cast) -> List<(Int, Int)> {
-  rows = cast.kofi.send(Server.ledger.between(march(1), none)).entries
+  rows = cast.kofi.send(Server.ledger.between(march(1), none)).rows
   rows.map(row => (row.first_office_days, row.second_office_days))
 }
 

@@ -4,7 +4,7 @@ import locale
 import ../../src/account { Me }
 import ../../src/consignment { Cargo }
 import ../../src/goods { Sheet }
-import ../../src/history { Line }
+import ../../src/history { ShownLine }
 import ../../src/post { Post }
 import ../../src/shown_hold { ShownHold }
 import ./answer_form { AnswerButton }
@@ -107,7 +107,7 @@ pub view Particulars(post: Post, sheet: Sheet) {
   </dl>
 }
 
-view History(post: Post, lines: [Line]) {
+view History(post: Post, lines: [ShownLine]) {
   <section class="stack">
     <h2>"History"</h2>
     <ol class="history">

@@ -109,7 +109,11 @@ pub view OfficerButtons(me: Me, hold: ShownHold, cargo: Cargo) {
   live decision = calls.deciding_on(hold.version)
 
   <div class="row">
-    <PassButtons hold={hold} today={me.today} on.pass={await Server.officer.pass(@decision.seen, value)}/>
+    <PassButtons
+      hold={hold}
+      today={me.today}
+      on.pass={await Server.officer.pass(@decision.seen, value)}
+    />
     <LiftButton
       post={me.post}
       hold={hold}

@@ -25,31 +25,31 @@ view LedgerScreen(edit from: time.Date? = none, edit to: time.Date? = none) at "
       <button>"Show"</button>
     </form>
   </header>
-  <Totals post={@me.post} entries={@book.entries}/>
-  <LedgerTable post={@me.post} entries={@book.entries}/>
+  <Totals post={@me.post} departures={@book.rows}/>
+  <LedgerTable post={@me.post} departures={@book.rows}/>
 }
 
-view Totals(post: Post, entries: [Departure]) {
-  live closing = entries.filter(it => it.kind is not :earlier_part)
+view Totals(post: Post, departures: [Departure]) {
+  live closing = departures.filter(it => it.kind is not :earlier_part)
   live charged = words.days(@closing.sum(it => it.paid.days))
 
   <dl class="stats">
-    <div><dt>"Released"</dt><dd>"{entries.count(it => it.kind is :last_part)}"</dd></div>
+    <div><dt>"Released"</dt><dd>"{departures.count(it => it.kind is :last_part)}"</dd></div>
     <div class="is-with_office">
       <dt>"Days with {words.office(post, :first)}"</dt>
-      <dd>"{entries.sum(it => it.first_office_days)}"</dd>
+      <dd>"{departures.sum(it => it.first_office_days)}"</dd>
       <dd>"After the free period"</dd>
     </div>
     <div class="is-with_office">
       <dt>"Days with {words.office(post, :second)}"</dt>
-      <dd>"{entries.sum(it => it.second_office_days)}"</dd>
+      <dd>"{departures.sum(it => it.second_office_days)}"</dd>
       <dd>"After the free period"</dd>
     </div>
     <div class="is-with_trader">
       <dt>"Storage paid"</dt>
-      <dd>{words.money(post, entries.sum(it => it.paid.amount))}</dd>
+      <dd>{words.money(post, departures.sum(it => it.paid.amount))}</dd>
       <dd>
-        if @closing.size == entries.size {
+        if @closing.size == departures.size {
           "For {@charged}"
         } else {
           "{@charged} charged on released entries"
@@ -59,58 +59,61 @@ view Totals(post: Post, entries: [Departure]) {
   </dl>
 }
 
-data Row { entry: Departure }
+data Row { departure: Departure }
 
 Row is fields.Fields
 
-view LedgerTable(post: Post, entries: [Departure]) {
-  live rows = entries.map(entry => Row { entry })
+view LedgerTable(post: Post, departures: [Departure]) {
+  live rows = departures.map(departure => Row { departure })
   live columns = [
-    data_table.column("entry.goods", "Goods", cell_class: "wrap", also_shows: [
-      "entry.trader_name",
+    data_table.column("departure.goods", "Goods", cell_class: "wrap", also_shows: [
+      "departure.trader_name",
     ]),
-    data_table.column("entry.number", "No."),
-    data_table.column("entry.arrived", "Arrived", searchable: false),
-    data_table.column("entry.left", "Left", searchable: false),
+    data_table.column("departure.number", "No."),
+    data_table.column("departure.arrived", "Arrived", searchable: false),
+    data_table.column("departure.left", "Left", searchable: false),
     data_table.column(
-      "entry.first_office_days",
+      "departure.first_office_days",
       "{post.first_country}'s days",
       cell_class: "wide-only",
       searchable: false,
     ),
     data_table.column(
-      "entry.second_office_days",
+      "departure.second_office_days",
       "{post.second_country}'s days",
       cell_class: "wide-only",
       searchable: false,
     ),
-    data_table.column("entry.spaces", "Spaces", searchable: false),
-    data_table.column("entry.paid.days", "Days charged", searchable: false),
-    data_table.column("entry.paid.amount", "Paid", searchable: false),
+    data_table.column("departure.spaces", "Spaces", searchable: false),
+    data_table.column("departure.paid.days", "Days charged", searchable: false),
+    data_table.column("departure.paid.amount", "Paid", searchable: false),
   ]
   live table = data_table.table(
     @rows,
-    row => "{row.entry.number}-{row.entry.part}",
+    row => "{row.departure.number}-{row.departure.part}",
     @columns,
-    default_sort: "-entry.left",
+    default_sort: "-departure.left",
   )
 
   <DataTable table={@table} label="Ledger" empty="Nothing left the shed between these days.">
     view cell(row, field) {
-      entry = row.entry
+      departure = row.departure
       match field {
-        "entry.goods" => <GoodsCell
-          number={entry.number}
-          goods={entry.goods}
-          facts={[entry.trader_name, part_label(entry)]}
+        "departure.goods" => <GoodsCell
+          number={departure.number}
+          goods={departure.goods}
+          facts={[departure.trader_name, part_label(departure)]}
         />
-        "entry.number" => "{entry.number}"
-        "entry.arrived" => "{locale.date(entry.arrived)}"
-        "entry.left" => "{locale.date(entry.left)}"
-        "entry.first_office_days" | "entry.second_office_days" if entry.kind is :earlier_part => "–"
-        "entry.spaces" if entry.kind is :struck_out => "–"
-        "entry.paid.amount" if entry.kind is :struck_out => <span class="badge">"Struck out"</span>
-        "entry.paid.amount" => "{words.money(post, entry.paid.amount)}"
+        "departure.number" => "{departure.number}"
+        "departure.arrived" => "{locale.date(departure.arrived)}"
+        "departure.left" => "{locale.date(departure.left)}"
+        "departure.first_office_days" | "departure.second_office_days"
+          if departure.kind is :earlier_part => "–"
+        "departure.spaces" if departure.kind is :struck_out => "–"
+        "departure.paid.amount" if departure.kind is :struck_out => <span class="badge">
+          "Struck out"
+        </span>
+        "departure.paid.amount" => "{words.money(post, departure.paid.amount)}"
         else => "{@table.cell_text(row, field)}"
       }
     }
@@ -118,7 +121,7 @@ view LedgerTable(post: Post, entries: [Departure]) {
 }
 
 // Goods that left all at once have no label.
-fn part_label(entry: Departure) -> Text {
-  if entry.kind is :earlier_part { return "Part {entry.part}" }
-  if entry.part > 1 { "Part {entry.part}, the last" } else { "" }
+fn part_label(departure: Departure) -> Text {
+  if departure.kind is :earlier_part { return "Part {departure.part}" }
+  if departure.part > 1 { "Part {departure.part}, the last" } else { "" }
 }

@@ -8,6 +8,7 @@ import ../../src/roles { Country, Role }
 import ../../src/standing { Status }
 import ../../src/tariff { Money }
 
+// This repeats `Post.name_of`, since the page gets a server's types without their methods.
 pub fn country(post: Post, which: Country) -> Text {
   if which is :first { post.first_country } else { post.second_country }
 }
