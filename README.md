@@ -58,7 +58,7 @@ day would have been that office's, and the maize would have left for nothing.
 
 **Charges** (src/charges.stet, src/promises.stet)
 - A day is only charged after the free period, and only if a hold waited on the trader that day, or
-  both countries had already lifted a hold or cleared the goods.
+  both countries had already lifted a hold or cleared the goods, with no correction outdating that.
 - A day that has gone by uncharged never becomes charged, and only an officer can change whether today
   or an earlier day is. Correcting the spaces does change the price of the days that were charged.
 - A day that's an office's stays so, except the day on which it reads an answer and asks again.
@@ -76,10 +76,11 @@ day would have been that office's, and the maize would have left for nothing.
   on their own account.
 - Liftings, withdrawals and answers are dated on their own day. Only an office's wait is dated back: to
   an answer, or else no further than the arrival or the latest part.
-- Each space leaves once. A part, an ended hold and a closed entry never change, and nothing is deleted.
+- Each space leaves once. A part, an ended hold and a closed entry never change, and no hold or entry
+  is deleted.
 - Each change adds one true line to the entry's history, and no line is ever changed.
 
-**Fair requests** (src/gate.stet, src/officer.stet)
+**Fair requests,** about goods that aren't the caller's own (src/gate.stet, src/officer.stet)
 - A keeper can release from one space to all that remain just when no hold is open, and her request has
   the present details, price and number of spaces. What's saved is what she asked for, at that price.
 - An officer can lift or withdraw an open hold of her country just when her request has its present
@@ -89,11 +90,11 @@ day would have been that office's, and the maize would have left for nothing.
 
 **What people are told** (src/access.stet, src/privacy.stet, src/standing.stet, src/trader_mail.stet)
 - An entry is opened only for its trader, for someone who works at the post, or for its receipt's code.
-  Asking for another trader's by its number, or trying to answer its hold, reveals nothing about it.
+  A trader who asks for another's by its number, or tries to answer its hold, learns nothing about it.
 - The holds and the bill that a code gets reveal no history, and no detail but the goods and their
   spaces. An entry that's asked for by its number has its code only for a keeper and its trader, and
   the code changes only when a keeper takes the goods off an account.
-- Goods in the shed are listed as "Can leave" or "No holds yet" just when no hold is open.
+- Goods in the shed have the status "Can leave" or "No holds yet" just when no hold is open.
 - A mail about goods is dropped unless they're still in the shed and on that account, and both countries
   are done for "ready", or else a hold waits on the trader unanswered.
 
@@ -111,8 +112,9 @@ that panics, which saves nothing.
   keeper's warning say have yet to look, the gate passes, and that every link opens its screen.
 - Tests show that a hold's version changes whenever the hold does, and that Lift sends the goods that its
   confirmation named. They also try old screens, second presses, lost replies, crashes and races.
-- Tests show that a wrong code matches nothing, that only a receipt shows a code, that no other reply
-  tells a trader about another's goods, and that a keeper can't put goods on her own account.
+- Tests show that a wrong code matches nothing, that a right one gets no more than its holds and its
+  bill, and that only a receipt shows one. They also show that no other reply tells a trader about
+  another's goods, and that a keeper can't put goods on her own account.
 - Accounts, roles, settings, the post's date, the sending of mail that's true, and the reading of what
   older builds saved are only tested.
 
